@@ -1,0 +1,2 @@
+# gauge
+A battery gauge driver for an electric wheelchair. SPEC.md says what it's for.
