@@ -1,0 +1,26 @@
+// The gauge's units. Charge is kept in nanocoulombs, because a microamp for a millisecond is
+// exactly one of those, so counting never has to round.
+
+// A share of something is in parts per million.
+pub const whole = 1_000_000
+pub const percent = 10_000
+pub type Share = Int where 0 <= it <= whole
+
+pub const minute = 60_000
+pub const hour = 60 * minute
+pub const day = 24 * hour
+
+// The upper limits are well beyond any wheelchair, and keep every product within 64 bits.
+pub type MilliampHours = Int where 1 <= it <= 1_000_000
+pub type Millivolts = Int where 0 <= it <= 120_000
+pub type Decicelsius = Int where -400 <= it <= 850
+
+pub const nanocoulombs_per_mah = 3_600_000_000
+
+// The charge in a share of a pack. It's exact, since a millionth of a mAh is 3,600 nanocoulombs.
+pub fn charge_in(share: Share, capacity: MilliampHours) -> Int {
+  claim result * whole == share * capacity * nanocoulombs_per_mah
+  claim 0 <= result <= capacity * nanocoulombs_per_mah
+
+  share * capacity * (nanocoulombs_per_mah / whole)
+}
