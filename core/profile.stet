@@ -1,5 +1,5 @@
 // What the gauge is told about a kind of pack, as a data sheet would give it.
-import ./units { Decicelsius, Millivolts, Share, percent, whole }
+import ./units { Amperage, Decicelsius, Millivolts, Share, percent, whole }
 
 pub type RatedCapacity = Int where 1_000 <= it <= 500_000
 
@@ -13,6 +13,13 @@ pub data Profile {
   // The share of the capacity that's still in the pack when the chair cuts out, at -40 °C, -30 °C
   // and so on to 30 °C.
   stranded: ColdCurve,
+  // The largest current, in either direction, at which the pack counts as resting. It has to be
+  // above the chair's standby draw plus the sensor's bias and noise.
+  quiet_microamps: Amperage,
+  // The most that the current sensor can be off by at zero, plus the pack's self-discharge.
+  drift_microamps: Amperage,
+  // The most that the voltage of a rested pack can be off by, once its noise is averaged away.
+  error_millivolts: Millivolts,
 }
 
 // A 24 V, 30 Ah pack of seven lithium NMC cells in series.
@@ -22,6 +29,9 @@ pub const lithium_30ah = Profile {
     21_000, 23_800, 24_600, 25_060, 25_510, 26_000, 26_560, 27_180, 27_860, 28_600, 29_400,
   ],
   stranded: [1_000_000, 850_000, 550_000, 340_000, 210_000, 130_000, 80_000, 60_000],
+  quiet_microamps: 150_000,
+  drift_microamps: 25_000,
+  error_millivolts: 60,
 }
 
 // How full a rested pack is at this voltage, rounded down.
@@ -49,4 +59,14 @@ pub fn Profile.stranded_at(self, temperature: Decicelsius) -> Share {
   step = (temperature + 400) / 100
   past = (temperature + 400) % 100
   @stranded[step] - (@stranded[step] - @stranded[step + 1]) * past / 100
+}
+
+// Whether a working sensor could read this voltage on this pack, even under load or on charge.
+pub fn Profile.could_read(self, millivolts: Int) -> Bool {
+  @rest_millivolts[0] / 2 <= millivolts <= @rest_millivolts[10] * 11 / 10
+}
+
+// The most that `level_at` can overstate the level by. It's largest where the curve is flattest.
+pub fn Profile.level_error_at(self, millivolts: Millivolts) -> Int {
+  (@level_at(millivolts) - @level_at(millivolts - @error_millivolts)).abs()
 }

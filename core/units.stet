@@ -14,8 +14,17 @@ pub const day = 24 * hour
 pub type MilliampHours = Int where 1 <= it <= 1_000_000
 pub type Millivolts = Int where 0 <= it <= 120_000
 pub type Decicelsius = Int where -400 <= it <= 850
+pub type Interval = Int where 0 <= it <= hour
+
+pub const max_microamps = 500_000_000
+pub type Microamps = Int where -max_microamps <= it <= max_microamps
+pub type Amperage = Int where 0 <= it <= max_microamps
 
 pub const nanocoulombs_per_mah = 3_600_000_000
+
+// Twice the largest pack, in either direction.
+pub const max_charge = 2_000_000 * nanocoulombs_per_mah
+pub type Nanocoulombs = Int where -max_charge <= it <= max_charge
 
 // The charge in a share of a pack. It's exact, since a millionth of a mAh is 3,600 nanocoulombs.
 pub fn charge_in(share: Share, capacity: MilliampHours) -> Int {

@@ -1,0 +1,52 @@
+// What the sensors report, and the check that it passes before the gauge believes it.
+import ./profile { Profile }
+import ./units { Decicelsius, Interval, Microamps, Millivolts }
+
+// A reading covers the time since the one before it.
+pub data Reading {
+  elapsed_ms: u32,
+  // The mean current over that time. It's positive while the pack is charging.
+  microamps: i32,
+  millivolts: u32,
+  // The pack's temperature, in tenths of a degree.
+  decicelsius: i16,
+  // How far the wheels turned in that time, forwards or backwards.
+  millimetres: u32 = 0,
+}
+
+// Why a reading was refused.
+pub table Fault | message: Str {
+  interval      | "the reading covers more than an hour"
+  current       | "the current is over 500 A"
+  voltage       | "the voltage is impossible for this pack"
+  temperature   | "the temperature is outside -40 °C to 85 °C"
+}
+
+pub Fault is Shown {
+  fn text(self) -> Text { @message }
+}
+
+// A reading that working sensors could have given.
+pub data Sample {
+  elapsed_ms: Interval,
+  microamps: Microamps,
+  millivolts: Millivolts,
+  temperature: Decicelsius,
+  millimetres: u32,
+}
+
+pub inline fn checked(reading: Reading, profile: Profile) -> Sample fails Fault {
+  elapsed_ms = Interval.of(reading.elapsed_ms) else fail :interval
+  microamps = Microamps.of(reading.microamps) else fail :current
+  millivolts = Millivolts.of(reading.millivolts) else fail :voltage
+  if not profile.could_read(millivolts) { fail :voltage }
+  temperature = Decicelsius.of(reading.decicelsius) else fail :temperature
+  Sample { elapsed_ms, microamps, millivolts, temperature, millimetres: reading.millimetres }
+}
+
+// The charge that went into the pack, in nanocoulombs.
+pub inline fn Sample.flow(self) -> Int {
+  claim -units.max_microamps * @elapsed_ms <= result <= units.max_microamps * @elapsed_ms
+
+  @microamps * @elapsed_ms
+}
