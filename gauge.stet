@@ -35,6 +35,12 @@ const guess_margin = 15 * percent
 // The current sensor's scale may be off by one part in this many.
 const gain_tolerance = 50
 
+// The chair's hardware, or a simulation of it.
+pub port Sensors {
+  // Returns what has been measured since the last call.
+  read() -> Reading
+}
+
 // What the count started from.
 pub type Basis =
   | unknown  // Nothing, so no range is promised.
@@ -63,6 +69,9 @@ pub type Gauge {
 
 // A cautious gauge for a pack that it knows nothing about.
 pub fn Gauge.new(profile: Profile) -> Gauge { Gauge { profile, capacity_mah: profile.rated_mah } }
+
+// Reads the sensors, and updates the gauge. Call it every few seconds.
+pub fn Gauge.poll(edit self) -> Update fails Fault uses Sensors { @update(Sensors.read()) }
 
 // Takes the next reading. It fails if working sensors couldn't have given that reading.
 pub fn Gauge.update(edit self, reading: Reading) -> Update fails Fault {
