@@ -9,6 +9,7 @@ must not panic
 
 import ./core/profile
 import ./core/reading { Sample, checked }
+import ./core/rest { Rest }
 import ./core/units { charge_in, max_charge, percent }
 
 pub type Reading = reading.Reading
@@ -45,13 +46,15 @@ pub port Sensors {
 pub type Basis =
   | unknown  // Nothing, so no range is promised.
   | guessed  // One voltage, from a pack that may not have rested.
+  | rested   // The mean voltage of a rested pack.
 
 // What a reading did to the count.
 pub type Update =
-  | waiting  // Nothing. The level is unknown, and a charger is hiding the pack's own voltage.
-  | guessed  // The level was unknown, and has been guessed from the voltage.
-  | counted  // Exactly the reading's charge was added.
-  | lost     // The count ran beyond what any pack could hold, so the level is now unknown.
+  | waiting    // Nothing. The level is unknown, and a charger is hiding the pack's own voltage.
+  | guessed    // The level was unknown, and has been guessed from the voltage.
+  | counted    // Exactly the reading's charge was added.
+  | corrected  // The pack has rested, so the count was set from its voltage.
+  | lost       // The count ran beyond what any pack could hold, so the level is now unknown.
 
 type Doubt = Int where 0 <= it <= max_charge
 
@@ -65,6 +68,7 @@ pub type Gauge {
   // What the pack holds when it's full and warm.
   pub readonly capacity_mah: MilliampHours,
   pub readonly decicelsius: Decicelsius = 0,
+  rest: Rest = Rest {},
 }
 
 // A cautious gauge for a pack that it knows nothing about.
@@ -83,6 +87,12 @@ pub fn Gauge.update(edit self, reading: Reading) -> Update fails Fault {
   sample = checked(reading, @profile)
   @decicelsius = sample.temperature
   if @basis == :unknown { return @guess(sample) }
+
+  if sample.microamps.abs() > @profile.quiet_microamps {
+    @rest = Rest {}
+  } else if @rest.extend(sample) is some(millivolts) {
+    return @correct(millivolts)
+  }
 
   flow = sample.flow()
   @nanocoulombs = Nanocoulombs.of(@nanocoulombs + flow) else {
@@ -105,7 +115,14 @@ fn Gauge.guess(edit self, sample: Sample) -> Update {
   if sample.microamps > @profile.quiet_microamps { return :waiting }
   @set_from_voltage(sample.millivolts, guess_margin)
   @basis = :guessed
+  @rest = Rest {}
   :guessed
+}
+
+fn Gauge.correct(edit self, millivolts: Millivolts) -> Update {
+  @set_from_voltage(millivolts, 0)
+  @basis = :rested
+  :corrected
 }
 
 fn Gauge.set_from_voltage(edit self, millivolts: Millivolts, margin: Share) {

@@ -1,4 +1,4 @@
-import ./core/units { hour, nanocoulombs_per_mah }
+import ./core/units { hour, minute, nanocoulombs_per_mah }
 
 const half_full = 26_000
 
@@ -69,4 +69,41 @@ test "an impossible reading is refused" {
   expect gauge.update(at(33_000)) fails :voltage
   expect gauge.update(Reading { ..at(half_full), decicelsius: -401 }) fails :temperature
   expect gauge.nanocoulombs == 15_000 * nanocoulombs_per_mah
+}
+
+// Rests the pack until the gauge stops just counting, and returns how many minutes that took.
+fn Gauge.rest_at(edit self, millivolts: u32, decicelsius: i16 = 200) -> Int {
+  var minutes = 1
+  while @update(Reading { ..at(millivolts, 0, minute), decicelsius }) == :counted { minutes += 1 }
+  minutes
+}
+
+test "a rest corrects the count, and clears most of the doubt" {
+  var gauge = started_at(half_full)
+  expect gauge.rest_at(27_180) == 70
+  expect gauge.percent() == 70 and gauge.basis == :rested
+  expect 0 < gauge.doubt < 300 * nanocoulombs_per_mah
+  expect gauge.rest_at(27_180) == 10
+}
+
+test "a cold pack has to rest for longer" {
+  (decicelsius, minutes) = each((100, 70), (99, 130), (-50, 130), (-51, 250))
+  var gauge = started_at(half_full)
+  expect gauge.rest_at(27_180, i16(decicelsius)) == minutes
+}
+
+test "a moment's current in either direction starts the rest again" {
+  var gauge = started_at(half_full)
+  for _ in 0..69 { _ = gauge.update(at(21_000, 150_000, minute)) }
+  expect gauge.update(at(half_full, each(150_001, -150_001), 1)) == :counted
+  expect gauge.rest_at(27_180) == 70
+  expect gauge.percent() == 70
+}
+
+test "the resting voltage is averaged over time" {
+  var gauge = started_at(half_full)
+  _ = gauge.update(at(22_000, 0, hour))
+  _ = gauge.update(at(27_180 - 10, 0, 9 * minute))
+  expect gauge.update(at(27_180 + 90, 0, minute)) == :corrected
+  expect gauge.nanocoulombs == 21_000 * nanocoulombs_per_mah
 }

@@ -31,3 +31,14 @@ test "the gauge follows a drive through the chair's sensors" {
 
   expect gauge.percent() is some(percent) and (F64(percent) - chair.pack.level * 100.0).abs() < 2.0
 }
+
+test "a biased sensor doesn't drift the level of a chair that stands for a fortnight" {
+  var chair = Chair.new(Pack.new(level: 0.6), each(flattering, gloomy))
+  var gauge = Gauge.new(lithium_30ah)
+  for _ in 0..14 * 24 * 3_600 / step_seconds {
+    chair.stand()
+    _ = with Sensors = edit chair { gauge.poll() }
+  }
+
+  expect gauge.percent() is some(percent) and (F64(percent) - chair.pack.level * 100.0).abs() < 2.0
+}

@@ -1,0 +1,41 @@
+// Waits for the pack to settle, and then averages its voltage.
+import ./reading { Sample }
+import ./units { Decicelsius, Millivolts, hour, max_millivolts, minute }
+
+// A pack settles more slowly in the cold: in an hour from 10 °C, two from -5 °C, and four below.
+pub const settling_needed = 4 * hour
+
+fn settling_speed(temperature: Decicelsius) -> Int {
+  if temperature >= 100 { 4 } else if temperature >= -50 { 2 } else { 1 }
+}
+
+// Averaging for this long takes out the sensor's noise.
+pub const window = 10 * minute
+
+pub type Settling = Int where 0 <= it <= settling_needed
+pub type WindowTime = Int where 0 <= it < window
+
+// A rest that has gone on since the current was last more than quiet.
+pub data Rest { settling: Settling = 0, window_ms: WindowTime = 0, millivolt_ms: Int = 0 }
+  where 0 <= millivolt_ms <= window_ms * max_millivolts
+
+// Extends the rest by a quiet sample. Returns the mean voltage at the end of each window.
+pub inline fn Rest.extend(edit self, sample: Sample) -> Millivolts? {
+  claim if result is not none { old @settling == settling_needed }
+
+  if @settling < settling_needed {
+    gained = sample.elapsed_ms * settling_speed(sample.temperature)
+    @settling = min(@settling + gained, settling_needed)
+    return none
+  }
+
+  window_ms = @window_ms + sample.elapsed_ms
+  millivolt_ms = @millivolt_ms + sample.millivolts * sample.elapsed_ms
+  if window_ms < window {
+    self = Rest { settling: settling_needed, window_ms, millivolt_ms }
+    return none
+  }
+
+  self = Rest { settling: settling_needed }
+  millivolt_ms / window_ms
+}
