@@ -7,10 +7,11 @@ pub module
 
 must not panic
 
+import ./core/ageing { Marks, Unmeasured, longest_unmeasured }
 import ./core/profile
 import ./core/reading { Sample, checked }
 import ./core/rest { Rest }
-import ./core/units { charge_in, max_charge, percent }
+import ./core/units { charge_in, max_charge, percent, whole }
 
 pub type Reading = reading.Reading
 pub type Fault = reading.Fault
@@ -54,6 +55,7 @@ pub type Update =
   | guessed    // The level was unknown, and has been guessed from the voltage.
   | counted    // Exactly the reading's charge was added.
   | corrected  // The pack has rested, so the count was set from its voltage.
+  | relearned  // As for `corrected`, and the capacity was measured too.
   | lost       // The count ran beyond what any pack could hold, so the level is now unknown.
 
 type Doubt = Int where 0 <= it <= max_charge
@@ -69,10 +71,19 @@ pub type Gauge {
   pub readonly capacity_mah: MilliampHours,
   pub readonly decicelsius: Decicelsius = 0,
   rest: Rest = Rest {},
+  marks: Marks = Marks {},
+  unmeasured_ms: Unmeasured = longest_unmeasured,
 }
 
-// A cautious gauge for a pack that it knows nothing about.
+// A cautious gauge for a pack that it knows nothing about. Until it has measured the capacity, it
+// only relies on 60% of the rated one.
 pub fn Gauge.new(profile: Profile) -> Gauge { Gauge { profile, capacity_mah: profile.rated_mah } }
+
+// A gauge for a pack that's known to have its rated capacity, such as one that has just been
+// fitted.
+pub fn Gauge.for_new_pack(profile: Profile) -> Gauge {
+  Gauge { ..Gauge.new(profile), unmeasured_ms: 0 }
+}
 
 // Reads the sensors, and updates the gauge. Call it every few seconds.
 pub fn Gauge.poll(edit self) -> Update fails Fault uses Sensors { @update(Sensors.read()) }
@@ -86,7 +97,11 @@ pub fn Gauge.update(edit self, reading: Reading) -> Update fails Fault {
 
   sample = checked(reading, @profile)
   @decicelsius = sample.temperature
+  @unmeasured_ms = min(@unmeasured_ms + sample.elapsed_ms, longest_unmeasured)
   if @basis == :unknown { return @guess(sample) }
+
+  flow = sample.flow()
+  if @is_warm() { @marks.advance(flow, sample.elapsed_ms) } else { @marks = Marks {} }
 
   if sample.microamps.abs() > @profile.quiet_microamps {
     @rest = Rest {}
@@ -94,7 +109,6 @@ pub fn Gauge.update(edit self, reading: Reading) -> Update fails Fault {
     return @correct(millivolts)
   }
 
-  flow = sample.flow()
   @nanocoulombs = Nanocoulombs.of(@nanocoulombs + flow) else {
     @basis = :unknown
     return :lost
@@ -116,18 +130,35 @@ fn Gauge.guess(edit self, sample: Sample) -> Update {
   @set_from_voltage(sample.millivolts, guess_margin)
   @basis = :guessed
   @rest = Rest {}
+  @marks = Marks {}
   :guessed
 }
 
 fn Gauge.correct(edit self, millivolts: Millivolts) -> Update {
+  has_relearned = @relearn(millivolts)
   @set_from_voltage(millivolts, 0)
   @basis = :rested
-  :corrected
+  if has_relearned { :relearned } else { :corrected }
+}
+
+inline fn Gauge.is_warm(self) -> Bool { @decicelsius >= ageing.least_decicelsius }
+
+// Notes a rest at this voltage, and returns whether that measured the capacity.
+fn Gauge.relearn(edit self, millivolts: Millivolts) -> Bool {
+  if not @is_warm() or @profile.level_error_at(millivolts) > ageing.most_level_error {
+    return false
+  }
+
+  measured_mah = @marks.rest_at(@profile.level_at(millivolts)) else return false
+  @capacity_mah = ageing.revised(@capacity_mah, measured_mah, @profile.rated_mah) else return false
+  @unmeasured_ms = 0
+  true
 }
 
 fn Gauge.set_from_voltage(edit self, millivolts: Millivolts, margin: Share) {
   level = @profile.level_at(millivolts)
-  doubtful = min(margin + @profile.level_error_at(millivolts), level)
+  aged_away = level * ageing.possible_loss(@unmeasured_ms) / whole
+  doubtful = min(margin + @profile.level_error_at(millivolts) + aged_away, level)
   @nanocoulombs = charge_in(level, @capacity_mah)
   @doubt = charge_in(doubtful, @capacity_mah)
 }

@@ -1,4 +1,4 @@
-import ./core/units { hour, minute, nanocoulombs_per_mah }
+import ./core/units { day, hour, minute, nanocoulombs_per_mah }
 
 const half_full = 26_000
 
@@ -7,7 +7,7 @@ fn at(millivolts: u32, microamps: i32 = 0, elapsed_ms: u32 = 5_000) -> Reading {
 }
 
 fn started_at(millivolts: u32) -> Gauge {
-  var gauge = Gauge.new(lithium_30ah)
+  var gauge = Gauge.for_new_pack(lithium_30ah)
   expect gauge.update(at(millivolts)) == :guessed
   gauge
 }
@@ -106,4 +106,93 @@ test "the resting voltage is averaged over time" {
   _ = gauge.update(at(27_180 - 10, 0, 9 * minute))
   expect gauge.update(at(27_180 + 90, 0, minute)) == :corrected
   expect gauge.nanocoulombs == 21_000 * nanocoulombs_per_mah
+}
+
+fn volts_at(tenths: Int) -> u32 { u32(lithium_30ah.rest_millivolts[tenths]) }
+
+fn rested_at(tenths: Int) -> Gauge {
+  var gauge = started_at(volts_at(tenths))
+  _ = gauge.rest_at(volts_at(tenths))
+  gauge
+}
+
+// Moves some charge in an hour, and then rests at a level.
+fn Gauge.move(edit self, mah: Int, to_tenths: Int) {
+  _ = @update(at(half_full, i32(mah * 1_000), hour))
+  _ = @rest_at(volts_at(to_tenths))
+}
+
+test "capacity is relearned on discharge and on charge" {
+  var gauge = rested_at(9)
+  gauge.move(-10_000, 5)
+  expect gauge.capacity_mah == 25_000 and gauge.percent() == 50
+  gauge.move(12_000, 10)
+  expect gauge.capacity_mah == 24_000
+}
+
+test "a larger capacity is believed a quarter at a time" {
+  var gauge = rested_at(9)
+  gauge.move(-13_600, 5)
+  expect gauge.capacity_mah == 31_000
+}
+
+test "short trips teach nothing, until they add up" {
+  var gauge = rested_at(9)
+  gauge.move(-5_000, 7)
+  _ = gauge.update(at(half_full, -5_000_000, hour))
+  _ = gauge.rest_at(half_full + 1)
+  expect gauge.capacity_mah == 30_000
+  _ = gauge.rest_at(half_full)
+  expect gauge.capacity_mah == 25_000
+}
+
+test "a rest over a day ago is forgotten, but a slow run-down is measured by the next charge" {
+  var gauge = rested_at(10)
+  for tenths in reverse 5..10 {
+    gauge.move(-2_000, tenths)
+    for _ in 0..8 { _ = gauge.update(at(volts_at(tenths), 0, hour)) }
+  }
+
+  expect gauge.capacity_mah == 30_000
+  gauge.move(10_000, 10)
+  expect gauge.capacity_mah == 20_000
+}
+
+test "one cold moment spoils a span" {
+  (decicelsius, capacity) = each((99, 30_000), (100, 25_000))
+  var gauge = rested_at(9)
+  _ = gauge.update(Reading { ..at(half_full), decicelsius: i16(decicelsius) })
+  gauge.move(-10_000, 5)
+  expect gauge.capacity_mah == capacity
+}
+
+test "a cold rest doesn't start a span" {
+  var gauge = started_at(volts_at(9))
+  _ = gauge.rest_at(volts_at(9), 50)
+  gauge.move(-10_000, 5)
+  expect gauge.capacity_mah == 30_000
+}
+
+test "an impossible capacity isn't learned" {
+  var gauge = rested_at(9)
+  gauge.move(each(10_000, -1_000, -16_000), 5)
+  expect gauge.capacity_mah == 30_000
+}
+
+test "nothing is learned where the rest curve is too flat to trust" {
+  var gauge = Gauge.for_new_pack(Profile { ..lithium_30ah, error_millivolts: 150 })
+  _ = gauge.update(at(volts_at(9)))
+  _ = gauge.rest_at(volts_at(9))
+  gauge.move(-10_000, 5)
+  expect gauge.capacity_mah == 30_000
+}
+
+test "a pack that goes unmeasured is trusted less, until it's measured" {
+  var gauge = rested_at(10)
+  before = gauge.doubt
+  for _ in 0..200 * day / hour { _ = gauge.update(at(volts_at(10), 0, hour)) }
+  expect (gauge.doubt - before) / nanocoulombs_per_mah == 3_000
+  gauge.move(-15_000, 5)
+  gauge.move(15_000, 10)
+  expect gauge.doubt <= before
 }

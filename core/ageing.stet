@@ -1,0 +1,78 @@
+// Relearns the capacity, from the charge that moved between two rests and the change in level.
+import ./profile { RatedCapacity }
+import ./units { Interval, MilliampHours, Nanocoulombs, Share, day, percent }
+
+// Over a smaller span, an error in either level would be too large a part of the answer.
+pub const least_span = 40 * percent
+
+// The level at a rest is only used if it's known to within this.
+pub const most_level_error = 25 * percent / 10
+
+// Nothing is learned from a span in which the pack was ever colder than this.
+pub const least_decicelsius = 100
+
+// After a day, the current sensor's bias has added too much to what was counted.
+pub type MarkAge = Int where 0 <= it <= day
+
+// A past rest, and the charge that has gone into the pack since.
+pub data Mark { level: Share, moved: Nanocoulombs = 0, age_ms: MarkAge = 0 }
+
+// Keeping both extremes lets several short trips add up to one span, and lets a night's charging
+// count even if the pack took days to run down.
+pub data Marks { fullest: Mark? = none, emptiest: Mark? = none }
+
+pub inline fn Marks.advance(edit self, flow: Nanocoulombs, elapsed_ms: Interval) {
+  @fullest = advanced(@fullest, flow, elapsed_ms)
+  @emptiest = advanced(@emptiest, flow, elapsed_ms)
+}
+
+inline fn advanced(mark: Mark?, flow: Nanocoulombs, elapsed_ms: Interval) -> Mark? {
+  past = try mark
+  Mark {
+    level: past.level,
+    moved: try Nanocoulombs.of(past.moved + flow),
+    age_ms: try MarkAge.of(past.age_ms + elapsed_ms),
+  }
+}
+
+// Notes a rest. If it's far enough from an earlier one, returns the capacity in mAh that they
+// imply.
+pub fn Marks.rest_at(edit self, level: Share) -> Int? {
+  here = Mark { level }
+  if (measured(@fullest, level) else measured(@emptiest, level)) is some(mah) {
+    self = Marks { fullest: here, emptiest: here }
+    return mah
+  }
+
+  // A rest at much the same level replaces a mark, so that the mark stays young while a chair
+  // stands.
+  if level >= (@fullest?.level else 0) - percent { @fullest = here }
+  if level <= (@emptiest?.level else units.whole) + percent { @emptiest = here }
+  none
+}
+
+fn measured(mark: Mark?, level: Share) -> Int? {
+  past = try mark
+  span = level - past.level
+  if span.abs() < least_span { return none }
+  past.moved / (span * (units.nanocoulombs_per_mah / units.whole))
+}
+
+// The capacity after a measurement, or none if the measurement must be wrong, as it is when the
+// pack was charged or swapped without the sensor seeing. Bad news is believed at once, and good
+// news a quarter at a time.
+pub fn revised(capacity: MilliampHours, measured_mah: Int, rated: RatedCapacity) -> MilliampHours? {
+  claim if result is some(mah) { mah <= measured_mah }
+
+  if not (rated / 10 <= measured_mah <= rated * 5 / 4) { return none }
+  if measured_mah < capacity { measured_mah } else { capacity + (measured_mah - capacity) / 4 }
+}
+
+// A pack goes on ageing while it isn't measured, as when it's only used for short trips. So the
+// gauge allows for a loss of 0.05% a day since the last measurement, up to 40%.
+pub const longest_unmeasured = 800 * day
+pub type Unmeasured = Int where 0 <= it <= longest_unmeasured
+
+pub fn possible_loss(unmeasured_ms: Unmeasured) -> Share {
+  unmeasured_ms / (longest_unmeasured / (40 * percent))
+}
