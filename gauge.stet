@@ -8,6 +8,7 @@ pub module
 must not panic
 
 import ./core/ageing { Marks, Unmeasured, longest_unmeasured }
+import ./core/consumption { Consumption }
 import ./core/profile
 import ./core/reading { Sample, checked }
 import ./core/rest { Rest }
@@ -23,6 +24,7 @@ pub type ColdCurve = profile.ColdCurve
 
 pub type Amperage = units.Amperage
 pub type Decicelsius = units.Decicelsius
+pub type MahPerKm = units.MahPerKm
 pub type MilliampHours = units.MilliampHours
 pub type Millivolts = units.Millivolts
 pub type Nanocoulombs = units.Nanocoulombs
@@ -36,6 +38,11 @@ const guess_margin = 15 * percent
 
 // The current sensor's scale may be off by one part in this many.
 const gain_tolerance = 50
+
+// The reserve has a fixed part, which covers a hill at the end of the journey. The other part grows
+// with the journey, and covers going that's somewhat harder than it has been.
+const reserve_of_capacity = 5 * percent
+const reserve_percent_of_usable = 15
 
 // The chair's hardware, or a simulation of it.
 pub port Sensors {
@@ -73,11 +80,18 @@ pub type Gauge {
   rest: Rest = Rest {},
   marks: Marks = Marks {},
   unmeasured_ms: Unmeasured = longest_unmeasured,
+  consumption: Consumption,
 }
 
 // A cautious gauge for a pack that it knows nothing about. Until it has measured the capacity, it
 // only relies on 60% of the rated one.
-pub fn Gauge.new(profile: Profile) -> Gauge { Gauge { profile, capacity_mah: profile.rated_mah } }
+pub fn Gauge.new(profile: Profile) -> Gauge {
+  Gauge {
+    profile,
+    capacity_mah: profile.rated_mah,
+    consumption: Consumption.starting_at(profile.hard_going_mah_per_km),
+  }
+}
 
 // A gauge for a pack that's known to have its rated capacity, such as one that has just been
 // fitted.
@@ -105,6 +119,7 @@ pub fn Gauge.update(edit self, reading: Reading) -> Update fails Fault {
 
   if sample.microamps.abs() > @profile.quiet_microamps {
     @rest = Rest {}
+    @consumption.record(sample)
   } else if @rest.extend(sample) is some(millivolts) {
     return @correct(millivolts)
   }
@@ -122,6 +137,22 @@ pub fn Gauge.update(edit self, reading: Reading) -> Update fails Fault {
 pub fn Gauge.percent(self) -> Int? {
   if @basis == :unknown { return none }
   (@nanocoulombs / charge_in(percent, @capacity_mah)).clamp(0, 100)
+}
+
+// How far the chair can be relied on to go, at the pack's present temperature.
+pub fn Gauge.range_metres(self) -> Int { @range_metres_in(@decicelsius) }
+
+// The range for a journey in air of this temperature. Use it before setting out from somewhere
+// warm, since the pack will cool on the way. Warm air doesn't raise the range of a cold pack.
+pub fn Gauge.range_metres_in(self, air: Decicelsius) -> Int {
+  claim never allocates
+
+  if @basis == :unknown { return 0 }
+  stranded = charge_in(@profile.stranded_at(min(air, @decicelsius)), @capacity_mah)
+  certain = min(@nanocoulombs, charge_in(whole, @capacity_mah)) - @doubt
+  usable = max(certain - stranded - charge_in(reserve_of_capacity, @capacity_mah), 0)
+  spendable = usable * (100 - reserve_percent_of_usable) / 100
+  spendable / @consumption.expected(@profile.level_ground_mah_per_km)
 }
 
 // A load only lowers the voltage, so a guess that's made while driving errs on the safe side.

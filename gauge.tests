@@ -196,3 +196,70 @@ test "a pack that goes unmeasured is trusted less, until it's measured" {
   gauge.move(15_000, 10)
   expect gauge.doubt <= before
 }
+
+// Drives in steps of 10 m, and tops the count up so that only the consumption changes.
+fn Gauge.drive(edit self, metres: Int, mah_per_km: Int) {
+  for _ in 0..metres / 10 {
+    microamps = i32(mah_per_km * 10_000)
+    _ = @update(Reading { ..at(half_full, -microamps, 3_600), millimetres: 10_000 })
+    @nanocoulombs += Int(microamps) * 3_600
+  }
+
+  @doubt = 0
+}
+
+fn Gauge.mah_per_km(self) -> Int { @consumption.expected(1) / 3_600_000 }
+
+test "the range is the usable charge, less the reserve, at the recent consumption" {
+  var gauge = rested_at(10)
+  gauge.drive(1_000, 2_000)
+
+  // 30 Ah, less 8% that's stranded and 5% in reserve, is 26.1 Ah. 85% of that lasts 11.09 km.
+  expect gauge.range_metres() == 11_092
+  gauge.doubt = 6_100 * nanocoulombs_per_mah
+  expect gauge.range_metres() == 8_500
+}
+
+test "no range is promised from an unknown level, or from a nearly empty pack" {
+  expect Gauge.new(lithium_30ah).range_metres() == 0
+  expect rested_at(1).range_metres() == 0
+}
+
+test "cold lowers the range, and warmth brings it back" {
+  var gauge = rested_at(10)
+  warm = gauge.range_metres()
+  forecast = gauge.range_metres_in(-100)
+  expect forecast < warm * 3 / 4
+  _ = gauge.update(Reading { ..at(29_400, 0, 0), decicelsius: -100 })
+  expect gauge.range_metres() == forecast and gauge.range_metres_in(200) == forecast
+  _ = gauge.update(at(29_400, 0, 0))
+  expect gauge.range_metres() == warm
+}
+
+test "hard going is noticed soon, and easy going is trusted slowly" {
+  var gauge = rested_at(10)
+  gauge.drive(2_000, 1_200)
+  expect gauge.mah_per_km() > 1_800
+  gauge.drive(60_000, 1_200)
+  expect 1_200 <= gauge.mah_per_km() <= 1_205
+  gauge.drive(2_000, 2_200)
+  expect gauge.mah_per_km() > 1_800
+}
+
+test "a long descent doesn't promise more than level ground would" {
+  var descended = rested_at(10), level = rested_at(10)
+  descended.drive(200_000, -300)
+  level.drive(200_000, 1_050)
+  expect descended.range_metres() == level.range_metres()
+}
+
+test "charging and being pushed aren't taken for easy going, but standing with lights on counts" {
+  var gauge = rested_at(5)
+  _ = gauge.update(at(half_full, 5_000_000, hour))
+  _ = gauge.update(Reading { ..at(half_full), millimetres: 5_000_000 })
+  gauge.drive(100, 2_000)
+  expect gauge.mah_per_km() == 2_000
+  _ = gauge.update(at(half_full, -200_000, hour))
+  gauge.drive(100, 2_000)
+  expect gauge.mah_per_km() == 2_100
+}

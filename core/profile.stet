@@ -1,5 +1,5 @@
-// What the gauge is told about a kind of pack, as a data sheet would give it.
-import ./units { Amperage, Decicelsius, Millivolts, Share, percent, whole }
+// What the gauge is told about a kind of pack, its sensors and the chair that it drives.
+import ./units { Amperage, Decicelsius, MahPerKm, Millivolts, Share, percent, whole }
 
 pub type RatedCapacity = Int where 1_000 <= it <= 500_000
 
@@ -20,6 +20,10 @@ pub data Profile {
   drift_microamps: Amperage,
   // The most that the voltage of a rested pack can be off by, once its noise is averaged away.
   error_millivolts: Millivolts,
+  // What the chair uses on warm, level ground. The range never assumes less.
+  level_ground_mah_per_km: MahPerKm,
+  // What it uses when the going is hard. A fresh gauge assumes this until it has travelled.
+  hard_going_mah_per_km: MahPerKm,
 }
 
 // A 24 V, 30 Ah pack of seven lithium NMC cells in series.
@@ -32,6 +36,8 @@ pub const lithium_30ah = Profile {
   quiet_microamps: 150_000,
   drift_microamps: 25_000,
   error_millivolts: 60,
+  level_ground_mah_per_km: 1_050,
+  hard_going_mah_per_km: 2_000,
 }
 
 // How full a rested pack is at this voltage, rounded down.

@@ -22,6 +22,9 @@ pub const max_microamps = 500_000_000
 pub type Microamps = Int where -max_microamps <= it <= max_microamps
 pub type Amperage = Int where 0 <= it <= max_microamps
 
+pub const max_mah_per_km = 1_000_000
+pub type MahPerKm = Int where 1 <= it <= max_mah_per_km
+
 pub const nanocoulombs_per_mah = 3_600_000_000
 
 // Twice the largest pack, in either direction.
