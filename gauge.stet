@@ -102,14 +102,19 @@ pub fn Gauge.for_new_pack(profile: Profile) -> Gauge {
 // Reads the sensors, and updates the gauge. Call it every few seconds.
 pub fn Gauge.poll(edit self) -> Update fails Fault uses Sensors { @update(Sensors.read()) }
 
-// Takes the next reading. It fails if working sensors couldn't have given that reading.
+// Takes the next reading. It fails if working sensors couldn't have given that reading, and then
+// treats its time as a gap.
 pub fn Gauge.update(edit self, reading: Reading) -> Update fails Fault {
   claim never allocates
   claim if succeeds and result == :counted {
     @nanocoulombs == old @nanocoulombs + Int(reading.microamps) * Int(reading.elapsed_ms)
   }
 
-  sample = checked(reading, @profile)
+  sample = checked(reading, @profile) catch fault {
+    @note_gap(u64(reading.elapsed_ms))
+    fail fault
+  }
+
   @decicelsius = sample.temperature
   @unmeasured_ms = min(@unmeasured_ms + sample.elapsed_ms, longest_unmeasured)
   if @basis == :unknown { return @guess(sample) }
@@ -131,6 +136,27 @@ pub fn Gauge.update(edit self, reading: Reading) -> Update fails Fault {
 
   @add_doubt(@profile.drift_microamps * sample.elapsed_ms + flow.abs().ceil_div(gain_tolerance))
   :counted
+}
+
+// Allows for a time that no reading covers, as when the gauge was switched off. The chair may have
+// been driven flat out meanwhile. Once that could have used more than a guess can be wrong by, the
+// level is guessed again from the next reading.
+pub fn Gauge.note_gap(edit self, milliseconds: u64) {
+  claim never allocates
+
+  if milliseconds == 0 { return }
+
+  // A longer gap could do no more than this one.
+  gap_ms = Int(min(milliseconds, longest_unmeasured))
+  @unmeasured_ms = min(@unmeasured_ms + gap_ms, longest_unmeasured)
+  @rest = Rest {}
+  @marks = Marks {}
+  if gap_ms.checked_mul(@profile.peak_microamps) is some(unseen)
+      and unseen <= charge_in(guess_margin, @capacity_mah) {
+    @add_doubt(unseen)
+  } else {
+    @basis = :unknown
+  }
 }
 
 // The best estimate of how full the pack is, from 0 to 100, or none while that's unknown.

@@ -263,3 +263,29 @@ test "charging and being pushed aren't taken for easy going, but standing with l
   gauge.drive(100, 2_000)
   expect gauge.mah_per_km() == 2_100
 }
+
+test "a short gap or a refused reading is assumed to have drawn all that the chair can" {
+  var skipped = rested_at(9), refused = rested_at(9)
+  before = skipped.doubt
+  skipped.note_gap(9_000)
+  expect skipped.doubt - before == 100 * nanocoulombs_per_mah
+  expect refused.update(at(0, 0, 9_000)) fails :voltage
+  expect refused == skipped
+}
+
+test "a gap spoils a rest and a span" {
+  var gauge = rested_at(9)
+  gauge.note_gap(1)
+  expect gauge.rest == Rest {}
+  gauge.move(-10_000, 5)
+  expect gauge.capacity_mah == 30_000
+}
+
+test "after a long gap the level is guessed again, and the capacity is kept" {
+  var gauge = rested_at(9)
+  gauge.move(-10_000, 5)
+  gauge.note_gap(each(u64(10 * minute), u64.max_value()))
+  expect gauge.range_metres() == 0
+  expect gauge.update(at(volts_at(7))) == :guessed
+  expect gauge.percent() == 70 and gauge.capacity_mah == 25_000 and gauge.range_metres() > 0
+}

@@ -18,6 +18,8 @@ pub data Profile {
   quiet_microamps: Amperage,
   // The most that the current sensor can be off by at zero, plus the pack's self-discharge.
   drift_microamps: Amperage,
+  // The most that the chair can draw. It's assumed for any time that has no reading.
+  peak_microamps: Amperage,
   // The most that the voltage of a rested pack can be off by, once its noise is averaged away.
   error_millivolts: Millivolts,
   // What the chair uses on warm, level ground. The range never assumes less.
@@ -35,6 +37,7 @@ pub const lithium_30ah = Profile {
   stranded: [1_000_000, 850_000, 550_000, 340_000, 210_000, 130_000, 80_000, 60_000],
   quiet_microamps: 150_000,
   drift_microamps: 25_000,
+  peak_microamps: 40_000_000,
   error_millivolts: 60,
   level_ground_mah_per_km: 1_050,
   hard_going_mah_per_km: 2_000,
