@@ -7,6 +7,8 @@ pub module
 
 must not panic
 
+part saving
+
 import ./core/ageing { Marks, Unmeasured, longest_unmeasured }
 import ./core/consumption { Consumption }
 import ./core/profile

@@ -289,3 +289,94 @@ test "after a long gap the level is guessed again, and the capacity is kept" {
   expect gauge.update(at(volts_at(7))) == :guessed
   expect gauge.percent() == 70 and gauge.capacity_mah == 25_000 and gauge.range_metres() > 0
 }
+
+// A gauge in the middle of a span, a leg and a rest's window, so that all of its state is in use.
+fn busy_gauge() -> Gauge {
+  var gauge = rested_at(10)
+  gauge.move(-10_000, 6)
+  gauge.move(-2_500, 5)
+  gauge.drive(1_250, 1_300)
+  for _ in 0..65 { _ = gauge.update(at(25_900, -10_000, minute)) }
+  gauge
+}
+
+type Tenths = Int where 0 <= it <= 10
+type Step = move(i16, Tenths) | travel(u16, u16) | chill(Decicelsius) | gap(u32) | raw(Reading)
+
+fn Step.readings(self) -> List<Reading> {
+  match self {
+    :move(mah, tenths) => [
+      at(half_full, i32(mah) * 1_000, hour),
+      at(volts_at(tenths), 7, hour),
+      at(volts_at(tenths), -7, 3 * minute),
+      at(volts_at(tenths), 0, 7 * minute),
+    ]
+    :travel(milliamps, metres) => [
+      Reading { ..at(half_full, i32(milliamps) * -1_000), millimetres: u32(metres) * 1_000 },
+    ]
+    :chill(temperature) => [Reading { ..at(half_full), decicelsius: i16(temperature) }]
+    :gap(elapsed_ms) => [at(0, 0, elapsed_ms)]
+    :raw(reading) => [reading]
+  }
+}
+
+test "a gauge restores exactly, whatever it has been through" (steps: List<Step>) {
+  var gauge = Gauge.new(lithium_30ah)
+  for reading in steps.flat_map(step => step.readings()) {
+    _ = gauge.update(reading) catch _ { :waiting }
+    expect Gauge.restore(lithium_30ah, gauge.save()) == gauge
+  }
+}
+
+test "starting up carries on from a good copy, and allows for the time since" {
+  gauge = busy_gauge()
+  expect Gauge.restore_or_new(lithium_30ah, gauge.save(), 0) == gauge
+  later = Gauge.restore_or_new(lithium_30ah, gauge.save(), day)
+  expect later.basis == :unknown and later.capacity_mah == 25_000
+}
+
+test "a copy with one or two flipped bits is refused" {
+  saved = busy_gauge().save()
+  for first in 0..8 * saved_size {
+    for second in first..min(first + 40, 8 * saved_size) {
+      var damaged = copy saved
+      damaged[first / 8] ^= u8(1) << (first % 8)
+      if second != first { damaged[second / 8] ^= u8(1) << (second % 8) }
+      expect Gauge.restore(lithium_30ah, damaged) fails :damaged
+    }
+  }
+}
+
+test "a short, long, blank or half-written copy gives a fresh gauge" {
+  saved = busy_gauge().save()
+  older = rested_at(3).save()
+  var copies: List<List<u8>> = [
+    List.filled(saved_size, u8(0)),
+    List.filled(saved_size, u8(0xff)),
+    concat([saved, [0]]),
+  ]
+
+  for size in 0..saved_size { copies.push(copy saved[..size]) }
+  for cut in 32..168 { copies.push(concat([saved[..cut], older[cut..]])) }
+  for damaged in copies {
+    expect Gauge.restore_or_new(lithium_30ah, damaged, 0) == Gauge.new(lithium_30ah)
+  }
+}
+
+test "a copy for another profile or format is refused" {
+  gauge = busy_gauge()
+  expect Gauge.restore(
+    Profile { ..lithium_30ah, rated_mah: 20_000 },
+    gauge.save(),
+  ) fails :other_profile
+
+  var words = gauge.words()
+  words[0] += 1 << 40
+  expect Gauge.restore(lithium_30ah, frame.seal(words)) fails :other_format
+}
+
+test "a number that's out of range is refused, even with a right checksum" {
+  var words = busy_gauge().words()
+  words[each(2..frame.word_count)] = each(Int.min_value(), Int.max_value())
+  expect Gauge.restore(lithium_30ah, frame.seal(words)) fails :damaged
+}

@@ -1,0 +1,47 @@
+// The envelope for saved state: little-endian 64-bit words, and then their CRC-32.
+import crc
+
+pub const word_count = 21
+const body_size = 8 * word_count
+pub const size = body_size + 4
+
+pub type Words = [Int; word_count]
+
+pub fn seal(words: Words) -> [u8; size] {
+  claim is_intact(result)
+  claim every i in 0..word_count { word_at(result, i) == words[i] }
+
+  var bytes = [u8(0); size]
+  for i in 0..word_count {
+    invariant every done in 0..i { word_at(bytes, done) == words[done] }
+
+    bytes.store_le64(8 * i, u64.wrap(words[i]))
+  }
+
+  bytes.store_le32(body_size, crc.crc32(0, bytes[..body_size]))
+  bytes
+}
+
+// Returns none if the bytes are damaged.
+pub fn unseal(bytes: [u8]) -> Words? {
+  claim (result is not none) == is_intact(bytes)
+  claim if result is some(words) {
+    every i in 0..word_count { words[i] == word_at(bytes, i) }
+  }
+
+  if bytes.size != size { return none }
+  if bytes.load_le32(body_size) != crc.crc32(0, bytes[..body_size]) { return none }
+  var words = [0; word_count]
+  for i in 0..word_count { words[i] = Int.wrap(bytes.load_le64(8 * i)) }
+  words
+}
+
+pub spec fn is_intact(bytes: [u8]) -> Bool {
+  bytes.size == size and bytes.load_le32(body_size) == crc.crc32_of(0, bytes[..body_size])
+}
+
+pub spec fn word_at(bytes: [u8], i: Int) -> Int {
+  require 0 <= i < word_count, bytes.size == size
+
+  Int.wrap(bytes.load_le64(8 * i))
+}

@@ -1,0 +1,150 @@
+// Saving a gauge, and restoring it.
+part of gauge
+
+import crc
+import ./core/ageing { Mark, MarkAge }
+import ./core/consumption { LegDistance, Rate }
+import ./core/frame
+import ./core/rest { Settling, WindowTime }
+
+pub const saved_size = 172
+
+// "gauge", and the layout's version. Change it whenever the words or their meanings change.
+const format_tag = 0x01_65_67_75_61_67
+
+// Why a saved copy wasn't restored.
+pub table Refusal | message: Str {
+  damaged         | "the saved state is damaged"
+  other_format    | "the saved state is from another version of the gauge"
+  other_profile   | "the saved state is for another profile"
+}
+
+pub Refusal is Shown {
+  fn text(self) -> Text { @message }
+}
+
+// All of the gauge's state but its profile, which is only fingerprinted.
+pub fn Gauge.save(self) -> [u8; saved_size] {
+  claim never allocates
+
+  frame.seal(@words())
+}
+
+// Returns exactly the gauge that was saved. If time has passed since then, call `note_gap` next.
+pub fn Gauge.restore(profile: Profile, saved: [u8]) -> Gauge fails Refusal {
+  claim never allocates
+
+  words = frame.unseal(saved) else fail :damaged
+  if words[0] != format_tag { fail :other_format }
+  if words[1] != fingerprint(profile) { fail :other_profile }
+  from_words(profile, words) else fail :damaged
+}
+
+// The usual way to start up. It carries on from a good copy, allowing for the time since that was
+// saved, and otherwise starts again with a cautious gauge.
+pub fn Gauge.restore_or_new(profile: Profile, saved: [u8], ms_since_saved: u64) -> Gauge {
+  claim never allocates
+
+  var gauge = Gauge.restore(profile, saved) catch _ { return Gauge.new(profile) }
+  gauge.note_gap(ms_since_saved)
+  gauge
+}
+
+fn Gauge.words(self) -> frame.Words {
+  fullest = mark_words(@marks.fullest)
+  emptiest = mark_words(@marks.emptiest)
+  [
+    format_tag,
+    fingerprint(@profile),
+    Int(@basis),
+    @nanocoulombs,
+    @doubt,
+    @capacity_mah,
+    @decicelsius,
+    @unmeasured_ms,
+    @rest.settling,
+    @rest.window_ms,
+    @rest.millivolt_ms,
+    fullest.0,
+    fullest.1,
+    fullest.2,
+    emptiest.0,
+    emptiest.1,
+    emptiest.2,
+    @consumption.short,
+    @consumption.long,
+    @consumption.leg_used,
+    @consumption.leg_mm,
+  ]
+}
+
+// A right checksum doesn't show that a gauge wrote the words, so each one's range is checked too.
+fn from_words(profile: Profile, words: frame.Words) -> Gauge? {
+  window_ms = try WindowTime.of(words[9])
+  millivolt_ms = words[10]
+  if not (0 <= millivolt_ms <= window_ms * units.max_millivolts) { return none }
+  Gauge {
+    profile,
+    basis: try Basis.all.get(words[2]),
+    nanocoulombs: try Nanocoulombs.of(words[3]),
+    doubt: try Doubt.of(words[4]),
+    capacity_mah: try MilliampHours.of(words[5]),
+    decicelsius: try Decicelsius.of(words[6]),
+    unmeasured_ms: try Unmeasured.of(words[7]),
+    rest: Rest { settling: try Settling.of(words[8]), window_ms, millivolt_ms },
+    marks: Marks {
+      fullest: if words[11] == no_mark {
+        none
+      } else {
+        try mark_of(words[11], words[12], words[13])
+      },
+      emptiest: if words[14] == no_mark {
+        none
+      } else {
+        try mark_of(words[14], words[15], words[16])
+      },
+    },
+    consumption: Consumption {
+      short: try Rate.of(words[17]),
+      long: try Rate.of(words[18]),
+      leg_used: try Nanocoulombs.of(words[19]),
+      leg_mm: try LegDistance.of(words[20]),
+    },
+  }
+}
+
+// This stands in place of a mark's level.
+const no_mark = -1
+
+fn mark_words(mark: Mark?) -> (Int, Int, Int) {
+  if mark is some(past) { (past.level, past.moved, past.age_ms) } else { (no_mark, 0, 0) }
+}
+
+fn mark_of(level: Int, moved: Int, age_ms: Int) -> Mark? {
+  Mark {
+    level: try Share.of(level),
+    moved: try Nanocoulombs.of(moved),
+    age_ms: try MarkAge.of(age_ms),
+  }
+}
+
+fn fingerprint(profile: Profile) -> Int {
+  var sum: u32 = 0
+  for number in profile.rest_millivolts { sum = with_number(sum, number) }
+  for number in profile.stranded { sum = with_number(sum, number) }
+  for number in [
+    profile.rated_mah,
+    profile.quiet_microamps,
+    profile.drift_microamps,
+    profile.peak_microamps,
+    profile.error_millivolts,
+    profile.level_ground_mah_per_km,
+    profile.hard_going_mah_per_km,
+  ] {
+    sum = with_number(sum, number)
+  }
+
+  Int(sum)
+}
+
+fn with_number(sum: u32, number: Int) -> u32 { crc.crc32(sum, u64.wrap(number).le_bytes()) }
