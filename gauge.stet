@@ -44,7 +44,7 @@ const gain_tolerance = 50
 // The reserve has a fixed part, which covers a hill at the end of the journey. The other part grows
 // with the journey, and covers going that's somewhat harder than it has been.
 const reserve_of_capacity = 5 * percent
-const reserve_percent_of_usable = 15
+const reserve_percent_of_usable = 20
 
 // The chair's hardware, or a simulation of it.
 pub port Sensors {

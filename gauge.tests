@@ -190,7 +190,7 @@ test "nothing is learned where the rest curve is too flat to trust" {
 test "a pack that goes unmeasured is trusted less, until it's measured" {
   var gauge = rested_at(10)
   before = gauge.doubt
-  for _ in 0..200 * day / hour { _ = gauge.update(at(volts_at(10), 0, hour)) }
+  for _ in 0..300 * day / hour { _ = gauge.update(at(volts_at(10), 0, hour)) }
   expect (gauge.doubt - before) / nanocoulombs_per_mah == 3_000
   gauge.move(-15_000, 5)
   gauge.move(15_000, 10)
@@ -214,10 +214,10 @@ test "the range is the usable charge, less the reserve, at the recent consumptio
   var gauge = rested_at(10)
   gauge.drive(1_000, 2_000)
 
-  // 30 Ah, less 8% that's stranded and 5% in reserve, is 26.1 Ah. 85% of that lasts 11.09 km.
-  expect gauge.range_metres() == 11_092
+  // 30 Ah, less 8% that's stranded and 5% in reserve, is 26.1 Ah. 80% of that lasts 10.44 km.
+  expect gauge.range_metres() == 10_440
   gauge.doubt = 6_100 * nanocoulombs_per_mah
-  expect gauge.range_metres() == 8_500
+  expect gauge.range_metres() == 8_000
 }
 
 test "no range is promised from an unknown level, or from a nearly empty pack" {

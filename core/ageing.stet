@@ -69,8 +69,8 @@ pub fn revised(capacity: MilliampHours, measured_mah: Int, rated: RatedCapacity)
 }
 
 // A pack goes on ageing while it isn't measured, as when it's only used for short trips. So the
-// gauge allows for a loss of 0.05% a day since the last measurement, up to 40%.
-pub const longest_unmeasured = 800 * day
+// gauge allows for a loss of 1% a month since the last measurement, up to 40%.
+pub const longest_unmeasured = 1_200 * day
 pub type Unmeasured = Int where 0 <= it <= longest_unmeasured
 
 pub fn possible_loss(unmeasured_ms: Unmeasured) -> Share {
