@@ -176,7 +176,9 @@ pub fn Gauge.range_metres_in(self, air: Decicelsius) -> Int {
   claim never allocates
 
   if @basis == :unknown { return 0 }
-  stranded = charge_in(@profile.stranded_at(min(air, @decicelsius)), @capacity_mah)
+
+  // This doesn't shrink with the capacity, because a worn pack sags more under the same load.
+  stranded = charge_in(@profile.stranded_at(min(air, @decicelsius)), @profile.rated_mah)
   certain = min(@nanocoulombs, charge_in(whole, @capacity_mah)) - @doubt
   usable = max(certain - stranded - charge_in(reserve_of_capacity, @capacity_mah), 0)
   spendable = usable * (100 - reserve_percent_of_usable) / 100

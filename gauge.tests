@@ -380,3 +380,14 @@ test "a number that's out of range is refused, even with a right checksum" {
   words[each(2..frame.word_count)] = each(Int.min_value(), Int.max_value())
   expect Gauge.restore(lithium_30ah, frame.seal(words)) fails :damaged
 }
+
+test "the cold strands as much charge in a worn pack as in a new one" {
+  var worn = rested_at(10), new = rested_at(10)
+  worn.move(-12_000, 5)
+  worn.move(12_000, 10)
+  worn.consumption = new.consumption
+  expect worn.capacity_mah == 24_000
+  lost_by_worn = worn.range_metres() - worn.range_metres_in(0)
+  lost_by_new = new.range_metres() - new.range_metres_in(0)
+  expect lost_by_new == 1_560 and (lost_by_worn - lost_by_new).abs() <= 1
+}

@@ -10,8 +10,8 @@ pub data Profile {
   rated_mah: RatedCapacity,
   // The voltage of a rested pack at 0%, 10% and so on to 100%.
   rest_millivolts: RestCurve,
-  // The share of the capacity that's still in the pack when the chair cuts out, at -40 °C, -30 °C
-  // and so on to 30 °C.
+  // The share of the rated capacity that's still in the pack when the chair cuts out, at -40
+  // °C, -30 °C and so on to 30 °C.
   stranded: ColdCurve,
   // The largest current, in either direction, at which the pack counts as resting. It has to be
   // above the chair's standby draw plus the sensor's bias and noise.
@@ -34,7 +34,7 @@ pub const lithium_30ah = Profile {
   rest_millivolts: [
     21_000, 23_800, 24_600, 25_060, 25_510, 26_000, 26_560, 27_180, 27_860, 28_600, 29_400,
   ],
-  stranded: [1_000_000, 850_000, 550_000, 340_000, 210_000, 130_000, 80_000, 60_000],
+  stranded: [1_000_000, 850_000, 600_000, 400_000, 210_000, 130_000, 80_000, 60_000],
   quiet_microamps: 150_000,
   drift_microamps: 25_000,
   peak_microamps: 40_000_000,
@@ -62,7 +62,7 @@ pub fn Profile.level_at(self, millivolts: Int) -> Share {
   whole
 }
 
-// The share of the capacity that's out of the chair's reach at this temperature, rounded up.
+// The share of the rated capacity that's out of the chair's reach at this temperature, rounded up.
 pub fn Profile.stranded_at(self, temperature: Decicelsius) -> Share {
   if temperature >= 300 { return @stranded[7] }
   step = (temperature + 400) / 100
