@@ -66,6 +66,19 @@ pub fn Chair.drive(edit self, ground: Ground) -> Bool {
   true
 }
 
+pub const steps_per_day = 24 * 3_600 / step_seconds
+
+// Takes one step of a plain day, which has three hours' drive round town and an evening's charge.
+pub fn Chair.follow_routine(edit self, step: Int) {
+  match step * step_seconds / 3_600 {
+    8..=10 => _ = @drive(:town)
+    16..=21 => _ = @charge()
+    else => @stand()
+  }
+}
+
+pub fn Chair.odometer_metres(self) -> Int { rounded(@metres) }
+
 // How far the chair would really get if it set off now, and drove until it first cut out.
 pub fn Chair.true_range_metres(self, ground: Ground) -> Int {
   var trial = copy self
