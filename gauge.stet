@@ -5,8 +5,6 @@
 
 pub module
 
-must not panic
-
 part saving
 
 import ./core/ageing { Marks, Unmeasured, longest_unmeasured }
@@ -88,6 +86,8 @@ pub type Gauge {
 // A cautious gauge for a pack that it knows nothing about. Until it has measured the capacity, it
 // only relies on 60% of the rated one.
 pub fn Gauge.new(profile: Profile) -> Gauge {
+  claim result.basis == :unknown
+
   Gauge {
     profile,
     capacity_mah: profile.rated_mah,
@@ -108,9 +108,30 @@ pub fn Gauge.poll(edit self) -> Update fails Fault uses Sensors { @update(Sensor
 // treats its time as a gap.
 pub fn Gauge.update(edit self, reading: Reading) -> Update fails Fault {
   claim never allocates
-  claim if succeeds and result == :counted {
-    @nanocoulombs == old @nanocoulombs + Int(reading.microamps) * Int(reading.elapsed_ms)
+  claim never panics
+  claim fails == not is_possible(reading, old @profile)
+  claim @profile == old @profile
+
+  // A running count takes exactly the reading's charge, unless the pack has rested.
+  spec exact = old @nanocoulombs + reading.microamps * reading.elapsed_ms
+  claim if succeeds and result == :counted { @nanocoulombs == exact }
+  claim if succeeds and old @basis != :unknown {
+    match result {
+      :counted => @basis == old @basis
+      :corrected | :relearned => is_quiet(reading, @profile) and (old self).has_settled()
+      :lost => not (-max_charge <= exact <= max_charge)
+      :waiting | :guessed => false
+    }
   }
+
+  // Only a warm rest changes the capacity, and only if an earlier one was 40% or more away.
+  claim @capacity_mah == old @capacity_mah or (succeeds and result == :relearned)
+  claim if succeeds and result == :relearned {
+    reading.decicelsius >= 100 and (old self).recalls_rest_far_from(@level())
+  }
+
+  // Any cold reading ends a span, so the next measurement starts from a later, warm rest.
+  claim if reading.decicelsius < 100 and succeeds { @recalls_no_rest() }
 
   sample = checked(reading, @profile) catch fault {
     @note_gap(u64(reading.elapsed_ms))
@@ -119,10 +140,9 @@ pub fn Gauge.update(edit self, reading: Reading) -> Update fails Fault {
 
   @decicelsius = sample.temperature
   @unmeasured_ms = min(@unmeasured_ms + sample.elapsed_ms, longest_unmeasured)
-  if @basis == :unknown { return @guess(sample) }
-
   flow = sample.flow()
   if @is_warm() { @marks.advance(flow, sample.elapsed_ms) } else { @marks = Marks {} }
+  if @basis == :unknown { return @guess(sample) }
 
   if sample.microamps.abs() > @profile.quiet_microamps {
     @rest = Rest {}
@@ -145,6 +165,7 @@ pub fn Gauge.update(edit self, reading: Reading) -> Update fails Fault {
 // level is guessed again from the next reading.
 pub fn Gauge.note_gap(edit self, milliseconds: u64) {
   claim never allocates
+  claim never panics
 
   if milliseconds == 0 { return }
 
@@ -163,6 +184,8 @@ pub fn Gauge.note_gap(edit self, milliseconds: u64) {
 
 // The best estimate of how full the pack is, from 0 to 100, or none while that's unknown.
 pub fn Gauge.percent(self) -> Int? {
+  claim never panics
+
   if @basis == :unknown { return none }
   (@nanocoulombs / charge_in(percent, @capacity_mah)).clamp(0, 100)
 }
@@ -174,6 +197,12 @@ pub fn Gauge.range_metres(self) -> Int { @range_metres_in(@decicelsius) }
 // warm, since the pack will cool on the way. Warm air doesn't raise the range of a cold pack.
 pub fn Gauge.range_metres_in(self, air: Decicelsius) -> Int {
   claim never allocates
+  claim never panics
+  claim if @basis == :unknown { result == 0 } else { result >= 0 }
+
+  // Even on level ground, a promise never needs more than 80% of the charge that's surely there.
+  claim result == 0
+    or result * @profile.level_ground_mah_per_km * 3_600_000 * 100 <= (@nanocoulombs - @doubt) * 80
 
   if @basis == :unknown { return 0 }
 
@@ -196,6 +225,10 @@ fn Gauge.guess(edit self, sample: Sample) -> Update {
 }
 
 fn Gauge.correct(edit self, millivolts: Millivolts) -> Update {
+  claim result is :corrected | :relearned
+  claim @level() == @profile.level_at(millivolts)
+  claim if result == :relearned { @is_warm() and (old self).recalls_rest_far_from(@level()) }
+
   has_relearned = @relearn(millivolts)
   @set_from_voltage(millivolts, 0)
   @basis = :rested
@@ -229,4 +262,32 @@ inline fn Gauge.add_doubt(edit self, charge: Int) {
   require 0 <= charge <= 1 << 62
 
   @doubt = min(@doubt + charge, max_charge)
+}
+
+// The claims above, and those in proved.stet, are written in terms of these definitions.
+
+spec fn is_possible(reading: Reading, profile: Profile) -> Bool {
+  reading.elapsed_ms <= 3_600_000
+    and -500_000_000 <= reading.microamps <= 500_000_000
+    and profile.rest_millivolts[0] / 2 <= reading.millivolts
+    and reading.millivolts <= min(profile.rest_millivolts[10] * 11 / 10, 120_000)
+    and -400 <= reading.decicelsius <= 850
+}
+
+internal spec fn is_quiet(reading: Reading, profile: Profile) -> Bool {
+  -profile.quiet_microamps <= reading.microamps <= profile.quiet_microamps
+}
+
+internal spec fn Gauge.settling(self) -> Int { @rest.settling }
+spec fn Gauge.has_settled(self) -> Bool { @rest.settling == rest.settling_needed }
+spec fn Gauge.recalls_no_rest(self) -> Bool { @marks.fullest is none and @marks.emptiest is none }
+
+spec fn Gauge.level(self) -> Int { @nanocoulombs / (@capacity_mah * 3_600) }
+
+spec fn Gauge.recalls_rest_far_from(self, level: Int) -> Bool {
+  is_far(@marks.fullest, level) or is_far(@marks.emptiest, level)
+}
+
+spec fn is_far(mark: ageing.Mark?, level: Int) -> Bool {
+  mark is some(past) and (level >= past.level + 400_000 or level <= past.level - 400_000)
 }

@@ -26,6 +26,8 @@ pub Refusal is Shown {
 // All of the gauge's state but its profile, which is only fingerprinted.
 pub fn Gauge.save(self) -> [u8; saved_size] {
   claim never allocates
+  claim never panics
+  claim frame.is_intact(result)
 
   frame.seal(@words())
 }
@@ -33,6 +35,7 @@ pub fn Gauge.save(self) -> [u8; saved_size] {
 // Returns exactly the gauge that was saved. If time has passed since then, call `note_gap` next.
 pub fn Gauge.restore(profile: Profile, saved: [u8]) -> Gauge fails Refusal {
   claim never allocates
+  claim never panics
 
   words = frame.unseal(saved) else fail :damaged
   if words[0] != format_tag { fail :other_format }
@@ -44,6 +47,8 @@ pub fn Gauge.restore(profile: Profile, saved: [u8]) -> Gauge fails Refusal {
 // saved, and otherwise starts again with a cautious gauge.
 pub fn Gauge.restore_or_new(profile: Profile, saved: [u8], ms_since_saved: u64) -> Gauge {
   claim never allocates
+  claim never panics
+  claim if not frame.is_intact(saved) { result == Gauge.new(profile) }
 
   var gauge = Gauge.restore(profile, saved) catch _ { return Gauge.new(profile) }
   gauge.note_gap(ms_since_saved)

@@ -45,3 +45,17 @@ pub spec fn word_at(bytes: [u8], i: Int) -> Int {
 
   Int.wrap(bytes.load_le64(8 * i))
 }
+
+pub proof fn changed_byte_shows(bytes: [u8], at: Int, byte: u8) {
+  require is_intact(bytes), 0 <= at < size, bytes[at] != byte
+
+  claim not is_intact(bytes.with_item_at(at, byte))
+
+  changed = bytes.with_item_at(at, byte)
+  if at < body_size {
+    crc.crc32_shows_change(0, bytes[..body_size], at, byte)
+    prove changed[..body_size] == bytes[..body_size].with_item_at(at, byte)
+  } else {
+    prove changed[..body_size] == bytes[..body_size]
+  }
+}

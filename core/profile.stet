@@ -79,3 +79,9 @@ pub fn Profile.could_read(self, millivolts: Int) -> Bool {
 pub fn Profile.level_error_at(self, millivolts: Millivolts) -> Int {
   (@level_at(millivolts) - @level_at(millivolts - @error_millivolts)).abs()
 }
+
+pub proof fn colder_strands_more(profile: Profile, colder: Decicelsius, warmer: Decicelsius) {
+  require colder <= warmer
+
+  claim profile.stranded_at(colder) >= profile.stranded_at(warmer) by { cases (colder + 400) / 100 }
+}

@@ -1,0 +1,86 @@
+// Laws that take several calls to state. This file has no "pub module" line, so the package's users
+// can't import it.
+import ./core/frame
+import ./core/profile
+import ./gauge { Decicelsius, Gauge, Reading, is_quiet }
+
+// However many readings are counted, the count moves by exactly their total charge.
+pub fn count_all(edit battery: Gauge, readings: [Reading]) -> Bool {
+  claim if result {
+    battery.nanocoulombs
+      == old battery.nanocoulombs + readings.sum(each => each.microamps * each.elapsed_ms)
+  }
+
+  for at, reading in readings {
+    invariant battery.nanocoulombs
+      == old battery.nanocoulombs + readings[..at].sum(each => each.microamps * each.elapsed_ms)
+
+    update = battery.update(reading) catch _ { return false }
+    if update != :counted { return false }
+  }
+
+  true
+}
+
+// After any current that's more than quiet, the voltage corrects nothing for an hour.
+pub fn is_corrected_after_load(edit battery: Gauge, load: Reading, later: [Reading]) -> Bool {
+  claim if result and not is_quiet(load, old battery.profile) {
+    later.sum(each => each.elapsed_ms) >= 3_600_000
+  }
+
+  first = battery.update(load) catch _ { return false }
+  if first != :counted { return false }
+  for at, reading in later {
+    invariant if not is_quiet(load, old battery.profile) {
+      battery.settling() <= 4 * later[..at].sum(each => each.elapsed_ms)
+    }
+
+    update = battery.update(reading) catch _ { continue }
+    if update is :corrected | :relearned { return true }
+  }
+
+  false
+}
+
+// A cold spell of any length leaves the capacity as it was.
+pub fn go_through_spell(edit battery: Gauge, readings: [Reading]) {
+  claim if readings.all(each => each.decicelsius < 100) {
+    battery.capacity_mah == old battery.capacity_mah
+  }
+
+  for reading in readings {
+    _ = battery.update(reading) catch _ { continue }
+  }
+}
+
+pub proof fn colder_is_never_further(battery: Gauge, colder: Decicelsius, warmer: Decicelsius) {
+  require colder <= warmer
+
+  claim battery.range_metres_in(colder) <= battery.range_metres_in(warmer)
+
+  profile.colder_strands_more(
+    battery.profile,
+    min(colder, battery.decicelsius),
+    min(warmer, battery.decicelsius),
+  )
+}
+
+pub fn restores_exactly(battery: Gauge) -> Bool {
+  claim result
+
+  restored = Gauge.restore(battery.profile, battery.save()) catch _ { return false }
+  restored == battery
+}
+
+// A copy with any one byte changed gives way to a fresh gauge.
+pub fn refuses_changed_byte(battery: Gauge, at: Int, byte: u8, ms_since_saved: u64) -> Bool {
+  require 0 <= at < gauge.saved_size
+
+  claim result
+
+  var saved = battery.save()
+  if saved[at] == byte { return true }
+  proof frame.changed_byte_shows(saved, at, byte)
+  saved[at] = byte
+  Gauge.restore_or_new(battery.profile, saved, ms_since_saved) == Gauge.new(battery.profile)
+}
