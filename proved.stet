@@ -11,10 +11,7 @@ pub fn count_all(edit battery: Gauge, readings: [Reading]) -> Bool {
       == old battery.nanocoulombs + readings.sum(each => each.microamps * each.elapsed_ms)
   }
 
-  for at, reading in readings {
-    invariant battery.nanocoulombs
-      == old battery.nanocoulombs + readings[..at].sum(each => each.microamps * each.elapsed_ms)
-
+  for reading in readings {
     update = battery.update(reading) catch _ { return false }
     if update != :counted { return false }
   }

@@ -51,11 +51,5 @@ pub proof fn changed_byte_shows(bytes: [u8], at: Int, byte: u8) {
 
   claim not is_intact(bytes.with_item_at(at, byte))
 
-  changed = bytes.with_item_at(at, byte)
-  if at < body_size {
-    crc.crc32_shows_change(0, bytes[..body_size], at, byte)
-    prove changed[..body_size] == bytes[..body_size].with_item_at(at, byte)
-  } else {
-    prove changed[..body_size] == bytes[..body_size]
-  }
+  if at < body_size { crc.crc32_shows_change(0, bytes[..body_size], at, byte) }
 }

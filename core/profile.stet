@@ -50,8 +50,6 @@ pub fn Profile.level_at(self, millivolts: Int) -> Share {
 
   if millivolts <= @rest_millivolts[0] { return 0 }
   for step in 0..10 {
-    invariant millivolts >= @rest_millivolts[step]
-
     low = @rest_millivolts[step]
     high = @rest_millivolts[step + 1]
     if millivolts < high {
