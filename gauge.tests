@@ -391,3 +391,82 @@ test "the cold strands as much charge in a worn pack as in a new one" {
   lost_by_new = new.range_metres() - new.range_metres_in(0)
   expect lost_by_new == 1_560 and (lost_by_worn - lost_by_new).abs() <= 1
 }
+
+// A plain version of the count, which keeps every reading and works each answer out from scratch.
+// It takes the capacity from the gauge, but checks that each change has two rests to account for
+// it.
+type Model { history: List<Reading> = [], rests: List<(Int, Int)> = [], start: Int, since: Int = 0 }
+
+fn Model.charge_from(self, index: Int) -> Int {
+  @history[index..].sum(each => Int(each.microamps) * Int(each.elapsed_ms))
+}
+
+// The mean voltage, if the last reading ends ten minutes' averaging of a settled pack.
+fn Model.rested_millivolts(self) -> Int? {
+  quiet_from = (@history.find_last_where(each => Int(each.microamps).abs() > 150_000) else -1) + 1
+  var settled = 0, time = 0, total = 0, mean: Int? = none
+  for each in @history[quiet_from..] {
+    mean = none
+    hours_needed = if each.decicelsius < -50 { 4 } else if each.decicelsius < 100 { 2 } else { 1 }
+    if settled < 4 * hour {
+      settled += 4 * Int(each.elapsed_ms) / hours_needed
+      continue
+    }
+
+    time += Int(each.elapsed_ms)
+    total += Int(each.elapsed_ms) * Int(each.millivolts)
+    if time >= 10 * minute {
+      mean = total / time
+      (time, total) = (0, 0)
+    }
+  }
+
+  mean
+}
+
+// The capacities that a rest at this level could measure.
+fn Model.measurements(self, level: Int) -> List<Int> {
+  @rests.filter_map(((index, earlier)) => {
+    span = @history[index - 1..]
+    is_fit = (level - earlier).abs() >= 400_000
+      and span.all(each => each.decicelsius >= 100)
+      and span[1..].sum(each => Int(each.elapsed_ms)) <= day
+    if is_fit { @charge_from(index) / ((level - earlier) * 3_600) } else { none }
+  })
+}
+
+test "the gauge agrees with a plain version that keeps every reading" (steps: List<Step>) {
+  var gauge = started_at(half_full), model = Model { start: 15_000 * nanocoulombs_per_mah }
+  warm_up: List<Step> = [:move(0, 9), :move(-10_000, 5)]
+  for reading in (warm_up + steps).flat_map(step => step.readings()) {
+    // The model has no gaps, so it leaves out what a gauge refuses. Other tests cover those.
+    var next = gauge
+    update = next.update(reading) catch _ { continue }
+    if update == :lost { return }
+    before = replace(edit gauge, next).capacity_mah
+
+    model.history.push(reading)
+    if model.rested_millivolts() is some(millivolts) {
+      level = lithium_30ah.level_at(millivolts)
+      if update == :relearned {
+        expect model.measurements(level)
+          .any(mah => gauge.capacity_mah == min(mah, before + (mah - before) / 4))
+      } else {
+        expect update == :corrected and gauge.capacity_mah == before
+      }
+
+      model.start = level * gauge.capacity_mah * 3_600
+      model.since = model.history.size
+      model.rests.push((model.history.size, level))
+    } else {
+      expect update == :counted and gauge.capacity_mah == before
+    }
+
+    expect gauge.nanocoulombs == model.start + model.charge_from(model.since)
+  }
+}
+
+// If this fails, copies that are already saved would be misread, so change `format_tag` as well.
+test "the saved layout stays as it is" {
+  expect crc.crc32(0, busy_gauge().save()[..saved_size - 4]) == 992_608_305
+}
