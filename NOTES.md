@@ -15,3 +15,25 @@
 5. Capacity is only relearned between rests at well separated charge levels.
 6. Saved state restores exactly, and a damaged copy gives way to a cautious fresh estimate.
 7. No reading and no saved copy can crash the gauge or make its state grow.
+
+## Other rules
+- A pack has rested once its current has been quiet for an hour (two below 10 °C, and four below
+  -5 °C). Its voltage is then averaged, and corrects the count every ten minutes.
+- With no level to go on, the gauge guesses from the first reading that isn't on charge, and doubts
+  15% of the capacity. A guess that's made while driving is low, and stays so until a rest.
+- The doubt grows by the profile's drift and by 2% of the charge that's counted.
+- Capacity is measured between rests that are at least 40% apart and within a day of each other, with
+  no gap and nothing below 10 °C between them, and where the voltage gives the level to within 2.5%.
+- A lower measurement is believed at once, and a higher one a quarter at a time. One that's under 10%
+  or over 125% of the rated capacity is ignored.
+- While the capacity goes unmeasured, the range allows for a loss of 1% a month, up to 40%. A fresh
+  gauge allows the full 40%, so it may promise too much for a pack that's worse than that. The next
+  measurement removes the allowance.
+- Consumption is the higher of two running averages, over about 2 km and 10 km, and never less than
+  the profile's figure for level ground. It includes what's drawn while standing, if that's more than
+  quiet. A descent earns no credit, and being pushed isn't counted.
+- A reading is impossible if it covers more than an hour, or has over 500 A, a temperature outside
+  -40 °C to 85 °C, or a voltage under half of empty or over 110% of full. Its time counts as a gap.
+- A gap is assumed to have drawn the profile's peak current. If that comes to more than 15% of the
+  capacity, the level is guessed again. The learned capacity and the consumption are kept.
+- A saved copy belongs to one profile. Changing any figure in the profile starts a fresh estimate.

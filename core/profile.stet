@@ -10,8 +10,8 @@ pub data Profile {
   rated_mah: RatedCapacity,
   // The voltage of a rested pack at 0%, 10% and so on to 100%.
   rest_millivolts: RestCurve,
-  // The share of the rated capacity that's still in the pack when the chair cuts out, at -40
-  // °C, -30 °C and so on to 30 °C.
+  // The share of the rated capacity that's still in the pack when the chair cuts out. There's
+  // a point for every ten degrees from -40 °C to 30 °C.
   stranded: ColdCurve,
   // The largest current, in either direction, at which the pack counts as resting. It has to be
   // above the chair's standby draw plus the sensor's bias and noise.
