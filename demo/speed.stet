@@ -1,26 +1,55 @@
-// Times the gauge alone on two years of readings, by replaying one simulated day.
-import gauge { Gauge, Reading, Sensors, lithium_30ah }
-import ../sim/chair { Chair, steps_per_day }
-import ../sim/pack { Pack }
+// Times the gauge on two years of a chair's readings, as a display would use it. It asks for the
+// percentage and the range after every reading, saves every ten minutes and restores once a day.
+//
+//     speed [CHAIRS [DAYS]]
+//
+// Every chair has its own gauge and the same readings. Simulating those isn't timed.
+import gauge { Gauge, lithium_30ah, saved_size }
+import ../sim/log { Entry, Logger }
+
+const readings_between_saves = 120
+
+// Sums of all that was shown and saved, so that two builds' answers can be compared.
+data Totals { percents: Int = 0, metres: Int = 0, checksums: Int = 0 }
+
+data BadCount { text: Text }
 
 fn main() {
-  readings = one_day()
-  var battery = Gauge.new(lithium_30ah), relearned = 0
-  start = Clock.monotonic()
-  for _ in 0..730 {
-    for reading in readings { relearned += Int(battery.update(reading) == :relearned) }
+  args = Env.args()
+  chairs = count_from(args.get(0) else "100")
+  days = count_from(args.get(1) else "730")
+
+  var flash = List.filled(chairs, Gauge.new(lithium_30ah).save())
+  var logger = Logger.new(seed: 1), totals = Totals {}, took = 0s, readings = 0
+  for _ in 0..days {
+    logger.next_day()
+    start = Clock.monotonic()
+    for edit saved in flash { run_day(edit saved, logger.entries, edit totals) }
+    took += Clock.monotonic() - start
+    readings += chairs * logger.entries.size
   }
 
-  took = Clock.monotonic() - start
-  Console.print("{730 * readings.size} readings and {relearned} measurements of capacity in {took}")
+  Console.print("{totals}")
+  each_ns = took.float_seconds() * 1e9 / F64(readings)
+  Log.line("{readings} readings in {took}, which is {each_ns.to_fixed(2)} ns each")
 }
 
-fn one_day() -> List<Reading> {
-  var chair = Chair.new(Pack.new()), readings = List<Reading>()
-  for step in 0..steps_per_day {
-    chair.follow_routine(step)
-    readings.push(with Sensors = edit chair { Sensors.read() })
+fn count_from(text: Str) -> Size { Size.of(text.to_int() else -1) else fail BadCount { text } }
+
+fn run_day(edit saved: [u8; saved_size], entries: [Entry], edit totals: Totals) {
+  var battery = Gauge.restore_or_new(lithium_30ah, saved, ms_since_saved: 0)
+  var percents = 0, metres = 0
+  for spell in entries.chunks(readings_between_saves) {
+    for entry in spell {
+      _ = battery.update(entry.reading)
+      percents += battery.percent() else 0
+      metres += battery.range_metres_in(entry.air)
+    }
+
+    saved = battery.save()
+    totals.checksums += saved.load_le32(saved_size - 4)
   }
 
-  readings
+  totals.percents += percents
+  totals.metres += metres
 }
