@@ -1,0 +1,258 @@
+// The gauge as it was before it was tuned, for the tests to compare with the real one. It takes
+// every rule one reading at a time, and shares only its types with the real gauge.
+import crc
+import ../gauge { Basis, Fault, Profile, Reading, Update }
+
+const hour = 3_600_000
+const day = 24 * hour
+const whole = 1_000_000
+const max_charge = 2_000_000 * 3_600_000_000
+const max_rate = 1_000_000 * 3_600_000
+const longest_unmeasured = 1_200 * day
+
+pub data Mark { level: Int, moved: Int = 0, age_ms: Int = 0 }
+
+pub data PlainGauge {
+  profile: Profile,
+  basis: Basis = :unknown,
+  nanocoulombs: Int = 0,
+  doubt: Int = 0,
+  capacity_mah: Int,
+  decicelsius: Int = 0,
+  unmeasured_ms: Int = longest_unmeasured,
+  settling: Int = 0,
+  window_ms: Int = 0,
+  millivolt_ms: Int = 0,
+  fullest: Mark? = none,
+  emptiest: Mark? = none,
+  short_rate: Int,
+  long_rate: Int,
+  leg_used: Int = 0,
+  leg_mm: Int = 0,
+}
+
+pub fn PlainGauge.new(profile: Profile) -> PlainGauge {
+  rate = profile.hard_going_mah_per_km * 3_600_000
+  PlainGauge { profile, capacity_mah: profile.rated_mah, short_rate: rate, long_rate: rate }
+}
+
+pub fn PlainGauge.update(edit self, reading: Reading) -> Update fails Fault {
+  if fault_in(reading, @profile) is some(fault) {
+    @note_gap(u64(reading.elapsed_ms))
+    fail fault
+  }
+
+  elapsed_ms = Int(reading.elapsed_ms)
+  flow = Int(reading.microamps) * elapsed_ms
+  @decicelsius = reading.decicelsius
+  @unmeasured_ms = min(@unmeasured_ms + elapsed_ms, longest_unmeasured)
+  @fullest = if @decicelsius >= 100 { advanced(@fullest, flow, elapsed_ms) } else { none }
+  @emptiest = if @decicelsius >= 100 { advanced(@emptiest, flow, elapsed_ms) } else { none }
+  if @basis == :unknown {
+    if reading.microamps > @profile.quiet_microamps { return :waiting }
+    @set_from_voltage(reading.millivolts, margin: 150_000)
+    @basis = :guessed
+    @forget_rests()
+    return :guessed
+  }
+
+  if Int(reading.microamps).abs() > @profile.quiet_microamps {
+    (@settling, @window_ms, @millivolt_ms) = (0, 0, 0)
+    if reading.microamps < 0 or reading.millimetres > 0 { @travel(-flow, reading.millimetres) }
+  } else if @settling < 4 * hour {
+    speed = if @decicelsius >= 100 { 4 } else if @decicelsius >= -50 { 2 } else { 1 }
+    @settling = min(@settling + speed * elapsed_ms, 4 * hour)
+  } else {
+    @window_ms += elapsed_ms
+    @millivolt_ms += Int(reading.millivolts) * elapsed_ms
+    if @window_ms >= 600_000 { return @correct() }
+  }
+
+  if (@nanocoulombs + flow).abs() > max_charge {
+    @basis = :unknown
+    return :lost
+  }
+
+  @nanocoulombs += flow
+  @doubt = min(@doubt + @profile.drift_microamps * elapsed_ms + flow.abs().ceil_div(50), max_charge)
+  :counted
+}
+
+pub fn PlainGauge.note_gap(edit self, milliseconds: u64) {
+  if milliseconds == 0 { return }
+  gap_ms = Int(min(milliseconds, longest_unmeasured))
+  @unmeasured_ms = min(@unmeasured_ms + gap_ms, longest_unmeasured)
+  @forget_rests()
+  if gap_ms.checked_mul(@profile.peak_microamps) is some(unseen) and unseen <= @charge(150_000) {
+    @doubt = min(@doubt + unseen, max_charge)
+  } else {
+    @basis = :unknown
+  }
+}
+
+pub fn PlainGauge.percent(self) -> Int? {
+  if @basis == :unknown { none } else { (@nanocoulombs / @charge(10_000)).clamp(0, 100) }
+}
+
+pub fn PlainGauge.range_metres_in(self, air: Int) -> Int {
+  if @basis == :unknown { return 0 }
+  stranded = stranded_at(@profile, min(air, @decicelsius)) * @profile.rated_mah * 3_600
+  usable = max(min(@nanocoulombs, @charge(whole)) - @doubt - stranded - @charge(50_000), 0)
+  level_rate = @profile.level_ground_mah_per_km * 3_600_000
+  usable * 80 / 100 / max(max(@short_rate, @long_rate), level_rate)
+}
+
+pub fn PlainGauge.save(self) -> List<u8> {
+  fullest = @fullest else Mark { level: -1 }
+  emptiest = @emptiest else Mark { level: -1 }
+  var bytes = bytes_of([
+    0x01_65_67_75_61_67,
+    fingerprint(@profile),
+    Int(@basis),
+    @nanocoulombs,
+    @doubt,
+    @capacity_mah,
+    @decicelsius,
+    @unmeasured_ms,
+    @settling,
+    @window_ms,
+    @millivolt_ms,
+    fullest.level,
+    fullest.moved,
+    fullest.age_ms,
+    emptiest.level,
+    emptiest.moved,
+    emptiest.age_ms,
+    @short_rate,
+    @long_rate,
+    @leg_used,
+    @leg_mm,
+  ])
+
+  bytes.put_le32(crc.crc32(0, bytes))
+  bytes
+}
+
+fn fault_in(reading: Reading, profile: Profile) -> Fault? {
+  highest = min(profile.rest_millivolts[10] * 11 / 10, 120_000)
+  if reading.elapsed_ms > hour { return :interval }
+  if Int(reading.microamps).abs() > 500_000_000 { return :current }
+  if not (profile.rest_millivolts[0] / 2 <= reading.millivolts <= highest) { return :voltage }
+  if not (-400 <= reading.decicelsius <= 850) { return :temperature }
+  none
+}
+
+fn PlainGauge.charge(self, share: Int) -> Int { share * @capacity_mah * 3_600 }
+
+fn PlainGauge.forget_rests(edit self) {
+  (@settling, @window_ms, @millivolt_ms) = (0, 0, 0)
+  @fullest = none
+  @emptiest = none
+}
+
+fn PlainGauge.travel(edit self, used: Int, millimetres: Int) {
+  @leg_used = (@leg_used + used).clamp(-max_charge, max_charge)
+  @leg_mm += millimetres
+  if @leg_mm < 100_000 { return }
+  metres = @leg_mm / 1_000
+  rate = @leg_used.ceil_div(metres).clamp(0, max_rate)
+  @short_rate = blend(@short_rate, rate, min(metres, 2_000), 2_000)
+  @long_rate = blend(@long_rate, rate, min(metres, 10_000), 10_000)
+  (@leg_used, @leg_mm) = (0, 0)
+}
+
+fn blend(average: Int, rate: Int, metres: Int, horizon: Int) -> Int {
+  (average * (horizon - metres) + rate * metres).ceil_div(horizon)
+}
+
+fn PlainGauge.correct(edit self) -> Update {
+  millivolts = @millivolt_ms / @window_ms
+  (@window_ms, @millivolt_ms) = (0, 0)
+  has_relearned = @decicelsius >= 100
+    and level_error_at(@profile, millivolts) <= 25_000
+    and @relearn(level_at(@profile, millivolts))
+  @set_from_voltage(millivolts, margin: 0)
+  @basis = :rested
+  if has_relearned { :relearned } else { :corrected }
+}
+
+fn PlainGauge.relearn(edit self, level: Int) -> Bool {
+  mah = measured(@fullest, level) else measured(@emptiest, level) else {
+    if level >= (@fullest?.level else 0) - 10_000 { @fullest = Mark { level } }
+    if level <= (@emptiest?.level else whole) + 10_000 { @emptiest = Mark { level } }
+    return false
+  }
+
+  @fullest = Mark { level }
+  @emptiest = Mark { level }
+  if not (@profile.rated_mah / 10 <= mah <= @profile.rated_mah * 5 / 4) { return false }
+  @capacity_mah = min(mah, @capacity_mah + (mah - @capacity_mah) / 4)
+  @unmeasured_ms = 0
+  true
+}
+
+fn PlainGauge.set_from_voltage(edit self, millivolts: Int, margin: Int) {
+  level = level_at(@profile, millivolts)
+  aged_away = level * (@unmeasured_ms / (longest_unmeasured / 400_000)) / whole
+  @nanocoulombs = @charge(level)
+  @doubt = @charge(min(margin + level_error_at(@profile, millivolts) + aged_away, level))
+}
+
+fn advanced(mark: Mark?, flow: Int, elapsed_ms: Int) -> Mark? {
+  past = try mark
+  now = Mark { level: past.level, moved: past.moved + flow, age_ms: past.age_ms + elapsed_ms }
+  if now.moved.abs() <= max_charge and now.age_ms <= day { now } else { none }
+}
+
+fn measured(mark: Mark?, level: Int) -> Int? {
+  past = try mark
+  span = level - past.level
+  if span.abs() < 400_000 { none } else { past.moved / (span * 3_600) }
+}
+
+fn level_at(profile: Profile, millivolts: Int) -> Int {
+  if millivolts <= profile.rest_millivolts[0] { return 0 }
+  for step in 0..10 {
+    low = profile.rest_millivolts[step]
+    high = profile.rest_millivolts[step + 1]
+    if millivolts < high {
+      return step * 100_000 + (millivolts - low) * 100_000 / (high - low)
+    }
+  }
+
+  whole
+}
+
+fn level_error_at(profile: Profile, millivolts: Int) -> Int {
+  (level_at(profile, millivolts) - level_at(profile, millivolts - profile.error_millivolts)).abs()
+}
+
+fn stranded_at(profile: Profile, temperature: Int) -> Int {
+  if temperature >= 300 { return profile.stranded[7] }
+  step = (temperature + 400) / 100
+  past = (temperature + 400) % 100
+  profile.stranded[step] - (profile.stranded[step] - profile.stranded[step + 1]) * past / 100
+}
+
+fn fingerprint(profile: Profile) -> Int {
+  var numbers = List<Int>()
+  for number in profile.rest_millivolts { numbers.push(number) }
+  for number in profile.stranded { numbers.push(number) }
+  numbers.extend([
+    profile.rated_mah,
+    profile.quiet_microamps,
+    profile.drift_microamps,
+    profile.peak_microamps,
+    profile.error_millivolts,
+    profile.level_ground_mah_per_km,
+    profile.hard_going_mah_per_km,
+  ])
+
+  Int(crc.crc32(0, bytes_of(numbers)))
+}
+
+fn bytes_of(numbers: [Int]) -> List<u8> {
+  var bytes = List<u8>()
+  for number in numbers { bytes.put_le64(u64.wrap(number)) }
+  bytes
+}
