@@ -7,11 +7,14 @@ pub module
 
 part saving
 
+import hint
 import ./core/ageing { Marks, Unmeasured, longest_unmeasured }
 import ./core/consumption { Consumption }
+import ./core/prepared { Prepared }
 import ./core/profile
 import ./core/reading { Sample, checked }
 import ./core/rest { Rest }
+import ./core/stretch { Stretch }
 import ./core/units { charge_in, max_charge, percent, whole }
 
 pub type Reading = reading.Reading
@@ -35,9 +38,6 @@ pub const lithium_30ah: Profile = profile.lithium_30ah
 
 // A pack that has just come off its charger can read this much fuller than it is.
 const guess_margin = 15 * percent
-
-// The current sensor's scale may be off by one part in this many.
-const gain_tolerance = 50
 
 // The reserve has a fixed part, which covers a hill at the end of the journey. The other part grows
 // with the journey, and covers going that's somewhat harder than it has been.
@@ -77,10 +77,14 @@ pub type Gauge {
   // What the pack holds when it's full and warm.
   pub readonly capacity_mah: MilliampHours,
   pub readonly decicelsius: Decicelsius = 0,
+  consumption: Consumption,
+  // These three leave out the present stretch, apart from the rest's settling. To read them during
+  // one, call `rest_now`, `marks_now` and `unmeasured_now`.
   rest: Rest = Rest {},
   marks: Marks = Marks {},
   unmeasured_ms: Unmeasured = longest_unmeasured,
-  consumption: Consumption,
+  stretch: Stretch = Stretch {},
+  prepared: Prepared,
 }
 
 // A cautious gauge for a pack that it knows nothing about. Until it has measured the capacity, it
@@ -92,6 +96,7 @@ pub fn Gauge.new(profile: Profile) -> Gauge {
     profile,
     capacity_mah: profile.rated_mah,
     consumption: Consumption.starting_at(profile.hard_going_mah_per_km),
+    prepared: Prepared.new(profile),
   }
 }
 
@@ -106,16 +111,16 @@ pub fn Gauge.poll(edit self) -> Update fails Fault uses Sensors { @update(Sensor
 
 // Takes the next reading. It fails if working sensors couldn't have given that reading, and then
 // treats its time as a gap.
-pub fn Gauge.update(edit self, reading: Reading) -> Update fails Fault {
+pub inline fn Gauge.update(edit self, reading: Reading) -> Update fails Fault {
   claim never allocates
-  claim never panics
-  claim fails == not is_possible(reading, old @profile)
-  claim @profile == old @profile
+  tested claim never panics
+  tested claim fails == not is_possible(reading, old @profile)
+  tested claim @profile == old @profile
 
   // A running count takes exactly the reading's charge, unless the pack has rested.
   spec exact = old @nanocoulombs + reading.microamps * reading.elapsed_ms
-  claim if succeeds and result == :counted { @nanocoulombs == exact }
-  claim if succeeds and old @basis != :unknown {
+  tested claim if succeeds and result == :counted { @nanocoulombs == exact }
+  tested claim if succeeds and old @basis != :unknown {
     match result {
       :counted => @basis == old @basis
       :corrected | :relearned => is_quiet(reading, @profile) and (old self).has_settled()
@@ -125,19 +130,109 @@ pub fn Gauge.update(edit self, reading: Reading) -> Update fails Fault {
   }
 
   // Only a warm rest changes the capacity, and only if an earlier one was 40% or more away.
-  claim @capacity_mah == old @capacity_mah or (succeeds and result == :relearned)
-  claim if succeeds and result == :relearned {
+  tested claim @capacity_mah == old @capacity_mah or (succeeds and result == :relearned)
+  tested claim if succeeds and result == :relearned {
     reading.decicelsius >= 100 and (old self).recalls_rest_far_from(@level())
   }
 
   // Any cold reading ends a span, so the next measurement starts from a later, warm rest.
-  claim if reading.decicelsius < 100 and succeeds { @recalls_no_rest() }
+  tested claim if reading.decicelsius < 100 and succeeds { @recalls_no_rest() }
 
-  sample = checked(reading, @profile) catch fault {
+  if @take_if_ordinary(reading) { return :counted }
+  hint.cold_path()
+  @take_between_stretches(reading)
+}
+
+// Does what `take_sample` would with an ordinary reading. With any other, it changes nothing and
+// returns false. Nearly all of the gauge's time is spent here, so each comparison stands for as
+// many of the rules as it can.
+inline fn Gauge.take_if_ordinary(edit self, reading: Reading) -> Bool {
+  elapsed_ms = Int(reading.elapsed_ms)
+  if elapsed_ms >= @stretch.left_ms { return false }
+  millivolts = Int(reading.millivolts)
+  if not @prepared.could_read(millivolts) { return false }
+  temperature = Int(reading.decicelsius)
+  if not (@stretch.least_decicelsius <= temperature <= 850) { return false }
+  microamps = Int(reading.microamps)
+  count = Nanocoulombs.of(@nanocoulombs + microamps * elapsed_ms) else return false
+  size = microamps.abs()
+  doubt = Doubt.of(@doubt + @prepared.doubt_from(size, elapsed_ms)) else return false
+
+  if size <= @stretch.settled_microamps {
+    @stretch.millivolt_ms += millivolts * elapsed_ms
+  } else if size <= @profile.quiet_microamps {
+    settling = @rest.settling + elapsed_ms * rest.settling_speed(temperature)
+    if settling >= rest.settling_needed { return false }
+    @rest.settling = settling
+  } else {
+    if size > @stretch.load_microamps { return false }
+    if not consumption.is_on_charger(microamps, reading.millimetres) {
+      if not @consumption.extend_leg(@nanocoulombs - count, reading.millimetres) { return false }
+    }
+
+    @rest.settling = 0
+  }
+
+  @stretch.left_ms -= elapsed_ms
+  @decicelsius = temperature
+  @nanocoulombs = count
+  @doubt = doubt
+  true
+}
+
+fn Gauge.take_between_stretches(edit self, reading: Reading) -> Update fails Fault {
+  hint.no_inline()
+  sample = checked(reading, @prepared) catch fault {
     @note_gap(u64(reading.elapsed_ms))
     fail fault
   }
 
+  @end_stretch()
+  update = @take_sample(sample)
+  @start_stretch()
+  update
+}
+
+inline fn Gauge.end_stretch(edit self) {
+  @unmeasured_ms = @unmeasured_now()
+  @marks = @marks_now()
+  @rest = @rest_now()
+}
+
+inline fn Gauge.start_stretch(edit self) {
+  @stretch = Stretch.new(@nanocoulombs, @rest, @marks, @profile.quiet_microamps)
+  if @basis == :unknown { (@stretch.left_ms, @stretch.allowed_ms) = (0, 0) }
+}
+
+inline fn Gauge.unmeasured_now(self) -> Unmeasured {
+  min(@unmeasured_ms + @stretch.elapsed_ms(), longest_unmeasured)
+}
+
+inline fn Gauge.marks_now(self) -> Marks {
+  var marks = @marks
+  marks.advance(@nanocoulombs - @stretch.first_count, @stretch.elapsed_ms())
+  marks
+}
+
+inline fn Gauge.rest_now(self) -> Rest {
+  if not @rest.has_settled() { return @rest }
+  Rest {
+    settling: @rest.settling,
+    window_ms: @rest.window_ms + @stretch.elapsed_ms(),
+    millivolt_ms: @rest.millivolt_ms + @stretch.millivolt_ms,
+  }
+}
+
+// The same gauge between stretches, which is how a restored one starts.
+internal fn Gauge.caught_up(self) -> Gauge {
+  var gauge = self
+  gauge.end_stretch()
+  gauge.start_stretch()
+  gauge
+}
+
+// All of the rules for a reading. No stretch may be under way.
+inline fn Gauge.take_sample(edit self, sample: Sample) -> Update {
   @decicelsius = sample.temperature
   @unmeasured_ms = min(@unmeasured_ms + sample.elapsed_ms, longest_unmeasured)
   flow = sample.flow()
@@ -156,7 +251,7 @@ pub fn Gauge.update(edit self, reading: Reading) -> Update fails Fault {
     return :lost
   }
 
-  @add_doubt(@profile.drift_microamps * sample.elapsed_ms + flow.abs().ceil_div(gain_tolerance))
+  @add_doubt(@prepared.doubt_from(sample.microamps.abs(), sample.elapsed_ms))
   :counted
 }
 
@@ -165,13 +260,13 @@ pub fn Gauge.update(edit self, reading: Reading) -> Update fails Fault {
 // level is guessed again from the next reading.
 pub fn Gauge.note_gap(edit self, milliseconds: u64) {
   claim never allocates
-  claim never panics
+  tested claim never panics
 
   if milliseconds == 0 { return }
 
   // A longer gap could do no more than this one.
   gap_ms = Int(min(milliseconds, longest_unmeasured))
-  @unmeasured_ms = min(@unmeasured_ms + gap_ms, longest_unmeasured)
+  @unmeasured_ms = min(@unmeasured_now() + gap_ms, longest_unmeasured)
   @rest = Rest {}
   @marks = Marks {}
   if gap_ms.checked_mul(@profile.peak_microamps) is some(unseen)
@@ -180,6 +275,8 @@ pub fn Gauge.note_gap(edit self, milliseconds: u64) {
   } else {
     @basis = :unknown
   }
+
+  @start_stretch()
 }
 
 // The best estimate of how full the pack is, from 0 to 100, or none while that's unknown.
@@ -227,7 +324,7 @@ fn Gauge.guess(edit self, sample: Sample) -> Update {
 fn Gauge.correct(edit self, millivolts: Millivolts) -> Update {
   claim result is :corrected | :relearned
   claim @level() == @profile.level_at(millivolts)
-  claim if result == :relearned { @is_warm() and (old self).recalls_rest_far_from(@level()) }
+  claim if result == :relearned { @is_warm() and has_rest_far_from(old @marks, @level()) }
 
   has_relearned = @relearn(millivolts)
   @set_from_voltage(millivolts, 0)
@@ -285,7 +382,11 @@ spec fn Gauge.recalls_no_rest(self) -> Bool { @marks.fullest is none and @marks.
 spec fn Gauge.level(self) -> Int { @nanocoulombs / (@capacity_mah * 3_600) }
 
 spec fn Gauge.recalls_rest_far_from(self, level: Int) -> Bool {
-  is_far(@marks.fullest, level) or is_far(@marks.emptiest, level)
+  has_rest_far_from(@marks_now(), level)
+}
+
+spec fn has_rest_far_from(marks: Marks, level: Int) -> Bool {
+  is_far(marks.fullest, level) or is_far(marks.emptiest, level)
 }
 
 spec fn is_far(mark: ageing.Mark?, level: Int) -> Bool {

@@ -202,7 +202,9 @@ fn Gauge.drive(edit self, metres: Int, mah_per_km: Int) {
   for _ in 0..metres / 10 {
     microamps = i32(mah_per_km * 10_000)
     _ = @update(Reading { ..at(half_full, -microamps, 3_600), millimetres: 10_000 })
+    @end_stretch()
     @nanocoulombs += Int(microamps) * 3_600
+    @start_stretch()
   }
 
   @doubt = 0
@@ -324,13 +326,13 @@ test "a gauge restores exactly, whatever it has been through" (steps: List<Step>
   var gauge = Gauge.new(lithium_30ah)
   for reading in steps.flat_map(step => step.readings()) {
     _ = gauge.update(reading) catch _ { :waiting }
-    expect Gauge.restore(lithium_30ah, gauge.save()) == gauge
+    expect Gauge.restore(lithium_30ah, gauge.save()) == gauge.caught_up()
   }
 }
 
 test "starting up carries on from a good copy, and allows for the time since" {
   gauge = busy_gauge()
-  expect Gauge.restore_or_new(lithium_30ah, gauge.save(), 0) == gauge
+  expect Gauge.restore_or_new(lithium_30ah, gauge.save(), 0) == gauge.caught_up()
   later = Gauge.restore_or_new(lithium_30ah, gauge.save(), day)
   expect later.basis == :unknown and later.capacity_mah == 25_000
 }

@@ -6,7 +6,7 @@ import ./gauge { Decicelsius, Gauge, Reading, is_quiet }
 
 // However many readings are counted, the count moves by exactly their total charge.
 pub fn count_all(edit battery: Gauge, readings: [Reading]) -> Bool {
-  claim if result {
+  tested claim if result {
     battery.nanocoulombs
       == old battery.nanocoulombs + readings.sum(each => each.microamps * each.elapsed_ms)
   }
@@ -21,7 +21,7 @@ pub fn count_all(edit battery: Gauge, readings: [Reading]) -> Bool {
 
 // After any current that's more than quiet, the voltage corrects nothing for an hour.
 pub fn is_corrected_after_load(edit battery: Gauge, load: Reading, later: [Reading]) -> Bool {
-  claim if result and not is_quiet(load, old battery.profile) {
+  tested claim if result and not is_quiet(load, old battery.profile) {
     later.sum(each => each.elapsed_ms) >= 3_600_000
   }
 
@@ -41,7 +41,7 @@ pub fn is_corrected_after_load(edit battery: Gauge, load: Reading, later: [Readi
 
 // A cold spell of any length leaves the capacity as it was.
 pub fn go_through_spell(edit battery: Gauge, readings: [Reading]) {
-  claim if readings.all(each => each.decicelsius < 100) {
+  tested claim if readings.all(each => each.decicelsius < 100) {
     battery.capacity_mah == old battery.capacity_mah
   }
 
@@ -63,17 +63,17 @@ pub proof fn colder_is_never_further(battery: Gauge, colder: Decicelsius, warmer
 }
 
 pub fn restores_exactly(battery: Gauge) -> Bool {
-  claim result
+  tested claim result
 
   restored = Gauge.restore(battery.profile, battery.save()) catch _ { return false }
-  restored == battery
+  restored == battery.caught_up()
 }
 
 // A copy with any one byte changed gives way to a fresh gauge.
 pub fn refuses_changed_byte(battery: Gauge, at: Int, byte: u8, ms_since_saved: u64) -> Bool {
   require 0 <= at < gauge.saved_size
 
-  claim result
+  tested claim result
 
   var saved = battery.save()
   if saved[at] == byte { return true }

@@ -26,7 +26,7 @@ pub Refusal is Shown {
 // All of the gauge's state but its profile, which is only fingerprinted.
 pub fn Gauge.save(self) -> [u8; saved_size] {
   claim never allocates
-  claim never panics
+  tested claim never panics
   claim frame.is_intact(result)
 
   frame.seal(@words())
@@ -47,7 +47,7 @@ pub fn Gauge.restore(profile: Profile, saved: [u8]) -> Gauge fails Refusal {
 // saved, and otherwise starts again with a cautious gauge.
 pub fn Gauge.restore_or_new(profile: Profile, saved: [u8], ms_since_saved: u64) -> Gauge {
   claim never allocates
-  claim never panics
+  tested claim never panics
   claim if not frame.is_intact(saved) { result == Gauge.new(profile) }
 
   var gauge = Gauge.restore(profile, saved) catch _ { return Gauge.new(profile) }
@@ -56,8 +56,10 @@ pub fn Gauge.restore_or_new(profile: Profile, saved: [u8], ms_since_saved: u64) 
 }
 
 fn Gauge.words(self) -> frame.Words {
-  fullest = mark_words(@marks.fullest)
-  emptiest = mark_words(@marks.emptiest)
+  marks = @marks_now()
+  fullest = mark_words(marks.fullest)
+  emptiest = mark_words(marks.emptiest)
+  pause = @rest_now()
   [
     format_tag,
     fingerprint(@profile),
@@ -66,10 +68,10 @@ fn Gauge.words(self) -> frame.Words {
     @doubt,
     @capacity_mah,
     @decicelsius,
-    @unmeasured_ms,
-    @rest.settling,
-    @rest.window_ms,
-    @rest.millivolt_ms,
+    @unmeasured_now(),
+    pause.settling,
+    pause.window_ms,
+    pause.millivolt_ms,
     fullest.0,
     fullest.1,
     fullest.2,
@@ -88,7 +90,7 @@ fn from_words(profile: Profile, words: frame.Words) -> Gauge? {
   window_ms = try WindowTime.of(words[9])
   millivolt_ms = words[10]
   if not (0 <= millivolt_ms <= window_ms * units.max_millivolts) { return none }
-  Gauge {
+  var gauge = Gauge {
     profile,
     basis: try Basis.all.get(words[2]),
     nanocoulombs: try Nanocoulombs.of(words[3]),
@@ -115,7 +117,11 @@ fn from_words(profile: Profile, words: frame.Words) -> Gauge? {
       leg_used: try Nanocoulombs.of(words[19]),
       leg_mm: try LegDistance.of(words[20]),
     },
+    prepared: Prepared.new(profile),
   }
+
+  gauge.start_stretch()
+  gauge
 }
 
 // This stands in place of a mark's level.

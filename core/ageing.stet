@@ -21,12 +21,18 @@ pub data Mark { level: Share, moved: Nanocoulombs = 0, age_ms: MarkAge = 0 }
 // count even if the pack took days to run down.
 pub data Marks { fullest: Mark? = none, emptiest: Mark? = none }
 
-pub inline fn Marks.advance(edit self, flow: Nanocoulombs, elapsed_ms: Interval) {
+pub inline fn Marks.is_empty(self) -> Bool { @fullest is none and @emptiest is none }
+
+pub inline fn Marks.are_within(self, charge: Int) -> Bool {
+  (@fullest?.moved else 0).abs() <= charge and (@emptiest?.moved else 0).abs() <= charge
+}
+
+pub inline fn Marks.advance(edit self, flow: Int, elapsed_ms: Interval) {
   @fullest = advanced(@fullest, flow, elapsed_ms)
   @emptiest = advanced(@emptiest, flow, elapsed_ms)
 }
 
-inline fn advanced(mark: Mark?, flow: Nanocoulombs, elapsed_ms: Interval) -> Mark? {
+inline fn advanced(mark: Mark?, flow: Int, elapsed_ms: Interval) -> Mark? {
   past = try mark
   Mark {
     level: past.level,

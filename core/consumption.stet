@@ -28,11 +28,22 @@ pub fn Consumption.starting_at(mah_per_km: MahPerKm) -> Consumption {
   Consumption { short: rate_of(mah_per_km), long: rate_of(mah_per_km) }
 }
 
+pub inline fn is_on_charger(microamps: Int, millimetres: u32) -> Bool {
+  microamps > 0 and millimetres == 0
+}
+
+// Adds to the present leg. It returns false instead if that would finish the leg or overflow it.
+pub inline fn Consumption.extend_leg(edit self, used: Int, millimetres: u32) -> Bool {
+  leg_mm = LegDistance.of(@leg_mm + Int(millimetres)) else return false
+  @leg_used = Nanocoulombs.of(@leg_used + used) else return false
+  @leg_mm = leg_mm
+  true
+}
+
 // Takes a sample in which the pack wasn't resting. What the chair uses while it stands, as for its
 // lights or its seat, counts towards the next leg.
 pub inline fn Consumption.record(edit self, sample: Sample) {
-  is_on_charger = sample.microamps > 0 and sample.millimetres == 0
-  if is_on_charger { return }
+  if is_on_charger(sample.microamps, sample.millimetres) { return }
 
   // The limits here and on the rate are far past the point where the range is next to nothing.
   used = (@leg_used - sample.flow()).clamp(-max_charge, max_charge)

@@ -1,5 +1,5 @@
 // What the sensors report, and the check that it passes before the gauge believes it.
-import ./profile { Profile }
+import ./prepared { Prepared }
 import ./units { Decicelsius, Interval, Microamps, Millivolts }
 
 // A reading covers the time since the one before it.
@@ -35,11 +35,11 @@ pub data Sample {
   millimetres: u32,
 }
 
-pub inline fn checked(reading: Reading, profile: Profile) -> Sample fails Fault {
+pub inline fn checked(reading: Reading, prepared: Prepared) -> Sample fails Fault {
   elapsed_ms = Interval.of(reading.elapsed_ms) else fail :interval
   microamps = Microamps.of(reading.microamps) else fail :current
   millivolts = Millivolts.of(reading.millivolts) else fail :voltage
-  if not profile.could_read(millivolts) { fail :voltage }
+  if not prepared.could_read(millivolts) { fail :voltage }
   temperature = Decicelsius.of(reading.decicelsius) else fail :temperature
   Sample { elapsed_ms, microamps, millivolts, temperature, millimetres: reading.millimetres }
 }

@@ -5,7 +5,7 @@ import ./units { Decicelsius, Millivolts, hour, max_millivolts, minute }
 // A pack settles more slowly in the cold: in an hour from 10 °C, two from -5 °C, and four below.
 pub const settling_needed = 4 * hour
 
-fn settling_speed(temperature: Decicelsius) -> Int {
+pub fn settling_speed(temperature: Decicelsius) -> Int {
   if temperature >= 100 { 4 } else if temperature >= -50 { 2 } else { 1 }
 }
 
@@ -18,6 +18,8 @@ pub type WindowTime = Int where 0 <= it < window
 // A rest that has gone on since the current was last more than quiet.
 pub data Rest { settling: Settling = 0, window_ms: WindowTime = 0, millivolt_ms: Int = 0 }
   where 0 <= millivolt_ms <= window_ms * max_millivolts
+
+pub inline fn Rest.has_settled(self) -> Bool { @settling == settling_needed }
 
 // Extends the rest by a quiet sample. Returns the mean voltage at the end of each window.
 pub inline fn Rest.extend(edit self, sample: Sample) -> Millivolts? {

@@ -1,0 +1,55 @@
+// A stretch is a run of ordinary readings: ones that are possible, and that end no wait, window,
+// leg or span. Each of those is compared with a few limits, and added to a few sums. The gauge's
+// clocks and marks are left as they were, and catch up when the stretch ends.
+import ./ageing { Marks }
+import ./rest { Rest }
+import ./units { Amperage, Decicelsius, Interval, Nanocoulombs, hour, max_charge, max_microamps }
+
+// With these defaults, no reading is ordinary.
+pub data Stretch {
+  // An ordinary reading is shorter than this.
+  left_ms: Interval = 0,
+  // What `left_ms` and the count were at the start.
+  allowed_ms: Interval = 0,
+  first_count: Nanocoulombs = 0,
+  // A settled pack's voltage, summed over the time so far.
+  millivolt_ms: Int = 0,
+  // The first cold reading ends a span, if there is one.
+  least_decicelsius: Decicelsius = 0,
+  // The largest quiet current if the pack has settled, and otherwise -1.
+  settled_microamps: Int = -1,
+  // The largest load or charge. There's none for a settled pack, since it would end the window.
+  load_microamps: Amperage = 0,
+}
+
+// A mark that's further than this from the count could overflow within one stretch.
+const safe_move = max_charge - max_microamps * hour
+
+pub inline fn Stretch.new(
+  count: Nanocoulombs,
+  pause: Rest,
+  marks: Marks,
+  quiet: Amperage,
+) -> Stretch {
+  has_settled = pause.has_settled()
+  allowed_ms = if not marks.are_within(safe_move) {
+    0
+  } else if has_settled {
+    rest.window - pause.window_ms
+  } else if pause.window_ms == 0 {
+    hour
+  } else {
+    0  // Only a saved copy can have a window before it has settled.
+  }
+
+  Stretch {
+    left_ms: allowed_ms,
+    allowed_ms,
+    first_count: count,
+    least_decicelsius: if marks.is_empty() { -400 } else { ageing.least_decicelsius },
+    settled_microamps: if has_settled { quiet } else { -1 },
+    load_microamps: if has_settled { 0 } else { max_microamps },
+  }
+}
+
+pub fn Stretch.elapsed_ms(self) -> Interval { @allowed_ms - @left_ms }

@@ -1,0 +1,40 @@
+// Calls each law, so that those marked `tested` are checked on real gauges.
+import ./gauge { lithium_30ah }
+
+type Step { elapsed_ms: u16, minutes: u8, milliamps: i16, is_quiet: Bool, celsius: i8, level: u8 }
+
+fn Step.reading(self) -> Reading {
+  Reading {
+    elapsed_ms: u32(@minutes % 16) * 60_000 + u32(@elapsed_ms),
+    microamps: i32(@milliamps) * if @is_quiet { 1 } else { 1_000 },
+    millivolts: 21_000 + 32 * u32(@level),
+    decicelsius: 100 + i16(@celsius),
+  }
+}
+
+fn at_rest(elapsed_ms: u32) -> Reading {
+  Reading { elapsed_ms, microamps: -10_000, millivolts: 28_000, decicelsius: 200 }
+}
+
+// A gauge that has rested, and then been through some steps.
+fn gauge_after(steps: [Step]) -> Gauge {
+  var battery = Gauge.new(lithium_30ah)
+  for _ in 0..20 { _ = battery.update(at_rest(300_000)) }
+  for step in steps { _ = battery.update(step.reading()) }
+  battery
+}
+
+test "the laws on readings hold" (before: List<Step>, steps: List<Step>) {
+  readings = steps.map(step => step.reading())
+  var counting = gauge_after(before), cold = copy counting, loaded = copy counting
+  _ = count_all(edit counting, readings)
+  go_through_spell(edit cold, readings.filter(each => each.decicelsius < 100))
+  load = Reading { ..at_rest(5_000), microamps: -5_000_000 }
+  expect is_corrected_after_load(edit loaded, load, readings + List.filled(20, at_rest(300_000)))
+}
+
+test "the laws on saved copies hold" (steps: List<Step>, at: u8, byte: u8) {
+  battery = gauge_after(steps)
+  expect restores_exactly(battery)
+  expect refuses_changed_byte(battery, Int(at) % gauge.saved_size, byte, 0)
+}
