@@ -13,6 +13,7 @@ import ./core/consumption { Consumption }
 import ./core/prepared { Prepared }
 import ./core/profile
 import ./core/reading { Sample, checked }
+import ./core/readout { Band, Pace }
 import ./core/rest { Rest }
 import ./core/stretch { Stretch }
 import ./core/units { charge_in, max_charge, percent, whole }
@@ -38,11 +39,6 @@ pub const lithium_30ah: Profile = profile.lithium_30ah
 
 // A pack that has just come off its charger can read this much fuller than it is.
 const guess_margin = 15 * percent
-
-// The reserve has a fixed part, which covers a hill at the end of the journey. The other part grows
-// with the journey, and covers going that's somewhat harder than it has been.
-const reserve_of_capacity = 5 * percent
-const reserve_percent_of_usable = 20
 
 // The chair's hardware, or a simulation of it.
 pub port Sensors {
@@ -84,6 +80,8 @@ pub type Gauge {
   marks: Marks = Marks {},
   unmeasured_ms: Unmeasured = longest_unmeasured,
   stretch: Stretch = Stretch {},
+  band: Band = Band {},
+  pace: Pace = Pace {},
   prepared: Prepared,
 }
 
@@ -154,7 +152,8 @@ inline fn Gauge.take_if_ordinary(edit self, reading: Reading) -> Bool {
   temperature = Int(reading.decicelsius)
   if not (@stretch.least_decicelsius <= temperature <= 850) { return false }
   microamps = Int(reading.microamps)
-  count = Nanocoulombs.of(@nanocoulombs + microamps * elapsed_ms) else return false
+  count = @nanocoulombs + microamps * elapsed_ms
+  if not @band.has(count) { return false }
   size = microamps.abs()
   doubt = Doubt.of(@doubt + @prepared.doubt_from(size, elapsed_ms)) else return false
 
@@ -201,7 +200,14 @@ inline fn Gauge.end_stretch(edit self) {
 
 inline fn Gauge.start_stretch(edit self) {
   @stretch = Stretch.new(@nanocoulombs, @rest, @marks, @profile.quiet_microamps)
-  if @basis == :unknown { (@stretch.left_ms, @stretch.allowed_ms) = (0, 0) }
+  if @basis == :unknown {
+    (@stretch.left_ms, @stretch.allowed_ms) = (0, 0)
+    @band = Band {}
+  } else {
+    @band = Band.around(@nanocoulombs, @capacity_mah)
+  }
+
+  @pace = Pace.at(@rate())
 }
 
 inline fn Gauge.unmeasured_now(self) -> Unmeasured {
@@ -280,35 +286,36 @@ pub fn Gauge.note_gap(edit self, milliseconds: u64) {
 }
 
 // The best estimate of how full the pack is, from 0 to 100, or none while that's unknown.
-pub fn Gauge.percent(self) -> Int? {
+pub inline fn Gauge.percent(self) -> Int? {
   claim never panics
 
-  if @basis == :unknown { return none }
-  (@nanocoulombs / charge_in(percent, @capacity_mah)).clamp(0, 100)
+  if @band.percent < 0 { none } else { @band.percent }
 }
 
 // How far the chair can be relied on to go, at the pack's present temperature.
-pub fn Gauge.range_metres(self) -> Int { @range_metres_in(@decicelsius) }
+pub inline fn Gauge.range_metres(self) -> Int { @range_metres_in(@decicelsius) }
 
 // The range for a journey in air of this temperature. Use it before setting out from somewhere
 // warm, since the pack will cool on the way. Warm air doesn't raise the range of a cold pack.
-pub fn Gauge.range_metres_in(self, air: Decicelsius) -> Int {
+pub inline fn Gauge.range_metres_in(self, air: Decicelsius) -> Int {
   claim never allocates
-  claim never panics
-  claim if @basis == :unknown { result == 0 } else { result >= 0 }
+  tested claim never panics
+  tested claim if @basis == :unknown { result == 0 } else { result >= 0 }
 
   // Even on level ground, a promise never needs more than 80% of the charge that's surely there.
-  claim result == 0
+  tested claim result == 0
     or result * @profile.level_ground_mah_per_km * 3_600_000 * 100 <= (@nanocoulombs - @doubt) * 80
 
-  if @basis == :unknown { return 0 }
+  stranded = @prepared.stranded_at(min(air, @decicelsius))
+  usable = min(@nanocoulombs, @band.full) - @doubt - @band.reserve - stranded
+  @pace.metres(usable) else {
+    hint.cold_path()
+    if usable <= 0 { 0 } else { readout.metres_by_division(usable, @rate()) }
+  }
+}
 
-  // This doesn't shrink with the capacity, because a worn pack sags more under the same load.
-  stranded = charge_in(@profile.stranded_at(min(air, @decicelsius)), @profile.rated_mah)
-  certain = min(@nanocoulombs, charge_in(whole, @capacity_mah)) - @doubt
-  usable = max(certain - stranded - charge_in(reserve_of_capacity, @capacity_mah), 0)
-  spendable = usable * (100 - reserve_percent_of_usable) / 100
-  spendable / @consumption.expected(@profile.level_ground_mah_per_km)
+inline fn Gauge.rate(self) -> consumption.Rate {
+  @consumption.expected(@profile.level_ground_mah_per_km)
 }
 
 // A load only lowers the voltage, so a guess that's made while driving errs on the safe side.

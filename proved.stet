@@ -53,7 +53,7 @@ pub fn go_through_spell(edit battery: Gauge, readings: [Reading]) {
 pub proof fn colder_is_never_further(battery: Gauge, colder: Decicelsius, warmer: Decicelsius) {
   require colder <= warmer
 
-  claim battery.range_metres_in(colder) <= battery.range_metres_in(warmer)
+  tested claim battery.range_metres_in(colder) <= battery.range_metres_in(warmer)
 
   profile.colder_strands_more(
     battery.profile,

@@ -33,6 +33,11 @@ test "the laws on readings hold" (before: List<Step>, steps: List<Step>) {
   expect is_corrected_after_load(edit loaded, load, readings + List.filled(20, at_rest(300_000)))
 }
 
+test "the law on the cold holds" (steps: List<Step>, a: Decicelsius, b: Decicelsius) {
+  battery = gauge_after(steps)
+  expect battery.range_metres_in(min(a, b)) <= battery.range_metres_in(max(a, b))
+}
+
 test "the laws on saved copies hold" (steps: List<Step>, at: u8, byte: u8) {
   battery = gauge_after(steps)
   expect restores_exactly(battery)

@@ -1,6 +1,6 @@
 // Figures that are worked out once from a profile, so that no reading has to.
 import ./profile { Profile }
-import ./units { Interval, Millivolts, max_microamps }
+import ./units { Decicelsius, Interval, Millivolts, max_microamps }
 
 // The current sensor's scale may be off by one part in this many.
 const gain_tolerance = 50
@@ -10,20 +10,52 @@ const gain_reciprocal = u64.max_value() / gain_tolerance + 1
 
 type ScaledDrift = Int where 0 <= it <= gain_tolerance * max_microamps
 
+// The cold curve is kept as a straight line for each ten degrees from -40 °C to 90 °C, in fixed
+// point. With this many bits, a line rounds to exactly the share that `Profile.stranded_at` gives.
+const fraction_bits = 14
+const line_count = 13
+type Slope = Int where -(1 << 28) <= it <= 0
+type Intercept = Int where -(1 << 38) <= it <= 1 << 38
+type SharePart = Int where 0 <= it <= 1 << 31
+
 pub data Prepared {
-  // What a working sensor could read on this pack, even under load or on charge.
+  // The voltages that `Profile.could_read` accepts, as far as the gauge's own limit.
   least_millivolts: Millivolts,
   most_millivolts: Millivolts,
   // The profile's drift, times the tolerance.
   scaled_drift: ScaledDrift,
+  slopes: [Slope; line_count],
+  intercepts: [Intercept; line_count],
+  // The charge in a millionth of the rated capacity.
+  share_charge: SharePart,
 }
 
 pub fn Prepared.new(profile: Profile) -> Prepared {
+  var slopes: [Slope; line_count] = [0; line_count]
+  var intercepts: [Intercept; line_count] = [0; line_count]
+  for line in 0..line_count {
+    start = profile.stranded[min(line, 7)]
+    fall = start - profile.stranded[min(line + 1, 7)]
+    slopes[line] = -(fall << fraction_bits).ceil_div(100)
+    intercepts[line] = ((start + 1) << fraction_bits) - 1 - slopes[line] * (100 * line - 400)
+  }
+
   Prepared {
     least_millivolts: profile.rest_millivolts[0] / 2,
     most_millivolts: min(profile.rest_millivolts[10] * 11 / 10, units.max_millivolts),
     scaled_drift: gain_tolerance * profile.drift_microamps,
+    slopes,
+    intercepts,
+    share_charge: units.charge_in(1, profile.rated_mah),
   }
+}
+
+// The charge that's out of the chair's reach at this temperature. It doesn't shrink with the
+// capacity, because a worn pack sags more under the same load.
+pub inline fn Prepared.stranded_at(self, temperature: Decicelsius) -> Int {
+  // This divides by 100. At a multiple of 100 it may pick the line below, which ends at that point.
+  line = ((temperature * 655) >> 16) + 4
+  ((@intercepts[line] + @slopes[line] * temperature) >> fraction_bits) * @share_charge
 }
 
 pub inline fn Prepared.could_read(self, millivolts: Int) -> Bool {

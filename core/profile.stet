@@ -68,6 +68,11 @@ pub fn Profile.stranded_at(self, temperature: Decicelsius) -> Share {
   @stranded[step] - (@stranded[step] - @stranded[step + 1]) * past / 100
 }
 
+// Whether a working sensor could read this voltage on this pack, even under load or on charge.
+pub fn Profile.could_read(self, millivolts: Int) -> Bool {
+  @rest_millivolts[0] / 2 <= millivolts <= @rest_millivolts[10] * 11 / 10
+}
+
 // The most that `level_at` can overstate the level by. It's largest where the curve is flattest.
 pub fn Profile.level_error_at(self, millivolts: Millivolts) -> Int {
   (@level_at(millivolts) - @level_at(millivolts - @error_millivolts)).abs()
