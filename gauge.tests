@@ -1,3 +1,4 @@
+import crc
 import ./core/units { day, hour, minute, nanocoulombs_per_mah }
 
 const half_full = 26_000

@@ -1,16 +1,12 @@
 // Saving a gauge, and restoring it.
 part of gauge
 
-import crc
 import ./core/ageing { Mark, MarkAge }
 import ./core/consumption { LegDistance, Rate }
 import ./core/frame
 import ./core/rest { Settling, WindowTime }
 
 pub const saved_size = 172
-
-// "gauge", and the layout's version. Change it whenever the words or their meanings change.
-const format_tag = 0x01_65_67_75_61_67
 
 // Why a saved copy wasn't restored.
 pub table Refusal | message: Str {
@@ -38,9 +34,10 @@ pub fn Gauge.restore(profile: Profile, saved: [u8]) -> Gauge fails Refusal {
   claim never panics
 
   words = frame.unseal(saved) else fail :damaged
-  if words[0] != format_tag { fail :other_format }
-  if words[1] != fingerprint(profile) { fail :other_profile }
-  from_words(profile, words) else fail :damaged
+  if words[0] != frame.format_tag { fail :other_format }
+  figures = Prepared.new(profile)
+  if words[1] != Int(figures.fingerprint) { fail :other_profile }
+  from_words(profile, figures, words) else fail :damaged
 }
 
 // The usual way to start up. It carries on from a good copy, allowing for the time since that was
@@ -61,8 +58,8 @@ fn Gauge.words(self) -> frame.Words {
   emptiest = mark_words(marks.emptiest)
   pause = @rest_now()
   [
-    format_tag,
-    fingerprint(@profile),
+    frame.format_tag,
+    Int(@prepared.fingerprint),
     Int(@basis),
     @nanocoulombs,
     @doubt,
@@ -86,7 +83,7 @@ fn Gauge.words(self) -> frame.Words {
 }
 
 // A right checksum doesn't show that a gauge wrote the words, so each one's range is checked too.
-fn from_words(profile: Profile, words: frame.Words) -> Gauge? {
+fn from_words(profile: Profile, figures: Prepared, words: frame.Words) -> Gauge? {
   window_ms = try WindowTime.of(words[9])
   millivolt_ms = words[10]
   if not (0 <= millivolt_ms <= window_ms * units.max_millivolts) { return none }
@@ -117,7 +114,7 @@ fn from_words(profile: Profile, words: frame.Words) -> Gauge? {
       leg_used: try Nanocoulombs.of(words[19]),
       leg_mm: try LegDistance.of(words[20]),
     },
-    prepared: Prepared.new(profile),
+    prepared: figures,
   }
 
   gauge.start_stretch()
@@ -138,24 +135,3 @@ fn mark_of(level: Int, moved: Int, age_ms: Int) -> Mark? {
     age_ms: try MarkAge.of(age_ms),
   }
 }
-
-fn fingerprint(profile: Profile) -> Int {
-  var sum: u32 = 0
-  for number in profile.rest_millivolts { sum = with_number(sum, number) }
-  for number in profile.stranded { sum = with_number(sum, number) }
-  for number in [
-    profile.rated_mah,
-    profile.quiet_microamps,
-    profile.drift_microamps,
-    profile.peak_microamps,
-    profile.error_millivolts,
-    profile.level_ground_mah_per_km,
-    profile.hard_going_mah_per_km,
-  ] {
-    sum = with_number(sum, number)
-  }
-
-  Int(sum)
-}
-
-fn with_number(sum: u32, number: Int) -> u32 { crc.crc32(sum, u64.wrap(number).le_bytes()) }

@@ -1,4 +1,5 @@
 // Figures that are worked out once from a profile, so that no reading has to.
+import crc
 import ./profile { Profile }
 import ./units { Decicelsius, Interval, Millivolts, max_microamps }
 
@@ -28,6 +29,8 @@ pub data Prepared {
   intercepts: [Intercept; line_count],
   // The charge in a millionth of the rated capacity.
   share_charge: SharePart,
+  // What a saved copy has in place of the profile.
+  fingerprint: u32,
 }
 
 pub fn Prepared.new(profile: Profile) -> Prepared {
@@ -47,7 +50,27 @@ pub fn Prepared.new(profile: Profile) -> Prepared {
     slopes,
     intercepts,
     share_charge: units.charge_in(1, profile.rated_mah),
+    fingerprint: fingerprint_of(profile),
   }
+}
+
+fn fingerprint_of(profile: Profile) -> u32 {
+  var bytes = [u8(0); 8 * 26]
+  for i, number in profile.rest_millivolts { bytes.store_le64(8 * i, u64(number)) }
+  for i, number in profile.stranded { bytes.store_le64(8 * (11 + i), u64(number)) }
+  for i, number in [
+    profile.rated_mah,
+    profile.quiet_microamps,
+    profile.drift_microamps,
+    profile.peak_microamps,
+    profile.error_millivolts,
+    profile.level_ground_mah_per_km,
+    profile.hard_going_mah_per_km,
+  ] {
+    bytes.store_le64(8 * (19 + i), u64(number))
+  }
+
+  crc.crc32(0, bytes)
 }
 
 // The charge that's out of the chair's reach at this temperature. It doesn't shrink with the
