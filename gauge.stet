@@ -136,47 +136,62 @@ pub inline fn Gauge.update(edit self, reading: Reading) -> Update fails Fault {
   // Any cold reading ends a span, so the next measurement starts from a later, warm rest.
   tested claim if reading.decicelsius < 100 and succeeds { @recalls_no_rest() }
 
-  if @take_if_ordinary(reading) { return :counted }
-  hint.cold_path()
-  @take_between_stretches(reading)
+  var update = Update.counted
+  totals = @take_if_ordinary(reading) else {
+    hint.cold_path()
+    update = @take_between_stretches(reading)
+    Totals { count: @nanocoulombs, doubt: @doubt, temperature: @decicelsius }
+  }
+
+  // Storing these after the two paths have met lets a range that's asked for next use them straight
+  // from their registers.
+  @store(totals)
+  update
 }
 
-// Does what `take_sample` would with an ordinary reading. With any other, it changes nothing and
-// returns false. Nearly all of the gauge's time is spent here, so each comparison stands for as
-// many of the rules as it can.
-inline fn Gauge.take_if_ordinary(edit self, reading: Reading) -> Bool {
+// What every counted reading changes.
+data Totals { count: Nanocoulombs, doubt: Doubt, temperature: Decicelsius }
+
+inline fn Gauge.store(edit self, totals: Totals) {
+  (@nanocoulombs, @doubt, @decicelsius) = (totals.count, totals.doubt, totals.temperature)
+}
+
+// Does what `take_sample` would with an ordinary reading, but leaves the totals for the caller to
+// store. With any other reading, it changes nothing and returns none. Nearly all of the gauge's
+// time is spent here, so each comparison stands for as many rules as it can, and their order keeps
+// few values in registers.
+inline fn Gauge.take_if_ordinary(edit self, reading: Reading) -> Totals? {
   elapsed_ms = Int(reading.elapsed_ms)
-  if elapsed_ms >= @stretch.left_ms { return false }
-  millivolts = Int(reading.millivolts)
-  if not @prepared.could_read(millivolts) { return false }
+  if elapsed_ms >= @stretch.left_ms { return none }
+  size = Int(reading.microamps).abs()
+  doubt = try Doubt.of(@doubt + @prepared.doubt_from(size, elapsed_ms))
+  count = @nanocoulombs + Int(reading.microamps) * elapsed_ms
+  if not @band.has(count) { return none }
   temperature = Int(reading.decicelsius)
-  if not (@stretch.least_decicelsius <= temperature <= 850) { return false }
-  microamps = Int(reading.microamps)
-  count = @nanocoulombs + microamps * elapsed_ms
-  if not @band.has(count) { return false }
-  size = microamps.abs()
-  doubt = Doubt.of(@doubt + @prepared.doubt_from(size, elapsed_ms)) else return false
+  if not (@stretch.least_decicelsius <= temperature <= 850) { return none }
 
   if size <= @stretch.settled_microamps {
-    @stretch.millivolt_ms += millivolts * elapsed_ms
+    if not @prepared.could_read(reading.millivolts) { return none }
+    @stretch.left_ms -= elapsed_ms
+    @stretch.millivolt_ms += Int(reading.millivolts) * elapsed_ms
+  } else if not @prepared.could_read(reading.millivolts) {
+    return none
   } else if size <= @profile.quiet_microamps {
-    settling = @rest.settling + elapsed_ms * rest.settling_speed(temperature)
-    if settling >= rest.settling_needed { return false }
+    settling = @rest.settling + rest.settling_in(elapsed_ms, temperature)
+    if settling >= rest.settling_needed { return none }
+    @stretch.left_ms -= elapsed_ms
     @rest.settling = settling
   } else {
-    if size > @stretch.load_microamps { return false }
-    if not consumption.is_on_charger(microamps, reading.millimetres) {
-      if not @consumption.extend_leg(@nanocoulombs - count, reading.millimetres) { return false }
+    if size > @stretch.load_microamps { return none }
+    if not consumption.is_on_charger(reading.microamps, reading.millimetres) {
+      if not @consumption.extend_leg(@nanocoulombs - count, reading.millimetres) { return none }
     }
 
+    @stretch.left_ms -= elapsed_ms
     @rest.settling = 0
   }
 
-  @stretch.left_ms -= elapsed_ms
-  @decicelsius = temperature
-  @nanocoulombs = count
-  @doubt = doubt
-  true
+  Totals { count, doubt, temperature }
 }
 
 fn Gauge.take_between_stretches(edit self, reading: Reading) -> Update fails Fault {
@@ -201,13 +216,13 @@ inline fn Gauge.end_stretch(edit self) {
 inline fn Gauge.start_stretch(edit self) {
   @stretch = Stretch.new(@nanocoulombs, @rest, @marks, @profile.quiet_microamps)
   if @basis == :unknown {
-    (@stretch.left_ms, @stretch.allowed_ms) = (0, 0)
+    @stretch = Stretch { first_count: @nanocoulombs }
     @band = Band {}
   } else {
     @band = Band.around(@nanocoulombs, @capacity_mah)
   }
 
-  @pace = Pace.at(@rate())
+  @pace = if @prepared.has_exact_lines { Pace.at(@rate()) } else { Pace {} }
 }
 
 inline fn Gauge.unmeasured_now(self) -> Unmeasured {
@@ -289,7 +304,12 @@ pub fn Gauge.note_gap(edit self, milliseconds: u64) {
 pub inline fn Gauge.percent(self) -> Int? {
   claim never panics
 
-  if @band.percent < 0 { none } else { @band.percent }
+  if @band.percent < 0 {
+    hint.cold_path()
+    return none
+  }
+
+  @band.percent
 }
 
 // How far the chair can be relied on to go, at the pack's present temperature.
@@ -306,12 +326,24 @@ pub inline fn Gauge.range_metres_in(self, air: Decicelsius) -> Int {
   tested claim result == 0
     or result * @profile.level_ground_mah_per_km * 3_600_000 * 100 <= (@nanocoulombs - @doubt) * 80
 
-  stranded = @prepared.stranded_at(min(air, @decicelsius))
-  usable = min(@nanocoulombs, @band.full) - @doubt - @band.reserve - stranded
-  @pace.metres(usable) else {
+  temperature = min(air, @decicelsius)
+  @pace.metres(@usable(@prepared.stranded_at(temperature))) else {
     hint.cold_path()
-    if usable <= 0 { 0 } else { readout.metres_by_division(usable, @rate()) }
+    @range_by_division(temperature)
   }
+}
+
+// The range in the cases that the pace leaves out, of which the only common one is a range of 0.
+fn Gauge.range_by_division(self, temperature: Decicelsius) -> Int {
+  hint.no_inline()
+
+  // This doesn't shrink with the capacity, because a worn pack sags more under the same load.
+  usable = @usable(charge_in(@profile.stranded_at(temperature), @profile.rated_mah))
+  if usable <= 0 { 0 } else { readout.metres_by_division(usable, @rate()) }
+}
+
+inline fn Gauge.usable(self, stranded: Int) -> Int {
+  @band.above_reserve(@nanocoulombs) - @doubt - stranded
 }
 
 inline fn Gauge.rate(self) -> consumption.Rate {

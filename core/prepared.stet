@@ -1,7 +1,7 @@
 // Figures that are worked out once from a profile, so that no reading has to.
 import crc
 import ./profile { Profile }
-import ./units { Decicelsius, Interval, Millivolts, max_microamps }
+import ./units { Decicelsius, Interval, Millivolts, charge_in, max_microamps }
 
 // The current sensor's scale may be off by one part in this many.
 const gain_tolerance = 50
@@ -11,13 +11,11 @@ const gain_reciprocal = u64.max_value() / gain_tolerance + 1
 
 type ScaledDrift = Int where 0 <= it <= gain_tolerance * max_microamps
 
-// The cold curve is kept as a straight line for each ten degrees from -40 °C to 90 °C, in fixed
-// point. With this many bits, a line rounds to exactly the share that `Profile.stranded_at` gives.
-const fraction_bits = 14
+// The stranded charge is a straight line for each ten degrees from -40 °C to 90 °C. The flat ones
+// at the warm end save each range a comparison.
 const line_count = 13
-type Slope = Int where -(1 << 28) <= it <= 0
-type Intercept = Int where -(1 << 38) <= it <= 1 << 38
-type SharePart = Int where 0 <= it <= 1 << 31
+type Slope = Int where -(1 << 45) <= it <= 0
+type Intercept = Int where -(1 << 56) <= it <= 1 << 56
 
 pub data Prepared {
   // The voltages that `Profile.could_read` accepts, as far as the gauge's own limit.
@@ -27,8 +25,9 @@ pub data Prepared {
   scaled_drift: ScaledDrift,
   slopes: [Slope; line_count],
   intercepts: [Intercept; line_count],
-  // The charge in a millionth of the rated capacity.
-  share_charge: SharePart,
+  // The lines give exactly what `Profile.stranded_at` does unless that has to round, which takes a
+  // cold curve whose points are given more finely than to 0.01%.
+  has_exact_lines: Bool,
   // What a saved copy has in place of the profile.
   fingerprint: u32,
 }
@@ -36,11 +35,13 @@ pub data Prepared {
 pub fn Prepared.new(profile: Profile) -> Prepared {
   var slopes: [Slope; line_count] = [0; line_count]
   var intercepts: [Intercept; line_count] = [0; line_count]
+  var has_exact_lines = true
   for line in 0..line_count {
     start = profile.stranded[min(line, 7)]
     fall = start - profile.stranded[min(line + 1, 7)]
-    slopes[line] = -(fall << fraction_bits).ceil_div(100)
-    intercepts[line] = ((start + 1) << fraction_bits) - 1 - slopes[line] * (100 * line - 400)
+    if fall % 100 != 0 { has_exact_lines = false }
+    slopes[line] = -charge_in(fall / 100, profile.rated_mah)
+    intercepts[line] = charge_in(start, profile.rated_mah) - slopes[line] * (100 * line - 400)
   }
 
   Prepared {
@@ -49,9 +50,28 @@ pub fn Prepared.new(profile: Profile) -> Prepared {
     scaled_drift: gain_tolerance * profile.drift_microamps,
     slopes,
     intercepts,
-    share_charge: units.charge_in(1, profile.rated_mah),
+    has_exact_lines,
     fingerprint: fingerprint_of(profile),
   }
+}
+
+// The charge that's out of the chair's reach at this temperature, if the lines are exact.
+pub inline fn Prepared.stranded_at(self, temperature: Decicelsius) -> Int {
+  // This divides by 100. At a multiple of 100 it may pick the line below, which ends at that point.
+  line = ((temperature * 655) >> 16) + 4
+  @intercepts[line] + @slopes[line] * temperature
+}
+
+pub inline fn Prepared.could_read(self, millivolts: Int) -> Bool {
+  @least_millivolts <= millivolts <= @most_millivolts
+}
+
+// How far the sensor's drift and scale could put the count out, rounded up, for a current of this
+// size in either direction.
+pub inline fn Prepared.doubt_from(self, size: Int, elapsed_ms: Interval) -> Int {
+  require 0 <= size <= 1 << 31
+
+  Int(u64((size + @scaled_drift) * elapsed_ms + (gain_tolerance - 1)).mul_high(gain_reciprocal))
 }
 
 fn fingerprint_of(profile: Profile) -> u32 {
@@ -71,24 +91,4 @@ fn fingerprint_of(profile: Profile) -> u32 {
   }
 
   crc.crc32(0, bytes)
-}
-
-// The charge that's out of the chair's reach at this temperature. It doesn't shrink with the
-// capacity, because a worn pack sags more under the same load.
-pub inline fn Prepared.stranded_at(self, temperature: Decicelsius) -> Int {
-  // This divides by 100. At a multiple of 100 it may pick the line below, which ends at that point.
-  line = ((temperature * 655) >> 16) + 4
-  ((@intercepts[line] + @slopes[line] * temperature) >> fraction_bits) * @share_charge
-}
-
-pub inline fn Prepared.could_read(self, millivolts: Int) -> Bool {
-  @least_millivolts <= millivolts <= @most_millivolts
-}
-
-// How far the sensor's drift and scale could put the count out, rounded up, for a current of this
-// size in either direction.
-pub inline fn Prepared.doubt_from(self, size: Int, elapsed_ms: Interval) -> Int {
-  require 0 <= size <= 1 << 31
-
-  Int(u64((size + @scaled_drift) * elapsed_ms + (gain_tolerance - 1)).mul_high(gain_reciprocal))
 }

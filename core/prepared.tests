@@ -1,14 +1,21 @@
 import ./profile { ColdCurve, lithium_30ah }
 import ./units { Share }
 
-test "the lines give exactly the cold curve's charge" (shares: [Share; 8]) {
+test "the lines are exact when they say so, as they do for round figures" (shares: [Share; 8]) {
+  unit = each(1, 10, 100)
   var falling = copy shares
+  for edit share in falling { share -= share % unit }
   falling.sort_by(share => -share)
   stranded = ColdCurve.of(falling) else panic("the shares are sorted")
   pack = Profile { ..lithium_30ah, stranded }
   figures = Prepared.new(pack)
+  if not figures.has_exact_lines {
+    expect unit < 100
+    return
+  }
+
   for temperature in -400..=850 {
-    exact = units.charge_in(pack.stranded_at(temperature), pack.rated_mah)
+    exact = charge_in(pack.stranded_at(temperature), pack.rated_mah)
     expect figures.stranded_at(temperature) == exact
   }
 }

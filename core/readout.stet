@@ -9,6 +9,7 @@ const reserve_of_capacity = 5 * percent
 const reserve_percent_of_usable = 20
 
 pub const unknown_percent = -1
+type Mask = Int where -1 <= it <= 0
 type Percent = Int where unknown_percent <= it <= 100
 
 // The counts that all show as one percentage.
@@ -16,26 +17,33 @@ pub data Band {
   percent: Percent = unknown_percent,
   least_count: Nanocoulombs = 0,
   most_count: Nanocoulombs = 0,
-  // The pack's capacity. It's 0 while the level is unknown, which leaves nothing usable.
-  full: Nanocoulombs = 0,
-  reserve: Nanocoulombs = 0,
+  // These two stand for a limit at the capacity, and then the reserve. While the level is unknown
+  // they leave nothing.
+  mask: Mask = 0,
+  offset: Nanocoulombs = 0,
 }
 
 pub inline fn Band.around(count: Nanocoulombs, capacity: MilliampHours) -> Band {
   width = charge_in(percent, capacity)
   shown = (count / width).clamp(0, 100)
+  is_full = shown == 100
+  reserve = charge_in(reserve_of_capacity, capacity)
   Band {
     percent: shown,
     least_count: if shown == 0 { -max_charge } else { shown * width },
-    most_count: if shown == 100 { max_charge } else { (shown + 1) * width - 1 },
-    full: charge_in(whole, capacity),
-    reserve: charge_in(reserve_of_capacity, capacity),
+    most_count: if is_full { max_charge } else { (shown + 1) * width - 1 },
+    mask: if is_full { 0 } else { -1 },
+    offset: if is_full { charge_in(whole, capacity) - reserve } else { -reserve },
   }
 }
 
 pub inline fn Band.has(self, count: Int) -> Bool { @least_count <= count <= @most_count }
 
-// Turns a usable charge into metres at one rate of consumption, with a multiplication.
+// How much of a count in this band is within the capacity, less the fixed part of the reserve.
+pub inline fn Band.above_reserve(self, count: Nanocoulombs) -> Int { (count & @mask) + @offset }
+
+// Turns a usable charge into metres at one rate of consumption, with a multiplication. With these
+// defaults, it leaves every charge to a division.
 pub data Pace {
   // 2^86 times 80% over the rate, rounded up.
   reciprocal: u64 = 0,

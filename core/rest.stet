@@ -1,12 +1,15 @@
 // Waits for the pack to settle, and then averages its voltage.
+import hint
 import ./reading { Sample }
-import ./units { Decicelsius, Millivolts, hour, max_millivolts, minute }
+import ./units { Decicelsius, Interval, Millivolts, hour, max_millivolts, minute }
 
 // A pack settles more slowly in the cold: in an hour from 10 °C, two from -5 °C, and four below.
 pub const settling_needed = 4 * hour
 
-pub fn settling_speed(temperature: Decicelsius) -> Int {
-  if temperature >= 100 { 4 } else if temperature >= -50 { 2 } else { 1 }
+pub inline fn settling_in(elapsed_ms: Interval, temperature: Decicelsius) -> Int {
+  if temperature >= 100 { return 4 * elapsed_ms }
+  hint.cold_path()
+  if temperature >= -50 { 2 * elapsed_ms } else { elapsed_ms }
 }
 
 // Averaging for this long takes out the sensor's noise.
@@ -26,7 +29,7 @@ pub inline fn Rest.extend(edit self, sample: Sample) -> Millivolts? {
   claim if result is not none { old @settling == settling_needed }
 
   if @settling < settling_needed {
-    gained = sample.elapsed_ms * settling_speed(sample.temperature)
+    gained = settling_in(sample.elapsed_ms, sample.temperature)
     @settling = min(@settling + gained, settling_needed)
     return none
   }

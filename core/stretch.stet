@@ -20,7 +20,7 @@ pub data Stretch {
   settled_microamps: Int = -1,
   // The largest load or charge. There's none for a settled pack, since it would end the window.
   load_microamps: Amperage = 0,
-}
+} where 0 <= millivolt_ms <= (allowed_ms - left_ms) * units.max_millivolts
 
 // A mark that's further than this from the count could overflow within one stretch.
 const safe_move = max_charge - max_microamps * hour

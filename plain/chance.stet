@@ -97,7 +97,8 @@ fn any_profile(edit rng: Rng) -> Profile {
     millivolts[i] = millivolts[i - 1] + within(edit rng, 1, widest)
   }
 
-  for edit share in stranded { share = within(edit rng, 0, 1_000_000) }
+  unit = pick(edit rng, [1, 100, 100, 10_000])
+  for edit share in stranded { share = unit * within(edit rng, 0, 1_000_000 / unit) }
   stranded.sort_by(share => -share)
   Profile {
     rated_mah: within(edit rng, 1_000, 500_000),
