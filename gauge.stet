@@ -90,12 +90,15 @@ pub type Gauge {
 pub fn Gauge.new(profile: Profile) -> Gauge {
   claim result.basis == :unknown
 
-  Gauge {
+  var gauge = Gauge {
     profile,
     capacity_mah: profile.rated_mah,
     consumption: Consumption.starting_at(profile.hard_going_mah_per_km),
     prepared: Prepared.new(profile),
   }
+
+  gauge.set_pace()
+  gauge
 }
 
 // A gauge for a pack that's known to have its rated capacity, such as one that has just been
@@ -137,9 +140,9 @@ pub inline fn Gauge.update(edit self, reading: Reading) -> Update fails Fault {
   tested claim if reading.decicelsius < 100 and succeeds { @recalls_no_rest() }
 
   var update = Update.counted
-  totals = @take_if_ordinary(reading) else {
+  totals = @take_if_ordinary(reading, may_change_readout: false) else {
     hint.cold_path()
-    update = @take_between_stretches(reading)
+    update = @take_unusual(reading)
     Totals { count: @nanocoulombs, doubt: @doubt, temperature: @decicelsius }
   }
 
@@ -160,13 +163,16 @@ inline fn Gauge.store(edit self, totals: Totals) {
 // store. With any other reading, it changes nothing and returns none. Nearly all of the gauge's
 // time is spent here, so each comparison stands for as many rules as it can, and their order keeps
 // few values in registers.
-inline fn Gauge.take_if_ordinary(edit self, reading: Reading) -> Totals? {
+//
+// A reading that changes the percentage or finishes a leg needn't end the stretch, but is only
+// taken with `may_change_readout`, so that the usual copy of this code stays short.
+inline fn Gauge.take_if_ordinary(edit self, reading: Reading, may_change_readout: Bool) -> Totals? {
   elapsed_ms = Int(reading.elapsed_ms)
   if elapsed_ms >= @stretch.left_ms { return none }
   size = Int(reading.microamps).abs()
   doubt = try Doubt.of(@doubt + @prepared.doubt_from(size, elapsed_ms))
   count = @nanocoulombs + Int(reading.microamps) * elapsed_ms
-  if not @band.has(count) { return none }
+  if not @band.has(count) and not (may_change_readout and count.abs() <= max_charge) { return none }
   temperature = Int(reading.decicelsius)
   if not (@stretch.least_decicelsius <= temperature <= 850) { return none }
 
@@ -184,18 +190,38 @@ inline fn Gauge.take_if_ordinary(edit self, reading: Reading) -> Totals? {
   } else {
     if size > @stretch.load_microamps { return none }
     if not consumption.is_on_charger(reading.microamps, reading.millimetres) {
-      if not @consumption.extend_leg(@nanocoulombs - count, reading.millimetres) { return none }
+      used = @nanocoulombs - count
+      if may_change_readout {
+        @travel(used, reading.millimetres)
+      } else if not @consumption.extend_leg(used, reading.millimetres) {
+        return none
+      }
     }
 
     @stretch.left_ms -= elapsed_ms
     @rest.settling = 0
   }
 
+  if may_change_readout and not @band.has(count) { @band = Band.around(count, @capacity_mah) }
   Totals { count, doubt, temperature }
 }
 
-fn Gauge.take_between_stretches(edit self, reading: Reading) -> Update fails Fault {
+inline fn Gauge.travel(edit self, used: Int, millimetres: u32) {
+  @consumption.record(used, millimetres)
+  @set_pace()
+}
+
+inline fn Gauge.set_pace(edit self) {
+  if @prepared.has_exact_lines { @pace = Pace.at(@rate()) }
+}
+
+fn Gauge.take_unusual(edit self, reading: Reading) -> Update fails Fault {
   hint.no_inline()
+  if @take_if_ordinary(reading, may_change_readout: true) is some(totals) {
+    @store(totals)
+    return :counted
+  }
+
   sample = checked(reading, @prepared) catch fault {
     @note_gap(u64(reading.elapsed_ms))
     fail fault
@@ -221,8 +247,6 @@ inline fn Gauge.start_stretch(edit self) {
   } else {
     @band = Band.around(@nanocoulombs, @capacity_mah)
   }
-
-  @pace = if @prepared.has_exact_lines { Pace.at(@rate()) } else { Pace {} }
 }
 
 inline fn Gauge.unmeasured_now(self) -> Unmeasured {
@@ -249,6 +273,7 @@ internal fn Gauge.caught_up(self) -> Gauge {
   var gauge = self
   gauge.end_stretch()
   gauge.start_stretch()
+  gauge.set_pace()
   gauge
 }
 
@@ -262,7 +287,9 @@ inline fn Gauge.take_sample(edit self, sample: Sample) -> Update {
 
   if sample.microamps.abs() > @profile.quiet_microamps {
     @rest = Rest {}
-    @consumption.record(sample)
+    if not consumption.is_on_charger(sample.microamps, sample.millimetres) {
+      @travel(-flow, sample.millimetres)
+    }
   } else if @rest.extend(sample) is some(millivolts) {
     return @correct(millivolts)
   }

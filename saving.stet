@@ -118,6 +118,7 @@ fn from_words(profile: Profile, figures: Prepared, words: frame.Words) -> Gauge?
   }
 
   gauge.start_stretch()
+  gauge.set_pace()
   gauge
 }
 

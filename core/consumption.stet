@@ -1,5 +1,4 @@
 // How much charge the chair has lately used for each metre.
-import ./reading { Sample }
 import ./units { MahPerKm, Nanocoulombs, max_charge, max_mah_per_km }
 
 // Rates are in nanocoulombs per metre.
@@ -40,14 +39,13 @@ pub inline fn Consumption.extend_leg(edit self, used: Int, millimetres: u32) -> 
   true
 }
 
-// Takes a sample in which the pack wasn't resting. What the chair uses while it stands, as for its
-// lights or its seat, counts towards the next leg.
-pub inline fn Consumption.record(edit self, sample: Sample) {
-  if is_on_charger(sample.microamps, sample.millimetres) { return }
-
+// Takes the charge and the distance of a reading in which the pack wasn't resting or on its
+// charger. What the chair uses while it stands, as for its lights or its seat, counts towards the
+// next leg.
+pub inline fn Consumption.record(edit self, charge: Int, travelled_mm: u32) {
   // The limits here and on the rate are far past the point where the range is next to nothing.
-  used = (@leg_used - sample.flow()).clamp(-max_charge, max_charge)
-  millimetres = @leg_mm + Int(sample.millimetres)
+  used = (@leg_used + charge).clamp(-max_charge, max_charge)
+  millimetres = @leg_mm + Int(travelled_mm)
   if millimetres < leg_millimetres {
     @leg_used = used
     @leg_mm = millimetres
