@@ -240,11 +240,11 @@ inline fn Gauge.end_stretch(edit self) {
 }
 
 inline fn Gauge.start_stretch(edit self) {
-  @stretch = Stretch.new(@nanocoulombs, @rest, @marks, @profile.quiet_microamps)
   if @basis == :unknown {
     @stretch = Stretch { first_count: @nanocoulombs }
     @band = Band {}
   } else {
+    @stretch = Stretch.new(@nanocoulombs, @rest, @marks, @profile.quiet_microamps)
     @band = Band.around(@nanocoulombs, @capacity_mah)
   }
 }
@@ -354,13 +354,14 @@ pub inline fn Gauge.range_metres_in(self, air: Decicelsius) -> Int {
     or result * @profile.level_ground_mah_per_km * 3_600_000 * 100 <= (@nanocoulombs - @doubt) * 80
 
   temperature = min(air, @decicelsius)
-  @pace.metres(@usable(@prepared.stranded_at(temperature))) else {
+  usable = @usable(@prepared.stranded_at(temperature))
+  @pace.metres(usable) else {
     hint.cold_path()
-    @range_by_division(temperature)
+    if usable <= 0 and @prepared.has_exact_lines { 0 } else { @range_by_division(temperature) }
   }
 }
 
-// The range in the cases that the pace leaves out, of which the only common one is a range of 0.
+// The range for a cold curve that has no exact lines, or a charge that's too large for the pace.
 fn Gauge.range_by_division(self, temperature: Decicelsius) -> Int {
   hint.no_inline()
 
@@ -380,7 +381,8 @@ inline fn Gauge.rate(self) -> consumption.Rate {
 // A load only lowers the voltage, so a guess that's made while driving errs on the safe side.
 fn Gauge.guess(edit self, sample: Sample) -> Update {
   if sample.microamps > @profile.quiet_microamps { return :waiting }
-  @set_from_voltage(sample.millivolts, guess_margin)
+  (level, error) = @level_and_error(sample.millivolts)
+  @set_level(level, guess_margin + error)
   @basis = :guessed
   @rest = Rest {}
   @marks = Marks {}
@@ -392,30 +394,34 @@ fn Gauge.correct(edit self, millivolts: Millivolts) -> Update {
   claim @level() == @profile.level_at(millivolts)
   claim if result == :relearned { @is_warm() and has_rest_far_from(old @marks, @level()) }
 
-  has_relearned = @relearn(millivolts)
-  @set_from_voltage(millivolts, 0)
+  (level, error) = @level_and_error(millivolts)
+  has_relearned = @is_warm() and error <= ageing.most_level_error and @relearn(level)
+  @set_level(level, error)
   @basis = :rested
   if has_relearned { :relearned } else { :corrected }
 }
 
 inline fn Gauge.is_warm(self) -> Bool { @decicelsius >= ageing.least_decicelsius }
 
-// Notes a rest at this voltage, and returns whether that measured the capacity.
-fn Gauge.relearn(edit self, millivolts: Millivolts) -> Bool {
-  if not @is_warm() or @profile.level_error_at(millivolts) > ageing.most_level_error {
-    return false
-  }
+// The profile's `level_at` and `level_error_at`, with one search of the curve fewer.
+inline fn Gauge.level_and_error(self, millivolts: Millivolts) -> (Share, Share) {
+  level = @profile.level_at(millivolts)
+  (level, (level - @profile.level_at(millivolts - @profile.error_millivolts)).abs())
+}
 
-  measured_mah = @marks.rest_at(@profile.level_at(millivolts)) else return false
+// Notes a rest at this level, and returns whether that measured the capacity.
+fn Gauge.relearn(edit self, level: Share) -> Bool {
+  measured_mah = @marks.rest_at(level) else return false
   @capacity_mah = ageing.revised(@capacity_mah, measured_mah, @profile.rated_mah) else return false
   @unmeasured_ms = 0
   true
 }
 
-fn Gauge.set_from_voltage(edit self, millivolts: Millivolts, margin: Share) {
-  level = @profile.level_at(millivolts)
+fn Gauge.set_level(edit self, level: Share, margin: Int) {
+  require 0 <= margin <= 2 * whole
+
   aged_away = level * ageing.possible_loss(@unmeasured_ms) / whole
-  doubtful = min(margin + @profile.level_error_at(millivolts) + aged_away, level)
+  doubtful = min(margin + aged_away, level)
   @nanocoulombs = charge_in(level, @capacity_mah)
   @doubt = charge_in(doubtful, @capacity_mah)
 }
