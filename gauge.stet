@@ -81,24 +81,35 @@ pub type Gauge {
   unmeasured_ms: Unmeasured = longest_unmeasured,
   stretch: Stretch = Stretch {},
   band: Band = Band {},
-  pace: Pace = Pace {},
+  pace: Pace,
   prepared: Prepared,
 }
+  // What's been worked out ahead of time is never stale. While an unusual reading is being taken,
+  // the stretch and the band are blank.
+  claim @prepared.is_for(@profile)
+  claim @stretch.allowed_ms == 0
+    or (@basis != :unknown and @stretch.suits(@rest, @marks, @profile.quiet_microamps))
+  claim @band.is_blank() or (@basis != :unknown and @band.is_for(@nanocoulombs, @capacity_mah))
+  claim if @prepared.has_exact_lines {
+    @pace.is_for(@consumption.expected(@profile.level_ground_mah_per_km))
+  } else {
+    @pace.exact_below == 0
+  }
 
 // A cautious gauge for a pack that it knows nothing about. Until it has measured the capacity, it
 // only relies on 60% of the rated one.
 pub fn Gauge.new(profile: Profile) -> Gauge {
   claim result.basis == :unknown
 
-  var gauge = Gauge {
+  figures = Prepared.new(profile)
+  usage = Consumption.starting_at(profile.hard_going_mah_per_km)
+  Gauge {
     profile,
     capacity_mah: profile.rated_mah,
-    consumption: Consumption.starting_at(profile.hard_going_mah_per_km),
-    prepared: Prepared.new(profile),
+    consumption: usage,
+    pace: pace_for(usage, profile, figures),
+    prepared: figures,
   }
-
-  gauge.set_pace()
-  gauge
 }
 
 // A gauge for a pack that's known to have its rated capacity, such as one that has just been
@@ -114,14 +125,14 @@ pub fn Gauge.poll(edit self) -> Update fails Fault uses Sensors { @update(Sensor
 // treats its time as a gap.
 pub inline fn Gauge.update(edit self, reading: Reading) -> Update fails Fault {
   claim never allocates
-  tested claim never panics
-  tested claim fails == not is_possible(reading, old @profile)
-  tested claim @profile == old @profile
+  claim never panics
+  claim fails == not is_possible(reading, old @profile)
+  claim @profile == old @profile
 
   // A running count takes exactly the reading's charge, unless the pack has rested.
   spec exact = old @nanocoulombs + reading.microamps * reading.elapsed_ms
-  tested claim if succeeds and result == :counted { @nanocoulombs == exact }
-  tested claim if succeeds and old @basis != :unknown {
+  claim if succeeds and result == :counted { @nanocoulombs == exact }
+  claim if succeeds and old @basis != :unknown {
     match result {
       :counted => @basis == old @basis
       :corrected | :relearned => is_quiet(reading, @profile) and (old self).has_settled()
@@ -131,13 +142,16 @@ pub inline fn Gauge.update(edit self, reading: Reading) -> Update fails Fault {
   }
 
   // Only a warm rest changes the capacity, and only if an earlier one was 40% or more away.
-  tested claim @capacity_mah == old @capacity_mah or (succeeds and result == :relearned)
-  tested claim if succeeds and result == :relearned {
+  claim @capacity_mah == old @capacity_mah or (succeeds and result == :relearned)
+  claim if succeeds and result == :relearned {
     reading.decicelsius >= 100 and (old self).recalls_rest_far_from(@level())
   }
 
+  // A pack settles no faster than the clock runs.
+  claim @settling() <= (old self).settling() + 4 * reading.elapsed_ms
+
   // Any cold reading ends a span, so the next measurement starts from a later, warm rest.
-  tested claim if reading.decicelsius < 100 and succeeds { @recalls_no_rest() }
+  claim if reading.decicelsius < 100 and succeeds { @recalls_no_rest() }
 
   var update = Update.counted
   totals = @take_if_ordinary(reading, may_change_readout: false) else {
@@ -148,16 +162,12 @@ pub inline fn Gauge.update(edit self, reading: Reading) -> Update fails Fault {
 
   // Storing these after the two paths have met lets a range that's asked for next use them straight
   // from their registers.
-  @store(totals)
+  (@nanocoulombs, @doubt, @decicelsius) = (totals.count, totals.doubt, totals.temperature)
   update
 }
 
 // What every counted reading changes.
 data Totals { count: Nanocoulombs, doubt: Doubt, temperature: Decicelsius }
-
-inline fn Gauge.store(edit self, totals: Totals) {
-  (@nanocoulombs, @doubt, @decicelsius) = (totals.count, totals.doubt, totals.temperature)
-}
 
 // Does what `take_sample` would with an ordinary reading, but leaves the totals for the caller to
 // store. With any other reading, it changes nothing and returns none. Nearly all of the gauge's
@@ -202,23 +212,24 @@ inline fn Gauge.take_if_ordinary(edit self, reading: Reading, may_change_readout
     @rest.settling = 0
   }
 
-  if may_change_readout and not @band.has(count) { @band = Band.around(count, @capacity_mah) }
   Totals { count, doubt, temperature }
 }
 
 inline fn Gauge.travel(edit self, used: Int, millimetres: u32) {
   @consumption.record(used, millimetres)
-  @set_pace()
+  @pace = pace_for(@consumption, @profile, @prepared)
 }
 
-inline fn Gauge.set_pace(edit self) {
-  if @prepared.has_exact_lines { @pace = Pace.at(@rate()) }
+inline fn pace_for(usage: Consumption, profile: Profile, figures: Prepared) -> Pace {
+  if not figures.has_exact_lines { return Pace {} }
+  Pace.at(usage.expected(profile.level_ground_mah_per_km))
 }
 
 fn Gauge.take_unusual(edit self, reading: Reading) -> Update fails Fault {
   hint.no_inline()
   if @take_if_ordinary(reading, may_change_readout: true) is some(totals) {
-    @store(totals)
+    (@nanocoulombs, @doubt, @decicelsius) = (totals.count, totals.doubt, totals.temperature)
+    if not @band.has(totals.count) { @band = Band.around(totals.count, @capacity_mah) }
     return :counted
   }
 
@@ -234,15 +245,14 @@ fn Gauge.take_unusual(edit self, reading: Reading) -> Update fails Fault {
 }
 
 inline fn Gauge.end_stretch(edit self) {
-  @unmeasured_ms = @unmeasured_now()
-  @marks = @marks_now()
-  @rest = @rest_now()
+  (@unmeasured_ms, @marks, @rest) = (@unmeasured_now(), @marks_now(), @rest_now())
+  @stretch = Stretch {}
+  @band = Band {}
 }
 
 inline fn Gauge.start_stretch(edit self) {
   if @basis == :unknown {
     @stretch = Stretch { first_count: @nanocoulombs }
-    @band = Band {}
   } else {
     @stretch = Stretch.new(@nanocoulombs, @rest, @marks, @profile.quiet_microamps)
     @band = Band.around(@nanocoulombs, @capacity_mah)
@@ -259,26 +269,23 @@ inline fn Gauge.marks_now(self) -> Marks {
   marks
 }
 
-inline fn Gauge.rest_now(self) -> Rest {
-  if not @rest.has_settled() { return @rest }
-  Rest {
-    settling: @rest.settling,
-    window_ms: @rest.window_ms + @stretch.elapsed_ms(),
-    millivolt_ms: @rest.millivolt_ms + @stretch.millivolt_ms,
-  }
-}
+inline fn Gauge.rest_now(self) -> Rest { @stretch.rest_after(@rest) }
 
-// The same gauge between stretches, which is how a restored one starts.
+// The same gauge at the start of a new stretch, with its shortcuts worked out afresh. That's how a
+// restored one starts.
 internal fn Gauge.caught_up(self) -> Gauge {
   var gauge = self
   gauge.end_stretch()
+  gauge.prepared = Prepared.new(@profile)
+  gauge.pace = pace_for(@consumption, @profile, gauge.prepared)
   gauge.start_stretch()
-  gauge.set_pace()
   gauge
 }
 
 // All of the rules for a reading. No stretch may be under way.
 inline fn Gauge.take_sample(edit self, sample: Sample) -> Update {
+  proved require @is_between_stretches()
+
   @decicelsius = sample.temperature
   @unmeasured_ms = min(@unmeasured_ms + sample.elapsed_ms, longest_unmeasured)
   flow = sample.flow()
@@ -308,13 +315,15 @@ inline fn Gauge.take_sample(edit self, sample: Sample) -> Update {
 // level is guessed again from the next reading.
 pub fn Gauge.note_gap(edit self, milliseconds: u64) {
   claim never allocates
-  tested claim never panics
+  claim never panics
 
   if milliseconds == 0 { return }
 
   // A longer gap could do no more than this one.
   gap_ms = Int(min(milliseconds, longest_unmeasured))
   @unmeasured_ms = min(@unmeasured_now() + gap_ms, longest_unmeasured)
+  @stretch = Stretch {}
+  @band = Band {}
   @rest = Rest {}
   @marks = Marks {}
   if gap_ms.checked_mul(@profile.peak_microamps) is some(unseen)
@@ -346,15 +355,20 @@ pub inline fn Gauge.range_metres(self) -> Int { @range_metres_in(@decicelsius) }
 // warm, since the pack will cool on the way. Warm air doesn't raise the range of a cold pack.
 pub inline fn Gauge.range_metres_in(self, air: Decicelsius) -> Int {
   claim never allocates
-  tested claim never panics
-  tested claim if @basis == :unknown { result == 0 } else { result >= 0 }
+  claim never panics
+  claim if @basis == :unknown { result == 0 } else { result >= 0 }
+
+  // The shortcuts change no answer.
+  claim result == @range_by_division(min(air, @decicelsius))
 
   // Even on level ground, a promise never needs more than 80% of the charge that's surely there.
-  tested claim result == 0
+  claim result == 0
     or result * @profile.level_ground_mah_per_km * 3_600_000 * 100 <= (@nanocoulombs - @doubt) * 80
 
   temperature = min(air, @decicelsius)
   usable = @usable(@prepared.stranded_at(temperature))
+  proof prepared.lines_are_exact(@prepared, @profile, temperature)
+  proof readout.pace_is_exact(@pace, @rate(), usable)
   @pace.metres(usable) else {
     hint.cold_path()
     if usable <= 0 and @prepared.has_exact_lines { 0 } else { @range_by_division(temperature) }
@@ -380,6 +394,8 @@ inline fn Gauge.rate(self) -> consumption.Rate {
 
 // A load only lowers the voltage, so a guess that's made while driving errs on the safe side.
 fn Gauge.guess(edit self, sample: Sample) -> Update {
+  proved require @is_between_stretches()
+
   if sample.microamps > @profile.quiet_microamps { return :waiting }
   (level, error) = @level_and_error(sample.millivolts)
   @set_level(level, guess_margin + error)
@@ -390,6 +406,8 @@ fn Gauge.guess(edit self, sample: Sample) -> Update {
 }
 
 fn Gauge.correct(edit self, millivolts: Millivolts) -> Update {
+  proved require @is_between_stretches()
+
   claim result is :corrected | :relearned
   claim @level() == @profile.level_at(millivolts)
   claim if result == :relearned { @is_warm() and has_rest_far_from(old @marks, @level()) }
@@ -411,6 +429,8 @@ inline fn Gauge.level_and_error(self, millivolts: Millivolts) -> (Share, Share) 
 
 // Notes a rest at this level, and returns whether that measured the capacity.
 fn Gauge.relearn(edit self, level: Share) -> Bool {
+  proved require @is_between_stretches()
+
   measured_mah = @marks.rest_at(level) else return false
   @capacity_mah = ageing.revised(@capacity_mah, measured_mah, @profile.rated_mah) else return false
   @unmeasured_ms = 0
@@ -419,6 +439,7 @@ fn Gauge.relearn(edit self, level: Share) -> Bool {
 
 fn Gauge.set_level(edit self, level: Share, margin: Int) {
   require 0 <= margin <= 2 * whole
+  proved require @is_between_stretches()
 
   aged_away = level * ageing.possible_loss(@unmeasured_ms) / whole
   doubtful = min(margin + aged_away, level)
@@ -442,6 +463,8 @@ spec fn is_possible(reading: Reading, profile: Profile) -> Bool {
     and reading.millivolts <= min(profile.rest_millivolts[10] * 11 / 10, 120_000)
     and -400 <= reading.decicelsius <= 850
 }
+
+spec fn Gauge.is_between_stretches(self) -> Bool { @stretch.allowed_ms == 0 and @band.is_blank() }
 
 internal spec fn is_quiet(reading: Reading, profile: Profile) -> Bool {
   -profile.quiet_microamps <= reading.microamps <= profile.quiet_microamps

@@ -389,7 +389,7 @@ test "the cold strands as much charge in a worn pack as in a new one" {
   worn.move(-12_000, 5)
   worn.move(12_000, 10)
   worn.consumption = new.consumption
-  worn.set_pace()
+  worn.pace = new.pace
   expect worn.capacity_mah == 24_000
   lost_by_worn = worn.range_metres() - worn.range_metres_in(0)
   lost_by_new = new.range_metres() - new.range_metres_in(0)

@@ -6,7 +6,7 @@ import ./gauge { Decicelsius, Gauge, Reading, is_quiet }
 
 // However many readings are counted, the count moves by exactly their total charge.
 pub fn count_all(edit battery: Gauge, readings: [Reading]) -> Bool {
-  tested claim if result {
+  claim if result {
     battery.nanocoulombs
       == old battery.nanocoulombs + readings.sum(each => each.microamps * each.elapsed_ms)
   }
@@ -21,7 +21,7 @@ pub fn count_all(edit battery: Gauge, readings: [Reading]) -> Bool {
 
 // After any current that's more than quiet, the voltage corrects nothing for an hour.
 pub fn is_corrected_after_load(edit battery: Gauge, load: Reading, later: [Reading]) -> Bool {
-  tested claim if result and not is_quiet(load, old battery.profile) {
+  claim if result and not is_quiet(load, old battery.profile) {
     later.sum(each => each.elapsed_ms) >= 3_600_000
   }
 
@@ -41,7 +41,7 @@ pub fn is_corrected_after_load(edit battery: Gauge, load: Reading, later: [Readi
 
 // A cold spell of any length leaves the capacity as it was.
 pub fn go_through_spell(edit battery: Gauge, readings: [Reading]) {
-  tested claim if readings.all(each => each.decicelsius < 100) {
+  claim if readings.all(each => each.decicelsius < 100) {
     battery.capacity_mah == old battery.capacity_mah
   }
 
@@ -53,7 +53,7 @@ pub fn go_through_spell(edit battery: Gauge, readings: [Reading]) {
 pub proof fn colder_is_never_further(battery: Gauge, colder: Decicelsius, warmer: Decicelsius) {
   require colder <= warmer
 
-  tested claim battery.range_metres_in(colder) <= battery.range_metres_in(warmer)
+  claim battery.range_metres_in(colder) <= battery.range_metres_in(warmer)
 
   profile.colder_strands_more(
     battery.profile,
@@ -63,7 +63,7 @@ pub proof fn colder_is_never_further(battery: Gauge, colder: Decicelsius, warmer
 }
 
 pub fn restores_exactly(battery: Gauge) -> Bool {
-  tested claim result
+  claim result
 
   restored = Gauge.restore(battery.profile, battery.save()) catch _ { return false }
   restored == battery.caught_up()
@@ -73,7 +73,7 @@ pub fn restores_exactly(battery: Gauge) -> Bool {
 pub fn refuses_changed_byte(battery: Gauge, at: Int, byte: u8, ms_since_saved: u64) -> Bool {
   require 0 <= at < gauge.saved_size
 
-  tested claim result
+  claim result
 
   var saved = battery.save()
   if saved[at] == byte { return true }

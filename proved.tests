@@ -1,4 +1,4 @@
-// Calls each law, so that those marked `tested` are checked on real gauges.
+// Runs each law on real gauges.
 import ./gauge { lithium_30ah }
 
 type Step { elapsed_ms: u16, minutes: u8, milliamps: i16, is_quiet: Bool, celsius: i8, level: u8 }

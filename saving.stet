@@ -22,7 +22,7 @@ pub Refusal is Shown {
 // All of the gauge's state but its profile, which is only fingerprinted.
 pub fn Gauge.save(self) -> [u8; saved_size] {
   claim never allocates
-  tested claim never panics
+  claim never panics
   claim frame.is_intact(result)
 
   frame.seal(@words())
@@ -44,7 +44,7 @@ pub fn Gauge.restore(profile: Profile, saved: [u8]) -> Gauge fails Refusal {
 // saved, and otherwise starts again with a cautious gauge.
 pub fn Gauge.restore_or_new(profile: Profile, saved: [u8], ms_since_saved: u64) -> Gauge {
   claim never allocates
-  tested claim never panics
+  claim never panics
   claim if not frame.is_intact(saved) { result == Gauge.new(profile) }
 
   var gauge = Gauge.restore(profile, saved) catch _ { return Gauge.new(profile) }
@@ -84,9 +84,18 @@ fn Gauge.words(self) -> frame.Words {
 
 // A right checksum doesn't show that a gauge wrote the words, so each one's range is checked too.
 fn from_words(profile: Profile, figures: Prepared, words: frame.Words) -> Gauge? {
+  proved require figures.is_for(profile)
+
   window_ms = try WindowTime.of(words[9])
   millivolt_ms = words[10]
   if not (0 <= millivolt_ms <= window_ms * units.max_millivolts) { return none }
+  usage = Consumption {
+    short: try Rate.of(words[17]),
+    long: try Rate.of(words[18]),
+    leg_used: try Nanocoulombs.of(words[19]),
+    leg_mm: try LegDistance.of(words[20]),
+  }
+
   var gauge = Gauge {
     profile,
     basis: try Basis.all.get(words[2]),
@@ -108,17 +117,12 @@ fn from_words(profile: Profile, figures: Prepared, words: frame.Words) -> Gauge?
         try mark_of(words[14], words[15], words[16])
       },
     },
-    consumption: Consumption {
-      short: try Rate.of(words[17]),
-      long: try Rate.of(words[18]),
-      leg_used: try Nanocoulombs.of(words[19]),
-      leg_mm: try LegDistance.of(words[20]),
-    },
+    consumption: usage,
+    pace: pace_for(usage, profile, figures),
     prepared: figures,
   }
 
   gauge.start_stretch()
-  gauge.set_pace()
   gauge
 }
 

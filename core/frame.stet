@@ -8,12 +8,13 @@ pub const size = body_size + 4
 // "gauge", and the layout's version. Change it whenever the words or their meanings change.
 pub const format_tag = 0x01_65_67_75_61_67
 
-const tag_checksum = crc.crc32(0, u64(format_tag).le_bytes())
+const tag_bytes = u64(format_tag).le_bytes()
+const tag_checksum = crc.crc32(0, tag_bytes)
 
 pub type Words = [Int; word_count]
 
 pub fn seal(words: Words) -> [u8; size] {
-  tested claim is_intact(result)
+  claim is_intact(result)
   claim every i in 0..word_count { word_at(result, i) == words[i] }
 
   var bytes = [u8(0); size]
@@ -25,6 +26,11 @@ pub fn seal(words: Words) -> [u8; size] {
 
   // What follows the tag is a whole number of the 16-byte blocks that the CRC is quickest on.
   first_sum = if words[0] == format_tag { tag_checksum } else { crc.crc32(0, bytes[..8]) }
+  proof crc.crc32_of_concatenation(0, bytes[..8], bytes[8..body_size])
+  prove bytes[..8] + bytes[8..body_size] == bytes[..body_size]
+  prove if words[0] == format_tag { bytes[..8] == tag_bytes[..] }
+  prove crc.crc32_of(0, tag_bytes) == tag_checksum
+  prove first_sum == crc.crc32_of(0, bytes[..8])
   bytes.store_le32(body_size, crc.crc32(first_sum, bytes[8..body_size]))
   bytes
 }

@@ -33,6 +33,8 @@ pub data Prepared {
 }
 
 pub fn Prepared.new(profile: Profile) -> Prepared {
+  claim result.is_for(profile)
+
   var slopes: [Slope; line_count] = [0; line_count]
   var intercepts: [Intercept; line_count] = [0; line_count]
   var has_exact_lines = true
@@ -91,4 +93,44 @@ fn fingerprint_of(profile: Profile) -> u32 {
   }
 
   crc.crc32(0, bytes)
+}
+
+pub spec fn Prepared.is_for(self, profile: Profile) -> Bool {
+  @least_millivolts == profile.rest_millivolts[0] / 2
+    and @most_millivolts == min(profile.rest_millivolts[10] * 11 / 10, 120_000)
+    and @scaled_drift == gain_tolerance * profile.drift_microamps
+    and @fingerprint == fingerprint_of(profile)
+    and every line in 0..line_count { @has_line(profile, line) }
+}
+
+spec fn Prepared.has_line(self, profile: Profile, line: Int) -> Bool {
+  require 0 <= line < line_count
+
+  start = profile.stranded[min(line, 7)]
+  fall = start - profile.stranded[min(line + 1, 7)]
+  (fall % 100 == 0 or not @has_exact_lines)
+    and @slopes[line] == -(fall / 100) * profile.rated_mah * 3_600
+    and @intercepts[line] == start * profile.rated_mah * 3_600 - @slopes[line] * (100 * line - 400)
+}
+
+pub proof fn lines_are_exact(figures: Prepared, profile: Profile, temperature: Decicelsius) {
+  require figures.is_for(profile)
+
+  claim if figures.has_exact_lines {
+    figures.stranded_at(temperature)
+      == charge_in(profile.stranded_at(temperature), profile.rated_mah)
+  }
+
+  if figures.has_exact_lines {
+    line = ((temperature * 655) >> 16) + 4
+    past = temperature + 400 - 100 * line
+    start = profile.stranded[min(line, 7)]
+    fall = start - profile.stranded[min(line + 1, 7)]
+    prove 0 <= past <= 100
+    prove figures.has_line(profile, line)
+    prove fall * past / 100 == fall / 100 * past
+    prove profile.stranded_at(temperature) == start - fall * past / 100 by { cases line }
+    prove figures.stranded_at(temperature)
+      == (start - fall / 100 * past) * profile.rated_mah * 3_600
+  }
 }

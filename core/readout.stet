@@ -15,7 +15,7 @@ type Percent = Int where unknown_percent <= it <= 100
 // The counts that all show as one percentage.
 pub data Band {
   percent: Percent = unknown_percent,
-  least_count: Nanocoulombs = 0,
+  least_count: Nanocoulombs = 1,
   most_count: Nanocoulombs = 0,
   // These two stand for a limit at the capacity, and then the reserve. While the level is unknown
   // they leave nothing.
@@ -24,6 +24,8 @@ pub data Band {
 }
 
 pub inline fn Band.around(count: Nanocoulombs, capacity: MilliampHours) -> Band {
+  claim result.is_for(count, capacity)
+
   width = charge_in(percent, capacity)
   shown = (count / width).clamp(0, 100)
   is_full = shown == 100
@@ -54,6 +56,8 @@ pub data Pace {
 pub inline fn Pace.at(rate: Rate) -> Pace {
   require rate >= 3_600_000
 
+  claim result.is_for(rate)
+
   (quotient, _) = u64(1 << 24).div_wide(0, u64(5 * rate))
   Pace { reciprocal: quotient + 1, exact_below: quotient / 4 }
 }
@@ -64,8 +68,50 @@ pub inline fn Pace.metres(self, usable: Int) -> Int? {
   Int(u64.wrap(usable).mul_high(@reciprocal) >> 22)
 }
 
+pub proof fn pace_is_exact(pace: Pace, rate: Int, usable: Int) {
+  claim if pace.is_for(rate) and 0 <= usable < pace.exact_below {
+    usable * pace.reciprocal / (1 << 86) == usable * 80 / 100 / rate
+  }
+
+  if pace.is_for(rate) and 0 <= usable < pace.exact_below {
+    scale = 5 * rate
+    metres = 4 * usable / scale
+    product = usable * pace.reciprocal
+    prove usable * 80 / 100 == 4 * usable / 5
+    prove metres == usable * 80 / 100 / rate
+    prove metres * scale <= 4 * usable < (metres + 1) * scale
+
+    // The reciprocal's rounding adds less than one part in `scale` of a metre.
+    prove usable * scale < 1 << 86
+    prove usable * (1 << 88) <= product * scale <= usable * (1 << 88) + usable * scale
+    prove metres * (1 << 86) * scale <= product * scale < (metres + 1) * (1 << 86) * scale
+    prove metres * (1 << 86) <= product < (metres + 1) * (1 << 86)
+  }
+}
+
 pub inline fn metres_by_division(usable: Int, rate: Rate) -> Int {
   require 0 <= usable <= 2 * max_charge, rate > 0
 
   usable * (100 - reserve_percent_of_usable) / 100 / rate
+}
+
+pub spec fn Band.is_blank(self) -> Bool {
+  @percent == unknown_percent and @mask == 0 and @offset == 0 and @least_count > @most_count
+}
+
+pub spec fn Band.is_for(self, count: Int, capacity: Int) -> Bool {
+  full = capacity * 3_600_000_000
+  @least_count <= count <= @most_count
+    and if @mask == 0 {
+      @least_count >= full and @offset == full - full / 20
+    } else {
+      @most_count < full and @offset == -full / 20
+    }
+}
+
+pub spec fn Pace.is_for(self, rate: Int) -> Bool {
+  rate >= 3_600_000
+    and @reciprocal >= 1
+    and (@reciprocal - 1) * 5 * rate <= 1 << 88 < @reciprocal * 5 * rate
+    and 4 * @exact_below <= @reciprocal - 1
 }
