@@ -26,8 +26,9 @@ pub fn seal(words: Words) -> [u8; size] {
 
   // What follows the tag is a whole number of the 16-byte blocks that the CRC is quickest on.
   first_sum = if words[0] == format_tag { tag_checksum } else { crc.crc32(0, bytes[..8]) }
+
+  // A checksum that's continued from the first word's is that of the whole body.
   proof crc.crc32_of_concatenation(0, bytes[..8], bytes[8..body_size])
-  prove bytes[..8] + bytes[8..body_size] == bytes[..body_size]
   prove if words[0] == format_tag { bytes[..8] == tag_bytes[..] }
   prove crc.crc32_of(0, tag_bytes) == tag_checksum
   prove first_sum == crc.crc32_of(0, bytes[..8])

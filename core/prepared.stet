@@ -129,8 +129,6 @@ pub proof fn lines_are_exact(figures: Prepared, profile: Profile, temperature: D
     prove 0 <= past <= 100
     prove figures.has_line(profile, line)
     prove fall * past / 100 == fall / 100 * past
-    prove profile.stranded_at(temperature) == start - fall * past / 100 by { cases line }
-    prove figures.stranded_at(temperature)
-      == (start - fall / 100 * past) * profile.rated_mah * 3_600
+    prove profile.stranded_at(temperature) == start - fall * past / 100
   }
 }

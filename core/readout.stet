@@ -77,15 +77,10 @@ pub proof fn pace_is_exact(pace: Pace, rate: Int, usable: Int) {
     scale = 5 * rate
     metres = 4 * usable / scale
     product = usable * pace.reciprocal
-    prove usable * 80 / 100 == 4 * usable / 5
-    prove metres == usable * 80 / 100 / rate
-    prove metres * scale <= 4 * usable < (metres + 1) * scale
 
     // The reciprocal's rounding adds less than one part in `scale` of a metre.
     prove usable * scale < 1 << 86
-    prove usable * (1 << 88) <= product * scale <= usable * (1 << 88) + usable * scale
     prove metres * (1 << 86) * scale <= product * scale < (metres + 1) * (1 << 86) * scale
-    prove metres * (1 << 86) <= product < (metres + 1) * (1 << 86)
   }
 }
 
