@@ -7,7 +7,6 @@ pub module
 
 part saving
 
-import hint
 import ./core/ageing { Marks, Unmeasured, longest_unmeasured }
 import ./core/consumption { Consumption }
 import ./core/prepared { Prepared }
@@ -155,7 +154,6 @@ pub inline fn Gauge.update(edit self, reading: Reading) -> Update fails Fault {
 
   var update = Update.counted
   totals = @take_if_ordinary(reading, may_change_readout: false) else {
-    hint.cold_path()
     update = @take_unusual(reading)
     Totals { count: @nanocoulombs, doubt: @doubt, temperature: @decicelsius }
   }
@@ -225,8 +223,9 @@ inline fn pace_for(usage: Consumption, profile: Profile, figures: Prepared) -> P
   Pace.at(usage.expected(profile.level_ground_mah_per_km))
 }
 
-fn Gauge.take_unusual(edit self, reading: Reading) -> Update fails Fault {
-  hint.no_inline()
+// This has no vector code. It says `simd` because such a function is never inlined, which keeps it
+// out of the caller's loop.
+simd fn Gauge.take_unusual(edit self, reading: Reading) -> Update fails Fault {
   if @take_if_ordinary(reading, may_change_readout: true) is some(totals) {
     (@nanocoulombs, @doubt, @decicelsius) = (totals.count, totals.doubt, totals.temperature)
     if not @band.has(totals.count) { @band = Band.around(totals.count, @capacity_mah) }
@@ -340,12 +339,7 @@ pub fn Gauge.note_gap(edit self, milliseconds: u64) {
 pub inline fn Gauge.percent(self) -> Int? {
   claim never panics
 
-  if @band.percent < 0 {
-    hint.cold_path()
-    return none
-  }
-
-  @band.percent
+  if @band.percent < 0 { none } else { @band.percent }
 }
 
 // How far the chair can be relied on to go, at the pack's present temperature.
@@ -370,15 +364,12 @@ pub inline fn Gauge.range_metres_in(self, air: Decicelsius) -> Int {
   proof prepared.lines_are_exact(@prepared, @profile, temperature)
   proof readout.pace_is_exact(@pace, @rate(), usable)
   @pace.metres(usable) else {
-    hint.cold_path()
     if usable <= 0 and @prepared.has_exact_lines { 0 } else { @range_by_division(temperature) }
   }
 }
 
 // The range for a cold curve that has no exact lines, or a charge that's too large for the pace.
 fn Gauge.range_by_division(self, temperature: Decicelsius) -> Int {
-  hint.no_inline()
-
   // This doesn't shrink with the capacity, because a worn pack sags more under the same load.
   usable = @usable(charge_in(@profile.stranded_at(temperature), @profile.rated_mah))
   if usable <= 0 { 0 } else { readout.metres_by_division(usable, @rate()) }

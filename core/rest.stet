@@ -1,5 +1,4 @@
 // Waits for the pack to settle, and then averages its voltage.
-import hint
 import ./reading { Sample }
 import ./units { Decicelsius, Interval, Millivolts, hour, max_millivolts, minute }
 
@@ -8,7 +7,6 @@ pub const settling_needed = 4 * hour
 
 pub inline fn settling_in(elapsed_ms: Interval, temperature: Decicelsius) -> Int {
   if temperature >= 100 { return 4 * elapsed_ms }
-  hint.cold_path()
   if temperature >= -50 { 2 * elapsed_ms } else { elapsed_ms }
 }
 
