@@ -1,8 +1,9 @@
 # gauge
 A battery gauge driver for an electric wheelchair, as a Stet package. It counts charge, corrects the
 count against the voltage of a rested pack, relearns the capacity as the pack ages, and gives a
-cautious range that allows for cold. It uses only integers and no heap, its saved state is 172 bytes,
-and it gets through two years of readings at five-second intervals in about 0.1 s.
+cautious range that allows for cold. It uses only integers and no heap. A gauge takes about 700 bytes,
+and its saved state 172. It gets through two years of readings at five-second intervals in about
+0.08 s, with the percentage and the range after each.
 
 ## Using it
 Add it with `stet add DIR chair/gauge`, where DIR is this folder.
@@ -49,13 +50,23 @@ For another pack, sensor or chair, fill in a `Profile` (core/profile.stet).
 The 5% and the 20% are the reserve. The doubt is what the sensors' errors and unmeasured ageing could
 have added to the count, and a rest clears the sensors' part. NOTES.md has the details.
 
+## Speed
+demo/speed.stet uses the gauge as a display would. It asks for the percentage and the range after
+every reading, saves every ten minutes and restores once a day. That takes about 6.5 ns a reading on
+a 2.6 GHz Xeon, where the plain design took 22.
+
+- Most readings only meet a few limits and add to a few sums. The clocks and the remembered rests
+  catch up later (core/stretch.stet). Any other reading takes 10 to 40 ns.
+- The percentage and the range need no division (core/readout.stet, core/prepared.stet). Give a cold
+  curve's points to 0.01% or coarser, since a finer curve gets the same answers at half the speed.
+
 ## Predicted and real range
 sim/ has a 24 V, 30 Ah lithium pack with resistance, slow diffusion, heat and wear, in a chair whose
 sensors are noisy and biased. The real range comes from driving a copy of the chair until it cuts out.
 
     stet build demo/main.stet -o tmp/morning && tmp/morning          # one frosty morning
     stet build demo/two_years.stet -o tmp/years && tmp/years         # five riders, in about 6 s
-    stet build demo/speed.stet -o tmp/speed && tmp/speed             # the gauge alone
+    stet build demo/speed.stet -o tmp/speed && tmp/speed             # the gauge's time, for 100 chairs
 
 Each rider sets off 2,920 times in two years. These are the predictions as shares of the real range:
 
@@ -79,8 +90,9 @@ the first snow, and its profile and reserve have only been tuned on this simulat
   its earlier rests. The capacity only changes at a warm rest that's 40% or more from one it remembers.
 - Colder air never gives a longer range. An unknown level gives none. No range needs more than 80% of
   the counted charge less the doubt, at the consumption of level ground.
-- Every gauge restores exactly. A copy of the wrong size, with a wrong checksum, or with any one byte
-  changed gives way to a fresh gauge.
+- The range's reciprocal and straight lines give the same answer as a division and the cold curve.
+- Every gauge restores to exactly what it is once its clocks and rests have caught up. A copy of the
+  wrong size, with a wrong checksum, or with any one byte changed gives way to a fresh gauge.
 - No reading or saved copy can make the gauge panic or allocate.
 
 ## What's only tested
@@ -88,6 +100,9 @@ the first snow, and its profile and reserve have only been tuned on this simulat
   from -30 °C to 25 °C with packs worn to 60%.
 - That a rest does correct the count, that the corrected level and the learned capacity are right, and
   that cold does lower the range. The count and the learning are also compared with a plain version.
-- Which rests are remembered, the consumption, the doubt, and the handling of gaps.
+- Which rests are remembered, the percentage, the consumption, the doubt, and the handling of gaps.
+- That catching up gives what taking each reading in full would. Every answer and saved byte is
+  compared with a plain gauge (plain/), over two simulated years and on generated profiles, states
+  and readings.
 - That a copy for another profile or version is refused. Damage to several bytes has about one chance
   in four billion of passing the checksum.

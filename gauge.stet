@@ -78,6 +78,7 @@ pub type Gauge {
   rest: Rest = Rest {},
   marks: Marks = Marks {},
   unmeasured_ms: Unmeasured = longest_unmeasured,
+  // These are shortcuts, which aren't saved.
   stretch: Stretch = Stretch {},
   band: Band = Band {},
   pace: Pace,

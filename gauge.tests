@@ -470,7 +470,8 @@ test "the gauge agrees with a plain version that keeps every reading" (steps: Li
   }
 }
 
-// If this fails, copies that are already saved would be misread, so change `format_tag` as well.
+// If this fails, copies that are already saved would be misread, so change `frame.format_tag` as
+// well.
 test "the saved layout stays as it is" {
   expect crc.crc32(0, busy_gauge().save()[..saved_size - 4]) == 992_608_305
 }
