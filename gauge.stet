@@ -85,11 +85,15 @@ pub type Gauge {
   prepared: Prepared,
 }
   // What's been worked out ahead of time is never stale. While an unusual reading is being taken,
-  // the stretch and the band are blank.
+  // the stretch is blank.
   claim @prepared.is_for(@profile)
   claim @stretch.allowed_ms == 0
     or (@basis != :unknown and @stretch.suits(@rest, @marks, @profile.quiet_microamps))
-  claim @band.is_blank() or (@basis != :unknown and @band.is_for(@nanocoulombs, @capacity_mah))
+  claim if @basis == :unknown {
+    @band.is_blank()
+  } else {
+    @band.is_for(@nanocoulombs, @capacity_mah)
+  }
   claim if @prepared.has_exact_lines {
     @pace.is_for(@consumption.expected(@profile.level_ground_mah_per_km))
   } else {
@@ -224,6 +228,10 @@ inline fn pace_for(usage: Consumption, profile: Profile, figures: Prepared) -> P
   Pace.at(usage.expected(profile.level_ground_mah_per_km))
 }
 
+inline fn band_for(basis: Basis, count: Nanocoulombs, capacity: MilliampHours) -> Band {
+  if basis == :unknown { Band {} } else { Band.around(count, capacity) }
+}
+
 // This has no vector code. It says `simd` because such a function is never inlined, which keeps it
 // out of the caller's loop.
 simd fn Gauge.take_unusual(edit self, reading: Reading) -> Update fails Fault {
@@ -247,7 +255,6 @@ simd fn Gauge.take_unusual(edit self, reading: Reading) -> Update fails Fault {
 inline fn Gauge.end_stretch(edit self) {
   (@unmeasured_ms, @marks, @rest) = (@unmeasured_now(), @marks_now(), @rest_now())
   @stretch = Stretch {}
-  @band = Band {}
 }
 
 inline fn Gauge.start_stretch(edit self) {
@@ -255,7 +262,6 @@ inline fn Gauge.start_stretch(edit self) {
     @stretch = Stretch { first_count: @nanocoulombs }
   } else {
     @stretch = Stretch.new(@nanocoulombs, @rest, @marks, @profile.quiet_microamps)
-    @band = Band.around(@nanocoulombs, @capacity_mah)
   }
 }
 
@@ -278,6 +284,7 @@ internal fn Gauge.caught_up(self) -> Gauge {
   gauge.end_stretch()
   gauge.prepared = Prepared.new(@profile)
   gauge.pace = pace_for(@consumption, @profile, gauge.prepared)
+  gauge.band = band_for(@basis, @nanocoulombs, @capacity_mah)
   gauge.start_stretch()
   gauge
 }
@@ -302,10 +309,11 @@ inline fn Gauge.take_sample(edit self, sample: Sample) -> Update {
   }
 
   @nanocoulombs = Nanocoulombs.of(@nanocoulombs + flow) else {
-    @basis = :unknown
+    @forget_level()
     return :lost
   }
 
+  @band = Band.around(@nanocoulombs, @capacity_mah)
   @add_doubt(@prepared.doubt_from(sample.microamps.abs(), sample.elapsed_ms))
   :counted
 }
@@ -323,14 +331,13 @@ pub fn Gauge.note_gap(edit self, milliseconds: u64) {
   gap_ms = Int(min(milliseconds, longest_unmeasured))
   @unmeasured_ms = min(@unmeasured_now() + gap_ms, longest_unmeasured)
   @stretch = Stretch {}
-  @band = Band {}
   @rest = Rest {}
   @marks = Marks {}
   if gap_ms.checked_mul(@profile.peak_microamps) is some(unseen)
       and unseen <= charge_in(guess_margin, @capacity_mah) {
     @add_doubt(unseen)
   } else {
-    @basis = :unknown
+    @forget_level()
   }
 
   @start_stretch()
@@ -338,7 +345,12 @@ pub fn Gauge.note_gap(edit self, milliseconds: u64) {
 
 // The best estimate of how full the pack is, from 0 to 100, or none while that's unknown.
 pub inline fn Gauge.percent(self) -> Int? {
+  claim never allocates
   claim never panics
+  claim (result is none) == (@basis == :unknown)
+  claim if result is some(shown) {
+    shown == (100 * @nanocoulombs / (@capacity_mah * 3_600_000_000)).clamp(0, 100)
+  }
 
   if @band.percent < 0 { none } else { @band.percent }
 }
@@ -390,8 +402,7 @@ fn Gauge.guess(edit self, sample: Sample) -> Update {
 
   if sample.microamps > @profile.quiet_microamps { return :waiting }
   (level, error) = @level_and_error(sample.millivolts)
-  @set_level(level, guess_margin + error)
-  @basis = :guessed
+  @set_level(:guessed, level, guess_margin + error)
   @rest = Rest {}
   @marks = Marks {}
   :guessed
@@ -406,8 +417,7 @@ fn Gauge.correct(edit self, millivolts: Millivolts) -> Update {
 
   (level, error) = @level_and_error(millivolts)
   has_relearned = @is_warm() and error <= ageing.most_level_error and @relearn(level)
-  @set_level(level, error)
-  @basis = :rested
+  @set_level(:rested, level, error)
   if has_relearned { :relearned } else { :corrected }
 }
 
@@ -425,18 +435,28 @@ fn Gauge.relearn(edit self, level: Share) -> Bool {
 
   measured_mah = @marks.rest_at(level) else return false
   @capacity_mah = ageing.revised(@capacity_mah, measured_mah, @profile.rated_mah) else return false
+  @band = band_for(@basis, @nanocoulombs, @capacity_mah)
   @unmeasured_ms = 0
   true
 }
 
-fn Gauge.set_level(edit self, level: Share, margin: Int) {
+fn Gauge.set_level(edit self, basis: Basis, level: Share, margin: Int) {
   require 0 <= margin <= 2 * whole
   proved require @is_between_stretches()
 
   aged_away = level * ageing.possible_loss(@unmeasured_ms) / whole
   doubtful = min(margin + aged_away, level)
+  @basis = basis
   @nanocoulombs = charge_in(level, @capacity_mah)
   @doubt = charge_in(doubtful, @capacity_mah)
+  @band = band_for(basis, @nanocoulombs, @capacity_mah)
+}
+
+inline fn Gauge.forget_level(edit self) {
+  proved require @is_between_stretches()
+
+  @basis = :unknown
+  @band = Band {}
 }
 
 // At its limit, the doubt already covers any count.
@@ -456,7 +476,7 @@ spec fn is_possible(reading: Reading, profile: Profile) -> Bool {
     and -400 <= reading.decicelsius <= 850
 }
 
-spec fn Gauge.is_between_stretches(self) -> Bool { @stretch.allowed_ms == 0 and @band.is_blank() }
+spec fn Gauge.is_between_stretches(self) -> Bool { @stretch.allowed_ms == 0 }
 
 internal spec fn is_quiet(reading: Reading, profile: Profile) -> Bool {
   -profile.quiet_microamps <= reading.microamps <= profile.quiet_microamps

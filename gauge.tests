@@ -205,6 +205,7 @@ fn Gauge.drive(edit self, metres: Int, mah_per_km: Int) {
     _ = @update(Reading { ..at(half_full, -microamps, 3_600), millimetres: 10_000 })
     @end_stretch()
     @nanocoulombs += Int(microamps) * 3_600
+    @band = band_for(@basis, @nanocoulombs, @capacity_mah)
     @start_stretch()
   }
 

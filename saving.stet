@@ -96,12 +96,15 @@ fn from_words(profile: Profile, figures: Prepared, words: frame.Words) -> Gauge?
     leg_mm: try LegDistance.of(words[20]),
   }
 
+  basis = try Basis.all.get(words[2])
+  nanocoulombs = try Nanocoulombs.of(words[3])
+  capacity_mah = try MilliampHours.of(words[5])
   var gauge = Gauge {
     profile,
-    basis: try Basis.all.get(words[2]),
-    nanocoulombs: try Nanocoulombs.of(words[3]),
+    basis,
+    nanocoulombs,
     doubt: try Doubt.of(words[4]),
-    capacity_mah: try MilliampHours.of(words[5]),
+    capacity_mah,
     decicelsius: try Decicelsius.of(words[6]),
     unmeasured_ms: try Unmeasured.of(words[7]),
     rest: Rest { settling: try Settling.of(words[8]), window_ms, millivolt_ms },
@@ -118,6 +121,7 @@ fn from_words(profile: Profile, figures: Prepared, words: frame.Words) -> Gauge?
       },
     },
     consumption: usage,
+    band: band_for(basis, nanocoulombs, capacity_mah),
     pace: pace_for(usage, profile, figures),
     prepared: figures,
   }

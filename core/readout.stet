@@ -97,6 +97,9 @@ pub spec fn Band.is_blank(self) -> Bool {
 pub spec fn Band.is_for(self, count: Int, capacity: Int) -> Bool {
   full = capacity * 3_600_000_000
   @least_count <= count <= @most_count
+    and 0 <= @percent
+    and (@percent == 0 or @percent * full <= 100 * @least_count)
+    and (@percent == 100 or 100 * @most_count < (@percent + 1) * full)
     and if @mask == 0 {
       @least_count >= full and @offset == full - full / 20
     } else {
