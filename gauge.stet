@@ -356,7 +356,13 @@ pub inline fn Gauge.percent(self) -> Int? {
 }
 
 // How far the chair can be relied on to go, at the pack's present temperature.
-pub inline fn Gauge.range_metres(self) -> Int { @range_metres_in(@decicelsius) }
+pub inline fn Gauge.range_metres(self) -> Int {
+  claim never allocates
+  claim never panics
+  claim result == @metres_due_at(@decicelsius)
+
+  @range_metres_in(@decicelsius)
+}
 
 // The range for a journey in air of this temperature. Use it before setting out from somewhere
 // warm, since the pack will cool on the way. Warm air doesn't raise the range of a cold pack.
@@ -364,6 +370,8 @@ pub inline fn Gauge.range_metres_in(self, air: Decicelsius) -> Int {
   claim never allocates
   claim never panics
   claim if @basis == :unknown { result == 0 } else { result >= 0 }
+
+  claim result == @metres_due_at(min(air, @decicelsius))
 
   // The shortcuts change no answer.
   claim result == @range_by_division(min(air, @decicelsius))
@@ -474,6 +482,16 @@ spec fn is_possible(reading: Reading, profile: Profile) -> Bool {
     and profile.rest_millivolts[0] / 2 <= reading.millivolts
     and reading.millivolts <= min(profile.rest_millivolts[10] * 11 / 10, 120_000)
     and -400 <= reading.decicelsius <= 850
+}
+
+// The range as README.md gives it. This reads no shortcut, and has its own figures for the reserve.
+spec fn Gauge.metres_due_at(self, temperature: Decicelsius) -> Int {
+  if @basis == :unknown { return 0 }
+  full = @capacity_mah * 3_600_000_000
+  stranded = @profile.stranded_at(temperature) * @profile.rated_mah * 3_600
+  usable = min(@nanocoulombs, full) - @doubt - stranded - full * 5 / 100
+  recent = max(@consumption.short, @consumption.long)
+  max(usable, 0) * 80 / 100 / max(recent, @profile.level_ground_mah_per_km * 3_600_000)
 }
 
 spec fn Gauge.is_between_stretches(self) -> Bool { @stretch.allowed_ms == 0 }

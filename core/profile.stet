@@ -62,6 +62,16 @@ pub fn Profile.level_at(self, millivolts: Int) -> Share {
 
 // The share of the rated capacity that's out of the chair's reach at this temperature, rounded up.
 pub fn Profile.stranded_at(self, temperature: Decicelsius) -> Share {
+  // It's on the straight line between the curve's points on either side.
+  claim every point in 0..7 {
+    above = temperature - (100 * point - 400)
+    if 0 <= above <= 100 {
+      result == (@stranded[point] * (100 - above) + @stranded[point + 1] * above).ceil_div(100)
+    }
+  }
+
+  claim if temperature >= 300 { result == @stranded[7] }
+
   if temperature >= 300 { return @stranded[7] }
   step = (temperature + 400) / 100
   past = (temperature + 400) % 100
