@@ -5,7 +5,7 @@
 
 pub module
 
-part saving
+part saving, as_plain
 
 import ./core/ageing { Marks, Unmeasured, longest_unmeasured }
 import ./core/consumption { Consumption }
@@ -89,6 +89,7 @@ pub type Gauge {
   claim @prepared.is_for(@profile)
   claim @stretch.allowed_ms == 0
     or (@basis != :unknown and @stretch.suits(@rest, @marks, @profile.quiet_microamps))
+  claim @stretch.allowed_ms == 0 or @stretch.could_reach(@nanocoulombs)
   claim if @basis == :unknown {
     @band.is_blank()
   } else {
@@ -104,6 +105,7 @@ pub type Gauge {
 // only relies on 60% of the rated one.
 pub fn Gauge.new(profile: Profile) -> Gauge {
   claim result.basis == :unknown
+  claim result.as_plain() == PlainGauge.new(profile)
 
   figures = Prepared.new(profile)
   usage = Consumption.starting_at(profile.hard_going_mah_per_km)
@@ -119,6 +121,8 @@ pub fn Gauge.new(profile: Profile) -> Gauge {
 // A gauge for a pack that's known to have its rated capacity, such as one that has just been
 // fitted.
 pub fn Gauge.for_new_pack(profile: Profile) -> Gauge {
+  claim result.as_plain() == PlainGauge { ..PlainGauge.new(profile), unmeasured_ms: 0 }
+
   Gauge { ..Gauge.new(profile), unmeasured_ms: 0 }
 }
 
@@ -132,6 +136,12 @@ pub inline fn Gauge.update(edit self, reading: Reading) -> Update fails Fault {
   claim never panics
   claim fails == not is_possible(reading, old @profile)
   claim @profile == old @profile
+
+  // The shortcuts change nothing, so this is what taking every reading in full would give.
+  spec expected = (old self).as_plain().outcome_of(reading)
+  claim @as_plain() == (old self).as_plain().after(reading)
+  claim if succeeds { expected == :taken(result) }
+  claim if fails Fault(fault) { expected == :refused(fault) }
 
   // A running count takes exactly the reading's charge, unless the pack has rested.
   spec exact = old @nanocoulombs + reading.microamps * reading.elapsed_ms
@@ -180,6 +190,13 @@ data Totals { count: Nanocoulombs, doubt: Doubt, temperature: Decicelsius }
 // A reading that changes the percentage or finishes a leg needn't end the stretch, but is only
 // taken with `may_change_readout`, so that the usual copy of this code stays short.
 inline fn Gauge.take_if_ordinary(edit self, reading: Reading, may_change_readout: Bool) -> Totals? {
+  claim if result is some(totals) {
+    @as_plain_with(totals) == (old self).as_plain().after(reading)
+      and (old self).as_plain().outcome_of(reading) == :taken(:counted)
+  } else {
+    self == old self
+  }
+
   elapsed_ms = Int(reading.elapsed_ms)
   if elapsed_ms >= @stretch.left_ms { return none }
   size = Int(reading.microamps).abs()
@@ -235,6 +252,11 @@ inline fn band_for(basis: Basis, count: Nanocoulombs, capacity: MilliampHours) -
 // This has no vector code. It says `simd` because such a function is never inlined, which keeps it
 // out of the caller's loop.
 simd fn Gauge.take_unusual(edit self, reading: Reading) -> Update fails Fault {
+  spec expected = (old self).as_plain().outcome_of(reading)
+  claim @as_plain() == (old self).as_plain().after(reading)
+  claim if succeeds { expected == :taken(result) }
+  claim if fails Fault(fault) { expected == :refused(fault) }
+
   if @take_if_ordinary(reading, may_change_readout: true) is some(totals) {
     (@nanocoulombs, @doubt, @decicelsius) = (totals.count, totals.doubt, totals.temperature)
     if not @band.has(totals.count) { @band = Band.around(totals.count, @capacity_mah) }
@@ -291,7 +313,10 @@ internal fn Gauge.caught_up(self) -> Gauge {
 
 // All of the rules for a reading. No stretch may be under way.
 inline fn Gauge.take_sample(edit self, sample: Sample) -> Update {
-  proved require @is_between_stretches()
+  proved require @is_between_stretches() and @prepared.could_read(sample.millivolts)
+
+  claim @as_stored() == (old self).as_stored().after(reading_of(sample))
+  claim (old self).as_stored().outcome_of(reading_of(sample)) == :taken(result)
 
   @decicelsius = sample.temperature
   @unmeasured_ms = min(@unmeasured_ms + sample.elapsed_ms, longest_unmeasured)
@@ -324,6 +349,7 @@ inline fn Gauge.take_sample(edit self, sample: Sample) -> Update {
 pub fn Gauge.note_gap(edit self, milliseconds: u64) {
   claim never allocates
   claim never panics
+  claim @as_plain() == (old self).as_plain().after_gap(milliseconds)
 
   if milliseconds == 0 { return }
 
@@ -420,6 +446,7 @@ fn Gauge.correct(edit self, millivolts: Millivolts) -> Update {
   proved require @is_between_stretches()
 
   claim result is :corrected | :relearned
+  claim (@as_stored(), result) == (old self).as_stored().corrected_at(millivolts)
   claim @level() == @profile.level_at(millivolts)
   claim if result == :relearned { @is_warm() and has_rest_far_from(old @marks, @level()) }
 
@@ -440,6 +467,8 @@ inline fn Gauge.level_and_error(self, millivolts: Millivolts) -> (Share, Share) 
 // Notes a rest at this level, and returns whether that measured the capacity.
 fn Gauge.relearn(edit self, level: Share) -> Bool {
   proved require @is_between_stretches()
+
+  claim (@as_stored(), result) == (old self).as_stored().relearned_at(level)
 
   measured_mah = @marks.rest_at(level) else return false
   @capacity_mah = ageing.revised(@capacity_mah, measured_mah, @profile.rated_mah) else return false

@@ -4,6 +4,22 @@ import ./core/frame
 import ./core/profile
 import ./gauge { Decicelsius, Gauge, Reading, is_quiet }
 
+// The claims on `update` and `note_gap` keep the gauge in step with a plain one, and this says that
+// the two then show the same.
+pub proof fn answers_as_plain(battery: Gauge, air: Decicelsius) {
+  claim battery.percent() == battery.as_plain().percent()
+  claim battery.range_metres_in(air) == battery.as_plain().range_metres_in(air)
+}
+
+// A claim says nothing of a case in which the plain gauge would panic, but there's no such case.
+pub fn plain_has_answers(battery: Gauge, reading: Reading, gap_ms: u64, air: Decicelsius) {
+  claim never panics
+
+  model = battery.as_plain()
+  _ = (model.after(reading), model.outcome_of(reading), model.after_gap(gap_ms))
+  _ = (model.percent(), model.range_metres_in(air))
+}
+
 // However many readings are counted, the count moves by exactly their total charge.
 pub fn count_all(edit battery: Gauge, readings: [Reading]) -> Bool {
   claim if result {
@@ -32,6 +48,9 @@ pub fn is_corrected_after_load(edit battery: Gauge, load: Reading, later: [Readi
       battery.settling() <= 4 * later[..at].sum(each => each.elapsed_ms)
     }
 
+    // Without this step, the search takes minutes.
+    prove later[..at + 1].sum(each => each.elapsed_ms)
+      == later[..at].sum(each => each.elapsed_ms) + reading.elapsed_ms
     update = battery.update(reading) catch _ { continue }
     if update is :corrected | :relearned { return true }
   }

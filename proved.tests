@@ -1,5 +1,6 @@
 // Runs each law on real gauges.
 import ./gauge { lithium_30ah }
+import ./plain/plain { PlainGauge }
 
 type Step { elapsed_ms: u16, minutes: u8, milliamps: i16, is_quiet: Bool, celsius: i8, level: u8 }
 
@@ -42,4 +43,15 @@ test "the laws on saved copies hold" (steps: List<Step>, at: u8, byte: u8) {
   battery = gauge_after(steps)
   expect restores_exactly(battery)
   expect refuses_changed_byte(battery, Int(at) % gauge.saved_size, byte, 0)
+}
+
+test "the plain gauge that a gauge stands for is the one that took the same readings" (
+  steps: List<Step>,
+) {
+  var battery = Gauge.new(lithium_30ah), model = PlainGauge.new(lithium_30ah)
+  for reading in List.filled(20, at_rest(300_000)) + steps.map(step => step.reading()) {
+    plain_has_answers(battery, reading, u64(reading.elapsed_ms), 0)
+    expect battery.update(reading) == model.update(reading)
+    expect battery.as_plain() == model
+  }
 }

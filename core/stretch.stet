@@ -60,12 +60,18 @@ pub inline fn Stretch.rest_after(self, pause: Rest) -> Rest {
   Rest { settling: rest.settling_needed, window_ms: window - @left_ms, millivolt_ms: @millivolt_ms }
 }
 
-// Whether the limits stop any reading that would end this rest or forget these marks.
+// Whether the limits stop any reading that would end this rest, or forget or overflow these marks.
 pub spec fn Stretch.suits(self, pause: Rest, marks: Marks, quiet: Amperage) -> Bool {
   (marks.is_empty() or @least_decicelsius == ageing.least_decicelsius)
+    and marks.are_within(safe_move)
     and if pause.has_settled() {
       @settled_microamps == quiet and @load_microamps == 0
     } else {
-      @settled_microamps == -1
+      @settled_microamps == -1 and pause.window_ms == 0
     }
+}
+
+// Whether the largest current could have brought the count here since the start.
+pub spec fn Stretch.could_reach(self, count: Int) -> Bool {
+  (count - @first_count).abs() <= max_microamps * @elapsed_ms()
 }

@@ -1,10 +1,8 @@
 // Runs the real gauge beside the plain one, and panics as soon as they differ.
-import ../gauge { Decicelsius, Fault, Gauge, Profile, Reading, Update }
-import ./plain { PlainGauge }
+import ../gauge { Decicelsius, Gauge, Profile, Reading }
+import ./plain { Outcome, PlainGauge }
 
 pub data Pair { real: Gauge, plain: PlainGauge }
-
-type Outcome = taken(Update) | refused(Fault)
 
 pub fn Pair.new(profile: Profile) -> Pair {
   Pair { real: Gauge.new(profile), plain: PlainGauge.new(profile) }

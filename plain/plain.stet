@@ -1,5 +1,5 @@
-// The gauge as it was before it was tuned, for the tests to compare with the real one. It takes
-// every rule one reading at a time, and shares only its types with the real gauge.
+// The gauge as it was before it was tuned, for the claims and the tests to compare with the real
+// one. It takes every rule one reading at a time, and shares only its types with the real gauge.
 import crc
 import ../gauge { Basis, Fault, Profile, Reading, Update }
 
@@ -9,6 +9,8 @@ const whole = 1_000_000
 const max_charge = 2_000_000 * 3_600_000_000
 const max_rate = 1_000_000 * 3_600_000
 const longest_unmeasured = 1_200 * day
+
+pub type Outcome = taken(Update) | refused(Fault)
 
 pub data Mark { level: Int, moved: Int = 0, age_ms: Int = 0 }
 
@@ -65,7 +67,11 @@ pub fn PlainGauge.update(edit self, reading: Reading) -> Update fails Fault {
   } else {
     @window_ms += elapsed_ms
     @millivolt_ms += Int(reading.millivolts) * elapsed_ms
-    if @window_ms >= 600_000 { return @correct() }
+    if @window_ms >= 600_000 {
+      millivolts = @millivolt_ms / @window_ms
+      (@window_ms, @millivolt_ms) = (0, 0)
+      return @correct(millivolts)
+    }
   }
 
   if (@nanocoulombs + flow).abs() > max_charge {
@@ -165,9 +171,7 @@ fn blend(average: Int, rate: Int, metres: Int, horizon: Int) -> Int {
   (average * (horizon - metres) + rate * metres).ceil_div(horizon)
 }
 
-fn PlainGauge.correct(edit self) -> Update {
-  millivolts = @millivolt_ms / @window_ms
-  (@window_ms, @millivolt_ms) = (0, 0)
+fn PlainGauge.correct(edit self, millivolts: Int) -> Update {
   has_relearned = @decicelsius >= 100
     and level_error_at(@profile, millivolts) <= 25_000
     and @relearn(level_at(@profile, millivolts))
@@ -211,6 +215,8 @@ fn measured(mark: Mark?, level: Int) -> Int? {
 }
 
 fn level_at(profile: Profile, millivolts: Int) -> Int {
+  claim result == profile.level_at(millivolts)
+
   if millivolts <= profile.rest_millivolts[0] { return 0 }
   for step in 0..10 {
     low = profile.rest_millivolts[step]
@@ -255,4 +261,35 @@ fn bytes_of(numbers: [Int]) -> List<u8> {
   var bytes = List<u8>()
   for number in numbers { bytes.put_le64(u64.wrap(number)) }
   bytes
+}
+
+// A claim can't make a call that edits, so these make their calls on a copy.
+
+pub fn PlainGauge.after(self, reading: Reading) -> PlainGauge {
+  var next = self
+  _ = next.update(reading) catch _ { return next }
+  next
+}
+
+pub fn PlainGauge.outcome_of(self, reading: Reading) -> Outcome {
+  var next = copy self
+  Outcome.taken(next.update(reading)) catch fault { :refused(fault) }
+}
+
+pub fn PlainGauge.after_gap(self, milliseconds: u64) -> PlainGauge {
+  var next = self
+  next.note_gap(milliseconds)
+  next
+}
+
+pub fn PlainGauge.corrected_at(self, millivolts: Int) -> (PlainGauge, Update) {
+  var next = self
+  update = next.correct(millivolts)
+  (next, update)
+}
+
+pub fn PlainGauge.relearned_at(self, level: Int) -> (PlainGauge, Bool) {
+  var next = self
+  has_relearned = next.relearn(level)
+  (next, has_relearned)
 }
