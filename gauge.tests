@@ -324,17 +324,45 @@ fn Step.readings(self) -> List<Reading> {
   }
 }
 
+fn Gauge.outcome_of(edit self, reading: Reading) -> Outcome {
+  Outcome.taken(@update(reading)) catch fault { :refused(fault) }
+}
+
+fn expect_alike(restored: Gauge, kept: Gauge) {
+  expect restored.percent() == kept.percent()
+  expect restored.range_metres() == kept.range_metres()
+  expect restored.range_metres_in(-100) == kept.range_metres_in(-100)
+  expect restored.nanocoulombs == kept.nanocoulombs and restored.capacity_mah == kept.capacity_mah
+  expect restored.save() == kept.save()
+}
+
+// One gauge is restarted after every reading, and the other never is.
 test "a gauge restores exactly, whatever it has been through" (steps: List<Step>) {
-  var gauge = Gauge.new(lithium_30ah)
+  var gauge = Gauge.new(lithium_30ah), restored = Gauge.new(lithium_30ah)
   for reading in steps.flat_map(step => step.readings()) {
-    _ = gauge.update(reading) catch _ { :waiting }
+    expect restored.outcome_of(reading) == gauge.outcome_of(reading)
+    restored = Gauge.restore(lithium_30ah, restored.save())
+    expect_alike(restored, gauge)
     expect Gauge.restore(lithium_30ah, gauge.save()) == gauge.caught_up()
   }
+}
+
+test "a restart at any reading of a span changes neither the capacity nor when it's learned" {
+  restart_at = each(0..130)
+  var gauge = rested_at(9)
+  for minutes in 0..130 {
+    if minutes == restart_at { gauge = Gauge.restore(lithium_30ah, gauge.save()) }
+    update = gauge.update(at(half_full, if minutes < 60 { -10_000_000 } else { 0 }, minute))
+    expect update == if minutes < 129 { :counted } else { :relearned }
+  }
+
+  expect gauge.capacity_mah == 25_000 and gauge.percent() == 50
 }
 
 test "starting up carries on from a good copy, and allows for the time since" {
   gauge = busy_gauge()
   expect Gauge.restore_or_new(lithium_30ah, gauge.save(), 0) == gauge.caught_up()
+  expect_alike(Gauge.restore_or_new(lithium_30ah, gauge.save(), 0), gauge)
   later = Gauge.restore_or_new(lithium_30ah, gauge.save(), day)
   expect later.basis == :unknown and later.capacity_mah == 25_000
 }

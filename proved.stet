@@ -3,6 +3,33 @@
 import ./core/frame
 import ./core/profile
 import ./gauge { Decicelsius, Gauge, Reading, is_quiet }
+import ./plain/plain { Outcome, PlainGauge }
+
+// The two things that can happen to a running gauge.
+pub type Event = reading(Reading) | gap(u64)
+
+// Returns what the gauge said, or none for a gap.
+pub fn go_through(edit battery: Gauge, event: Event) -> Outcome? {
+  claim plain_step((old battery).as_plain(), event) returns _
+  claim plain_step((old battery).as_plain(), event) == (battery.as_plain(), result)
+
+  // Taking the plain gauge's step too shows that it returns.
+  _ = plain_step(battery.as_plain(), event)
+  match event {
+    :reading(reading) => Outcome.taken(battery.update(reading)) catch fault { :refused(fault) }
+    :gap(ms) => {
+      battery.note_gap(ms)
+      none
+    }
+  }
+}
+
+fn plain_step(model: PlainGauge, event: Event) -> (PlainGauge, Outcome?) {
+  match event {
+    :reading(reading) => (model.after(reading), model.outcome_of(reading))
+    :gap(ms) => (model.after_gap(ms), none)
+  }
+}
 
 // The claims on `update` and `note_gap` keep the gauge in step with a plain one, and this says that
 // the two then show the same.
@@ -81,7 +108,54 @@ pub proof fn colder_is_never_further(battery: Gauge, colder: Decicelsius, warmer
   )
 }
 
-pub fn restores_exactly(battery: Gauge) -> Bool {
+// No caller can tell a restored gauge from the one that was saved, now or later.
+pub fn restores_exactly(battery: Gauge, later: [Event], air: Decicelsius) -> Bool {
+  claim result
+
+  restored = Gauge.restore(battery.profile, battery.save()) catch _ { return false }
+  behave_alike(restored, battery, later, air)
+}
+
+// Nor from one that stayed switched on, and was told of the time since it saved.
+pub fn starts_up_exactly(battery: Gauge, gap_ms: u64, later: [Event], air: Decicelsius) -> Bool {
+  claim result
+
+  var kept = battery
+  kept.note_gap(gap_ms)
+  behave_alike(Gauge.restore_or_new(battery.profile, battery.save(), gap_ms), kept, later, air)
+}
+
+// Whether two gauges say the same to each of these events, and then show and save the same.
+fn behave_alike(first: Gauge, second: Gauge, events: [Event], air: Decicelsius) -> Bool {
+  claim if first.as_plain() == second.as_plain() { result }
+
+  var a = first, b = second
+  for event in events {
+    invariant if first.as_plain() == second.as_plain() { a.as_plain() == b.as_plain() }
+
+    if go_through(edit a, event) != go_through(edit b, event) { return false }
+  }
+
+  look_alike(a, b, air)
+}
+
+fn look_alike(a: Gauge, b: Gauge, air: Decicelsius) -> Bool {
+  claim if a.as_plain() == b.as_plain() { result }
+
+  a.profile == b.profile
+    and a.basis == b.basis
+    and a.nanocoulombs == b.nanocoulombs
+    and a.doubt == b.doubt
+    and a.capacity_mah == b.capacity_mah
+    and a.decicelsius == b.decicelsius
+    and a.percent() == b.percent()
+    and a.range_metres() == b.range_metres()
+    and a.range_metres_in(air) == b.range_metres_in(air)
+    and a.save() == b.save()
+}
+
+// A restored gauge also has all of its shortcuts, so it's as fast as any other.
+pub fn restores_shortcuts(battery: Gauge) -> Bool {
   claim result
 
   restored = Gauge.restore(battery.profile, battery.save()) catch _ { return false }

@@ -39,9 +39,25 @@ test "the law on the cold holds" (steps: List<Step>, a: Decicelsius, b: Decicels
   expect battery.range_metres_in(min(a, b)) <= battery.range_metres_in(max(a, b))
 }
 
+fn Step.event(self) -> Event {
+  if @level % 32 == 31 { :gap(u64(@reading().elapsed_ms)) } else { :reading(@reading()) }
+}
+
+test "a restored gauge behaves as the saved one" (
+  before: List<Step>,
+  steps: List<Step>,
+  gap_ms: u32,
+  air: Decicelsius,
+) {
+  battery = gauge_after(before)
+  later = steps.map(step => step.event())
+  expect restores_exactly(battery, [], air) and restores_exactly(battery, later, air)
+  expect starts_up_exactly(battery, gap_ms, later, air)
+}
+
 test "the laws on saved copies hold" (steps: List<Step>, at: u8, byte: u8) {
   battery = gauge_after(steps)
-  expect restores_exactly(battery)
+  expect restores_shortcuts(battery)
   expect refuses_changed_byte(battery, Int(at) % gauge.saved_size, byte, 0)
 }
 
