@@ -1,9 +1,11 @@
 // Laws that take several calls to state. This file has no "pub module" line, so the package's users
 // can't import it.
+part proofs/learning
+
 import ./core/frame
 import ./core/profile
-import ./gauge { Decicelsius, Gauge, Reading, is_quiet }
-import ./plain/plain { Outcome, PlainGauge }
+import ./gauge { Decicelsius, Gauge, Profile, Reading, is_quiet }
+import ./plain/plain { Mark, Outcome, PlainGauge }
 
 // The two things that can happen to a running gauge.
 pub type Event = reading(Reading) | gap(u64)

@@ -71,3 +71,36 @@ test "the plain gauge that a gauge stands for is the one that took the same read
     expect battery.as_plain() == model
   }
 }
+
+type Tenths = Int where 0 <= it <= 10
+type Outing = trip(Tenths) | chill | switch_off(u8) | glitch(u8)
+
+// The trips are those of a pack that holds 25 Ah, so that many of them measure it.
+fn events_of(outings: [Outing]) -> List<Event> {
+  var events: List<Event> = [:reading(at_rest(0))], tenths = 9
+  for outing in outings {
+    match outing {
+      :trip(to) => {
+        microamps = i32((to - replace(edit tenths, to)) * 2_500_000)
+        events.push(:reading(Reading { ..at_rest(3_600_000), microamps }))
+        millivolts = u32(lithium_30ah.rest_millivolts[to])
+        for _ in 0..7 {
+          events.push(:reading(Reading { ..at_rest(600_000), millivolts }))
+        }
+      }
+      :chill => events.push(:reading(Reading { ..at_rest(1), decicelsius: 99 }))
+      :switch_off(ms) => events.push(:gap(ms))
+      :glitch(ms) => events.push(:reading(Reading { ..at_rest(ms), millivolts: 0 }))
+    }
+  }
+
+  events
+}
+
+test "the law on learning holds, on runs that do learn" (outings: List<Outing>, is_new_pack: Bool) {
+  first: List<Outing> = [:trip(9), :trip(4)]
+  var battery = Gauge.new(lithium_30ah)
+  for event in events_of(first) { _ = go_through(edit battery, event) }
+  expect 25_000 <= battery.capacity_mah < 25_100
+  expect learns_only_between_rests(lithium_30ah, is_new_pack, events_of(first + outings))
+}
