@@ -33,6 +33,26 @@ fn plain_step(model: PlainGauge, event: Event) -> (PlainGauge, Outcome?) {
   }
 }
 
+fn started(pack: Profile, is_new_pack: Bool) -> Gauge {
+  if is_new_pack { Gauge.for_new_pack(pack) } else { Gauge.new(pack) }
+}
+
+// Whether some time passed that no accepted reading covers.
+fn is_gap(event: Event, outcome: Outcome?) -> Bool {
+  match event {
+    :reading(reading) => outcome is some(:refused(_)) and reading.elapsed_ms > 0
+    :gap(ms) => ms > 0
+  }
+}
+
+fn time_of(event: Event) -> Int {
+  if event is :reading(reading) { Int(reading.elapsed_ms) } else { 0 }
+}
+
+fn flow_of(event: Event) -> Int {
+  if event is :reading(reading) { Int(reading.microamps) * Int(reading.elapsed_ms) } else { 0 }
+}
+
 // The claims on `update` and `note_gap` keep the gauge in step with a plain one, and this says that
 // the two then show the same.
 pub proof fn answers_as_plain(battery: Gauge, air: Decicelsius) {
@@ -85,6 +105,46 @@ pub fn is_corrected_after_load(edit battery: Gauge, load: Reading, later: [Readi
   }
 
   false
+}
+
+// The same rule over a gauge's whole life, and across gaps. The voltage only overrules a running
+// count after 70 minutes of readings in which there was no load, no charge and no gap.
+pub fn corrects_only_after_rest(pack: Profile, is_new_pack: Bool, events: [Event]) -> Bool {
+  claim result
+
+  var battery = started(pack, is_new_pack), quiet_ms = 0
+  for event in events {
+    invariant battery.profile == pack and has_rested_at_most(battery.as_plain(), quiet_ms)
+
+    was_running = battery.basis != :unknown
+    exact = battery.nanocoulombs + flow_of(event)
+    count = battery.nanocoulombs
+    outcome = go_through(edit battery, event)
+    is_taken = outcome is some(:taken(_))
+    if is_taken and event is :reading(reading) {
+      is_load = Int(reading.microamps).abs() > pack.quiet_microamps
+      quiet_ms = if is_load { 0 } else { quiet_ms + time_of(event) }
+    } else if is_gap(event, outcome) {
+      quiet_ms = 0
+    }
+
+    is_overruled = battery.nanocoulombs != if is_taken { exact } else { count }
+    if was_running and battery.basis != :unknown and is_overruled and quiet_ms < 4_200_000 {
+      return false
+    }
+  }
+
+  true
+}
+
+spec fn has_rested_at_most(model: PlainGauge, quiet_ms: Int) -> Bool {
+  if quiet_ms < 0 { return false }
+  if model.basis == :unknown { return true }
+  if model.settling < 14_400_000 {
+    model.settling <= 4 * quiet_ms and model.window_ms == 0
+  } else {
+    3_600_000 + model.window_ms <= quiet_ms
+  }
 }
 
 // A cold spell of any length leaves the capacity as it was.

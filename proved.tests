@@ -97,10 +97,11 @@ fn events_of(outings: [Outing]) -> List<Event> {
   events
 }
 
-test "the law on learning holds, on runs that do learn" (outings: List<Outing>, is_new_pack: Bool) {
+test "the laws on rests hold, on runs that do learn" (outings: List<Outing>, is_new_pack: Bool) {
   first: List<Outing> = [:trip(9), :trip(4)]
   var battery = Gauge.new(lithium_30ah)
   for event in events_of(first) { _ = go_through(edit battery, event) }
   expect 25_000 <= battery.capacity_mah < 25_100
   expect learns_only_between_rests(lithium_30ah, is_new_pack, events_of(first + outings))
+  expect corrects_only_after_rest(lithium_30ah, is_new_pack, events_of(first + outings))
 }

@@ -10,8 +10,7 @@ data PastRest { level: Int, clock_ms: Int, charge: Int }
 pub fn learns_only_between_rests(pack: Profile, is_new_pack: Bool, events: [Event]) -> Bool {
   claim result
 
-  var battery = if is_new_pack { Gauge.for_new_pack(pack) } else { Gauge.new(pack) }
-  var rests = List<PastRest>(), clock_ms = 0, charge = 0
+  var battery = started(pack, is_new_pack), rests = List<PastRest>(), clock_ms = 0, charge = 0
   for event in events {
     invariant is_listed(battery.as_plain().fullest, rests, clock_ms, charge)
     invariant is_listed(battery.as_plain().emptiest, rests, clock_ms, charge)
@@ -47,24 +46,13 @@ fn accounts_for(past: PastRest, now: PastRest, old_mah: Int, new_mah: Int) -> Bo
 }
 
 fn breaks_span(event: Event, outcome: Outcome?) -> Bool {
-  match event {
-    :reading(reading) if outcome is some(:taken(_)) => reading.decicelsius < 100
-    :reading(refused) => refused.elapsed_ms > 0
-    :gap(ms) => ms > 0
-  }
+  is_cold = event is :reading(reading) and reading.decicelsius < 100
+  is_gap(event, outcome) or (is_cold and outcome is some(:taken(_)))
 }
 
 fn is_rest(outcome: Outcome?) -> Bool { outcome is some(:taken(:corrected | :relearned)) }
 
 fn level_of(count: Int, capacity_mah: Int) -> Int { count / (capacity_mah * 3_600) }
-
-fn time_of(event: Event) -> Int {
-  if event is :reading(reading) { Int(reading.elapsed_ms) } else { 0 }
-}
-
-fn flow_of(event: Event) -> Int {
-  if event is :reading(reading) { Int(reading.microamps) * Int(reading.elapsed_ms) } else { 0 }
-}
 
 // A remembered rest is one that was remembered before, or else the one that has just been reported.
 proof fn marks_come_from_rests(battery: Gauge, event: Event) {
