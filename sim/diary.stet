@@ -5,6 +5,7 @@ import random
 import ../gauge { Gauge, Sensors, lithium_30ah }
 import ./chair { Bias, Chair, Ground }
 import ./pack { Pack, step_seconds }
+import ./rig
 
 pub const days = 730
 const steps_per_hour = 3_600 / step_seconds
@@ -20,6 +21,11 @@ pub data Habits {
   is_kept_in_shed: Bool = false,
   // The gauge's saved state is damaged once in this many days.
   days_between_damage: Int = days,
+  // The gauge is off from 19:00 until the first trip, so it sees no charge, and while the chair
+  // waits to come home.
+  is_switched_off: Bool = false,
+  // A loose wire spoils a minute's readings once in this many, on average.
+  readings_between_faults: Int? = none,
 }
 
 pub const riders: List<Habits> = [
@@ -39,6 +45,20 @@ pub const riders: List<Habits> = [
     charges_below_percent: 70,
     hilly_share: 0.15,
     days_between_damage: 45,
+  },
+  Habits {
+    name: "switched off",
+    longest_km: 9.0,
+    charges_below_percent: 70,
+    hilly_share: 0.15,
+    is_switched_off: true,
+  },
+  Habits {
+    name: "loose wire",
+    longest_km: 9.0,
+    charges_below_percent: 70,
+    hilly_share: 0.15,
+    readings_between_faults: 5_000,
   },
 ]
 
@@ -60,8 +80,14 @@ pub type Diary {
   pub readonly readings: Int = 0,
   // How many times the chair cut out on a journey.
   pub readonly strandings: Int = 0,
+  // How many of the readings were refused, or came while the gauge was off.
+  pub readonly missed: Int = 0,
   pub readonly chair: Chair,
   gauge: Gauge,
+  // How long the gauge has been off, if it is.
+  off_ms: u64? = none,
+  // How many more readings the loose wire will spoil.
+  spoiled: Int = 0,
   habits: Habits,
   luck: random.Rng,
 }
@@ -98,7 +124,9 @@ fn Diary.live(edit self, day: Int) {
   }
 
   @stand_until(midnight + 19 * steps_per_hour, home)
-  if (@gauge.percent() else 0) < @habits.charges_below_percent {
+  is_low = (@gauge.percent() else 0) < @habits.charges_below_percent
+  @park()
+  if is_low {
     while @chair.charge() { @poll() }
     @poll()
   }
@@ -113,14 +141,29 @@ fn Diary.restart(edit self, is_damaged: Bool) {
   @gauge = Gauge.restore_or_new(lithium_30ah, saved, 0)
 }
 
+fn Diary.park(edit self) {
+  if @habits.is_switched_off { @off_ms = 0 }
+}
+
+// The rider switches the gauge on if it's off, and waits for one reading.
+fn Diary.get_ready(edit self) {
+  off_ms = @off_ms.take() else return
+  @gauge = Gauge.restore_or_new(lithium_30ah, @gauge.save(), off_ms)
+  @chair.stand()
+  @poll()
+}
+
 // The rider trusts the gauge completely, and will plan a trip that uses all of its range. The chair
 // waits outside for up to two hours before it comes home.
 fn Diary.round_trip(edit self, day: Int, ground: Ground, outdoors: F64) {
   @chair.air_celsius = outdoors
+  @get_ready()
   wanted = 1_000.0 * @habits.longest_km * (0.2 + 0.8 * @luck.float())
   one_way = min(wanted, F64(@forecast(day, ground))) / 2.0
   @travel(one_way, ground)
+  @park()
   @stand_until(@readings + @luck.below(2 * steps_per_hour), outdoors)
+  @get_ready()
   _ = @forecast(day, ground)
   @travel(one_way, ground)
 }
@@ -162,6 +205,22 @@ fn Diary.stand_until(edit self, step: Int, air_celsius: F64) {
 }
 
 fn Diary.poll(edit self) {
-  _ = with Sensors = edit @chair { @gauge.poll() }
   @readings += 1
+  if @habits.readings_between_faults is some(count) and @luck.below(count) == 0 {
+    @spoiled = rig.steps_per_minute
+  }
+
+  if @off_ms is none and @spoiled == 0 {
+    _ = with Sensors = edit @chair { @gauge.poll() }
+    return
+  }
+
+  @missed += 1
+  reading = with Sensors = edit @chair { Sensors.read() }
+  if @off_ms is some(off_ms) {
+    @off_ms = off_ms + u64(reading.elapsed_ms)
+  } else {
+    @spoiled -= 1
+    rig.refuse(edit @gauge, reading)
+  }
 }

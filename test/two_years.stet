@@ -14,10 +14,18 @@ fn main() {
         "{habits.name}: a range was too long",
       )
 
-      // A gauge that always said 0 would pass those.
+      has_gaps = habits.is_switched_off or habits.readings_between_faults is not none
+      check((diary.missed > 10_000) == has_gaps, "{habits.name}: the gaps weren't as planned")
+
+      // A gauge that always said 0 would pass those. One that has been off starts from a guess,
+      // which doubts 15% of the capacity.
+      least_percent = if habits.is_switched_off { 45 } else { 60 }
       predicted = forecasts.sum(each => each.predicted_metres)
       real = forecasts.sum(each => each.real_metres)
-      check(predicted >= real * 6 / 10, "{habits.name}: the ranges are too short to be useful")
+      check(
+        predicted >= real * least_percent / 100,
+        "{habits.name}: the ranges are too short to be useful",
+      )
 
       // The cold strands up to 40% of the pack, so this would show if it were learned.
       check(
@@ -25,7 +33,13 @@ fn main() {
         "{habits.name}: the learned capacity was too low",
       )
 
-      if habits.longest_km > 5.0 {
+      if habits.is_switched_off {
+        // A gap follows every rest, so only the allowance for ageing keeps this rider safe.
+        check(
+          forecasts.all(each => each.learned_mah == 30_000),
+          "{habits.name}: the capacity was measured across a gap",
+        )
+      } else if habits.longest_km > 5.0 {
         error = F64(forecasts[forecasts.size - 1].learned_mah)
             / forecasts[forecasts.size - 1].real_mah
           - 1.0
