@@ -257,6 +257,16 @@ simd fn Gauge.take_unusual(edit self, reading: Reading) -> Update fails Fault {
   claim if succeeds { expected == :taken(result) }
   claim if fails Fault(fault) { expected == :refused(fault) }
 
+  // This spares `update` a long search.
+  claim if succeeds and old @basis != :unknown {
+    match result {
+      :counted => @basis == old @basis
+      :corrected | :relearned => is_quiet(reading, @profile) and (old self).has_settled()
+      :lost => (old @nanocoulombs + reading.microamps * reading.elapsed_ms).abs() > max_charge
+      :waiting | :guessed => false
+    }
+  }
+
   if @take_if_ordinary(reading, may_change_readout: true) is some(totals) {
     (@nanocoulombs, @doubt, @decicelsius) = (totals.count, totals.doubt, totals.temperature)
     if not @band.has(totals.count) { @band = Band.around(totals.count, @capacity_mah) }
