@@ -170,6 +170,15 @@ pub proof fn colder_is_never_further(battery: Gauge, colder: Decicelsius, warmer
   )
 }
 
+// Not seeing the chair never makes the gauge promise more.
+pub fn gap_is_never_further(battery: Gauge, gap_ms: u64, air: Decicelsius) -> Bool {
+  claim result
+
+  var later = battery
+  later.note_gap(gap_ms)
+  later.range_metres_in(air) <= battery.range_metres_in(air)
+}
+
 // No caller can tell a restored gauge from the one that was saved, now or later.
 pub fn restores_exactly(battery: Gauge, later: [Event], air: Decicelsius) -> Bool {
   claim result

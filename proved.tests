@@ -39,6 +39,10 @@ test "the law on the cold holds" (steps: List<Step>, a: Decicelsius, b: Decicels
   expect battery.range_metres_in(min(a, b)) <= battery.range_metres_in(max(a, b))
 }
 
+test "the law on gaps holds" (steps: List<Step>, gap_ms: u32, air: Decicelsius) {
+  expect gap_is_never_further(gauge_after(steps), gap_ms, air)
+}
+
 fn Step.event(self) -> Event {
   if @level % 32 == 31 { :gap(u64(@reading().elapsed_ms)) } else { :reading(@reading()) }
 }
