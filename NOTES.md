@@ -1,6 +1,11 @@
 # Notes
 
 ## Open questions
+- **Does rule 1 cover ground that the chair met while the gauge couldn't see?** Today it doesn't hold
+  there, since a gap keeps the consumption. A chair that's used round town, and then driven through
+  snow for half an hour with its gauge off, is promised 15.0 km after a rest and manages 12.3. That's
+  the same error as in the first snow with the gauge on. Assuming hard going after a long gap would
+  mend it, but would nearly halve the morning's range for anyone who switches off at night.
 - **Should the range allow for weather that the pack hasn't met yet?** The spec says "the present
   temperature", but a chair that leaves a warm hall on a frosty morning will cool as it goes. The
   plain range follows the spec, and a second call takes the outdoor temperature.
@@ -36,4 +41,6 @@
   -40 °C to 85 °C, or a voltage under half of empty or over 110% of full. Its time counts as a gap.
 - A gap is assumed to have drawn the profile's peak current. If that comes to more than 15% of the
   capacity, the level is guessed again. The learned capacity and the consumption are kept.
+- Each refused reading is a gap of its own, so a long run of short ones never has the level guessed
+  again. The percentage stays where it was, and the doubt takes the range to 0 until the next rest.
 - A saved copy belongs to one profile. Changing any figure in the profile starts a fresh estimate.

@@ -65,7 +65,7 @@ sim/ has a 24 V, 30 Ah lithium pack with resistance, slow diffusion, heat and we
 sensors are noisy and biased. The real range comes from driving a copy of the chair until it cuts out.
 
     stet build demo/main.stet -o tmp/morning && tmp/morning          # one frosty morning
-    stet build demo/two_years.stet -o tmp/years && tmp/years         # five riders, in about 6 s
+    stet build demo/two_years.stet -o tmp/years && tmp/years         # seven riders, in about 10 s
     stet build demo/speed.stet -o tmp/speed && tmp/speed             # the gauge's time, for 100 chairs
 
 Each rider sets off 2,920 times in two years. These are the predictions as shares of the real range:
@@ -77,32 +77,60 @@ Each rider sets off 2,920 times in two years. These are the predictions as share
 | Short trips, so capacity is never measured | 68% | 78% | 0 | 0 |
 | Chair kept in an unheated shed | 70% | 93% | 0 | 1 |
 | Saved state damaged every 45 days | 67% | 93% | 0 | 3 |
+| Gauge switched off overnight and at each destination | 51% | 91% | 0 | 0 |
+| Loose wire, so a minute's readings are refused about three times a day | 67% | 93% | 0 | 3 |
 
 Nobody is stranded. The gauge can't foresee going that's much harder than it has lately met, such as
-the first snow, and its profile and reserve have only been tuned on this simulation.
+the first snow, even if the chair met it during a gap. Its profile and reserve have only been tuned
+on this simulation.
 
 ## What's proved
-- A counted reading moves the count by exactly its current times its time, and so does any run of
-  them. A running count takes every possible reading that way, unless a rested pack corrects it or it
-  passes 2,000 Ah. Only impossible readings are refused.
-- Once a load or a charge has been counted, the voltage corrects nothing for at least an hour.
-- Readings below 10 °C never change the capacity, and each one that's accepted makes the gauge forget
-  its earlier rests. The capacity only changes at a warm rest that's 40% or more from one it remembers.
-- Colder air never gives a longer range. An unknown level gives none. No range needs more than 80% of
-  the counted charge less the doubt, at the consumption of level ground.
-- The range's reciprocal and straight lines give the same answer as a division and the cold curve.
-- Every gauge restores to exactly what it is once its clocks and rests have caught up. A copy of the
-  wrong size, with a wrong checksum, or with any one byte changed gives way to a fresh gauge.
+These hold for every profile and every reading. The claims are in gauge.stet, saving.stet,
+proved.stet and proofs/learning.stet.
+
+- **Counting.** A counted reading moves the count by exactly its current times its time, and so does
+  any run of them. A running count takes every possible reading that way, unless a rested pack
+  corrects it or it passes 2,000 Ah. Only impossible readings are refused.
+- **Rests.** From a new gauge on, the voltage only overrules a running count after 70 minutes with no
+  load, no charge and no gap. A level that's unknown is guessed from the voltage without a rest.
+- **Learning.** From a new gauge on, the capacity only changes at a rest that's 40% or more from one
+  that the gauge reported within the last day, with no gap and no reading below 10 °C at either or
+  between them. The new figure follows from the charge that the readings moved between the two.
+- **The percentage** is the count's share of the capacity, rounded down and held to 0 to 100. There's
+  none just when the level is unknown.
+- **The range** is exactly the formula above, with the count held to the capacity, and the stranded
+  charge read off the cold curve at the colder of the pack and the air. The consumption is the
+  highest of the two running averages and level ground's. An unknown level gives no range, and
+  neither colder air nor a gap gives a longer one.
+- **Restoring.** A restored gauge says the same as the saved one to any run of readings and gaps, and
+  then has the same percentage, ranges and saved bytes. Starting up after time switched off is the
+  same as staying on and calling `note_gap`. So a restart breaks none of these rules.
+- **Damage.** A copy of the wrong size, with a wrong checksum, or with any one byte changed gives way
+  to a fresh gauge.
+- **The tuning changes no answer.** After any readings and gaps, the gauge has given the same results,
+  and shows the same percentage and range, as a plain one that takes each reading in full
+  (plain/plain.stet). That says nothing of whether the plain one's rules are good ones.
 - No reading or saved copy can make the gauge panic or allocate.
 
+The claims import the plain gauge, but your program never runs it. `stet add` counts its guards among
+those that aren't proved, and `stet prove` lists its calls under "Assumed". `plain_has_answers` proves
+that they don't panic on any state that a gauge can have.
+
 ## What's only tested
-- That the chair really goes as far as predicted: over the two-year diaries, and on runs to cut-out
-  from -30 °C to 25 °C with packs worn to 60%.
-- That a rest does correct the count, that the corrected level and the learned capacity are right, and
-  that cold does lower the range. The count and the learning are also compared with a plain version.
-- Which rests are remembered, the percentage, the consumption, the doubt, and the handling of gaps.
-- That catching up gives what taking each reading in full would. Every answer and saved byte is
-  compared with a plain gauge (plain/), over two simulated years and on generated profiles, states
-  and readings.
+- That the chair really goes as far as predicted, which depends on the simulation:
+  - over the two-year diaries, two of which have gaps
+  - on runs to cut-out from -30 °C to 25 °C, with packs worn to 60% (test/hard_cases.stet)
+  - on runs to cut-out after and through gaps (test/across_gaps.stet). The gauge is switched off,
+    asleep or refusing readings while the chair stands, charges or drives, for five seconds to eight
+    hours, or is off for two years. If the ground changes in a gap, the range is only checked once
+    the gauge has seen 3 km of it, and **can be too long before that** (see NOTES.md).
+- That a rest does correct the count, that a good span is learned from, that the corrected level and
+  the learned capacity are near the pack's real ones, and that cold does lower the range.
+- That the running averages follow the going, that the doubt covers the sensors' errors and the gaps,
+  and that a cold pack waits longer for its rest. The proofs only show that these match the plain
+  gauge's.
+- That the saved bytes keep their layout, and are the plain gauge's.
 - That a copy for another profile or version is refused. Damage to several bytes has about one chance
   in four billion of passing the checksum.
+
+Nothing is left to a check at run time, apart from refusing bad readings, profiles and saved copies.
