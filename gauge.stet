@@ -197,6 +197,8 @@ inline fn Gauge.take_if_ordinary(edit self, reading: Reading, may_change_readout
     self == old self
   }
 
+  claim if result is some(totals) { @stretch.could_reach(totals.count) }
+
   elapsed_ms = Int(reading.elapsed_ms)
   if elapsed_ms >= @stretch.left_ms { return none }
   size = Int(reading.microamps).abs()
@@ -257,12 +259,15 @@ simd fn Gauge.take_unusual(edit self, reading: Reading) -> Update fails Fault {
   claim if succeeds { expected == :taken(result) }
   claim if fails Fault(fault) { expected == :refused(fault) }
 
-  // This spares `update` a long search.
+  // These spare `update` a long search.
+  claim @capacity_mah == old @capacity_mah or (succeeds and result == :relearned)
+  spec exact = old @nanocoulombs + reading.microamps * reading.elapsed_ms
+  claim if succeeds and result == :counted { @nanocoulombs == exact }
   claim if succeeds and old @basis != :unknown {
     match result {
       :counted => @basis == old @basis
       :corrected | :relearned => is_quiet(reading, @profile) and (old self).has_settled()
-      :lost => (old @nanocoulombs + reading.microamps * reading.elapsed_ms).abs() > max_charge
+      :lost => exact.abs() > max_charge
       :waiting | :guessed => false
     }
   }
