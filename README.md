@@ -20,7 +20,7 @@ fn main() {
   _ = battery.update(reading)
 
   // The pack is at 20 °C, but it's -5 °C outside.
-  Console.print("{battery.range_metres_in(-50)} m")  // 960 m
+  Console.print("{battery.range_metres_in(-50)} m")  // 240 m
 
   saved = battery.save()
   Console.print("{saved.size} bytes to keep")
@@ -72,13 +72,13 @@ Each rider sets off 2,920 times in two years. These are the predictions as share
 
 | Rider | Median | Highest | Too long | Too long without the air's temperature |
 |-|-:|-:|-:|-:|
-| Commuter, with some hilly days | 68% | 93% | 0 | 4 |
-| Hill dweller | 65% | 77% | 0 | 0 |
-| Short trips, so capacity is never measured | 68% | 78% | 0 | 0 |
-| Chair kept in an unheated shed | 70% | 93% | 0 | 1 |
-| Saved state damaged every 45 days | 67% | 93% | 0 | 3 |
-| Gauge switched off overnight and at each destination | 51% | 91% | 0 | 0 |
-| Loose wire, so a minute's readings are refused about three times a day | 67% | 93% | 0 | 3 |
+| Commuter, with some hilly days | 66% | 92% | 0 | 3 |
+| Hill dweller | 63% | 77% | 0 | 0 |
+| Short trips, so capacity is never measured | 64% | 78% | 0 | 0 |
+| Chair kept in an unheated shed | 67% | 92% | 0 | 0 |
+| Saved state damaged every 45 days | 64% | 92% | 0 | 2 |
+| Gauge switched off overnight and at each destination | 48% | 94% | 0 | 0 |
+| Loose wire, so a minute's readings are refused about three times a day | 64% | 93% | 0 | 4 |
 
 Nobody is stranded. The gauge can't foresee going that's much harder than it has lately met, such as
 the first snow, even if the chair met it during a gap. Its profile and reserve have only been tuned
@@ -119,7 +119,8 @@ that they don't panic on any state that a gauge can have.
 ## What's only tested
 - That the chair really goes as far as predicted, which depends on the simulation:
   - over the two-year diaries, two of which have gaps
-  - on runs to cut-out from -30 °C to 25 °C, with packs worn to 60% (test/hard_cases.stet)
+  - on runs to cut-out from -30 °C to 25 °C, with packs worn to 60% (test/hard_cases.stet), and after
+    generated weather in which the pack warms or cools on the way (test/any_weather.stet)
   - on runs to cut-out after and through gaps (test/across_gaps.stet). The gauge is switched off,
     asleep or refusing readings while the chair stands, charges or drives, for five seconds to eight
     hours, or is off for two years. If the ground changes in a gap, the range is only checked once

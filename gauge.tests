@@ -432,7 +432,7 @@ test "the cold strands as much charge in a worn pack as in a new one" {
   expect worn.capacity_mah == 24_000
   lost_by_worn = worn.range_metres() - worn.range_metres_in(0)
   lost_by_new = new.range_metres() - new.range_metres_in(0)
-  expect lost_by_new == 1_560 and (lost_by_worn - lost_by_new).abs() <= 1
+  expect lost_by_new == 2_280 and (lost_by_worn - lost_by_new).abs() <= 1
 }
 
 // A plain version of the count, which keeps every reading and works each answer out from scratch.
@@ -512,5 +512,12 @@ test "the gauge agrees with a plain version that keeps every reading" (steps: Li
 // If this fails, copies that are already saved would be misread, so change `frame.format_tag` as
 // well.
 test "the saved layout stays as it is" {
-  expect crc.crc32(0, busy_gauge().save()[..saved_size - 4]) == 992_608_305
+  // A copy names its profile, so this names one that won't be retuned.
+  pinned = Profile {
+    ..lithium_30ah,
+    stranded: [1_000_000, 850_000, 600_000, 400_000, 210_000, 130_000, 80_000, 60_000],
+  }
+
+  saved = Gauge { ..busy_gauge(), profile: pinned, prepared: Prepared.new(pinned) }.save()
+  expect crc.crc32(0, saved[..saved_size - 4]) == 992_608_305
 }

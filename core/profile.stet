@@ -11,7 +11,8 @@ pub data Profile {
   // The voltage of a rested pack at 0%, 10% and so on to 100%.
   rest_millivolts: RestCurve,
   // The share of the rated capacity that's still in the pack when the chair cuts out. There's
-  // a point for every ten degrees from -40 °C to 30 °C.
+  // a point for every ten degrees from -40 °C to 30 °C. Give the worst case, which is a worn pack
+  // on a steep climb, and one that has lately been colder.
   stranded: ColdCurve,
   // The largest current, in either direction, at which the pack counts as resting. It has to be
   // above the chair's standby draw plus the sensor's bias and noise.
@@ -34,7 +35,7 @@ pub const lithium_30ah = Profile {
   rest_millivolts: [
     21_000, 23_800, 24_600, 25_060, 25_510, 26_000, 26_560, 27_180, 27_860, 28_600, 29_400,
   ],
-  stranded: [1_000_000, 850_000, 600_000, 400_000, 210_000, 130_000, 80_000, 60_000],
+  stranded: [1_000_000, 880_000, 660_000, 460_000, 270_000, 140_000, 80_000, 60_000],
   quiet_microamps: 150_000,
   drift_microamps: 25_000,
   peak_microamps: 40_000_000,

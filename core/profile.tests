@@ -15,8 +15,8 @@ test "a higher voltage never means a lower level" {
 
 test "a temperature is read off the cold curve" {
   expect lithium_30ah.stranded_at(-400) == whole
-  expect lithium_30ah.stranded_at(0) == 21 * percent
-  expect lithium_30ah.stranded_at(50) == 17 * percent
+  expect lithium_30ah.stranded_at(0) == 27 * percent
+  expect lithium_30ah.stranded_at(50) == 205 * percent / 10
   expect lithium_30ah.stranded_at(300) == 6 * percent
   expect lithium_30ah.stranded_at(850) == 6 * percent
 }
