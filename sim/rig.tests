@@ -6,3 +6,17 @@ test "a worn pack from a frozen shed gets as far as promised on hills, as it war
   run = rig.run_down()
   expect run.promised <= run.went
 }
+
+test "a wheel count that has wrapped around doesn't make snow look like level ground" {
+  var rig = Rig.trained(1.0, :snow)
+  glitch = Reading {
+    elapsed_ms: 5_000,
+    microamps: -1_000_000,
+    millivolts: 29_000,
+    decicelsius: 200,
+    millimetres: u32.wrap(-1),
+  }
+
+  _ = rig.gauge.update(glitch) catch _ {}
+  expect rig.gauge.range_metres() <= rig.chair.true_range_metres(:snow)
+}
