@@ -268,6 +268,19 @@ test "charging and being pushed aren't taken for easy going, but standing with l
   expect gauge.mah_per_km() == 2_100
 }
 
+test "no few seconds' wheel count undoes what the gauge knows of the ground" (
+  count: u32,
+  shift: u8,
+  elapsed_ms: u16,
+  milliamps: i16,
+) {
+  var gauge = rested_at(9)
+  gauge.drive(90, 2_000)
+  reading = at(half_full, i32(milliamps) * 1_000, u32(elapsed_ms) % 10_000)
+  _ = gauge.outcome_of(Reading { ..reading, millimetres: ~count >> (shift % 32) })
+  expect gauge.mah_per_km() >= 1_900
+}
+
 test "a short gap or a refused reading is assumed to have drawn all that the chair can" {
   var skipped = rested_at(9), refused = rested_at(9)
   before = skipped.doubt
