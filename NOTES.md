@@ -38,7 +38,8 @@
   the profile's figure for level ground. It includes what's drawn while standing, if that's more than
   quiet. A descent earns no credit, and being pushed isn't counted.
 - A reading is impossible if it covers more than an hour, or has over 500 A, a temperature outside
-  -40 °C to 85 °C, or a voltage under half of empty or over 110% of full. Its time counts as a gap.
+  -40 °C to 85 °C, a voltage under half of empty or over 110% of full, or a distance that's more than
+  10 m beyond what 72 km/h would cover. Its time counts as a gap.
 - A gap is assumed to have drawn the profile's peak current. If that comes to more than 15% of the
   capacity, the level is guessed again. The learned capacity and the consumption are kept.
 - Each refused reading is a gap of its own, so a long run of short ones never has the level guessed

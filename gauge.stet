@@ -11,7 +11,7 @@ import ./core/ageing { Marks, Unmeasured, longest_unmeasured }
 import ./core/consumption { Consumption }
 import ./core/prepared { Prepared }
 import ./core/profile
-import ./core/reading { Sample, checked }
+import ./core/reading { Sample, checked, could_travel }
 import ./core/readout { Band, Pace }
 import ./core/rest { Rest }
 import ./core/stretch { Stretch }
@@ -207,6 +207,7 @@ inline fn Gauge.take_if_ordinary(edit self, reading: Reading, may_change_readout
   if not @band.has(count) and not (may_change_readout and count.abs() <= max_charge) { return none }
   temperature = Int(reading.decicelsius)
   if not (@stretch.least_decicelsius <= temperature <= 850) { return none }
+  if not could_travel(reading.millimetres, elapsed_ms) { return none }
 
   if size <= @stretch.settled_microamps {
     if not @prepared.could_read(reading.millivolts) { return none }
@@ -329,6 +330,7 @@ internal fn Gauge.caught_up(self) -> Gauge {
 // All of the rules for a reading. No stretch may be under way.
 inline fn Gauge.take_sample(edit self, sample: Sample) -> Update {
   proved require @is_between_stretches() and @prepared.could_read(sample.millivolts)
+  proved require could_travel(sample.millimetres, sample.elapsed_ms)
 
   claim @as_stored() == (old self).as_stored().after(reading_of(sample))
   claim (old self).as_stored().outcome_of(reading_of(sample)) == :taken(result)
@@ -526,6 +528,7 @@ spec fn is_possible(reading: Reading, profile: Profile) -> Bool {
     and profile.rest_millivolts[0] / 2 <= reading.millivolts
     and reading.millivolts <= min(profile.rest_millivolts[10] * 11 / 10, 120_000)
     and -400 <= reading.decicelsius <= 850
+    and reading.millimetres <= 10_000 + 20 * reading.elapsed_ms
 }
 
 // The range as README.md gives it. This reads no shortcut, and has its own figures for the reserve.

@@ -72,6 +72,14 @@ test "an impossible reading is refused" {
   expect gauge.nanocoulombs == 15_000 * nanocoulombs_per_mah
 }
 
+test "a distance is refused only if no chair could cover it in the time" {
+  (elapsed_ms, furthest) = each((0, 10_000), (5_000, 110_000), (hour, 72_010_000))
+  var gauge = started_at(half_full)
+  reading = at(half_full, 0, u32(elapsed_ms))
+  expect gauge.update(Reading { ..reading, millimetres: u32(furthest) }) == :counted
+  expect gauge.update(Reading { ..reading, millimetres: u32(furthest + 1) }) fails :distance
+}
+
 // Rests the pack until the gauge stops just counting, and returns how many minutes that took.
 fn Gauge.rest_at(edit self, millivolts: u32, decicelsius: i16 = 200) -> Int {
   var minutes = 1
@@ -260,7 +268,7 @@ test "a long descent doesn't promise more than level ground would" {
 test "charging and being pushed aren't taken for easy going, but standing with lights on counts" {
   var gauge = rested_at(5)
   _ = gauge.update(at(half_full, 5_000_000, hour))
-  _ = gauge.update(Reading { ..at(half_full), millimetres: 5_000_000 })
+  _ = gauge.update(Reading { ..at(half_full, 0, hour), millimetres: 5_000_000 })
   gauge.drive(100, 2_000)
   expect gauge.mah_per_km() == 2_000
   _ = gauge.update(at(half_full, -200_000, hour))
@@ -339,7 +347,10 @@ fn Step.readings(self) -> List<Reading> {
       at(volts_at(tenths), 0, 7 * minute),
     ]
     :travel(milliamps, metres) => [
-      Reading { ..at(half_full, i32(milliamps) * -1_000), millimetres: u32(metres) * 1_000 },
+      Reading {
+        ..at(half_full, i32(milliamps) * -1_000, max(u32(metres) * 50, 5_000)),
+        millimetres: u32(metres) * 1_000,
+      },
     ]
     :chill(temperature) => [Reading { ..at(half_full), decicelsius: i16(temperature) }]
     :gap(elapsed_ms) => [at(0, 0, elapsed_ms)]

@@ -20,6 +20,7 @@ pub table Fault | message: Str {
   current       | "the current is over 500 A"
   voltage       | "the voltage is impossible for this pack"
   temperature   | "the temperature is outside -40 °C to 85 °C"
+  distance      | "the wheels turned faster than 72 km/h"
 }
 
 pub Fault is Shown {
@@ -41,7 +42,13 @@ pub inline fn checked(reading: Reading, prepared: Prepared) -> Sample fails Faul
   millivolts = Millivolts.of(reading.millivolts) else fail :voltage
   if not prepared.could_read(millivolts) { fail :voltage }
   temperature = Decicelsius.of(reading.decicelsius) else fail :temperature
+  if not could_travel(reading.millimetres, elapsed_ms) { fail :distance }
   Sample { elapsed_ms, microamps, millivolts, temperature, millimetres: reading.millimetres }
+}
+
+// No chair does 20 m/s. The first ten metres allow for a sensor that counts whole turns of a wheel.
+pub inline fn could_travel(millimetres: u32, elapsed_ms: Interval) -> Bool {
+  Int(millimetres) <= 10_000 + 20 * elapsed_ms
 }
 
 // The charge that went into the pack, in nanocoulombs.

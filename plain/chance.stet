@@ -58,6 +58,7 @@ fn any_reading(edit rng: Rng, profile: Profile) -> Reading {
 
   elapsed_ms = pick(edit rng, [1, 5_000, 60_000, 300_000, 600_000, within(edit rng, 0, hour)])
   highest = min(profile.rest_millivolts[10] * 11 / 10, 120_000)
+  furthest = furthest_in(elapsed_ms)
   Reading {
     elapsed_ms: u32(elapsed_ms),
     microamps: i32(size * pick(edit rng, [-1, 1])),
@@ -71,20 +72,24 @@ fn any_reading(edit rng: Rng, profile: Profile) -> Reading {
       1 => pick(edit rng, [-51, -50, 99, 100])
       else => between(edit rng, 100, 350)
     }),
-    millimetres: u32(pick(edit rng, [0, 0, 1, 8_000, 50_000, within(edit rng, 0, (1 << 32) - 1)])),
+    millimetres: u32(pick(edit rng, [0, 0, 1, 8_000, 50_000, within(edit rng, 0, furthest)])),
   }
 }
+
+fn furthest_in(elapsed_ms: Int) -> Int { 10_000 + 20 * elapsed_ms }
 
 fn impossible(edit rng: Rng, reading: Reading, profile: Profile) -> Reading {
   too_low = max(profile.rest_millivolts[0] / 2 - 1, 0)
   too_high = min(profile.rest_millivolts[10] * 11 / 10, 120_000) + 1
-  match rng.below(4) {
+  too_far = furthest_in(reading.elapsed_ms) + 1
+  match rng.below(5) {
     0 => Reading { ..reading, elapsed_ms: u32(within(edit rng, hour + 1, (1 << 32) - 1)) }
     1 => Reading {
       ..reading,
       microamps: i32(pick(edit rng, [-(1 << 31), -500_000_001, 500_000_001, (1 << 31) - 1])),
     }
     2 => Reading { ..reading, millivolts: u32(pick(edit rng, [too_low, too_high, (1 << 32) - 1])) }
+    3 => Reading { ..reading, millimetres: u32(within(edit rng, too_far, (1 << 32) - 1)) }
     else => Reading { ..reading, decicelsius: i16(pick(edit rng, [-32_768, -401, 851, 32_767])) }
   }
 }

@@ -145,6 +145,7 @@ fn fault_in(reading: Reading, profile: Profile) -> Fault? {
   if Int(reading.microamps).abs() > 500_000_000 { return :current }
   if not (profile.rest_millivolts[0] / 2 <= reading.millivolts <= highest) { return :voltage }
   if not (-400 <= reading.decicelsius <= 850) { return :temperature }
+  if Int(reading.millimetres) > 10_000 + 20 * Int(reading.elapsed_ms) { return :distance }
   none
 }
 

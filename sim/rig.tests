@@ -17,6 +17,6 @@ test "a wheel count that has wrapped around doesn't make snow look like level gr
     millimetres: u32.wrap(-1),
   }
 
-  _ = rig.gauge.update(glitch) catch _ {}
+  expect rig.gauge.update(glitch) fails :distance
   expect rig.gauge.range_metres() <= rig.chair.true_range_metres(:snow)
 }
