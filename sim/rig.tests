@@ -20,3 +20,13 @@ test "a wheel count that has wrapped around doesn't make snow look like level gr
   expect rig.gauge.update(glitch) fails :distance
   expect rig.gauge.range_metres() <= rig.chair.true_range_metres(:snow)
 }
+
+test "a weekend on a trickle charger doesn't hold the range up as the chair drives" {
+  var rig = Rig.trained(1.0, :town)
+
+  // The pack is full, so it turns this into heat.
+  trickle = Reading { elapsed_ms: 60_000, microamps: 300_000, millivolts: 29_400, decicelsius: 200 }
+  for _ in 0..48 * 60 { _ = rig.gauge.update(trickle) }
+  run = rig.run_down()
+  expect run.promised <= run.went
+}
