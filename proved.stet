@@ -179,6 +179,24 @@ pub fn gap_is_never_further(battery: Gauge, gap_ms: u64, air: Decicelsius) -> Bo
   later.range_metres_in(air) <= battery.range_metres_in(air)
 }
 
+// Driving is never free. All that a load draws comes off the charge that the range is worked out
+// from, until there's none left.
+pub fn load_comes_off_range(battery: Gauge, reading: Reading) -> Bool {
+  claim result
+
+  if battery.basis == :unknown or reading.microamps >= -battery.profile.quiet_microamps {
+    return true
+  }
+
+  var later = battery
+  if go_through(edit later, :reading(reading)) is not some(:taken(:counted)) { return true }
+  relied_on(later) <= max(relied_on(battery) + flow_of(:reading(reading)), 0)
+}
+
+fn relied_on(battery: Gauge) -> Int {
+  min(battery.nanocoulombs, battery.capacity_mah * 3_600_000_000) - battery.doubt
+}
+
 // No caller can tell a restored gauge from the one that was saved, now or later.
 pub fn restores_exactly(battery: Gauge, later: [Event], air: Decicelsius) -> Bool {
   claim result

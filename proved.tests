@@ -43,6 +43,12 @@ test "the law on gaps holds" (steps: List<Step>, gap_ms: u32, air: Decicelsius) 
   expect gap_is_never_further(gauge_after(steps), gap_ms, air)
 }
 
+test "the law on loads holds, from below full and from above it" (steps: List<Step>, load: Step) {
+  var battery = gauge_after(steps)
+  _ = battery.update(Reading { ..at_rest(3_600_000), microamps: each(0, 10_000_000) })
+  expect load_comes_off_range(battery, load.reading())
+}
+
 fn Step.event(self) -> Event {
   if @level % 32 == 31 { :gap(u64(@reading().elapsed_ms)) } else { :reading(@reading()) }
 }
