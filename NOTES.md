@@ -26,7 +26,8 @@
   -5 °C). Its voltage is then averaged, and corrects the count every ten minutes.
 - With no level to go on, the gauge guesses from the first reading that isn't on charge, and doubts
   15% of the capacity. A guess that's made while driving is low, and stays so until a rest.
-- The doubt grows by the profile's drift and by 2% of the charge that's counted.
+- The doubt grows by the profile's drift and by 2% of the charge that's counted. Charge that was
+  counted past full adds nothing to the range, which falls from the first load as it would from full.
 - Capacity is measured between rests that are at least 40% apart and within a day of each other, with
   no gap and nothing below 10 °C between them, and where the voltage gives the level to within 2.5%.
 - A lower measurement is believed at once, and a higher one a quarter at a time. One that's under 10%

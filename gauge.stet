@@ -223,6 +223,7 @@ inline fn Gauge.take_if_ordinary(edit self, reading: Reading, may_change_readout
   } else {
     if size > @stretch.load_microamps { return none }
     if not consumption.is_on_charger(reading.microamps, reading.millimetres) {
+      if @band.is_full() { return none }
       used = @nanocoulombs - count
       if may_change_readout {
         @travel(used, reading.millimetres)
@@ -345,6 +346,7 @@ inline fn Gauge.take_sample(edit self, sample: Sample) -> Update {
     @rest = Rest {}
     if not consumption.is_on_charger(sample.microamps, sample.millimetres) {
       @travel(-flow, sample.millimetres)
+      @doubt_surplus(-flow)
     }
   } else if @rest.extend(sample) is some(millivolts) {
     return @correct(millivolts)
@@ -511,6 +513,13 @@ inline fn Gauge.forget_level(edit self) {
 
   @basis = :unknown
   @band = Band {}
+}
+
+// A count that's past full may be charge that the pack never kept, as on a trickle charger. So what
+// a load takes from that surplus is doubted, and the range falls as it would from just full.
+inline fn Gauge.doubt_surplus(edit self, used: Int) {
+  surplus = @nanocoulombs - charge_in(whole, @capacity_mah)
+  @add_doubt(max(min(used, surplus), 0))
 }
 
 // At its limit, the doubt already covers any count.

@@ -52,6 +52,15 @@ test "doubt grows with time and with the charge that's counted" {
   expect gauge.doubt - before == (25 + 100) * nanocoulombs_per_mah
 }
 
+test "what a load takes from past full is doubted, and no more" {
+  var gauge = started_at(29_400)
+  _ = gauge.update(at(29_400, 2_000_000, hour))
+  before = gauge.doubt
+  _ = gauge.update(at(28_000, -5_000_000, hour))
+  expect gauge.nanocoulombs == 27_000 * nanocoulombs_per_mah
+  expect gauge.doubt - before == (2_000 + 25 + 100) * nanocoulombs_per_mah
+}
+
 test "a count that no pack could hold is given up" {
   var gauge = started_at(half_full)
   for _ in 0..3 {

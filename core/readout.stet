@@ -41,6 +41,8 @@ pub inline fn Band.around(count: Nanocoulombs, capacity: MilliampHours) -> Band 
 
 pub inline fn Band.has(self, count: Int) -> Bool { @least_count <= count <= @most_count }
 
+pub inline fn Band.is_full(self) -> Bool { @percent == 100 }
+
 // How much of a count in this band is within the capacity, less the fixed part of the reserve.
 pub inline fn Band.above_reserve(self, count: Nanocoulombs) -> Int { (count & @mask) + @offset }
 

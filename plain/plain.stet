@@ -61,6 +61,9 @@ pub fn PlainGauge.update(edit self, reading: Reading) -> Update fails Fault {
   if Int(reading.microamps).abs() > @profile.quiet_microamps {
     (@settling, @window_ms, @millivolt_ms) = (0, 0, 0)
     if reading.microamps < 0 or reading.millimetres > 0 { @travel(-flow, reading.millimetres) }
+    if flow < 0 and @nanocoulombs > @charge(whole) {
+      @doubt = min(@doubt + @nanocoulombs - max(@nanocoulombs + flow, @charge(whole)), max_charge)
+    }
   } else if @settling < 4 * hour {
     speed = if @decicelsius >= 100 { 4 } else if @decicelsius >= -50 { 2 } else { 1 }
     @settling = min(@settling + speed * elapsed_ms, 4 * hour)
