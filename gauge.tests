@@ -205,6 +205,36 @@ test "nothing is learned where the rest curve is too flat to trust" {
   expect gauge.capacity_mah == 30_000
 }
 
+test "nothing is learned at a corner of the rest curve, where it's only steep below" {
+  iron_phosphate = Profile {
+    ..lithium_30ah,
+    rest_millivolts: [
+      20_000, 24_800, 25_600, 25_950, 26_250, 26_290, 26_330, 26_500, 26_580, 26_650, 27_200,
+    ],
+  }
+
+  var gauge = Gauge.for_new_pack(iron_phosphate)
+  _ = gauge.update(at(27_200))
+  _ = gauge.rest_at(27_200)
+  _ = gauge.update(at(26_000, -13_500_000, hour))
+
+  // The pack is at 55%, and the sensor reads 60 mV low, as the profile says that it may.
+  _ = gauge.rest_at(26_310 - 60)
+  expect gauge.capacity_mah == 30_000
+}
+
+test "a poor current sensor's drift isn't learned as capacity" {
+  profile = Profile { ..lithium_30ah, quiet_microamps: 500_000, drift_microamps: 300_000 }
+  var gauge = Gauge.new(profile)
+  _ = gauge.update(at(volts_at(9)))
+  _ = gauge.rest_at(volts_at(9))
+
+  // The pack holds 18 Ah, and gives 40% of that over 16 hours. The sensor reads 0.3 A too much.
+  for _ in 0..16 { _ = gauge.update(at(half_full, -450_000 - 300_000, hour)) }
+  _ = gauge.rest_at(volts_at(5))
+  expect gauge.nanocoulombs - gauge.doubt <= 9_000 * nanocoulombs_per_mah
+}
+
 test "a pack that goes unmeasured is trusted less, until it's measured" {
   var gauge = rested_at(10)
   before = gauge.doubt
