@@ -1,4 +1,5 @@
 import crc
+import random { Rng }
 import ./core/units { day, hour, minute, nanocoulombs_per_mah }
 
 const half_full = 26_000
@@ -233,6 +234,57 @@ test "a poor current sensor's drift isn't learned as capacity" {
   for _ in 0..16 { _ = gauge.update(at(half_full, -450_000 - 300_000, hour)) }
   _ = gauge.rest_at(volts_at(5))
   expect gauge.nanocoulombs - gauge.doubt <= 9_000 * nanocoulombs_per_mah
+}
+
+// A curve that's steep in places and flat in others, and sensors from good to poor.
+fn any_profile(edit rng: Rng) -> Profile {
+  var millivolts: [Millivolts; 11] = [20_000; 11]
+  for i in 1..11 {
+    millivolts[i] = millivolts[i - 1] + if rng.chance(0.3) { 40 } else { 800 }
+  }
+
+  Profile {
+    ..lithium_30ah,
+    rest_millivolts: RestCurve.of(millivolts) else panic("the voltages rise"),
+    quiet_microamps: 500_000,
+    drift_microamps: rng.below(500_000),
+    error_millivolts: rng.below(200),
+  }
+}
+
+// Takes a pack of a known capacity from one rest to another, with sensors that are as far out as
+// the profile allows. Returns the capacity that the gauge learned, if it learned one.
+fn learned_from(real_mah: Int, edit rng: Rng) -> Int? {
+  profile = any_profile(edit rng)
+  (from, to, hours) = (rng.below(11), rng.below(11), 1 + rng.below(20))
+  drift = i32(profile.drift_microamps * (rng.below(3) - 1))
+  error = profile.error_millivolts * (rng.below(3) - 1)
+  first = u32(profile.rest_millivolts[from] + error)
+  last = u32(profile.rest_millivolts[to] + error)
+
+  var gauge = Gauge.new(profile)
+  for _ in 0..8 { _ = gauge.update(at(first, drift, 10 * minute)) }
+  for _ in 1..hours { _ = gauge.update(at(first, drift + 1_000_000, hour)) }
+  microamps = i32((to - from) * real_mah * 100 - (hours - 1) * 1_000_000)
+  _ = gauge.update(at(first, drift + microamps, hour))
+  for _ in 0..7 {
+    if gauge.update(at(last, drift, 10 * minute)) == :relearned { return gauge.capacity_mah }
+  }
+
+  none
+}
+
+// Each level may be 2.5% out in a span of 40%, and the charge 10%.
+test "whatever the profile, a capacity that's learned is within about a quarter of the real one" {
+  var rng = random.new(1), lessons = 0
+  for _ in 0..20_000 {
+    real_mah = 10_000 + rng.below(20_000)
+    learned_mah = learned_from(real_mah, edit rng) else continue
+    expect 79 <= 100 * learned_mah / real_mah <= 125
+    lessons += 1
+  }
+
+  expect lessons > 1_000
 }
 
 test "a pack that goes unmeasured is trusted less, until it's measured" {
