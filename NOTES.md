@@ -29,7 +29,8 @@
 - The doubt grows by the profile's drift and by 2% of the charge that's counted. Charge that was
   counted past full adds nothing to the range, which falls from the first load as it would from full.
 - Capacity is measured between rests that are at least 40% apart and within a day of each other, with
-  no gap and nothing below 10 °C between them, and where the voltage gives the level to within 2.5%.
+  no gap and nothing below 10 °C between them. The voltage has to give each level to within 2.5%
+  either way, and the profile's drift over that time has to be at most 10% of the charge that moved.
 - A lower measurement is believed at once, and a higher one a quarter at a time. One that's under 10%
   or over 125% of the rated capacity is ignored.
 - While the capacity goes unmeasured, the range allows for a loss of 1% a month, up to 40%. A fresh

@@ -470,7 +470,10 @@ fn Gauge.correct(edit self, millivolts: Millivolts) -> Update {
   claim if result == :relearned { @is_warm() and has_rest_far_from(old @marks, @level()) }
 
   (level, error) = @level_and_error(millivolts)
-  has_relearned = @is_warm() and error <= ageing.most_level_error and @relearn(level)
+  has_relearned = @is_warm()
+    and error <= ageing.most_level_error
+    and @profile.level_at(millivolts + @profile.error_millivolts) - level <= ageing.most_level_error
+    and @relearn(level)
   @set_level(:rested, level, error)
   if has_relearned { :relearned } else { :corrected }
 }
@@ -489,7 +492,7 @@ fn Gauge.relearn(edit self, level: Share) -> Bool {
 
   claim (@as_stored(), result) == (old self).as_stored().relearned_at(level)
 
-  measured_mah = @marks.rest_at(level) else return false
+  measured_mah = @marks.rest_at(level, @profile.drift_microamps) else return false
   @capacity_mah = ageing.revised(@capacity_mah, measured_mah, @profile.rated_mah) else return false
   @band = band_for(@basis, @nanocoulombs, @capacity_mah)
   @unmeasured_ms = 0

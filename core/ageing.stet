@@ -1,17 +1,20 @@
 // Relearns the capacity, from the charge that moved between two rests and the change in level.
 import ./profile { RatedCapacity }
-import ./units { Interval, MilliampHours, Nanocoulombs, Share, day, percent }
+import ./units { Amperage, Interval, MilliampHours, Nanocoulombs, Share, day, percent }
 
 // Over a smaller span, an error in either level would be too large a part of the answer.
 pub const least_span = 40 * percent
 
-// The level at a rest is only used if it's known to within this.
+// The level at a rest is only used if it's known to within this, in both directions.
 pub const most_level_error = 25 * percent / 10
 
 // Nothing is learned from a span in which the pack was ever colder than this.
 pub const least_decicelsius = 100
 
-// After a day, the current sensor's bias has added too much to what was counted.
+// A span is only used if its charge is this many times what the current sensor's drift could add.
+const least_charge_per_drift = 10
+
+// After a day, even a good current sensor's bias has added too much to what was counted.
 pub type MarkAge = Int where 0 <= it <= day
 
 // A past rest, and the charge that has gone into the pack since.
@@ -42,12 +45,13 @@ inline fn advanced(mark: Mark?, flow: Int, elapsed_ms: Interval) -> Mark? {
 }
 
 // Notes a rest. If it's far enough from an earlier one, returns the capacity in mAh that they
-// imply.
-pub fn Marks.rest_at(edit self, level: Share) -> Int? {
+// imply, unless too much of the charge between them could be drift.
+pub fn Marks.rest_at(edit self, level: Share, drift: Amperage) -> Int? {
   here = Mark { level }
-  if (measured(@fullest, level) else measured(@emptiest, level)) is some(mah) {
+  if (if_far(@fullest, level) else if_far(@emptiest, level)) is some(past) {
     self = Marks { fullest: here, emptiest: here }
-    return mah
+    if past.moved.abs() < least_charge_per_drift * drift * past.age_ms { return none }
+    return past.moved / ((level - past.level) * (units.nanocoulombs_per_mah / units.whole))
   }
 
   // A rest at much the same level replaces a mark, so that the mark stays young while a chair
@@ -57,11 +61,9 @@ pub fn Marks.rest_at(edit self, level: Share) -> Int? {
   none
 }
 
-fn measured(mark: Mark?, level: Share) -> Int? {
+fn if_far(mark: Mark?, level: Share) -> Mark? {
   past = try mark
-  span = level - past.level
-  if span.abs() < least_span { return none }
-  past.moved / (span * (units.nanocoulombs_per_mah / units.whole))
+  if (level - past.level).abs() < least_span { none } else { past }
 }
 
 // The capacity after a measurement, or none if the measurement must be wrong, as it is when the

@@ -176,8 +176,10 @@ fn blend(average: Int, rate: Int, metres: Int, horizon: Int) -> Int {
 }
 
 fn PlainGauge.correct(edit self, millivolts: Int) -> Update {
+  highest = level_at(@profile, millivolts + @profile.error_millivolts)
   has_relearned = @decicelsius >= 100
     and level_error_at(@profile, millivolts) <= 25_000
+    and highest <= level_at(@profile, millivolts) + 25_000
     and @relearn(level_at(@profile, millivolts))
   @set_from_voltage(millivolts, margin: 0)
   @basis = :rested
@@ -185,7 +187,7 @@ fn PlainGauge.correct(edit self, millivolts: Int) -> Update {
 }
 
 fn PlainGauge.relearn(edit self, level: Int) -> Bool {
-  mah = measured(@fullest, level) else measured(@emptiest, level) else {
+  past = if_far(@fullest, level) else if_far(@emptiest, level) else {
     if level >= (@fullest?.level else 0) - 10_000 { @fullest = Mark { level } }
     if level <= (@emptiest?.level else whole) + 10_000 { @emptiest = Mark { level } }
     return false
@@ -193,6 +195,8 @@ fn PlainGauge.relearn(edit self, level: Int) -> Bool {
 
   @fullest = Mark { level }
   @emptiest = Mark { level }
+  if 10 * @profile.drift_microamps * past.age_ms > past.moved.abs() { return false }
+  mah = past.moved / ((level - past.level) * 3_600)
   if not (@profile.rated_mah / 10 <= mah <= @profile.rated_mah * 5 / 4) { return false }
   @capacity_mah = min(mah, @capacity_mah + (mah - @capacity_mah) / 4)
   @unmeasured_ms = 0
@@ -212,10 +216,9 @@ fn advanced(mark: Mark?, flow: Int, elapsed_ms: Int) -> Mark? {
   if now.moved.abs() <= max_charge and now.age_ms <= day { now } else { none }
 }
 
-fn measured(mark: Mark?, level: Int) -> Int? {
+fn if_far(mark: Mark?, level: Int) -> Mark? {
   past = try mark
-  span = level - past.level
-  if span.abs() < 400_000 { none } else { past.moved / (span * 3_600) }
+  if (level - past.level).abs() >= 400_000 { past } else { none }
 }
 
 fn level_at(profile: Profile, millivolts: Int) -> Int {
