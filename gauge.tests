@@ -389,13 +389,12 @@ test "a short gap or a refused reading is assumed to have drawn all that the cha
   expect refused == skipped
 }
 
-test "refused readings never add up to a long gap, so the range stays at 0 until a rest" {
+test "refused readings add up to a long gap, so the level is guessed again" {
   var gauge = rested_at(9)
   for _ in 0..60 { expect gauge.update(at(0, 0, minute)) fails :voltage }
 
-  expect gauge.update(at(half_full)) == :counted
-  expect gauge.percent() == 90 and gauge.range_metres() == 0
-  _ = gauge.rest_at(half_full)
+  expect gauge.percent() is none
+  expect gauge.update(at(half_full)) == :guessed
   expect gauge.percent() == 50 and gauge.range_metres() > 0
 }
 
