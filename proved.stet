@@ -147,6 +147,33 @@ spec fn has_rested_at_most(model: PlainGauge, quiet_ms: Int) -> Bool {
   }
 }
 
+// However the gaps fall, no percentage is shown once the chair could have used more than 15% of the
+// capacity unseen since the voltage last gave the level.
+pub fn shows_no_stale_level(pack: Profile, is_new_pack: Bool, events: [Event]) -> Bool {
+  claim result
+
+  var battery = started(pack, is_new_pack), unseen: i128 = 0
+  for event in events {
+    outcome = go_through(edit battery, event)
+    if outcome is some(:taken(:guessed | :corrected | :relearned)) {
+      unseen = 0
+    } else if is_gap(event, outcome) {
+      unseen += i128(length_of(event)) * pack.peak_microamps
+    }
+
+    if battery.percent() is not none and unseen > battery.capacity_mah * 3_600_000_000 * 15 / 100 {
+      return false
+    }
+  }
+
+  true
+}
+
+// The gauge takes a gap of over 1,200 days as one of that length.
+fn length_of(event: Event) -> Int {
+  if event is :gap(ms) { Int(min(ms, 1_200 * 86_400_000)) } else { time_of(event) }
+}
+
 // A cold spell of any length leaves the capacity as it was.
 pub fn go_through_spell(edit battery: Gauge, readings: [Reading]) {
   claim if readings.all(each => each.decicelsius < 100) {

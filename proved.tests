@@ -53,6 +53,12 @@ fn Step.event(self) -> Event {
   if @level % 32 == 31 { :gap(u64(@reading().elapsed_ms)) } else { :reading(@reading()) }
 }
 
+test "the law on stale levels holds" (steps: List<Step>, gaps: List<u16>) {
+  var events: List<Event> = [:reading(at_rest(0))]
+  for ms in gaps { events.extend([:gap(5 * u64(ms)), :reading(at_rest(5_000))]) }
+  expect shows_no_stale_level(lithium_30ah, true, events + steps.map(step => step.event()))
+}
+
 test "a restored gauge behaves as the saved one" (
   before: List<Step>,
   steps: List<Step>,
