@@ -42,8 +42,7 @@
 - A reading is impossible if it covers more than an hour, or has over 500 A, a temperature outside
   -40 °C to 85 °C, a voltage under half of empty or over 110% of full, or a distance that's more than
   10 m beyond what 72 km/h would cover. Its time counts as a gap.
-- A gap is assumed to have drawn the profile's peak current. If that comes to more than 15% of the
-  capacity, the level is guessed again. The learned capacity and the consumption are kept.
-- Each refused reading is a gap of its own, so a long run of short ones never has the level guessed
-  again. The percentage stays where it was, and the doubt takes the range to 0 until the next rest.
+- A gap is assumed to have drawn the profile's peak current. Once the gaps since the last guess or
+  rest come to more than 15% of the capacity, the level is guessed again. The learned capacity and
+  the consumption are kept.
 - A saved copy belongs to one profile. Changing any figure in the profile starts a fresh estimate.

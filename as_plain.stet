@@ -31,6 +31,7 @@ fn Gauge.plain_with(self, pause: Rest, marks: Marks, unmeasured_ms: Unmeasured) 
     basis: @basis,
     nanocoulombs: @nanocoulombs,
     doubt: @doubt,
+    unseen: @unseen,
     capacity_mah: @capacity_mah,
     decicelsius: @decicelsius,
     unmeasured_ms,

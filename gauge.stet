@@ -69,6 +69,8 @@ pub type Gauge {
   pub readonly nanocoulombs: Nanocoulombs = 0,
   // How much of that may not really be there, given the sensors' errors.
   pub readonly doubt: Doubt = 0,
+  // The most that the chair could have drawn in gaps, since the voltage last gave the level.
+  unseen: Doubt = 0,
   // What the pack holds when it's full and warm.
   pub readonly capacity_mah: MilliampHours,
   pub readonly decicelsius: Decicelsius = 0,
@@ -363,8 +365,8 @@ inline fn Gauge.take_sample(edit self, sample: Sample) -> Update {
 }
 
 // Allows for a time that no reading covers, as when the gauge was switched off. The chair may have
-// been driven flat out meanwhile. Once that could have used more than a guess can be wrong by, the
-// level is guessed again from the next reading.
+// been driven flat out meanwhile. Once the gaps could together have used more than a guess can be
+// wrong by, the level is guessed again from the next reading.
 pub fn Gauge.note_gap(edit self, milliseconds: u64) {
   claim never allocates
   claim never panics
@@ -378,9 +380,10 @@ pub fn Gauge.note_gap(edit self, milliseconds: u64) {
   @stretch = Stretch {}
   @rest = Rest {}
   @marks = Marks {}
-  if gap_ms.checked_mul(@profile.peak_microamps) is some(unseen)
-      and unseen <= charge_in(guess_margin, @capacity_mah) {
-    @add_doubt(unseen)
+  if gap_ms.checked_mul(@profile.peak_microamps) is some(drawn)
+      and drawn <= charge_in(guess_margin, @capacity_mah) - @unseen {
+    @unseen += drawn
+    @add_doubt(drawn)
   } else {
     @forget_level()
   }
@@ -508,6 +511,7 @@ fn Gauge.set_level(edit self, basis: Basis, level: Share, margin: Int) {
   @basis = basis
   @nanocoulombs = charge_in(level, @capacity_mah)
   @doubt = charge_in(doubtful, @capacity_mah)
+  @unseen = 0
   @band = band_for(basis, @nanocoulombs, @capacity_mah)
 }
 

@@ -398,6 +398,20 @@ test "refused readings add up to a long gap, so the level is guessed again" {
   expect gauge.percent() == 50 and gauge.range_metres() > 0
 }
 
+test "gaps add up across readings and restarts, until a rest" {
+  has_rested = each(false, true)
+  var gauge = rested_at(9)
+
+  // 15% of 30 Ah lasts 405 s at 40 A.
+  gauge.note_gap(400_000)
+  _ = gauge.update(at(volts_at(9)))
+  if has_rested { _ = gauge.rest_at(volts_at(9)) }
+  gauge = Gauge.restore_or_new(lithium_30ah, gauge.save(), 5_000)
+  expect gauge.percent() == 90
+  gauge.note_gap(1)
+  expect (gauge.percent() is not none) == has_rested
+}
+
 test "a gap spoils a rest and a span" {
   var gauge = rested_at(9)
   gauge.note_gap(1)

@@ -154,6 +154,8 @@ pub fn shows_no_stale_level(pack: Profile, is_new_pack: Bool, events: [Event]) -
 
   var battery = started(pack, is_new_pack), unseen: i128 = 0
   for event in events {
+    invariant battery.profile == pack and has_missed(battery.as_plain(), unseen)
+
     outcome = go_through(edit battery, event)
     if outcome is some(:taken(:guessed | :corrected | :relearned)) {
       unseen = 0
@@ -167,6 +169,10 @@ pub fn shows_no_stale_level(pack: Profile, is_new_pack: Bool, events: [Event]) -
   }
 
   true
+}
+
+spec fn has_missed(model: PlainGauge, unseen: i128) -> Bool {
+  model.basis == :unknown or model.unseen == unseen <= model.capacity_mah * 540_000_000
 }
 
 // The gauge takes a gap of over 1,200 days as one of that length.

@@ -52,6 +52,10 @@ pub fn Gauge.restore_or_new(profile: Profile, saved: [u8], ms_since_saved: u64) 
   gauge
 }
 
+// The unseen charge shares the basis's word, so a copy from before it was kept reads as having
+// none.
+const basis_codes = 4
+
 fn Gauge.words(self) -> frame.Words {
   marks = @marks_now()
   fullest = mark_words(marks.fullest)
@@ -60,7 +64,7 @@ fn Gauge.words(self) -> frame.Words {
   [
     frame.format_tag,
     Int(@prepared.fingerprint),
-    Int(@basis),
+    Int(@basis) + basis_codes * @unseen,
     @nanocoulombs,
     @doubt,
     @capacity_mah,
@@ -96,7 +100,7 @@ fn from_words(profile: Profile, figures: Prepared, words: frame.Words) -> Gauge?
     leg_mm: try LegDistance.of(words[20]),
   }
 
-  basis = try Basis.all.get(words[2])
+  basis = try Basis.all.get(words[2] % basis_codes)
   nanocoulombs = try Nanocoulombs.of(words[3])
   capacity_mah = try MilliampHours.of(words[5])
   var gauge = Gauge {
@@ -104,6 +108,7 @@ fn from_words(profile: Profile, figures: Prepared, words: frame.Words) -> Gauge?
     basis,
     nanocoulombs,
     doubt: try Doubt.of(words[4]),
+    unseen: try Doubt.of(words[2] / basis_codes),
     capacity_mah,
     decicelsius: try Decicelsius.of(words[6]),
     unmeasured_ms: try Unmeasured.of(words[7]),

@@ -128,6 +128,7 @@ fn any_state(edit rng: Rng, profile: Profile) -> PlainGauge {
     basis: Basis.all[rng.below(3)],
     nanocoulombs: pick(edit rng, [percent_edge, any_charge(edit rng)]),
     doubt: within(edit rng, 0, max_charge),
+    unseen: within(edit rng, 0, max_charge),
     capacity_mah,
     decicelsius: within(edit rng, -400, 850),
     unmeasured_ms: within(edit rng, 0, 1_200 * 24 * hour),

@@ -1,4 +1,4 @@
-// The gauge as it was before it was tuned, for the claims and the tests to compare with the real
+// The gauge without any of its tuning, for the claims and the tests to compare with the real
 // one. It takes every rule one reading at a time, and shares only its types with the real gauge.
 import crc
 import ../gauge { Basis, Fault, Profile, Reading, Update }
@@ -19,6 +19,7 @@ pub data PlainGauge {
   basis: Basis = :unknown,
   nanocoulombs: Int = 0,
   doubt: Int = 0,
+  unseen: Int = 0,
   capacity_mah: Int,
   decicelsius: Int = 0,
   unmeasured_ms: Int = longest_unmeasured,
@@ -92,8 +93,10 @@ pub fn PlainGauge.note_gap(edit self, milliseconds: u64) {
   gap_ms = Int(min(milliseconds, longest_unmeasured))
   @unmeasured_ms = min(@unmeasured_ms + gap_ms, longest_unmeasured)
   @forget_rests()
-  if gap_ms.checked_mul(@profile.peak_microamps) is some(unseen) and unseen <= @charge(150_000) {
-    @doubt = min(@doubt + unseen, max_charge)
+  if gap_ms.checked_mul(@profile.peak_microamps) is some(drawn)
+      and drawn <= @charge(150_000) - @unseen {
+    @unseen += drawn
+    @doubt = min(@doubt + drawn, max_charge)
   } else {
     @basis = :unknown
   }
@@ -117,7 +120,7 @@ pub fn PlainGauge.save(self) -> List<u8> {
   var bytes = bytes_of([
     0x01_65_67_75_61_67,
     fingerprint(@profile),
-    Int(@basis),
+    Int(@basis) + 4 * @unseen,
     @nanocoulombs,
     @doubt,
     @capacity_mah,
@@ -207,6 +210,7 @@ fn PlainGauge.set_from_voltage(edit self, millivolts: Int, margin: Int) {
   level = level_at(@profile, millivolts)
   aged_away = level * (@unmeasured_ms / (longest_unmeasured / 400_000)) / whole
   @nanocoulombs = @charge(level)
+  @unseen = 0
   @doubt = @charge(min(margin + level_error_at(@profile, millivolts) + aged_away, level))
 }
 
