@@ -264,6 +264,7 @@ simd fn Gauge.take_unusual(edit self, reading: Reading) -> Update fails Fault {
   claim if fails Fault(fault) { expected == :refused(fault) }
 
   // These spare `update` a long search.
+  claim if reading.decicelsius < 100 and succeeds { @recalls_no_rest() }
   claim @capacity_mah == old @capacity_mah or (succeeds and result == :relearned)
   spec exact = old @nanocoulombs + reading.microamps * reading.elapsed_ms
   claim if succeeds and result == :counted { @nanocoulombs == exact }
