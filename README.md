@@ -3,7 +3,7 @@ A battery gauge driver for an electric wheelchair, as a Stet package. It counts 
 count against the voltage of a rested pack, relearns the capacity as the pack ages, and gives a
 cautious range that allows for cold. It uses only integers and no heap. A gauge takes about 700 bytes,
 and its saved state 172. It gets through two years of readings at five-second intervals in about
-0.08 s, with the percentage and the range after each.
+0.09 s, with the percentage and the range after each.
 
 ## Using it
 Add it with `stet add DIR chair/gauge`, where DIR is this folder.
@@ -41,6 +41,11 @@ sees a rest, some kilometres of travel, and a deep discharge or charge.
 | `percent()`, `capacity_mah` | The best estimates of the level and the capacity, with no margin. |
 | `save()`, `Gauge.restore_or_new(…)` | Keep the state. `Gauge.restore` fails with a reason instead of starting afresh. |
 
+- If you don't know how long the gauge was off, pass `u64.max_value()` as `ms_since_saved`. A 0 tells
+  it that the chair hasn't been used since the copy was saved.
+- Start a new gauge when the pack is changed.
+- The air has to be from -40 °C to 85 °C, or your call panics. So clamp an outdoor sensor's figure.
+
 For another pack, sensor or chair, fill in a `Profile` (core/profile.stet).
 
 ## How the range is worked out
@@ -52,7 +57,7 @@ have added to the count, and a rest clears the sensors' part. NOTES.md has the d
 
 ## Speed
 demo/speed.stet uses the gauge as a display would. It asks for the percentage and the range after
-every reading, saves every ten minutes and restores once a day. That takes about 6.5 ns a reading on
+every reading, saves every ten minutes and restores once a day. That takes about 7 ns a reading on
 a 2.6 GHz Xeon, where the plain design took 22.
 
 - Most readings only meet a few limits and add to a few sums. The clocks and the remembered rests
@@ -81,8 +86,8 @@ Each rider sets off 2,920 times in two years. These are the predictions as share
 | Loose wire, so a minute's readings are refused about three times a day | 64% | 93% | 0 | 4 |
 
 Nobody is stranded. The gauge can't foresee going that's much harder than it has lately met, such as
-the first snow, even if the chair met it during a gap. Its profile and reserve have only been tuned
-on this simulation.
+the first snow, even if the chair met it during a gap. It can also promise too much for a pack that's
+worn below 60%. Its profile and reserve have only been tuned on this simulation.
 
 ## What's proved
 These hold for every profile and every reading. The claims are in gauge.stet, saving.stet,
@@ -97,11 +102,13 @@ proved.stet and proofs/learning.stet.
   that the gauge reported within the last day, with no gap and no reading below 10 °C at either or
   between them. The new figure follows from the charge that the readings moved between the two.
 - **The percentage** is the count's share of the capacity, rounded down and held to 0 to 100. There's
-  none just when the level is unknown.
+  none just when the level is unknown. The level becomes unknown once the gaps since the last guess or
+  rest could have used over 15% of the capacity.
 - **The range** is exactly the formula above, with the count held to the capacity, and the stranded
   charge read off the cold curve at the colder of the pack and the air. The consumption is the
   highest of the two running averages and level ground's. An unknown level gives no range, and
-  neither colder air nor a gap gives a longer one.
+  neither colder air nor a gap gives a longer one, though the guess that follows a gap may. All that
+  a counted load draws comes off the charge that's relied on, even if the count had run past full.
 - **Restoring.** A restored gauge says the same as the saved one to any run of readings and gaps, and
   then has the same percentage, ranges and saved bytes. Starting up after time switched off is the
   same as staying on and calling `note_gap`. So a restart breaks none of these rules.
@@ -127,9 +134,11 @@ that they don't panic on any state that a gauge can have.
     the gauge has seen 3 km of it, and **can be too long before that** (see NOTES.md).
 - That a rest does correct the count, that a good span is learned from, that the corrected level and
   the learned capacity are near the pack's real ones, and that cold does lower the range.
-- That the running averages follow the going, that the doubt covers the sensors' errors and the gaps,
-  and that a cold pack waits longer for its rest. The proofs only show that these match the plain
-  gauge's.
+- That, for generated profiles with sensors as poor as they allow, a learned capacity is within about
+  a quarter of the real one.
+- That the running averages follow the going and survive a bad wheel count, that the doubt covers the
+  sensors' errors and the gaps, and that a cold pack waits longer for its rest. The proofs only show
+  that these match the plain gauge's.
 - That the saved bytes keep their layout, and are the plain gauge's.
 - That a copy for another profile or version is refused. Damage to several bytes has about one chance
   in four billion of passing the checksum.
