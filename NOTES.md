@@ -1,34 +1,13 @@
 # Notes
 
-## Open questions
-- **What should a badly worn pack be told?** Rule 1 is only tested down to 60% of the rated capacity,
-  and fails below that. A rider who switches the gauge off nightly never has the capacity measured,
-  and is first promised too much after five years, at 47%. A fresh gauge promises 11.0 km for a pack
-  at 40% that manages 9.1. Even a measured pack at 30% stops 0.6 km short on hills. The allowance for
-  ageing could go past 40%, which would shorten every fresh gauge's range, or the gauge could ask for
-  a new pack or a measurement.
-- **Does rule 1 cover ground that the chair met while the gauge couldn't see?** Today it doesn't hold
-  there, since a gap keeps the consumption. A chair that's used round town, and then driven through
-  snow for half an hour with its gauge off, is promised 15.0 km after a rest and manages 12.3. That's
-  the same error as in the first snow with the gauge on. Assuming hard going after any long gap would
-  nearly halve the morning's range for anyone who switches off at night. Assuming it only when the
-  level has fallen in the gap would spare them, but would miss a drive that's followed by a charge.
-- **Can a pack be swapped without the gauge being told?** The gauge assumes not. If a full pack gives
-  way to one at 30% in a gap of two minutes, it promises 17.5 km and the chair manages 6.0, until a
-  rest. Guessing again after every gap would mend that, but each guess doubts 15% of the capacity.
-- **Does a pack keep all the charge that's counted into it?** The simulated one does, but a real one
-  wastes a trickle once it's full. After two days at 0.3 A and no rest, the range is still safe if the
-  capacity has been measured, but the gauge shows 100% down to a real 52%. If it hasn't, a pack at 60%
-  health is promised 8.6 km and manages 6.5. Stopping the count at the capacity that's relied on would
-  mend both, but would lose real charge whenever that capacity is too low.
-- **Should the range allow for weather that the pack hasn't met yet?** The spec says "the present
-  temperature", but a chair that leaves a warm hall on a frosty morning will cool as it goes. The
-  plain range follows the spec, and a second call takes the outdoor temperature.
-- **Where does distance come from?** The spec lists current, voltage and temperature, but a range
-  needs distance too. Each reading also says how far the wheels have turned.
-
 ## Rules that must always hold
 1. The chair goes at least as far as the gauge said, on the kind of ground that it has lately covered.
+   - It's for ground that the gauge has lately seen, by the distance that each reading carries. So it
+     doesn't cover ground that was met only during a gap.
+   - It's for a pack with over 60% of its rated capacity.
+   - It's for the range that's given the outdoor temperature, `range_metres_in`.
+   - The caller starts a new gauge when the pack is changed. Otherwise the old pack's level may stand
+     until a rest, and its capacity until the next measurement, so the range can be far too long.
 2. Rounding never loses or invents charge, however small the current.
 3. The voltage only overrules a running count once the pack has rested.
 4. Cold lowers my range, but is never learned as ageing.

@@ -43,10 +43,21 @@ sees a rest, some kilometres of travel, and a deep discharge or charge.
 
 - If you don't know how long the gauge was off, pass `u64.max_value()` as `ms_since_saved`. A 0 tells
   it that the chair hasn't been used since the copy was saved.
-- Start a new gauge when the pack is changed.
 - The air has to be from -40 °C to 85 °C, or your call panics. So clamp an outdoor sensor's figure.
 
 For another pack, sensor or chair, fill in a `Profile` (core/profile.stet).
+
+## When the range can be relied on
+The chair goes at least as far as the gauge said, within these limits:
+
+- **The ground is like what the gauge has lately seen.** So each reading has to carry its distance.
+  The first snow isn't covered, and nor is ground that the chair met only during a gap.
+- **The pack has over 60% of its rated capacity.**
+- **The range was given the outdoor temperature,** by `range_metres_in`. `range_metres()` doesn't know
+  that a warm pack is about to cool.
+- **You start a new gauge when the pack is changed.** Otherwise the old pack's level may stand until a
+  rest, and its capacity until the next measurement. If a full pack gives way to one at 30% in a gap
+  of two minutes, the gauge promises 17.5 km and the chair manages 6.0.
 
 ## How the range is worked out
     usable = counted charge - doubt - charge stranded by the cold - 5% of the capacity
@@ -85,9 +96,7 @@ Each rider sets off 2,920 times in two years. These are the predictions as share
 | Gauge switched off overnight and at each destination | 48% | 94% | 0 | 0 |
 | Loose wire, so a minute's readings are refused about three times a day | 64% | 93% | 0 | 4 |
 
-Nobody is stranded. The gauge can't foresee going that's much harder than it has lately met, such as
-the first snow, even if the chair met it during a gap. It can also promise too much for a pack that's
-worn below 60%. Its profile and reserve have only been tuned on this simulation.
+Nobody is stranded. The profile and the reserve have only been tuned on this simulation.
 
 ## What's proved
 These hold for every profile and every reading. The claims are in gauge.stet, saving.stet,
@@ -131,7 +140,7 @@ that they don't panic on any state that a gauge can have.
   - on runs to cut-out after and through gaps (test/across_gaps.stet). The gauge is switched off,
     asleep or refusing readings while the chair stands, charges or drives, for five seconds to eight
     hours, or is off for two years. If the ground changes in a gap, the range is only checked once
-    the gauge has seen 3 km of it, and **can be too long before that** (see NOTES.md).
+    the gauge has seen 3 km of it, and **can be too long before that**.
 - That a rest does correct the count, that a good span is learned from, that the corrected level and
   the learned capacity are near the pack's real ones, and that cold does lower the range.
 - That, for generated profiles with sensors as poor as they allow, a learned capacity is within about
