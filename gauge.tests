@@ -339,6 +339,24 @@ test "cold lowers the range, and warmth brings it back" {
   expect gauge.range_metres() == warm
 }
 
+// A reading of an hour, with the chair standing unless it's given a distance.
+fn Gauge.hour_at(edit self, milliamps: i32, km: u32 = 0) {
+  _ = @update(Reading { ..at(27_000, milliamps * 1_000, hour), millimetres: km * 1_000_000 })
+}
+
+fn Gauge.after_rest(self, millivolts: u32, hours: Int = 3) -> Gauge {
+  var gauge = self
+  for _ in 0..hours { _ = gauge.update(at(millivolts, 0, hour)) }
+  gauge
+}
+
+test "air below -40 °C gives no range, and air above 85 °C is just warmer than the pack" {
+  gauge = Gauge.for_new_pack(lithium_30ah).after_rest(29_400)
+  (air, metres) = each((-401, 0), (-410, 0), (851, 10_349))
+  expect gauge.range_metres_in(air) == metres
+  expect gauge.range_metres() == 10_349
+}
+
 test "hard going is noticed soon, and easy going is trusted slowly" {
   var gauge = rested_at(10)
   gauge.drive(2_000, 1_200)
