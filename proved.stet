@@ -191,16 +191,19 @@ pub fn go_through_spell(edit battery: Gauge, readings: [Reading]) {
   }
 }
 
-pub proof fn colder_is_never_further(battery: Gauge, colder: Decicelsius, warmer: Decicelsius) {
-  require colder <= warmer
+// Whatever an outdoor sensor says, there's a range for it, and colder air never gives a longer one.
+pub fn colder_is_never_further(battery: Gauge, air: Int, other_air: Int) -> Bool {
+  claim never panics
+  claim result
 
-  claim battery.range_metres_in(colder) <= battery.range_metres_in(warmer)
-
-  profile.colder_strands_more(
+  (colder, warmer) = (min(air, other_air), max(air, other_air))
+  proof profile.colder_strands_more(
     battery.profile,
-    min(colder, battery.decicelsius),
-    min(warmer, battery.decicelsius),
+    colder.clamp(-400, battery.decicelsius),
+    warmer.clamp(-400, battery.decicelsius),
   )
+
+  0 <= battery.range_metres_in(colder) <= battery.range_metres_in(warmer) <= battery.range_metres()
 }
 
 // Not seeing the chair never makes the gauge promise more.

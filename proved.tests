@@ -34,9 +34,11 @@ test "the laws on readings hold" (before: List<Step>, steps: List<Step>) {
   expect is_corrected_after_load(edit loaded, load, readings + List.filled(20, at_rest(300_000)))
 }
 
-test "the law on the cold holds" (steps: List<Step>, a: Decicelsius, b: Decicelsius) {
+test "the law on the cold holds" (steps: List<Step>, a: Decicelsius, b: Decicelsius, wild: Int) {
   battery = gauge_after(steps)
-  expect battery.range_metres_in(min(a, b)) <= battery.range_metres_in(max(a, b))
+  for other in [b, wild, Int.min_value(), Int.max_value()] {
+    expect colder_is_never_further(battery, a, other)
+  }
 }
 
 test "the law on gaps holds" (steps: List<Step>, gap_ms: u32, air: Decicelsius) {
