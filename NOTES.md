@@ -14,6 +14,7 @@
 5. Capacity is only relearned between rests at well separated charge levels.
 6. Saved state restores exactly, and a damaged copy gives way to a cautious fresh estimate.
 7. No reading and no saved copy can crash the gauge or make its state grow.
+8. No air temperature can crash the gauge, and colder air never gives a longer range.
 
 ## Other rules
 - A pack has rested once its current has been quiet for an hour (two below 10 °C, and four below

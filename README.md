@@ -43,7 +43,8 @@ sees a rest, some kilometres of travel, and a deep discharge or charge.
 
 - If you don't know how long the gauge was off, pass `u64.max_value()` as `ms_since_saved`. A 0 tells
   it that the chair hasn't been used since the copy was saved.
-- The air has to be from -40 °C to 85 °C, or your call panics. So clamp an outdoor sensor's figure.
+- The air can be any whole number. Below -40 °C the range is 0, and air that's warmer than the pack
+  changes nothing.
 
 For another pack, sensor or chair, fill in a `Profile` (core/profile.stet).
 

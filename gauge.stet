@@ -415,7 +415,8 @@ pub inline fn Gauge.range_metres(self) -> Int {
 
 // The range for a journey in air of this temperature. Use it before setting out from somewhere
 // warm, since the pack will cool on the way. Warm air doesn't raise the range of a cold pack.
-pub inline fn Gauge.range_metres_in(self, air: Decicelsius) -> Int {
+// The cold curve stops at -40 °C, so nothing is promised below that.
+pub inline fn Gauge.range_metres_in(self, air: Int) -> Int {
   claim never allocates
   claim never panics
   claim if @basis == :unknown { result == 0 } else { result >= 0 }
@@ -423,13 +424,13 @@ pub inline fn Gauge.range_metres_in(self, air: Decicelsius) -> Int {
   claim result == @metres_due_at(min(air, @decicelsius))
 
   // The shortcuts change no answer.
-  claim result == @range_by_division(min(air, @decicelsius))
+  claim if air >= -400 { result == @range_by_division(min(air, @decicelsius)) }
 
   // Even on level ground, a promise never needs more than 80% of the charge that's surely there.
   claim result == 0
     or result * @profile.level_ground_mah_per_km * 3_600_000 * 100 <= (@nanocoulombs - @doubt) * 80
 
-  temperature = min(air, @decicelsius)
+  temperature = Decicelsius.of(min(air, @decicelsius)) else return 0
   usable = @usable(@prepared.stranded_at(temperature))
   proof prepared.lines_are_exact(@prepared, @profile, temperature)
   proof readout.pace_is_exact(@pace, @rate(), usable)
@@ -549,8 +550,8 @@ spec fn is_possible(reading: Reading, profile: Profile) -> Bool {
 }
 
 // The range as README.md gives it. This reads no shortcut, and has its own figures for the reserve.
-spec fn Gauge.metres_due_at(self, temperature: Decicelsius) -> Int {
-  if @basis == :unknown { return 0 }
+spec fn Gauge.metres_due_at(self, temperature: Int) -> Int {
+  if @basis == :unknown or temperature < -400 { return 0 }
   full = @capacity_mah * 3_600_000_000
   stranded = @profile.stranded_at(temperature) * @profile.rated_mah * 3_600
   usable = min(@nanocoulombs, full) - @doubt - stranded - full * 5 / 100

@@ -357,6 +357,12 @@ test "air below -40 °C gives no range, and air above 85 °C is just warmer than
   expect gauge.range_metres() == 10_349
 }
 
+test "air below -40 °C gives no range, even for a pack that the cold doesn't touch" {
+  gauge = Gauge.new(Profile { ..lithium_30ah, stranded: [0; 8] }).after_rest(29_400)
+  expect gauge.range_metres_in(-400) == gauge.range_metres() > 0
+  expect gauge.range_metres_in(each(-401, Int.min_value())) == 0
+}
+
 test "hard going is noticed soon, and easy going is trusted slowly" {
   var gauge = rested_at(10)
   gauge.drive(2_000, 1_200)

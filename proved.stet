@@ -3,8 +3,8 @@
 part proofs/learning
 
 import ./core/frame
-import ./core/profile
-import ./gauge { Decicelsius, Gauge, Profile, Reading, is_quiet }
+import ./core/profile { colder_strands_more }
+import ./gauge { Gauge, Profile, Reading, is_quiet }
 import ./plain/plain { Mark, Outcome, PlainGauge }
 
 // The two things that can happen to a running gauge.
@@ -55,13 +55,13 @@ fn flow_of(event: Event) -> Int {
 
 // The claims on `update` and `note_gap` keep the gauge in step with a plain one, and this says that
 // the two then show the same.
-pub proof fn answers_as_plain(battery: Gauge, air: Decicelsius) {
+pub proof fn answers_as_plain(battery: Gauge, air: Int) {
   claim battery.percent() == battery.as_plain().percent()
   claim battery.range_metres_in(air) == battery.as_plain().range_metres_in(air)
 }
 
 // A claim says nothing of a case in which the plain gauge would panic, but there's no such case.
-pub fn plain_has_answers(battery: Gauge, reading: Reading, gap_ms: u64, air: Decicelsius) {
+pub fn plain_has_answers(battery: Gauge, reading: Reading, gap_ms: u64, air: Int) {
   claim never panics
 
   model = battery.as_plain()
@@ -197,17 +197,14 @@ pub fn colder_is_never_further(battery: Gauge, air: Int, other_air: Int) -> Bool
   claim result
 
   (colder, warmer) = (min(air, other_air), max(air, other_air))
-  proof profile.colder_strands_more(
-    battery.profile,
-    colder.clamp(-400, battery.decicelsius),
-    warmer.clamp(-400, battery.decicelsius),
-  )
-
+  spec own = battery.decicelsius
+  proof colder_strands_more(battery.profile, colder.clamp(-400, own), warmer.clamp(-400, own))
+  proof colder_strands_more(battery.profile, warmer.clamp(-400, own), own)
   0 <= battery.range_metres_in(colder) <= battery.range_metres_in(warmer) <= battery.range_metres()
 }
 
 // Not seeing the chair never makes the gauge promise more.
-pub fn gap_is_never_further(battery: Gauge, gap_ms: u64, air: Decicelsius) -> Bool {
+pub fn gap_is_never_further(battery: Gauge, gap_ms: u64, air: Int) -> Bool {
   claim result
 
   var later = battery
@@ -234,7 +231,7 @@ fn relied_on(battery: Gauge) -> Int {
 }
 
 // No caller can tell a restored gauge from the one that was saved, now or later.
-pub fn restores_exactly(battery: Gauge, later: [Event], air: Decicelsius) -> Bool {
+pub fn restores_exactly(battery: Gauge, later: [Event], air: Int) -> Bool {
   claim result
 
   restored = Gauge.restore(battery.profile, battery.save()) catch _ { return false }
@@ -242,7 +239,7 @@ pub fn restores_exactly(battery: Gauge, later: [Event], air: Decicelsius) -> Boo
 }
 
 // Nor from one that stayed switched on, and was told of the time since it saved.
-pub fn starts_up_exactly(battery: Gauge, gap_ms: u64, later: [Event], air: Decicelsius) -> Bool {
+pub fn starts_up_exactly(battery: Gauge, gap_ms: u64, later: [Event], air: Int) -> Bool {
   claim result
 
   var kept = battery
@@ -251,7 +248,7 @@ pub fn starts_up_exactly(battery: Gauge, gap_ms: u64, later: [Event], air: Decic
 }
 
 // Whether two gauges say the same to each of these events, and then show and save the same.
-fn behave_alike(first: Gauge, second: Gauge, events: [Event], air: Decicelsius) -> Bool {
+fn behave_alike(first: Gauge, second: Gauge, events: [Event], air: Int) -> Bool {
   claim if first.as_plain() == second.as_plain() { result }
 
   var a = first, b = second
@@ -264,7 +261,7 @@ fn behave_alike(first: Gauge, second: Gauge, events: [Event], air: Decicelsius) 
   look_alike(a, b, air)
 }
 
-fn look_alike(a: Gauge, b: Gauge, air: Decicelsius) -> Bool {
+fn look_alike(a: Gauge, b: Gauge, air: Int) -> Bool {
   claim if a.as_plain() == b.as_plain() { result }
 
   a.profile == b.profile

@@ -1,5 +1,5 @@
 // Runs each law on real gauges.
-import ./gauge { lithium_30ah }
+import ./gauge { Decicelsius, lithium_30ah }
 import ./plain/plain { PlainGauge }
 
 type Step { elapsed_ms: u16, minutes: u8, milliamps: i16, is_quiet: Bool, celsius: i8, level: u8 }

@@ -16,6 +16,7 @@ pub fn compare_on_history(seed: Int, spells: Int) {
   if rng.chance(0.7) { pair = Pair.restored_from(any_state(edit rng, profile)) }
   for _ in 0..spells {
     pair.compare_answers(within(edit rng, -400, 850))
+    pair.compare_answers(pick(edit rng, [Int.min_value(), -401, 851, Int.max_value()]))
     pair.compare_saved()
     match rng.below(12) {
       0 => pair.note_gap(u64(within(edit rng, 0, 2_000 * 24 * hour)))

@@ -1,5 +1,5 @@
 // Runs the real gauge beside the plain one, and panics as soon as they differ.
-import ../gauge { Decicelsius, Gauge, Profile, Reading }
+import ../gauge { Gauge, Profile, Reading }
 import ./plain { Outcome, PlainGauge }
 
 pub data Pair { real: Gauge, plain: PlainGauge }
@@ -13,7 +13,7 @@ pub fn Pair.restored_from(plain: PlainGauge) -> Pair {
   Pair { real: Gauge.restore(plain.profile, plain.save()), plain }
 }
 
-pub fn Pair.update(edit self, reading: Reading, air: Decicelsius) {
+pub fn Pair.update(edit self, reading: Reading, air: Int) {
   real = Outcome.taken(@real.update(reading)) catch fault { :refused(fault) }
   plain = Outcome.taken(@plain.update(reading)) catch fault { :refused(fault) }
   if real != plain { panic("the gauge said {real} to {reading}, and not {plain}") }
@@ -25,7 +25,7 @@ pub fn Pair.note_gap(edit self, milliseconds: u64) {
   @plain.note_gap(milliseconds)
 }
 
-pub fn Pair.compare_answers(self, air: Decicelsius) {
+pub fn Pair.compare_answers(self, air: Int) {
   check(@real.basis == @plain.basis, "basis")
   check(@real.nanocoulombs == @plain.nanocoulombs, "count")
   check(@real.doubt == @plain.doubt, "doubt")

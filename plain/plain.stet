@@ -107,7 +107,7 @@ pub fn PlainGauge.percent(self) -> Int? {
 }
 
 pub fn PlainGauge.range_metres_in(self, air: Int) -> Int {
-  if @basis == :unknown { return 0 }
+  if @basis == :unknown or air < -400 { return 0 }
   stranded = stranded_at(@profile, min(air, @decicelsius)) * @profile.rated_mah * 3_600
   usable = max(min(@nanocoulombs, @charge(whole)) - @doubt - stranded - @charge(50_000), 0)
   level_rate = @profile.level_ground_mah_per_km * 3_600_000
