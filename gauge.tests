@@ -363,6 +363,28 @@ test "air below -40 °C gives no range, even for a pack that the cold doesn't to
   expect gauge.range_metres_in(each(-401, Int.min_value())) == 0
 }
 
+test "after a trickle, both figures fall as from just full, and rise with what's put back" {
+  var gauge = Gauge.for_new_pack(lithium_30ah).after_rest(29_400)
+  for _ in 0..48 { gauge.hour_at(300) }
+  gauge.hour_at(-7_500, km: 6)
+  expect gauge.percent() == 75 and gauge.range_metres() == 8_624
+  expect gauge.nanocoulombs == 36_900 * nanocoulombs_per_mah
+
+  gauge = Gauge.restore_or_new(lithium_30ah, gauge.save(), 0)
+  gauge.hour_at(3_000)
+  expect gauge.percent() == 85 and gauge.range_metres() == 10_129
+}
+
+test "charging an unmeasured pack stops adding to the range at the allowance for ageing" {
+  var gauge = Gauge.new(lithium_30ah).after_rest(25_060)
+  gauge.hour_at(5_000)
+  expect gauge.percent() == 46 and gauge.range_metres() == 2_393
+  for _ in 0..4 { gauge.hour_at(5_000) }
+  expect gauge.percent() == 100 and gauge.range_metres() == 5_640
+  gauge.hour_at(-6_000, km: 3)
+  expect gauge.percent() == 80 and gauge.range_metres() == 3_182
+}
+
 test "hard going is noticed soon, and easy going is trusted slowly" {
   var gauge = rested_at(10)
   gauge.drive(2_000, 1_200)
@@ -527,6 +549,21 @@ test "starting up carries on from a good copy, and allows for the time since" {
   expect_alike(Gauge.restore_or_new(lithium_30ah, gauge.save(), 0), gauge)
   later = Gauge.restore_or_new(lithium_30ah, gauge.save(), day)
   expect later.basis == :unknown and later.capacity_mah == 25_000
+}
+
+test "a copy from before the surplus was kept restores, with its excess left out" {
+  // That gauge saved this after a rest at full, and then 48 hours at 0.3 A.
+  saved = frame.seal([
+    1_535_039_070_567, 2_079_141_194, 2, 159_840_000_000_000, 6_171_228_000_000, 30_000, 200,
+    183_600_000, 0, 0, 0, -1, 0, 0, -1, 0, 0, 7_200_000_000, 7_200_000_000, 0, 0,
+  ])
+
+  expect saved.load_le32(168) == 2_750_762_983
+  var gauge = Gauge.restore(lithium_30ah, saved)
+  expect gauge.percent() == 100 and gauge.range_metres() == 9_754
+  gauge.hour_at(-7_500, km: 6)
+  expect gauge.percent() == 75 and gauge.range_metres() == 8_624
+  expect gauge.nanocoulombs == 36_900 * nanocoulombs_per_mah
 }
 
 test "a copy with one or two flipped bits is refused" {

@@ -11,6 +11,7 @@ const step_hours = F64(step_seconds) / 3600.0
 const rated_amp_hours = 30.0
 const cut_out_volts = 21.0
 const full_volts = 29.4
+const trickle_amps = 0.3
 
 pub type Pack {
   pub readonly capacity_amp_hours: F64,
@@ -70,4 +71,10 @@ pub fn Pack.step(edit self, amps: F64, air_celsius: F64) {
   // It loses 4% a year, and 0.04% for each full cycle.
   wear = 0.04 * step_hours / (365.0 * 24.0) + 0.0002 * moved.abs()
   @capacity_amp_hours -= rated_amp_hours * wear
+}
+
+// Takes one step on a trickle charger, which never stops. A full pack keeps none of its current.
+pub fn Pack.trickle(edit self, air_celsius: F64) {
+  @step(if @level < 1.0 { trickle_amps } else { 0.0 }, air_celsius)
+  @amps = trickle_amps
 }

@@ -49,6 +49,13 @@ pub fn Rig.spend(edit self, minutes: Int, activity: Activity) {
   }
 }
 
+pub fn Rig.trickle(edit self, minutes: Int) {
+  for _ in 0..minutes * steps_per_minute {
+    @chair.trickle()
+    @poll()
+  }
+}
+
 // Spends some steps that the gauge doesn't see. It stops early and returns false if the chair cuts
 // out.
 pub fn Rig.miss(edit self, steps: Int, activity: Activity, gap: Gap) -> Bool {

@@ -30,3 +30,33 @@ test "a weekend on a trickle charger doesn't hold the range up as the chair driv
   run = rig.run_down()
   expect run.promised <= run.went
 }
+
+test "after a weekend on a trickle charger, the percentage follows the pack down" {
+  var rig = Rig.trained(1.0, :town)
+  rig.trickle(48 * 60)
+  rig.spend(125, :driving)
+  shown = rig.gauge.percent() else panic("the level is unknown")
+  expect (F64(shown) - 100.0 * rig.chair.pack.level).abs() < 3.0
+}
+
+test "a rider who does 8 km a day, and is otherwise on a trickle charger, keeps a useful range" {
+  var rig = Rig.trained(1.0, :town)
+  for _ in 0..7 {
+    rig.spend(84, :driving)
+    rig.spend(120, :charging)
+    rig.trickle(24 * 60 - 84 - 120)
+    real = rig.chair.true_range_metres(:town)
+    expect real * 2 / 5 <= rig.gauge.range_metres() <= real
+  }
+}
+
+test "a trickle charger doesn't make an unmeasured, worn pack look like a new one" {
+  var rig = Rig.new(Pack.new(health: 0.6), each(Ground.all))
+  while rig.chair.pack.level > 0.25 { rig.spend(1, :driving) }
+  rig.spend(90, :standing)
+  while rig.chair.pack.level < 0.95 { rig.spend(1, :charging) }
+  rig.trickle(28 * 60)
+  rig.chair.air_celsius = each(20.0, -10.0)
+  run = rig.run_down()
+  expect 0.0 < run.promised <= run.went
+}
