@@ -554,9 +554,14 @@ spec fn Gauge.metres_due_at(self, temperature: Int) -> Int {
   if @basis == :unknown or temperature < -400 { return 0 }
   full = @capacity_mah * 3_600_000_000
   stranded = @profile.stranded_at(temperature) * @profile.rated_mah * 3_600
-  usable = min(@nanocoulombs, full) - @doubt - stranded - full * 5 / 100
+  usable = @relied_on() - stranded - full * 5 / 100
   recent = max(@consumption.short, @consumption.long)
   max(usable, 0) * 80 / 100 / max(recent, @profile.level_ground_mah_per_km * 3_600_000)
+}
+
+// The charge that the range starts from, before the cold and the reserve come off.
+internal fn Gauge.relied_on(self) -> Int {
+  min(@nanocoulombs, @capacity_mah * 3_600_000_000) - @doubt
 }
 
 spec fn Gauge.is_between_stretches(self) -> Bool { @stretch.allowed_ms == 0 }

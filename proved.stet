@@ -223,11 +223,54 @@ pub fn load_comes_off_range(battery: Gauge, reading: Reading) -> Bool {
 
   var later = battery
   if go_through(edit later, :reading(reading)) is not some(:taken(:counted)) { return true }
-  relied_on(later) <= max(relied_on(battery) + flow_of(:reading(reading)), 0)
+  later.relied_on() <= max(battery.relied_on() + flow_of(:reading(reading)), 0)
 }
 
-fn relied_on(battery: Gauge) -> Int {
-  min(battery.nanocoulombs, battery.capacity_mah * 3_600_000_000) - battery.doubt
+// An onlooker pours each counted charge into a tank of the pack's size, which spills what it can't
+// hold. The percentage and the range always go by what's in that tank. So what was spilled never
+// holds them up, and what's put back after a drive counts.
+pub fn shows_only_kept_charge(pack: Profile, is_new_pack: Bool, events: [Event]) -> Bool {
+  claim result
+
+  var battery = started(pack, is_new_pack), tank = 0
+  for event in events {
+    outcome = go_through(edit battery, event)
+    full = battery.capacity_mah * 3_600_000_000
+    if outcome is some(:taken(:guessed | :corrected | :relearned)) {
+      tank = battery.nanocoulombs
+    } else if outcome is some(:taken(:counted)) {
+      tank = min(tank + flow_of(event), full)
+    }
+
+    shown = battery.percent() else continue
+    if shown != max(100 * tank / full, 0) { return false }
+    if battery.relied_on() != tank - battery.doubt { return false }
+  }
+
+  true
+}
+
+// Charge going in never leaves the range relying on more than the pack may have aged to. The doubt
+// grows for the sensors' errors, and by no more than that unless it's to keep to this limit.
+pub fn charge_stops_at_allowance(battery: Gauge, reading: Reading) -> Bool {
+  claim result
+
+  var later = battery
+  outcome = go_through(edit later, :reading(reading))
+  flow = flow_of(:reading(reading))
+  if flow <= 0 or outcome is not some(:taken(_)) or later.basis == :unknown { return true }
+  if later.relied_on() > aged_capacity(later) { return false }
+  if outcome is not some(:taken(:counted)) { return true }
+
+  errors = battery.profile.drift_microamps * Int(reading.elapsed_ms) + flow.ceil_div(50)
+  due = min(battery.doubt + errors, 2_000_000 * 3_600_000_000)
+  later.doubt == due or (later.doubt > due and later.relied_on() == aged_capacity(later))
+}
+
+// The capacity in nanocoulombs, less 1% for each 30 days that it has gone unmeasured.
+fn aged_capacity(battery: Gauge) -> Int {
+  millionths_lost = battery.as_plain().unmeasured_ms / (30 * 86_400_000 / 10_000)
+  (1_000_000 - millionths_lost) * battery.capacity_mah * 3_600
 }
 
 // No caller can tell a restored gauge from the one that was saved, now or later.

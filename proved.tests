@@ -55,6 +55,22 @@ fn Step.event(self) -> Event {
   if @level % 32 == 31 { :gap(u64(@reading().elapsed_ms)) } else { :reading(@reading()) }
 }
 
+test "the laws on charging hold, from below full and from above it" (
+  steps: List<Step>,
+  is_new_pack: Bool,
+) {
+  charge = Reading { ..at_rest(3_600_000), microamps: each(1_000_000, 10_000_000) }
+  first: List<Event> = [:reading(at_rest(0)), :reading(charge)]
+  events = first + steps.map(step => step.event())
+  expect shows_only_kept_charge(lithium_30ah, is_new_pack, events)
+
+  var battery = gauge_after([])
+  for event in events {
+    if event is :reading(reading) { expect charge_stops_at_allowance(battery, reading) }
+    _ = go_through(edit battery, event)
+  }
+}
+
 test "the law on stale levels holds" (steps: List<Step>, gaps: List<u16>) {
   var events: List<Event> = [:reading(at_rest(0))]
   for ms in gaps { events.extend([:gap(5 * u64(ms)), :reading(at_rest(5_000))]) }
