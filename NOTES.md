@@ -15,14 +15,18 @@
 6. Saved state restores exactly, and a damaged copy gives way to a cautious fresh estimate.
 7. No reading and no saved copy can crash the gauge or make its state grow.
 8. No air temperature can crash the gauge, and colder air never gives a longer range.
+9. Charge that a full pack couldn't keep never holds up my percentage or my range, and charge that I
+   put back after a drive counts.
 
 ## Other rules
 - A pack has rested once its current has been quiet for an hour (two below 10 °C, and four below
   -5 °C). Its voltage is then averaged, and corrects the count every ten minutes.
 - With no level to go on, the gauge guesses from the first reading that isn't on charge, and doubts
   15% of the capacity. A guess that's made while driving is low, and stays so until a rest.
-- The doubt grows by the profile's drift and by 2% of the charge that's counted. Charge that was
-  counted past full adds nothing to the range, which falls from the first load as it would from full.
+- The doubt grows by the profile's drift and by 2% of the charge that's counted, even past full.
+- Any current into the pack, even a quiet one or a descent's, holds the range to the capacity less the
+  allowance for ageing. What that takes off is added to the doubt, until the next guess or rest.
+- Only a pack that's exactly full shows 100%, so the sensor's noise can move a standing one to 99%.
 - Capacity is measured between rests that are at least 40% apart and within a day of each other, with
   no gap and nothing below 10 °C between them. The voltage has to give each level to within 2.5%
   either way, and the profile's drift over that time has to be at most 10% of the charge that moved.
@@ -42,3 +46,6 @@
   rest come to more than 15% of the capacity, the level is guessed again. The learned capacity and
   the consumption are kept.
 - A saved copy belongs to one profile. Changing any figure in the profile starts a fresh estimate.
+- A copy from an older gauge has any count past full left out. Its doubt is as it was saved, so the
+  allowance for ageing only limits its range from the next charge, guess or rest. An older gauge
+  takes a copy that has charge left out for a damaged one.

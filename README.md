@@ -61,11 +61,21 @@ The chair goes at least as far as the gauge said, within these limits:
   of two minutes, the gauge promises 17.5 km and the chair manages 6.0.
 
 ## How the range is worked out
-    usable = counted charge - doubt - charge stranded by the cold - 5% of the capacity
+    kept   = counted charge - what was counted past full
+    usable = kept - doubt - charge stranded by the cold - 5% of the capacity
     range  = 80% of usable / recent consumption
 
 The 5% and the 20% are the reserve. The doubt is what the sensors' errors and unmeasured ageing could
 have added to the count, and a rest clears the sensors' part. NOTES.md has the details.
+
+A full pack wastes what a trickle charger gives it. So the percentage and the range both leave that
+out, fall from the first charge drawn, and rise with what's put back. `nanocoulombs` is still the exact
+count. Charging also never leaves `kept - doubt` above the capacity less the allowance for unmeasured
+ageing, since a worn pack is full before the count says so.
+
+**The range dwindles if the pack never rests,** because the doubt goes on growing for the sensors'
+errors, and a pack on a trickle charger isn't resting. Unplug it and let the chair stand for 70 minutes,
+or longer below 10 °C, and the range comes back.
 
 ## Speed
 demo/speed.stet uses the gauge as a display would. It asks for the percentage and the range after
@@ -101,7 +111,7 @@ Nobody is stranded. The profile and the reserve have only been tuned on this sim
 
 ## What's proved
 These hold for every profile and every reading. The claims are in gauge.stet, saving.stet,
-proved.stet and proofs/learning.stet.
+proved.stet and proofs/.
 
 - **Counting.** A counted reading moves the count by exactly its current times its time, and so does
   any run of them. A running count takes every possible reading that way, unless a rested pack
@@ -111,14 +121,18 @@ proved.stet and proofs/learning.stet.
 - **Learning.** From a new gauge on, the capacity only changes at a rest that's 40% or more from one
   that the gauge reported within the last day, with no gap and no reading below 10 °C at either or
   between them. The new figure follows from the charge that the readings moved between the two.
-- **The percentage** is the count's share of the capacity, rounded down and held to 0 to 100. There's
+- **Charging.** From a new gauge on, the kept charge moves with the count, but stops at the capacity.
+  So what's counted past full is left out, and what's put back after a drive counts. Charge going in
+  never leaves the range relying on more than the capacity less the allowance for ageing. It adds the
+  sensors' errors to the doubt, and beyond that just what this limit needs.
+- **The percentage** is the kept charge's share of the capacity, rounded down and never below 0. There's
   none just when the level is unknown. The level becomes unknown once the gaps since the last guess or
   rest could have used over 15% of the capacity.
-- **The range** is exactly the formula above, with the count held to the capacity, and the stranded
-  charge read off the cold curve at the colder of the pack and the air. The consumption is the
-  highest of the two running averages and level ground's. An unknown level gives no range, and
-  neither colder air nor a gap gives a longer one, though the guess that follows a gap may. All that
-  a counted load draws comes off the charge that's relied on, even if the count had run past full.
+- **The range** is exactly the formula above, with the stranded charge read off the cold curve at the
+  colder of the pack and the air. The consumption is the highest of the two running averages and level
+  ground's. An unknown level or air below -40 °C gives no range, and neither colder air nor a gap
+  gives a longer one, though the guess that follows a gap may. All that a counted load draws comes off
+  the charge that's relied on, even if the count had run past full.
 - **Restoring.** A restored gauge says the same as the saved one to any run of readings and gaps, and
   then has the same percentage, ranges and saved bytes. Starting up after time switched off is the
   same as staying on and calling `note_gap`. So a restart breaks none of these rules.
@@ -127,7 +141,7 @@ proved.stet and proofs/learning.stet.
 - **The tuning changes no answer.** After any readings and gaps, the gauge has given the same results,
   and shows the same percentage and range, as a plain one that takes each reading in full
   (plain/plain.stet). That says nothing of whether the plain one's rules are good ones.
-- No reading or saved copy can make the gauge panic or allocate.
+- No reading, air temperature or saved copy can make the gauge panic or allocate.
 
 The claims import the plain gauge, but your program never runs it. `stet add` counts its guards among
 those that aren't proved, and `stet prove` lists its calls under "Assumed". `plain_has_answers` proves

@@ -17,6 +17,7 @@ fn Gauge.as_plain_with(self, totals: Totals) -> PlainGauge {
   PlainGauge {
     ..@plain_with(@rest_now(), marks, @unmeasured_now()),
     nanocoulombs: totals.count,
+    surplus: surplus_at(totals.count, @surplus, @capacity_mah),
     doubt: totals.doubt,
     decicelsius: totals.temperature,
   }
@@ -30,6 +31,7 @@ fn Gauge.plain_with(self, pause: Rest, marks: Marks, unmeasured_ms: Unmeasured) 
     profile: @profile,
     basis: @basis,
     nanocoulombs: @nanocoulombs,
+    surplus: @surplus,
     doubt: @doubt,
     unseen: @unseen,
     capacity_mah: @capacity_mah,

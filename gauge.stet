@@ -7,12 +7,12 @@ pub module
 
 part saving, as_plain
 
-import ./core/ageing { Marks, Unmeasured, longest_unmeasured }
+import ./core/ageing { Marks, Unmeasured, later_by, longest_unmeasured, trusted_charge }
 import ./core/consumption { Consumption }
 import ./core/prepared { Prepared }
 import ./core/profile
 import ./core/reading { Sample, checked, could_travel }
-import ./core/readout { Band, Pace }
+import ./core/readout { Band, Pace, Surplus }
 import ./core/rest { Rest }
 import ./core/stretch { Stretch }
 import ./core/units { charge_in, max_charge, percent, whole }
@@ -65,9 +65,12 @@ type Doubt = Int where 0 <= it <= max_charge
 pub type Gauge {
   pub readonly profile: Profile,
   pub readonly basis: Basis = :unknown,
-  // The charge in the pack. It isn't held between empty and full, since that would lose charge.
+  // The counted charge. It isn't held between empty and full, since that would lose charge.
   pub readonly nanocoulombs: Nanocoulombs = 0,
-  // How much of that may not really be there, given the sensors' errors.
+  // What has been counted past full since the voltage last gave the level. A full pack wastes that,
+  // as on a trickle charger, so the percentage and the range leave it out.
+  surplus: Surplus = 0,
+  // How much of the rest may not really be there, given the sensors' errors and unmeasured ageing.
   pub readonly doubt: Doubt = 0,
   // The most that the chair could have drawn in gaps, since the voltage last gave the level.
   unseen: Doubt = 0,
@@ -86,16 +89,20 @@ pub type Gauge {
   pace: Pace,
   prepared: Prepared,
 }
+  claim @nanocoulombs - @surplus <= @capacity_mah * 3_600_000_000
+
   // What's been worked out ahead of time is never stale. While an unusual reading is being taken,
   // the stretch is blank.
   claim @prepared.is_for(@profile)
   claim @stretch.allowed_ms == 0
     or (@basis != :unknown and @stretch.suits(@rest, @marks, @profile.quiet_microamps))
   claim @stretch.allowed_ms == 0 or @stretch.could_reach(@nanocoulombs)
+  claim @stretch.allowed_ms == 0
+    or @stretch.least_trusted == trusted_in_an_hour(@capacity_mah, @unmeasured_ms)
   claim if @basis == :unknown {
     @band.is_blank()
   } else {
-    @band.is_for(@nanocoulombs, @capacity_mah)
+    @band.is_for(@nanocoulombs, @surplus, @capacity_mah)
   }
   claim if @prepared.has_exact_lines {
     @pace.is_for(@consumption.expected(@profile.level_ground_mah_per_km))
@@ -189,8 +196,9 @@ data Totals { count: Nanocoulombs, doubt: Doubt, temperature: Decicelsius }
 // time is spent here, so each comparison stands for as many rules as it can, and their order keeps
 // few values in registers.
 //
-// A reading that changes the percentage or finishes a leg needn't end the stretch, but is only
-// taken with `may_change_readout`, so that the usual copy of this code stays short.
+// A reading that changes the percentage, finishes a leg or charges past what the pack is trusted to
+// hold needn't end the stretch, but is only taken with `may_change_readout`, so that the usual copy
+// of this code stays short.
 inline fn Gauge.take_if_ordinary(edit self, reading: Reading, may_change_readout: Bool) -> Totals? {
   claim if result is some(totals) {
     @as_plain_with(totals) == (old self).as_plain().after(reading)
@@ -200,13 +208,19 @@ inline fn Gauge.take_if_ordinary(edit self, reading: Reading, may_change_readout
   }
 
   claim if result is some(totals) { @stretch.could_reach(totals.count) }
+  claim if result is some(totals) { may_change_readout or @band.has(totals.count) }
 
   elapsed_ms = Int(reading.elapsed_ms)
   if elapsed_ms >= @stretch.left_ms { return none }
   size = Int(reading.microamps).abs()
-  doubt = try Doubt.of(@doubt + @prepared.doubt_from(size, elapsed_ms))
+  var doubt = try Doubt.of(@doubt + @prepared.doubt_from(size, elapsed_ms))
   count = @nanocoulombs + Int(reading.microamps) * elapsed_ms
   if not @band.has(count) and not (may_change_readout and count.abs() <= max_charge) { return none }
+  if count - @surplus - doubt > @stretch.least_trusted {
+    if not may_change_readout { return none }
+    doubt = max(doubt, @least_doubt_at(count, later_by(@unmeasured_now(), elapsed_ms)))
+  }
+
   temperature = Int(reading.decicelsius)
   if not (@stretch.least_decicelsius <= temperature <= 850) { return none }
   if not could_travel(reading.millimetres, elapsed_ms) { return none }
@@ -225,7 +239,6 @@ inline fn Gauge.take_if_ordinary(edit self, reading: Reading, may_change_readout
   } else {
     if size > @stretch.load_microamps { return none }
     if not consumption.is_on_charger(reading.microamps, reading.millimetres) {
-      if @band.is_full() { return none }
       used = @nanocoulombs - count
       if may_change_readout {
         @travel(used, reading.millimetres)
@@ -251,8 +264,13 @@ inline fn pace_for(usage: Consumption, profile: Profile, figures: Prepared) -> P
   Pace.at(usage.expected(profile.level_ground_mah_per_km))
 }
 
-inline fn band_for(basis: Basis, count: Nanocoulombs, capacity: MilliampHours) -> Band {
-  if basis == :unknown { Band {} } else { Band.around(count, capacity) }
+inline fn band_for(
+  basis: Basis,
+  count: Nanocoulombs,
+  surplus: Surplus,
+  capacity: MilliampHours,
+) -> Band {
+  if basis == :unknown { Band {} } else { Band.around(count, surplus, capacity) }
 }
 
 // This has no vector code. It says `simd` because such a function is never inlined, which keeps it
@@ -278,8 +296,8 @@ simd fn Gauge.take_unusual(edit self, reading: Reading) -> Update fails Fault {
   }
 
   if @take_if_ordinary(reading, may_change_readout: true) is some(totals) {
-    (@nanocoulombs, @doubt, @decicelsius) = (totals.count, totals.doubt, totals.temperature)
-    if not @band.has(totals.count) { @band = Band.around(totals.count, @capacity_mah) }
+    (@doubt, @decicelsius) = (totals.doubt, totals.temperature)
+    @count_to(totals.count)
     return :counted
   }
 
@@ -303,12 +321,18 @@ inline fn Gauge.start_stretch(edit self) {
   if @basis == :unknown {
     @stretch = Stretch { first_count: @nanocoulombs }
   } else {
-    @stretch = Stretch.new(@nanocoulombs, @rest, @marks, @profile.quiet_microamps)
+    least_trusted = trusted_in_an_hour(@capacity_mah, @unmeasured_ms)
+    @stretch = Stretch.new(@nanocoulombs, @rest, @marks, @profile.quiet_microamps, least_trusted)
   }
 }
 
+// No stretch lasts longer than an hour.
+inline fn trusted_in_an_hour(capacity: MilliampHours, unmeasured_ms: Unmeasured) -> Nanocoulombs {
+  trusted_charge(capacity, later_by(unmeasured_ms, units.hour))
+}
+
 inline fn Gauge.unmeasured_now(self) -> Unmeasured {
-  min(@unmeasured_ms + @stretch.elapsed_ms(), longest_unmeasured)
+  later_by(@unmeasured_ms, @stretch.elapsed_ms())
 }
 
 inline fn Gauge.marks_now(self) -> Marks {
@@ -326,7 +350,7 @@ internal fn Gauge.caught_up(self) -> Gauge {
   gauge.end_stretch()
   gauge.prepared = Prepared.new(@profile)
   gauge.pace = pace_for(@consumption, @profile, gauge.prepared)
-  gauge.band = band_for(@basis, @nanocoulombs, @capacity_mah)
+  gauge.band = band_for(@basis, @nanocoulombs, @surplus, @capacity_mah)
   gauge.start_stretch()
   gauge
 }
@@ -340,7 +364,7 @@ inline fn Gauge.take_sample(edit self, sample: Sample) -> Update {
   claim (old self).as_stored().outcome_of(reading_of(sample)) == :taken(result)
 
   @decicelsius = sample.temperature
-  @unmeasured_ms = min(@unmeasured_ms + sample.elapsed_ms, longest_unmeasured)
+  @unmeasured_ms = later_by(@unmeasured_ms, sample.elapsed_ms)
   flow = sample.flow()
   if @is_warm() { @marks.advance(flow, sample.elapsed_ms) } else { @marks = Marks {} }
   if @basis == :unknown { return @guess(sample) }
@@ -349,19 +373,19 @@ inline fn Gauge.take_sample(edit self, sample: Sample) -> Update {
     @rest = Rest {}
     if not consumption.is_on_charger(sample.microamps, sample.millimetres) {
       @travel(-flow, sample.millimetres)
-      @doubt_surplus(-flow)
     }
   } else if @rest.extend(sample) is some(millivolts) {
     return @correct(millivolts)
   }
 
-  @nanocoulombs = Nanocoulombs.of(@nanocoulombs + flow) else {
+  count = Nanocoulombs.of(@nanocoulombs + flow) else {
     @forget_level()
     return :lost
   }
 
-  @band = Band.around(@nanocoulombs, @capacity_mah)
   @add_doubt(@prepared.doubt_from(sample.microamps.abs(), sample.elapsed_ms))
+  @doubt = max(@doubt, @least_doubt_at(count, @unmeasured_ms))
+  @count_to(count)
   :counted
 }
 
@@ -398,7 +422,7 @@ pub inline fn Gauge.percent(self) -> Int? {
   claim never panics
   claim (result is none) == (@basis == :unknown)
   claim if result is some(shown) {
-    shown == (100 * @nanocoulombs / (@capacity_mah * 3_600_000_000)).clamp(0, 100)
+    shown == (100 * (@nanocoulombs - @surplus) / (@capacity_mah * 3_600_000_000)).clamp(0, 100)
   }
 
   if @band.percent < 0 { none } else { @band.percent }
@@ -428,7 +452,7 @@ pub inline fn Gauge.range_metres_in(self, air: Int) -> Int {
 
   // Even on level ground, a promise never needs more than 80% of the charge that's surely there.
   claim result == 0
-    or result * @profile.level_ground_mah_per_km * 3_600_000 * 100 <= (@nanocoulombs - @doubt) * 80
+    or result * @profile.level_ground_mah_per_km * 3_600_000 * 100 <= @relied_on() * 80
 
   temperature = Decicelsius.of(min(air, @decicelsius)) else return 0
   usable = @usable(@prepared.stranded_at(temperature))
@@ -460,7 +484,7 @@ fn Gauge.guess(edit self, sample: Sample) -> Update {
 
   if sample.microamps > @profile.quiet_microamps { return :waiting }
   (level, error) = @level_and_error(sample.millivolts)
-  @set_level(:guessed, level, guess_margin + error)
+  @set_level(:guessed, level, @capacity_mah, guess_margin + error)
   @rest = Rest {}
   @marks = Marks {}
   :guessed
@@ -475,12 +499,12 @@ fn Gauge.correct(edit self, millivolts: Millivolts) -> Update {
   claim if result == :relearned { @is_warm() and has_rest_far_from(old @marks, @level()) }
 
   (level, error) = @level_and_error(millivolts)
-  has_relearned = @is_warm()
+  can_measure = @is_warm()
     and error <= ageing.most_level_error
     and @profile.level_at(millivolts + @profile.error_millivolts) - level <= ageing.most_level_error
-    and @relearn(level)
-  @set_level(:rested, level, error)
-  if has_relearned { :relearned } else { :corrected }
+  relearned_mah = if can_measure { @relearn(level) } else { none }
+  @set_level(:rested, level, relearned_mah else @capacity_mah, error)
+  if relearned_mah is none { :corrected } else { :relearned }
 }
 
 inline fn Gauge.is_warm(self) -> Bool { @decicelsius >= ageing.least_decicelsius }
@@ -491,30 +515,34 @@ inline fn Gauge.level_and_error(self, millivolts: Millivolts) -> (Share, Share) 
   (level, (level - @profile.level_at(millivolts - @profile.error_millivolts)).abs())
 }
 
-// Notes a rest at this level, and returns whether that measured the capacity.
-fn Gauge.relearn(edit self, level: Share) -> Bool {
+// Notes a rest at this level, and returns the new capacity if that measured it.
+fn Gauge.relearn(edit self, level: Share) -> MilliampHours? {
   proved require @is_between_stretches()
 
-  claim (@as_stored(), result) == (old self).as_stored().relearned_at(level)
+  claim (old self).as_stored().relearned_at(level)
+    == (PlainGauge { ..@as_stored(), capacity_mah: result else @capacity_mah }, result is not none)
 
-  measured_mah = @marks.rest_at(level, @profile.drift_microamps) else return false
-  @capacity_mah = ageing.revised(@capacity_mah, measured_mah, @profile.rated_mah) else return false
-  @band = band_for(@basis, @nanocoulombs, @capacity_mah)
+  measured_mah = try @marks.rest_at(level, @profile.drift_microamps)
+  revised_mah = try ageing.revised(@capacity_mah, measured_mah, @profile.rated_mah)
   @unmeasured_ms = 0
-  true
+  revised_mah
 }
 
-fn Gauge.set_level(edit self, basis: Basis, level: Share, margin: Int) {
+fn Gauge.set_level(edit self, basis: Basis, level: Share, capacity: MilliampHours, margin: Int) {
   require 0 <= margin <= 2 * whole
   proved require @is_between_stretches()
+
+  claim @level() == level
 
   aged_away = level * ageing.possible_loss(@unmeasured_ms) / whole
   doubtful = min(margin + aged_away, level)
   @basis = basis
+  @capacity_mah = capacity
   @nanocoulombs = charge_in(level, @capacity_mah)
+  @surplus = 0
   @doubt = charge_in(doubtful, @capacity_mah)
   @unseen = 0
-  @band = band_for(basis, @nanocoulombs, @capacity_mah)
+  @band = band_for(basis, @nanocoulombs, @surplus, @capacity_mah)
 }
 
 inline fn Gauge.forget_level(edit self) {
@@ -524,11 +552,27 @@ inline fn Gauge.forget_level(edit self) {
   @band = Band {}
 }
 
-// A count that's past full may be charge that the pack never kept, as on a trickle charger. So what
-// a load takes from that surplus is doubted, and the range falls as it would from just full.
-inline fn Gauge.doubt_surplus(edit self, used: Int) {
-  surplus = @nanocoulombs - charge_in(whole, @capacity_mah)
-  @add_doubt(max(min(used, surplus), 0))
+inline fn Gauge.count_to(edit self, count: Nanocoulombs) {
+  proved require @basis != :unknown and (@is_between_stretches() or @stretch.could_reach(count))
+
+  @nanocoulombs = count
+  if not @band.has(count) {
+    @surplus = surplus_at(count, @surplus, @capacity_mah)
+    @band = Band.around(count, @surplus, @capacity_mah)
+  }
+}
+
+// The surplus grows by whatever would take the pack past full, and a load takes nothing from it.
+inline fn surplus_at(count: Nanocoulombs, so_far: Surplus, capacity: MilliampHours) -> Surplus {
+  max(so_far, count - charge_in(whole, capacity))
+}
+
+// An aged pack is full before the count says so. So if charge going in brings the count here, all
+// that's beyond what the pack is trusted to hold is doubted.
+inline fn Gauge.least_doubt_at(self, count: Nanocoulombs, unmeasured_ms: Unmeasured) -> Doubt {
+  if count <= @nanocoulombs { return 0 }
+  kept = min(count - @surplus, charge_in(whole, @capacity_mah))
+  max(kept - trusted_charge(@capacity_mah, unmeasured_ms), 0)
 }
 
 // At its limit, the doubt already covers any count.
@@ -560,9 +604,7 @@ spec fn Gauge.metres_due_at(self, temperature: Int) -> Int {
 }
 
 // The charge that the range starts from, before the cold and the reserve come off.
-internal fn Gauge.relied_on(self) -> Int {
-  min(@nanocoulombs, @capacity_mah * 3_600_000_000) - @doubt
-}
+internal fn Gauge.relied_on(self) -> Int { @nanocoulombs - @surplus - @doubt }
 
 spec fn Gauge.is_between_stretches(self) -> Bool { @stretch.allowed_ms == 0 }
 

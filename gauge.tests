@@ -53,13 +53,13 @@ test "doubt grows with time and with the charge that's counted" {
   expect gauge.doubt - before == (25 + 100) * nanocoulombs_per_mah
 }
 
-test "what a load takes from past full is doubted, and no more" {
+test "a count that has been past full is only doubted for the sensor's errors" {
   var gauge = started_at(29_400)
   _ = gauge.update(at(29_400, 2_000_000, hour))
   before = gauge.doubt
   _ = gauge.update(at(28_000, -5_000_000, hour))
-  expect gauge.nanocoulombs == 27_000 * nanocoulombs_per_mah
-  expect gauge.doubt - before == (2_000 + 25 + 100) * nanocoulombs_per_mah
+  expect gauge.nanocoulombs == 27_000 * nanocoulombs_per_mah and gauge.percent() == 83
+  expect gauge.doubt - before == (25 + 100) * nanocoulombs_per_mah
 }
 
 test "a count that no pack could hold is given up" {
@@ -304,7 +304,8 @@ fn Gauge.drive(edit self, metres: Int, mah_per_km: Int) {
     _ = @update(Reading { ..at(half_full, -microamps, 3_600), millimetres: 10_000 })
     @end_stretch()
     @nanocoulombs += Int(microamps) * 3_600
-    @band = band_for(@basis, @nanocoulombs, @capacity_mah)
+    @surplus = 0
+    @band = band_for(@basis, @nanocoulombs, @surplus, @capacity_mah)
     @start_stretch()
   }
 

@@ -1,6 +1,6 @@
 // Laws that take several calls to state. This file has no "pub module" line, so the package's users
 // can't import it.
-part proofs/learning
+part proofs/learning, proofs/charging
 
 import ./core/frame
 import ./core/profile { colder_strands_more }
@@ -100,11 +100,17 @@ pub fn is_corrected_after_load(edit battery: Gauge, load: Reading, later: [Readi
     // Without this step, the search takes minutes.
     prove later[..at + 1].sum(each => each.elapsed_ms)
       == later[..at].sum(each => each.elapsed_ms) + reading.elapsed_ms
-    update = battery.update(reading) catch _ { continue }
-    if update is :corrected | :relearned { return true }
+    if is_corrected_by(edit battery, reading) { return true }
   }
 
   false
+}
+
+fn is_corrected_by(edit battery: Gauge, reading: Reading) -> Bool {
+  claim battery.settling() <= (old battery).settling() + 4 * reading.elapsed_ms
+  claim if result { (old battery).settling() == 14_400_000 }
+
+  is_rest(go_through(edit battery, :reading(reading)))
 }
 
 // The same rule over a gauge's whole life, and across gaps. The voltage only overrules a running
@@ -234,6 +240,9 @@ pub fn shows_only_kept_charge(pack: Profile, is_new_pack: Bool, events: [Event])
 
   var battery = started(pack, is_new_pack), tank = 0
   for event in events {
+    invariant battery.basis == :unknown or battery.relied_on() == tank - battery.doubt
+
+    proof only_excess_spills(battery, event)
     outcome = go_through(edit battery, event)
     full = battery.capacity_mah * 3_600_000_000
     if outcome is some(:taken(:guessed | :corrected | :relearned)) {
@@ -256,21 +265,29 @@ pub fn charge_stops_at_allowance(battery: Gauge, reading: Reading) -> Bool {
   claim result
 
   var later = battery
+  proof counted_charge_is_doubted(battery, reading)
+  proof voltage_allows_for_ageing(battery, reading)
   outcome = go_through(edit later, :reading(reading))
   flow = flow_of(:reading(reading))
   if flow <= 0 or outcome is not some(:taken(_)) or later.basis == :unknown { return true }
-  if later.relied_on() > aged_capacity(later) { return false }
+  limit = aged_capacity(later.as_plain())
+  if later.relied_on() > limit { return false }
   if outcome is not some(:taken(:counted)) { return true }
-
-  errors = battery.profile.drift_microamps * Int(reading.elapsed_ms) + flow.ceil_div(50)
-  due = min(battery.doubt + errors, 2_000_000 * 3_600_000_000)
-  later.doubt == due or (later.doubt > due and later.relied_on() == aged_capacity(later))
+  due = with_errors(battery, reading)
+  later.doubt == due or (later.doubt > due and later.relied_on() == limit)
 }
 
 // The capacity in nanocoulombs, less 1% for each 30 days that it has gone unmeasured.
-fn aged_capacity(battery: Gauge) -> Int {
-  millionths_lost = battery.as_plain().unmeasured_ms / (30 * 86_400_000 / 10_000)
-  (1_000_000 - millionths_lost) * battery.capacity_mah * 3_600
+fn aged_capacity(model: PlainGauge) -> Int {
+  millionths_lost = model.unmeasured_ms / (30 * 86_400_000 / 10_000)
+  (1_000_000 - millionths_lost) * model.capacity_mah * 3_600
+}
+
+// The doubt, with what the current sensor's drift and scale could add in one reading.
+fn with_errors(battery: Gauge, reading: Reading) -> Int {
+  drift = battery.profile.drift_microamps * Int(reading.elapsed_ms)
+  scale = flow_of(:reading(reading)).abs().ceil_div(50)
+  min(battery.doubt + drift + scale, 2_000_000 * 3_600_000_000)
 }
 
 // No caller can tell a restored gauge from the one that was saved, now or later.

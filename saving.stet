@@ -56,6 +56,9 @@ pub fn Gauge.restore_or_new(profile: Profile, saved: [u8], ms_since_saved: u64) 
 // none.
 const basis_codes = 4
 
+// The surplus shares the temperature's word in the same way. Temperatures run from -400 to 850.
+const temperature_codes = 1_251
+
 fn Gauge.words(self) -> frame.Words {
   marks = @marks_now()
   fullest = mark_words(marks.fullest)
@@ -68,7 +71,7 @@ fn Gauge.words(self) -> frame.Words {
     @nanocoulombs,
     @doubt,
     @capacity_mah,
-    @decicelsius,
+    @decicelsius + temperature_codes * @surplus,
     @unmeasured_now(),
     pause.settling,
     pause.window_ms,
@@ -103,14 +106,20 @@ fn from_words(profile: Profile, figures: Prepared, words: frame.Words) -> Gauge?
   basis = try Basis.all.get(words[2] % basis_codes)
   nanocoulombs = try Nanocoulombs.of(words[3])
   capacity_mah = try MilliampHours.of(words[5])
+  above_coldest = try words[6].checked_add(400)
+  saved_surplus = try Surplus.of(above_coldest / temperature_codes)
+
+  // A copy from before the surplus was kept may have a count that's past full.
+  surplus = surplus_at(nanocoulombs, saved_surplus, capacity_mah)
   var gauge = Gauge {
     profile,
     basis,
     nanocoulombs,
+    surplus,
     doubt: try Doubt.of(words[4]),
     unseen: try Doubt.of(words[2] / basis_codes),
     capacity_mah,
-    decicelsius: try Decicelsius.of(words[6]),
+    decicelsius: try Decicelsius.of(above_coldest % temperature_codes - 400),
     unmeasured_ms: try Unmeasured.of(words[7]),
     rest: Rest { settling: try Settling.of(words[8]), window_ms, millivolt_ms },
     marks: Marks {
@@ -126,7 +135,7 @@ fn from_words(profile: Profile, figures: Prepared, words: frame.Words) -> Gauge?
       },
     },
     consumption: usage,
-    band: band_for(basis, nanocoulombs, capacity_mah),
+    band: band_for(basis, nanocoulombs, surplus, capacity_mah),
     pace: pace_for(usage, profile, figures),
     prepared: figures,
   }

@@ -81,6 +81,15 @@ pub fn revised(capacity: MilliampHours, measured_mah: Int, rated: RatedCapacity)
 pub const longest_unmeasured = 1_200 * day
 pub type Unmeasured = Int where 0 <= it <= longest_unmeasured
 
+pub inline fn later_by(unmeasured_ms: Unmeasured, elapsed_ms: Interval) -> Unmeasured {
+  min(unmeasured_ms + elapsed_ms, longest_unmeasured)
+}
+
 pub fn possible_loss(unmeasured_ms: Unmeasured) -> Share {
   unmeasured_ms / (longest_unmeasured / (40 * percent))
+}
+
+// What a full pack can be relied on to hold: its capacity, less that allowance.
+pub inline fn trusted_charge(capacity: MilliampHours, unmeasured_ms: Unmeasured) -> Nanocoulombs {
+  units.charge_in(units.whole - possible_loss(unmeasured_ms), capacity)
 }

@@ -9,42 +9,46 @@ const reserve_of_capacity = 5 * percent
 const reserve_percent_of_usable = 20
 
 pub const unknown_percent = -1
-type Mask = Int where -1 <= it <= 0
 type Percent = Int where unknown_percent <= it <= 100
 
-// The counts that all show as one percentage.
+// The part of a count that a full pack couldn't keep.
+pub type Surplus = Int where 0 <= it <= max_charge
+type Floor = Int where 0 <= it <= 2 * max_charge
+
+// The counts that all show as one percentage, and add nothing to the surplus.
 pub data Band {
   percent: Percent = unknown_percent,
   least_count: Nanocoulombs = 1,
   most_count: Nanocoulombs = 0,
-  // These two stand for a limit at the capacity, and then the reserve. While the level is unknown
-  // they leave nothing.
-  mask: Mask = 0,
-  offset: Nanocoulombs = 0,
+  // The count at which only the fixed part of the reserve is left. While the level is unknown, no
+  // count is above it.
+  floor: Floor = max_charge,
 }
 
-pub inline fn Band.around(count: Nanocoulombs, capacity: MilliampHours) -> Band {
-  claim result.is_for(count, capacity)
+pub inline fn Band.around(count: Nanocoulombs, surplus: Surplus, capacity: MilliampHours) -> Band {
+  proved require count - surplus <= capacity * 3_600_000_000
+
+  claim result.is_for(count, surplus, capacity)
 
   width = charge_in(percent, capacity)
-  shown = (count / width).clamp(0, 100)
-  is_full = shown == 100
-  reserve = charge_in(reserve_of_capacity, capacity)
+  floor = surplus + charge_in(reserve_of_capacity, capacity)
+  if count - surplus == charge_in(whole, capacity) {
+    return Band { percent: 100, least_count: count, most_count: count, floor }
+  }
+
+  shown = max((count - surplus) / width, 0)
   Band {
     percent: shown,
-    least_count: if shown == 0 { -max_charge } else { shown * width },
-    most_count: if is_full { max_charge } else { (shown + 1) * width - 1 },
-    mask: if is_full { 0 } else { -1 },
-    offset: if is_full { charge_in(whole, capacity) - reserve } else { -reserve },
+    least_count: if shown == 0 { -max_charge } else { surplus + shown * width },
+    most_count: min(surplus + (shown + 1) * width - 1, max_charge),
+    floor,
   }
 }
 
 pub inline fn Band.has(self, count: Int) -> Bool { @least_count <= count <= @most_count }
 
-pub inline fn Band.is_full(self) -> Bool { @percent == 100 }
-
-// How much of a count in this band is within the capacity, less the fixed part of the reserve.
-pub inline fn Band.above_reserve(self, count: Nanocoulombs) -> Int { (count & @mask) + @offset }
+// How much of a count the pack has kept, less the fixed part of the reserve.
+pub inline fn Band.above_reserve(self, count: Nanocoulombs) -> Int { count - @floor }
 
 // Turns a usable charge into metres at one rate of consumption, with a multiplication. With these
 // defaults, it leaves every charge to a division.
@@ -93,20 +97,16 @@ pub inline fn metres_by_division(usable: Int, rate: Rate) -> Int {
 }
 
 pub spec fn Band.is_blank(self) -> Bool {
-  @percent == unknown_percent and @mask == 0 and @offset == 0 and @least_count > @most_count
+  @percent == unknown_percent and @floor == max_charge and @least_count > @most_count
 }
 
-pub spec fn Band.is_for(self, count: Int, capacity: Int) -> Bool {
+pub spec fn Band.is_for(self, count: Int, surplus: Int, capacity: Int) -> Bool {
   full = capacity * 3_600_000_000
-  @least_count <= count <= @most_count
+  @least_count <= count <= @most_count <= surplus + full
     and 0 <= @percent
-    and (@percent == 0 or @percent * full <= 100 * @least_count)
-    and (@percent == 100 or 100 * @most_count < (@percent + 1) * full)
-    and if @mask == 0 {
-      @least_count >= full and @offset == full - full / 20
-    } else {
-      @most_count < full and @offset == -full / 20
-    }
+    and (@percent == 0 or @percent * full <= 100 * (@least_count - surplus))
+    and 100 * (@most_count - surplus) < (@percent + 1) * full
+    and @floor == surplus + full / 20
 }
 
 pub spec fn Pace.is_for(self, rate: Int) -> Bool {

@@ -16,15 +16,20 @@ test "a pace agrees with division on either side of a whole metre" (rate: Consum
   }
 }
 
-test "a band has just the counts that show its percentage" (
+test "a band has just the counts that show its percentage, and aren't past full" (
   count: Nanocoulombs,
+  earlier: Surplus,
   mah: MilliampHours,
 ) {
-  band = Band.around(count, mah)
-  expect band.has(count) and band.percent == (count / (mah * 36_000_000)).clamp(0, 100)
+  full = mah * 3_600_000_000
+  surplus = max(earlier, count - full)
+  band = Band.around(count, surplus, mah)
+  expect band.has(count) and band.percent == ((count - surplus) / (mah * 36_000_000)).clamp(0, 100)
   for other in [band.least_count - 1, band.least_count, band.most_count, band.most_count + 1] {
-    if Nanocoulombs.of(other) is some(near) {
-      expect band.has(near) == (Band.around(near, mah).percent == band.percent)
+    if other - surplus > full {
+      expect not band.has(other)
+    } else if Nanocoulombs.of(other) is some(near) {
+      expect band.has(near) == (Band.around(near, surplus, mah).percent == band.percent)
     }
   }
 }

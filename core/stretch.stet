@@ -20,6 +20,8 @@ pub data Stretch {
   settled_microamps: Int = -1,
   // The largest load or charge. There's none for a settled pack, since it would end the window.
   load_microamps: Amperage = 0,
+  // The pack is trusted to hold at least this much until the stretch ends.
+  least_trusted: Nanocoulombs = 0,
 }
   where left_ms <= allowed_ms,
     settled_microamps < 0
@@ -33,6 +35,7 @@ pub inline fn Stretch.new(
   pause: Rest,
   marks: Marks,
   quiet: Amperage,
+  least_trusted: Nanocoulombs,
 ) -> Stretch {
   // Only a saved copy can have a window before it has settled.
   has_settled = pause.has_settled()
@@ -49,6 +52,7 @@ pub inline fn Stretch.new(
     least_decicelsius: if marks.is_empty() { -400 } else { ageing.least_decicelsius },
     settled_microamps: if has_settled { quiet } else { -1 },
     load_microamps: if has_settled { 0 } else { max_microamps },
+    least_trusted,
   }
 }
 

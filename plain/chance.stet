@@ -124,10 +124,13 @@ fn any_state(edit rng: Rng, profile: Profile) -> PlainGauge {
   capacity_mah = within(edit rng, 1, 1_000_000)
   window_ms = within(edit rng, 0, 599_999)
   percent_edge = capacity_mah * 36_000_000 * between(edit rng, -1, 102) + between(edit rng, -2, 2)
+  surplus = pick(edit rng, [0, within(edit rng, 0, max_charge)])
+  nanocoulombs = pick(edit rng, [min(surplus + percent_edge, max_charge), any_charge(edit rng)])
   PlainGauge {
     profile,
     basis: Basis.all[rng.below(3)],
-    nanocoulombs: pick(edit rng, [percent_edge, any_charge(edit rng)]),
+    nanocoulombs,
+    surplus: max(surplus, nanocoulombs - capacity_mah * 3_600_000_000),
     doubt: within(edit rng, 0, max_charge),
     unseen: within(edit rng, 0, max_charge),
     capacity_mah,

@@ -18,6 +18,7 @@ pub data PlainGauge {
   profile: Profile,
   basis: Basis = :unknown,
   nanocoulombs: Int = 0,
+  surplus: Int = 0,
   doubt: Int = 0,
   unseen: Int = 0,
   capacity_mah: Int,
@@ -62,9 +63,6 @@ pub fn PlainGauge.update(edit self, reading: Reading) -> Update fails Fault {
   if Int(reading.microamps).abs() > @profile.quiet_microamps {
     (@settling, @window_ms, @millivolt_ms) = (0, 0, 0)
     if reading.microamps < 0 or reading.millimetres > 0 { @travel(-flow, reading.millimetres) }
-    if flow < 0 and @nanocoulombs > @charge(whole) {
-      @doubt = min(@doubt + @nanocoulombs - max(@nanocoulombs + flow, @charge(whole)), max_charge)
-    }
   } else if @settling < 4 * hour {
     speed = if @decicelsius >= 100 { 4 } else if @decicelsius >= -50 { 2 } else { 1 }
     @settling = min(@settling + speed * elapsed_ms, 4 * hour)
@@ -85,6 +83,11 @@ pub fn PlainGauge.update(edit self, reading: Reading) -> Update fails Fault {
 
   @nanocoulombs += flow
   @doubt = min(@doubt + @profile.drift_microamps * elapsed_ms + flow.abs().ceil_div(50), max_charge)
+  @spill()
+  if flow > 0 {
+    @doubt = max(@doubt, @kept() - @charge(whole - @allowance()))
+  }
+
   :counted
 }
 
@@ -103,13 +106,13 @@ pub fn PlainGauge.note_gap(edit self, milliseconds: u64) {
 }
 
 pub fn PlainGauge.percent(self) -> Int? {
-  if @basis == :unknown { none } else { (@nanocoulombs / @charge(10_000)).clamp(0, 100) }
+  if @basis == :unknown { none } else { (@kept() / @charge(10_000)).clamp(0, 100) }
 }
 
 pub fn PlainGauge.range_metres_in(self, air: Int) -> Int {
   if @basis == :unknown or air < -400 { return 0 }
   stranded = stranded_at(@profile, min(air, @decicelsius)) * @profile.rated_mah * 3_600
-  usable = max(min(@nanocoulombs, @charge(whole)) - @doubt - stranded - @charge(50_000), 0)
+  usable = max(@kept() - @doubt - stranded - @charge(50_000), 0)
   level_rate = @profile.level_ground_mah_per_km * 3_600_000
   usable * 80 / 100 / max(max(@short_rate, @long_rate), level_rate)
 }
@@ -124,7 +127,7 @@ pub fn PlainGauge.save(self) -> List<u8> {
     @nanocoulombs,
     @doubt,
     @capacity_mah,
-    @decicelsius,
+    @decicelsius + 1_251 * @surplus,
     @unmeasured_ms,
     @settling,
     @window_ms,
@@ -156,6 +159,12 @@ fn fault_in(reading: Reading, profile: Profile) -> Fault? {
 }
 
 fn PlainGauge.charge(self, share: Int) -> Int { share * @capacity_mah * 3_600 }
+
+fn PlainGauge.kept(self) -> Int { @nanocoulombs - @surplus }
+
+fn PlainGauge.spill(edit self) { @surplus += max(@kept() - @charge(whole), 0) }
+
+fn PlainGauge.allowance(self) -> Int { @unmeasured_ms / (longest_unmeasured / 400_000) }
 
 fn PlainGauge.forget_rests(edit self) {
   (@settling, @window_ms, @millivolt_ms) = (0, 0, 0)
@@ -207,9 +216,15 @@ fn PlainGauge.relearn(edit self, level: Int) -> Bool {
 }
 
 fn PlainGauge.set_from_voltage(edit self, millivolts: Int, margin: Int) {
+  claim if margin >= 0 and @capacity_mah > 0 and 0 <= @allowance() <= whole {
+    @kept() - @doubt <= @charge(whole - @allowance())
+  }
+
   level = level_at(@profile, millivolts)
-  aged_away = level * (@unmeasured_ms / (longest_unmeasured / 400_000)) / whole
+  aged_away = level * @allowance() / whole
+  prove if 0 <= @allowance() <= whole { level - aged_away <= whole - @allowance() }
   @nanocoulombs = @charge(level)
+  @surplus = 0
   @unseen = 0
   @doubt = @charge(min(margin + level_error_at(@profile, millivolts) + aged_away, level))
 }
