@@ -17,6 +17,7 @@
 8. No air temperature can crash the gauge, and colder air never gives a longer range.
 9. Charge that a full pack couldn't keep never holds up my percentage or my range, and charge that I
    put back after a drive counts.
+10. The gauge never calls my pack sound unless it can rely on over 60% of the rated capacity.
 
 ## Other rules
 - A pack has rested once its current has been quiet for an hour (two below 10 °C, and four below

@@ -39,6 +39,7 @@ sees a rest, some kilometres of travel, and a deep discharge or charge.
 | `range_metres_in(air)` | The range in air of this temperature, in tenths of a degree. **Use this if you can.** |
 | `range_metres()` | The range at the pack's present temperature. It can be too long on leaving a warm house. |
 | `percent()`, `capacity_mah` | The best estimates of the level and the capacity, with no margin. |
+| `wear()` | `sound`, `needs_measuring` or `worn_out`, even while the level is unknown. **Show the warnings.** |
 | `save()`, `Gauge.restore_or_new(…)` | Keep the state. `Gauge.restore` fails with a reason instead of starting afresh. |
 
 - If you don't know how long the gauge was off, pass `u64.max_value()` as `ms_since_saved`. A 0 tells
@@ -53,12 +54,30 @@ The chair goes at least as far as the gauge said, within these limits:
 
 - **The ground is like what the gauge has lately seen.** So each reading has to carry its distance.
   The first snow isn't covered, and nor is ground that the chair met only during a gap.
-- **The pack has over 60% of its rated capacity.**
+- **The pack has over 60% of its rated capacity.** `wear()` warns if it may not.
 - **The range was given the outdoor temperature,** by `range_metres_in`. `range_metres()` doesn't know
   that a warm pack is about to cool.
 - **You start a new gauge when the pack is changed.** Otherwise the old pack's level may stand until a
   rest, and its capacity until the next measurement. If a full pack gives way to one at 30% in a gap
   of two minutes, the gauge promises 17.5 km and the chair manages 6.0.
+
+## Warnings of wear
+**Under either warning, the range may be too long.** An unmeasured pack at 30% health is promised
+10.1 km, and goes 6.2. `wear()` gives the first of these that fits:
+
+| `wear()` | When | What the rider does |
+|-|-|-|
+| `worn_out` | The learned capacity is 60% of the rated one or less. | Replace the pack, and have a new gauge started. Until then, stay well inside the range. |
+| `needs_measuring` | It's that low once the allowance for unmeasured ageing, 1% a month, comes off. `Gauge.new` starts here. | Get the capacity measured. Until then, stay well inside the range. |
+| `sound` | Otherwise. | Nothing. |
+
+To get the capacity measured, do all of this within a day, with the pack at 10 °C or more. Leave the
+gauge switched on throughout, since any gap spoils it.
+
+1. Charge the pack, unplug the charger, and let the chair stand for an hour and a half.
+2. Drive a few kilometres close to home, and let the chair stand for another hour and a half.
+3. Repeat step 2 until the percentage after standing is at least 45 points below step 1's. By then
+   `update` has returned `relearned`, and `wear()` says `sound` or `worn_out`.
 
 ## How the range is worked out
     kept   = counted charge - what was counted past full
@@ -133,13 +152,15 @@ proved.stet and proofs/.
   ground's. An unknown level or air below -40 °C gives no range, and neither colder air nor a gap
   gives a longer one, though the guess that follows a gap may. All that a counted load draws comes off
   the charge that's relied on, even if the count had run past full.
+- **Wear.** `wear()` follows the table above exactly. That the learned capacity is near the real one
+  is only tested.
 - **Restoring.** A restored gauge says the same as the saved one to any run of readings and gaps, and
-  then has the same percentage, ranges and saved bytes. Starting up after time switched off is the
+  then has the same percentage, ranges, wear and saved bytes. Starting up after time switched off is the
   same as staying on and calling `note_gap`. So a restart breaks none of these rules.
 - **Damage.** A copy of the wrong size, with a wrong checksum, or with any one byte changed gives way
   to a fresh gauge.
 - **The tuning changes no answer.** After any readings and gaps, the gauge has given the same results,
-  and shows the same percentage and range, as a plain one that takes each reading in full
+  and shows the same percentage, range and wear, as a plain one that takes each reading in full
   (plain/plain.stet). That says nothing of whether the plain one's rules are good ones.
 - No reading, air temperature or saved copy can make the gauge panic or allocate.
 

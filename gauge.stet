@@ -39,6 +39,9 @@ pub const lithium_30ah: Profile = profile.lithium_30ah
 // A pack that has just come off its charger can read this much fuller than it is.
 const guess_margin = 15 * percent
 
+// The reserve only suits a pack that has more than this much of its rated capacity.
+const worn_out_share = 60 * percent
+
 // The chair's hardware, or a simulation of it.
 pub port Sensors {
   // Returns what has been measured since the last call.
@@ -59,6 +62,12 @@ pub type Update =
   | corrected  // The pack has rested, so the count was set from its voltage.
   | relearned  // As for `corrected`, and the capacity was measured too.
   | lost       // The count ran beyond what any pack could hold, so the level is now unknown.
+
+// Whether the pack has capacity enough for the range to be relied on.
+pub type Wear =
+  | worn_out         // It has been measured at 60% of its rated capacity, or less.
+  | needs_measuring  // It may have aged that far while it went unmeasured.
+  | sound            // Over 60% can be relied on.
 
 type Doubt = Int where 0 <= it <= max_charge
 
@@ -426,6 +435,17 @@ pub inline fn Gauge.percent(self) -> Int? {
   }
 
   if @band.percent < 0 { none } else { @band.percent }
+}
+
+// Warns of a pack whose range may be too long. It answers even while the level is unknown.
+pub fn Gauge.wear(self) -> Wear {
+  claim never allocates
+  claim never panics
+  claim (result == :worn_out) == (100 * @capacity_mah <= 60 * @profile.rated_mah)
+
+  limit = charge_in(worn_out_share, @profile.rated_mah)
+  if charge_in(whole, @capacity_mah) <= limit { return :worn_out }
+  if trusted_charge(@capacity_mah, @unmeasured_now()) <= limit { :needs_measuring } else { :sound }
 }
 
 // How far the chair can be relied on to go, at the pack's present temperature.

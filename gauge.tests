@@ -386,6 +386,53 @@ test "charging an unmeasured pack stops adding to the range at the allowance for
   expect gauge.percent() == 80 and gauge.range_metres() == 3_182
 }
 
+test "a pack of unknown age needs measuring" {
+  expect Gauge.new(lithium_30ah).wear() == :needs_measuring
+  var damaged = Gauge.for_new_pack(lithium_30ah).save()
+  damaged[40] ^= 1
+  expect Gauge.restore_or_new(lithium_30ah, damaged, 0).wear() == :needs_measuring
+}
+
+test "a new pack is sound for 1,200 days, whether they pass in gaps or in readings" {
+  var gauge = Gauge.for_new_pack(lithium_30ah)
+  gauge.note_gap(1_199 * day)
+  expect gauge.wear() == :sound
+  if each(false, true) {
+    gauge.note_gap(day)
+  } else {
+    for _ in 0..day / 5_000 {
+      expect gauge.wear() == :sound
+      _ = gauge.update(at(half_full))
+    }
+  }
+
+  expect gauge.wear() == :needs_measuring
+}
+
+// A new pack's gauge, after an hour at this current has taken it from full to half full.
+fn measured_by(milliamps: i32) -> Gauge {
+  var gauge = Gauge.for_new_pack(lithium_30ah).after_rest(29_400)
+  gauge.hour_at(milliamps, km: 6)
+  gauge.after_rest(half_full, hours: 2)
+}
+
+test "a pack that's measured at 80% is sound for 750 days" {
+  var gauge = measured_by(-12_000)
+  expect gauge.capacity_mah == 24_000 and gauge.wear() == :sound
+  gauge.note_gap(749 * day)
+  expect gauge.wear() == :sound
+  gauge.note_gap(day)
+  expect gauge.wear() == :needs_measuring
+}
+
+test "a pack that's measured at 60% is worn out, even while its level is unknown" {
+  gauge = measured_by(-9_000)
+  expect gauge.capacity_mah == 18_000 and gauge.wear() == :worn_out
+  later = Gauge.restore_or_new(lithium_30ah, gauge.save(), day)
+  expect later.percent() is none and later.wear() == :worn_out
+  expect measured_by(-9_001).wear() == :sound
+}
+
 test "hard going is noticed soon, and easy going is trusted slowly" {
   var gauge = rested_at(10)
   gauge.drive(2_000, 1_200)

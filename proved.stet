@@ -57,6 +57,7 @@ fn flow_of(event: Event) -> Int {
 // the two then show the same.
 pub proof fn answers_as_plain(battery: Gauge, air: Int) {
   claim battery.percent() == battery.as_plain().percent()
+  claim battery.wear() == battery.as_plain().wear()
   claim battery.range_metres_in(air) == battery.as_plain().range_metres_in(air)
 }
 
@@ -66,7 +67,7 @@ pub fn plain_has_answers(battery: Gauge, reading: Reading, gap_ms: u64, air: Int
 
   model = battery.as_plain()
   _ = (model.after(reading), model.outcome_of(reading), model.after_gap(gap_ms))
-  _ = (model.percent(), model.range_metres_in(air))
+  _ = (model.percent(), model.range_metres_in(air), model.wear())
 }
 
 // However many readings are counted, the count moves by exactly their total charge.
@@ -277,6 +278,14 @@ pub fn charge_stops_at_allowance(battery: Gauge, reading: Reading) -> Bool {
   later.doubt == due or (later.doubt > due and later.relied_on() == limit)
 }
 
+// A pack is called sound just when the gauge can rely on over 60% of its rated capacity.
+pub fn is_sound_only_if_trusted(battery: Gauge) -> Bool {
+  claim result
+
+  is_trusted = aged_capacity(battery.as_plain()) > battery.profile.rated_mah * 36_000_000 * 60
+  (battery.wear() == :sound) == is_trusted
+}
+
 // The capacity in nanocoulombs, less 1% for each 30 days that it has gone unmeasured.
 fn aged_capacity(model: PlainGauge) -> Int {
   millionths_lost = model.unmeasured_ms / (30 * 86_400_000 / 10_000)
@@ -331,6 +340,7 @@ fn look_alike(a: Gauge, b: Gauge, air: Int) -> Bool {
     and a.capacity_mah == b.capacity_mah
     and a.decicelsius == b.decicelsius
     and a.percent() == b.percent()
+    and a.wear() == b.wear()
     and a.range_metres() == b.range_metres()
     and a.range_metres_in(air) == b.range_metres_in(air)
     and a.save() == b.save()

@@ -71,6 +71,13 @@ test "the laws on charging hold, from below full and from above it" (
   }
 }
 
+test "the law on wear holds" (outings: List<Outing>, days: u16) {
+  var battery = Gauge.for_new_pack(lithium_30ah)
+  for event in events_of(outings) { _ = go_through(edit battery, event) }
+  battery.note_gap(u64(days % 1_500) * 86_400_000)
+  expect is_sound_only_if_trusted(battery)
+}
+
 test "the law on stale levels holds" (steps: List<Step>, gaps: List<u16>) {
   var events: List<Event> = [:reading(at_rest(0))]
   for ms in gaps { events.extend([:gap(5 * u64(ms)), :reading(at_rest(5_000))]) }

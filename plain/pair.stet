@@ -32,6 +32,7 @@ pub fn Pair.compare_answers(self, air: Int) {
   check(@real.capacity_mah == @plain.capacity_mah, "capacity")
   check(@real.decicelsius == @plain.decicelsius, "temperature")
   check(@real.percent() == @plain.percent(), "percentage")
+  check(@real.wear() == @plain.wear(), "wear")
   check(@real.range_metres_in(air) == @plain.range_metres_in(air), "range in the air")
   check(@real.range_metres() == @plain.range_metres_in(@plain.decicelsius), "range")
 }

@@ -1,7 +1,7 @@
 // The gauge without any of its tuning, for the claims and the tests to compare with the real
 // one. It takes every rule one reading at a time, and shares only its types with the real gauge.
 import crc
-import ../gauge { Basis, Fault, Profile, Reading, Update }
+import ../gauge { Basis, Fault, Profile, Reading, Update, Wear }
 
 const hour = 3_600_000
 const day = 24 * hour
@@ -107,6 +107,15 @@ pub fn PlainGauge.note_gap(edit self, milliseconds: u64) {
 
 pub fn PlainGauge.percent(self) -> Int? {
   if @basis == :unknown { none } else { (@kept() / @charge(10_000)).clamp(0, 100) }
+}
+
+pub fn PlainGauge.wear(self) -> Wear {
+  if 10 * @capacity_mah <= 6 * @profile.rated_mah { return :worn_out }
+  if @charge(whole - @allowance()) <= 600_000 * @profile.rated_mah * 3_600 {
+    return :needs_measuring
+  }
+
+  :sound
 }
 
 pub fn PlainGauge.range_metres_in(self, air: Int) -> Int {

@@ -60,3 +60,17 @@ test "a trickle charger doesn't make an unmeasured, worn pack look like a new on
   run = rig.run_down()
   expect 0.0 < run.promised <= run.went
 }
+
+test "a rider who follows README.md gets the capacity measured" {
+  health = each(0.3, 0.55, 0.65, 1.0)
+  var rig = Rig.new(Pack.new(health: health), :town)
+  rig.spend(90, :standing)
+  expect rig.gauge.wear() == :needs_measuring
+  first = rig.gauge.percent() else panic("the level is unknown")
+  while rig.gauge.percent() is some(shown) and first - shown < 45 {
+    rig.spend(30, :driving)
+    rig.spend(90, :standing)
+  }
+
+  expect rig.gauge.wear() == if health < 0.6 { :worn_out } else { :sound }
+}
