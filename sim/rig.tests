@@ -61,6 +61,26 @@ test "a trickle charger doesn't make an unmeasured, worn pack look like a new on
   expect 0.0 < run.promised <= run.went
 }
 
+test "a night on a trickle charger isn't learned as capacity" {
+  health = each(0.5, 0.7)
+  var rig = Rig.new(Pack.new(health: health), :town)
+  while rig.chair.pack.level > 0.5 { rig.spend(1, :driving) }
+  rig.spend(90, :standing)
+  rig.spend(180, :charging)
+  rig.trickle(8 * 60)
+  rig.spend(90, :standing)
+  run = rig.run_down()
+  expect if health < 0.6 { rig.gauge.wear() != :sound } else { run.promised <= run.went }
+}
+
+test "a trickle before a drive doesn't make a new pack look worn out" {
+  var rig = Rig.trained(1.0, :town)
+  rig.trickle(20 * 60)
+  rig.spend(125, :driving)
+  rig.spend(80, :standing)
+  expect rig.gauge.capacity_mah > 29_000 and rig.gauge.wear() == :sound
+}
+
 test "a rider who follows README.md gets the capacity measured" {
   health = each(0.3, 0.55, 0.65, 1.0)
   var rig = Rig.new(Pack.new(health: health), :town)
