@@ -11,7 +11,6 @@ const step_hours = F64(step_seconds) / 3600.0
 const rated_amp_hours = 30.0
 const cut_out_volts = 21.0
 const full_volts = 29.4
-const trickle_amps = 0.3
 
 pub type Pack {
   pub readonly capacity_amp_hours: F64,
@@ -74,7 +73,7 @@ pub fn Pack.step(edit self, amps: F64, air_celsius: F64) {
 }
 
 // Takes one step on a trickle charger, which never stops. A full pack keeps none of its current.
-pub fn Pack.trickle(edit self, air_celsius: F64) {
-  @step(if @level < 1.0 { trickle_amps } else { 0.0 }, air_celsius)
-  @amps = trickle_amps
+pub fn Pack.trickle(edit self, amps: F64, air_celsius: F64) {
+  @step(if @level < 1.0 { amps } else { 0.0 }, air_celsius)
+  @amps = amps
 }

@@ -49,9 +49,9 @@ pub fn Rig.spend(edit self, minutes: Int, activity: Activity) {
   }
 }
 
-pub fn Rig.trickle(edit self, minutes: Int) {
+pub fn Rig.trickle(edit self, minutes: Int, amps: F64 = 0.3) {
   for _ in 0..minutes * steps_per_minute {
-    @chair.trickle()
+    @chair.trickle(amps)
     @poll()
   }
 }

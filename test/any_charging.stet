@@ -1,0 +1,67 @@
+// Takes the chair through generated days of driving, resting, charging and trickle charging. After
+// each spell, it holds the learned capacity, the wear and the range against the real pack's.
+import random { Rng }
+import ../gauge { Gauge, lithium_30ah }
+import ../sim/chair { Chair, flattering, gloomy }
+import ../sim/pack { Pack }
+import ../sim/rig { Rig }
+
+const histories = 60
+
+type Spell = drive | rest_after_drive | charge | trickle | rest_after_charge
+
+fn main() -> u8 {
+  var rng = random.new(1), broken = 0, measured = 0, runs = 0
+  for health in [0.4, 0.55, 0.62, 0.7, 0.8, 1.0] {
+    for history in 0..histories {
+      bias = if history % 2 == 0 { flattering } else { gloomy }
+      var rig = Rig {
+        chair: Chair.new(Pack.new(celsius: 12.0 + 18.0 * rng.float(), health: health), bias),
+        gauge: Gauge.new(lithium_30ah),
+        ground: :town,
+      }
+
+      for day in 0..4 {
+        for spell in Spell.all {
+          if rng.chance(0.8) { go_through(edit rig, spell, edit rng) }
+          if fault_in(rig, health) is some(fault) {
+            Log.line("health {health}, history {history}, day {day}, {spell}: {fault}")
+            broken += 1
+          }
+        }
+      }
+
+      runs += 1
+      if rig.gauge.wear() != :needs_measuring { measured += 1 }
+    }
+  }
+
+  // A gauge that never learned would have no faults.
+  Log.line("{broken} faults, and {measured} of {runs} packs measured")
+  if broken == 0 and measured > runs / 4 { 0 } else { 1 }
+}
+
+fn go_through(edit rig: Rig, spell: Spell, edit rng: Rng) {
+  match spell {
+    :drive => {
+      lowest = 0.2 + 0.6 * rng.float()
+      while rig.chair.pack.level > lowest { rig.spend(1, :driving) }
+    }
+    :rest_after_drive | :rest_after_charge => rig.spend(90, :standing)
+    :charge => rig.spend(rng.below(480), :charging)
+    :trickle => rig.trickle(rng.below(20 * 60) >> rng.below(4), amps: 0.2 + 1.2 * rng.float())
+  }
+}
+
+fn fault_in(rig: Rig, health: F64) -> Text? {
+  wear = rig.gauge.wear()
+  if health < 0.6 and wear == :sound { return "it was called sound" }
+  learned_share = F64(rig.gauge.capacity_mah) / (1_000.0 * rig.chair.pack.capacity_amp_hours)
+  if wear != :needs_measuring and (learned_share - 1.0).abs() > 0.15 {
+    return "it learned {rig.gauge.capacity_mah} mAh"
+  }
+
+  var trial = copy rig
+  run = trial.run_down()
+  if health > 0.6 and not run.is_kept() { "{run}" } else { none }
+}
