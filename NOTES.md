@@ -1,5 +1,13 @@
 # Notes
 
+## Open questions
+- **Is this the right test for a trickle that spoils a measurement?** Rules 1, 9 and 10 fail if wasted
+  charge is learned as capacity. A night's trickle between two rests would have a pack at 50% health
+  called sound. So such a span isn't used (see "Other rules"), by figures that have only been tried on
+  the simulation. A charger that wastes over 1.5 A in a 30 Ah pack still gets past them, as does one
+  that floats a worn pack below the full voltage. Measuring only on discharge would stop those too, but
+  a rider who takes days to run the pack down would then never have it measured.
+
 ## Rules that must always hold
 1. The chair goes at least as far as the gauge said, on the kind of ground that it has lately covered.
    - It's for ground that the gauge has lately seen, by the distance that each reading carries. So it
@@ -31,6 +39,9 @@
 - Capacity is measured between rests that are at least 40% apart and within a day of each other, with
   no gap and nothing below 10 °C between them. The voltage has to give each level to within 2.5%
   either way, and the profile's drift over that time has to be at most 10% of the charge that moved.
+- It isn't measured if a trickle of 2.5% of the rated capacity has gone into a full pack since the last
+  rest. A trickle is a charger's current of at most a twentieth of the rated capacity an hour. The pack
+  is full if the count says so, or the voltage is no more than the profile's error below full.
 - A lower measurement is believed at once, and a higher one a quarter at a time. One that's under 10%
   or over 125% of the rated capacity is ignored.
 - While the capacity goes unmeasured, the range allows for a loss of 1% a month, up to 40%. A fresh

@@ -90,7 +90,8 @@ have added to the count, and a rest clears the sensors' part. NOTES.md has the d
 A full pack wastes what a trickle charger gives it. So the percentage and the range both leave that
 out, fall from the first charge drawn, and rise with what's put back. `nanocoulombs` is still the exact
 count. Charging also never leaves `kept - doubt` above the capacity less the allowance for unmeasured
-ageing, since a worn pack is full before the count says so.
+ageing, since a worn pack is full before the count says so. The capacity isn't measured across a long
+trickle.
 
 **The range dwindles if the pack never rests,** because the doubt goes on growing for the sensors'
 errors, and a pack on a trickle charger isn't resting. Unplug it and let the chair stand for 70 minutes,
@@ -179,6 +180,9 @@ that they don't panic on any state that a gauge can have.
     the gauge has seen 3 km of it, and **can be too long before that**.
 - That a rest does correct the count, that a good span is learned from, that the corrected level and
   the learned capacity are near the pack's real ones, and that cold does lower the range.
+- That a wasted trickle isn't learned as capacity. After generated days with trickles of 0.2 to 1.4 A,
+  a measured capacity is within 15% of the real one, no pack at 55% health is called sound, and one
+  over 60% goes as far as predicted (test/any_charging.stet). NOTES.md says which chargers get past it.
 - That, for generated profiles with sensors as poor as they allow, a learned capacity is within about
   a quarter of the real one.
 - That the running averages follow the going and survive a bad wheel count, that the doubt covers the

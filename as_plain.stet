@@ -34,6 +34,7 @@ fn Gauge.plain_with(self, pause: Rest, marks: Marks, unmeasured_ms: Unmeasured) 
     surplus: @surplus,
     doubt: @doubt,
     unseen: @unseen,
+    trickled: @trickled,
     capacity_mah: @capacity_mah,
     decicelsius: @decicelsius,
     unmeasured_ms,

@@ -15,6 +15,7 @@ import ./core/reading { Sample, checked, could_travel }
 import ./core/readout { Band, Pace, Surplus }
 import ./core/rest { Rest }
 import ./core/stretch { Stretch }
+import ./core/trickle { Trickled }
 import ./core/units { charge_in, max_charge, percent, whole }
 
 pub type Reading = reading.Reading
@@ -83,6 +84,8 @@ pub type Gauge {
   pub readonly doubt: Doubt = 0,
   // The most that the chair could have drawn in gaps, since the voltage last gave the level.
   unseen: Doubt = 0,
+  // What has trickled into a full pack in that time.
+  trickled: Trickled = 0,
   // What the pack holds when it's full and warm.
   pub readonly capacity_mah: MilliampHours,
   pub readonly decicelsius: Decicelsius = 0,
@@ -254,6 +257,8 @@ inline fn Gauge.take_if_ordinary(edit self, reading: Reading, may_change_readout
       } else if not @consumption.extend_leg(used, reading.millimetres) {
         return none
       }
+    } else if @adds_to_trickle(size, reading.millivolts, count) {
+      return none
     }
 
     @stretch.left_ms -= elapsed_ms
@@ -382,6 +387,8 @@ inline fn Gauge.take_sample(edit self, sample: Sample) -> Update {
     @rest = Rest {}
     if not consumption.is_on_charger(sample.microamps, sample.millimetres) {
       @travel(-flow, sample.millimetres)
+    } else if @adds_to_trickle(sample.microamps, sample.millivolts, @nanocoulombs + flow) {
+      @trickled = min(@trickled + flow, trickle.enough_to_spoil(@profile))
     }
   } else if @rest.extend(sample) is some(millivolts) {
     return @correct(millivolts)
@@ -519,6 +526,7 @@ fn Gauge.correct(edit self, millivolts: Millivolts) -> Update {
   claim if result == :relearned { @is_warm() and has_rest_far_from(old @marks, @level()) }
 
   (level, error) = @level_and_error(millivolts)
+  if @trickled >= trickle.enough_to_spoil(@profile) { @marks = Marks {} }
   can_measure = @is_warm()
     and error <= ageing.most_level_error
     and @profile.level_at(millivolts + @profile.error_millivolts) - level <= ageing.most_level_error
@@ -562,6 +570,7 @@ fn Gauge.set_level(edit self, basis: Basis, level: Share, capacity: MilliampHour
   @surplus = 0
   @doubt = charge_in(doubtful, @capacity_mah)
   @unseen = 0
+  @trickled = 0
   @band = band_for(basis, @nanocoulombs, @surplus, @capacity_mah)
 }
 
@@ -593,6 +602,14 @@ inline fn Gauge.least_doubt_at(self, count: Nanocoulombs, unmeasured_ms: Unmeasu
   if count <= @nanocoulombs { return 0 }
   kept = min(count - @surplus, charge_in(whole, @capacity_mah))
   max(kept - trusted_charge(@capacity_mah, unmeasured_ms), 0)
+}
+
+// Whether a charger's reading is a trickle into a full pack, and the sum of those is still running.
+inline fn Gauge.adds_to_trickle(self, microamps: Int, millivolts: Int, count: Int) -> Bool {
+  microamps <= trickle.most_microamps(@profile)
+    and @trickled < trickle.enough_to_spoil(@profile)
+    and (trickle.is_at_full(millivolts, @profile)
+      or count > @surplus + charge_in(whole, @capacity_mah))
 }
 
 // At its limit, the doubt already covers any count.

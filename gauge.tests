@@ -185,6 +185,33 @@ test "one cold moment spoils a span" {
   expect gauge.capacity_mah == capacity
 }
 
+test "a trickle of 2.5% into a full pack spoils one span, even across a restart" {
+  (microamps, millivolts, is_spoiled) = each(
+    (1_500_000, 29_340, true),
+    (1_499_999, 29_340, false),
+    (1_500_001, 29_340, false),
+    (1_500_000, 29_339, false),
+  )
+
+  var gauge = rested_at(5)
+  gauge.hour_at(12_000)
+  _ = gauge.update(at(u32(millivolts), i32(microamps), 30 * minute))
+  gauge = Gauge.restore(lithium_30ah, gauge.save())
+  _ = gauge.rest_at(volts_at(10))
+  expect (gauge.capacity_mah == 30_000) == is_spoiled
+  gauge.move(-12_000, 5)
+  expect gauge.capacity_mah == 24_000
+}
+
+test "past a full count, a trickle isn't learned, but a charge that the pack is still taking is" {
+  (milliamps, hours, capacity) = each((300, 10, 30_000), (3_000, 1, 31_500))
+  var gauge = rested_at(5)
+  gauge.hour_at(15_000)
+  for _ in 0..hours { gauge.hour_at(i32(milliamps)) }
+  _ = gauge.rest_at(volts_at(10))
+  expect gauge.capacity_mah == capacity
+}
+
 test "a cold rest doesn't start a span" {
   var gauge = started_at(volts_at(9))
   _ = gauge.rest_at(volts_at(9), 50)
@@ -264,8 +291,8 @@ fn learned_from(real_mah: Int, edit rng: Rng) -> Int? {
 
   var gauge = Gauge.new(profile)
   for _ in 0..8 { _ = gauge.update(at(first, drift, 10 * minute)) }
-  for _ in 1..hours { _ = gauge.update(at(first, drift + 1_000_000, hour)) }
-  microamps = i32((to - from) * real_mah * 100 - (hours - 1) * 1_000_000)
+  for _ in 1..hours { _ = gauge.update(at(first, drift + 2_000_000, hour)) }
+  microamps = i32((to - from) * real_mah * 100 - (hours - 1) * 2_000_000)
   _ = gauge.update(at(first, drift + microamps, hour))
   for _ in 0..7 {
     if gauge.update(at(last, drift, 10 * minute)) == :relearned { return gauge.capacity_mah }

@@ -59,6 +59,9 @@ const basis_codes = 4
 // The surplus shares the temperature's word in the same way. Temperatures run from -400 to 850.
 const temperature_codes = 1_251
 
+// And what has trickled shares the word of the leg's distance.
+const leg_codes = 100_000
+
 fn Gauge.words(self) -> frame.Words {
   marks = @marks_now()
   fullest = mark_words(marks.fullest)
@@ -85,7 +88,7 @@ fn Gauge.words(self) -> frame.Words {
     @consumption.short,
     @consumption.long,
     @consumption.leg_used,
-    @consumption.leg_mm,
+    @consumption.leg_mm + leg_codes * @trickled,
   ]
 }
 
@@ -100,7 +103,7 @@ fn from_words(profile: Profile, figures: Prepared, words: frame.Words) -> Gauge?
     short: try Rate.of(words[17]),
     long: try Rate.of(words[18]),
     leg_used: try Nanocoulombs.of(words[19]),
-    leg_mm: try LegDistance.of(words[20]),
+    leg_mm: try LegDistance.of(words[20] % leg_codes),
   }
 
   basis = try Basis.all.get(words[2] % basis_codes)
@@ -118,6 +121,7 @@ fn from_words(profile: Profile, figures: Prepared, words: frame.Words) -> Gauge?
     surplus,
     doubt: try Doubt.of(words[4]),
     unseen: try Doubt.of(words[2] / basis_codes),
+    trickled: try Trickled.of(words[20] / leg_codes),
     capacity_mah,
     decicelsius: try Decicelsius.of(above_coldest % temperature_codes - 400),
     unmeasured_ms: try Unmeasured.of(words[7]),

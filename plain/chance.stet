@@ -133,6 +133,7 @@ fn any_state(edit rng: Rng, profile: Profile) -> PlainGauge {
     surplus: max(surplus, nanocoulombs - capacity_mah * 3_600_000_000),
     doubt: within(edit rng, 0, max_charge),
     unseen: within(edit rng, 0, max_charge),
+    trickled: within(edit rng, 0, 12_500 * 3_600_000_000),
     capacity_mah,
     decicelsius: within(edit rng, -400, 850),
     unmeasured_ms: within(edit rng, 0, 1_200 * 24 * hour),

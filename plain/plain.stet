@@ -21,6 +21,7 @@ pub data PlainGauge {
   surplus: Int = 0,
   doubt: Int = 0,
   unseen: Int = 0,
+  trickled: Int = 0,
   capacity_mah: Int,
   decicelsius: Int = 0,
   unmeasured_ms: Int = longest_unmeasured,
@@ -63,6 +64,9 @@ pub fn PlainGauge.update(edit self, reading: Reading) -> Update fails Fault {
   if Int(reading.microamps).abs() > @profile.quiet_microamps {
     (@settling, @window_ms, @millivolt_ms) = (0, 0, 0)
     if reading.microamps < 0 or reading.millimetres > 0 { @travel(-flow, reading.millimetres) }
+    if @is_trickle(reading, flow) and @trickled < @spoiling_trickle() {
+      @trickled = min(@trickled + flow, @spoiling_trickle())
+    }
   } else if @settling < 4 * hour {
     speed = if @decicelsius >= 100 { 4 } else if @decicelsius >= -50 { 2 } else { 1 }
     @settling = min(@settling + speed * elapsed_ms, 4 * hour)
@@ -150,7 +154,7 @@ pub fn PlainGauge.save(self) -> List<u8> {
     @short_rate,
     @long_rate,
     @leg_used,
-    @leg_mm,
+    @leg_mm + 100_000 * @trickled,
   ])
 
   bytes.put_le32(crc.crc32(0, bytes))
@@ -175,6 +179,14 @@ fn PlainGauge.spill(edit self) { @surplus += max(@kept() - @charge(whole), 0) }
 
 fn PlainGauge.allowance(self) -> Int { @unmeasured_ms / (longest_unmeasured / 400_000) }
 
+fn PlainGauge.is_trickle(self, reading: Reading, flow: Int) -> Bool {
+  is_full = @kept() + flow > @charge(whole)
+    or Int(reading.millivolts) + @profile.error_millivolts >= @profile.rest_millivolts[10]
+  is_full and reading.millimetres == 0 and 0 < reading.microamps <= 50 * @profile.rated_mah
+}
+
+fn PlainGauge.spoiling_trickle(self) -> Int { 25_000 * @profile.rated_mah * 3_600 }
+
 fn PlainGauge.forget_rests(edit self) {
   (@settling, @window_ms, @millivolt_ms) = (0, 0, 0)
   @fullest = none
@@ -197,6 +209,11 @@ fn blend(average: Int, rate: Int, metres: Int, horizon: Int) -> Int {
 }
 
 fn PlainGauge.correct(edit self, millivolts: Int) -> Update {
+  if @trickled >= @spoiling_trickle() {
+    @fullest = none
+    @emptiest = none
+  }
+
   highest = level_at(@profile, millivolts + @profile.error_millivolts)
   has_relearned = @decicelsius >= 100
     and level_error_at(@profile, millivolts) <= 25_000
@@ -235,6 +252,7 @@ fn PlainGauge.set_from_voltage(edit self, millivolts: Int, margin: Int) {
   @nanocoulombs = @charge(level)
   @surplus = 0
   @unseen = 0
+  @trickled = 0
   @doubt = @charge(min(margin + level_error_at(@profile, millivolts) + aged_away, level))
 }
 

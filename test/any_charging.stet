@@ -37,8 +37,8 @@ fn main() -> u8 {
   }
 
   // A gauge that never learned would have no faults.
-  Log.line("{broken} faults, and {measured} of {runs} packs measured")
-  if broken == 0 and measured > runs / 4 { 0 } else { 1 }
+  if measured < runs / 2 { panic("only {measured} of {runs} packs were measured") }
+  if broken == 0 { 0 } else { 1 }
 }
 
 fn go_through(edit rig: Rig, spell: Spell, edit rng: Rng) {
