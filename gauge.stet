@@ -228,6 +228,8 @@ inline fn Gauge.take_if_ordinary(edit self, reading: Reading, may_change_readout
   var doubt = try Doubt.of(@doubt + @prepared.doubt_from(size, elapsed_ms))
   count = @nanocoulombs + Int(reading.microamps) * elapsed_ms
   if not @band.has(count) and not (may_change_readout and count.abs() <= max_charge) { return none }
+  prove @stretch.least_trusted
+    <= trusted_charge(@capacity_mah, later_by(@unmeasured_now(), elapsed_ms))
   if count - @surplus - doubt > @stretch.least_trusted {
     if not may_change_readout { return none }
     doubt = max(doubt, @least_doubt_at(count, later_by(@unmeasured_now(), elapsed_ms)))
@@ -391,6 +393,7 @@ inline fn Gauge.take_sample(edit self, sample: Sample) -> Update {
       @trickled = min(@trickled + flow, trickle.enough_to_spoil(@profile))
     }
   } else if @rest.extend(sample) is some(millivolts) {
+    if @trickled >= trickle.enough_to_spoil(@profile) { @marks = Marks {} }
     return @correct(millivolts)
   }
 
@@ -526,7 +529,6 @@ fn Gauge.correct(edit self, millivolts: Millivolts) -> Update {
   claim if result == :relearned { @is_warm() and has_rest_far_from(old @marks, @level()) }
 
   (level, error) = @level_and_error(millivolts)
-  if @trickled >= trickle.enough_to_spoil(@profile) { @marks = Marks {} }
   can_measure = @is_warm()
     and error <= ageing.most_level_error
     and @profile.level_at(millivolts + @profile.error_millivolts) - level <= ageing.most_level_error

@@ -76,6 +76,11 @@ pub fn PlainGauge.update(edit self, reading: Reading) -> Update fails Fault {
     if @window_ms >= 600_000 {
       millivolts = @millivolt_ms / @window_ms
       (@window_ms, @millivolt_ms) = (0, 0)
+      if @trickled >= @spoiling_trickle() {
+        @fullest = none
+        @emptiest = none
+      }
+
       return @correct(millivolts)
     }
   }
@@ -209,11 +214,6 @@ fn blend(average: Int, rate: Int, metres: Int, horizon: Int) -> Int {
 }
 
 fn PlainGauge.correct(edit self, millivolts: Int) -> Update {
-  if @trickled >= @spoiling_trickle() {
-    @fullest = none
-    @emptiest = none
-  }
-
   highest = level_at(@profile, millivolts + @profile.error_millivolts)
   has_relearned = @decicelsius >= 100
     and level_error_at(@profile, millivolts) <= 25_000
