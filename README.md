@@ -3,7 +3,7 @@ A battery gauge driver for an electric wheelchair, as a Stet package. It counts 
 count against the voltage of a rested pack, relearns the capacity as the pack ages, and gives a
 cautious range that allows for cold. It uses only integers and no heap. A gauge takes about 700 bytes,
 and its saved state 172. It gets through two years of readings at five-second intervals in about
-0.09 s, with the percentage and the range after each.
+0.15 s, with the percentage and the range after each.
 
 ## Using it
 Add it with `stet add DIR chair/gauge`, where DIR is this folder.
@@ -99,13 +99,15 @@ or longer below 10 °C, and the range comes back.
 
 ## Speed
 demo/speed.stet uses the gauge as a display would. It asks for the percentage and the range after
-every reading, saves every ten minutes and restores once a day. That takes about 7 ns a reading on
-a 2.6 GHz Xeon, where the plain design took 22.
+every reading, saves every ten minutes and restores once a day. That took 11.7 ns a reading on a
+shared 2.1 GHz Xeon, as the median of five runs from 10.3 to 12.5. The plain gauge (plain/plain.stet)
+took 36 ns on the same readings.
 
 - Most readings only meet a few limits and add to a few sums. The clocks and the remembered rests
-  catch up later (core/stretch.stet). Any other reading takes 10 to 40 ns.
+  catch up later (core/stretch.stet). A full pack's readings took 16 to 18 ns, since they pass full
+  or change the percentage. Those that finish a leg, a stretch or a rest took 25 to 53 ns.
 - The percentage and the range need no division (core/readout.stet, core/prepared.stet). Give a cold
-  curve's points to 0.01% or coarser, since a finer curve gets the same answers at half the speed.
+  curve's points to 0.01% or coarser, since a finer curve took 1.7 times as long.
 
 ## Predicted and real range
 sim/ has a 24 V, 30 Ah lithium pack with resistance, slow diffusion, heat and wear, in a chair whose
