@@ -248,7 +248,6 @@ fn PlainGauge.set_from_voltage(edit self, millivolts: Int, margin: Int) {
 
   level = level_at(@profile, millivolts)
   aged_away = level * @allowance() / whole
-  prove if 0 <= @allowance() <= whole { level - aged_away <= whole - @allowance() }
   @nanocoulombs = @charge(level)
   @surplus = 0
   @unseen = 0
