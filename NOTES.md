@@ -60,4 +60,4 @@
 - A saved copy belongs to one profile. Changing any figure in the profile starts a fresh estimate.
 - A copy from an older gauge has any count past full left out. Its doubt is as it was saved, so the
   allowance for ageing only limits its range from the next charge, guess or rest. An older gauge
-  takes a copy that has charge left out for a damaged one.
+  takes a copy for a damaged one if it was saved between a charge to full and the next rest.
