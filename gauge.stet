@@ -647,7 +647,7 @@ internal fn Gauge.relied_on(self) -> Int { @nanocoulombs - @surplus - @doubt }
 
 spec fn Gauge.is_between_stretches(self) -> Bool { @stretch.allowed_ms == 0 }
 
-internal spec fn is_quiet(reading: Reading, profile: Profile) -> Bool {
+spec fn is_quiet(reading: Reading, profile: Profile) -> Bool {
   -profile.quiet_microamps <= reading.microamps <= profile.quiet_microamps
 }
 

@@ -4,7 +4,7 @@ part proofs/learning, proofs/charging
 
 import ./core/frame
 import ./core/profile { colder_strands_more }
-import ./gauge { Gauge, Profile, Reading, is_quiet }
+import ./gauge { Gauge, Profile, Reading }
 import ./plain/plain { Mark, Outcome, PlainGauge }
 
 // The two things that can happen to a running gauge.
@@ -87,16 +87,13 @@ pub fn count_all(edit battery: Gauge, readings: [Reading]) -> Bool {
 
 // After any current that's more than quiet, the voltage corrects nothing for an hour.
 pub fn is_corrected_after_load(edit battery: Gauge, load: Reading, later: [Reading]) -> Bool {
-  claim if result and not is_quiet(load, old battery.profile) {
-    later.sum(each => each.elapsed_ms) >= 3_600_000
-  }
+  claim if result { later.sum(each => each.elapsed_ms) >= 3_600_000 }
 
-  first = battery.update(load) catch _ { return false }
-  if first != :counted { return false }
+  is_load = Int(load.microamps).abs() > battery.profile.quiet_microamps
+  first = go_through(edit battery, :reading(load))
+  if not is_load or first is not some(:taken(:counted)) { return false }
   for at, reading in later {
-    invariant if not is_quiet(load, old battery.profile) {
-      battery.settling() <= 4 * later[..at].sum(each => each.elapsed_ms)
-    }
+    invariant battery.settling() <= 4 * later[..at].sum(each => each.elapsed_ms)
 
     // Without this step, the search takes minutes.
     prove later[..at + 1].sum(each => each.elapsed_ms)
