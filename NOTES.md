@@ -1,12 +1,10 @@
 # Notes
 
 ## Open questions
-- **Is this the right test for a trickle that spoils a measurement?** Rules 1, 9 and 10 fail if wasted
-  charge is learned as capacity. A night's trickle between two rests would have a pack at 50% health
-  called sound. So such a span isn't used (see "Other rules"), by figures that have only been tried on
-  the simulation. A charger that wastes over 1.5 A in a 30 Ah pack still gets past them, as does one
-  that floats a worn pack below the full voltage. Measuring only on discharge would stop those too, but
-  a rider who takes days to run the pack down would then never have it measured.
+- **May the range be shown between a time off and the next reading?** Until that reading, the gauge only
+  has the pack's temperature from before it was switched off. If the pack has since got colder than
+  the outdoor air, as in a frozen shed on a mild morning, the range can be too long. The owner's cases
+  ask for a range then, so there is one, and rule 1 has a limit for it that the owner didn't give.
 
 ## Rules that must always hold
 1. The chair goes at least as far as the gauge said, on the kind of ground that it has lately covered.
@@ -16,8 +14,15 @@
    - It's for the range that's given the outdoor temperature, `range_metres_in`.
    - The caller starts a new gauge when the pack is changed. Otherwise the old pack's level may stand
      until a rest, and its capacity until the next measurement, so the range can be far too long.
+   - A switched-off chair draws no more than the profile's drift.
+   - Time of unknown length is reported as a gap. So is the time from the last save to switching off.
+   - If the pack has got colder than the outdoor air during a time off, it's from the next reading on.
+   - No charger wastes over a twentieth of the rated capacity an hour (1.5 A in a 30 Ah pack), or floats
+     a worn pack below the full voltage. What those waste can be learned as capacity, so this limits
+     rules 9 and 10 too.
 2. Rounding never loses or invents charge, however small the current.
-3. The voltage only overrules a running count once the pack has rested.
+3. The voltage only overrules a running count once the pack has rested, switched on or parked, or by
+   the one guess after maybe-charged time, if that relies on more charge than the count did.
 4. Cold lowers my range, but is never learned as ageing.
 5. Capacity is only relearned between rests at well separated charge levels.
 6. Saved state restores exactly, and a damaged copy gives way to a cautious fresh estimate.
@@ -26,10 +31,28 @@
 9. Charge that a full pack couldn't keep never holds up my percentage or my range, and charge that I
    put back after a drive counts.
 10. The gauge never calls my pack sound unless it can rely on over 60% of the rated capacity.
+11. Within rule 1's limits, switching off never makes my range too long, and the report itself never
+    lengthens it.
+12. No wait for a rest and no measurement of capacity ever reaches across a gap or maybe-charged time.
+13. Splitting a time off into several reports, or saving and restoring anywhere among them, changes no
+    percentage, range, warning or later result.
 
 ## Other rules
 - A pack has rested once its current has been quiet for an hour (two below 10 °C, and four below
-  -5 °C). Its voltage is then averaged, and corrects the count every ten minutes.
+  -5 °C). Its voltage is then averaged, and corrects the count every ten minutes. Any load, charge,
+  gap, guess or maybe-charged time starts the wait again.
+- Time off is parked (not driven, and not charged) or maybe charged (not driven). Either keeps the count
+  and the consumption, adds the profile's drift to the doubt, and lets the allowance for ageing run on.
+  A time of 0 changes nothing.
+- Parked time counts towards the wait, at the pace for the colder of the accepted readings on either
+  side of it, or 0 °C for the earlier if there's none. If the wait is over before the next reading
+  begins, and that's quiet, its voltage alone corrects the count, even from an unknown level. The doubt
+  is then for twice the profile's voltage error, and the next ten minutes' average starts after it.
+- After maybe-charged time, the next reading that isn't on charge makes one guess, unless parked time
+  lets it correct the count. Gaps and parked time don't cancel that. As for any guess, a descent that
+  puts in more than a quiet current is on charge.
+- That guess replaces a running count only if its charge less its doubt is more than the count's was,
+  which may be below zero. Otherwise the reading is taken as usual, and the wait doesn't start again.
 - With no level to go on, the gauge guesses from the first reading that isn't on charge, and doubts
   15% of the capacity. A guess that's made while driving is low, and stays so until a rest.
 - The doubt grows by the profile's drift and by 2% of the charge that's counted, even past full.
@@ -37,8 +60,10 @@
   allowance for ageing. What that takes off is added to the doubt, until the next guess or rest.
 - Only a pack that's exactly full shows 100%, so the sensor's noise can move a standing one to 99%.
 - Capacity is measured between rests that are at least 40% apart and within a day of each other, with
-  no gap and nothing below 10 °C between them. The voltage has to give each level to within 2.5%
-  either way, and the profile's drift over that time has to be at most 10% of the charge that moved.
+  no gap, no maybe-charged time and no reading below 10 °C between them. The voltage has to give each
+  level to within 2.5% either way, by the profile's ordinary error, and the profile's drift over that
+  time has to be at most 10% of the charge that moved. Parked time counts towards the day and the
+  drift. A rest from an unknown level can only start a measurement.
 - It isn't measured if a trickle of 2.5% of the rated capacity has gone into a full pack since the last
   rest. A trickle is a charger's current of at most a twentieth of the rated capacity an hour. The pack
   is full if the count says so, or the voltage is no more than the profile's error below full.
@@ -54,10 +79,11 @@
 - A reading is impossible if it covers more than an hour, or has over 500 A, a temperature outside
   -40 °C to 85 °C, a voltage under half of empty or over 110% of full, or a distance that's more than
   10 m beyond what 72 km/h would cover. Its time counts as a gap.
-- A gap is assumed to have drawn the profile's peak current. Once the gaps since the last guess or
-  rest come to more than 15% of the capacity, the level is guessed again. The learned capacity and
-  the consumption are kept.
+- A gap is assumed to have drawn the profile's peak current, and time off its drift. Once those come to
+  more than 15% of the capacity since the voltage last gave the level, the level is unknown. The learned
+  capacity and the consumption are kept.
 - A saved copy belongs to one profile. Changing any figure in the profile starts a fresh estimate.
 - A copy from an older gauge has any count past full left out. Its doubt is as it was saved, so the
   allowance for ageing only limits its range from the next charge, guess or rest. An older gauge
-  takes a copy for a damaged one if it was saved between a charge to full and the next rest.
+  takes a copy for a damaged one if it was saved between a charge to full and the next rest, between
+  parked time and the next reading, or between maybe-charged time and its guess.
