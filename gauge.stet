@@ -82,7 +82,8 @@ pub type Gauge {
   surplus: Surplus = 0,
   // How much of the rest may not really be there, given the sensors' errors and unmeasured ageing.
   pub readonly doubt: Doubt = 0,
-  // The most that the chair could have drawn in gaps, since the voltage last gave the level.
+  // The most that the chair could have drawn in gaps and time off, since the voltage last gave the
+  // level.
   unseen: Doubt = 0,
   // What has trickled into a full pack in that time.
   trickled: Trickled = 0,
@@ -408,7 +409,7 @@ inline fn Gauge.take_sample(edit self, sample: Sample) -> Update {
   :counted
 }
 
-// Allows for a time that no reading covers, as when the gauge was switched off. The chair may have
+// Allows for a time that no reading covers, and that nothing is known about. The chair may have
 // been driven flat out meanwhile. Once the gaps could together have used more than a guess can be
 // wrong by, the level is guessed again from the next reading.
 pub fn Gauge.note_gap(edit self, milliseconds: u64) {
@@ -433,6 +434,34 @@ pub fn Gauge.note_gap(edit self, milliseconds: u64) {
   }
 
   @start_stretch()
+}
+
+// Allows for a time switched off in which the chair wasn't driven, and no charge went in.
+pub fn Gauge.note_parked(edit self, milliseconds: u64) {
+  claim never allocates
+  claim never panics
+  claim @as_plain() == (old self).as_plain().after_parked(milliseconds)
+
+  if milliseconds == 0 { return }
+  @end_stretch()
+  @pass_time_off(milliseconds)
+  @start_stretch()
+}
+
+// A switched-off chair draws no more than the profile's drift. The sums run on while the level is
+// unknown, so that they come to the same however the time is split.
+inline fn Gauge.pass_time_off(edit self, milliseconds: u64) {
+  proved require @is_between_stretches()
+
+  elapsed_ms = Int(min(milliseconds, longest_unmeasured))
+  @unmeasured_ms = later_by(@unmeasured_ms, elapsed_ms)
+  @marks.advance(0, elapsed_ms)
+
+  // This takes the whole time, since a small drift may need longer than that to lose the level.
+  drawn = Int(min(i128(milliseconds) * @profile.drift_microamps, max_charge))
+  @add_doubt(drawn)
+  @unseen = min(@unseen + drawn, max_charge)
+  if @unseen > charge_in(guess_margin, @capacity_mah) { @forget_level() }
 }
 
 // The best estimate of how full the pack is, from 0 to 100, or none while that's unknown.

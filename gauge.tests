@@ -550,6 +550,60 @@ test "after a long gap the level is guessed again, and the capacity is kept" {
   expect gauge.percent() == 70 and gauge.capacity_mah == 25_000 and gauge.range_metres() > 0
 }
 
+fn after_outing(profile: Profile = lithium_30ah) -> Gauge {
+  var gauge = Gauge.for_new_pack(profile).after_rest(29_400)
+  gauge.hour_at(-12_000, km: 10)
+  gauge
+}
+
+fn Gauge.parked(self, milliseconds: u64) -> Gauge {
+  var gauge = self
+  gauge.note_parked(milliseconds)
+  gauge
+}
+
+fn Gauge.shown(self) -> (Int, Int) {
+  (@percent() else panic("the level is unknown"), @range_metres())
+}
+
+test "half an hour parked only costs the drift, where a gap costs the count" {
+  var gauge = after_outing()
+  expect gauge.shown() == (60, 9_072)
+  var parked = gauge.parked(30 * minute)
+  expect parked.shown() == (60, 9_064)
+  expect parked.update(at(half_full)) == :counted and parked.shown() == (60, 9_064)
+  gauge.note_gap(30 * minute)
+  expect gauge.update(at(half_full)) == :guessed and gauge.shown() == (50, 4_154)
+}
+
+test "the level is unknown after 180 hours parked" {
+  var gauge = after_outing().parked(180 * hour)
+  expect gauge.shown() == (60, 6_072)
+  gauge.note_parked(1)
+  expect gauge.percent() is none and gauge.range_metres() == 0
+}
+
+test "parked time and gaps add to one sum" {
+  // 400 s at 40 A and 8,000 s at 25 mA come to 15% of 30 Ah.
+  var gauge = after_outing().parked(4_000_000)
+  gauge.note_gap(400_000)
+  gauge.note_parked(4_000_000)
+  expect gauge.percent() == 60
+  if each(false, true) { gauge.note_gap(1) } else { gauge.note_parked(1) }
+  expect gauge.percent() is none
+}
+
+test "all of a very long time off counts, and the pack ages in it" {
+  slight = after_outing(Profile { ..lithium_30ah, drift_microamps: 1 })
+  expect slight.parked(4_500 * nanocoulombs_per_mah).percent() == 60
+  expect slight.parked(4_500 * nanocoulombs_per_mah + 1).percent() is none
+  expect slight.parked(1_199 * day).wear() == :sound
+  expect slight.parked(1_200 * day).wear() == :needs_measuring
+  expect after_outing().parked(u64.max_value()).percent() is none
+  perfect = after_outing(Profile { ..lithium_30ah, drift_microamps: 0 })
+  expect perfect.parked(u64.max_value()).shown() == perfect.shown()
+}
+
 // A gauge in the middle of a span, a leg and a rest's window, so that all of its state is in use.
 fn busy_gauge() -> Gauge {
   var gauge = rested_at(10)

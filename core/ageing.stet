@@ -1,6 +1,6 @@
 // Relearns the capacity, from the charge that moved between two rests and the change in level.
 import ./profile { RatedCapacity }
-import ./units { Amperage, Interval, MilliampHours, Nanocoulombs, Share, day, percent }
+import ./units { Amperage, MilliampHours, Nanocoulombs, Share, day, percent }
 
 // Over a smaller span, an error in either level would be too large a part of the answer.
 pub const least_span = 40 * percent
@@ -30,12 +30,12 @@ pub inline fn Marks.are_within(self, charge: Int) -> Bool {
   (@fullest?.moved else 0).abs() <= charge and (@emptiest?.moved else 0).abs() <= charge
 }
 
-pub inline fn Marks.advance(edit self, flow: Int, elapsed_ms: Interval) {
+pub inline fn Marks.advance(edit self, flow: Int, elapsed_ms: Elapsed) {
   @fullest = advanced(@fullest, flow, elapsed_ms)
   @emptiest = advanced(@emptiest, flow, elapsed_ms)
 }
 
-inline fn advanced(mark: Mark?, flow: Int, elapsed_ms: Interval) -> Mark? {
+inline fn advanced(mark: Mark?, flow: Int, elapsed_ms: Elapsed) -> Mark? {
   past = try mark
   Mark {
     level: past.level,
@@ -81,7 +81,10 @@ pub fn revised(capacity: MilliampHours, measured_mah: Int, rated: RatedCapacity)
 pub const longest_unmeasured = 1_200 * day
 pub type Unmeasured = Int where 0 <= it <= longest_unmeasured
 
-pub inline fn later_by(unmeasured_ms: Unmeasured, elapsed_ms: Interval) -> Unmeasured {
+// A longer time could do no more to the allowance, or to a mark.
+pub type Elapsed = Int where 0 <= it <= longest_unmeasured
+
+pub inline fn later_by(unmeasured_ms: Unmeasured, elapsed_ms: Elapsed) -> Unmeasured {
   min(unmeasured_ms + elapsed_ms, longest_unmeasured)
 }
 

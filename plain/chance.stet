@@ -23,7 +23,20 @@ pub fn compare_on_history(seed: Int, spells: Int) {
       1 => pair = Pair.restored_from(pair.plain)
       else => run_spell(edit rng, edit pair)
     }
+
+    while rng.chance(0.3) { switch_off(edit rng, edit pair) }
   }
+}
+
+fn switch_off(edit rng: Rng, edit pair: Pair) {
+  milliseconds = match rng.below(8) {
+    0 => u64.max_value() >> rng.below(64)
+    1 | 2 => u64(within(edit rng, 0, 25 * hour))
+    else => u64(pick(edit rng, [1, 2, 4]) * hour - rng.below(2))
+  }
+
+  pair.note_parked(milliseconds)
+  pair.compare_saved()
 }
 
 // A spell of similar readings, in which one figure at a time may be anything.

@@ -25,6 +25,11 @@ pub fn Pair.note_gap(edit self, milliseconds: u64) {
   @plain.note_gap(milliseconds)
 }
 
+pub fn Pair.note_parked(edit self, milliseconds: u64) {
+  @real.note_parked(milliseconds)
+  @plain.note_parked(milliseconds)
+}
+
 pub fn Pair.compare_answers(self, air: Int) {
   check(@real.basis == @plain.basis, "basis")
   check(@real.nanocoulombs == @plain.nanocoulombs, "count")

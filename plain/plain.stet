@@ -114,6 +114,22 @@ pub fn PlainGauge.note_gap(edit self, milliseconds: u64) {
   }
 }
 
+pub fn PlainGauge.note_parked(edit self, milliseconds: u64) {
+  if milliseconds == 0 { return }
+  @pass_time_off(milliseconds)
+  off_ms = Int(min(milliseconds, 2 * day))
+  @fullest = advanced(@fullest, 0, off_ms)
+  @emptiest = advanced(@emptiest, 0, off_ms)
+}
+
+fn PlainGauge.pass_time_off(edit self, milliseconds: u64) {
+  drift = i128(milliseconds) * @profile.drift_microamps
+  @doubt = Int(min(drift + @doubt, max_charge))
+  @unseen = Int(min(drift + @unseen, max_charge))
+  if @unseen > @charge(150_000) { @basis = :unknown }
+  @unmeasured_ms = Int(min(i128(milliseconds) + @unmeasured_ms, longest_unmeasured))
+}
+
 pub fn PlainGauge.percent(self) -> Int? {
   if @basis == :unknown { none } else { (@kept() / @charge(10_000)).clamp(0, 100) }
 }
@@ -331,6 +347,12 @@ pub fn PlainGauge.outcome_of(self, reading: Reading) -> Outcome {
 pub fn PlainGauge.after_gap(self, milliseconds: u64) -> PlainGauge {
   var next = self
   next.note_gap(milliseconds)
+  next
+}
+
+pub fn PlainGauge.after_parked(self, milliseconds: u64) -> PlainGauge {
+  var next = self
+  next.note_parked(milliseconds)
   next
 }
 
