@@ -39,6 +39,7 @@ fn Gauge.plain_with(self, pause: Rest, marks: Marks, unmeasured_ms: Unmeasured) 
     decicelsius: @decicelsius,
     unmeasured_ms,
     settling: pause.settling,
+    parked_ms: pause.parked_ms,
     window_ms: pause.window_ms,
     millivolt_ms: pause.millivolt_ms,
     fullest: plain_mark(marks.fullest),

@@ -53,7 +53,7 @@ pub port Sensors {
 pub type Basis =
   | unknown  // Nothing, so no range is promised.
   | guessed  // One voltage, from a pack that may not have rested.
-  | rested   // The mean voltage of a rested pack.
+  | rested   // The voltage of a rested pack: its mean, or one reading's after parked time.
 
 // What a reading did to the count.
 pub type Update =
@@ -380,22 +380,30 @@ inline fn Gauge.take_sample(edit self, sample: Sample) -> Update {
   claim @as_stored() == (old self).as_stored().after(reading_of(sample))
   claim (old self).as_stored().outcome_of(reading_of(sample)) == :taken(result)
 
+  has_rested_parked = @rest.end_parking(min(@decicelsius, sample.temperature))
   @decicelsius = sample.temperature
   @unmeasured_ms = later_by(@unmeasured_ms, sample.elapsed_ms)
   flow = sample.flow()
   if @is_warm() { @marks.advance(flow, sample.elapsed_ms) } else { @marks = Marks {} }
+
+  is_resting = sample.microamps.abs() <= @profile.quiet_microamps
+  if not is_resting {
+    @rest = Rest {}
+  } else if has_rested_parked {
+    // One voltage still has the noise that an average would take out.
+    return @correct(sample.millivolts, doubted_millivolts: 2 * @profile.error_millivolts)
+  }
+
   if @basis == :unknown { return @guess(sample) }
 
-  if sample.microamps.abs() > @profile.quiet_microamps {
-    @rest = Rest {}
+  if not is_resting {
     if not consumption.is_on_charger(sample.microamps, sample.millimetres) {
       @travel(-flow, sample.millimetres)
     } else if @adds_to_trickle(sample.microamps, sample.millivolts, @nanocoulombs + flow) {
       @trickled = min(@trickled + flow, trickle.enough_to_spoil(@profile))
     }
   } else if @rest.extend(sample) is some(millivolts) {
-    if @trickled >= trickle.enough_to_spoil(@profile) { @marks = Marks {} }
-    return @correct(millivolts)
+    return @correct(millivolts, doubted_millivolts: @profile.error_millivolts)
   }
 
   count = Nanocoulombs.of(@nanocoulombs + flow) else {
@@ -436,7 +444,8 @@ pub fn Gauge.note_gap(edit self, milliseconds: u64) {
   @start_stretch()
 }
 
-// Allows for a time switched off in which the chair wasn't driven, and no charge went in.
+// Allows for a time switched off in which the chair wasn't driven, and no charge went in. It
+// counts towards a rest, so the next reading may correct the count if the chair is still standing.
 pub fn Gauge.note_parked(edit self, milliseconds: u64) {
   claim never allocates
   claim never panics
@@ -445,6 +454,7 @@ pub fn Gauge.note_parked(edit self, milliseconds: u64) {
   if milliseconds == 0 { return }
   @end_stretch()
   @pass_time_off(milliseconds)
+  @rest.park(milliseconds)
   @start_stretch()
 }
 
@@ -549,20 +559,25 @@ fn Gauge.guess(edit self, sample: Sample) -> Update {
   :guessed
 }
 
-fn Gauge.correct(edit self, millivolts: Millivolts) -> Update {
+// Sets the count from a rested pack's voltage, which may be too high by `doubted_millivolts`.
+fn Gauge.correct(edit self, millivolts: Millivolts, doubted_millivolts: Int) -> Update {
+  require 0 <= doubted_millivolts <= 2 * units.max_millivolts
   proved require @is_between_stretches()
 
   claim result is :corrected | :relearned
-  claim (@as_stored(), result) == (old self).as_stored().corrected_at(millivolts)
+  claim (@as_stored(), result)
+    == (old self).as_stored().corrected_at(millivolts, doubted_millivolts)
   claim @level() == @profile.level_at(millivolts)
   claim if result == :relearned { @is_warm() and has_rest_far_from(old @marks, @level()) }
 
+  if @basis == :unknown or @trickled >= trickle.enough_to_spoil(@profile) { @marks = Marks {} }
   (level, error) = @level_and_error(millivolts)
   can_measure = @is_warm()
     and error <= ageing.most_level_error
     and @profile.level_at(millivolts + @profile.error_millivolts) - level <= ageing.most_level_error
   relearned_mah = if can_measure { @relearn(level) } else { none }
-  @set_level(:rested, level, relearned_mah else @capacity_mah, error)
+  margin = (level - @profile.level_at(millivolts - doubted_millivolts)).abs()
+  @set_level(:rested, level, relearned_mah else @capacity_mah, margin)
   if relearned_mah is none { :corrected } else { :relearned }
 }
 

@@ -576,11 +576,13 @@ test "half an hour parked only costs the drift, where a gap costs the count" {
   expect gauge.update(at(half_full)) == :guessed and gauge.shown() == (50, 4_154)
 }
 
-test "the level is unknown after 180 hours parked" {
+test "the level is unknown after 180 hours parked, until a look corrects it" {
   var gauge = after_outing().parked(180 * hour)
   expect gauge.shown() == (60, 6_072)
   gauge.note_parked(1)
   expect gauge.percent() is none and gauge.range_metres() == 0
+  expect gauge.update(at(half_full)) == :corrected
+  expect gauge.capacity_mah == 30_000 and gauge.shown() == (50, 6_884)
 }
 
 test "parked time and gaps add to one sum" {
@@ -602,6 +604,121 @@ test "all of a very long time off counts, and the pack ages in it" {
   expect after_outing().parked(u64.max_value()).percent() is none
   perfect = after_outing(Profile { ..lithium_30ah, drift_microamps: 0 })
   expect perfect.parked(u64.max_value()).shown() == perfect.shown()
+}
+
+fn Gauge.restarted(self) -> Gauge { Gauge.restore(@profile, @save()) }
+
+test "a look after an hour parked measures the capacity, however the hour is reported" {
+  var gauge = if each(false, true) {
+    after_outing().parked(hour)
+  } else {
+    after_outing().parked(20 * minute).restarted().parked(40 * minute).restarted()
+  }
+
+  expect gauge.update(at(half_full)) == :relearned
+  expect gauge.capacity_mah == 24_000 and gauge.shown() == (50, 5_208)
+}
+
+test "a look's own time can't finish the wait for it, but does for the average that follows" {
+  var gauge = after_outing().parked(hour - 1)
+  expect gauge.update(at(half_full)) == :counted and gauge.shown() == (60, 9_055)
+  expect gauge.rest_at(half_full) == 10
+}
+
+test "a cold look needs longer parked, and measures nothing" {
+  look = Reading { ..at(half_full), decicelsius: 50 }
+  var early = after_outing().parked(hour), late = after_outing().parked(2 * hour)
+  expect early.update(look) == :counted and early.shown() == (60, 6_555)
+  expect late.update(look) == :corrected
+  expect late.capacity_mah == 30_000 and late.shown() == (50, 4_409)
+}
+
+test "parked time goes at the pace of the colder reading, before it or after" {
+  (cold, hours) = each((100, 1), (99, 2), (-50, 2), (-51, 4))
+  (before, after) = if each(false, true) { (cold, 200) } else { (200, cold) }
+  short_by = each(0, 1)
+  var gauge = started_at(half_full)
+  _ = gauge.update(Reading { ..at(half_full, -9_000_000), decicelsius: i16(before) })
+  gauge.note_parked(u64(hours * hour - short_by))
+  update = gauge.update(Reading { ..at(half_full), decicelsius: i16(after) })
+  expect update == if short_by == 0 { :corrected } else { :counted }
+}
+
+test "with no earlier reading, parked time goes at the pace for 0 °C" {
+  var long = Gauge.new(lithium_30ah).parked(2 * hour), short = Gauge.new(lithium_30ah).parked(hour)
+  expect long.update(at(29_400)) == :corrected and long.shown() == (100, 5_460)
+  expect short.update(at(29_400)) == :guessed and short.shown() == (100, 3_750)
+  expect short.rest_at(29_400) == 70
+}
+
+test "quiet and parked time add up to one wait" {
+  var gauge = after_outing().parked(20 * minute)
+  expect gauge.update(at(half_full, 0, 20 * minute)) == :counted
+  gauge.note_parked(20 * minute)
+  expect gauge.update(at(half_full)) == :relearned
+}
+
+test "a load or a gap after parked time starts the wait again" {
+  var driven = after_outing().parked(2 * hour), skipped = copy driven
+  expect driven.update(Reading { ..at(25_000, -9_000_000), millimetres: 8_000 }) == :counted
+  expect driven.update(at(half_full)) == :counted and driven.shown() == (59, 9_030)
+  skipped.note_gap(1_000)
+  expect skipped.update(at(half_full)) == :counted and skipped.shown() == (60, 9_031)
+}
+
+test "a charge starts the wait again, even while the level is unknown" {
+  var gauge = Gauge.new(lithium_30ah).parked(4 * hour)
+  expect gauge.update(at(29_400, 5_000_000)) == :waiting
+  gauge.note_parked(minute)
+  expect gauge.update(at(29_400)) == :guessed
+}
+
+test "a look after parked time drops an average that was under way, but no time parked doesn't" {
+  var gauge = rested_at(9)
+  expect gauge.update(at(volts_at(10), 0, 9 * minute)) == :counted
+  expect gauge.parked(0) == gauge
+  gauge.note_parked(1)
+  expect gauge.update(at(volts_at(8))) == :corrected and gauge.percent() == 80
+  expect gauge.rest_at(volts_at(7)) == 10 and gauge.percent() == 70
+}
+
+test "a look measures with the ordinary voltage error, and doubts twice that along the curve" {
+  var gauge = after_outing(Profile { ..lithium_30ah, error_millivolts: 98 }).parked(hour)
+  expect gauge.update(at(half_full)) == :relearned
+  expect gauge.doubt == charge_in(4 * percent, 24_000)
+
+  // The first 112 mV down are 2% of the pack, and the other 84 are on a flatter part of the curve.
+  gauge.note_parked(1)
+  expect gauge.update(at(half_full + 112)) == :corrected
+  expect gauge.doubt == charge_in(37_143, 24_000)
+}
+
+test "parked time counts towards a measurement's day and its drift" {
+  (drift_microamps, hours) = each((25_000, 23), (100_000, 11))
+  late_by = each(0, 1)
+  var gauge = after_outing(Profile { ..lithium_30ah, drift_microamps })
+  gauge.note_parked(u64(hours * hour - 5_000 + late_by))
+  expect gauge.update(at(half_full)) == if late_by == 0 { :relearned } else { :corrected }
+}
+
+test "a rest from an unknown level can start a measurement, but not end one" {
+  // A pack that was measured this small loses its level well within a measurement's limits.
+  var gauge = measured_by(-1_500)
+  gauge.hour_at(15_000)
+  gauge.note_parked(19 * hour)
+  expect gauge.percent() is none
+  expect gauge.update(at(29_400)) == :corrected and gauge.capacity_mah == 3_000
+  gauge.hour_at(-15_000)
+  gauge.note_parked(hour)
+  expect gauge.update(at(half_full)) == :relearned
+}
+
+test "a trickle spoils a measurement that ends with a look" {
+  var gauge = rested_at(5)
+  gauge.hour_at(15_000)
+  gauge.hour_at(1_000)
+  gauge.note_parked(hour)
+  expect gauge.update(at(29_400)) == :corrected
 }
 
 // A gauge in the middle of a span, a leg and a rest's window, so that all of its state is in use.

@@ -4,7 +4,7 @@ part of gauge
 import ./core/ageing { Mark, MarkAge }
 import ./core/consumption { LegDistance, Rate }
 import ./core/frame
-import ./core/rest { Settling, WindowTime }
+import ./core/rest { Settling, WaitTime, WindowTime }
 
 pub const saved_size = 172
 
@@ -62,6 +62,9 @@ const temperature_codes = 1_251
 // And what has trickled shares the word of the leg's distance.
 const leg_codes = 100_000
 
+// And the parked time shares the settling's.
+const settling_codes = rest.settling_needed + 1
+
 fn Gauge.words(self) -> frame.Words {
   marks = @marks_now()
   fullest = mark_words(marks.fullest)
@@ -76,7 +79,7 @@ fn Gauge.words(self) -> frame.Words {
     @capacity_mah,
     @decicelsius + temperature_codes * @surplus,
     @unmeasured_now(),
-    pause.settling,
+    pause.settling + settling_codes * pause.parked_ms,
     pause.window_ms,
     pause.millivolt_ms,
     fullest.0,
@@ -125,7 +128,12 @@ fn from_words(profile: Profile, figures: Prepared, words: frame.Words) -> Gauge?
     capacity_mah,
     decicelsius: try Decicelsius.of(above_coldest % temperature_codes - 400),
     unmeasured_ms: try Unmeasured.of(words[7]),
-    rest: Rest { settling: try Settling.of(words[8]), window_ms, millivolt_ms },
+    rest: Rest {
+      settling: try Settling.of(words[8] % settling_codes),
+      parked_ms: try WaitTime.of(words[8] / settling_codes),
+      window_ms,
+      millivolt_ms,
+    },
     marks: Marks {
       fullest: if words[11] == no_mark {
         none

@@ -1,11 +1,14 @@
 // Waits for the pack to settle, and then averages its voltage.
 import ./reading { Sample }
-import ./units { Decicelsius, Interval, Millivolts, hour, max_millivolts, minute }
+import ./units { Decicelsius, Millivolts, hour, max_millivolts, minute }
 
 // A pack settles more slowly in the cold: in an hour from 10 °C, two from -5 °C, and four below.
 pub const settling_needed = 4 * hour
 
-pub inline fn settling_in(elapsed_ms: Interval, temperature: Decicelsius) -> Int {
+// No wait is longer than this, even at the slowest pace.
+pub type WaitTime = Int where 0 <= it <= settling_needed
+
+pub inline fn settling_in(elapsed_ms: WaitTime, temperature: Decicelsius) -> Int {
   if temperature >= 100 { return 4 * elapsed_ms }
   if temperature >= -50 { 2 * elapsed_ms } else { elapsed_ms }
 }
@@ -17,10 +20,27 @@ pub type Settling = Int where 0 <= it <= settling_needed
 pub type WindowTime = Int where 0 <= it < window
 
 // A rest that has gone on since the current was last more than quiet.
-pub data Rest { settling: Settling = 0, window_ms: WindowTime = 0, millivolt_ms: Int = 0 }
-  where 0 <= millivolt_ms <= window_ms * max_millivolts
+pub data Rest {
+  settling: Settling = 0,
+  // Parked time since the last reading. Its pace isn't known until the next one.
+  parked_ms: WaitTime = 0,
+  window_ms: WindowTime = 0,
+  millivolt_ms: Int = 0,
+} where 0 <= millivolt_ms <= window_ms * max_millivolts
 
 pub inline fn Rest.has_settled(self) -> Bool { @settling == settling_needed }
+
+pub inline fn Rest.park(edit self, milliseconds: u64) {
+  @parked_ms += Int(min(milliseconds, u64(settling_needed - @parked_ms)))
+}
+
+// Adds any parked time to the wait, at the pace for this temperature. Returns whether there was
+// some, and the wait is now over.
+pub inline fn Rest.end_parking(edit self, temperature: Decicelsius) -> Bool {
+  if @parked_ms == 0 { return false }
+  self = Rest { settling: min(@settling + settling_in(@parked_ms, temperature), settling_needed) }
+  @has_settled()
+}
 
 // Extends the rest by a quiet sample. Returns the mean voltage at the end of each window.
 pub inline fn Rest.extend(edit self, sample: Sample) -> Millivolts? {

@@ -37,6 +37,9 @@ pub inline fn Stretch.new(
   quiet: Amperage,
   least_trusted: Nanocoulombs,
 ) -> Stretch {
+  // The first reading after parked time is never ordinary.
+  if pause.parked_ms > 0 { return Stretch { first_count: count } }
+
   // Only a saved copy can have a window before it has settled.
   has_settled = pause.has_settled()
   if not marks.are_within(safe_move) or (pause.window_ms > 0 and not has_settled) {
@@ -68,6 +71,7 @@ pub inline fn Stretch.rest_after(self, pause: Rest) -> Rest {
 pub spec fn Stretch.suits(self, pause: Rest, marks: Marks, quiet: Amperage) -> Bool {
   (marks.is_empty() or @least_decicelsius == ageing.least_decicelsius)
     and marks.are_within(safe_move)
+    and pause.parked_ms == 0
     and if pause.has_settled() {
       @settled_microamps == quiet and @load_microamps == 0
     } else {

@@ -151,6 +151,7 @@ fn any_state(edit rng: Rng, profile: Profile) -> PlainGauge {
     decicelsius: within(edit rng, -400, 850),
     unmeasured_ms: within(edit rng, 0, 1_200 * 24 * hour),
     settling: pick(edit rng, [4 * hour, within(edit rng, 0, 4 * hour)]),
+    parked_ms: pick(edit rng, [0, 0, 0, within(edit rng, 0, 4 * hour)]),
     window_ms,
     millivolt_ms: within(edit rng, 0, window_ms * 120_000),
     fullest: any_mark(edit rng),

@@ -26,6 +26,7 @@ pub data PlainGauge {
   decicelsius: Int = 0,
   unmeasured_ms: Int = longest_unmeasured,
   settling: Int = 0,
+  parked_ms: Int = 0,
   window_ms: Int = 0,
   millivolt_ms: Int = 0,
   fullest: Mark? = none,
@@ -49,39 +50,45 @@ pub fn PlainGauge.update(edit self, reading: Reading) -> Update fails Fault {
 
   elapsed_ms = Int(reading.elapsed_ms)
   flow = Int(reading.microamps) * elapsed_ms
+  was_parked = @parked_ms > 0
+  if was_parked {
+    speed = settling_speed(min(@decicelsius, Int(reading.decicelsius)))
+    @settling = min(@settling + speed * @parked_ms, 4 * hour)
+    (@parked_ms, @window_ms, @millivolt_ms) = (0, 0, 0)
+  }
+
   @decicelsius = reading.decicelsius
   @unmeasured_ms = min(@unmeasured_ms + elapsed_ms, longest_unmeasured)
   @fullest = if @decicelsius >= 100 { advanced(@fullest, flow, elapsed_ms) } else { none }
   @emptiest = if @decicelsius >= 100 { advanced(@emptiest, flow, elapsed_ms) } else { none }
+  is_quiet = Int(reading.microamps).abs() <= @profile.quiet_microamps
+  if was_parked and @settling == 4 * hour and is_quiet {
+    return @correct(reading.millivolts, error: 2 * @profile.error_millivolts)
+  }
+
+  if not is_quiet { (@settling, @window_ms, @millivolt_ms) = (0, 0, 0) }
   if @basis == :unknown {
     if reading.microamps > @profile.quiet_microamps { return :waiting }
-    @set_from_voltage(reading.millivolts, margin: 150_000)
+    @set_from_voltage(reading.millivolts, @profile.error_millivolts, margin: 150_000)
     @basis = :guessed
     @forget_rests()
     return :guessed
   }
 
-  if Int(reading.microamps).abs() > @profile.quiet_microamps {
-    (@settling, @window_ms, @millivolt_ms) = (0, 0, 0)
+  if not is_quiet {
     if reading.microamps < 0 or reading.millimetres > 0 { @travel(-flow, reading.millimetres) }
     if @is_trickle(reading, flow) and @trickled < @spoiling_trickle() {
       @trickled = min(@trickled + flow, @spoiling_trickle())
     }
   } else if @settling < 4 * hour {
-    speed = if @decicelsius >= 100 { 4 } else if @decicelsius >= -50 { 2 } else { 1 }
-    @settling = min(@settling + speed * elapsed_ms, 4 * hour)
+    @settling = min(@settling + settling_speed(@decicelsius) * elapsed_ms, 4 * hour)
   } else {
     @window_ms += elapsed_ms
     @millivolt_ms += Int(reading.millivolts) * elapsed_ms
     if @window_ms >= 600_000 {
       millivolts = @millivolt_ms / @window_ms
       (@window_ms, @millivolt_ms) = (0, 0)
-      if @trickled >= @spoiling_trickle() {
-        @fullest = none
-        @emptiest = none
-      }
-
-      return @correct(millivolts)
+      return @correct(millivolts, error: @profile.error_millivolts)
     }
   }
 
@@ -118,6 +125,7 @@ pub fn PlainGauge.note_parked(edit self, milliseconds: u64) {
   if milliseconds == 0 { return }
   @pass_time_off(milliseconds)
   off_ms = Int(min(milliseconds, 2 * day))
+  @parked_ms = min(@parked_ms + off_ms, 4 * hour)
   @fullest = advanced(@fullest, 0, off_ms)
   @emptiest = advanced(@emptiest, 0, off_ms)
 }
@@ -163,7 +171,7 @@ pub fn PlainGauge.save(self) -> List<u8> {
     @capacity_mah,
     @decicelsius + 1_251 * @surplus,
     @unmeasured_ms,
-    @settling,
+    @settling + 14_400_001 * @parked_ms,
     @window_ms,
     @millivolt_ms,
     fullest.level,
@@ -208,8 +216,12 @@ fn PlainGauge.is_trickle(self, reading: Reading, flow: Int) -> Bool {
 
 fn PlainGauge.spoiling_trickle(self) -> Int { 25_000 * @profile.rated_mah * 3_600 }
 
+fn settling_speed(temperature: Int) -> Int {
+  if temperature >= 100 { 4 } else if temperature >= -50 { 2 } else { 1 }
+}
+
 fn PlainGauge.forget_rests(edit self) {
-  (@settling, @window_ms, @millivolt_ms) = (0, 0, 0)
+  (@settling, @parked_ms, @window_ms, @millivolt_ms) = (0, 0, 0, 0)
   @fullest = none
   @emptiest = none
 }
@@ -229,13 +241,18 @@ fn blend(average: Int, rate: Int, metres: Int, horizon: Int) -> Int {
   (average * (horizon - metres) + rate * metres).ceil_div(horizon)
 }
 
-fn PlainGauge.correct(edit self, millivolts: Int) -> Update {
+fn PlainGauge.correct(edit self, millivolts: Int, error: Int) -> Update {
+  if @basis == :unknown or @trickled >= @spoiling_trickle() {
+    @fullest = none
+    @emptiest = none
+  }
+
   highest = level_at(@profile, millivolts + @profile.error_millivolts)
   has_relearned = @decicelsius >= 100
-    and level_error_at(@profile, millivolts) <= 25_000
+    and level_error_at(@profile, millivolts, @profile.error_millivolts) <= 25_000
     and highest <= level_at(@profile, millivolts) + 25_000
     and @relearn(level_at(@profile, millivolts))
-  @set_from_voltage(millivolts, margin: 0)
+  @set_from_voltage(millivolts, error, margin: 0)
   @basis = :rested
   if has_relearned { :relearned } else { :corrected }
 }
@@ -257,7 +274,7 @@ fn PlainGauge.relearn(edit self, level: Int) -> Bool {
   true
 }
 
-fn PlainGauge.set_from_voltage(edit self, millivolts: Int, margin: Int) {
+fn PlainGauge.set_from_voltage(edit self, millivolts: Int, error: Int, margin: Int) {
   claim if margin >= 0 and @capacity_mah > 0 and 0 <= @allowance() <= whole {
     @kept() - @doubt <= @charge(whole - @allowance())
   }
@@ -268,7 +285,7 @@ fn PlainGauge.set_from_voltage(edit self, millivolts: Int, margin: Int) {
   @surplus = 0
   @unseen = 0
   @trickled = 0
-  @doubt = @charge(min(margin + level_error_at(@profile, millivolts) + aged_away, level))
+  @doubt = @charge(min(margin + level_error_at(@profile, millivolts, error) + aged_away, level))
 }
 
 fn advanced(mark: Mark?, flow: Int, elapsed_ms: Int) -> Mark? {
@@ -297,8 +314,8 @@ fn level_at(profile: Profile, millivolts: Int) -> Int {
   whole
 }
 
-fn level_error_at(profile: Profile, millivolts: Int) -> Int {
-  (level_at(profile, millivolts) - level_at(profile, millivolts - profile.error_millivolts)).abs()
+fn level_error_at(profile: Profile, millivolts: Int, error: Int) -> Int {
+  (level_at(profile, millivolts) - level_at(profile, millivolts - error)).abs()
 }
 
 fn stranded_at(profile: Profile, temperature: Int) -> Int {
@@ -356,9 +373,9 @@ pub fn PlainGauge.after_parked(self, milliseconds: u64) -> PlainGauge {
   next
 }
 
-pub fn PlainGauge.corrected_at(self, millivolts: Int) -> (PlainGauge, Update) {
+pub fn PlainGauge.corrected_at(self, millivolts: Int, error: Int) -> (PlainGauge, Update) {
   var next = self
-  update = next.correct(millivolts)
+  update = next.correct(millivolts, error)
   (next, update)
 }
 
