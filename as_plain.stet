@@ -35,6 +35,7 @@ fn Gauge.plain_with(self, pause: Rest, marks: Marks, unmeasured_ms: Unmeasured) 
     doubt: @doubt,
     unseen: @unseen,
     trickled: @trickled,
+    is_guess_due: @is_guess_due,
     capacity_mah: @capacity_mah,
     decicelsius: @decicelsius,
     unmeasured_ms,

@@ -58,7 +58,7 @@ pub type Basis =
 // What a reading did to the count.
 pub type Update =
   | waiting    // Nothing. The level is unknown, and a charger is hiding the pack's own voltage.
-  | guessed    // The level was unknown, and has been guessed from the voltage.
+  | guessed    // The level was unknown or maybe charged, and has been guessed from the voltage.
   | counted    // Exactly the reading's charge was added.
   | corrected  // The pack has rested, so the count was set from its voltage.
   | relearned  // As for `corrected`, and the capacity was measured too.
@@ -87,6 +87,8 @@ pub type Gauge {
   unseen: Doubt = 0,
   // What has trickled into a full pack in that time.
   trickled: Trickled = 0,
+  // Whether a charger may have run while the gauge was off, and the voltage has yet to be asked.
+  is_guess_due: Bool = false,
   // What the pack holds when it's full and warm.
   pub readonly capacity_mah: MilliampHours,
   pub readonly decicelsius: Decicelsius = 0,
@@ -109,6 +111,7 @@ pub type Gauge {
   claim @prepared.is_for(@profile)
   claim @stretch.allowed_ms == 0
     or (@basis != :unknown and @stretch.suits(@rest, @marks, @profile.quiet_microamps))
+  claim @stretch.allowed_ms == 0 or not @is_guess_due
   claim @stretch.allowed_ms == 0 or @stretch.could_reach(@nanocoulombs)
   claim @stretch.allowed_ms == 0
     or @stretch.least_trusted == trusted_in_an_hour(@capacity_mah, @unmeasured_ms)
@@ -335,7 +338,7 @@ inline fn Gauge.end_stretch(edit self) {
 }
 
 inline fn Gauge.start_stretch(edit self) {
-  if @basis == :unknown {
+  if @basis == :unknown or @is_guess_due {
     @stretch = Stretch { first_count: @nanocoulombs }
   } else {
     least_trusted = trusted_in_an_hour(@capacity_mah, @unmeasured_ms)
@@ -390,11 +393,17 @@ inline fn Gauge.take_sample(edit self, sample: Sample) -> Update {
   if not is_resting {
     @rest = Rest {}
   } else if has_rested_parked {
+    @is_guess_due = false
+
     // One voltage still has the noise that an average would take out.
     return @correct(sample.millivolts, doubted_millivolts: 2 * @profile.error_millivolts)
   }
 
-  if @basis == :unknown { return @guess(sample) }
+  if @basis == :unknown or @is_guess_due {
+    is_on_charge = sample.microamps > @profile.quiet_microamps
+    if not is_on_charge and @guess(sample.millivolts) { return :guessed }
+    if @basis == :unknown { return :waiting }
+  }
 
   if not is_resting {
     if not consumption.is_on_charger(sample.microamps, sample.millimetres) {
@@ -455,6 +464,22 @@ pub fn Gauge.note_parked(edit self, milliseconds: u64) {
   @end_stretch()
   @pass_time_off(milliseconds)
   @rest.park(milliseconds)
+  @start_stretch()
+}
+
+// Allows for a time switched off in which the chair wasn't driven, but a charger may have run. That
+// can only have added charge, so the count stands unless a guess at the next chance relies on more.
+pub fn Gauge.note_maybe_charged(edit self, milliseconds: u64) {
+  claim never allocates
+  claim never panics
+  claim @as_plain() == (old self).as_plain().after_maybe_charged(milliseconds)
+
+  if milliseconds == 0 { return }
+  @end_stretch()
+  @pass_time_off(milliseconds)
+  @rest = Rest {}
+  @marks = Marks {}
+  @is_guess_due = true
   @start_stretch()
 }
 
@@ -548,15 +573,19 @@ inline fn Gauge.rate(self) -> consumption.Rate {
 }
 
 // A load only lowers the voltage, so a guess that's made while driving errs on the safe side.
-fn Gauge.guess(edit self, sample: Sample) -> Update {
+// It returns false instead if there's a running count that relies on at least as much.
+fn Gauge.guess(edit self, millivolts: Millivolts) -> Bool {
   proved require @is_between_stretches()
 
-  if sample.microamps > @profile.quiet_microamps { return :waiting }
-  (level, error) = @level_and_error(sample.millivolts)
-  @set_level(:guessed, level, @capacity_mah, guess_margin + error)
+  @is_guess_due = false
+  (level, error) = @level_and_error(millivolts)
+  margin = guess_margin + error
+  sure_charge = charge_in(level - @doubtful_part(level, margin), @capacity_mah)
+  if @basis != :unknown and sure_charge <= @relied_on() { return false }
+  @set_level(:guessed, level, @capacity_mah, margin)
   @rest = Rest {}
   @marks = Marks {}
-  :guessed
+  true
 }
 
 // Sets the count from a rested pack's voltage, which may be too high by `doubted_millivolts`.
@@ -608,16 +637,22 @@ fn Gauge.set_level(edit self, basis: Basis, level: Share, capacity: MilliampHour
 
   claim @level() == level
 
-  aged_away = level * ageing.possible_loss(@unmeasured_ms) / whole
-  doubtful = min(margin + aged_away, level)
   @basis = basis
   @capacity_mah = capacity
   @nanocoulombs = charge_in(level, @capacity_mah)
   @surplus = 0
-  @doubt = charge_in(doubtful, @capacity_mah)
+  @doubt = charge_in(@doubtful_part(level, margin), @capacity_mah)
   @unseen = 0
   @trickled = 0
   @band = band_for(basis, @nanocoulombs, @surplus, @capacity_mah)
+}
+
+// How much of a level that the voltage gave may not be there, with the allowance for ageing.
+inline fn Gauge.doubtful_part(self, level: Share, margin: Int) -> Share {
+  require 0 <= margin <= 2 * whole
+
+  aged_away = level * ageing.possible_loss(@unmeasured_ms) / whole
+  min(margin + aged_away, level)
 }
 
 inline fn Gauge.forget_level(edit self) {

@@ -62,8 +62,9 @@ const temperature_codes = 1_251
 // And what has trickled shares the word of the leg's distance.
 const leg_codes = 100_000
 
-// And the parked time shares the settling's.
+// The parked time shares the settling's, and whether a guess is due shares the window's.
 const settling_codes = rest.settling_needed + 1
+const window_codes = rest.window
 
 fn Gauge.words(self) -> frame.Words {
   marks = @marks_now()
@@ -80,7 +81,7 @@ fn Gauge.words(self) -> frame.Words {
     @decicelsius + temperature_codes * @surplus,
     @unmeasured_now(),
     pause.settling + settling_codes * pause.parked_ms,
-    pause.window_ms,
+    pause.window_ms + if @is_guess_due { window_codes } else { 0 },
     pause.millivolt_ms,
     fullest.0,
     fullest.1,
@@ -99,7 +100,8 @@ fn Gauge.words(self) -> frame.Words {
 fn from_words(profile: Profile, figures: Prepared, words: frame.Words) -> Gauge? {
   proved require figures.is_for(profile)
 
-  window_ms = try WindowTime.of(words[9])
+  is_guess_due = words[9] >= window_codes
+  window_ms = try WindowTime.of(words[9] - if is_guess_due { window_codes } else { 0 })
   millivolt_ms = words[10]
   if not (0 <= millivolt_ms <= window_ms * units.max_millivolts) { return none }
   usage = Consumption {
@@ -125,6 +127,7 @@ fn from_words(profile: Profile, figures: Prepared, words: frame.Words) -> Gauge?
     doubt: try Doubt.of(words[4]),
     unseen: try Doubt.of(words[2] / basis_codes),
     trickled: try Trickled.of(words[20] / leg_codes),
+    is_guess_due,
     capacity_mah,
     decicelsius: try Decicelsius.of(above_coldest % temperature_codes - 400),
     unmeasured_ms: try Unmeasured.of(words[7]),

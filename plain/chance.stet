@@ -35,7 +35,12 @@ fn switch_off(edit rng: Rng, edit pair: Pair) {
     else => u64(pick(edit rng, [1, 2, 4]) * hour - rng.below(2))
   }
 
-  pair.note_parked(milliseconds)
+  if rng.chance(0.6) {
+    pair.note_parked(milliseconds)
+  } else {
+    pair.note_maybe_charged(milliseconds)
+  }
+
   pair.compare_saved()
 }
 
@@ -147,6 +152,7 @@ fn any_state(edit rng: Rng, profile: Profile) -> PlainGauge {
     doubt: within(edit rng, 0, max_charge),
     unseen: within(edit rng, 0, max_charge),
     trickled: within(edit rng, 0, 12_500 * 3_600_000_000),
+    is_guess_due: rng.chance(0.2),
     capacity_mah,
     decicelsius: within(edit rng, -400, 850),
     unmeasured_ms: within(edit rng, 0, 1_200 * 24 * hour),

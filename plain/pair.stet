@@ -30,6 +30,11 @@ pub fn Pair.note_parked(edit self, milliseconds: u64) {
   @plain.note_parked(milliseconds)
 }
 
+pub fn Pair.note_maybe_charged(edit self, milliseconds: u64) {
+  @real.note_maybe_charged(milliseconds)
+  @plain.note_maybe_charged(milliseconds)
+}
+
 pub fn Pair.compare_answers(self, air: Int) {
   check(@real.basis == @plain.basis, "basis")
   check(@real.nanocoulombs == @plain.nanocoulombs, "count")

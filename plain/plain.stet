@@ -22,6 +22,7 @@ pub data PlainGauge {
   doubt: Int = 0,
   unseen: Int = 0,
   trickled: Int = 0,
+  is_guess_due: Bool = false,
   capacity_mah: Int,
   decicelsius: Int = 0,
   unmeasured_ms: Int = longest_unmeasured,
@@ -63,18 +64,21 @@ pub fn PlainGauge.update(edit self, reading: Reading) -> Update fails Fault {
   @emptiest = if @decicelsius >= 100 { advanced(@emptiest, flow, elapsed_ms) } else { none }
   is_quiet = Int(reading.microamps).abs() <= @profile.quiet_microamps
   if was_parked and @settling == 4 * hour and is_quiet {
+    @is_guess_due = false
     return @correct(reading.millivolts, error: 2 * @profile.error_millivolts)
   }
 
   if not is_quiet { (@settling, @window_ms, @millivolt_ms) = (0, 0, 0) }
-  if @basis == :unknown {
-    if reading.microamps > @profile.quiet_microamps { return :waiting }
-    @set_from_voltage(reading.millivolts, @profile.error_millivolts, margin: 150_000)
-    @basis = :guessed
-    @forget_rests()
-    return :guessed
+  if (@basis == :unknown or @is_guess_due) and reading.microamps <= @profile.quiet_microamps {
+    @is_guess_due = false
+    guess = @guessed_at(reading.millivolts)
+    if @basis == :unknown or guess.kept() - guess.doubt > @kept() - @doubt {
+      self = guess
+      return :guessed
+    }
   }
 
+  if @basis == :unknown { return :waiting }
   if not is_quiet {
     if reading.microamps < 0 or reading.millimetres > 0 { @travel(-flow, reading.millimetres) }
     if @is_trickle(reading, flow) and @trickled < @spoiling_trickle() {
@@ -130,6 +134,13 @@ pub fn PlainGauge.note_parked(edit self, milliseconds: u64) {
   @emptiest = advanced(@emptiest, 0, off_ms)
 }
 
+pub fn PlainGauge.note_maybe_charged(edit self, milliseconds: u64) {
+  if milliseconds == 0 { return }
+  @pass_time_off(milliseconds)
+  @forget_rests()
+  @is_guess_due = true
+}
+
 fn PlainGauge.pass_time_off(edit self, milliseconds: u64) {
   drift = i128(milliseconds) * @profile.drift_microamps
   @doubt = Int(min(drift + @doubt, max_charge))
@@ -172,7 +183,7 @@ pub fn PlainGauge.save(self) -> List<u8> {
     @decicelsius + 1_251 * @surplus,
     @unmeasured_ms,
     @settling + 14_400_001 * @parked_ms,
-    @window_ms,
+    @window_ms + if @is_guess_due { 600_000 } else { 0 },
     @millivolt_ms,
     fullest.level,
     fullest.moved,
@@ -239,6 +250,14 @@ fn PlainGauge.travel(edit self, used: Int, millimetres: Int) {
 
 fn blend(average: Int, rate: Int, metres: Int, horizon: Int) -> Int {
   (average * (horizon - metres) + rate * metres).ceil_div(horizon)
+}
+
+fn PlainGauge.guessed_at(self, millivolts: Int) -> PlainGauge {
+  var guess = self
+  guess.set_from_voltage(millivolts, @profile.error_millivolts, margin: 150_000)
+  guess.basis = :guessed
+  guess.forget_rests()
+  guess
 }
 
 fn PlainGauge.correct(edit self, millivolts: Int, error: Int) -> Update {
@@ -370,6 +389,12 @@ pub fn PlainGauge.after_gap(self, milliseconds: u64) -> PlainGauge {
 pub fn PlainGauge.after_parked(self, milliseconds: u64) -> PlainGauge {
   var next = self
   next.note_parked(milliseconds)
+  next
+}
+
+pub fn PlainGauge.after_maybe_charged(self, milliseconds: u64) -> PlainGauge {
+  var next = self
+  next.note_maybe_charged(milliseconds)
   next
 }
 
