@@ -5,7 +5,7 @@ import random
 import ../gauge { Gauge, Sensors, lithium_30ah }
 import ./chair { Bias, Chair, Ground }
 import ./pack { Pack, step_seconds }
-import ./rig
+import ./rig { TimeOff }
 
 pub const days = 730
 const steps_per_hour = 3_600 / step_seconds
@@ -24,6 +24,9 @@ pub data Habits {
   // The gauge is off from 19:00 until the first trip, so it sees no charge, and while the chair
   // waits to come home.
   is_switched_off: Bool = false,
+  // How those nights and stops are reported.
+  nights: TimeOff = :gap,
+  stops: TimeOff = :gap,
   // A loose wire spoils a minute's readings once in this many, on average.
   readings_between_faults: Int? = none,
 }
@@ -52,6 +55,24 @@ pub const riders: List<Habits> = [
     charges_below_percent: 70,
     hilly_share: 0.15,
     is_switched_off: true,
+  },
+  Habits {
+    name: "parked stops",
+    longest_km: 9.0,
+    charges_below_percent: 70,
+    hilly_share: 0.15,
+    is_switched_off: true,
+    nights: :maybe_charged,
+    stops: :parked,
+  },
+  Habits {
+    name: "maybe charged",
+    longest_km: 9.0,
+    charges_below_percent: 70,
+    hilly_share: 0.15,
+    is_switched_off: true,
+    nights: :maybe_charged,
+    stops: :maybe_charged,
   },
   Habits {
     name: "loose wire",
@@ -146,9 +167,9 @@ fn Diary.park(edit self) {
 }
 
 // The rider switches the gauge on if it's off, and waits for one reading.
-fn Diary.get_ready(edit self) {
+fn Diary.get_ready(edit self, time_off: TimeOff) {
   off_ms = @off_ms.take() else return
-  @gauge = Gauge.restore_or_new(lithium_30ah, @gauge.save(), off_ms)
+  @gauge = rig.started_after(@gauge, time_off, off_ms)
   @chair.stand()
   @poll()
 }
@@ -157,13 +178,13 @@ fn Diary.get_ready(edit self) {
 // waits outside for up to two hours before it comes home.
 fn Diary.round_trip(edit self, day: Int, ground: Ground, outdoors: F64) {
   @chair.air_celsius = outdoors
-  @get_ready()
+  @get_ready(@habits.nights)
   wanted = 1_000.0 * @habits.longest_km * (0.2 + 0.8 * @luck.float())
   one_way = min(wanted, F64(@forecast(day, ground))) / 2.0
   @travel(one_way, ground)
   @park()
   @stand_until(@readings + @luck.below(2 * steps_per_hour), outdoors)
-  @get_ready()
+  @get_ready(@habits.stops)
   _ = @forecast(day, ground)
   @travel(one_way, ground)
 }

@@ -11,6 +11,22 @@ pub type Gap =
   | asleep        // It keeps its state, and is told how long it slept.
   | refused       // It's given every reading, but a loose wire makes them impossible.
 
+// What a program that starts up says of the time that it was switched off.
+pub type TimeOff = gap | parked | maybe_charged
+
+// The gauge as it starts up, from a copy that it saved on switching off.
+pub fn started_after(battery: Gauge, time_off: TimeOff, off_ms: u64) -> Gauge {
+  gap_ms = if time_off == :gap { off_ms } else { 0 }
+  var started = Gauge.restore_or_new(lithium_30ah, battery.save(), gap_ms)
+  match time_off {
+    :gap => {}
+    :parked => started.note_parked(off_ms)
+    :maybe_charged => started.note_maybe_charged(off_ms)
+  }
+
+  started
+}
+
 pub data Rig { chair: Chair, gauge: Gauge, ground: Ground }
 
 pub const steps_per_minute = 60 / step_seconds
@@ -75,6 +91,18 @@ pub fn Rig.miss(edit self, steps: Int, activity: Activity, gap: Gap) -> Bool {
   }
 
   is_going
+}
+
+// Spends some time with the gauge switched off, and then reports it.
+pub fn Rig.switch_off(edit self, minutes: Int, activity: Activity, time_off: TimeOff) {
+  for _ in 0..minutes * steps_per_minute { _ = @step(activity) }
+  @gauge = started_after(@gauge, time_off, u64(minutes * 60_000))
+}
+
+// Takes one reading with the chair standing.
+pub fn Rig.look(edit self) {
+  @chair.stand()
+  @poll()
 }
 
 pub fn refuse(edit battery: Gauge, reading: Reading) {

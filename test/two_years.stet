@@ -17,9 +17,14 @@ fn main() {
       has_gaps = habits.is_switched_off or habits.readings_between_faults is not none
       check((diary.missed > 10_000) == has_gaps, "{habits.name}: the gaps weren't as planned")
 
-      // A gauge that always said 0 would pass those. One that has been off starts from a guess,
-      // which doubts 15% of the capacity.
-      least_percent = if habits.is_switched_off { 45 } else { 60 }
+      // A gauge that always said 0 would pass those. One that was off for its charge starts from a
+      // guess, which doubts 15% of the capacity.
+      least_percent = match habits.stops {
+        :gap => if habits.is_switched_off { 45 } else { 60 }
+        :maybe_charged => 50
+        :parked => 55
+      }
+
       predicted = forecasts.sum(each => each.predicted_metres)
       real = forecasts.sum(each => each.real_metres)
       check(
@@ -33,11 +38,12 @@ fn main() {
         "{habits.name}: the learned capacity was too low",
       )
 
-      if habits.is_switched_off {
-        // A gap follows every rest, so only the allowance for ageing keeps this rider safe.
+      if habits.is_switched_off and habits.stops != :parked {
+        // A gap or maybe-charged time follows every rest, so only the allowance for ageing keeps
+        // this rider safe.
         check(
           forecasts.all(each => each.learned_mah == 30_000),
-          "{habits.name}: the capacity was measured across a gap",
+          "{habits.name}: the capacity was measured across a gap or maybe-charged time",
         )
       } else if habits.longest_km > 5.0 {
         error = F64(forecasts[forecasts.size - 1].learned_mah)
