@@ -94,3 +94,32 @@ test "a rider who follows README.md gets the capacity measured" {
 
   expect rig.gauge.wear() == if health < 0.6 { :worn_out } else { :sound }
 }
+
+test "so does one who has the gauge off between drives" {
+  health = each(0.3, 0.55, 0.65, 1.0)
+  var rig = Rig.new(Pack.new(level: 0.5, health: health), :town)
+  rig.switch_off(8 * 60, :charging, :maybe_charged)
+  rig.look()
+  rig.switch_off(60, :standing, :parked)
+  rig.look()
+  expect rig.gauge.wear() == :needs_measuring
+  first = rig.gauge.percent() else panic("the level is unknown")
+  while rig.gauge.percent() is some(shown) and first - shown < 45 {
+    rig.spend(30, :driving)
+    rig.switch_off(60, :standing, :parked)
+    rig.look()
+  }
+
+  expect rig.gauge.wear() == if health < 0.6 { :worn_out } else { :sound }
+}
+
+test "ten minutes switched off at a shop in frost keeps the range" {
+  var rig = Rig.trained(1.0, :town)
+  rig.chair.air_celsius = -5.0
+  rig.spend(60, :driving)
+  before = rig.gauge.range_metres_in(-50)
+  rig.switch_off(10, :standing, each(TimeOff.parked, :maybe_charged))
+  rig.look()
+  expect 5_000 < before - 10 <= rig.gauge.range_metres_in(-50) <= before
+  expect rig.run_down().is_kept()
+}
