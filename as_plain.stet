@@ -4,8 +4,9 @@ part of gauge
 
 import ./plain/plain { Outcome, PlainGauge }
 
-// This catches up as the gauge itself does. A slip there can't hide, since `update` and `note_gap`
-// are proved to move the result just as the plain gauge's own rules do, from the same start.
+// This catches up as the gauge itself does. A slip there can't hide, since `update` and the `note_`
+// methods are proved to move the result just as the plain gauge's own rules do, from the same
+// start.
 internal fn Gauge.as_plain(self) -> PlainGauge {
   @plain_with(@rest_now(), @marks_now(), @unmeasured_now())
 }

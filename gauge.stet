@@ -168,15 +168,17 @@ pub inline fn Gauge.update(edit self, reading: Reading) -> Update fails Fault {
   claim if succeeds { expected == :taken(result) }
   claim if fails Fault(fault) { expected == :refused(fault) }
 
-  // A running count takes exactly the reading's charge, unless the pack has rested.
+  // A running count takes exactly the reading's charge, unless the pack has rested, or may have
+  // been charged and a guess relies on more.
   spec exact = old @nanocoulombs + reading.microamps * reading.elapsed_ms
   claim if succeeds and result == :counted { @nanocoulombs == exact }
   claim if succeeds and old @basis != :unknown {
     match result {
       :counted => @basis == old @basis
-      :corrected | :relearned => is_quiet(reading, @profile) and (old self).has_settled()
+      :corrected | :relearned => is_quiet(reading, @profile) and (old self).has_settled_by(reading)
       :lost => not (-max_charge <= exact <= max_charge)
-      :waiting | :guessed => false
+      :guessed => old @is_guess_due and @relied_on() > (old self).relied_on()
+      :waiting => false
     }
   }
 
@@ -309,9 +311,10 @@ simd fn Gauge.take_unusual(edit self, reading: Reading) -> Update fails Fault {
   claim if succeeds and old @basis != :unknown {
     match result {
       :counted => @basis == old @basis
-      :corrected | :relearned => is_quiet(reading, @profile) and (old self).has_settled()
+      :corrected | :relearned => is_quiet(reading, @profile) and (old self).has_settled_by(reading)
       :lost => exact.abs() > max_charge
-      :waiting | :guessed => false
+      :guessed => old @is_guess_due and @relied_on() > (old self).relied_on()
+      :waiting => false
     }
   }
 
@@ -637,11 +640,12 @@ fn Gauge.set_level(edit self, basis: Basis, level: Share, capacity: MilliampHour
 
   claim @level() == level
 
+  doubtful = @doubtful_part(level, margin)
   @basis = basis
   @capacity_mah = capacity
   @nanocoulombs = charge_in(level, @capacity_mah)
   @surplus = 0
-  @doubt = charge_in(@doubtful_part(level, margin), @capacity_mah)
+  @doubt = charge_in(doubtful, @capacity_mah)
   @unseen = 0
   @trickled = 0
   @band = band_for(basis, @nanocoulombs, @surplus, @capacity_mah)
@@ -730,8 +734,16 @@ spec fn is_quiet(reading: Reading, profile: Profile) -> Bool {
   -profile.quiet_microamps <= reading.microamps <= profile.quiet_microamps
 }
 
-internal spec fn Gauge.settling(self) -> Int { @rest.settling }
-spec fn Gauge.has_settled(self) -> Bool { @rest.settling == rest.settling_needed }
+// This takes parked time at the fastest pace that the next reading could give it.
+internal spec fn Gauge.settling(self) -> Int { @rest.settling + 4 * @rest.parked_ms }
+
+// Whether the wait is over before this reading begins.
+spec fn Gauge.has_settled_by(self, reading: Reading) -> Bool {
+  colder = min(@decicelsius, Int(reading.decicelsius))
+  speed = if colder >= 100 { 4 } else if colder >= -50 { 2 } else { 1 }
+  @rest.settling + speed * @rest.parked_ms >= rest.settling_needed
+}
+
 spec fn Gauge.recalls_no_rest(self) -> Bool { @marks.fullest is none and @marks.emptiest is none }
 
 spec fn Gauge.level(self) -> Int { @nanocoulombs / (@capacity_mah * 3_600) }

@@ -1,16 +1,16 @@
 // Laws that take several calls to state. This file has no "pub module" line, so the package's users
 // can't import it.
-part proofs/learning, proofs/charging
+part proofs/learning, proofs/charging, proofs/time_off
 
 import ./core/frame
 import ./core/profile { colder_strands_more }
 import ./gauge { Gauge, Profile, Reading }
 import ./plain/plain { Mark, Outcome, PlainGauge }
 
-// The two things that can happen to a running gauge.
-pub type Event = reading(Reading) | gap(u64)
+// The things that can happen to a running gauge.
+pub type Event = reading(Reading) | gap(u64) | parked(u64) | maybe_charged(u64)
 
-// Returns what the gauge said, or none for a gap.
+// Returns what the gauge said to a reading, and otherwise none.
 pub fn go_through(edit battery: Gauge, event: Event) -> Outcome? {
   claim plain_step((old battery).as_plain(), event) returns _
   claim plain_step((old battery).as_plain(), event) == (battery.as_plain(), result)
@@ -23,6 +23,14 @@ pub fn go_through(edit battery: Gauge, event: Event) -> Outcome? {
       battery.note_gap(ms)
       none
     }
+    :parked(ms) => {
+      battery.note_parked(ms)
+      none
+    }
+    :maybe_charged(ms) => {
+      battery.note_maybe_charged(ms)
+      none
+    }
   }
 }
 
@@ -30,6 +38,8 @@ fn plain_step(model: PlainGauge, event: Event) -> (PlainGauge, Outcome?) {
   match event {
     :reading(reading) => (model.after(reading), model.outcome_of(reading))
     :gap(ms) => (model.after_gap(ms), none)
+    :parked(ms) => (model.after_parked(ms), none)
+    :maybe_charged(ms) => (model.after_maybe_charged(ms), none)
   }
 }
 
@@ -37,24 +47,32 @@ fn started(pack: Profile, is_new_pack: Bool) -> Gauge {
   if is_new_pack { Gauge.for_new_pack(pack) } else { Gauge.new(pack) }
 }
 
-// Whether some time passed that no accepted reading covers.
+// Whether some time passed that no accepted reading or report of time off covers.
 fn is_gap(event: Event, outcome: Outcome?) -> Bool {
   match event {
     :reading(reading) => outcome is some(:refused(_)) and reading.elapsed_ms > 0
     :gap(ms) => ms > 0
+    :parked(_) | :maybe_charged(_) => false
   }
 }
 
+fn may_have_charged(event: Event) -> Bool { event is :maybe_charged(ms) and ms > 0 }
+
+// The time that can count towards a rest or a span. Two days is more than either has a use for.
 fn time_of(event: Event) -> Int {
-  if event is :reading(reading) { Int(reading.elapsed_ms) } else { 0 }
+  match event {
+    :reading(reading) => Int(reading.elapsed_ms)
+    :parked(ms) => Int(min(ms, 2 * 86_400_000))
+    :gap(_) | :maybe_charged(_) => 0
+  }
 }
 
 fn flow_of(event: Event) -> Int {
   if event is :reading(reading) { Int(reading.microamps) * Int(reading.elapsed_ms) } else { 0 }
 }
 
-// The claims on `update` and `note_gap` keep the gauge in step with a plain one, and this says that
-// the two then show the same.
+// The claims on `update` and the `note_` methods keep the gauge in step with a plain one, and this
+// says that the two then show the same.
 pub proof fn answers_as_plain(battery: Gauge, air: Int) {
   claim battery.percent() == battery.as_plain().percent()
   claim battery.wear() == battery.as_plain().wear()
@@ -67,6 +85,7 @@ pub fn plain_has_answers(battery: Gauge, reading: Reading, gap_ms: u64, air: Int
 
   model = battery.as_plain()
   _ = (model.after(reading), model.outcome_of(reading), model.after_gap(gap_ms))
+  _ = (model.after_parked(gap_ms), model.after_maybe_charged(gap_ms))
   _ = (model.percent(), model.range_metres_in(air), model.wear())
 }
 
@@ -85,7 +104,7 @@ pub fn count_all(edit battery: Gauge, readings: [Reading]) -> Bool {
   true
 }
 
-// After any current that's more than quiet, the voltage corrects nothing for an hour.
+// After any current that's more than quiet, the voltage corrects nothing for an hour of readings.
 pub fn is_corrected_after_load(edit battery: Gauge, load: Reading, later: [Reading]) -> Bool {
   claim if result { later.sum(each => each.elapsed_ms) >= 3_600_000 }
 
@@ -106,44 +125,77 @@ pub fn is_corrected_after_load(edit battery: Gauge, load: Reading, later: [Readi
 
 fn is_corrected_by(edit battery: Gauge, reading: Reading) -> Bool {
   claim battery.settling() <= (old battery).settling() + 4 * reading.elapsed_ms
-  claim if result { (old battery).settling() == 14_400_000 }
+  claim if result { (old battery).settling() >= 14_400_000 }
 
   is_rest(go_through(edit battery, :reading(reading)))
 }
 
-// The same rule over a gauge's whole life, and across gaps. The voltage only overrules a running
-// count after 70 minutes of readings in which there was no load, no charge and no gap.
+// What an onlooker, who sees only what a caller does, knows of when the voltage may be used.
+data Watch {
+  // The quiet and parked time since the last load, charge, gap, guess or maybe-charged time.
+  quiet_ms: Int = 0,
+  // Whether some of that was parked, since the last reading.
+  was_parked: Bool = false,
+  // Whether every reading since some maybe-charged time has been on charge.
+  may_guess: Bool = false,
+}
+
+fn Watch.after(self, event: Event, outcome: Outcome?, pack: Profile) -> Watch {
+  if may_have_charged(event) { return Watch { may_guess: true } }
+  if is_gap(event, outcome) { return Watch { may_guess: @may_guess } }
+  quiet_ms = @quiet_ms + time_of(event)
+  match event {
+    :parked(ms) if ms > 0 => Watch { quiet_ms, was_parked: true, may_guess: @may_guess }
+    :reading(reading) if outcome is some(:taken(_)) => {
+      is_load = Int(reading.microamps).abs() > pack.quiet_microamps
+      Watch {
+        quiet_ms: if is_load or outcome is some(:taken(:guessed)) { 0 } else { quiet_ms },
+        may_guess: @may_guess and reading.microamps > pack.quiet_microamps,
+      }
+    }
+    else => self
+  }
+}
+
+// The same rule over a gauge's whole life, and across gaps and time off. A rest takes 70 minutes
+// with no load, charge, gap, guess or maybe-charged time, or an hour that ends parked. The voltage
+// only overrules a running count at one, or by one guess after maybe-charged time that relies on
+// more.
 pub fn corrects_only_after_rest(pack: Profile, is_new_pack: Bool, events: [Event]) -> Bool {
   claim result
 
-  var battery = started(pack, is_new_pack), quiet_ms = 0
+  var battery = started(pack, is_new_pack), watch = Watch {}
   for event in events {
-    invariant battery.profile == pack and has_rested_at_most(battery.as_plain(), quiet_ms)
+    invariant battery.profile == pack and is_watched(battery.as_plain(), watch)
 
     was_running = battery.basis != :unknown
     exact = battery.nanocoulombs + flow_of(event)
     count = battery.nanocoulombs
+    relied_on = battery.relied_on()
     outcome = go_through(edit battery, event)
-    is_taken = outcome is some(:taken(_))
-    if is_taken and event is :reading(reading) {
-      is_load = Int(reading.microamps).abs() > pack.quiet_microamps
-      quiet_ms = if is_load { 0 } else { quiet_ms + time_of(event) }
-    } else if is_gap(event, outcome) {
-      quiet_ms = 0
+    next = watch.after(event, outcome, pack)
+    is_overruled = battery.nanocoulombs != if outcome is some(:taken(_)) { exact } else { count }
+    if is_rest(outcome) {
+      least_ms = if watch.was_parked { 3_600_000 + time_of(event) } else { 4_200_000 }
+      if next.quiet_ms < least_ms { return false }
+    } else if was_running and battery.basis != :unknown and is_overruled {
+      if not watch.may_guess or next.may_guess or battery.relied_on() <= relied_on { return false }
     }
 
-    is_overruled = battery.nanocoulombs != if is_taken { exact } else { count }
-    if was_running and battery.basis != :unknown and is_overruled and quiet_ms < 4_200_000 {
-      return false
-    }
+    watch = next
   }
 
   true
 }
 
+spec fn is_watched(model: PlainGauge, watch: Watch) -> Bool {
+  model.is_guess_due == watch.may_guess
+    and (model.parked_ms > 0) == watch.was_parked
+    and has_rested_at_most(model, watch.quiet_ms - model.parked_ms)
+}
+
 spec fn has_rested_at_most(model: PlainGauge, quiet_ms: Int) -> Bool {
   if quiet_ms < 0 { return false }
-  if model.basis == :unknown { return true }
   if model.settling < 14_400_000 {
     model.settling <= 4 * quiet_ms and model.window_ms == 0
   } else {
@@ -151,8 +203,8 @@ spec fn has_rested_at_most(model: PlainGauge, quiet_ms: Int) -> Bool {
   }
 }
 
-// However the gaps fall, no percentage is shown once the chair could have used more than 15% of the
-// capacity unseen since the voltage last gave the level.
+// However the gaps and the time off fall, no percentage is shown once the chair could have used
+// more than 15% of the capacity unseen since the voltage last gave the level.
 pub fn shows_no_stale_level(pack: Profile, is_new_pack: Bool, events: [Event]) -> Bool {
   claim result
 
@@ -165,6 +217,8 @@ pub fn shows_no_stale_level(pack: Profile, is_new_pack: Bool, events: [Event]) -
       unseen = 0
     } else if is_gap(event, outcome) {
       unseen += i128(length_of(event)) * pack.peak_microamps
+    } else if event is :parked(ms) | :maybe_charged(ms) {
+      unseen += i128(ms) * pack.drift_microamps
     }
 
     if battery.percent() is not none and unseen > battery.capacity_mah * 3_600_000_000 * 15 / 100 {

@@ -52,7 +52,28 @@ test "the law on loads holds, from below full and from above it" (steps: List<St
 }
 
 fn Step.event(self) -> Event {
-  if @level % 32 == 31 { :gap(u64(@reading().elapsed_ms)) } else { :reading(@reading()) }
+  ms = u64(@reading().elapsed_ms)
+  match @level % 32 {
+    31 => :gap(ms)
+    30 => :maybe_charged(16 * ms)
+    28 | 29 => :parked(16 * ms)
+    else => :reading(@reading())
+  }
+}
+
+test "the laws on time off hold" (
+  before: List<Step>,
+  steps: List<Step>,
+  lengths: (u64, u64),
+  air: Decicelsius,
+) {
+  var battery = gauge_after([])
+  for step in before { _ = go_through(edit battery, step.event()) }
+  (is_parked, shift) = (each(false, true), each(0, 34, 41))
+  (a, b) = (lengths.0 >> shift, lengths.1 >> shift)
+  expect time_off_is_never_further(battery, is_parked, a, air)
+  later = steps.map(step => step.event())
+  expect splits_exactly(battery, is_parked, max(a, b), min(a, b), later, air)
 }
 
 test "the laws on charging hold, from below full and from above it" (
@@ -114,7 +135,7 @@ test "the plain gauge that a gauge stands for is the one that took the same read
 }
 
 type Tenths = Int where 0 <= it <= 10
-type Outing = trip(Tenths) | chill | switch_off(u8) | glitch(u8)
+type Outing = trip(Tenths) | chill | switch_off(u8) | glitch(u8) | park(u8) | plug_in(u8)
 
 // The trips are those of a pack that holds 25 Ah, so that many of them measure it.
 fn events_of(outings: [Outing]) -> List<Event> {
@@ -131,6 +152,8 @@ fn events_of(outings: [Outing]) -> List<Event> {
       }
       :chill => events.push(:reading(Reading { ..at_rest(1), decicelsius: 99 }))
       :switch_off(ms) => events.push(:gap(ms))
+      :park(minutes) => events.push(:parked(u64(minutes) * 60_000))
+      :plug_in(ms) => events.push(:maybe_charged(ms))
       :glitch(ms) => events.push(:reading(Reading { ..at_rest(ms), millivolts: 0 }))
     }
   }

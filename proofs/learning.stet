@@ -1,12 +1,12 @@
 // The law that ties each change of capacity to two rests that really happened.
 part of proved
 
-// A rest that really happened, with the time and the charge that the readings had covered by then.
+// A rest that really happened, with the time that had passed and the charge that had moved by then.
 data PastRest { level: Int, clock_ms: Int, charge: Int }
 
 // An onlooker, who sees only what a caller does, lists each warm rest that the gauge reports. It
-// throws the list away at any cold reading or gap. Every change of capacity is then one that a rest
-// in the list accounts for.
+// throws the list away at any cold reading, gap or maybe-charged time. Every change of capacity is
+// then one that a rest in the list accounts for.
 pub fn learns_only_between_rests(pack: Profile, is_new_pack: Bool, events: [Event]) -> Bool {
   claim result
 
@@ -47,7 +47,7 @@ fn accounts_for(past: PastRest, now: PastRest, old_mah: Int, new_mah: Int) -> Bo
 
 fn breaks_span(event: Event, outcome: Outcome?) -> Bool {
   is_cold = event is :reading(reading) and reading.decicelsius < 100
-  is_gap(event, outcome) or (is_cold and outcome is some(:taken(_)))
+  is_gap(event, outcome) or may_have_charged(event) or (is_cold and outcome is some(:taken(_)))
 }
 
 fn is_rest(outcome: Outcome?) -> Bool { outcome is some(:taken(:corrected | :relearned)) }
@@ -85,12 +85,29 @@ proof fn capacity_comes_from_marks(battery: Gauge, event: Event) {
 proof fn count_shows_level(battery: Gauge, event: Event) {
   claim if plain_step(battery.as_plain(), event) returns step {
     if is_rest(step.1) and event is :reading(reading) {
-      before = battery.as_plain()
-      total = before.millivolt_ms + reading.millivolts * reading.elapsed_ms
       level_of(step.0.nanocoulombs, step.0.capacity_mah)
-        == before.profile.level_at(total / (before.window_ms + reading.elapsed_ms))
+        == rested_level(battery.as_plain(), reading)
     }
   }
+
+  count_comes_from_level(battery, event)
+}
+
+proof fn count_comes_from_level(battery: Gauge, event: Event) {
+  claim if plain_step(battery.as_plain(), event) returns step {
+    if is_rest(step.1) and event is :reading(reading) {
+      level = rested_level(battery.as_plain(), reading)
+      1 <= step.0.capacity_mah <= 1_000_000
+        and step.0.nanocoulombs == level * step.0.capacity_mah * 3_600
+    }
+  }
+}
+
+// The level that a rest gives, if it ends with this reading.
+fn rested_level(before: PlainGauge, reading: Reading) -> Int {
+  if before.parked_ms > 0 { return before.profile.level_at(reading.millivolts) }
+  total = before.millivolt_ms + Int(reading.millivolts) * Int(reading.elapsed_ms)
+  before.profile.level_at(total / (before.window_ms + Int(reading.elapsed_ms)))
 }
 
 spec fn has_source(
