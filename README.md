@@ -35,7 +35,9 @@ sees a rest, some kilometres of travel, and a deep discharge or charge.
 | `Gauge.new(profile)` | Starts with a pack of unknown age. `Gauge.for_new_pack` trusts the rated capacity. |
 | `update(reading)` | Takes a reading, including the `millimetres` travelled. It fails on an impossible one. |
 | `poll()` | The same, with a reading from your provider of the `Sensors` port. |
-| `note_gap(ms)` | Allows for a time that no reading covers. |
+| `note_parked(ms)` | Allows for time off in which the chair wasn't driven, and no charge went in. |
+| `note_maybe_charged(ms)` | Allows for time off in which it wasn't driven, but a charger may have run. |
+| `note_gap(ms)` | Allows for any other time that no reading covers, as if the chair was driven flat out. |
 | `range_metres_in(air)` | The range in air of this temperature, in tenths of a degree. **Use this if you can.** |
 | `range_metres()` | The range at the pack's present temperature. It can be too long on leaving a warm house. |
 | `percent()`, `capacity_mah` | The best estimates of the level and the capacity, with no margin. |
@@ -49,6 +51,42 @@ sees a rest, some kilometres of travel, and a deep discharge or charge.
 
 For another pack, sensor or chair, fill in a `Profile` (core/profile.stet).
 
+## Switching off
+Save as the chair is switched off. On starting up, report the time off in the order that it passed,
+and take a reading before the chair moves or the range is shown.
+
+```stet
+import chair/gauge { Gauge, Reading, lithium_30ah }
+
+const hour = 3_600_000
+
+fn main() {
+  saved = Gauge.for_new_pack(lithium_30ah).save()  // Yours comes from last night.
+
+  // The copy was saved on switching off, so there's no gap.
+  var battery = Gauge.restore_or_new(lithium_30ah, saved, ms_since_saved: 0)
+
+  // A charger was plugged in for eight hours, and then the chair stood for two more.
+  battery.note_maybe_charged(8 * hour)
+  battery.note_parked(2 * hour)
+
+  look = Reading { elapsed_ms: 5_000, microamps: 0, millivolts: 29_400, decicelsius: 200 }
+  update = battery.update(look)
+  Console.print("{update.name}, {battery.range_metres_in(200)} m")  // corrected, 10258 m
+}
+```
+
+- **Both kinds** keep the count, and add the profile's drift to the doubt. With the stock profile, the
+  level is unknown after more than 180 hours of them, or sooner if there were gaps or the pack is worn.
+- **Parked time counts towards a rest,** which takes an hour, or two below 10 °C and four below -5 °C.
+  That goes by the colder of the readings on either side, and a fresh gauge takes 0 °C for the earlier.
+  If the wait is over and the first reading is quiet, its voltage corrects the count at once.
+- **After maybe-charged time,** the first reading that isn't on charge makes one guess, unless it
+  corrects the count. The guess only replaces the count if it relies on more charge. If you can't tell
+  whether a charger ran, report this kind.
+- Here `ms_since_saved` is only the time from the last save to switching off. It's a gap, so any at all
+  spoils a measurement of the capacity.
+
 ## When the range can be relied on
 The chair goes at least as far as the gauge said, within these limits:
 
@@ -60,6 +98,13 @@ The chair goes at least as far as the gauge said, within these limits:
 - **You start a new gauge when the pack is changed.** Otherwise the old pack's level may stand until a
   rest, and its capacity until the next measurement. If a full pack gives way to one at 30% in a gap
   of two minutes, the gauge promises 17.5 km and the chair manages 6.0.
+- **A switched-off chair draws no more than the profile's drift.**
+- **Time of unknown length is reported as a gap.** So is the time from the last save to switching off.
+- **A reading has been taken since any time off in which the pack got colder than the outdoor air,** as
+  in a frozen shed. Until then the gauge only has the temperature from before.
+- **No charger wastes over a twentieth of the rated capacity an hour (1.5 A in a 30 Ah pack), or floats
+  a worn pack below the full voltage.** The gauge doesn't take those for a trickle, so it can learn what
+  they waste as capacity. Then the range can be too long, and a worn pack can be called sound.
 
 ## Warnings of wear
 **Under either warning, the range may be too long.** An unmeasured pack at 30% health is promised
@@ -71,13 +116,21 @@ The chair goes at least as far as the gauge said, within these limits:
 | `needs_measuring` | It's that low once the allowance for unmeasured ageing, 1% a month, comes off. `Gauge.new` starts here. | Get the capacity measured. Until then, stay well inside the range. |
 | `sound` | Otherwise. | Nothing. |
 
-To get the capacity measured, do all of this within a day, with the pack at 10 °C or more. Leave the
-gauge switched on throughout, since any gap spoils it.
+To get the capacity measured, do all of this within a day, with the pack at 10 °C or more. Any gap or
+maybe-charged time spoils it. With the gauge left on:
 
 1. Charge the pack, unplug the charger, and let the chair stand for an hour and a half.
 2. Drive a few kilometres close to home, and let the chair stand for another hour and a half.
 3. Repeat step 2 until the percentage after standing is at least 45 points below step 1's. By then
    `update` has returned `relearned`, and `wear()` says `sound` or `worn_out`.
+
+With the gauge off between drives, your program has to save on switching off, and report each stop as
+parked:
+
+1. Charge the pack, and unplug the charger. Switch on for one reading, and then off for an hour.
+2. Switch on, and wait for one reading before moving. Note the percentage.
+3. Drive a few kilometres close to home, switch off for an hour, and again wait for one reading.
+4. Repeat step 3 until that reading's percentage is at least 45 points below step 2's.
 
 ## How the range is worked out
     kept   = counted charge - what was counted past full
@@ -106,6 +159,7 @@ took 36 ns on the same readings.
 - Most readings only meet a few limits and add to a few sums. The clocks and the remembered rests
   catch up later (core/stretch.stet). A full pack's readings took 16 to 18 ns, since they pass full
   or change the percentage. Those that finish a leg, a stretch or a rest took 25 to 53 ns.
+- Between maybe-charged time and its guess, readings on charge are taken in full, at about 20 ns each.
 - The percentage and the range need no division (core/readout.stet, core/prepared.stet). Give a cold
   curve's points to 0.01% or coarser, since a finer curve took 1.7 times as long.
 
@@ -114,7 +168,7 @@ sim/ has a 24 V, 30 Ah lithium pack with resistance, slow diffusion, heat and we
 sensors are noisy and biased. The real range comes from driving a copy of the chair until it cuts out.
 
     stet build demo/main.stet -o tmp/morning && tmp/morning          # one frosty morning
-    stet build demo/two_years.stet -o tmp/years && tmp/years         # seven riders, in about 10 s
+    stet build demo/two_years.stet -o tmp/years && tmp/years         # nine riders, in about 13 s
     stet build demo/speed.stet -o tmp/speed && tmp/speed             # the gauge's time, for 100 chairs
 
 Each rider sets off 2,920 times in two years. These are the predictions as shares of the real range:
@@ -126,7 +180,9 @@ Each rider sets off 2,920 times in two years. These are the predictions as share
 | Short trips, so capacity is never measured | 64% | 78% | 0 | 0 |
 | Chair kept in an unheated shed | 67% | 92% | 0 | 0 |
 | Saved state damaged every 45 days | 64% | 92% | 0 | 2 |
-| Gauge switched off overnight and at each destination | 48% | 94% | 0 | 0 |
+| Gauge switched off overnight and at each destination, reported as gaps | 48% | 94% | 0 | 0 |
+| The same, with parked stops and maybe-charged nights | 58% | 92% | 0 | 1 |
+| The same, but only ever able to say maybe charged | 54% | 94% | 0 | 0 |
 | Loose wire, so a minute's readings are refused about three times a day | 64% | 93% | 0 | 4 |
 
 Nobody is stranded. The profile and the reserve have only been tuned on this simulation.
@@ -137,19 +193,26 @@ proved.stet and proofs/.
 
 - **Counting.** A counted reading moves the count by exactly its current times its time, and so does
   any run of them. A running count takes every possible reading that way, unless a rested pack
-  corrects it or it passes 2,000 Ah. Only impossible readings are refused.
-- **Rests.** From a new gauge on, the voltage only overrules a running count after 70 minutes with no
-  load, no charge and no gap. A level that's unknown is guessed from the voltage without a rest.
+  corrects it, a guess after maybe-charged time replaces it, or it passes 2,000 Ah. Only impossible
+  readings are refused.
+- **Rests.** From a new gauge on, a rest takes at least 70 minutes, or an hour that ends parked, with no
+  load, charge, gap, guess or maybe-charged time. The voltage only overrules a running count at a rest,
+  or at the first reading off charge after maybe-charged time, and then only to rely on more charge. A
+  level that's unknown is guessed from the voltage without a rest.
 - **Learning.** From a new gauge on, the capacity only changes at a rest that's 40% or more from one
-  that the gauge reported within the last day, with no gap and no reading below 10 °C at either or
-  between them. The new figure follows from the charge that the readings moved between the two.
+  that the gauge reported within the last day, parked time included. There's no gap, no maybe-charged
+  time and no reading below 10 °C at either or between them. The new figure follows from the charge
+  that the readings moved between the two.
+- **Time off.** A report never lengthens the range or changes the count or the capacity, and one of no
+  time changes nothing. Splitting it into several of the same kind, with or without restarts among
+  them, changes no percentage, range, warning, saved byte or later result.
 - **Charging.** From a new gauge on, the kept charge moves with the count, but stops at the capacity.
   So what's counted past full is left out, and what's put back after a drive counts. Charge going in
   never leaves the range relying on more than the capacity less the allowance for ageing. It adds the
   sensors' errors to the doubt, and beyond that just what this limit needs.
 - **The percentage** is the kept charge's share of the capacity, rounded down and never below 0. There's
-  none just when the level is unknown. The level becomes unknown once the gaps since the last guess or
-  rest could have used over 15% of the capacity.
+  none just when the level is unknown. The level becomes unknown once the gaps and time off since the
+  voltage last gave it could have used over 15% of the capacity.
 - **The range** is exactly the formula above, with the stranded charge read off the cold curve at the
   colder of the pack and the air. The consumption is the highest of the two running averages and level
   ground's. An unknown level or air below -40 °C gives no range, and neither colder air nor a gap
@@ -157,13 +220,13 @@ proved.stet and proofs/.
   the charge that's relied on, even if the count had run past full.
 - **Wear.** `wear()` follows the table above exactly. That the learned capacity is near the real one
   is only tested.
-- **Restoring.** A restored gauge says the same as the saved one to any run of readings and gaps, and
-  then has the same percentage, ranges, wear and saved bytes. Starting up after time switched off is the
+- **Restoring.** A restored gauge says the same as the saved one to any readings, gaps and time off, and
+  then has the same percentage, ranges, wear and saved bytes. Starting up with `ms_since_saved` is the
   same as staying on and calling `note_gap`. So a restart breaks none of these rules.
 - **Damage.** A copy of the wrong size, with a wrong checksum, or with any one byte changed gives way
   to a fresh gauge.
-- **The tuning changes no answer.** After any readings and gaps, the gauge has given the same results,
-  and shows the same percentage, range and wear, as a plain one that takes each reading in full
+- **The tuning changes no answer.** After any readings, gaps and time off, the gauge has given the same
+  results, and shows the same percentage, range and wear, as a plain one that takes each reading in full
   (plain/plain.stet). That says nothing of whether the plain one's rules are good ones.
 - No reading, air temperature or saved copy can make the gauge panic or allocate.
 
@@ -173,23 +236,27 @@ that they don't panic on any state that a gauge can have.
 
 ## What's only tested
 - That the chair really goes as far as predicted, which depends on the simulation:
-  - over the two-year diaries, two of which have gaps
+  - over the two-year diaries, four of which have gaps or time off
   - on runs to cut-out from -30 °C to 25 °C, with packs worn to 60% (test/hard_cases.stet), and after
     generated weather in which the pack warms or cools on the way (test/any_weather.stet)
   - on runs to cut-out after and through gaps (test/across_gaps.stet). The gauge is switched off,
     asleep or refusing readings while the chair stands, charges or drives, for five seconds to eight
     hours, or is off for two years. If the ground changes in a gap, the range is only checked once
     the gauge has seen 3 km of it, and **can be too long before that**.
+  - on runs to cut-out after 16,000 generated stops and charges with the gauge off, from -30 °C to
+    30 °C (test/any_time_off.stet). There the learned capacity stays within 10% of the real one.
 - That a rest does correct the count, that a good span is learned from, that the corrected level and
   the learned capacity are near the pack's real ones, and that cold does lower the range.
 - That a wasted trickle isn't learned as capacity. After generated days with trickles of 0.2 to 1.4 A,
   a measured capacity is within 15% of the real one, no pack at 55% health is called sound, and one
-  over 60% goes as far as predicted (test/any_charging.stet). NOTES.md says which chargers get past it.
+  over 60% goes as far as predicted (test/any_charging.stet). The limits above say which chargers
+  get past it.
 - That, for generated profiles with sensors as poor as they allow, a learned capacity is within about
   a quarter of the real one.
 - That the running averages follow the going and survive a bad wheel count, that the doubt covers the
-  sensors' errors and the gaps, and that a cold pack waits longer for its rest. The proofs only show
-  that these match the plain gauge's.
+  sensors' errors, the gaps and time off, that a cold pack waits longer for its rest, that a higher guess
+  is taken after maybe-charged time, and that a rest from an unknown level ends no measurement. The
+  proofs only show that these match the plain gauge's.
 - That the saved bytes keep their layout, and are the plain gauge's.
 - That a copy for another profile or version is refused. Damage to several bytes has about one chance
   in four billion of passing the checksum.

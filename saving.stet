@@ -28,7 +28,8 @@ pub fn Gauge.save(self) -> [u8; saved_size] {
   frame.seal(@words())
 }
 
-// Returns exactly the gauge that was saved. If time has passed since then, call `note_gap` next.
+// Returns exactly the gauge that was saved. Report any time since then next, by `note_gap`,
+// `note_parked` or `note_maybe_charged`.
 pub fn Gauge.restore(profile: Profile, saved: [u8]) -> Gauge fails Refusal {
   claim never allocates
   claim never panics
@@ -40,8 +41,9 @@ pub fn Gauge.restore(profile: Profile, saved: [u8]) -> Gauge fails Refusal {
   from_words(profile, figures, words) else fail :damaged
 }
 
-// The usual way to start up. It carries on from a good copy, allowing for the time since that was
-// saved, and otherwise starts again with a cautious gauge.
+// The usual way to start up. It carries on from a good copy, and otherwise starts again with a
+// cautious gauge. `ms_since_saved` is taken as a gap, so leave out any time off that you go on to
+// report.
 pub fn Gauge.restore_or_new(profile: Profile, saved: [u8], ms_since_saved: u64) -> Gauge {
   claim never allocates
   claim never panics
