@@ -3,8 +3,10 @@
 ## Open questions
 - **May the range be shown between a time off and the next reading?** Until that reading, the gauge only
   has the pack's temperature from before it was switched off. If the pack has since got colder than
-  the outdoor air, as in a frozen shed on a mild morning, the range can be too long. The owner's cases
-  ask for a range then, so there is one, and rule 1 has a limit for it that the owner didn't give.
+  the outdoor air, as in a frozen shed on a mild morning, the range can be too long. After a night
+  at -20 °C, a worn pack is promised 4.6 km in air of 10 °C, and goes 0.4. The first reading makes that
+  range 0. The owner's cases ask for a range before that reading, so there is one, and rule 1 has a limit
+  for it that the owner didn't give.
 
 ## Rules that must always hold
 1. The chair goes at least as far as the gauge said, on the kind of ground that it has lately covered.

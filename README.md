@@ -101,7 +101,8 @@ The chair goes at least as far as the gauge said, within these limits:
 - **A switched-off chair draws no more than the profile's drift.**
 - **Time of unknown length is reported as a gap.** So is the time from the last save to switching off.
 - **A reading has been taken since any time off in which the pack got colder than the outdoor air,** as
-  in a frozen shed. Until then the gauge only has the temperature from before.
+  in a frozen shed. Until then the gauge only has the temperature from before. After a night at -20 °C,
+  it promises a worn pack 4.6 km on a mild morning, and the chair manages 0.4.
 - **No charger wastes over a twentieth of the rated capacity an hour (1.5 A in a 30 Ah pack), or floats
   a worn pack below the full voltage.** The gauge doesn't take those for a trickle, so it can learn what
   they waste as capacity. Then the range can be too long, and a worn pack can be called sound.

@@ -123,3 +123,16 @@ test "ten minutes switched off at a shop in frost keeps the range" {
   expect 5_000 < before - 10 <= rig.gauge.range_metres_in(-50) <= before
   expect rig.run_down().is_kept()
 }
+
+// This is the case behind the open question in NOTES.md.
+test "after a night in a frozen shed, the range only holds from the first reading on" {
+  var rig = Rig.trained(0.7, :hills)
+  rig.spend(60, :driving)
+  rig.chair.air_celsius = -20.0
+  rig.switch_off(12 * 60, :standing, each(TimeOff.parked, :maybe_charged))
+  rig.chair.air_celsius = 10.0
+  expect rig.gauge.range_metres_in(100) == 4_631
+  rig.look()
+  run = rig.run_down()
+  expect run.is_kept() and run.went < 400.0
+}
