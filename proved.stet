@@ -172,6 +172,7 @@ pub fn corrects_only_after_rest(pack: Profile, is_new_pack: Bool, events: [Event
     exact = battery.nanocoulombs + flow_of(event)
     count = battery.nanocoulombs
     relied_on = battery.relied_on()
+    proof stays_watched(battery, event, watch)
     outcome = go_through(edit battery, event)
     next = watch.after(event, outcome, pack)
     is_overruled = battery.nanocoulombs != if outcome is some(:taken(_)) { exact } else { count }
@@ -186,6 +187,14 @@ pub fn corrects_only_after_rest(pack: Profile, is_new_pack: Bool, events: [Event
   }
 
   true
+}
+
+proof fn stays_watched(battery: Gauge, event: Event, watch: Watch) {
+  require is_watched(battery.as_plain(), watch)
+
+  claim if plain_step(battery.as_plain(), event) returns step {
+    is_watched(step.0, watch.after(event, step.1, battery.profile))
+  }
 }
 
 spec fn is_watched(model: PlainGauge, watch: Watch) -> Bool {
@@ -212,21 +221,30 @@ pub fn shows_no_stale_level(pack: Profile, is_new_pack: Bool, events: [Event]) -
   for event in events {
     invariant battery.profile == pack and has_missed(battery.as_plain(), unseen)
 
+    proof misses_nothing_else(battery, event, unseen)
     outcome = go_through(edit battery, event)
-    if outcome is some(:taken(:guessed | :corrected | :relearned)) {
-      unseen = 0
-    } else if is_gap(event, outcome) {
-      unseen += i128(length_of(event)) * pack.peak_microamps
-    } else if event is :parked(ms) | :maybe_charged(ms) {
-      unseen += i128(ms) * pack.drift_microamps
-    }
-
+    unseen = unseen_after(unseen, event, outcome, pack)
     if battery.percent() is not none and unseen > battery.capacity_mah * 3_600_000_000 * 15 / 100 {
       return false
     }
   }
 
   true
+}
+
+fn unseen_after(unseen: i128, event: Event, outcome: Outcome?, pack: Profile) -> i128 {
+  if outcome is some(:taken(:guessed | :corrected | :relearned)) { return 0 }
+  if is_gap(event, outcome) { return unseen + i128(length_of(event)) * pack.peak_microamps }
+  if event is :parked(ms) | :maybe_charged(ms) { return unseen + i128(ms) * pack.drift_microamps }
+  unseen
+}
+
+proof fn misses_nothing_else(battery: Gauge, event: Event, unseen: i128) {
+  require has_missed(battery.as_plain(), unseen)
+
+  claim if plain_step(battery.as_plain(), event) returns step {
+    has_missed(step.0, unseen_after(unseen, event, step.1, battery.profile))
+  }
 }
 
 spec fn has_missed(model: PlainGauge, unseen: i128) -> Bool {
