@@ -1,12 +1,11 @@
 # Notes
 
 ## Open questions
-- **May the range be shown between a time off and the next reading?** Until that reading, the gauge only
-  has the pack's temperature from before it was switched off. If the pack has since got colder than
-  the outdoor air, as in a frozen shed on a mild morning, the range can be too long. After a night
-  at -20 °C, a worn pack is promised 4.6 km in air of 10 °C, and goes 0.4. The first reading makes that
-  range 0. The owner's cases ask for a range before that reading, so there is one, and rule 1 has a limit
-  for it that the owner didn't give.
+- **May the capacity be measured across a reading that has no temperature?** The owner asked for it to be
+  taken as if it had the last temperature. But the pack may have got cold since, and that would then be
+  learned as ageing, against rule 4. So the rule is kept: such a reading spoils a measurement, as a cold
+  one does, and a rest that ends with one only corrects the count. A chair whose wire is loose on every
+  trip is never measured, so its allowance for ageing grows.
 
 ## Rules that must always hold
 1. The chair goes at least as far as the gauge said, on the kind of ground that it has lately covered.
@@ -18,7 +17,8 @@
      until a rest, and its capacity until the next measurement, so the range can be far too long.
    - A switched-off chair draws no more than the profile's drift.
    - Time of unknown length is reported as a gap. So is the time from the last save to switching off.
-   - If the pack has got colder than the outdoor air during a time off, it's from the next reading on.
+   - If the pack has got colder than the outdoor air since the last temperature, in a time off or in
+     readings that had none, it's from the next temperature on. The range is still shown until then.
    - No charger wastes over a twentieth of the rated capacity an hour (1.5 A in a 30 Ah pack), or floats
      a worn pack below the full voltage. What those waste can be learned as capacity, so this limits
      rules 9 and 10 too.
@@ -38,8 +38,13 @@
 12. No wait for a rest and no measurement of capacity ever reaches across a gap or maybe-charged time.
 13. Splitting a time off into several reports, or saving and restoring anywhere among them, changes no
     percentage, range, warning or later result.
+14. A missing temperature alone never gets a reading refused, and never loses any counted charge.
+15. If all of my readings have a temperature, the rules for those that have none change no answer.
 
 ## Other rules
+- A reading with no temperature is taken as if it had that of the last accepted reading that had one, or
+  0 °C if there has been none, except in measuring the capacity. So that also sets the pace of a wait. The
+  last temperature lasts through any number of these, and through gaps, time off and restarts.
 - A pack has rested once its current has been quiet for an hour (two below 10 °C, and four below
   -5 °C). Its voltage is then averaged, and corrects the count every ten minutes. Any load, charge,
   gap, guess or maybe-charged time starts the wait again.
@@ -62,10 +67,11 @@
   allowance for ageing. What that takes off is added to the doubt, until the next guess or rest.
 - Only a pack that's exactly full shows 100%, so the sensor's noise can move a standing one to 99%.
 - Capacity is measured between rests that are at least 40% apart and within a day of each other, with
-  no gap, no maybe-charged time and no reading below 10 °C between them. The voltage has to give each
-  level to within 2.5% either way, by the profile's ordinary error, and the profile's drift over that
-  time has to be at most 10% of the charge that moved. Parked time counts towards the day and the
-  drift. A rest from an unknown level can only start a measurement.
+  no gap or maybe-charged time between them. Every reading from the one to the other has to give a
+  temperature of 10 °C or more. The voltage has to give each level to within 2.5% either way, by the
+  profile's ordinary error, and the profile's drift over that time has to be at most 10% of the charge
+  that moved. Parked time counts towards the day and the drift. A rest from an unknown level can only
+  start a measurement.
 - It isn't measured if a trickle of 2.5% of the rated capacity has gone into a full pack since the last
   rest. A trickle is a charger's current of at most a twentieth of the rated capacity an hour. The pack
   is full if the count says so, or the voltage is no more than the profile's error below full.
@@ -80,7 +86,7 @@
   than that. Being pushed isn't counted.
 - A reading is impossible if it covers more than an hour, or has over 500 A, a temperature outside
   -40 °C to 85 °C, a voltage under half of empty or over 110% of full, or a distance that's more than
-  10 m beyond what 72 km/h would cover. Its time counts as a gap.
+  10 m beyond what 72 km/h would cover. Its time counts as a gap, and its temperature isn't kept.
 - A gap is assumed to have drawn the profile's peak current, and time off its drift. Once those come to
   more than 15% of the capacity since the voltage last gave the level, the level is unknown. The learned
   capacity and the consumption are kept.
