@@ -91,6 +91,7 @@ pub type Gauge {
   is_guess_due: Bool = false,
   // What the pack holds when it's full and warm.
   pub readonly capacity_mah: MilliampHours,
+  // The temperature of the last accepted reading that had one.
   pub readonly decicelsius: Decicelsius = 0,
   consumption: Consumption,
   // These three leave out the present stretch, apart from the rest's settling. To read them during
@@ -155,7 +156,7 @@ pub fn Gauge.for_new_pack(profile: Profile) -> Gauge {
 pub fn Gauge.poll(edit self) -> Update fails Fault uses Sensors { @update(Sensors.read()) }
 
 // Takes the next reading. It fails if working sensors couldn't have given that reading, and then
-// treats its time as a gap.
+// treats its time as a gap. If it has no temperature, the last one stands.
 pub inline fn Gauge.update(edit self, reading: Reading) -> Update fails Fault {
   claim never allocates
   claim never panics
@@ -241,6 +242,7 @@ inline fn Gauge.take_if_ordinary(edit self, reading: Reading, may_change_readout
     doubt = max(doubt, @least_doubt_at(count, later_by(@unmeasured_now(), elapsed_ms)))
   }
 
+  if not reading.has_temperature { return none }
   temperature = Int(reading.decicelsius)
   if not (@stretch.least_decicelsius <= temperature <= 850) { return none }
   if not could_travel(reading.millimetres, elapsed_ms) { return none }
@@ -324,7 +326,7 @@ simd fn Gauge.take_unusual(edit self, reading: Reading) -> Update fails Fault {
     return :counted
   }
 
-  sample = checked(reading, @prepared) catch fault {
+  sample = checked(reading, @prepared, last: @decicelsius) catch fault {
     @note_gap(u64(reading.elapsed_ms))
     fail fault
   }
@@ -711,7 +713,7 @@ spec fn is_possible(reading: Reading, profile: Profile) -> Bool {
     and -500_000_000 <= reading.microamps <= 500_000_000
     and profile.rest_millivolts[0] / 2 <= reading.millivolts
     and reading.millivolts <= min(profile.rest_millivolts[10] * 11 / 10, 120_000)
-    and -400 <= reading.decicelsius <= 850
+    and (not reading.has_temperature or -400 <= reading.decicelsius <= 850)
     and reading.millimetres <= 10_000 + 20 * reading.elapsed_ms
 }
 
@@ -739,7 +741,12 @@ internal spec fn Gauge.settling(self) -> Int { @rest.settling + 4 * @rest.parked
 
 // Whether the wait is over before this reading begins.
 spec fn Gauge.has_settled_by(self, reading: Reading) -> Bool {
-  colder = min(@decicelsius, Int(reading.decicelsius))
+  colder = if reading.has_temperature {
+    min(@decicelsius, Int(reading.decicelsius))
+  } else {
+    @decicelsius
+  }
+
   speed = if colder >= 100 { 4 } else if colder >= -50 { 2 } else { 1 }
   @rest.settling + speed * @rest.parked_ms >= rest.settling_needed
 }

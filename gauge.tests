@@ -785,6 +785,102 @@ test "after 180 hours maybe charged the level is unknown, so even a low guess st
   expect gauge.update(at(volts_at(2))) == :guessed and gauge.percent() == 20
 }
 
+// What a program gives while the sensor's wire is loose.
+fn without_temperature(reading: Reading) -> Reading {
+  Reading { ..reading, decicelsius: -999, has_temperature: false }
+}
+
+fn ride() -> Reading {
+  without_temperature(Reading { ..at(half_full, -3_000_000, hour), millimetres: 2_500_000 })
+}
+
+test "a ride with no temperature is counted, at the last one" {
+  var gauge = after_outing()
+  expect gauge.update(ride()) == :counted and gauge.shown() == (50, 7_015)
+  expect gauge.range_metres_in(-50) == 1_315 and gauge.range_metres_in(300) == 7_015
+}
+
+test "a ride that gives an impossible temperature is still refused" {
+  var gauge = after_outing()
+  decicelsius = each(i16(-999), i16.min_value(), i16.max_value())
+  expect gauge.update(Reading { ..ride(), decicelsius, has_temperature: true }) fails :temperature
+  expect gauge.percent() is none and gauge.range_metres() == 0
+}
+
+test "the last temperature lasts through a restart, until the next one" {
+  var gauge = after_outing()
+  _ = gauge.update(Reading { ..at(26_560), decicelsius: 50 })
+  expect gauge.shown() == (60, 6_572)
+  gauge = gauge.restarted()
+  expect gauge.update(ride()) == :counted and gauge.shown() == (50, 4_515)
+  expect gauge.update(at(half_full)) == :counted and gauge.shown() == (50, 7_015)
+}
+
+test "it lasts through gaps, time off and many readings, whatever is in their field for it" {
+  var gauge = after_outing()
+  _ = gauge.update(Reading { ..at(26_560), decicelsius: 50 })
+  gauge.note_gap(day)
+  gauge = gauge.maybe_charged(hour).parked(minute).restarted()
+  for decicelsius in -1_000..1_000 {
+    _ = gauge.update(Reading {
+      ..at(26_560),
+      decicelsius: i16(decicelsius),
+      has_temperature: false,
+    })
+
+    expect gauge.decicelsius == 50 and gauge.percent() == 60
+  }
+}
+
+test "a refused reading's temperature isn't the last one" {
+  var gauge = after_outing()
+  expect gauge.update(Reading { ..at(half_full, -501_000_000), decicelsius: -200 }) fails :current
+  expect gauge.shown() == (60, 9_035)
+  expect gauge.update(ride()) == :counted and gauge.shown() == (50, 6_978)
+}
+
+test "a reading with no temperature is still refused for anything else, and is then a gap" {
+  (reading, fault) = each(
+    (at(half_full, -501_000_000), Fault.current),
+    (at(0), Fault.voltage),
+    (Reading { ..at(half_full), millimetres: 110_001 }, Fault.distance),
+  )
+
+  var gauge = after_outing()
+  expect gauge.outcome_of(without_temperature(reading)) == :refused(fault)
+  expect gauge.shown() == (60, 9_035)
+  expect gauge.update(Reading { ..ride(), elapsed_ms: hour + 1 }) fails :interval
+  expect gauge.percent() is none
+}
+
+test "a look with no temperature makes the guess after maybe-charged time" {
+  var gauge = after_outing().maybe_charged(8 * hour)
+  expect gauge.update(without_temperature(at(29_400))) == :guessed
+  expect gauge.shown() == (100, 14_246)
+}
+
+test "with no temperature yet it's 0 °C, and later readings that have one measure the capacity" {
+  var gauge = Gauge.for_new_pack(lithium_30ah)
+  expect gauge.update(without_temperature(at(29_400))) == :guessed and gauge.shown() == (100, 6_270)
+  gauge = gauge.after_rest(29_400)
+  gauge.hour_at(-12_000, km: 10)
+  expect gauge.shown() == (60, 9_072)
+  gauge.note_parked(hour)
+  expect gauge.update(at(half_full)) == :relearned
+  expect gauge.capacity_mah == 24_000 and gauge.shown() == (50, 5_208)
+}
+
+test "with no temperature, a wait goes at the pace for the last one, switched on or parked" {
+  (decicelsius, hours) = each((100, 1), (99, 2), (-51, 4))
+  var gauge = started_at(half_full)
+  _ = gauge.update(Reading { ..at(half_full, -9_000_000), decicelsius: i16(decicelsius) })
+  look = without_temperature(at(27_180, 0, minute))
+  var early = gauge.parked(u64(hours * hour - 1)), late = gauge.parked(u64(hours * hour))
+  expect early.update(look) == :counted and late.update(look) == :corrected
+  for _ in 0..60 * hours + 9 { expect gauge.update(look) == :counted }
+  expect gauge.update(look) == :corrected and gauge.percent() == 70
+}
+
 // A gauge in the middle of a span, a leg and a rest's window, so that all of its state is in use.
 fn busy_gauge() -> Gauge {
   var gauge = rested_at(10)

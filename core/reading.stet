@@ -12,6 +12,8 @@ pub data Reading {
   decicelsius: i16,
   // How far the wheels turned in that time, forwards or backwards.
   millimetres: u32 = 0,
+  // Make this false while the temperature sensor isn't working. Then `decicelsius` is ignored.
+  has_temperature: Bool = true,
 }
 
 // Why a reading was refused.
@@ -36,12 +38,15 @@ pub data Sample {
   millimetres: u32,
 }
 
-pub inline fn checked(reading: Reading, prepared: Prepared) -> Sample fails Fault {
+// A reading that has no temperature is given the last one.
+pub inline fn checked(reading: Reading, prepared: Prepared, last: Decicelsius) -> Sample
+    fails Fault {
   elapsed_ms = Interval.of(reading.elapsed_ms) else fail :interval
   microamps = Microamps.of(reading.microamps) else fail :current
   millivolts = Millivolts.of(reading.millivolts) else fail :voltage
   if not prepared.could_read(millivolts) { fail :voltage }
-  temperature = Decicelsius.of(reading.decicelsius) else fail :temperature
+  decicelsius = if reading.has_temperature { Int(reading.decicelsius) } else { last }
+  temperature = Decicelsius.of(decicelsius) else fail :temperature
   if not could_travel(reading.millimetres, elapsed_ms) { fail :distance }
   Sample { elapsed_ms, microamps, millivolts, temperature, millimetres: reading.millimetres }
 }

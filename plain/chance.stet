@@ -58,6 +58,7 @@ fn run_spell(edit rng: Rng, edit pair: Pair) {
       6 => Reading { ..usual, decicelsius: other.decicelsius }
       7 => Reading { ..usual, millimetres: other.millimetres }
       8 if rng.chance(0.2) => impossible(edit rng, usual, profile)
+      9 if rng.chance(0.2) => Reading { ..usual, has_temperature: not usual.has_temperature }
       else => usual
     }
 
@@ -92,6 +93,7 @@ fn any_reading(edit rng: Rng, profile: Profile) -> Reading {
       else => between(edit rng, 100, 350)
     }),
     millimetres: u32(pick(edit rng, [0, 0, 1, 8_000, 50_000, within(edit rng, 0, furthest)])),
+    has_temperature: rng.chance(0.9),
   }
 }
 

@@ -51,14 +51,15 @@ pub fn PlainGauge.update(edit self, reading: Reading) -> Update fails Fault {
 
   elapsed_ms = Int(reading.elapsed_ms)
   flow = Int(reading.microamps) * elapsed_ms
+  temperature = if reading.has_temperature { Int(reading.decicelsius) } else { @decicelsius }
   was_parked = @parked_ms > 0
   if was_parked {
-    speed = settling_speed(min(@decicelsius, Int(reading.decicelsius)))
+    speed = settling_speed(min(@decicelsius, temperature))
     @settling = min(@settling + speed * @parked_ms, 4 * hour)
     (@parked_ms, @window_ms, @millivolt_ms) = (0, 0, 0)
   }
 
-  @decicelsius = reading.decicelsius
+  @decicelsius = temperature
   @unmeasured_ms = min(@unmeasured_ms + elapsed_ms, longest_unmeasured)
   @fullest = if @decicelsius >= 100 { advanced(@fullest, flow, elapsed_ms) } else { none }
   @emptiest = if @decicelsius >= 100 { advanced(@emptiest, flow, elapsed_ms) } else { none }
@@ -206,7 +207,7 @@ fn fault_in(reading: Reading, profile: Profile) -> Fault? {
   if reading.elapsed_ms > hour { return :interval }
   if Int(reading.microamps).abs() > 500_000_000 { return :current }
   if not (profile.rest_millivolts[0] / 2 <= reading.millivolts <= highest) { return :voltage }
-  if not (-400 <= reading.decicelsius <= 850) { return :temperature }
+  if reading.has_temperature and not (-400 <= reading.decicelsius <= 850) { return :temperature }
   if Int(reading.millimetres) > 10_000 + 20 * Int(reading.elapsed_ms) { return :distance }
   none
 }
