@@ -65,5 +65,6 @@ fn reading_of(sample: Sample) -> Reading {
     millivolts: u32(sample.millivolts),
     decicelsius: i16(sample.temperature),
     millimetres: sample.millimetres,
+    has_temperature: sample.has_temperature,
   }
 }

@@ -186,14 +186,15 @@ pub inline fn Gauge.update(edit self, reading: Reading) -> Update fails Fault {
   // Only a warm rest changes the capacity, and only if an earlier one was 40% or more away.
   claim @capacity_mah == old @capacity_mah or (succeeds and result == :relearned)
   claim if succeeds and result == :relearned {
-    reading.decicelsius >= 100 and (old self).recalls_rest_far_from(@level())
+    not may_be_cold(reading) and (old self).recalls_rest_far_from(@level())
   }
 
   // A pack settles no faster than the clock runs.
   claim @settling() <= (old self).settling() + 4 * reading.elapsed_ms
 
-  // Any cold reading ends a span, so the next measurement starts from a later, warm rest.
-  claim if reading.decicelsius < 100 and succeeds { @recalls_no_rest() }
+  // Any reading that may be cold ends a span, so the next measurement starts from a later, warm
+  // rest.
+  claim if may_be_cold(reading) and succeeds { @recalls_no_rest() }
 
   var update = Update.counted
   totals = @take_if_ordinary(reading, may_change_readout: false) else {
@@ -306,7 +307,7 @@ simd fn Gauge.take_unusual(edit self, reading: Reading) -> Update fails Fault {
   claim if fails Fault(fault) { expected == :refused(fault) }
 
   // These spare `update` a long search.
-  claim if reading.decicelsius < 100 and succeeds { @recalls_no_rest() }
+  claim if may_be_cold(reading) and succeeds { @recalls_no_rest() }
   claim @capacity_mah == old @capacity_mah or (succeeds and result == :relearned)
   spec exact = old @nanocoulombs + reading.microamps * reading.elapsed_ms
   claim if succeeds and result == :counted { @nanocoulombs == exact }
@@ -384,6 +385,7 @@ internal fn Gauge.caught_up(self) -> Gauge {
 inline fn Gauge.take_sample(edit self, sample: Sample) -> Update {
   proved require @is_between_stretches() and @prepared.could_read(sample.millivolts)
   proved require could_travel(sample.millimetres, sample.elapsed_ms)
+  proved require sample.has_temperature or sample.temperature == @decicelsius
 
   claim @as_stored() == (old self).as_stored().after(reading_of(sample))
   claim (old self).as_stored().outcome_of(reading_of(sample)) == :taken(result)
@@ -392,7 +394,10 @@ inline fn Gauge.take_sample(edit self, sample: Sample) -> Update {
   @decicelsius = sample.temperature
   @unmeasured_ms = later_by(@unmeasured_ms, sample.elapsed_ms)
   flow = sample.flow()
-  if @is_warm() { @marks.advance(flow, sample.elapsed_ms) } else { @marks = Marks {} }
+
+  // The pack may have got cold since an earlier temperature, and that mustn't be learned as ageing.
+  is_warm = sample.has_temperature and sample.temperature >= ageing.least_decicelsius
+  if is_warm { @marks.advance(flow, sample.elapsed_ms) } else { @marks = Marks {} }
 
   is_resting = sample.microamps.abs() <= @profile.quiet_microamps
   if not is_resting {
@@ -401,7 +406,7 @@ inline fn Gauge.take_sample(edit self, sample: Sample) -> Update {
     @is_guess_due = false
 
     // One voltage still has the noise that an average would take out.
-    return @correct(sample.millivolts, doubted_millivolts: 2 * @profile.error_millivolts)
+    return @correct(sample.millivolts, doubted_millivolts: 2 * @profile.error_millivolts, is_warm)
   }
 
   if @basis == :unknown or @is_guess_due {
@@ -417,7 +422,7 @@ inline fn Gauge.take_sample(edit self, sample: Sample) -> Update {
       @trickled = min(@trickled + flow, trickle.enough_to_spoil(@profile))
     }
   } else if @rest.extend(sample) is some(millivolts) {
-    return @correct(millivolts, doubted_millivolts: @profile.error_millivolts)
+    return @correct(millivolts, doubted_millivolts: @profile.error_millivolts, is_warm)
   }
 
   count = Nanocoulombs.of(@nanocoulombs + flow) else {
@@ -593,20 +598,26 @@ fn Gauge.guess(edit self, millivolts: Millivolts) -> Bool {
   true
 }
 
-// Sets the count from a rested pack's voltage, which may be too high by `doubted_millivolts`.
-fn Gauge.correct(edit self, millivolts: Millivolts, doubted_millivolts: Int) -> Update {
+// Sets the count from a rested pack's voltage, which may be too high by `doubted_millivolts`. The
+// capacity is only measured if the pack is known to be warm.
+fn Gauge.correct(
+  edit self,
+  millivolts: Millivolts,
+  doubted_millivolts: Int,
+  is_warm: Bool,
+) -> Update {
   require 0 <= doubted_millivolts <= 2 * units.max_millivolts
   proved require @is_between_stretches()
 
   claim result is :corrected | :relearned
   claim (@as_stored(), result)
-    == (old self).as_stored().corrected_at(millivolts, doubted_millivolts)
+    == (old self).as_stored().corrected_at(millivolts, doubted_millivolts, is_warm)
   claim @level() == @profile.level_at(millivolts)
-  claim if result == :relearned { @is_warm() and has_rest_far_from(old @marks, @level()) }
+  claim if result == :relearned { is_warm and has_rest_far_from(old @marks, @level()) }
 
   if @basis == :unknown or @trickled >= trickle.enough_to_spoil(@profile) { @marks = Marks {} }
   (level, error) = @level_and_error(millivolts)
-  can_measure = @is_warm()
+  can_measure = is_warm
     and error <= ageing.most_level_error
     and @profile.level_at(millivolts + @profile.error_millivolts) - level <= ageing.most_level_error
   relearned_mah = if can_measure { @relearn(level) } else { none }
@@ -614,8 +625,6 @@ fn Gauge.correct(edit self, millivolts: Millivolts, doubted_millivolts: Int) -> 
   @set_level(:rested, level, relearned_mah else @capacity_mah, margin)
   if relearned_mah is none { :corrected } else { :relearned }
 }
-
-inline fn Gauge.is_warm(self) -> Bool { @decicelsius >= ageing.least_decicelsius }
 
 // The profile's `level_at` and `level_error_at`, with one search of the curve fewer.
 inline fn Gauge.level_and_error(self, millivolts: Millivolts) -> (Share, Share) {
@@ -734,6 +743,10 @@ spec fn Gauge.is_between_stretches(self) -> Bool { @stretch.allowed_ms == 0 }
 
 spec fn is_quiet(reading: Reading, profile: Profile) -> Bool {
   -profile.quiet_microamps <= reading.microamps <= profile.quiet_microamps
+}
+
+spec fn may_be_cold(reading: Reading) -> Bool {
+  not reading.has_temperature or reading.decicelsius < 100
 }
 
 // This takes parked time at the fastest pace that the next reading could give it.

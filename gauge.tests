@@ -881,6 +881,25 @@ test "with no temperature, a wait goes at the pace for the last one, switched on
   expect gauge.update(look) == :corrected and gauge.percent() == 70
 }
 
+test "a rest with no temperature corrects the count, but neither ends nor starts a measurement" {
+  var gauge = after_outing().parked(hour)
+  expect gauge.update(Reading { ..at(half_full), has_temperature: false }) == :corrected
+  expect gauge.capacity_mah == 30_000 and gauge.shown() == (50, 6_909)
+  gauge.move(12_000, 10)
+  expect gauge.capacity_mah == 30_000
+  gauge.move(-12_000, 5)
+  expect gauge.capacity_mah == 24_000
+}
+
+test "a moment with no temperature spoils a span, even across a restart" {
+  (has_temperature, capacity) = each((false, 30_000), (true, 25_000))
+  var gauge = rested_at(9)
+  _ = gauge.update(Reading { ..at(half_full), has_temperature })
+  gauge = gauge.restarted()
+  gauge.move(-10_000, 5)
+  expect gauge.capacity_mah == capacity
+}
+
 // A gauge in the middle of a span, a leg and a rest's window, so that all of its state is in use.
 fn busy_gauge() -> Gauge {
   var gauge = rested_at(10)
@@ -892,7 +911,14 @@ fn busy_gauge() -> Gauge {
 }
 
 type Tenths = Int where 0 <= it <= 10
-type Step = move(i16, Tenths) | travel(u16, u16) | chill(Decicelsius) | gap(u32) | raw(Reading)
+
+type Step =
+  | move(i16, Tenths)
+  | travel(u16, u16)
+  | chill(Decicelsius)
+  | drop_out(u8)
+  | gap(u32)
+  | raw(Reading)
 
 fn Step.readings(self) -> List<Reading> {
   match self {
@@ -909,6 +935,7 @@ fn Step.readings(self) -> List<Reading> {
       },
     ]
     :chill(temperature) => [Reading { ..at(half_full), decicelsius: i16(temperature) }]
+    :drop_out(minutes) => [without_temperature(at(half_full, 0, u32(minutes % 61) * minute))]
     :gap(elapsed_ms) => [at(0, 0, elapsed_ms)]
     :raw(reading) => [reading]
   }
@@ -1043,9 +1070,11 @@ fn Model.charge_from(self, index: Int) -> Int {
 fn Model.rested_millivolts(self) -> Int? {
   quiet_from = (@history.find_last_where(each => Int(each.microamps).abs() > 150_000) else -1) + 1
   var settled = 0, time = 0, total = 0, mean: Int? = none
-  for each in @history[quiet_from..] {
+  for index in quiet_from..@history.size {
+    each = @history[index]
     mean = none
-    hours_needed = if each.decicelsius < -50 { 4 } else if each.decicelsius < 100 { 2 } else { 1 }
+    last = @history[..index + 1].last_where(past => past.has_temperature) else at(half_full)
+    hours_needed = if last.decicelsius < -50 { 4 } else if last.decicelsius < 100 { 2 } else { 1 }
     if settled < 4 * hour {
       settled += 4 * Int(each.elapsed_ms) / hours_needed
       continue
@@ -1067,7 +1096,7 @@ fn Model.measurements(self, level: Int) -> List<Int> {
   @rests.filter_map(((index, earlier)) => {
     span = @history[index - 1..]
     is_fit = (level - earlier).abs() >= 400_000
-      and span.all(each => each.decicelsius >= 100)
+      and span.all(each => each.has_temperature and each.decicelsius >= 100)
       and span[1..].sum(each => Int(each.elapsed_ms)) <= day
     if is_fit { @charge_from(index) / ((level - earlier) * 3_600) } else { none }
   })

@@ -256,9 +256,13 @@ fn length_of(event: Event) -> Int {
   if event is :gap(ms) { Int(min(ms, 1_200 * 86_400_000)) } else { time_of(event) }
 }
 
-// A cold spell of any length leaves the capacity as it was.
+fn may_be_cold(reading: Reading) -> Bool {
+  not reading.has_temperature or reading.decicelsius < 100
+}
+
+// A cold spell of any length leaves the capacity as it was, even if the sensor drops out in it.
 pub fn go_through_spell(edit battery: Gauge, readings: [Reading]) {
-  claim if readings.all(each => each.decicelsius < 100) {
+  claim if readings.all(each => may_be_cold(each)) {
     battery.capacity_mah == old battery.capacity_mah
   }
 

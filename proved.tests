@@ -10,6 +10,7 @@ fn Step.reading(self) -> Reading {
     microamps: i32(@milliamps) * if @is_quiet { 1 } else { 1_000 },
     millivolts: 21_000 + 32 * u32(@level),
     decicelsius: 100 + i16(@celsius),
+    has_temperature: @minutes < 224,
   }
 }
 
@@ -29,7 +30,7 @@ test "the laws on readings hold" (before: List<Step>, steps: List<Step>) {
   readings = steps.map(step => step.reading())
   var counting = gauge_after(before), cold = copy counting, loaded = copy counting
   _ = count_all(edit counting, readings)
-  go_through_spell(edit cold, readings.filter(each => each.decicelsius < 100))
+  go_through_spell(edit cold, readings.filter(each => may_be_cold(each)))
   load = Reading { ..at_rest(5_000), microamps: -5_000_000 }
   expect is_corrected_after_load(edit loaded, load, readings + List.filled(20, at_rest(300_000)))
 }
@@ -135,7 +136,7 @@ test "the plain gauge that a gauge stands for is the one that took the same read
 }
 
 type Tenths = Int where 0 <= it <= 10
-type Outing = trip(Tenths) | chill | switch_off(u8) | glitch(u8) | park(u8) | plug_in(u8)
+type Outing = trip(Tenths) | chill | drop_out | switch_off(u8) | glitch(u8) | park(u8) | plug_in(u8)
 
 // The trips are those of a pack that holds 25 Ah, so that many of them measure it.
 fn events_of(outings: [Outing]) -> List<Event> {
@@ -151,6 +152,7 @@ fn events_of(outings: [Outing]) -> List<Event> {
         }
       }
       :chill => events.push(:reading(Reading { ..at_rest(1), decicelsius: 99 }))
+      :drop_out => events.push(:reading(Reading { ..at_rest(1), has_temperature: false }))
       :switch_off(ms) => events.push(:gap(ms))
       :park(minutes) => events.push(:parked(u64(minutes) * 60_000))
       :plug_in(ms) => events.push(:maybe_charged(ms))

@@ -36,6 +36,8 @@ pub data Sample {
   millivolts: Millivolts,
   temperature: Decicelsius,
   millimetres: u32,
+  // If this is false, the temperature is an earlier reading's.
+  has_temperature: Bool,
 }
 
 // A reading that has no temperature is given the last one.
@@ -48,7 +50,14 @@ pub inline fn checked(reading: Reading, prepared: Prepared, last: Decicelsius) -
   decicelsius = if reading.has_temperature { Int(reading.decicelsius) } else { last }
   temperature = Decicelsius.of(decicelsius) else fail :temperature
   if not could_travel(reading.millimetres, elapsed_ms) { fail :distance }
-  Sample { elapsed_ms, microamps, millivolts, temperature, millimetres: reading.millimetres }
+  Sample {
+    elapsed_ms,
+    microamps,
+    millivolts,
+    temperature,
+    millimetres: reading.millimetres,
+    has_temperature: reading.has_temperature,
+  }
 }
 
 // No chair does 20 m/s. The first ten metres allow for a sensor that counts whole turns of a wheel.

@@ -61,12 +61,13 @@ pub fn PlainGauge.update(edit self, reading: Reading) -> Update fails Fault {
 
   @decicelsius = temperature
   @unmeasured_ms = min(@unmeasured_ms + elapsed_ms, longest_unmeasured)
-  @fullest = if @decicelsius >= 100 { advanced(@fullest, flow, elapsed_ms) } else { none }
-  @emptiest = if @decicelsius >= 100 { advanced(@emptiest, flow, elapsed_ms) } else { none }
+  is_warm = reading.has_temperature and reading.decicelsius >= 100
+  @fullest = if is_warm { advanced(@fullest, flow, elapsed_ms) } else { none }
+  @emptiest = if is_warm { advanced(@emptiest, flow, elapsed_ms) } else { none }
   is_quiet = Int(reading.microamps).abs() <= @profile.quiet_microamps
   if was_parked and @settling == 4 * hour and is_quiet {
     @is_guess_due = false
-    return @correct(reading.millivolts, error: 2 * @profile.error_millivolts)
+    return @correct(reading.millivolts, error: 2 * @profile.error_millivolts, is_warm)
   }
 
   if not is_quiet { (@settling, @window_ms, @millivolt_ms) = (0, 0, 0) }
@@ -93,7 +94,7 @@ pub fn PlainGauge.update(edit self, reading: Reading) -> Update fails Fault {
     if @window_ms >= 600_000 {
       millivolts = @millivolt_ms / @window_ms
       (@window_ms, @millivolt_ms) = (0, 0)
-      return @correct(millivolts, error: @profile.error_millivolts)
+      return @correct(millivolts, error: @profile.error_millivolts, is_warm)
     }
   }
 
@@ -261,14 +262,14 @@ fn PlainGauge.guessed_at(self, millivolts: Int) -> PlainGauge {
   guess
 }
 
-fn PlainGauge.correct(edit self, millivolts: Int, error: Int) -> Update {
+fn PlainGauge.correct(edit self, millivolts: Int, error: Int, is_warm: Bool) -> Update {
   if @basis == :unknown or @trickled >= @spoiling_trickle() {
     @fullest = none
     @emptiest = none
   }
 
   highest = level_at(@profile, millivolts + @profile.error_millivolts)
-  has_relearned = @decicelsius >= 100
+  has_relearned = is_warm
     and level_error_at(@profile, millivolts, @profile.error_millivolts) <= 25_000
     and highest <= level_at(@profile, millivolts) + 25_000
     and @relearn(level_at(@profile, millivolts))
@@ -399,9 +400,14 @@ pub fn PlainGauge.after_maybe_charged(self, milliseconds: u64) -> PlainGauge {
   next
 }
 
-pub fn PlainGauge.corrected_at(self, millivolts: Int, error: Int) -> (PlainGauge, Update) {
+pub fn PlainGauge.corrected_at(
+  self,
+  millivolts: Int,
+  error: Int,
+  is_warm: Bool,
+) -> (PlainGauge, Update) {
   var next = self
-  update = next.correct(millivolts, error)
+  update = next.correct(millivolts, error, is_warm)
   (next, update)
 }
 

@@ -5,8 +5,8 @@ part of proved
 data PastRest { level: Int, clock_ms: Int, charge: Int }
 
 // An onlooker, who sees only what a caller does, lists each warm rest that the gauge reports. It
-// throws the list away at any cold reading, gap or maybe-charged time. Every change of capacity is
-// then one that a rest in the list accounts for.
+// throws the list away at any gap or maybe-charged time, and at any reading that's cold or has no
+// temperature. Every change of capacity is then one that a rest in the list accounts for.
 pub fn learns_only_between_rests(pack: Profile, is_new_pack: Bool, events: [Event]) -> Bool {
   claim result
 
@@ -46,7 +46,7 @@ fn accounts_for(past: PastRest, now: PastRest, old_mah: Int, new_mah: Int) -> Bo
 }
 
 fn breaks_span(event: Event, outcome: Outcome?) -> Bool {
-  is_cold = event is :reading(reading) and reading.decicelsius < 100
+  is_cold = event is :reading(reading) and may_be_cold(reading)
   is_gap(event, outcome) or may_have_charged(event) or (is_cold and outcome is some(:taken(_)))
 }
 

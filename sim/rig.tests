@@ -124,7 +124,6 @@ test "ten minutes switched off at a shop in frost keeps the range" {
   expect rig.run_down().is_kept()
 }
 
-// This is the case behind the open question in NOTES.md.
 test "after a night in a frozen shed, the range only holds from the first reading on" {
   var rig = Rig.trained(0.7, :hills)
   rig.spend(60, :driving)
@@ -135,4 +134,16 @@ test "after a night in a frozen shed, the range only holds from the first readin
   rig.look()
   run = rig.run_down()
   expect run.is_kept() and run.went < 400.0
+}
+
+// Going by the last temperature, the gauge would learn up to 11% too little, and call the worn pack
+// worn out.
+test "a frost that the temperature sensor misses isn't learned as ageing" {
+  var rig = Rig.trained(each(0.65, 1.0), :town)
+  before = rig.gauge.capacity_mah
+  rig.chair.is_wire_loose = true
+  rig.chair.air_celsius = each(0.0, -10.0, -30.0)
+  while rig.chair.pack.level > 0.5 { rig.spend(1, :driving) }
+  rig.spend(90, :standing)
+  expect rig.gauge.capacity_mah == before and rig.gauge.wear() == :sound
 }
