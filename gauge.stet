@@ -243,10 +243,10 @@ inline fn Gauge.take_if_ordinary(edit self, reading: Reading, may_change_readout
     doubt = max(doubt, @least_doubt_at(count, later_by(@unmeasured_now(), elapsed_ms)))
   }
 
+  if not could_travel(reading.millimetres, elapsed_ms) { return none }
   if not reading.has_temperature { return none }
   temperature = Int(reading.decicelsius)
   if not (@stretch.least_decicelsius <= temperature <= 850) { return none }
-  if not could_travel(reading.millimetres, elapsed_ms) { return none }
 
   if size <= @stretch.settled_microamps {
     if not @prepared.could_read(reading.millivolts) { return none }
