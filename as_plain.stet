@@ -68,3 +68,18 @@ fn reading_of(sample: Sample) -> Reading {
     has_temperature: sample.has_temperature,
   }
 }
+
+// A sample doesn't keep what a reading with no temperature had in that field, but nor does the
+// plain gauge look at it.
+proof fn sample_stands_for(gauge: Gauge, reading: Reading, sample: Sample) {
+  require reading_of(sample)
+    == if reading.has_temperature {
+      reading
+    } else {
+      Reading { ..reading, decicelsius: i16(sample.temperature) }
+    }
+
+  spec model = gauge.as_plain()
+  claim model.after(reading_of(sample)) == model.after(reading)
+  claim model.outcome_of(reading_of(sample)) == model.outcome_of(reading)
+}

@@ -332,6 +332,7 @@ simd fn Gauge.take_unusual(edit self, reading: Reading) -> Update fails Fault {
     fail fault
   }
 
+  proof sample_stands_for(self, reading, sample)
   @end_stretch()
   update = @take_sample(sample)
   @start_stretch()
@@ -387,7 +388,26 @@ inline fn Gauge.take_sample(edit self, sample: Sample) -> Update {
   proved require could_travel(sample.millimetres, sample.elapsed_ms)
   proved require sample.has_temperature or sample.temperature == @decicelsius
 
-  claim @as_stored() == (old self).as_stored().after(reading_of(sample))
+  // These spare `take_unusual` a long search.
+  claim if may_be_cold(reading_of(sample)) { @recalls_no_rest() and result != :relearned }
+  claim @capacity_mah == old @capacity_mah or result == :relearned
+  spec exact = old @nanocoulombs + sample.microamps * sample.elapsed_ms
+  claim if result == :counted { @nanocoulombs == exact }
+  claim if old @basis != :unknown {
+    match result {
+      :counted => @basis == old @basis
+      :corrected | :relearned =>
+        is_quiet(reading_of(sample), @profile) and (old self).has_settled_by(reading_of(sample))
+      :lost => exact.abs() > max_charge
+      :guessed => old @is_guess_due and @relied_on() > (old self).relied_on()
+      :waiting => false
+    }
+  }
+
+  claim @as_stored() == (old self).as_stored().after(reading_of(sample)) by {
+    cases sample.has_temperature
+  }
+
   claim (old self).as_stored().outcome_of(reading_of(sample)) == :taken(result)
 
   has_rested_parked = @rest.end_parking(min(@decicelsius, sample.temperature))
@@ -614,6 +634,8 @@ fn Gauge.correct(
     == (old self).as_stored().corrected_at(millivolts, doubted_millivolts, is_warm)
   claim @level() == @profile.level_at(millivolts)
   claim if result == :relearned { is_warm and has_rest_far_from(old @marks, @level()) }
+  claim @capacity_mah == old @capacity_mah or result == :relearned
+  claim if not is_warm and (old self).recalls_no_rest() { @recalls_no_rest() }
 
   if @basis == :unknown or @trickled >= trickle.enough_to_spoil(@profile) { @marks = Marks {} }
   (level, error) = @level_and_error(millivolts)

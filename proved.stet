@@ -1,10 +1,10 @@
 // Laws that take several calls to state. This file has no "pub module" line, so the package's users
 // can't import it.
-part proofs/learning, proofs/charging, proofs/time_off
+part proofs/learning, proofs/charging, proofs/time_off, proofs/no_temperature
 
 import ./core/frame
 import ./core/profile { colder_strands_more }
-import ./gauge { Gauge, Profile, Reading }
+import ./gauge { Decicelsius, Gauge, Profile, Reading }
 import ./plain/plain { Mark, Outcome, PlainGauge }
 
 // The things that can happen to a running gauge.

@@ -1,5 +1,5 @@
 // Runs each law on real gauges.
-import ./gauge { Decicelsius, lithium_30ah }
+import ./gauge { lithium_30ah }
 import ./plain/plain { PlainGauge }
 
 type Step { elapsed_ms: u16, minutes: u8, milliamps: i16, is_quiet: Bool, celsius: i8, level: u8 }
@@ -170,4 +170,23 @@ test "the laws on rests hold, on runs that do learn" (outings: List<Outing>, is_
   expect 25_000 <= battery.capacity_mah < 25_100
   expect learns_only_between_rests(lithium_30ah, is_new_pack, events_of(first + outings))
   expect corrects_only_after_rest(lithium_30ah, is_new_pack, events_of(first + outings))
+}
+
+test "the laws on a missing temperature hold" (
+  outings: List<Outing>,
+  steps: List<Step>,
+  real: Decicelsius,
+) {
+  first: List<Outing> = [:trip(9), :trip(4)]
+  events = events_of(first + outings) + steps.map(step => step.event())
+  expect keeps_last_temperature(lithium_30ah, false, events)
+
+  var battery = Gauge.new(lithium_30ah)
+  for event in events {
+    if event is :reading(reading) {
+      expect takes_last_temperature(battery, reading) and loses_no_reading(battery, reading, real)
+    }
+
+    _ = go_through(edit battery, event)
+  }
 }

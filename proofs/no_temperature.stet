@@ -1,0 +1,100 @@
+// The laws on readings that have no temperature.
+part of proved
+
+// The gauge's temperature is always that of the last accepted reading that had one, or 0 °C if
+// there has been none. With `restores_exactly`, that covers restarts too.
+pub fn keeps_last_temperature(pack: Profile, is_new_pack: Bool, events: [Event]) -> Bool {
+  claim result
+
+  var battery = started(pack, is_new_pack), last = 0
+  for event in events {
+    invariant battery.decicelsius == last
+
+    outcome = go_through(edit battery, event)
+    if event is :reading(reading) and reading.has_temperature and outcome is some(:taken(_)) {
+      last = Int(reading.decicelsius)
+    }
+
+    if battery.decicelsius != last { return false }
+  }
+
+  true
+}
+
+// A reading with no temperature does just what it would with the last one, except that it measures
+// nothing, and leaves no rest to measure from.
+pub fn takes_last_temperature(battery: Gauge, reading: Reading) -> Bool {
+  claim result
+
+  proof plain_takes_last_temperature(battery, reading)
+  var missing = battery, given = battery
+  outcome = go_through(edit missing, :reading(Reading { ..reading, has_temperature: false }))
+  expected = go_through(edit given, :reading(with_temperature(reading, battery.decicelsius)))
+  if expected is some(:taken(:relearned)) {
+    return outcome is some(:taken(:corrected)) and missing.capacity_mah == battery.capacity_mah
+  }
+
+  model = if outcome is some(:taken(_)) {
+    without_rests(given.as_plain())
+  } else {
+    given.as_plain()
+  }
+
+  outcome == expected and missing.as_plain() == model
+}
+
+proof fn plain_takes_last_temperature(battery: Gauge, reading: Reading) {
+  spec model = battery.as_plain()
+  spec without = Event.reading(Reading { ..reading, has_temperature: false })
+  spec with_last = Event.reading(with_temperature(reading, battery.decicelsius))
+  claim if plain_step(model, without) returns missing
+      and plain_step(model, with_last) returns given {
+    match given.1 {
+      some(:taken(:relearned)) =>
+        missing.1 is some(:taken(:corrected)) and missing.0.capacity_mah == model.capacity_mah
+      some(:refused(_)) => missing == given
+      else => missing.1 == given.1
+    }
+  }
+
+  claim if plain_step(model, without) returns missing
+      and plain_step(model, with_last) returns given {
+    if given.1 is some(:taken(:waiting | :guessed | :counted | :lost)) {
+      missing.0 == without_rests(given.0)
+    }
+  }
+
+  claim if plain_step(model, without) returns missing
+      and plain_step(model, with_last) returns given {
+    if given.1 is some(:taken(:corrected)) { missing.0 == without_rests(given.0) }
+  }
+}
+
+fn without_rests(model: PlainGauge) -> PlainGauge {
+  PlainGauge { ..model, fullest: none, emptiest: none }
+}
+
+// Whatever the pack's real temperature was, the rider isn't left without a reading for want of it.
+// It's only refused for a fault that it would have had anyway. A running count takes all of its
+// charge, unless it's quiet and ends a rest, a guess relies on more, or no pack could hold that.
+pub fn loses_no_reading(battery: Gauge, reading: Reading, real: Decicelsius) -> Bool {
+  claim result
+
+  var missing = battery, given = battery
+  outcome = go_through(edit missing, :reading(Reading { ..reading, has_temperature: false }))
+  expected = go_through(edit given, :reading(with_temperature(reading, real)))
+  if outcome is some(:refused(_)) or expected is some(:refused(_)) { return outcome == expected }
+  if battery.basis == :unknown { return true }
+  exact = battery.nanocoulombs + flow_of(:reading(reading))
+  match outcome {
+    some(:taken(:counted)) => missing.nanocoulombs == exact and missing.percent() is not none
+    some(:taken(:corrected)) => Int(reading.microamps).abs() <= battery.profile.quiet_microamps
+    some(:taken(:guessed)) => missing.relied_on() > battery.relied_on()
+    some(:taken(:lost)) => exact.abs() > 2_000_000 * 3_600_000_000
+    else => false
+  }
+}
+
+fn with_temperature(reading: Reading, temperature: Decicelsius) -> Reading {
+  Reading { ..reading, decicelsius: i16(temperature), has_temperature: true }
+}
