@@ -999,6 +999,18 @@ test "a copy from before the surplus was kept restores, with its excess left out
   expect gauge.nanocoulombs == 36_900 * nanocoulombs_per_mah
 }
 
+test "a copy from before a temperature could be missing restores, with its last one" {
+  // That gauge saved this after the outing, and a look at 5 °C.
+  saved = frame.seal([
+    1_535_039_070_567, 2_079_141_194, 2, 64_800_000_000_000, 1_768_553_000_000, 30_000, 50,
+    14_405_000, 10_000, 0, 0, -1, 0, 0, -1, 0, 0, 4_320_000_000, 4_320_000_000, 0, 0,
+  ])
+
+  expect saved.load_le32(168) == 1_053_695_824
+  var gauge = Gauge.restore(lithium_30ah, saved)
+  expect gauge.update(ride()) == :counted and gauge.shown() == (50, 4_515)
+}
+
 test "a copy with one or two flipped bits is refused" {
   saved = busy_gauge().save()
   for first in 0..8 * saved_size {

@@ -147,3 +147,17 @@ test "a frost that the temperature sensor misses isn't learned as ageing" {
   rig.spend(90, :standing)
   expect rig.gauge.capacity_mah == before and rig.gauge.wear() == :sound
 }
+
+test "after a frozen night with the wire loose, the range only holds from the next temperature on" {
+  var rig = Rig.trained(0.7, :hills)
+  rig.spend(60, :driving)
+  rig.chair.is_wire_loose = true
+  rig.chair.air_celsius = -20.0
+  rig.spend(12 * 60, :standing)
+  rig.chair.air_celsius = 10.0
+  expect rig.gauge.range_metres_in(100) == 4_601
+  rig.chair.is_wire_loose = false
+  rig.look()
+  run = rig.run_down()
+  expect run.is_kept() and run.went < 400.0
+}

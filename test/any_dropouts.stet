@@ -1,0 +1,80 @@
+// Takes the chair through generated drives, stops and charges in any weather, while the temperature
+// sensor's wire comes and goes. After each spell, it holds the range, the learned capacity and the
+// wear against the real pack's.
+import random { Rng }
+import ../sim/chair { Ground }
+import ../sim/rig { Rig }
+
+const histories = 50
+const spells = 16
+
+fn main() -> u8 {
+  var rng = random.new(1), broken = 0, runs = 0, measured = 0
+  for health in [0.55, 0.62, 0.7, 0.8, 1.0] {
+    for ground in Ground.all {
+      trained = Rig.trained(health, ground)
+      for history in 0..histories {
+        var rig = copy trained
+        for spell in 0..spells {
+          old_mah = rig.gauge.capacity_mah
+          go_through_spell(edit rig, edit rng)
+          runs += 1
+          if rig.gauge.capacity_mah != old_mah { measured += 1 }
+          if fault_in(rig, health, edit rng) is some(fault) {
+            Log.line("health {health}, {ground.name}, history {history}, spell {spell}: {fault}")
+            broken += 1
+          }
+        }
+      }
+    }
+  }
+
+  // A gauge that never measured again after a dropout would learn nothing wrong.
+  if measured < runs / 100 { panic("of {runs} spells, only {measured} measured the pack") }
+  if broken == 0 { 0 } else { 1 }
+}
+
+// A drive or a charge, and then a stop. The weather and the wire may change before either.
+fn go_through_spell(edit rig: Rig, edit rng: Rng) {
+  change_conditions(edit rig, edit rng)
+  if rng.chance(rig.chair.pack.level.clamp(0.0, 1.0)) {
+    rig.spend(rng.below(150), :driving)
+  } else {
+    rig.spend(rng.below(360), :charging)
+  }
+
+  change_conditions(edit rig, edit rng)
+  if rng.chance(0.5) {
+    rig.spend(rng.below(300), :standing)
+  } else {
+    rig.switch_off(rng.below(300), :standing, :parked)
+    rig.look()
+  }
+}
+
+fn change_conditions(edit rig: Rig, edit rng: Rng) {
+  if rng.chance(0.4) { rig.chair.is_wire_loose = rng.chance(0.5) }
+  if rng.chance(0.4) {
+    rig.chair.air_celsius = if rng.chance(0.5) { 20.0 } else { any_celsius(edit rng) }
+  }
+}
+
+fn any_celsius(edit rng: Rng) -> F64 { -30.0 + 60.0 * rng.float() }
+
+fn fault_in(rig: Rig, health: F64, edit rng: Rng) -> Text? {
+  if rig.gauge.percent() is none { return "the level was unknown" }
+  if health < 0.6 and rig.gauge.wear() == :sound { return "it was called sound" }
+  learned_share = F64(rig.gauge.capacity_mah) / (1_000.0 * rig.chair.pack.capacity_amp_hours)
+  if (learned_share - 1.0).abs() > 0.05 { return "it learned {rig.gauge.capacity_mah} mAh" }
+
+  // If the pack is colder than the air, the range only holds from the next temperature on.
+  var trial = copy rig
+  trial.chair.air_celsius = any_celsius(edit rng)
+  if trial.chair.pack.celsius < trial.chair.air_celsius {
+    trial.chair.is_wire_loose = false
+    trial.look()
+  }
+
+  run = trial.run_down()
+  if health > 0.6 and not run.is_kept() { "{run}" } else { none }
+}
