@@ -6,6 +6,11 @@
   learned as ageing, against rule 4. So the rule is kept: such a reading spoils a measurement, as a cold
   one does, and a rest that ends with one only corrects the count. A chair whose wire is loose on every
   trip is never measured, so its allowance for ageing grows.
+- **Should a rest with no temperature wait the full four hours?** As the owner asked, it goes at the pace
+  for the last temperature, so rule 3's rest is judged by that. A pack that has since got cold is then
+  corrected before it has settled. After a drive at -20 °C, a half-full pack shows 46% at the first
+  correction, and 48% four hours later. Such a rest measures nothing, and no range in the tests was too
+  long for it.
 
 ## Rules that must always hold
 1. The chair goes at least as far as the gauge said, on the kind of ground that it has lately covered.

@@ -87,6 +87,31 @@ fn main() {
 - Here `ms_since_saved` is only the time from the last save to switching off. It's a gap, so any at all
   spoils a measurement of the capacity.
 
+## When the temperature sensor drops out
+Give the reading `has_temperature: false`, and its `decicelsius` is ignored. A provider of `Sensors` can
+do the same. Without that, an impossible temperature still gets the reading refused.
+
+```stet
+import chair/gauge { Gauge, Reading, lithium_30ah }
+
+fn main() {
+  var battery = Gauge.for_new_pack(lithium_30ah)
+  look = Reading { elapsed_ms: 5_000, microamps: 0, millivolts: 29_400, decicelsius: 200 }
+  _ = battery.update(look)
+
+  // The wire has worked loose, so the sensor says -99.9 °C.
+  update = battery.update(Reading { ..look, decicelsius: -999, has_temperature: false })
+  Console.print("{update.name}, at {battery.decicelsius / 10} °C")  // counted, at 20 °C
+}
+```
+
+- **The last temperature stands:** that of the last accepted reading that had one, or 0 °C if there has
+  been none. It lasts through any number of these readings, and through gaps, time off and restarts.
+- The reading's charge and distance count, it can make a guess or end a rest, and it isn't a gap. It's
+  still refused if anything else in it is impossible.
+- **It spoils a measurement of the capacity,** as a cold reading does. The pack may have got cold since
+  the last temperature, and that would be learned as ageing.
+
 ## When the range can be relied on
 The chair goes at least as far as the gauge said, within these limits:
 
@@ -100,9 +125,10 @@ The chair goes at least as far as the gauge said, within these limits:
   of two minutes, the gauge promises 17.5 km and the chair manages 6.0.
 - **A switched-off chair draws no more than the profile's drift.**
 - **Time of unknown length is reported as a gap.** So is the time from the last save to switching off.
-- **A reading has been taken since any time off in which the pack got colder than the outdoor air,** as
-  in a frozen shed. Until then the gauge only has the temperature from before. After a night at -20 °C,
-  it promises a worn pack 4.6 km on a mild morning, and the chair manages 0.4.
+- **The pack hasn't got colder than the outdoor air since the last temperature,** as it can in a frozen
+  shed, during a time off or readings that have none. If it has, the range can be too long until the
+  next temperature. After a night at -20 °C, the gauge promises a worn pack 4.6 km on a mild morning,
+  and the chair manages 0.4.
 - **No charger wastes over a twentieth of the rated capacity an hour (1.5 A in a 30 Ah pack), or floats
   a worn pack below the full voltage.** The gauge doesn't take those for a trickle, so it can learn what
   they waste as capacity. Then the range can be too long, and a worn pack can be called sound.
@@ -117,8 +143,8 @@ The chair goes at least as far as the gauge said, within these limits:
 | `needs_measuring` | It's that low once the allowance for unmeasured ageing, 1% a month, comes off. `Gauge.new` starts here. | Get the capacity measured. Until then, stay well inside the range. |
 | `sound` | Otherwise. | Nothing. |
 
-To get the capacity measured, do all of this within a day, with the pack at 10 °C or more. Any gap or
-maybe-charged time spoils it. With the gauge left on:
+To get the capacity measured, do all of this within a day, with the pack at 10 °C or more. Any gap,
+maybe-charged time or reading with no temperature spoils it. With the gauge left on:
 
 1. Charge the pack, unplug the charger, and let the chair stand for an hour and a half.
 2. Drive a few kilometres close to home, and let the chair stand for another hour and a half.
@@ -161,6 +187,7 @@ took 36 ns on the same readings.
   catch up later (core/stretch.stet). A full pack's readings took 16 to 18 ns, since they pass full
   or change the percentage. Those that finish a leg, a stretch or a rest took 25 to 53 ns.
 - Between maybe-charged time and its guess, readings on charge are taken in full, at about 20 ns each.
+- So is every reading that has no temperature. The benchmark took 40 ns a reading with only those.
 - The percentage and the range need no division (core/readout.stet, core/prepared.stet). Give a cold
   curve's points to 0.01% or coarser, since a finer curve took 1.7 times as long.
 
@@ -202,8 +229,12 @@ proved.stet and proofs/.
   level that's unknown is guessed from the voltage without a rest.
 - **Learning.** From a new gauge on, the capacity only changes at a rest that's 40% or more from one
   that the gauge reported within the last day, parked time included. There's no gap, no maybe-charged
-  time and no reading below 10 °C at either or between them. The new figure follows from the charge
-  that the readings moved between the two.
+  time, and no reading that's below 10 °C or has no temperature, at either or between them. The new
+  figure follows from the charge that the readings moved between the two.
+- **A missing temperature.** From a new gauge on, its temperature is that of the last accepted reading
+  that had one, or else 0 °C. A reading with none does just what it would with that one, except that
+  it measures no capacity and leaves no rest to measure from. It's refused just when it would be with
+  any possible temperature, and for the same reason. Otherwise it's counted as above.
 - **Time off.** A report never lengthens the range or changes the count or the capacity, and one of no
   time changes nothing. Splitting it into several of the same kind, with or without restarts among
   them, changes no percentage, range, warning, saved byte or later result.
@@ -246,6 +277,8 @@ that they don't panic on any state that a gauge can have.
     the gauge has seen 3 km of it, and **can be too long before that**.
   - on runs to cut-out after 16,000 generated stops and charges with the gauge off, from -30 °C to
     30 °C (test/any_time_off.stet). There the learned capacity stays within 10% of the real one.
+  - on runs to cut-out after 16,000 generated spells in which the temperature sensor comes and goes,
+    from -30 °C to 30 °C (test/any_dropouts.stet). There it stays within 5%.
 - That a rest does correct the count, that a good span is learned from, that the corrected level and
   the learned capacity are near the pack's real ones, and that cold does lower the range.
 - That a wasted trickle isn't learned as capacity. After generated days with trickles of 0.2 to 1.4 A,
