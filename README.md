@@ -216,8 +216,9 @@ Each rider sets off 2,920 times in two years. These are the predictions as share
 Nobody is stranded. The profile and the reserve have only been tuned on this simulation.
 
 ## What's proved
-These hold for every profile and every reading. The claims are in gauge.stet, saving.stet,
-proved.stet and proofs/.
+These hold for every profile and every reading. They're about the gauge's own figures: that those match
+the real pack, and that the chair goes as far as predicted, is only tested. The claims are in
+gauge.stet, saving.stet, proved.stet and proofs/.
 
 - **Counting.** A counted reading moves the count by exactly its current times its time, and so does
   any run of them. A running count takes every possible reading that way, unless a rested pack
@@ -225,12 +226,12 @@ proved.stet and proofs/.
   readings are refused.
 - **Rests.** From a new gauge on, a rest takes at least 70 minutes, or an hour that ends parked, with no
   load, charge, gap, guess or maybe-charged time. The voltage only overrules a running count at a rest,
-  or at the first reading off charge after maybe-charged time, and then only to rely on more charge. A
-  level that's unknown is guessed from the voltage without a rest.
-- **Learning.** From a new gauge on, the capacity only changes at a rest that's 40% or more from one
-  that the gauge reported within the last day, parked time included. There's no gap, no maybe-charged
-  time, and no reading that's below 10 °C or has no temperature, at either or between them. The new
-  figure follows from the charge that the readings moved between the two.
+  or by one guess after maybe-charged time. That guess is at the first reading off charge, and has to
+  rely on more charge than the count did. An unknown level has no count, so a guess at it needs no rest.
+- **Learning.** From a new gauge on, the capacity is only measured between two rests whose levels are
+  40% or more apart, and that are within a day, parked time included. From the one to the other there's
+  no gap or maybe-charged time, and every reading gives a temperature of 10 °C or more. The new figure
+  follows from the charge that the readings moved, even if a full pack wasted some of it.
 - **A missing temperature.** From a new gauge on, its temperature is that of the last accepted reading
   that had one, or else 0 °C. A reading with none does just what it would with that one, except that
   it measures no capacity and leaves no rest to measure from. It's refused just when it would be with
@@ -243,15 +244,16 @@ proved.stet and proofs/.
   never leaves the range relying on more than the capacity less the allowance for ageing. It adds the
   sensors' errors to the doubt, and beyond that just what this limit needs.
 - **The percentage** is the kept charge's share of the capacity, rounded down and never below 0. There's
-  none just when the level is unknown. The level becomes unknown once the gaps and time off since the
-  voltage last gave it could have used over 15% of the capacity.
+  none just when the level is unknown. None is shown once the gaps and time off since the voltage last
+  gave the level could have used over 15% of the capacity. That a shorter time keeps it is only tested.
 - **The range** is exactly the formula above, with the stranded charge read off the cold curve at the
   colder of the pack and the air. The consumption is the highest of the two running averages and level
   ground's. An unknown level or air below -40 °C gives no range, and neither colder air nor a gap
   gives a longer one, though the guess that follows a gap may. All that a counted load draws comes off
   the charge that's relied on, even if the count had run past full.
-- **Wear.** `wear()` follows the table above exactly. That the learned capacity is near the real one
-  is only tested.
+- **Wear.** `wear()` follows the table above exactly, given the learned capacity and the allowance for
+  ageing. Here and under Charging, it's only tested that the allowance grows as time passes, and that
+  only a measurement clears it.
 - **Restoring.** A restored gauge says the same as the saved one to any readings, gaps and time off, and
   then has the same percentage, ranges, wear and saved bytes. Starting up with `ms_since_saved` is the
   same as staying on and calling `note_gap`. So a restart breaks none of these rules.
@@ -283,8 +285,8 @@ that they don't panic on any state that a gauge can have.
   the learned capacity are near the pack's real ones, and that cold does lower the range.
 - That a wasted trickle isn't learned as capacity. After generated days with trickles of 0.2 to 1.4 A,
   a measured capacity is within 15% of the real one, no pack at 55% health is called sound, and one
-  over 60% goes as far as predicted (test/any_charging.stet). The limits above say which chargers
-  get past it.
+  over 60% goes as far as predicted (test/any_charging.stet). Chargers outside the limits above get past
+  it. **So, for now, can a trickle of about 0.1 to 0.15 A, or one that comes in pulses** (REVIEWS.md).
 - That, for generated profiles with sensors as poor as they allow, a learned capacity is within about
   a quarter of the real one.
 - That the running averages follow the going and survive a bad wheel count, that the doubt covers the
