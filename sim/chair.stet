@@ -39,7 +39,7 @@ pub fn Chair.new(pack: Pack, bias: Bias = flattering, seed: Int = 1) -> Chair {
 }
 
 // Each of the next four methods takes one step.
-pub fn Chair.stand(edit self) { @pack.step(-standby_amps, @air_celsius) }
+pub fn Chair.stand(edit self, amps: F64 = standby_amps) { @pack.step(-amps, @air_celsius) }
 
 pub fn Chair.trickle(edit self, amps: F64) { @pack.trickle(amps, @air_celsius) }
 

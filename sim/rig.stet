@@ -72,6 +72,14 @@ pub fn Rig.trickle(edit self, minutes: Int, amps: F64 = 0.3) {
   }
 }
 
+// Stands with something switched on, such as a heater.
+pub fn Rig.draw(edit self, minutes: Int, amps: F64) {
+  for _ in 0..minutes * steps_per_minute {
+    @chair.stand(amps)
+    @poll()
+  }
+}
+
 // Spends some steps that the gauge doesn't see. It stops early and returns false if the chair cuts
 // out.
 pub fn Rig.miss(edit self, steps: Int, activity: Activity, gap: Gap) -> Bool {
