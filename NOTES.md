@@ -17,6 +17,8 @@
    - It's for ground that the gauge has lately seen, by the distance that each reading carries. So it
      doesn't cover ground that was met only during a gap.
    - It's for a pack with over 60% of its rated capacity.
+   - The pack fades no faster than the allowance for ageing grows. It may in storage, or in use that the
+     gauge doesn't see. This limits rule 10 too.
    - It's for the range that's given the outdoor temperature, `range_metres_in`.
    - The caller starts a new gauge when the pack is changed. Otherwise the old pack's level may stand
      until a rest, and its capacity until the next measurement, so the range can be far too long.
@@ -82,9 +84,10 @@
   is full if the count says so, or the voltage is no more than the profile's error below full.
 - A lower measurement is believed at once, and a higher one a quarter at a time. One that's under 10%
   or over 125% of the rated capacity is ignored.
-- While the capacity goes unmeasured, the range allows for a loss of 1% a month, up to 40%. A fresh
-  gauge allows the full 40%, so it may promise too much for a pack that's worse than that. The next
-  measurement removes the allowance.
+- For the allowance for ageing, a month is 30 days, and use is what's drawn in readings that are more
+  than quiet, whether or not the chair moves. Drawing the learned capacity counts as 30 hours, and each
+  reading's part of that is rounded up to a millisecond. Charging, gaps and time off add only their time.
+- A fresh gauge allows the full 40%, so it may promise too much for a pack that's worse than that.
 - Consumption is the higher of two running averages, over about 2 km and 10 km, and never less than
   the profile's figure for level ground. It includes what's drawn while standing, if that's more than
   quiet. A descent counts as easy going, but what it puts back into the pack earns no more credit

@@ -118,6 +118,9 @@ The chair goes at least as far as the gauge said, within these limits:
 - **The ground is like what the gauge has lately seen.** So each reading has to carry its distance.
   The first snow isn't covered, and nor is ground that the chair met only during a gap.
 - **The pack has over 60% of its rated capacity.** `wear()` warns if it may not.
+- **The pack fades no faster than the allowance for ageing grows** (see "Warnings of wear"). One that
+  does, as in storage or in use that the gauge doesn't see, can be promised too much and called sound
+  until it's measured.
 - **The range was given the outdoor temperature,** by `range_metres_in`. `range_metres()` doesn't know
   that a warm pack is about to cool.
 - **You start a new gauge when the pack is changed.** Otherwise the old pack's level may stand until a
@@ -140,8 +143,12 @@ The chair goes at least as far as the gauge said, within these limits:
 | `wear()` | When | What the rider does |
 |-|-|-|
 | `worn_out` | The learned capacity is 60% of the rated one or less. | Replace the pack, and have a new gauge started. Until then, stay well inside the range. |
-| `needs_measuring` | It's that low once the allowance for unmeasured ageing, 1% a month, comes off. `Gauge.new` starts here. | Get the capacity measured. Until then, stay well inside the range. |
+| `needs_measuring` | It's that low once the allowance for ageing comes off. `Gauge.new` starts here. | Get the capacity measured. Until then, stay well inside the range. |
 | `sound` | Otherwise. | Nothing. |
+
+**The allowance for ageing** is for wear that the readings can't show. It grows by 1% of the capacity
+for each month, and by another 1% for each 24 full discharges, which smaller ones add up to. It stops
+at 40%, and a measurement clears it all.
 
 To get the capacity measured, do all of this within a day, with the pack at 10 °C or more. Any gap,
 maybe-charged time or reading with no temperature spoils it. With the gauge left on:

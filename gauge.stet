@@ -7,7 +7,7 @@ pub module
 
 part saving, as_plain
 
-import ./core/ageing { Marks, Unmeasured, later_by, longest_unmeasured, trusted_charge }
+import ./core/ageing { Marks, Unmeasured, later_by, longest_unmeasured, trusted_charge, worn_by }
 import ./core/consumption { Consumption }
 import ./core/prepared { Prepared }
 import ./core/profile
@@ -94,8 +94,8 @@ pub type Gauge {
   // The temperature of the last accepted reading that had one.
   pub readonly decicelsius: Decicelsius = 0,
   consumption: Consumption,
-  // These three leave out the present stretch, apart from the rest's settling. To read them during
-  // one, call `rest_now`, `marks_now` and `unmeasured_now`.
+  // These three leave out the present stretch, apart from the rest's settling and the wear from
+  // use. To read them during one, call `rest_now`, `marks_now` and `unmeasured_now`.
   rest: Rest = Rest {},
   marks: Marks = Marks {},
   unmeasured_ms: Unmeasured = longest_unmeasured,
@@ -114,8 +114,9 @@ pub type Gauge {
     or (@basis != :unknown and @stretch.suits(@rest, @marks, @profile.quiet_microamps))
   claim @stretch.allowed_ms == 0 or not @is_guess_due
   claim @stretch.allowed_ms == 0 or @stretch.could_reach(@nanocoulombs)
+  claim @stretch.allowed_ms == 0 or @unmeasured_ms <= @stretch.most_unmeasured_ms
   claim @stretch.allowed_ms == 0
-    or @stretch.least_trusted == trusted_in_an_hour(@capacity_mah, @unmeasured_ms)
+    or @stretch.least_trusted == trusted_in_an_hour(@capacity_mah, @stretch.most_unmeasured_ms)
   claim if @basis == :unknown {
     @band.is_blank()
   } else {
@@ -263,11 +264,15 @@ inline fn Gauge.take_if_ordinary(edit self, reading: Reading, may_change_readout
     if size > @stretch.load_microamps { return none }
     if not consumption.is_on_charger(reading.microamps, reading.millimetres) {
       used = @nanocoulombs - count
+      unmeasured_ms = worn_by(@unmeasured_ms, max(used, 0), @capacity_mah)
+      if unmeasured_ms > @stretch.most_unmeasured_ms { return none }
       if may_change_readout {
         @travel(used, reading.millimetres)
       } else if not @consumption.extend_leg(used, reading.millimetres) {
         return none
       }
+
+      @unmeasured_ms = unmeasured_ms
     } else if @adds_to_trickle(size, reading.millivolts, count) {
       return none
     }
@@ -348,8 +353,15 @@ inline fn Gauge.start_stretch(edit self) {
   if @basis == :unknown or @is_guess_due {
     @stretch = Stretch { first_count: @nanocoulombs }
   } else {
-    least_trusted = trusted_in_an_hour(@capacity_mah, @unmeasured_ms)
-    @stretch = Stretch.new(@nanocoulombs, @rest, @marks, @profile.quiet_microamps, least_trusted)
+    most_unmeasured_ms = later_by(@unmeasured_ms, stretch.most_use_ms)
+    @stretch = Stretch.new(
+      @nanocoulombs,
+      @rest,
+      @marks,
+      @profile.quiet_microamps,
+      most_unmeasured_ms,
+      least_trusted: trusted_in_an_hour(@capacity_mah, most_unmeasured_ms),
+    )
   }
 }
 
@@ -422,6 +434,7 @@ inline fn Gauge.take_sample(edit self, sample: Sample) -> Update {
   is_resting = sample.microamps.abs() <= @profile.quiet_microamps
   if not is_resting {
     @rest = Rest {}
+    @unmeasured_ms = worn_by(@unmeasured_ms, max(-flow, 0), @capacity_mah)
   } else if has_rested_parked {
     @is_guess_due = false
 

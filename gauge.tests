@@ -436,6 +436,45 @@ test "a new pack is sound for 1,200 days, whether they pass in gaps or in readin
   expect gauge.wear() == :needs_measuring
 }
 
+// Draws 30 Ah and puts it back, in two hours and with no rest.
+fn Gauge.cycle(edit self) {
+  @hour_at(-30_000, km: 25)
+  @hour_at(30_000)
+}
+
+test "24 discharges add as much to the allowance as a month does, until a measurement" {
+  var used = rested_at(10), idle = rested_at(10)
+  for _ in 0..24 {
+    used.cycle()
+    used = used.restarted()
+  }
+
+  idle.note_gap(30 * day + 24 * 2 * hour)
+  expect used.after_rest(29_400).doubt == idle.after_rest(29_400).doubt
+  used = used.after_rest(29_400)
+  used.move(-15_000, 5)
+  expect used.unmeasured_now() == 0
+}
+
+test "use and time add up to one allowance, of 40% at the most" {
+  var gauge = rested_at(10)
+
+  // Each cycle comes to 32 hours, and 900 of them to 1,200 days.
+  for _ in 0..899 { gauge.cycle() }
+  expect gauge.wear() == :sound
+  for _ in 0..each(1, 500) { gauge.cycle() }
+  expect gauge.wear() == :needs_measuring
+  expect gauge.after_rest(29_400).doubt == Gauge.new(lithium_30ah).after_rest(29_400).doubt
+}
+
+test "only a load is use, and its share is of the learned capacity" {
+  (milliamps, use_minutes) = each((-2_400, 180), (-160, 12), (-150, 0), (2_400, 0))
+  var gauge = measured_by(-12_000)
+  before = gauge.unmeasured_now()
+  gauge.hour_at(i32(milliamps))
+  expect gauge.unmeasured_now() - before == hour + use_minutes * minute
+}
+
 // A new pack's gauge, after an hour at this current has taken it from full to half full.
 fn measured_by(milliamps: i32) -> Gauge {
   var gauge = Gauge.for_new_pack(lithium_30ah).after_rest(29_400)
@@ -573,7 +612,7 @@ test "half an hour parked only costs the drift, where a gap costs the count" {
   expect parked.shown() == (60, 9_064)
   expect parked.update(at(half_full)) == :counted and parked.shown() == (60, 9_064)
   gauge.note_gap(30 * minute)
-  expect gauge.update(at(half_full)) == :guessed and gauge.shown() == (50, 4_154)
+  expect gauge.update(at(half_full)) == :guessed and gauge.shown() == (50, 4_152)
 }
 
 test "the level is unknown after 180 hours parked, until a look corrects it" {
@@ -582,7 +621,7 @@ test "the level is unknown after 180 hours parked, until a look corrects it" {
   gauge.note_parked(1)
   expect gauge.percent() is none and gauge.range_metres() == 0
   expect gauge.update(at(half_full)) == :corrected
-  expect gauge.capacity_mah == 30_000 and gauge.shown() == (50, 6_884)
+  expect gauge.capacity_mah == 30_000 and gauge.shown() == (50, 6_882)
 }
 
 test "parked time and gaps add to one sum" {
@@ -630,7 +669,7 @@ test "a cold look needs longer parked, and measures nothing" {
   var early = after_outing().parked(hour), late = after_outing().parked(2 * hour)
   expect early.update(look) == :counted and early.shown() == (60, 6_555)
   expect late.update(look) == :corrected
-  expect late.capacity_mah == 30_000 and late.shown() == (50, 4_409)
+  expect late.capacity_mah == 30_000 and late.shown() == (50, 4_407)
 }
 
 test "parked time goes at the pace of the colder reading, before it or after" {
@@ -731,7 +770,7 @@ test "after maybe-charged time there's one guess, which only stands if it relies
   var unchanged = after_outing().maybe_charged(8 * hour), charged = copy unchanged
   expect unchanged.update(at(26_560)) == :counted and unchanged.shown() == (60, 8_939)
   expect unchanged.update(at(29_400)) == :counted and unchanged.shown() == (60, 8_939)
-  expect charged.update(at(29_400)) == :guessed and charged.shown() == (100, 14_246)
+  expect charged.update(at(29_400)) == :guessed and charged.shown() == (100, 14_243)
 }
 
 test "a guess has to beat what the count relied on before the reading, and a tie doesn't" {
@@ -753,7 +792,7 @@ test "a guess that stands starts the wait again, and one that doesn't is part of
 test "a look after a charge and an hour parked corrects the count, in place of the guess" {
   var gauge = after_outing().maybe_charged(8 * hour).parked(hour)
   expect gauge.update(at(29_400)) == :corrected
-  expect gauge.capacity_mah == 30_000 and gauge.shown() == (100, 17_096)
+  expect gauge.capacity_mah == 30_000 and gauge.shown() == (100, 17_093)
   gauge.hour_at(-12_000)
   expect gauge.update(at(29_400)) == :counted
 }
@@ -856,7 +895,7 @@ test "a reading with no temperature is still refused for anything else, and is t
 test "a look with no temperature makes the guess after maybe-charged time" {
   var gauge = after_outing().maybe_charged(8 * hour)
   expect gauge.update(without_temperature(at(29_400))) == :guessed
-  expect gauge.shown() == (100, 14_246)
+  expect gauge.shown() == (100, 14_243)
 }
 
 test "with no temperature yet it's 0 °C, and later readings that have one measure the capacity" {
@@ -884,7 +923,7 @@ test "with no temperature, a wait goes at the pace for the last one, switched on
 test "a rest with no temperature corrects the count, but neither ends nor starts a measurement" {
   var gauge = after_outing().parked(hour)
   expect gauge.update(Reading { ..at(half_full), has_temperature: false }) == :corrected
-  expect gauge.capacity_mah == 30_000 and gauge.shown() == (50, 6_909)
+  expect gauge.capacity_mah == 30_000 and gauge.shown() == (50, 6_907)
   gauge.move(12_000, 10)
   expect gauge.capacity_mah == 30_000
   gauge.move(-12_000, 5)
@@ -1155,5 +1194,5 @@ test "the saved layout stays as it is" {
   }
 
   saved = Gauge { ..busy_gauge(), profile: pinned, prepared: Prepared.new(pinned) }.save()
-  expect crc.crc32(0, saved[..saved_size - 4]) == 992_608_305
+  expect crc.crc32(0, saved[..saved_size - 4]) == 925_140_288
 }

@@ -77,7 +77,8 @@ pub fn revised(capacity: MilliampHours, measured_mah: Int, rated: RatedCapacity)
 }
 
 // A pack goes on ageing while it isn't measured, as when it's only used for short trips. So the
-// gauge allows for a loss of 1% a month since the last measurement, up to 40%.
+// gauge allows for a loss of 1% a month since the last measurement, up to 40%. Use wears it too,
+// and is counted as more of that time.
 pub const longest_unmeasured = 1_200 * day
 pub type Unmeasured = Int where 0 <= it <= longest_unmeasured
 
@@ -86,6 +87,23 @@ pub type Elapsed = Int where 0 <= it <= longest_unmeasured
 
 pub inline fn later_by(unmeasured_ms: Unmeasured, elapsed_ms: Elapsed) -> Unmeasured {
   min(unmeasured_ms + elapsed_ms, longest_unmeasured)
+}
+
+// Drawing the whole capacity ages a pack as much as this does, so 24 discharges cost 1%. Much less
+// would miss the wear of the heaviest use, and more would cost unmeasured riders too much range.
+const hours_per_discharge = 30
+
+// Adds what a load drew. It rounds up, so that short readings can't hide any use.
+pub inline fn worn_by(
+  unmeasured_ms: Unmeasured,
+  drawn: Int,
+  capacity: MilliampHours,
+) -> Unmeasured {
+  require 0 <= drawn <= units.max_charge
+
+  // A mAh is 1,000 µA for an hour, so the hours cancel and this is in milliseconds.
+  use_ms = (drawn * hours_per_discharge).ceil_div(capacity * 1_000)
+  min(unmeasured_ms + use_ms, longest_unmeasured)
 }
 
 pub fn possible_loss(unmeasured_ms: Unmeasured) -> Share {

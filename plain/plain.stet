@@ -61,6 +61,11 @@ pub fn PlainGauge.update(edit self, reading: Reading) -> Update fails Fault {
 
   @decicelsius = temperature
   @unmeasured_ms = min(@unmeasured_ms + elapsed_ms, longest_unmeasured)
+  if reading.microamps < -@profile.quiet_microamps {
+    use_ms = (-flow * 30).ceil_div(@capacity_mah * 1_000)
+    @unmeasured_ms = min(@unmeasured_ms + use_ms, longest_unmeasured)
+  }
+
   is_warm = reading.has_temperature and reading.decicelsius >= 100
   @fullest = if is_warm { advanced(@fullest, flow, elapsed_ms) } else { none }
   @emptiest = if is_warm { advanced(@emptiest, flow, elapsed_ms) } else { none }

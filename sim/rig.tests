@@ -155,7 +155,7 @@ test "after a frozen night with the wire loose, the range only holds from the ne
   rig.chair.air_celsius = -20.0
   rig.spend(12 * 60, :standing)
   rig.chair.air_celsius = 10.0
-  expect rig.gauge.range_metres_in(100) == 4_601
+  expect rig.gauge.range_metres_in(100) == 4_600
   rig.chair.is_wire_loose = false
   rig.look()
   run = rig.run_down()

@@ -18,10 +18,10 @@ fn main() {
       check((diary.missed > 10_000) == has_gaps, "{habits.name}: the gaps weren't as planned")
 
       // A gauge that always said 0 would pass those. One that was off for its charge starts from a
-      // guess, which doubts 15% of the capacity.
+      // guess, which doubts 15% of the capacity, and one that's never measured allows for its use.
       least_percent = match habits.stops {
-        :gap => if habits.is_switched_off { 45 } else { 60 }
-        :maybe_charged => 50
+        :gap => if habits.is_switched_off { 40 } else { 60 }
+        :maybe_charged => 45
         :parked => 55
       }
 
