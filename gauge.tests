@@ -212,6 +212,36 @@ test "past a full count, a trickle isn't learned, but a charge that the pack is 
   expect gauge.capacity_mah == capacity
 }
 
+// Gives this reading, of five seconds, for a number of minutes.
+fn Gauge.spend(edit self, minutes: Int, reading: Reading) {
+  for _ in 0..12 * minutes { _ = @update(reading) }
+}
+
+// A gauge that has seen a pack of 16,500 mAh rest half full, and then fill.
+fn just_filled() -> Gauge {
+  var gauge = Gauge.new(lithium_30ah)
+  gauge.spend(90, at(half_full))
+  gauge.spend(99, at(28_000, 5_000_000))
+  gauge
+}
+
+test "a weak or pulsed trickle doesn't make a worn-out pack sound" {
+  (hours, usual, pulse) = each((18, 140_000, 160_000), (12, 0, 3_000_000))
+  var gauge = just_filled()
+  for step in 1..=hours * 720 {
+    _ = gauge.update(at(29_400, i32(if step % 12 == 0 { pulse } else { usual })))
+  }
+
+  gauge.spend(90, at(29_400))
+  expect gauge.capacity_mah == 30_000 and gauge.wear() == :needs_measuring
+}
+
+test "with no trickle, that pack is measured" {
+  var gauge = just_filled()
+  gauge.spend(90, at(29_400))
+  expect gauge.capacity_mah == 16_500 and gauge.wear() == :worn_out
+}
+
 test "a cold rest doesn't start a span" {
   var gauge = started_at(volts_at(9))
   _ = gauge.rest_at(volts_at(9), 50)

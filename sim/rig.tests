@@ -81,6 +81,40 @@ test "a trickle before a drive doesn't make a new pack look worn out" {
   expect rig.gauge.capacity_mah > 29_000 and rig.gauge.wear() == :sound
 }
 
+fn Rig.drive_down_to(edit self, level: F64) {
+  while @chair.pack.level > level { @spend(1, :driving) }
+}
+
+test "a weak trickle after a charge doesn't make the range too long" {
+  var rig = Rig.new(Pack.new(health: 0.62), :level)
+  rig.drive_down_to(0.56)
+  rig.spend(90, :standing)
+  rig.spend(1, :charging)
+  while rig.chair.pack.amps > 0.3 { rig.spend(1, :charging) }
+  rig.trickle(18 * 60, amps: 0.105)
+  rig.spend(90, :standing)
+  expect rig.run_down().is_kept()
+}
+
+test "a weak trickle before a drive doesn't make a good pack look worn out" {
+  var rig = Rig.new(Pack.new(health: 0.7), :level)
+  rig.spend(90, :standing)
+  rig.trickle(18 * 60, amps: 0.12)
+  rig.drive_down_to(0.56)
+  rig.spend(90, :standing)
+  expect rig.gauge.wear() != :worn_out
+}
+
+test "an ordinary charge measures the capacity to within 2%" {
+  var rig = Rig.new(Pack.new(health: each(0.62, 0.8, 1.0)), :level)
+  rig.drive_down_to(0.56)
+  rig.spend(90, :standing)
+  rig.spend(360, :charging)
+  rig.spend(90, :standing)
+  learned_share = F64(rig.gauge.capacity_mah) / (1_000.0 * rig.chair.pack.capacity_amp_hours)
+  expect rig.gauge.wear() == :sound and (learned_share - 1.0).abs() < 0.02
+}
+
 test "a rider who follows README.md gets the capacity measured" {
   health = each(0.3, 0.55, 0.65, 1.0)
   var rig = Rig.new(Pack.new(health: health), :town)
