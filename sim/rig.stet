@@ -66,18 +66,18 @@ pub fn Rig.spend(edit self, minutes: Int, activity: Activity) {
 }
 
 pub fn Rig.trickle(edit self, minutes: Int, amps: F64 = 0.3) {
-  for _ in 0..minutes * steps_per_minute {
-    @chair.trickle(amps)
-    @poll()
-  }
+  for _ in 0..minutes * steps_per_minute { @take_current(amps) }
+}
+
+// Takes one step standing, with this current from a trickle charger, or to a load if it's negative.
+pub fn Rig.take_current(edit self, amps: F64) {
+  if amps < 0.0 { @chair.stand(-amps) } else { @chair.trickle(amps) }
+  @poll()
 }
 
 // Stands with something switched on, such as a heater.
 pub fn Rig.draw(edit self, minutes: Int, amps: F64) {
-  for _ in 0..minutes * steps_per_minute {
-    @chair.stand(amps)
-    @poll()
-  }
+  for _ in 0..minutes * steps_per_minute { @take_current(-amps) }
 }
 
 // Spends some steps that the gauge doesn't see. It stops early and returns false if the chair cuts

@@ -4,13 +4,22 @@ import random { Rng }
 import ../gauge { Gauge, lithium_30ah }
 import ../sim/chair { Chair, flattering, gloomy }
 import ../sim/pack { Pack }
-import ../sim/rig { Rig }
+import ../sim/rig { Rig, steps_per_minute }
 
 const histories = 60
 
 type Spell = drive | rest_after_drive | charge | trickle | rest_after_charge
 
+// None of these wastes more than README.md allows a charger to.
+type Charger = steady | weak | pulsed
+
 fn main() -> u8 {
+  var broken = 0
+  for charger in Charger.all { broken += count_faults(charger) }
+  if broken == 0 { 0 } else { 1 }
+}
+
+fn count_faults(charger: Charger) -> Int {
   var rng = random.new(1), broken = 0, measured = 0, runs = 0
   for health in [0.4, 0.55, 0.62, 0.7, 0.8, 1.0] {
     for history in 0..histories {
@@ -23,9 +32,9 @@ fn main() -> u8 {
 
       for day in 0..4 {
         for spell in Spell.all {
-          if rng.chance(0.8) { go_through(edit rig, spell, edit rng) }
+          if rng.chance(0.8) { go_through(edit rig, spell, charger, edit rng) }
           if fault_in(rig, health) is some(fault) {
-            Log.line("health {health}, history {history}, day {day}, {spell}: {fault}")
+            Log.line("{charger}, health {health}, history {history}, day {day}, {spell}: {fault}")
             broken += 1
           }
         }
@@ -38,10 +47,10 @@ fn main() -> u8 {
 
   // A gauge that never learned would have no faults.
   if measured < runs / 2 { panic("only {measured} of {runs} packs were measured") }
-  if broken == 0 { 0 } else { 1 }
+  broken
 }
 
-fn go_through(edit rig: Rig, spell: Spell, edit rng: Rng) {
+fn go_through(edit rig: Rig, spell: Spell, charger: Charger, edit rng: Rng) {
   match spell {
     :drive => {
       lowest = 0.2 + 0.6 * rng.float()
@@ -49,7 +58,26 @@ fn go_through(edit rig: Rig, spell: Spell, edit rng: Rng) {
     }
     :rest_after_drive | :rest_after_charge => rig.spend(90, :standing)
     :charge => rig.spend(rng.below(480), :charging)
-    :trickle => rig.trickle(rng.below(20 * 60) >> rng.below(4), amps: 0.2 + 1.2 * rng.float())
+    :trickle => {
+      minutes = rng.below(20 * 60) >> rng.below(4)
+      match charger {
+        :steady => rig.trickle(minutes, amps: 0.2 + 1.2 * rng.float())
+        :weak => rig.trickle(minutes, amps: 0.05 + 0.15 * rng.float())
+        :pulsed => pulse(edit rig, minutes, edit rng)
+      }
+    }
+  }
+}
+
+// Pulses of up to 8 A and two minutes, which come to between 0.05 and 1.4 A. Between them the
+// charger gives a weak current or none, or the lights draw on the pack.
+fn pulse(edit rig: Rig, minutes: Int, edit rng: Rng) {
+  (amps, mean_amps) = (1.4 + 6.6 * rng.float(), 0.05 + 1.25 * rng.float())
+  between = [0.1, 0.0, -0.01, -0.3][rng.below(4)]
+  width = 1 + (rng.below(24) >> rng.below(4))
+  period = (F64(width) * amps / mean_amps).ceil().to_int() else panic("not a number")
+  for step in 0..minutes * steps_per_minute {
+    rig.take_current(if step % period < width { amps } else { between })
   }
 }
 
