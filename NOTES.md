@@ -26,9 +26,9 @@
    - Time of unknown length is reported as a gap. So is the time from the last save to switching off.
    - If the pack has got colder than the outdoor air since the last temperature, in a time off or in
      readings that had none, it's from the next temperature on. The range is still shown until then.
-   - No charger wastes over a twentieth of the rated capacity an hour (1.5 A in a 30 Ah pack), or floats
-     a worn pack below the full voltage. What those waste can be learned as capacity, so this limits
-     rules 9 and 10 too.
+   - No charger wastes over a twentieth of the rated capacity an hour (1.5 A in a 30 Ah pack), floats
+     a worn pack below the full voltage, or starts on a full pack with a pulse of many minutes. What
+     those waste can be learned as capacity, so this limits rules 9 and 10 too.
 2. Rounding never loses or invents charge, however small the current.
 3. The voltage only overrules a running count once the pack has rested, switched on or parked, or by
    the one guess after maybe-charged time, if that relies on more charge than the count did.
@@ -79,9 +79,14 @@
   profile's ordinary error, and the profile's drift over that time has to be at most 10% of the charge
   that moved. Parked time counts towards the day and the drift. A rest from an unknown level can only
   start a measurement.
-- It isn't measured if a trickle of 2.5% of the rated capacity has gone into a full pack since the last
-  rest. A trickle is a charger's current of at most a twentieth of the rated capacity an hour. The pack
-  is full if the count says so, or the voltage is no more than the profile's error below full.
+- It isn't measured if a steady trickle of 2.5% of the rated capacity has gone into a full pack since the
+  last rest. That's a charger's current that's more than quiet, and at most a twentieth of the rated
+  capacity an hour. The pack is full if the count says so, or the voltage is no more than the profile's
+  error below full.
+- Nor is it if a fitful trickle of 0.5% has. That's what a charger gives a pack that it has already had
+  full since the last rest: each pause that it ends, taken at the whole quiet current, and any stronger
+  current once the first has paused, weakened to a trickle or given way to a load. So topping a pack up
+  twice with no rest between stops a measurement too.
 - A lower measurement is believed at once, and a higher one a quarter at a time. One that's under 10%
   or over 125% of the rated capacity is ignored.
 - For the allowance for ageing, a month is 30 days, and use is what's drawn in readings that are more

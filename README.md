@@ -132,9 +132,13 @@ The chair goes at least as far as the gauge said, within these limits:
   shed, during a time off or readings that have none. If it has, the range can be too long until the
   next temperature. After a night at -20 °C, the gauge promises a worn pack 4.6 km on a mild morning,
   and the chair manages 0.4.
-- **No charger wastes over a twentieth of the rated capacity an hour (1.5 A in a 30 Ah pack), or floats
-  a worn pack below the full voltage.** The gauge doesn't take those for a trickle, so it can learn what
-  they waste as capacity. Then the range can be too long, and a worn pack can be called sound.
+- **The charger is one whose waste the gauge can spot.** A trickle into a full pack stops a measurement,
+  whether it's steady, weak or pulsed. These chargers get past that, so what they waste can be learned as
+  capacity. Then the range can be too long, and a worn pack can be called sound.
+  - One that wastes over a twentieth of the rated capacity an hour (1.5 A in a 30 Ah pack) with no break.
+  - One whose pulses are that strong and last many minutes. The first after each rest looks like the end
+    of an ordinary charge.
+  - One that floats a worn pack below the full voltage.
 
 ## Warnings of wear
 **Under either warning, the range may be too long.** An unmeasured pack at 30% health is promised
@@ -290,10 +294,10 @@ that they don't panic on any state that a gauge can have.
     from -30 °C to 30 °C (test/any_dropouts.stet). There it stays within 5%.
 - That a rest does correct the count, that a good span is learned from, that the corrected level and
   the learned capacity are near the pack's real ones, and that cold does lower the range.
-- That a wasted trickle isn't learned as capacity. After generated days with trickles of 0.2 to 1.4 A,
-  a measured capacity is within 15% of the real one, no pack at 55% health is called sound, and one
-  over 60% goes as far as predicted (test/any_charging.stet). Chargers outside the limits above get past
-  it. **So, for now, can a trickle of about 0.1 to 0.15 A, or one that comes in pulses** (REVIEWS.md).
+- That a wasted trickle isn't learned as capacity. After generated days with trickles of 0.05 to 1.4 A,
+  or pulses of up to 8 A and two minutes, a measured capacity was within 15% of the real one, no pack at
+  55% health was called sound, and those over 60% went as far as predicted (test/any_charging.stet).
+  Chargers outside the limits above get past it.
 - That, for generated profiles with sensors as poor as they allow, a learned capacity is within about
   a quarter of the real one.
 - That the running averages follow the going and survive a bad wheel count, that the doubt covers the

@@ -35,7 +35,9 @@ fn Gauge.plain_with(self, pause: Rest, marks: Marks, unmeasured_ms: Unmeasured) 
     surplus: @surplus,
     doubt: @doubt,
     unseen: @unseen,
-    trickled: @trickled,
+    charge_stage: Int(@trickle.stage),
+    trickled: @trickle.steady,
+    pulsed: @trickle.fitful,
     is_guess_due: @is_guess_due,
     capacity_mah: @capacity_mah,
     decicelsius: @decicelsius,

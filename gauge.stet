@@ -15,7 +15,7 @@ import ./core/reading { Sample, checked, could_travel }
 import ./core/readout { Band, Pace, Surplus }
 import ./core/rest { Rest }
 import ./core/stretch { Stretch }
-import ./core/trickle { Trickled }
+import ./core/trickle { Trickle }
 import ./core/units { charge_in, max_charge, percent, whole }
 
 pub type Reading = reading.Reading
@@ -86,7 +86,7 @@ pub type Gauge {
   // level.
   unseen: Doubt = 0,
   // What has trickled into a full pack in that time.
-  trickled: Trickled = 0,
+  trickle: Trickle = Trickle {},
   // Whether a charger may have run while the gauge was off, and the voltage has yet to be asked.
   is_guess_due: Bool = false,
   // What the pack holds when it's full and warm.
@@ -273,8 +273,10 @@ inline fn Gauge.take_if_ordinary(edit self, reading: Reading, may_change_readout
       }
 
       @unmeasured_ms = unmeasured_ms
-    } else if @adds_to_trickle(size, reading.millivolts, count) {
-      return none
+      @trickle.note_use()
+    } else if @is_full_at(reading.millivolts, count) {
+      if not may_change_readout { return none }
+      @trickle.add(size, elapsed_ms, @rest.quiet_ms(), @profile)
     }
 
     @stretch.left_ms -= elapsed_ms
@@ -432,6 +434,7 @@ inline fn Gauge.take_sample(edit self, sample: Sample) -> Update {
   if is_warm { @marks.advance(flow, sample.elapsed_ms) } else { @marks = Marks {} }
 
   is_resting = sample.microamps.abs() <= @profile.quiet_microamps
+  paused_ms = @rest.quiet_ms()
   if not is_resting {
     @rest = Rest {}
     @unmeasured_ms = worn_by(@unmeasured_ms, max(-flow, 0), @capacity_mah)
@@ -451,8 +454,9 @@ inline fn Gauge.take_sample(edit self, sample: Sample) -> Update {
   if not is_resting {
     if not consumption.is_on_charger(sample.microamps, sample.millimetres) {
       @travel(-flow, sample.millimetres)
-    } else if @adds_to_trickle(sample.microamps, sample.millivolts, @nanocoulombs + flow) {
-      @trickled = min(@trickled + flow, trickle.enough_to_spoil(@profile))
+      @trickle.note_use()
+    } else if @is_full_at(sample.millivolts, @nanocoulombs + flow) {
+      @trickle.add(sample.microamps, sample.elapsed_ms, paused_ms, @profile)
     }
   } else if @rest.extend(sample) is some(millivolts) {
     return @correct(millivolts, doubted_millivolts: @profile.error_millivolts, is_warm)
@@ -650,7 +654,7 @@ fn Gauge.correct(
   claim @capacity_mah == old @capacity_mah or result == :relearned
   claim if not is_warm and (old self).recalls_no_rest() { @recalls_no_rest() }
 
-  if @basis == :unknown or @trickled >= trickle.enough_to_spoil(@profile) { @marks = Marks {} }
+  if @basis == :unknown or @trickle.spoils_span(@profile) { @marks = Marks {} }
   (level, error) = @level_and_error(millivolts)
   can_measure = is_warm
     and error <= ageing.most_level_error
@@ -693,7 +697,7 @@ fn Gauge.set_level(edit self, basis: Basis, level: Share, capacity: MilliampHour
   @surplus = 0
   @doubt = charge_in(doubtful, @capacity_mah)
   @unseen = 0
-  @trickled = 0
+  @trickle = Trickle {}
   @band = band_for(basis, @nanocoulombs, @surplus, @capacity_mah)
 }
 
@@ -735,12 +739,9 @@ inline fn Gauge.least_doubt_at(self, count: Nanocoulombs, unmeasured_ms: Unmeasu
   max(kept - trusted_charge(@capacity_mah, unmeasured_ms), 0)
 }
 
-// Whether a charger's reading is a trickle into a full pack, and the sum of those is still running.
-inline fn Gauge.adds_to_trickle(self, microamps: Int, millivolts: Int, count: Int) -> Bool {
-  microamps <= trickle.most_microamps(@profile)
-    and @trickled < trickle.enough_to_spoil(@profile)
-    and (trickle.is_at_full(millivolts, @profile)
-      or count > @surplus + charge_in(whole, @capacity_mah))
+// Whether a charger's reading goes into a full pack, if it brings the count here.
+inline fn Gauge.is_full_at(self, millivolts: Int, count: Int) -> Bool {
+  trickle.is_at_full(millivolts, @profile) or count > @surplus + charge_in(whole, @capacity_mah)
 }
 
 // At its limit, the doubt already covers any count.

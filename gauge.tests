@@ -242,6 +242,33 @@ test "with no trickle, that pack is measured" {
   expect gauge.capacity_mah == 16_500 and gauge.wear() == :worn_out
 }
 
+test "pulses and pauses of 0.5% spoil one span, even across a restart" {
+  // Half an hour's pause is taken for 75 mAh, and so is 90 s at 3 A.
+  short_by = each(0, 1)
+  var gauge = rested_at(5)
+  _ = gauge.update(at(29_400, 12_000_000, hour))
+  _ = gauge.update(at(29_400, 0, 30 * minute))
+  for elapsed_ms in [45_000, 45_000 - short_by] {
+    gauge = gauge.restarted()
+    _ = gauge.update(at(29_400, 3_000_000, u32(elapsed_ms)))
+  }
+
+  gauge = gauge.restarted().after_rest(29_400)
+  expect (gauge.capacity_mah == 30_000) == (short_by == 0)
+  gauge.move(-12_000, 5)
+  expect gauge.capacity_mah == 24_000
+}
+
+test "a strong current into a full pack is only a pulse once it has stopped or weakened" {
+  (between, is_spoiled) = each((1_500_001, false), (1_500_000, true), (0, true), (-300_000, true))
+  var gauge = rested_at(5)
+  _ = gauge.update(at(29_400, 12_000_000, hour))
+  _ = gauge.update(at(29_400, i32(between)))
+  gauge = gauge.restarted()
+  _ = gauge.update(at(29_400, 3_000_000, 3 * minute))
+  expect (gauge.after_rest(29_400).capacity_mah == 30_000) == is_spoiled
+}
+
 test "a cold rest doesn't start a span" {
   var gauge = started_at(volts_at(9))
   _ = gauge.rest_at(volts_at(9), 50)

@@ -5,6 +5,7 @@ import ./core/ageing { Mark, MarkAge }
 import ./core/consumption { LegDistance, Rate }
 import ./core/frame
 import ./core/rest { Settling, WaitTime, WindowTime }
+import ./core/trickle { Fitful, Stage, Steady }
 
 pub const saved_size = 172
 
@@ -61,12 +62,16 @@ const basis_codes = 4
 // The surplus shares the temperature's word in the same way. Temperatures run from -400 to 850.
 const temperature_codes = 1_251
 
-// And what has trickled shares the word of the leg's distance.
+// The steady trickle shares the word of the leg's distance, and the fitful one the capacity's.
 const leg_codes = 100_000
+const capacity_codes = 1_000_001
 
 // The parked time shares the settling's, and whether a guess is due shares the window's.
 const settling_codes = rest.settling_needed + 1
 const window_codes = rest.window
+
+// The trickle's stage shares the word of the window's voltage.
+const millivolt_codes = rest.window * units.max_millivolts
 
 fn Gauge.words(self) -> frame.Words {
   marks = @marks_now()
@@ -79,12 +84,12 @@ fn Gauge.words(self) -> frame.Words {
     Int(@basis) + basis_codes * @unseen,
     @nanocoulombs,
     @doubt,
-    @capacity_mah,
+    @capacity_mah + capacity_codes * @trickle.fitful,
     @decicelsius + temperature_codes * @surplus,
     @unmeasured_now(),
     pause.settling + settling_codes * pause.parked_ms,
     pause.window_ms + if @is_guess_due { window_codes } else { 0 },
-    pause.millivolt_ms,
+    pause.millivolt_ms + millivolt_codes * Int(@trickle.stage),
     fullest.0,
     fullest.1,
     fullest.2,
@@ -94,7 +99,7 @@ fn Gauge.words(self) -> frame.Words {
     @consumption.short,
     @consumption.long,
     @consumption.leg_used,
-    @consumption.leg_mm + leg_codes * @trickled,
+    @consumption.leg_mm + leg_codes * @trickle.steady,
   ]
 }
 
@@ -104,7 +109,7 @@ fn from_words(profile: Profile, figures: Prepared, words: frame.Words) -> Gauge?
 
   is_guess_due = words[9] >= window_codes
   window_ms = try WindowTime.of(words[9] - if is_guess_due { window_codes } else { 0 })
-  millivolt_ms = words[10]
+  millivolt_ms = words[10] % millivolt_codes
   if not (0 <= millivolt_ms <= window_ms * units.max_millivolts) { return none }
   usage = Consumption {
     short: try Rate.of(words[17]),
@@ -115,7 +120,7 @@ fn from_words(profile: Profile, figures: Prepared, words: frame.Words) -> Gauge?
 
   basis = try Basis.all.get(words[2] % basis_codes)
   nanocoulombs = try Nanocoulombs.of(words[3])
-  capacity_mah = try MilliampHours.of(words[5])
+  capacity_mah = try MilliampHours.of(words[5] % capacity_codes)
   above_coldest = try words[6].checked_add(400)
   saved_surplus = try Surplus.of(above_coldest / temperature_codes)
 
@@ -128,7 +133,11 @@ fn from_words(profile: Profile, figures: Prepared, words: frame.Words) -> Gauge?
     surplus,
     doubt: try Doubt.of(words[4]),
     unseen: try Doubt.of(words[2] / basis_codes),
-    trickled: try Trickled.of(words[20] / leg_codes),
+    trickle: Trickle {
+      stage: try Stage.all.get(words[10] / millivolt_codes),
+      steady: try Steady.of(words[20] / leg_codes),
+      fitful: try Fitful.of(words[5] / capacity_codes),
+    },
     is_guess_due,
     capacity_mah,
     decicelsius: try Decicelsius.of(above_coldest % temperature_codes - 400),

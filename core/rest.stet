@@ -1,6 +1,6 @@
 // Waits for the pack to settle, and then averages its voltage.
 import ./reading { Sample }
-import ./units { Decicelsius, Millivolts, hour, max_millivolts, minute }
+import ./units { Decicelsius, Interval, Millivolts, hour, max_millivolts, minute }
 
 // A pack settles more slowly in the cold: in an hour from 10 °C, two from -5 °C, and four below.
 pub const settling_needed = 4 * hour
@@ -29,6 +29,9 @@ pub data Rest {
 } where 0 <= millivolt_ms <= window_ms * max_millivolts
 
 pub inline fn Rest.has_settled(self) -> Bool { @settling == settling_needed }
+
+// How long a warm pack has been quiet, up to an hour.
+pub inline fn Rest.quiet_ms(self) -> Interval { @settling / 4 }
 
 pub inline fn Rest.park(edit self, milliseconds: u64) {
   @parked_ms += Int(min(milliseconds, u64(settling_needed - @parked_ms)))

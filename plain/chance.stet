@@ -153,7 +153,9 @@ fn any_state(edit rng: Rng, profile: Profile) -> PlainGauge {
     surplus: max(surplus, nanocoulombs - capacity_mah * 3_600_000_000),
     doubt: within(edit rng, 0, max_charge),
     unseen: within(edit rng, 0, max_charge),
+    charge_stage: rng.below(3),
     trickled: within(edit rng, 0, 12_500 * 3_600_000_000),
+    pulsed: within(edit rng, 0, 2_500 * 3_600_000_000),
     is_guess_due: rng.chance(0.2),
     capacity_mah,
     decicelsius: within(edit rng, -400, 850),

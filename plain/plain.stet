@@ -21,7 +21,10 @@ pub data PlainGauge {
   surplus: Int = 0,
   doubt: Int = 0,
   unseen: Int = 0,
+  // This is 1 once a charger has had the pack full, and 2 once its strong current has stopped.
+  charge_stage: Int = 0,
   trickled: Int = 0,
+  pulsed: Int = 0,
   is_guess_due: Bool = false,
   capacity_mah: Int,
   decicelsius: Int = 0,
@@ -75,6 +78,7 @@ pub fn PlainGauge.update(edit self, reading: Reading) -> Update fails Fault {
     return @correct(reading.millivolts, error: 2 * @profile.error_millivolts, is_warm)
   }
 
+  paused_ms = @settling / 4
   if not is_quiet { (@settling, @window_ms, @millivolt_ms) = (0, 0, 0) }
   if (@basis == :unknown or @is_guess_due) and reading.microamps <= @profile.quiet_microamps {
     @is_guess_due = false
@@ -87,10 +91,12 @@ pub fn PlainGauge.update(edit self, reading: Reading) -> Update fails Fault {
 
   if @basis == :unknown { return :waiting }
   if not is_quiet {
-    if reading.microamps < 0 or reading.millimetres > 0 { @travel(-flow, reading.millimetres) }
-    if @is_trickle(reading, flow) and @trickled < @spoiling_trickle() {
-      @trickled = min(@trickled + flow, @spoiling_trickle())
+    if reading.microamps < 0 or reading.millimetres > 0 {
+      @travel(-flow, reading.millimetres)
+      if @charge_stage == 1 { @charge_stage = 2 }
     }
+
+    if @charges_full_pack(reading, flow) { @sum_trickle(reading.microamps, flow, paused_ms) }
   } else if @settling < 4 * hour {
     @settling = min(@settling + settling_speed(@decicelsius) * elapsed_ms, 4 * hour)
   } else {
@@ -186,12 +192,12 @@ pub fn PlainGauge.save(self) -> List<u8> {
     Int(@basis) + 4 * @unseen,
     @nanocoulombs,
     @doubt,
-    @capacity_mah,
+    @capacity_mah + 1_000_001 * @pulsed,
     @decicelsius + 1_251 * @surplus,
     @unmeasured_ms,
     @settling + 14_400_001 * @parked_ms,
     @window_ms + if @is_guess_due { 600_000 } else { 0 },
-    @millivolt_ms,
+    @millivolt_ms + 72_000_000_000 * @charge_stage,
     fullest.level,
     fullest.moved,
     fullest.age_ms,
@@ -226,13 +232,25 @@ fn PlainGauge.spill(edit self) { @surplus += max(@kept() - @charge(whole), 0) }
 
 fn PlainGauge.allowance(self) -> Int { @unmeasured_ms / (longest_unmeasured / 400_000) }
 
-fn PlainGauge.is_trickle(self, reading: Reading, flow: Int) -> Bool {
+fn PlainGauge.charges_full_pack(self, reading: Reading, flow: Int) -> Bool {
   is_full = @kept() + flow > @charge(whole)
     or Int(reading.millivolts) + @profile.error_millivolts >= @profile.rest_millivolts[10]
-  is_full and reading.millimetres == 0 and 0 < reading.microamps <= 50 * @profile.rated_mah
+  is_full and reading.millimetres == 0 and reading.microamps > 0
+}
+
+fn PlainGauge.sum_trickle(edit self, microamps: Int, flow: Int, paused_ms: Int) {
+  is_strong = microamps > 50 * @profile.rated_mah
+  has_paused = @charge_stage > 0 and paused_ms > 0
+  @charge_stage = if has_paused or not is_strong { 2 } else { max(@charge_stage, 1) }
+  if has_paused { @pulsed += paused_ms * @profile.quiet_microamps }
+  if is_strong and @charge_stage == 2 { @pulsed += flow }
+  if not is_strong { @trickled = min(@trickled + flow, @spoiling_trickle()) }
+  @pulsed = min(@pulsed, @spoiling_pulses())
 }
 
 fn PlainGauge.spoiling_trickle(self) -> Int { 25_000 * @profile.rated_mah * 3_600 }
+
+fn PlainGauge.spoiling_pulses(self) -> Int { 5_000 * @profile.rated_mah * 3_600 }
 
 fn settling_speed(temperature: Int) -> Int {
   if temperature >= 100 { 4 } else if temperature >= -50 { 2 } else { 1 }
@@ -268,7 +286,7 @@ fn PlainGauge.guessed_at(self, millivolts: Int) -> PlainGauge {
 }
 
 fn PlainGauge.correct(edit self, millivolts: Int, error: Int, is_warm: Bool) -> Update {
-  if @basis == :unknown or @trickled >= @spoiling_trickle() {
+  if @basis == :unknown or @trickled >= @spoiling_trickle() or @pulsed >= @spoiling_pulses() {
     @fullest = none
     @emptiest = none
   }
@@ -310,7 +328,7 @@ fn PlainGauge.set_from_voltage(edit self, millivolts: Int, error: Int, margin: I
   @nanocoulombs = @charge(level)
   @surplus = 0
   @unseen = 0
-  @trickled = 0
+  (@charge_stage, @trickled, @pulsed) = (0, 0, 0)
   @doubt = @charge(min(margin + level_error_at(@profile, millivolts, error) + aged_away, level))
 }
 

@@ -69,11 +69,11 @@ fn go_through(edit rig: Rig, spell: Spell, charger: Charger, edit rng: Rng) {
   }
 }
 
-// Pulses of up to 8 A and two minutes, which come to between 0.05 and 1.4 A. Between them the
-// charger gives a weak current or none, or the lights draw on the pack.
+// Pulses of up to 8 A and two minutes, which come to between 0.05 and 1.3 A. Between them the
+// charger gives a small current or none, or the lights draw on the pack.
 fn pulse(edit rig: Rig, minutes: Int, edit rng: Rng) {
   (amps, mean_amps) = (1.4 + 6.6 * rng.float(), 0.05 + 1.25 * rng.float())
-  between = [0.1, 0.0, -0.01, -0.3][rng.below(4)]
+  between = [0.3, 0.1, 0.0, -0.01, -0.3][rng.below(5)]
   width = 1 + (rng.below(24) >> rng.below(4))
   period = (F64(width) * amps / mean_amps).ceil().to_int() else panic("not a number")
   for step in 0..minutes * steps_per_minute {
