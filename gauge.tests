@@ -556,6 +556,20 @@ test "a pack that's measured at 60% is worn out, even while its level is unknown
   expect measured_by(-9_001).wear() == :sound
 }
 
+test "a pack that measures under 10% needs measuring, until a measurement is accepted" {
+  var gauge = Gauge.for_new_pack(lithium_30ah)
+  gauge.spend(90, at(29_400))
+  gauge.spend(60, Reading { ..at(27_000, -1_450_000), millimetres: 2_000 })
+  gauge.spend(90, at(half_full))
+  expect gauge.capacity_mah == 30_000 and gauge.wear() == :needs_measuring
+  expect gauge.shown() == (50, 2_025)
+  gauge = gauge.restarted()
+  gauge.spend(180, at(28_000, 5_000_000))
+  expect gauge.wear() == :needs_measuring
+  gauge.spend(90, at(29_400))
+  expect gauge.wear() == :sound
+}
+
 test "hard going is noticed soon, and easy going is trusted slowly" {
   var gauge = rested_at(10)
   gauge.drive(2_000, 1_200)
