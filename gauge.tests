@@ -570,6 +570,23 @@ test "a pack that measures under 10% needs measuring, until a measurement is acc
   expect gauge.wear() == :sound
 }
 
+// The sensors are exact, and the span is short enough for even the smallest pack to be measured.
+test "a pack that's seen to hold 60% or less is never called sound, whatever it held before" (
+  size: u16,
+  first: Tenths,
+  second: Tenths,
+) {
+  real_mah = 1 + ((Int(size) % 18_000) >> each(0, 3, 8))
+  (high, low) = (max(first, 4), min(second, max(first, 4) - 4))
+  (from, to) = if each(false, true) { (high, low) } else { (low, high) }
+  var gauge = Gauge.for_new_pack(Profile { ..lithium_30ah, drift_microamps: 0, quiet_microamps: 0 })
+  gauge = gauge.after_rest(volts_at(from))
+  _ = gauge.update(at(half_full, i32((to - from) * real_mah * 100), hour))
+  _ = gauge.rest_at(volts_at(to))
+  expect gauge.wear() != :sound
+  expect gauge.relied_on() <= charge_in(to * 10 * percent, 18_000)
+}
+
 test "hard going is noticed soon, and easy going is trusted slowly" {
   var gauge = rested_at(10)
   gauge.drive(2_000, 1_200)
