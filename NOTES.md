@@ -88,7 +88,7 @@
   current once the first has paused, weakened to a trickle or given way to a load. So topping a pack up
   twice with no rest between stops a measurement too.
 - A lower measurement is believed at once, and a higher one a quarter at a time. One that's under 10%
-  or over 125% of the rated capacity is ignored.
+  or over 125% of the rated capacity leaves the capacity alone, and `update` only says `corrected`.
 - For the allowance for ageing, a month is 30 days, and use is what's drawn in readings that are more
   than quiet, whether or not the chair moves. Drawing the learned capacity counts as 30 hours, and each
   reading's part of that is rounded up to a millisecond. Charging, gaps and time off add only their time.

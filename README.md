@@ -152,7 +152,8 @@ The chair goes at least as far as the gauge said, within these limits:
 
 **The allowance for ageing** is for wear that the readings can't show. It grows by 1% of the capacity
 for each month, and by another 1% for each 24 full discharges, which smaller ones add up to. It stops
-at 40%, and a measurement clears it all.
+at 40%, and a measurement clears it all. But one that's above 0 and under 10% of the rated capacity
+isn't accepted. The pack may have collapsed, so the allowance is the full 40% until one is.
 
 To get the capacity measured, do all of this within a day, with the pack at 10 °C or more. Any gap,
 maybe-charged time or reading with no temperature spoils it. With the gauge left on:

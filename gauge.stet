@@ -67,7 +67,7 @@ pub type Update =
 // Whether the pack has capacity enough for the range to be relied on.
 pub type Wear =
   | worn_out         // It has been measured at 60% of its rated capacity, or less.
-  | needs_measuring  // It may have aged that far while it went unmeasured.
+  | needs_measuring  // It may have aged that far while it went unmeasured, or have collapsed.
   | sound            // Over 60% can be relied on.
 
 type Doubt = Int where 0 <= it <= max_charge
@@ -679,6 +679,10 @@ fn Gauge.relearn(edit self, level: Share) -> MilliampHours? {
     == (PlainGauge { ..@as_stored(), capacity_mah: result else @capacity_mah }, result is not none)
 
   measured_mah = try @marks.rest_at(level, @profile.drift_microamps)
+  if ageing.may_have_collapsed(measured_mah, @profile.rated_mah) {
+    @unmeasured_ms = longest_unmeasured
+  }
+
   revised_mah = try ageing.revised(@capacity_mah, measured_mah, @profile.rated_mah)
   @unmeasured_ms = 0
   revised_mah

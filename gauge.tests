@@ -570,6 +570,19 @@ test "a pack that measures under 10% needs measuring, until a measurement is acc
   expect gauge.wear() == :sound
 }
 
+test "a measurement that's 0 or less, or too high, gives no warning" {
+  (milliamps, wear) = each(
+    (1_500, Wear.sound),
+    (-1_499, Wear.needs_measuring),
+    (-1_500, Wear.worn_out),
+    (-19_000, Wear.sound),
+  )
+
+  expect measured_by(i32(milliamps)).wear() == wear
+  unmoved = Gauge.for_new_pack(Profile { ..lithium_30ah, drift_microamps: 0 })
+  expect unmoved.after_rest(29_400).after_rest(half_full).wear() == :sound
+}
+
 // The sensors are exact, and the span is short enough for even the smallest pack to be measured.
 test "a pack that's seen to hold 60% or less is never called sound, whatever it held before" (
   size: u16,

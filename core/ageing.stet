@@ -72,8 +72,15 @@ fn if_far(mark: Mark?, level: Share) -> Mark? {
 pub fn revised(capacity: MilliampHours, measured_mah: Int, rated: RatedCapacity) -> MilliampHours? {
   claim if result is some(mah) { mah <= measured_mah }
 
-  if not (rated / 10 <= measured_mah <= rated * 5 / 4) { return none }
+  if not (least_believed(rated) <= measured_mah <= rated * 5 / 4) { return none }
   if measured_mah < capacity { measured_mah } else { capacity + (measured_mah - capacity) / 4 }
+}
+
+fn least_believed(rated: RatedCapacity) -> Int { rated / 10 }
+
+// A measurement that's too low to believe may still be right, so the pack can't be trusted either.
+pub fn may_have_collapsed(measured_mah: Int, rated: RatedCapacity) -> Bool {
+  0 < measured_mah < least_believed(rated)
 }
 
 // A pack goes on ageing while it isn't measured, as when it's only used for short trips. So the

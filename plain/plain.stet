@@ -312,6 +312,7 @@ fn PlainGauge.relearn(edit self, level: Int) -> Bool {
   @emptiest = Mark { level }
   if 10 * @profile.drift_microamps * past.age_ms > past.moved.abs() { return false }
   mah = past.moved / ((level - past.level) * 3_600)
+  if 0 < mah < @profile.rated_mah / 10 { @unmeasured_ms = longest_unmeasured }
   if not (@profile.rated_mah / 10 <= mah <= @profile.rated_mah * 5 / 4) { return false }
   @capacity_mah = min(mah, @capacity_mah + (mah - @capacity_mah) / 4)
   @unmeasured_ms = 0
