@@ -748,6 +748,29 @@ test "all of a very long time off counts, and the pack ages in it" {
 
 fn Gauge.restarted(self) -> Gauge { Gauge.restore(@profile, @save()) }
 
+test "a long stop costs the next trip little more than the charge that it drew" {
+  (charging_minutes, least_metres) = each((0, 4_300), (180, 7_800))
+  var gauge = after_outing()
+  gauge.spend(180, at(half_full, -2_000_000))
+  expect gauge.shown() == (40, 4_942)
+  gauge.spend(charging_minutes, at(27_000, 2_000_000))
+  for _ in 0..25 {
+    _ = gauge.update(Reading { ..at(27_000, -7_000_000), millimetres: 8_000 })
+  }
+
+  expect gauge.range_metres() >= least_metres
+}
+
+test "the readings between a wheel's counts are consumption" {
+  var gauge = after_outing()
+  for step in 1..=240 {
+    millimetres: u32 = if step % 4 == 0 { 32_000 } else { 0 }
+    _ = gauge.update(Reading { ..at(27_000, -14_000_000), millimetres })
+  }
+
+  expect gauge.shown() == (44, 3_582)
+}
+
 test "a look after an hour parked measures the capacity, however the hour is reported" {
   var gauge = if each(false, true) {
     after_outing().parked(hour)
