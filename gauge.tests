@@ -761,6 +761,48 @@ test "a long stop costs the next trip little more than the charge that it drew" 
   expect gauge.range_metres() >= least_metres
 }
 
+// Some time in which the wheels don't turn.
+type Standing = drawing(u16, u16) | charging(u16, u16) | idle(u16) | parked(u16) | restart
+
+fn Gauge.stand_through(edit self, spell: Standing) {
+  match spell {
+    :drawing(milliamps, seconds) => @stand_for(seconds, -i32(milliamps))
+    :charging(milliamps, seconds) => @stand_for(seconds, i32(milliamps))
+    :idle(seconds) => @stand_for(seconds, 0)
+    :parked(seconds) => @note_parked(u64(seconds) * 1_000)
+    :restart => self = @restarted()
+  }
+}
+
+fn Gauge.stand_for(edit self, seconds: u16, milliamps: i32) {
+  _ = @update(at(half_full, milliamps * 1_000, u32(seconds % 3_601) * 1_000))
+}
+
+test "no stop, whatever happens in it, adds a tenth to the consumption on the same ground" (
+  spells: List<Standing>,
+  tens_of_metres: u8,
+) {
+  var gauge = after_outing()
+  gauge.drive(10 * Int(tens_of_metres % 10), 1_200)
+  for spell in spells { gauge.stand_through(spell) }
+  if gauge.basis == :unknown { _ = gauge.update(at(half_full)) }
+  for _ in 0..20 {
+    gauge.drive(10, 1_200)
+    expect 1_200 <= gauge.mah_per_km() < 1_320
+  }
+}
+
+test "short stops count in full, however many there are" (stops: List<(u16, u8)>) {
+  var stopping = after_outing(), rolling = after_outing()
+  for (milliamps, seconds) in stops {
+    reading = at(half_full, -151_000 - i32(milliamps % 10_000) * 1_000, u32(seconds % 61) * 1_000)
+    _ = stopping.update(reading)
+    _ = stopping.update(Reading { ..at(half_full, -1_000_000, 0), millimetres: 10_000 })
+    _ = rolling.update(Reading { ..reading, millimetres: 10_000 })
+    expect stopping.shown() == rolling.shown()
+  }
+}
+
 test "the readings between a wheel's counts are consumption" {
   var gauge = after_outing()
   for step in 1..=240 {
