@@ -16,6 +16,7 @@
 1. The chair goes at least as far as the gauge said, on the kind of ground that it has lately covered.
    - It's for ground that the gauge has lately seen, by the distance that each reading carries. So it
      doesn't cover ground that was met only during a gap.
+   - It doesn't allow for long stops to come, and it needs a wheel count before each stop's limit is drawn.
    - It's for a pack with over 60% of its rated capacity.
    - The pack fades no faster than the allowance for ageing grows. It may in storage, or in use that the
      gauge doesn't see. This limits rule 10 too.
@@ -95,8 +96,10 @@
 - A fresh gauge allows the full 40%, so it may promise too much for a pack that's worse than that.
 - Consumption is the higher of two running averages, over about 2 km and 10 km, and never less than
   the profile's figure for level ground. It includes what's drawn while standing, if that's more than
-  quiet. A descent counts as easy going, but what it puts back into the pack earns no more credit
-  than that. Being pushed isn't counted.
+  quiet, up to README.md's limit for a stop. A descent counts as easy going, but what it puts back into
+  the pack earns no more credit than that. Being pushed isn't counted.
+- A stop lasts until a reading that's more than quiet has a distance. So it runs on through charging,
+  rests, gaps, time off and restarts.
 - A reading is impossible if it covers more than an hour, or has over 500 A, a temperature outside
   -40 °C to 85 °C, a voltage under half of empty or over 110% of full, or a distance that's more than
   10 m beyond what 72 km/h would cover. Its time counts as a gap, and its temperature isn't kept.

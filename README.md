@@ -117,6 +117,8 @@ The chair goes at least as far as the gauge said, within these limits:
 
 - **The ground is like what the gauge has lately seen.** So each reading has to carry its distance.
   The first snow isn't covered, and nor is ground that the chair met only during a gap.
+- **The journey has no long stops with the battery in use.** The range doesn't allow for those to come.
+  Readings with no distance are a stop, so count the wheel at least every 50 m.
 - **The pack has over 60% of its rated capacity.** `wear()` warns if it may not.
 - **The pack fades no faster than the allowance for ageing grows** (see "Warnings of wear"). One that
   does, as in storage or in use that the gauge doesn't see, can be promised too much and called sound
@@ -178,6 +180,10 @@ parked:
 
 The 5% and the 20% are the reserve. The doubt is what the sensors' errors and unmeasured ageing could
 have added to the count, and a rest clears the sensors' part. NOTES.md has the details.
+
+All that's drawn while standing comes off the charge. But of each stop, no more counts as consumption
+than 100 m of the profile's hard going takes, which is 200 mAh. So short stops, and the readings between
+a wheel's counts, count in full, and a long stop costs little more than what it drew.
 
 A full pack wastes what a trickle charger gives it. So the percentage and the range both leave that
 out, fall from the first charge drawn, and rise with what's put back. `nanocoulombs` is still the exact

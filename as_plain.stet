@@ -52,6 +52,7 @@ fn Gauge.plain_with(self, pause: Rest, marks: Marks, unmeasured_ms: Unmeasured) 
     long_rate: @consumption.long,
     leg_used: @consumption.leg_used,
     leg_mm: @consumption.leg_mm,
+    stop_used: @consumption.stop_used,
   }
 }
 

@@ -217,9 +217,9 @@ data Totals { count: Nanocoulombs, doubt: Doubt, temperature: Decicelsius }
 // time is spent here, so each comparison stands for as many rules as it can, and their order keeps
 // few values in registers.
 //
-// A reading that changes the percentage, finishes a leg or charges past what the pack is trusted to
-// hold needn't end the stretch, but is only taken with `may_change_readout`, so that the usual copy
-// of this code stays short.
+// A reading that changes the percentage, finishes a leg or charges a pack that may be full needn't
+// end the stretch, but is only taken with `may_change_readout`, so that the usual copy of this code
+// stays short.
 inline fn Gauge.take_if_ordinary(edit self, reading: Reading, may_change_readout: Bool) -> Totals? {
   claim if result is some(totals) {
     @as_plain_with(totals) == (old self).as_plain().after(reading)
@@ -268,7 +268,9 @@ inline fn Gauge.take_if_ordinary(edit self, reading: Reading, may_change_readout
       if unmeasured_ms > @stretch.most_unmeasured_ms { return none }
       if may_change_readout {
         @travel(used, reading.millimetres)
-      } else if not @consumption.extend_leg(used, reading.millimetres) {
+      } else if not @consumption.extend_leg(
+        used, reading.millimetres, @profile.hard_going_mah_per_km,
+      ) {
         return none
       }
 
@@ -287,7 +289,7 @@ inline fn Gauge.take_if_ordinary(edit self, reading: Reading, may_change_readout
 }
 
 inline fn Gauge.travel(edit self, used: Int, millimetres: u32) {
-  @consumption.record(used, millimetres)
+  @consumption.record(used, millimetres, @profile.hard_going_mah_per_km)
   @pace = pace_for(@consumption, @profile, @prepared)
 }
 

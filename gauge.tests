@@ -761,6 +761,19 @@ test "a long stop costs the next trip little more than the charge that it drew" 
   expect gauge.range_metres() >= least_metres
 }
 
+test "a restart at any reading of a long stop, a charge or the next drive changes nothing" {
+  driving = Reading { ..at(27_000, -7_000_000), millimetres: 8_000 }
+  readings = List.filled(2_160, at(half_full, -2_000_000))
+    + List.filled(each(0, 2_160), at(27_000, 2_000_000))
+    + List.filled(25, driving)
+  var gauge = after_outing(), restored = after_outing()
+  for reading in readings {
+    expect restored.update(reading) == gauge.update(reading)
+    restored = restored.restarted()
+    expect_alike(restored, gauge)
+  }
+}
+
 // Some time in which the wheels don't turn.
 type Standing = drawing(u16, u16) | charging(u16, u16) | idle(u16) | parked(u16) | restart
 
@@ -783,11 +796,12 @@ test "no stop, whatever happens in it, adds a tenth to the consumption on the sa
   tens_of_metres: u8,
 ) {
   var gauge = after_outing()
-  gauge.drive(10 * Int(tens_of_metres % 10), 1_200)
+  ten_metres = Reading { ..at(half_full, -12_000_000, 3_600), millimetres: 10_000 }
+  for _ in 0..tens_of_metres % 10 { _ = gauge.update(ten_metres) }
   for spell in spells { gauge.stand_through(spell) }
   if gauge.basis == :unknown { _ = gauge.update(at(half_full)) }
   for _ in 0..20 {
-    gauge.drive(10, 1_200)
+    _ = gauge.update(ten_metres)
     expect 1_200 <= gauge.mah_per_km() < 1_320
   }
 }
@@ -1216,6 +1230,20 @@ test "a copy from before a temperature could be missing restores, with its last 
   expect gauge.update(ride()) == :counted and gauge.shown() == (50, 4_515)
 }
 
+test "a copy from before use, pulses and stops were kept restores, and is saved as it was" {
+  // That gauge saved this in the middle of a span, a leg and a rest's window.
+  saved = frame.seal([
+    1_535_039_070_567, 2_079_141_194, 2, 44_961_000_000_000, 98_280_000_000, 25_000, 200,
+    12_150_000, 14_400_000, 300_000, 7_770_000_000, 600_000, -14_889_000_000_000, 12_150_000,
+    500_000, -5_889_000_000_000, 4_350_000, 18_839_709_501, 10_942_712_026, 234_000_000_000, 50_000,
+  ])
+
+  expect saved.load_le32(168) == 3_607_378_886
+  gauge = Gauge.restore(lithium_30ah, saved)
+  expect gauge.save() == saved and gauge.capacity_mah == 25_000 and gauge.percent() == 49
+  expect gauge.trickle == Trickle {} and gauge.consumption.stop_used == 0
+}
+
 test "a copy with one or two flipped bits is refused" {
   saved = busy_gauge().save()
   for first in 0..8 * saved_size {
@@ -1360,5 +1388,5 @@ test "the saved layout stays as it is" {
   }
 
   saved = Gauge { ..busy_gauge(), profile: pinned, prepared: Prepared.new(pinned) }.save()
-  expect crc.crc32(0, saved[..saved_size - 4]) == 925_140_288
+  expect crc.crc32(0, saved[..saved_size - 4]) == 4_067_963_383
 }

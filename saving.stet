@@ -2,7 +2,7 @@
 part of gauge
 
 import ./core/ageing { Mark, MarkAge }
-import ./core/consumption { LegDistance, Rate }
+import ./core/consumption { LegDistance, Rate, StopCharge }
 import ./core/frame
 import ./core/rest { Settling, WaitTime, WindowTime }
 import ./core/trickle { Fitful, Stage, Steady }
@@ -73,11 +73,20 @@ const window_codes = rest.window
 // The trickle's stage shares the word of the window's voltage.
 const millivolt_codes = rest.window * units.max_millivolts
 
+// No word has room for a stop's charge. So its whole mAh share the unmeasured time's, and what's
+// left over shares the window's too.
+const unmeasured_codes = longest_unmeasured + 1
+const window_and_guess_codes = 2 * window_codes
+type PartOfMah = Int where 0 <= it < units.nanocoulombs_per_mah
+
 fn Gauge.words(self) -> frame.Words {
   marks = @marks_now()
   fullest = mark_words(marks.fullest)
   emptiest = mark_words(marks.emptiest)
   pause = @rest_now()
+  window_and_guess = pause.window_ms + if @is_guess_due { window_codes } else { 0 }
+  stop_mah = @consumption.stop_used / units.nanocoulombs_per_mah
+  stop_part = @consumption.stop_used % units.nanocoulombs_per_mah
   [
     frame.format_tag,
     Int(@prepared.fingerprint),
@@ -86,9 +95,9 @@ fn Gauge.words(self) -> frame.Words {
     @doubt,
     @capacity_mah + capacity_codes * @trickle.fitful,
     @decicelsius + temperature_codes * @surplus,
-    @unmeasured_now(),
+    @unmeasured_now() + unmeasured_codes * stop_mah,
     pause.settling + settling_codes * pause.parked_ms,
-    pause.window_ms + if @is_guess_due { window_codes } else { 0 },
+    window_and_guess + window_and_guess_codes * stop_part,
     pause.millivolt_ms + millivolt_codes * Int(@trickle.stage),
     fullest.0,
     fullest.1,
@@ -107,15 +116,19 @@ fn Gauge.words(self) -> frame.Words {
 fn from_words(profile: Profile, figures: Prepared, words: frame.Words) -> Gauge? {
   proved require figures.is_for(profile)
 
-  is_guess_due = words[9] >= window_codes
-  window_ms = try WindowTime.of(words[9] - if is_guess_due { window_codes } else { 0 })
+  window_and_guess = words[9] % window_and_guess_codes
+  is_guess_due = window_and_guess >= window_codes
+  window_ms = try WindowTime.of(window_and_guess - if is_guess_due { window_codes } else { 0 })
   millivolt_ms = words[10] % millivolt_codes
   if not (0 <= millivolt_ms <= window_ms * units.max_millivolts) { return none }
+  stop_mah = words[7] / unmeasured_codes
+  stop_part = try PartOfMah.of(words[9] / window_and_guess_codes)
   usage = Consumption {
     short: try Rate.of(words[17]),
     long: try Rate.of(words[18]),
     leg_used: try Nanocoulombs.of(words[19]),
     leg_mm: try LegDistance.of(words[20] % leg_codes),
+    stop_used: try StopCharge.of(stop_mah * units.nanocoulombs_per_mah + stop_part),
   }
 
   basis = try Basis.all.get(words[2] % basis_codes)
@@ -141,7 +154,7 @@ fn from_words(profile: Profile, figures: Prepared, words: frame.Words) -> Gauge?
     is_guess_due,
     capacity_mah,
     decicelsius: try Decicelsius.of(above_coldest % temperature_codes - 400),
-    unmeasured_ms: try Unmeasured.of(words[7]),
+    unmeasured_ms: try Unmeasured.of(words[7] % unmeasured_codes),
     rest: Rest {
       settling: try Settling.of(words[8] % settling_codes),
       parked_ms: try WaitTime.of(words[8] / settling_codes),

@@ -16,11 +16,18 @@ pub type LegDistance = Int where 0 <= it < leg_millimetres
 const short_metres = 2_000
 const long_metres = 10_000
 
+// A stop counts for no more than a leg of hard going would. That covers a wait at a crossing and
+// the readings between a wheel's counts, but hours with a heater on say nothing of the ground.
+const stop_metres = leg_millimetres / 1_000
+pub type StopCharge = Int where 0 <= it <= max_rate * stop_metres
+
 pub data Consumption {
   short: Rate,
   long: Rate,
   leg_used: Nanocoulombs = 0,
   leg_mm: LegDistance = 0,
+  // What has been counted since the wheels last turned.
+  stop_used: StopCharge = 0,
 }
 
 pub fn Consumption.starting_at(mah_per_km: MahPerKm) -> Consumption {
@@ -31,20 +38,44 @@ pub inline fn is_on_charger(microamps: Int, millimetres: u32) -> Bool {
   microamps > 0 and millimetres == 0
 }
 
+// How much of a reading's charge counts as consumption, and what the stop has then counted.
+inline fn Consumption.part_that_counts(
+  self,
+  used: Int,
+  millimetres: u32,
+  hard_going: MahPerKm,
+) -> (Int, StopCharge) {
+  require used >= 0 or millimetres > 0
+
+  if millimetres > 0 { return (used, 0) }
+  counted = min(used, max(rate_of(hard_going) * stop_metres - @stop_used, 0))
+  (counted, @stop_used + counted)
+}
+
 // Adds to the present leg. It returns false instead if that would finish the leg or overflow it.
-pub inline fn Consumption.extend_leg(edit self, used: Int, millimetres: u32) -> Bool {
+pub inline fn Consumption.extend_leg(
+  edit self,
+  used: Int,
+  millimetres: u32,
+  hard_going: MahPerKm,
+) -> Bool {
   leg_mm = LegDistance.of(@leg_mm + Int(millimetres)) else return false
-  @leg_used = Nanocoulombs.of(@leg_used + used) else return false
+  (counted, stop_used) = @part_that_counts(used, millimetres, hard_going)
+  @leg_used = Nanocoulombs.of(@leg_used + counted) else return false
   @leg_mm = leg_mm
+  @stop_used = stop_used
   true
 }
 
 // Takes the charge and the distance of a reading in which the pack wasn't resting or on its
 // charger. What the chair uses while it stands, as for its lights or its seat, counts towards the
-// next leg.
-pub inline fn Consumption.record(edit self, charge: Int, travelled_mm: u32) {
+// next leg, up to the limit for one stop.
+pub inline fn Consumption.record(edit self, charge: Int, travelled_mm: u32, hard_going: MahPerKm) {
+  (counted, stop_used) = @part_that_counts(charge, travelled_mm, hard_going)
+  @stop_used = stop_used
+
   // The limits here and on the rate are far past the point where the range is next to nothing.
-  used = (@leg_used + charge).clamp(-max_charge, max_charge)
+  used = (@leg_used + counted).clamp(-max_charge, max_charge)
   millimetres = @leg_mm + Int(travelled_mm)
   if millimetres < leg_millimetres {
     @leg_used = used

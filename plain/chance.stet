@@ -170,6 +170,7 @@ fn any_state(edit rng: Rng, profile: Profile) -> PlainGauge {
     long_rate: within(edit rng, 0, 1_000_000 * 3_600_000),
     leg_used: any_charge(edit rng),
     leg_mm: within(edit rng, 0, 99_999),
+    stop_used: within(edit rng, 0, 100_000 * 3_600_000_000),
   }
 }
 

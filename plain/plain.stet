@@ -39,6 +39,7 @@ pub data PlainGauge {
   long_rate: Int,
   leg_used: Int = 0,
   leg_mm: Int = 0,
+  stop_used: Int = 0,
 }
 
 pub fn PlainGauge.new(profile: Profile) -> PlainGauge {
@@ -194,9 +195,11 @@ pub fn PlainGauge.save(self) -> List<u8> {
     @doubt,
     @capacity_mah + 1_000_001 * @pulsed,
     @decicelsius + 1_251 * @surplus,
-    @unmeasured_ms,
+    @unmeasured_ms + (longest_unmeasured + 1) * (@stop_used / 3_600_000_000),
     @settling + 14_400_001 * @parked_ms,
-    @window_ms + if @is_guess_due { 600_000 } else { 0 },
+    @window_ms
+      + (if @is_guess_due { 600_000 } else { 0 })
+      + 1_200_000 * (@stop_used % 3_600_000_000),
     @millivolt_ms + 72_000_000_000 * @charge_stage,
     fullest.level,
     fullest.moved,
@@ -263,7 +266,10 @@ fn PlainGauge.forget_rests(edit self) {
 }
 
 fn PlainGauge.travel(edit self, used: Int, millimetres: Int) {
-  @leg_used = (@leg_used + used).clamp(-max_charge, max_charge)
+  room = max(@profile.hard_going_mah_per_km * 360_000_000 - @stop_used, 0)
+  counted = if millimetres == 0 { min(used, room) } else { used }
+  @stop_used = if millimetres == 0 { @stop_used + counted } else { 0 }
+  @leg_used = (@leg_used + counted).clamp(-max_charge, max_charge)
   @leg_mm += millimetres
   if @leg_mm < 100_000 { return }
   metres = @leg_mm / 1_000
