@@ -195,3 +195,27 @@ test "after a frozen night with the wire loose, the range only holds from the ne
   run = rig.run_down()
   expect run.is_kept() and run.went < 400.0
 }
+
+test "a frost isn't learned as ageing if the sensor's wire comes back as the pack warms" {
+  var rig = Rig.trained(0.62, :snow)
+  rig.chair.is_wire_loose = true
+  rig.chair.air_celsius = -10.0
+  rig.spend(300, :standing)
+  if each(true, false) {
+    rig.spend(35, :driving)
+    rig.chair.air_celsius = 25.0
+    while rig.chair.pack.celsius < 9.5 { rig.look() }
+    rig.chair.is_wire_loose = false
+    rig.spend(5, :standing)
+  } else {
+    rig.spend(38, :driving)
+    rig.chair.air_celsius = 30.0
+    rig.switch_off(60, :standing, :parked)
+    rig.chair.is_wire_loose = false
+    rig.look()
+  }
+
+  rig.spend(300, :charging)
+  rig.spend(90, :standing)
+  expect rig.gauge.capacity_mah >= 18_400 and rig.gauge.wear() == :sound
+}
