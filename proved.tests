@@ -180,6 +180,7 @@ test "the laws on a missing temperature hold" (
   first: List<Outing> = [:trip(9), :trip(4)]
   events = events_of(first + outings) + steps.map(step => step.event())
   expect keeps_last_temperature(lithium_30ah, false, events)
+  expect rests_only_once_settled(lithium_30ah, false, events)
 
   var battery = Gauge.new(lithium_30ah)
   for event in events {

@@ -1,0 +1,65 @@
+// Drives a frozen pack and lets it thaw, while the temperature sensor's wire comes and goes. Then
+// it charges the pack, and holds whatever was measured against the real capacity.
+import random { Rng }
+import ../sim/chair { Ground }
+import ../sim/rig { Rig }
+
+const histories = 400
+
+fn main() -> u8 {
+  var rng = random.new(1), broken = 0, runs = 0, measured = 0
+  for health in [0.62, 0.8, 1.0] {
+    for ground in Ground.all {
+      trained = Rig.trained(health, ground)
+      for history in 0..histories {
+        var rig = copy trained
+        drive_in_frost(edit rig, edit rng)
+        thaw(edit rig, edit rng)
+        rig.spend(360, :charging)
+        rig.spend(90, :standing)
+        runs += 1
+        if rig.gauge.capacity_mah != trained.gauge.capacity_mah { measured += 1 }
+
+        // A measurement of a warm pack is about as far out as this.
+        real_mah = 1_000.0 * rig.chair.pack.capacity_amp_hours
+        if F64(rig.gauge.capacity_mah) < 0.98 * real_mah or rig.gauge.wear() != :sound {
+          Log.line(
+            "health {health}, {ground.name}, history {history}: {rig.gauge.capacity_mah} mAh"
+          )
+          broken += 1
+        }
+      }
+    }
+  }
+
+  // A gauge that never measured after a frost would learn nothing wrong.
+  if measured < runs / 20 { panic("of {runs} thaws, only {measured} measured the pack") }
+  if broken == 0 { 0 } else { 1 }
+}
+
+fn drive_in_frost(edit rig: Rig, edit rng: Rng) {
+  rig.chair.is_wire_loose = rng.chance(0.8)
+  rig.chair.air_celsius = -25.0 * rng.float()
+  rig.spend(rng.below(360), :standing)
+  lowest = 0.35 + 0.25 * rng.float()
+  for _ in 0..180 {
+    if rig.chair.pack.level > lowest { rig.spend(1, :driving) }
+  }
+}
+
+// The wire is back by the time that the pack is warm enough to measure.
+fn thaw(edit rig: Rig, edit rng: Rng) {
+  rig.chair.air_celsius = 20.0 + 15.0 * rng.float()
+  while rig.chair.pack.celsius < 9.5 {
+    if rng.chance(0.1) { rig.chair.is_wire_loose = not rig.chair.is_wire_loose }
+    if rng.chance(0.2) {
+      rig.switch_off(rng.below(90), :standing, :parked)
+    } else {
+      rig.spend(rng.below(20), :standing)
+    }
+  }
+
+  rig.chair.is_wire_loose = false
+  rig.look()
+  rig.spend(rng.below(120) >> rng.below(4), :standing)
+}
