@@ -1,16 +1,7 @@
 # Notes
 
 ## Open questions
-- **May the capacity be measured across a reading that has no temperature?** The owner asked for it to be
-  taken as if it had the last temperature. But the pack may have got cold since, and that would then be
-  learned as ageing, against rule 4. So the rule is kept: such a reading spoils a measurement, as a cold
-  one does, and a rest that ends with one only corrects the count. A chair whose wire is loose on every
-  trip is never measured, so its allowance for ageing grows.
-- **Should a rest with no temperature wait the full four hours?** As the owner asked, it goes at the pace
-  for the last temperature, so rule 3's rest is judged by that. A pack that has since got cold is then
-  corrected before it has settled. After a drive at -20 °C, a half-full pack shows 46% at the first
-  correction, and 48% four hours later. Such a rest measures nothing, and no range in the tests was too
-  long for it.
+None.
 
 ## Rules that must always hold
 1. The chair goes at least as far as the gauge said, on the kind of ground that it has lately covered.
@@ -33,7 +24,7 @@
 2. Rounding never loses or invents charge, however small the current.
 3. The voltage only overrules a running count once the pack has rested, switched on or parked, or by
    the one guess after maybe-charged time, if that relies on more charge than the count did.
-4. Cold lowers my range, but is never learned as ageing.
+4. Cold lowers my range, but is never learned as ageing, however the temperature sensor comes and goes.
 5. Capacity is only relearned between rests at well separated charge levels.
 6. Saved state restores exactly, and a damaged copy gives way to a cautious fresh estimate.
 7. No reading and no saved copy can crash the gauge or make its state grow.
@@ -51,8 +42,8 @@
 
 ## Other rules
 - A reading with no temperature is taken as if it had that of the last accepted reading that had one, or
-  0 °C if there has been none, except in measuring the capacity. So that also sets the pace of a wait. The
-  last temperature lasts through any number of these, and through gaps, time off and restarts.
+  0 °C if there has been none. But in waiting for a rest and in measuring the capacity, it's taken to be
+  below -5 °C. So a chair whose wire is loose on every trip is never measured, and its allowance grows.
 - A pack has rested once its current has been quiet for an hour (two below 10 °C, and four below
   -5 °C). Its voltage is then averaged, and corrects the count every ten minutes. Any load, charge,
   gap, guess or maybe-charged time starts the wait again.
@@ -60,7 +51,8 @@
   and the consumption, adds the profile's drift to the doubt, and lets the allowance for ageing run on.
   A time of 0 changes nothing.
 - Parked time counts towards the wait, at the pace for the colder of the accepted readings on either
-  side of it, or 0 °C for the earlier if there's none. If the wait is over before the next reading
+  side of it, or 0 °C for the earlier if there's none. If either had no temperature, that's the slowest
+  pace. If the wait is over before the next reading
   begins, and that's quiet, its voltage alone corrects the count, even from an unknown level. The doubt
   is then for twice the profile's voltage error, and the next ten minutes' average starts after it.
 - After maybe-charged time, the next reading that isn't on charge makes one guess, unless parked time

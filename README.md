@@ -39,7 +39,7 @@ sees a rest, some kilometres of travel, and a deep discharge or charge.
 | `note_maybe_charged(ms)` | Allows for time off in which it wasn't driven, but a charger may have run. |
 | `note_gap(ms)` | Allows for any other time that no reading covers, as if the chair was driven flat out. |
 | `range_metres_in(air)` | The range in air of this temperature, in tenths of a degree. **Use this if you can.** |
-| `range_metres()` | The range at the pack's present temperature. It can be too long on leaving a warm house. |
+| `range_metres()` | The range at the pack's last temperature, which may be old. It can be too long on leaving a warm house. |
 | `percent()`, `capacity_mah` | The best estimates of the level and the capacity, with no margin. |
 | `wear()` | `sound`, `needs_measuring` or `worn_out`, even while the level is unknown. **Show the warnings.** |
 | `save()`, `Gauge.restore_or_new(…)` | Keep the state. `Gauge.restore` fails with a reason instead of starting afresh. |
@@ -80,6 +80,7 @@ fn main() {
   level is unknown after more than 180 hours of them, or sooner if there were gaps or the pack is worn.
 - **Parked time counts towards a rest,** which takes an hour, or two below 10 °C and four below -5 °C.
   That goes by the colder of the readings on either side, and a fresh gauge takes 0 °C for the earlier.
+  If either had no temperature, it takes four.
   If the wait is over and the first reading is quiet, its voltage corrects the count at once.
 - **After maybe-charged time,** the first reading that isn't on charge makes one guess, unless it
   corrects the count. The guess only replaces the count if it relies on more charge. If you can't tell
@@ -109,6 +110,9 @@ fn main() {
   been none. It lasts through any number of these readings, and through gaps, time off and restarts.
 - The reading's charge and distance count, it can make a guess or end a rest, and it isn't a gap. It's
   still refused if anything else in it is impossible.
+- **`range_metres()` goes by that last temperature, which may be old.** Give `range_metres_in` the air's.
+- **A rest takes four hours,** the slowest pace, since the pack may be frozen. So does parked time if the
+  accepted reading on either side of it had no temperature.
 - **It spoils a measurement of the capacity,** as a cold reading does. The pack may have got cold since
   the last temperature, and that would be learned as ageing.
 

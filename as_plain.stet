@@ -41,6 +41,7 @@ fn Gauge.plain_with(self, pause: Rest, marks: Marks, unmeasured_ms: Unmeasured) 
     is_guess_due: @is_guess_due,
     capacity_mah: @capacity_mah,
     decicelsius: @decicelsius,
+    lacks_temperature: @lacks_temperature,
     unmeasured_ms,
     settling: pause.settling,
     parked_ms: pause.parked_ms,

@@ -93,6 +93,8 @@ pub type Gauge {
   pub readonly capacity_mah: MilliampHours,
   // The temperature of the last accepted reading that had one.
   pub readonly decicelsius: Decicelsius = 0,
+  // Whether the last accepted reading had none.
+  lacks_temperature: Bool = false,
   consumption: Consumption,
   // These three leave out the present stretch, apart from the rest's settling and the wear from
   // use. To read them during one, call `rest_now`, `marks_now` and `unmeasured_now`.
@@ -112,7 +114,7 @@ pub type Gauge {
   claim @prepared.is_for(@profile)
   claim @stretch.allowed_ms == 0
     or (@basis != :unknown and @stretch.suits(@rest, @marks, @profile.quiet_microamps))
-  claim @stretch.allowed_ms == 0 or not @is_guess_due
+  claim @stretch.allowed_ms == 0 or not (@is_guess_due or @lacks_temperature)
   claim @stretch.allowed_ms == 0 or @stretch.could_reach(@nanocoulombs)
   claim @stretch.allowed_ms == 0 or @unmeasured_ms <= @stretch.most_unmeasured_ms
   claim @stretch.allowed_ms == 0
@@ -157,7 +159,8 @@ pub fn Gauge.for_new_pack(profile: Profile) -> Gauge {
 pub fn Gauge.poll(edit self) -> Update fails Fault uses Sensors { @update(Sensors.read()) }
 
 // Takes the next reading. It fails if working sensors couldn't have given that reading, and then
-// treats its time as a gap. If it has no temperature, the last one stands.
+// treats its time as a gap. If it has no temperature, the last one stands, but a rest goes at the
+// slowest pace.
 pub inline fn Gauge.update(edit self, reading: Reading) -> Update fails Fault {
   claim never allocates
   claim never panics
@@ -354,7 +357,7 @@ inline fn Gauge.end_stretch(edit self) {
 }
 
 inline fn Gauge.start_stretch(edit self) {
-  if @basis == :unknown or @is_guess_due {
+  if @basis == :unknown or @is_guess_due or @lacks_temperature {
     @stretch = Stretch { first_count: @nanocoulombs }
   } else {
     most_unmeasured_ms = later_by(@unmeasured_ms, stretch.most_use_ms)
@@ -426,13 +429,15 @@ inline fn Gauge.take_sample(edit self, sample: Sample) -> Update {
 
   claim (old self).as_stored().outcome_of(reading_of(sample)) == :taken(result)
 
-  has_rested_parked = @rest.end_parking(min(@decicelsius, sample.temperature))
+  coldest_before = if @lacks_temperature { units.min_decicelsius } else { @decicelsius }
+  has_rested_parked = @rest.end_parking(min(coldest_before, sample.coldest()))
   @decicelsius = sample.temperature
+  @lacks_temperature = not sample.has_temperature
   @unmeasured_ms = later_by(@unmeasured_ms, sample.elapsed_ms)
   flow = sample.flow()
 
   // The pack may have got cold since an earlier temperature, and that mustn't be learned as ageing.
-  is_warm = sample.has_temperature and sample.temperature >= ageing.least_decicelsius
+  is_warm = sample.coldest() >= ageing.least_decicelsius
   if is_warm { @marks.advance(flow, sample.elapsed_ms) } else { @marks = Marks {} }
 
   is_resting = sample.microamps.abs() <= @profile.quiet_microamps
@@ -571,7 +576,7 @@ pub fn Gauge.wear(self) -> Wear {
   if trusted_charge(@capacity_mah, @unmeasured_now()) <= limit { :needs_measuring } else { :sound }
 }
 
-// How far the chair can be relied on to go, at the pack's present temperature.
+// How far the chair can be relied on to go, at the pack's last temperature, which may be old.
 pub inline fn Gauge.range_metres(self) -> Int {
   claim never allocates
   claim never panics
@@ -796,10 +801,10 @@ internal spec fn Gauge.settling(self) -> Int { @rest.settling + 4 * @rest.parked
 
 // Whether the wait is over before this reading begins.
 spec fn Gauge.has_settled_by(self, reading: Reading) -> Bool {
-  colder = if reading.has_temperature {
+  colder = if reading.has_temperature and not @lacks_temperature {
     min(@decicelsius, Int(reading.decicelsius))
   } else {
-    @decicelsius
+    -400
   }
 
   speed = if colder >= 100 { 4 } else if colder >= -50 { 2 } else { 1 }

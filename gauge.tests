@@ -1089,19 +1089,49 @@ test "with no temperature yet it's 0 °C, and later readings that have one measu
   expect gauge.capacity_mah == 24_000 and gauge.shown() == (50, 5_208)
 }
 
-test "with no temperature, a wait goes at the pace for the last one, switched on or parked" {
-  (decicelsius, hours) = each((100, 1), (99, 2), (-51, 4))
+test "with no temperature, a wait takes four hours whatever the last one was, on or parked" {
   var gauge = started_at(half_full)
-  _ = gauge.update(Reading { ..at(half_full, -9_000_000), decicelsius: i16(decicelsius) })
+  _ = gauge.update(Reading { ..at(half_full, -9_000_000), decicelsius: each(100, 99, -51) })
   look = without_temperature(at(27_180, 0, minute))
-  var early = gauge.parked(u64(hours * hour - 1)), late = gauge.parked(u64(hours * hour))
+  var early = gauge.parked(4 * hour - 1), late = gauge.parked(4 * hour)
   expect early.update(look) == :counted and late.update(look) == :corrected
-  for _ in 0..60 * hours + 9 { expect gauge.update(look) == :counted }
+  for _ in 0..249 { expect gauge.update(look) == :counted }
   expect gauge.update(look) == :corrected and gauge.percent() == 70
 }
 
+test "after the outing, readings with no temperature first correct the count at 250 minutes" {
+  var gauge = after_outing()
+  for _ in 1..250 * 12 {
+    expect gauge.update(without_temperature(at(26_560))) == :counted
+  }
+
+  expect gauge.update(without_temperature(at(26_560))) == :corrected
+}
+
+test "parked time after a reading with no temperature takes four hours, even across a restart" {
+  (hours, update) = each((3, Update.counted), (4, Update.corrected))
+  var gauge = after_outing()
+  _ = gauge.update(without_temperature(at(26_560)))
+  if each(false, true) {
+    // A refused reading's temperature doesn't count.
+    expect gauge.update(at(0)) fails :voltage
+    gauge = gauge.restarted()
+  }
+
+  gauge.note_parked(u64(hours * hour))
+  expect gauge.update(at(26_560)) == update
+}
+
+test "once the temperature is back, parked time goes at its pace again" {
+  var gauge = after_outing()
+  _ = gauge.update(without_temperature(at(26_560)))
+  _ = gauge.update(at(26_560))
+  gauge.note_parked(hour)
+  expect gauge.update(at(26_560)) == :corrected
+}
+
 test "a rest with no temperature corrects the count, but neither ends nor starts a measurement" {
-  var gauge = after_outing().parked(hour)
+  var gauge = after_outing().parked(4 * hour)
   expect gauge.update(Reading { ..at(half_full), has_temperature: false }) == :corrected
   expect gauge.capacity_mah == 30_000 and gauge.shown() == (50, 6_907)
   gauge.move(12_000, 10)
@@ -1318,8 +1348,8 @@ fn Model.rested_millivolts(self) -> Int? {
   for index in quiet_from..@history.size {
     each = @history[index]
     mean = none
-    last = @history[..index + 1].last_where(past => past.has_temperature) else at(half_full)
-    hours_needed = if last.decicelsius < -50 { 4 } else if last.decicelsius < 100 { 2 } else { 1 }
+    may_be_frozen = not each.has_temperature or each.decicelsius < -50
+    hours_needed = if may_be_frozen { 4 } else if each.decicelsius < 100 { 2 } else { 1 }
     if settled < 4 * hour {
       settled += 4 * Int(each.elapsed_ms) / hours_needed
       continue

@@ -185,7 +185,7 @@ test "the laws on a missing temperature hold" (
   var battery = Gauge.new(lithium_30ah)
   for event in events {
     if event is :reading(reading) {
-      expect takes_last_temperature(battery, reading) and loses_no_reading(battery, reading, real)
+      expect takes_pack_for_frozen(battery, reading) and loses_no_reading(battery, reading, real)
     }
 
     _ = go_through(edit battery, event)

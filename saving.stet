@@ -70,8 +70,10 @@ const capacity_codes = 1_000_001
 const settling_codes = rest.settling_needed + 1
 const window_codes = rest.window
 
-// The trickle's stage shares the word of the window's voltage.
+// The trickle's stage, and whether a temperature was lacking, share the word of the window's
+// voltage.
 const millivolt_codes = rest.window * units.max_millivolts
+const stage_codes = 3
 
 // No word has room for a stop's charge. So its whole mAh share the unmeasured time's, and what's
 // left over shares the window's too.
@@ -85,6 +87,7 @@ fn Gauge.words(self) -> frame.Words {
   emptiest = mark_words(marks.emptiest)
   pause = @rest_now()
   window_and_guess = pause.window_ms + if @is_guess_due { window_codes } else { 0 }
+  stage_and_lack = Int(@trickle.stage) + if @lacks_temperature { stage_codes } else { 0 }
   stop_mah = @consumption.stop_used / units.nanocoulombs_per_mah
   stop_part = @consumption.stop_used % units.nanocoulombs_per_mah
   [
@@ -98,7 +101,7 @@ fn Gauge.words(self) -> frame.Words {
     @unmeasured_now() + unmeasured_codes * stop_mah,
     pause.settling + settling_codes * pause.parked_ms,
     window_and_guess + window_and_guess_codes * stop_part,
-    pause.millivolt_ms + millivolt_codes * Int(@trickle.stage),
+    pause.millivolt_ms + millivolt_codes * stage_and_lack,
     fullest.0,
     fullest.1,
     fullest.2,
@@ -121,6 +124,8 @@ fn from_words(profile: Profile, figures: Prepared, words: frame.Words) -> Gauge?
   window_ms = try WindowTime.of(window_and_guess - if is_guess_due { window_codes } else { 0 })
   millivolt_ms = words[10] % millivolt_codes
   if not (0 <= millivolt_ms <= window_ms * units.max_millivolts) { return none }
+  stage_and_lack = words[10] / millivolt_codes
+  lacks_temperature = stage_and_lack >= stage_codes
   stop_mah = words[7] / unmeasured_codes
   stop_part = try PartOfMah.of(words[9] / window_and_guess_codes)
   usage = Consumption {
@@ -147,13 +152,14 @@ fn from_words(profile: Profile, figures: Prepared, words: frame.Words) -> Gauge?
     doubt: try Doubt.of(words[4]),
     unseen: try Doubt.of(words[2] / basis_codes),
     trickle: Trickle {
-      stage: try Stage.all.get(words[10] / millivolt_codes),
+      stage: try Stage.all.get(stage_and_lack - if lacks_temperature { stage_codes } else { 0 }),
       steady: try Steady.of(words[20] / leg_codes),
       fitful: try Fitful.of(words[5] / capacity_codes),
     },
     is_guess_due,
     capacity_mah,
     decicelsius: try Decicelsius.of(above_coldest % temperature_codes - 400),
+    lacks_temperature,
     unmeasured_ms: try Unmeasured.of(words[7] % unmeasured_codes),
     rest: Rest {
       settling: try Settling.of(words[8] % settling_codes),

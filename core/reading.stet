@@ -65,6 +65,11 @@ pub inline fn could_travel(millimetres: u32, elapsed_ms: Interval) -> Bool {
   Int(millimetres) <= 10_000 + 20 * elapsed_ms
 }
 
+// With no temperature, the pack may be as cold as any can be.
+pub inline fn Sample.coldest(self) -> Decicelsius {
+  if @has_temperature { @temperature } else { units.min_decicelsius }
+}
+
 // The charge that went into the pack, in nanocoulombs.
 pub inline fn Sample.flow(self) -> Int {
   claim -units.max_microamps * @elapsed_ms <= result <= units.max_microamps * @elapsed_ms

@@ -50,7 +50,7 @@ pub inline fn Rest.extend(edit self, sample: Sample) -> Millivolts? {
   claim if result is not none { old @settling == settling_needed }
 
   if @settling < settling_needed {
-    gained = settling_in(sample.elapsed_ms, sample.temperature)
+    gained = settling_in(sample.elapsed_ms, sample.coldest())
     @settling = min(@settling + gained, settling_needed)
     return none
   }

@@ -12,8 +12,10 @@ pub const day = 24 * hour
 
 // The upper limits are well beyond any wheelchair, and keep every product within 64 bits.
 pub type MilliampHours = Int where 1 <= it <= 1_000_000
-pub type Decicelsius = Int where -400 <= it <= 850
 pub type Interval = Int where 0 <= it <= hour
+
+pub const min_decicelsius = -400
+pub type Decicelsius = Int where min_decicelsius <= it <= 850
 
 pub const max_millivolts = 120_000
 pub type Millivolts = Int where 0 <= it <= max_millivolts

@@ -28,6 +28,7 @@ pub data PlainGauge {
   is_guess_due: Bool = false,
   capacity_mah: Int,
   decicelsius: Int = 0,
+  lacks_temperature: Bool = false,
   unmeasured_ms: Int = longest_unmeasured,
   settling: Int = 0,
   parked_ms: Int = 0,
@@ -58,12 +59,14 @@ pub fn PlainGauge.update(edit self, reading: Reading) -> Update fails Fault {
   temperature = if reading.has_temperature { Int(reading.decicelsius) } else { @decicelsius }
   was_parked = @parked_ms > 0
   if was_parked {
-    speed = settling_speed(min(@decicelsius, temperature))
+    is_known = reading.has_temperature and not @lacks_temperature
+    speed = if is_known { settling_speed(min(@decicelsius, temperature)) } else { 1 }
     @settling = min(@settling + speed * @parked_ms, 4 * hour)
     (@parked_ms, @window_ms, @millivolt_ms) = (0, 0, 0)
   }
 
   @decicelsius = temperature
+  @lacks_temperature = not reading.has_temperature
   @unmeasured_ms = min(@unmeasured_ms + elapsed_ms, longest_unmeasured)
   if reading.microamps < -@profile.quiet_microamps {
     use_ms = (-flow * 30).ceil_div(@capacity_mah * 1_000)
@@ -99,7 +102,8 @@ pub fn PlainGauge.update(edit self, reading: Reading) -> Update fails Fault {
 
     if @charges_full_pack(reading, flow) { @sum_trickle(reading.microamps, flow, paused_ms) }
   } else if @settling < 4 * hour {
-    @settling = min(@settling + settling_speed(@decicelsius) * elapsed_ms, 4 * hour)
+    speed = if reading.has_temperature { settling_speed(@decicelsius) } else { 1 }
+    @settling = min(@settling + speed * elapsed_ms, 4 * hour)
   } else {
     @window_ms += elapsed_ms
     @millivolt_ms += Int(reading.millivolts) * elapsed_ms
@@ -200,7 +204,7 @@ pub fn PlainGauge.save(self) -> List<u8> {
     @window_ms
       + (if @is_guess_due { 600_000 } else { 0 })
       + 1_200_000 * (@stop_used % 3_600_000_000),
-    @millivolt_ms + 72_000_000_000 * @charge_stage,
+    @millivolt_ms + 72_000_000_000 * (@charge_stage + if @lacks_temperature { 3 } else { 0 }),
     fullest.level,
     fullest.moved,
     fullest.age_ms,

@@ -21,57 +21,37 @@ pub fn keeps_last_temperature(pack: Profile, is_new_pack: Bool, events: [Event])
   true
 }
 
-// A reading with no temperature does just what it would with the last one, except that it measures
-// nothing, and leaves no rest to measure from.
-pub fn takes_last_temperature(battery: Gauge, reading: Reading) -> Bool {
+// A reading with no temperature does just what it would at -40 °C, except that the last temperature
+// stands. So it waits at the slowest pace, measures nothing, and leaves no rest to measure from.
+pub fn takes_pack_for_frozen(battery: Gauge, reading: Reading) -> Bool {
   claim result
 
-  proof plain_takes_last_temperature(battery, reading)
-  var missing = battery, given = battery
+  proof plain_takes_pack_for_frozen(battery, reading)
+  var missing = battery, frozen = battery
   outcome = go_through(edit missing, :reading(Reading { ..reading, has_temperature: false }))
-  expected = go_through(edit given, :reading(with_temperature(reading, battery.decicelsius)))
-  if expected is some(:taken(:relearned)) {
-    return outcome is some(:taken(:corrected)) and missing.capacity_mah == battery.capacity_mah
-  }
-
-  model = if outcome is some(:taken(_)) {
-    without_rests(given.as_plain())
-  } else {
-    given.as_plain()
-  }
-
-  outcome == expected and missing.as_plain() == model
+  expected = go_through(edit frozen, :reading(with_temperature(reading, -400)))
+  outcome == expected
+    and missing.as_plain() == with_last_standing(frozen.as_plain(), expected, battery.decicelsius)
 }
 
-proof fn plain_takes_last_temperature(battery: Gauge, reading: Reading) {
+proof fn plain_takes_pack_for_frozen(battery: Gauge, reading: Reading) {
   spec model = battery.as_plain()
   spec without = Event.reading(Reading { ..reading, has_temperature: false })
-  spec with_last = Event.reading(with_temperature(reading, battery.decicelsius))
+  spec at_coldest = Event.reading(with_temperature(reading, -400))
   claim if plain_step(model, without) returns missing
-      and plain_step(model, with_last) returns given {
-    match given.1 {
-      some(:taken(:relearned)) =>
-        missing.1 is some(:taken(:corrected)) and missing.0.capacity_mah == model.capacity_mah
-      some(:refused(_)) => missing == given
-      else => missing.1 == given.1
-    }
+      and plain_step(model, at_coldest) returns frozen {
+    missing.1 == frozen.1
   }
 
   claim if plain_step(model, without) returns missing
-      and plain_step(model, with_last) returns given {
-    if given.1 is some(:taken(:waiting | :guessed | :counted | :lost)) {
-      missing.0 == without_rests(given.0)
-    }
-  }
-
-  claim if plain_step(model, without) returns missing
-      and plain_step(model, with_last) returns given {
-    if given.1 is some(:taken(:corrected)) { missing.0 == without_rests(given.0) }
+      and plain_step(model, at_coldest) returns frozen {
+    missing.0 == with_last_standing(frozen.0, frozen.1, model.decicelsius)
   }
 }
 
-fn without_rests(model: PlainGauge) -> PlainGauge {
-  PlainGauge { ..model, fullest: none, emptiest: none }
+fn with_last_standing(model: PlainGauge, outcome: Outcome?, last: Int) -> PlainGauge {
+  if outcome is not some(:taken(_)) { return model }
+  PlainGauge { ..model, decicelsius: last, lacks_temperature: true }
 }
 
 // Whatever the pack's real temperature was, the rider isn't left without a reading for want of it.
@@ -140,6 +120,9 @@ pub fn rests_only_once_settled(pack: Profile, is_new_pack: Bool, events: [Event]
 
   var battery = started(pack, is_new_pack), wait = Wait {}
   for event in events {
+    invariant battery.profile == pack and has_waited(battery.as_plain(), wait)
+
+    proof waits_no_less(battery, event, wait)
     outcome = go_through(edit battery, event)
     if is_rest(outcome) and event is :reading(reading) {
       if wait.settled_before(reading) < 4 * 3_600_000 { return false }
@@ -149,4 +132,18 @@ pub fn rests_only_once_settled(pack: Profile, is_new_pack: Bool, events: [Event]
   }
 
   true
+}
+
+proof fn waits_no_less(battery: Gauge, event: Event, wait: Wait) {
+  require has_waited(battery.as_plain(), wait)
+
+  claim if plain_step(battery.as_plain(), event) returns step {
+    has_waited(step.0, wait.after(event, step.1, battery.profile))
+  }
+}
+
+spec fn has_waited(model: PlainGauge, wait: Wait) -> Bool {
+  model.settling <= wait.settled_ms
+    and model.parked_ms <= wait.parked_ms
+    and wait.last_pace == if model.lacks_temperature { 1 } else { pace_at(model.decicelsius) }
 }
