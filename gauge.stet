@@ -229,6 +229,9 @@ inline fn Gauge.take_if_ordinary(edit self, reading: Reading, may_change_readout
       and (old self).as_plain().outcome_of(reading) == :taken(:counted)
   } else {
     self == old self
+  } by {
+    cases reading.microamps > 0
+    cases reading.millimetres > 0
   }
 
   claim if result is some(totals) { @stretch.could_reach(totals.count) }
@@ -654,11 +657,11 @@ fn Gauge.correct(
   proved require @is_between_stretches()
 
   claim result is :corrected | :relearned
+  claim @capacity_mah == old @capacity_mah or result == :relearned
   claim (@as_stored(), result)
     == (old self).as_stored().corrected_at(millivolts, doubted_millivolts, is_warm)
   claim @level() == @profile.level_at(millivolts)
   claim if result == :relearned { is_warm and has_rest_far_from(old @marks, @level()) }
-  claim @capacity_mah == old @capacity_mah or result == :relearned
   claim if not is_warm and (old self).recalls_no_rest() { @recalls_no_rest() }
 
   if @basis == :unknown or @trickle.spoils_span(@profile) { @marks = Marks {} }

@@ -194,6 +194,9 @@ proof fn stays_watched(battery: Gauge, event: Event, watch: Watch) {
 
   claim if plain_step(battery.as_plain(), event) returns step {
     is_watched(step.0, watch.after(event, step.1, battery.profile))
+  } by {
+    cases event
+    cases battery.as_plain().parked_ms > 0
   }
 }
 

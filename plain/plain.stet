@@ -1,7 +1,7 @@
 // The gauge without any of its tuning, for the claims and the tests to compare with the real
 // one. It takes every rule one reading at a time, and shares only its types with the real gauge.
 import crc
-import ../gauge { Basis, Fault, Profile, Reading, Update, Wear }
+import ../gauge { Basis, Fault, MilliampHours, Profile, Reading, Update, Wear }
 
 const hour = 3_600_000
 const day = 24 * hour
@@ -26,7 +26,7 @@ pub data PlainGauge {
   trickled: Int = 0,
   pulsed: Int = 0,
   is_guess_due: Bool = false,
-  capacity_mah: Int,
+  capacity_mah: MilliampHours,
   decicelsius: Int = 0,
   lacks_temperature: Bool = false,
   unmeasured_ms: Int = longest_unmeasured,
@@ -68,12 +68,7 @@ pub fn PlainGauge.update(edit self, reading: Reading) -> Update fails Fault {
   @decicelsius = temperature
   @lacks_temperature = not reading.has_temperature
   @unmeasured_ms = min(@unmeasured_ms + elapsed_ms, longest_unmeasured)
-  if reading.microamps < -@profile.quiet_microamps {
-    use_ms = (-flow * 30).ceil_div(@capacity_mah * 1_000)
-    @unmeasured_ms = min(@unmeasured_ms + use_ms, longest_unmeasured)
-  }
-
-  is_warm = reading.has_temperature and reading.decicelsius >= 100
+  is_warm = reading.has_temperature and temperature >= 100
   @fullest = if is_warm { advanced(@fullest, flow, elapsed_ms) } else { none }
   @emptiest = if is_warm { advanced(@emptiest, flow, elapsed_ms) } else { none }
   is_quiet = Int(reading.microamps).abs() <= @profile.quiet_microamps
@@ -83,7 +78,12 @@ pub fn PlainGauge.update(edit self, reading: Reading) -> Update fails Fault {
   }
 
   paused_ms = @settling / 4
-  if not is_quiet { (@settling, @window_ms, @millivolt_ms) = (0, 0, 0) }
+  if not is_quiet {
+    (@settling, @window_ms, @millivolt_ms) = (0, 0, 0)
+    use_ms = (max(-flow, 0) * 30).ceil_div(@capacity_mah * 1_000)
+    @unmeasured_ms = min(@unmeasured_ms + use_ms, longest_unmeasured)
+  }
+
   if (@basis == :unknown or @is_guess_due) and reading.microamps <= @profile.quiet_microamps {
     @is_guess_due = false
     guess = @guessed_at(reading.millivolts)
@@ -98,9 +98,9 @@ pub fn PlainGauge.update(edit self, reading: Reading) -> Update fails Fault {
     if reading.microamps < 0 or reading.millimetres > 0 {
       @travel(-flow, reading.millimetres)
       if @charge_stage == 1 { @charge_stage = 2 }
+    } else if @is_full(reading.millivolts, flow) {
+      @sum_trickle(reading.microamps, flow, paused_ms)
     }
-
-    if @charges_full_pack(reading, flow) { @sum_trickle(reading.microamps, flow, paused_ms) }
   } else if @settling < 4 * hour {
     speed = if reading.has_temperature { settling_speed(@decicelsius) } else { 1 }
     @settling = min(@settling + speed * elapsed_ms, 4 * hour)
@@ -239,10 +239,9 @@ fn PlainGauge.spill(edit self) { @surplus += max(@kept() - @charge(whole), 0) }
 
 fn PlainGauge.allowance(self) -> Int { @unmeasured_ms / (longest_unmeasured / 400_000) }
 
-fn PlainGauge.charges_full_pack(self, reading: Reading, flow: Int) -> Bool {
-  is_full = @kept() + flow > @charge(whole)
-    or Int(reading.millivolts) + @profile.error_millivolts >= @profile.rest_millivolts[10]
-  is_full and reading.millimetres == 0 and reading.microamps > 0
+fn PlainGauge.is_full(self, millivolts: Int, flow: Int) -> Bool {
+  @kept() + flow > @charge(whole)
+    or millivolts + @profile.error_millivolts >= @profile.rest_millivolts[10]
 }
 
 fn PlainGauge.sum_trickle(edit self, microamps: Int, flow: Int, paused_ms: Int) {
@@ -330,7 +329,7 @@ fn PlainGauge.relearn(edit self, level: Int) -> Bool {
 }
 
 fn PlainGauge.set_from_voltage(edit self, millivolts: Int, error: Int, margin: Int) {
-  claim if margin >= 0 and @capacity_mah > 0 and 0 <= @allowance() <= whole {
+  claim if margin >= 0 and 0 <= @allowance() <= whole {
     @kept() - @doubt <= @charge(whole - @allowance())
   }
 

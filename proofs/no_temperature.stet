@@ -45,7 +45,16 @@ proof fn plain_takes_pack_for_frozen(battery: Gauge, reading: Reading) {
 
   claim if plain_step(model, without) returns missing
       and plain_step(model, at_coldest) returns frozen {
-    missing.0 == with_last_standing(frozen.0, frozen.1, model.decicelsius)
+    if not is_rest(frozen.1) {
+      missing.0 == with_last_standing(frozen.0, frozen.1, model.decicelsius)
+    }
+  }
+
+  claim if plain_step(model, without) returns missing
+      and plain_step(model, at_coldest) returns frozen {
+    if is_rest(frozen.1) {
+      missing.0 == with_last_standing(frozen.0, frozen.1, model.decicelsius)
+    }
   }
 }
 
