@@ -250,13 +250,15 @@ gauge.stet, saving.stet, proved.stet and proofs/.
   load, charge, gap, guess or maybe-charged time. The voltage only overrules a running count at a rest,
   or by one guess after maybe-charged time. That guess is at the first reading off charge, and has to
   rely on more charge than the count did. An unknown level has no count, so a guess at it needs no rest.
+  No wait ends sooner than the pace for its temperatures allows, which is the slowest for readings that
+  have none, and for parked time next to one.
 - **Learning.** From a new gauge on, the capacity is only measured between two rests whose levels are
   40% or more apart, and that are within a day, parked time included. From the one to the other there's
   no gap or maybe-charged time, and every reading gives a temperature of 10 °C or more. The new figure
   follows from the charge that the readings moved, even if a full pack wasted some of it.
 - **A missing temperature.** From a new gauge on, its temperature is that of the last accepted reading
-  that had one, or else 0 °C. A reading with none does just what it would with that one, except that
-  it measures no capacity and leaves no rest to measure from. It's refused just when it would be with
+  that had one, or else 0 °C. A reading with none does just what it would at -40 °C, except that the
+  last temperature stands. So it measures no capacity, and leaves no rest to measure from. It's refused just when it would be with
   any possible temperature, and for the same reason. Otherwise it's counted as above.
 - **Time off.** A report never lengthens the range or changes the count or the capacity, and one of no
   time changes nothing. Splitting it into several of the same kind, with or without restarts among
@@ -274,8 +276,9 @@ gauge.stet, saving.stet, proved.stet and proofs/.
   gives a longer one, though the guess that follows a gap may. All that a counted load draws comes off
   the charge that's relied on, even if the count had run past full.
 - **Wear.** `wear()` follows the table above exactly, given the learned capacity and the allowance for
-  ageing. Here and under Charging, it's only tested that the allowance grows as time passes, and that
-  only a measurement clears it.
+  ageing. All time and every accepted load add to the allowance at the rates above, and only an accepted
+  measurement lowers it, to 0. A rest may also raise it to 40%. That it does so just when the pack
+  measures under 10% is only tested.
 - **Restoring.** A restored gauge says the same as the saved one to any readings, gaps and time off, and
   then has the same percentage, ranges, wear and saved bytes. Starting up with `ms_since_saved` is the
   same as staying on and calling `note_gap`. So a restart breaks none of these rules.
@@ -312,7 +315,7 @@ that they don't panic on any state that a gauge can have.
 - That, for generated profiles with sensors as poor as they allow, a learned capacity is within about
   a quarter of the real one.
 - That the running averages follow the going and survive a bad wheel count, that the doubt covers the
-  sensors' errors, the gaps and time off, that a cold pack waits longer for its rest, that a higher guess
+  sensors' errors, the gaps and time off, that only part of a long stop counts, that a higher guess
   is taken after maybe-charged time, and that a rest from an unknown level ends no measurement. The
   proofs only show that these match the plain gauge's.
 - That the saved bytes keep their layout, and are the plain gauge's.

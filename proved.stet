@@ -1,6 +1,6 @@
 // Laws that take several calls to state. This file has no "pub module" line, so the package's users
 // can't import it.
-part proofs/learning, proofs/charging, proofs/time_off, proofs/no_temperature
+part proofs/allowance, proofs/learning, proofs/charging, proofs/time_off, proofs/no_temperature
 
 import ./core/frame
 import ./core/profile { colder_strands_more }

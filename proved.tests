@@ -100,6 +100,14 @@ test "the law on wear holds" (outings: List<Outing>, days: u16) {
   expect is_sound_only_if_trusted(battery)
 }
 
+test "the law on the allowance holds" (outings: List<Outing>, steps: List<Step>) {
+  var battery = Gauge.for_new_pack(lithium_30ah)
+  for event in events_of(outings) + steps.map(step => step.event()) {
+    expect ages_with_time_and_use(battery, event)
+    _ = go_through(edit battery, event)
+  }
+}
+
 test "the law on stale levels holds" (steps: List<Step>, gaps: List<u16>) {
   var events: List<Event> = [:reading(at_rest(0))]
   for ms in gaps { events.extend([:gap(5 * u64(ms)), :reading(at_rest(5_000))]) }

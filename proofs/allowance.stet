@@ -1,0 +1,44 @@
+// The law on how the allowance for ageing grows.
+part of proved
+
+// The allowance is 1% for each 30 days that the capacity has gone unmeasured, and is 40% at this.
+const full_allowance_ms = 1_200 * 86_400_000
+
+// All time adds to the allowance, and so does all that a load draws. Only an accepted measurement
+// lowers it, and that clears it. A rest may raise it to the full 40%, for a pack that has
+// collapsed.
+pub fn ages_with_time_and_use(battery: Gauge, event: Event) -> Bool {
+  claim result
+
+  var later = battery
+  proof plain_ages(battery, event)
+  outcome = go_through(edit later, event)
+  has_aged(battery.as_plain(), event, outcome, later.as_plain().unmeasured_ms)
+}
+
+proof fn plain_ages(battery: Gauge, event: Event) {
+  claim if plain_step(battery.as_plain(), event) returns step {
+    has_aged(battery.as_plain(), event, step.1, step.0.unmeasured_ms)
+  }
+}
+
+fn has_aged(before: PlainGauge, event: Event, outcome: Outcome?, unmeasured_ms: Int) -> Bool {
+  added_ms = match event {
+    :reading(reading) => Int(reading.elapsed_ms) + use_ms(before, reading, outcome)
+    :gap(ms) | :parked(ms) | :maybe_charged(ms) => Int(min(ms, full_allowance_ms))
+  }
+
+  due_ms = min(before.unmeasured_ms + added_ms, full_allowance_ms)
+  match outcome {
+    some(:taken(:relearned)) => unmeasured_ms == 0
+    some(:taken(:corrected)) => unmeasured_ms == due_ms or unmeasured_ms == full_allowance_ms
+    else => unmeasured_ms == due_ms
+  }
+}
+
+// 24 discharges count as 30 days, so one counts as 30 hours.
+fn use_ms(before: PlainGauge, reading: Reading, outcome: Outcome?) -> Int {
+  is_load = reading.microamps < -before.profile.quiet_microamps
+  if not is_load or outcome is not some(:taken(_)) { return 0 }
+  (-flow_of(:reading(reading)) * 30).ceil_div(before.capacity_mah * 1_000)
+}
