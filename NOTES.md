@@ -8,6 +8,7 @@ None.
    - It's for ground that the gauge has lately seen, by the distance that each reading carries. So it
      doesn't cover ground that was met only during a gap.
    - It doesn't allow for long stops to come, and it needs a wheel count before each stop's limit is drawn.
+   - The caller gives no distance while the chair is pushed. With a load on, that looks like a descent.
    - It's for a pack with over 60% of its rated capacity.
    - The pack fades no faster than the allowance for ageing grows. It may in storage, or in use that the
      gauge doesn't see. This limits rule 10 too.
@@ -32,6 +33,8 @@ None.
 9. Charge that a full pack couldn't keep never holds up my percentage or my range, and charge that I
    put back after a drive counts.
 10. The gauge never calls my pack sound unless it can rely on over 60% of the rated capacity.
+    - Within rule 1's limits, a pack that's never measured isn't called sound once it's under 60%.
+    - A measurement's error can leave a pack a little under 60% called sound.
 11. Within rule 1's limits, switching off never makes my range too long, and the report itself never
     lengthens it.
 12. No wait for a rest and no measurement of capacity ever reaches across a gap or maybe-charged time.
@@ -50,11 +53,12 @@ None.
 - Time off is parked (not driven, and not charged) or maybe charged (not driven). Either keeps the count
   and the consumption, adds the profile's drift to the doubt, and lets the allowance for ageing run on.
   A time of 0 changes nothing.
-- Parked time counts towards the wait, at the pace for the colder of the accepted readings on either
-  side of it, or 0 °C for the earlier if there's none. If either had no temperature, that's the slowest
-  pace. If the wait is over before the next reading
-  begins, and that's quiet, its voltage alone corrects the count, even from an unknown level. The doubt
-  is then for twice the profile's voltage error, and the next ten minutes' average starts after it.
+- Parked time counts towards the wait, at the pace for the colder of the accepted readings on either side
+  of it, or 0 °C for the earlier if there's none. If either had no temperature, that's the slowest pace.
+  If the wait is over before the next reading begins, and that's quiet, its voltage alone corrects the
+  count, even from an unknown level. The doubt is then for twice the profile's voltage error, and the
+  next ten minutes' average starts after it. Nothing checks that one voltage, so a wrong one can be
+  learned as capacity.
 - After maybe-charged time, the next reading that isn't on charge makes one guess, unless parked time
   lets it correct the count. Gaps and parked time don't cancel that. As for any guess, a descent that
   puts in more than a quiet current is on charge.
@@ -71,7 +75,7 @@ None.
   temperature of 10 °C or more. The voltage has to give each level to within 2.5% either way, by the
   profile's ordinary error, and the profile's drift over that time has to be at most 10% of the charge
   that moved. Parked time counts towards the day and the drift. A rest from an unknown level can only
-  start a measurement.
+  start a measurement. So a badly worn pack may measure nothing if that takes many hours.
 - It isn't measured if a steady trickle of 2.5% of the rated capacity has gone into a full pack since the
   last rest. That's a charger's current that's more than quiet, and at most a twentieth of the rated
   capacity an hour. The pack is full if the count says so, or the voltage is no more than the profile's
@@ -89,17 +93,21 @@ None.
 - Consumption is the higher of two running averages, over about 2 km and 10 km, and never less than
   the profile's figure for level ground. It includes what's drawn while standing, if that's more than
   quiet, up to README.md's limit for a stop. A descent counts as easy going, but what it puts back into
-  the pack earns no more credit than that. Being pushed isn't counted.
+  the pack earns no more credit than that. Being pushed isn't counted while the current is quiet.
 - A stop lasts until a reading that's more than quiet has a distance. So it runs on through charging,
   rests, gaps, time off and restarts.
 - A reading is impossible if it covers more than an hour, or has over 500 A, a temperature outside
   -40 °C to 85 °C, a voltage under half of empty or over 110% of full, or a distance that's more than
   10 m beyond what 72 km/h would cover. Its time counts as a gap, and its temperature isn't kept.
+  A lead-acid pack's charging voltage can be refused in this way.
 - A gap is assumed to have drawn the profile's peak current, and time off its drift. Once those come to
   more than 15% of the capacity since the voltage last gave the level, the level is unknown. The learned
   capacity and the consumption are kept.
 - A saved copy belongs to one profile. Changing any figure in the profile starts a fresh estimate.
 - A copy from an older gauge has any count past full left out. Its doubt is as it was saved, so the
-  allowance for ageing only limits its range from the next charge, guess or rest. An older gauge
-  takes a copy for a damaged one if it was saved between a charge to full and the next rest, between
-  parked time and the next reading, or between maybe-charged time and its guess.
+  allowance for ageing only limits its range from the next charge, guess or rest.
+- Such a copy's allowance has none of the use before it was saved, and a long stop that was under way
+  still counts in full. Its last reading is taken to have had a temperature.
+- An older gauge may take a copy for a damaged one if it was saved between a charge to full and the next
+  rest, between parked time and the next reading, between maybe-charged time and its guess, during a
+  stop that has drawn a load, or after a reading with no temperature.

@@ -49,7 +49,9 @@ sees a rest, some kilometres of travel, and a deep discharge or charge.
 - The air can be any whole number. Below -40 °C the range is 0, and air that's warmer than the pack
   changes nothing.
 
-For another pack, sensor or chair, fill in a `Profile` (core/profile.stet).
+For another pack, sensor or chair, fill in a `Profile` (core/profile.stet). A voltage over 110% of its
+rested full one is refused as impossible. **A lead-acid pack's charging voltage can be that high,** and
+then those readings are gaps, and the level is lost.
 
 ## Switching off
 Save as the chair is switched off. On starting up, report the time off in the order that it passed,
@@ -80,8 +82,9 @@ fn main() {
   level is unknown after more than 180 hours of them, or sooner if there were gaps or the pack is worn.
 - **Parked time counts towards a rest,** which takes an hour, or two below 10 °C and four below -5 °C.
   That goes by the colder of the readings on either side, and a fresh gauge takes 0 °C for the earlier.
-  If either had no temperature, it takes four.
-  If the wait is over and the first reading is quiet, its voltage corrects the count at once.
+  If either had no temperature, it takes four. If the wait is over and the first reading is quiet, its
+  voltage corrects the count at once. That can end a measurement, so **one wrong voltage there can be
+  learned as capacity.**
 - **After maybe-charged time,** the first reading that isn't on charge makes one guess, unless it
   corrects the count. The guess only replaces the count if it relies on more charge. If you can't tell
   whether a charger ran, report this kind.
@@ -121,6 +124,8 @@ The chair goes at least as far as the gauge said, within these limits:
 
 - **The ground is like what the gauge has lately seen.** So each reading has to carry its distance.
   The first snow isn't covered, and nor is ground that the chair met only during a gap.
+- **Your program gives no distance while the chair is pushed.** With a load on, such as the lights, that
+  looks like a descent, and the range grows too long.
 - **The journey has no long stops with the battery in use.** The range doesn't allow for those to come.
   Readings with no distance are a stop, so count the wheel at least every 50 m.
 - **The pack has over 60% of its rated capacity.** `wear()` warns if it may not.
@@ -138,9 +143,9 @@ The chair goes at least as far as the gauge said, within these limits:
   shed, during a time off or readings that have none. If it has, the range can be too long until the
   next temperature. After a night at -20 °C, the gauge promises a worn pack 4.6 km on a mild morning,
   and the chair manages 0.4.
-- **The charger is one whose waste the gauge can spot.** A trickle into a full pack stops a measurement,
-  whether it's steady, weak or pulsed. These chargers get past that, so what they waste can be learned as
-  capacity. Then the range can be too long, and a worn pack can be called sound.
+- **The charger is one whose waste the gauge can spot.** A long trickle into a full pack stops a
+  measurement, whether it's steady, weak or pulsed. These chargers get past that, so what they waste can
+  be learned as capacity. Then the range can be too long, and a worn pack can be called sound.
   - One that wastes over a twentieth of the rated capacity an hour (1.5 A in a 30 Ah pack) with no break.
   - One whose pulses are that strong and last many minutes. The first after each rest looks like the end
     of an ordinary charge.
@@ -161,6 +166,9 @@ for each month, and by another 1% for each 24 full discharges, which smaller one
 at 40%, and a measurement clears it all. But one that's above 0 and under 10% of the rated capacity
 isn't accepted. The pack may have collapsed, so the allowance is the full 40% until one is.
 
+**A measurement has its own error,** from the sensors or a short trickle. That can leave a pack a little
+under 60% called sound, as it has at 55% to 59% in the simulation.
+
 To get the capacity measured, do all of this within a day, with the pack at 10 °C or more. Any gap,
 maybe-charged time or reading with no temperature spoils it. With the gauge left on:
 
@@ -176,6 +184,11 @@ parked:
 2. Switch on, and wait for one reading before moving. Note the percentage.
 3. Drive a few kilometres close to home, switch off for an hour, and again wait for one reading.
 4. Repeat step 3 until that reading's percentage is at least 45 points below step 2's.
+
+**Either set of steps can measure nothing in a badly worn pack,** at about 40% health or less, if it's
+spread over many hours. So little charge moves that the sensor's drift could be too much of it. `wear()`
+then stays as it was, so do the steps again with no long stand. One that measures under 10% keeps its
+warning however often they're done.
 
 ## How the range is worked out
     kept   = counted charge - what was counted past full
@@ -225,15 +238,15 @@ Each rider sets off 2,920 times in two years. These are the predictions as share
 
 | Rider | Median | Highest | Too long | Too long without the air's temperature |
 |-|-:|-:|-:|-:|
-| Commuter, with some hilly days | 66% | 92% | 0 | 3 |
-| Hill dweller | 63% | 77% | 0 | 0 |
-| Short trips, so capacity is never measured | 64% | 78% | 0 | 0 |
-| Chair kept in an unheated shed | 67% | 92% | 0 | 0 |
-| Saved state damaged every 45 days | 64% | 92% | 0 | 2 |
-| Gauge switched off overnight and at each destination, reported as gaps | 48% | 94% | 0 | 0 |
-| The same, with parked stops and maybe-charged nights | 58% | 92% | 0 | 1 |
-| The same, but only ever able to say maybe charged | 54% | 94% | 0 | 0 |
-| Loose wire, so a minute's readings are refused about three times a day | 64% | 93% | 0 | 4 |
+| Commuter, with some hilly days | 65% | 92% | 0 | 4 |
+| Hill dweller | 63% | 76% | 0 | 0 |
+| Short trips, so capacity is never measured | 63% | 78% | 0 | 0 |
+| Chair kept in an unheated shed | 66% | 93% | 0 | 0 |
+| Saved state damaged every 45 days | 65% | 92% | 0 | 3 |
+| Gauge switched off overnight and at each destination, reported as gaps | 42% | 93% | 0 | 0 |
+| The same, with parked stops and maybe-charged nights | 58% | 92% | 0 | 0 |
+| The same, but only ever able to say maybe charged | 48% | 93% | 0 | 0 |
+| Loose wire, so a minute's readings are refused about three times a day | 64% | 95% | 0 | 4 |
 
 Nobody is stranded. The profile and the reserve have only been tuned on this simulation.
 
@@ -257,9 +270,10 @@ gauge.stet, saving.stet, proved.stet and proofs/.
   no gap or maybe-charged time, and every reading gives a temperature of 10 °C or more. The new figure
   follows from the charge that the readings moved, even if a full pack wasted some of it.
 - **A missing temperature.** From a new gauge on, its temperature is that of the last accepted reading
-  that had one, or else 0 °C. A reading with none does just what it would at -40 °C, except that the
-  last temperature stands. So it measures no capacity, and leaves no rest to measure from. It's refused just when it would be with
-  any possible temperature, and for the same reason. Otherwise it's counted as above.
+  that had one, or else 0 °C. A reading with none does just what it would at -40 °C, except that the last
+  temperature stands. So it measures no capacity, and leaves no rest to measure from. It's refused just
+  when it would be with any possible temperature, and for the same reason. Otherwise it's counted as
+  above.
 - **Time off.** A report never lengthens the range or changes the count or the capacity, and one of no
   time changes nothing. Splitting it into several of the same kind, with or without restarts among
   them, changes no percentage, range, warning, saved byte or later result.
@@ -306,6 +320,10 @@ that they don't panic on any state that a gauge can have.
     30 °C (test/any_time_off.stet). There the learned capacity stays within 10% of the real one.
   - on runs to cut-out after 16,000 generated spells in which the temperature sensor comes and goes,
     from -30 °C to 30 °C (test/any_dropouts.stet). There it stays within 5%.
+  - on runs to cut-out as a new pack wears down to 60% with no measurement, under 27 busy riders
+    (test/any_use.stet). None is called sound after that.
+- That cold isn't learned as ageing. After 4,800 generated frosts and thaws in which the sensor comes and
+  goes, the learned capacity is never 2% under the real one (test/any_thaw.stet).
 - That a rest does correct the count, that a good span is learned from, that the corrected level and
   the learned capacity are near the pack's real ones, and that cold does lower the range.
 - That a wasted trickle isn't learned as capacity. After generated days with trickles of 0.05 to 1.4 A,
