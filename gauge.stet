@@ -426,9 +426,7 @@ inline fn Gauge.take_sample(edit self, sample: Sample) -> Update {
     }
   }
 
-  claim @as_stored() == (old self).as_stored().after(reading_of(sample)) by {
-    cases sample.has_temperature
-  }
+  claim @as_stored() == (old self).as_stored().after(reading_of(sample))
 
   claim (old self).as_stored().outcome_of(reading_of(sample)) == :taken(result)
 
