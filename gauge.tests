@@ -90,6 +90,36 @@ test "a distance is refused only if no chair could cover it in the time" {
   expect gauge.update(Reading { ..reading, millimetres: u32(furthest + 1) }) fails :distance
 }
 
+test "a voltage is possible from half of empty to 110% of full" {
+  (millivolts, outcome, shown) = each(
+    (10_499, Outcome.refused(:voltage), (60, 9_035)),
+    (10_500, Outcome.taken(:counted), (59, 9_070)),
+    (32_340, Outcome.taken(:counted), (59, 9_070)),
+    (32_341, Outcome.refused(:voltage), (60, 9_035)),
+  )
+
+  var gauge = after_outing()
+  expect gauge.outcome_of(at(u32(millivolts), -2_000_000)) == outcome and gauge.shown() == shown
+}
+
+test "a reading with several faults is refused for the first" {
+  too_far = Reading { ..at(half_full), millimetres: u32.max_value() }
+  too_hot = Reading { ..too_far, decicelsius: 851 }
+  (reading, fault) = each(
+    (
+      Reading { ..too_hot, millivolts: 0, microamps: 501_000_000, elapsed_ms: hour + 1 },
+      Fault.interval,
+    ),
+    (Reading { ..too_hot, millivolts: 0, microamps: 501_000_000 }, Fault.current),
+    (Reading { ..too_hot, millivolts: 0 }, Fault.voltage),
+    (too_hot, Fault.temperature),
+    (too_far, Fault.distance),
+  )
+
+  var gauge = after_outing()
+  expect gauge.outcome_of(reading) == :refused(fault)
+}
+
 // Rests the pack until the gauge stops just counting, and returns how many minutes that took.
 fn Gauge.rest_at(edit self, millivolts: u32, decicelsius: i16 = 200) -> Int {
   var minutes = 1
@@ -125,6 +155,13 @@ test "the resting voltage is averaged over time" {
   _ = gauge.update(at(27_180 - 10, 0, 9 * minute))
   expect gauge.update(at(27_180 + 90, 0, minute)) == :corrected
   expect gauge.nanocoulombs == 21_000 * nanocoulombs_per_mah
+}
+
+test "a pack rests while the chair is pushed" {
+  var gauge = after_outing()
+  pushed = Reading { ..at(27_180), millimetres: 5_000 }
+  for _ in 1..70 * 12 { expect gauge.update(pushed) == :counted }
+  expect gauge.update(pushed) == :corrected and gauge.shown() == (70, 11_203)
 }
 
 fn volts_at(tenths: Int) -> u32 { u32(lithium_30ah.rest_millivolts[tenths]) }
@@ -280,6 +317,17 @@ test "an impossible capacity isn't learned" {
   var gauge = rested_at(9)
   gauge.move(each(10_000, -1_000, -16_000), 5)
   expect gauge.capacity_mah == 30_000
+}
+
+test "a measurement of exactly 125% is accepted, and a higher one isn't" {
+  (milliamps, update, capacity, metres) =
+    each((-18_750, Update.relearned, 31_875, 4_762), (-18_751, Update.corrected, 30_000, 4_420))
+
+  var gauge = Gauge.for_new_pack(lithium_30ah).after_rest(29_400)
+  gauge.hour_at(i32(milliamps), km: 10)
+  gauge.note_parked(hour)
+  expect gauge.update(at(half_full)) == update
+  expect gauge.capacity_mah == capacity and gauge.shown() == (50, metres)
 }
 
 test "nothing is learned where the rest curve is too flat to trust" {
@@ -570,6 +618,17 @@ test "a pack that measures under 10% needs measuring, until a measurement is acc
   expect gauge.wear() == :sound
 }
 
+test "a look after parked time can find a collapsed pack, and the warning outlasts a gap" {
+  var gauge = Gauge.for_new_pack(lithium_30ah).after_rest(29_400)
+  gauge.hour_at(-1_450, km: 1)
+  gauge.note_parked(hour)
+  expect gauge.update(at(half_full)) == :corrected and gauge.capacity_mah == 30_000
+  expect gauge.shown() == (50, 1_795) and gauge.wear() == :needs_measuring
+  gauge.note_gap(day)
+  gauge = gauge.after_rest(29_400)
+  expect gauge.shown() == (100, 5_706) and gauge.wear() == :needs_measuring
+}
+
 test "a measurement that's 0 or less, or too high, gives no warning" {
   (milliamps, wear) = each(
     (1_500, Wear.sound),
@@ -772,6 +831,26 @@ test "a restart at any reading of a long stop, a charge or the next drive change
     restored = restored.restarted()
     expect_alike(restored, gauge)
   }
+}
+
+test "being pushed, parked or restarted doesn't end a stop, but a metre's drive does" {
+  (is_pushed, metres) = each((true, 8_127), (false, 7_539))
+  standing = at(half_full, -2_000_000)
+  var gauge = after_outing()
+  gauge.spend(6, standing)
+  if is_pushed {
+    _ = gauge.update(Reading { ..at(half_full), millimetres: 5_000 })
+    gauge = gauge.parked(10 * minute).restarted()
+  } else {
+    _ = gauge.update(Reading { ..standing, millimetres: 1_000 })
+  }
+
+  gauge.spend(6, standing)
+  for _ in 0..10 {
+    _ = gauge.update(Reading { ..at(27_000, -7_000_000), millimetres: 10_000 })
+  }
+
+  expect gauge.shown() == (58, metres)
 }
 
 // Some time in which the wheels don't turn.
@@ -985,6 +1064,13 @@ test "the guess waits through charging, gaps, parked time and restarts" {
   gauge.note_gap(1_000)
   gauge = gauge.parked(minute).restarted()
   expect gauge.update(at(29_400, each(150_000, -9_000_000))) == :guessed
+}
+
+test "the guess waits through a descent" {
+  var gauge = after_outing().maybe_charged(8 * hour)
+  expect gauge.update(Reading { ..at(29_400, 1_000_000), millimetres: 8_000 }) == :counted
+  expect gauge.shown() == (60, 8_940)
+  expect gauge.update(at(29_400)) == :guessed and gauge.shown() == (100, 14_243)
 }
 
 test "a moment maybe charged spoils a wait and a measurement, but no time doesn't" {
@@ -1419,4 +1505,23 @@ test "the saved layout stays as it is" {
 
   saved = Gauge { ..busy_gauge(), profile: pinned, prepared: Prepared.new(pinned) }.save()
   expect crc.crc32(0, saved[..saved_size - 4]) == 4_067_963_383
+}
+
+test "so does a copy that has every shared word in use" {
+  var gauge = after_outing()
+  _ = gauge.update(Reading { ..at(27_000, -7_000_000), millimetres: 8_000 })
+  gauge.spend(1, at(half_full, -2_000_000))
+  _ = gauge.update(at(28_000, 13_000_000, hour))
+  gauge.spend(10, at(29_400, 300_000))
+  gauge.spend(5, at(29_400))
+  _ = gauge.update(at(29_400, 3_000_000))
+  gauge.note_gap(1_000)
+  gauge.note_maybe_charged(hour)
+  _ = gauge.update(without_temperature(at(29_400, 1_000_000)))
+  gauge.note_parked(10 * minute)
+  expect gauge.shown() == (100, 16_849)
+
+  saved = gauge.save()
+  expect saved.size == 172 and saved.load_le32(168) == 3_881_287_351
+  expect gauge.restarted().save() == saved
 }

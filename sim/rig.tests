@@ -1,3 +1,5 @@
+import ../gauge { Wear }
+
 test "a worn pack from a frozen shed gets as far as promised on hills, as it warms" {
   var rig = Rig.trained(0.6, :hills)
   rig.chair.air_celsius = -12.0
@@ -113,6 +115,16 @@ test "an ordinary charge measures the capacity to within 2%" {
   rig.spend(90, :standing)
   learned_share = F64(rig.gauge.capacity_mah) / (1_000.0 * rig.chair.pack.capacity_amp_hours)
   expect rig.gauge.wear() == :sound and (learned_share - 1.0).abs() < 0.02
+}
+
+test "in a cool room, the end of an ordinary charge passes for a trickle, and nothing is measured" {
+  (celsius, capacity, wear) = each((18.0, 24_058, Wear.sound), (17.0, 30_000, Wear.needs_measuring))
+  var rig = Rig.new(Pack.new(celsius: celsius, health: 0.8), :level)
+  rig.drive_down_to(0.56)
+  rig.spend(90, :standing)
+  rig.spend(360, :charging)
+  rig.spend(90, :standing)
+  expect rig.gauge.capacity_mah == capacity and rig.gauge.wear() == wear
 }
 
 test "a rider who follows README.md gets the capacity measured" {
