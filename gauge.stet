@@ -5,7 +5,7 @@
 
 pub module
 
-part saving, as_plain
+part saving, as_plain, proofs/round_trip
 
 import ./core/ageing { Marks, Unmeasured, later_by, longest_unmeasured, trusted_charge, worn_by }
 import ./core/consumption { Consumption }

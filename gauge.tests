@@ -1,6 +1,6 @@
 import crc
 import random { Rng }
-import ./core/units { day, hour, minute, nanocoulombs_per_mah }
+import ./core/units { day, hour, minute }
 
 const half_full = 26_000
 
@@ -1494,8 +1494,7 @@ test "the gauge agrees with a plain version that keeps every reading" (steps: Li
   }
 }
 
-// If this fails, copies that are already saved would be misread, so change `frame.format_tag` as
-// well.
+// If this fails, copies that are already saved may be misread. core/layout.stet says what to do.
 test "the saved layout stays as it is" {
   // A copy names its profile, so this names one that won't be retuned.
   pinned = Profile {

@@ -379,6 +379,7 @@ fn with_errors(battery: Gauge, reading: Reading) -> Int {
 pub fn restores_exactly(battery: Gauge, later: [Event], air: Int) -> Bool {
   claim result
 
+  proof gauge.restore_undoes_save(battery)
   restored = Gauge.restore(battery.profile, battery.save()) catch _ { return false }
   behave_alike(restored, battery, later, air)
 }
@@ -387,6 +388,7 @@ pub fn restores_exactly(battery: Gauge, later: [Event], air: Int) -> Bool {
 pub fn starts_up_exactly(battery: Gauge, gap_ms: u64, later: [Event], air: Int) -> Bool {
   claim result
 
+  proof gauge.restore_undoes_save(battery)
   var kept = battery
   kept.note_gap(gap_ms)
   behave_alike(Gauge.restore_or_new(battery.profile, battery.save(), gap_ms), kept, later, air)
@@ -426,6 +428,7 @@ fn look_alike(a: Gauge, b: Gauge, air: Int) -> Bool {
 pub fn restores_shortcuts(battery: Gauge) -> Bool {
   claim result
 
+  proof gauge.restore_undoes_save(battery)
   restored = Gauge.restore(battery.profile, battery.save()) catch _ { return false }
   restored == battery.caught_up()
 }

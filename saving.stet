@@ -1,11 +1,13 @@
-// Saving a gauge, and restoring it.
+// Saving a gauge, and restoring it. core/layout.stet says which word holds each field.
 part of gauge
 
 import ./core/ageing { Mark, MarkAge }
 import ./core/consumption { LegDistance, Rate, StopCharge }
 import ./core/frame
+import ./core/layout { Field, Fields }
 import ./core/rest { Settling, WaitTime, WindowTime }
 import ./core/trickle { Fitful, Stage, Steady }
+import ./core/units { nanocoulombs_per_mah }
 
 pub const saved_size = 172
 
@@ -36,9 +38,9 @@ pub fn Gauge.restore(profile: Profile, saved: [u8]) -> Gauge fails Refusal {
   claim never panics
 
   words = frame.unseal(saved) else fail :damaged
-  if words[0] != frame.format_tag { fail :other_format }
+  if words[Field.format_tag.word] != frame.format_tag { fail :other_format }
   figures = Prepared.new(profile)
-  if words[1] != Int(figures.fingerprint) { fail :other_profile }
+  if words[Field.fingerprint.word] != Int(figures.fingerprint) { fail :other_profile }
   from_words(profile, figures, words) else fail :damaged
 }
 
@@ -55,130 +57,79 @@ pub fn Gauge.restore_or_new(profile: Profile, saved: [u8], ms_since_saved: u64) 
   gauge
 }
 
-// The unseen charge shares the basis's word, so a copy from before it was kept reads as having
-// none.
-const basis_codes = 4
-
-// The surplus shares the temperature's word in the same way. Temperatures run from -400 to 850.
-const temperature_codes = 1_251
-
-// The steady trickle shares the word of the leg's distance, and the fitful one the capacity's.
-const leg_codes = 100_000
-const capacity_codes = 1_000_001
-
-// The parked time shares the settling's, and whether a guess is due shares the window's.
-const settling_codes = rest.settling_needed + 1
-const window_codes = rest.window
-
-// The trickle's stage, and whether a temperature was lacking, share the word of the window's
-// voltage.
-const millivolt_codes = rest.window * units.max_millivolts
-const stage_codes = 3
-
-// No word has room for a stop's charge. So its whole mAh share the unmeasured time's, and what's
-// left over shares the window's too.
-const unmeasured_codes = longest_unmeasured + 1
-const window_and_guess_codes = 2 * window_codes
-type PartOfMah = Int where 0 <= it < units.nanocoulombs_per_mah
-
 fn Gauge.words(self) -> frame.Words {
-  marks = @marks_now()
-  fullest = mark_words(marks.fullest)
-  emptiest = mark_words(marks.emptiest)
-  pause = @rest_now()
-  window_and_guess = pause.window_ms + if @is_guess_due { window_codes } else { 0 }
-  stage_and_lack = Int(@trickle.stage) + if @lacks_temperature { stage_codes } else { 0 }
-  stop_mah = @consumption.stop_used / units.nanocoulombs_per_mah
-  stop_part = @consumption.stop_used % units.nanocoulombs_per_mah
-  [
-    frame.format_tag,
-    Int(@prepared.fingerprint),
-    Int(@basis) + basis_codes * @unseen,
-    @nanocoulombs,
-    @doubt,
-    @capacity_mah + capacity_codes * @trickle.fitful,
-    @decicelsius + temperature_codes * @surplus,
-    @unmeasured_now() + unmeasured_codes * stop_mah,
-    pause.settling + settling_codes * pause.parked_ms,
-    window_and_guess + window_and_guess_codes * stop_part,
-    pause.millivolt_ms + millivolt_codes * stage_and_lack,
-    fullest.0,
-    fullest.1,
-    fullest.2,
-    emptiest.0,
-    emptiest.1,
-    emptiest.2,
-    @consumption.short,
-    @consumption.long,
-    @consumption.leg_used,
-    @consumption.leg_mm + leg_codes * @trickle.steady,
-  ]
+  (pause, marks) = (@rest_now(), @marks_now())
+  var fields = Fields.new()
+  fields.put(:format_tag, frame.format_tag)
+  fields.put(:fingerprint, @prepared.fingerprint)
+  fields.put(:basis, Int(@basis))
+  fields.put(:nanocoulombs, @nanocoulombs)
+  fields.put(:surplus, @surplus)
+  fields.put(:doubt, @doubt)
+  fields.put(:unseen, @unseen)
+  fields.put(:trickle_stage, Int(@trickle.stage))
+  fields.put(:steady_trickle, @trickle.steady)
+  fields.put(:fitful_trickle, @trickle.fitful)
+  fields.put(:is_guess_due, Int(@is_guess_due))
+  fields.put(:capacity_mah, @capacity_mah)
+  fields.put(:above_coldest, @decicelsius - units.min_decicelsius)
+  fields.put(:lacks_temperature, Int(@lacks_temperature))
+  fields.put(:unmeasured_ms, @unmeasured_now())
+
+  fields.put(:settling, pause.settling)
+  fields.put(:parked_ms, pause.parked_ms)
+  fields.put(:window_ms, pause.window_ms)
+  fields.put(:millivolt_ms, pause.millivolt_ms)
+
+  fields.put(:fullest_level, marks.fullest?.level else no_mark)
+  fields.put(:fullest_moved, marks.fullest?.moved else 0)
+  fields.put(:fullest_age_ms, marks.fullest?.age_ms else 0)
+  fields.put(:emptiest_level, marks.emptiest?.level else no_mark)
+  fields.put(:emptiest_moved, marks.emptiest?.moved else 0)
+  fields.put(:emptiest_age_ms, marks.emptiest?.age_ms else 0)
+
+  fields.put(:short_rate, @consumption.short)
+  fields.put(:long_rate, @consumption.long)
+  fields.put(:leg_used, @consumption.leg_used)
+  fields.put(:leg_mm, @consumption.leg_mm)
+  fields.put(:stop_whole_mah, @consumption.stop_used / nanocoulombs_per_mah)
+  fields.put(:stop_remainder, @consumption.stop_used % nanocoulombs_per_mah)
+  fields.to_words()
 }
 
-// A right checksum doesn't show that a gauge wrote the words, so each one's range is checked too.
-fn from_words(profile: Profile, figures: Prepared, words: frame.Words) -> Gauge? {
+type Flag = Int where 0 <= it <= 1
+
+// A right checksum doesn't show that a gauge wrote the words, so each field's range is checked too.
+inline fn from_words(profile: Profile, figures: Prepared, take words: frame.Words) -> Gauge? {
   proved require figures.is_for(profile)
 
-  window_and_guess = words[9] % window_and_guess_codes
-  is_guess_due = window_and_guess >= window_codes
-  window_ms = try WindowTime.of(window_and_guess - if is_guess_due { window_codes } else { 0 })
-  millivolt_ms = words[10] % millivolt_codes
-  if not (0 <= millivolt_ms <= window_ms * units.max_millivolts) { return none }
-  stage_and_lack = words[10] / millivolt_codes
-  lacks_temperature = stage_and_lack >= stage_codes
-  stop_mah = words[7] / unmeasured_codes
-  stop_part = try PartOfMah.of(words[9] / window_and_guess_codes)
-  usage = Consumption {
-    short: try Rate.of(words[17]),
-    long: try Rate.of(words[18]),
-    leg_used: try Nanocoulombs.of(words[19]),
-    leg_mm: try LegDistance.of(words[20] % leg_codes),
-    stop_used: try StopCharge.of(stop_mah * units.nanocoulombs_per_mah + stop_part),
-  }
+  fields = try Fields.from_words(words)
+  basis = try Basis.all.get(fields.get(:basis))
+  nanocoulombs = try Nanocoulombs.of(fields.get(:nanocoulombs))
+  capacity_mah = try MilliampHours.of(fields.get(:capacity_mah))
+  usage = try consumption_in(fields)
 
-  basis = try Basis.all.get(words[2] % basis_codes)
-  nanocoulombs = try Nanocoulombs.of(words[3])
-  capacity_mah = try MilliampHours.of(words[5] % capacity_codes)
-  above_coldest = try words[6].checked_add(400)
-  saved_surplus = try Surplus.of(above_coldest / temperature_codes)
-
-  // A copy from before the surplus was kept may have a count that's past full.
-  surplus = surplus_at(nanocoulombs, saved_surplus, capacity_mah)
+  // An older gauge's copy may have a count that's past full, and no surplus.
+  surplus = surplus_at(nanocoulombs, try Surplus.of(fields.get(:surplus)), capacity_mah)
   var gauge = Gauge {
     profile,
     basis,
     nanocoulombs,
     surplus,
-    doubt: try Doubt.of(words[4]),
-    unseen: try Doubt.of(words[2] / basis_codes),
+    doubt: try Doubt.of(fields.get(:doubt)),
+    unseen: try Doubt.of(fields.get(:unseen)),
     trickle: Trickle {
-      stage: try Stage.all.get(stage_and_lack - if lacks_temperature { stage_codes } else { 0 }),
-      steady: try Steady.of(words[20] / leg_codes),
-      fitful: try Fitful.of(words[5] / capacity_codes),
+      stage: try Stage.all.get(fields.get(:trickle_stage)),
+      steady: try Steady.of(fields.get(:steady_trickle)),
+      fitful: try Fitful.of(fields.get(:fitful_trickle)),
     },
-    is_guess_due,
+    is_guess_due: try Flag.of(fields.get(:is_guess_due)) == 1,
     capacity_mah,
-    decicelsius: try Decicelsius.of(above_coldest % temperature_codes - 400),
-    lacks_temperature,
-    unmeasured_ms: try Unmeasured.of(words[7] % unmeasured_codes),
-    rest: Rest {
-      settling: try Settling.of(words[8] % settling_codes),
-      parked_ms: try WaitTime.of(words[8] / settling_codes),
-      window_ms,
-      millivolt_ms,
-    },
-    marks: Marks {
-      fullest: if words[11] == no_mark {
-        none
-      } else {
-        try mark_of(words[11], words[12], words[13])
-      },
-      emptiest: if words[14] == no_mark {
-        none
-      } else {
-        try mark_of(words[14], words[15], words[16])
-      },
-    },
+    decicelsius: try Decicelsius.of(fields.get(:above_coldest) + units.min_decicelsius),
+    lacks_temperature: try Flag.of(fields.get(:lacks_temperature)) == 1,
+    unmeasured_ms: try Unmeasured.of(fields.get(:unmeasured_ms)),
+    rest: try rest_in(fields),
+    marks: try marks_in(fields),
     consumption: usage,
     band: band_for(basis, nanocoulombs, surplus, capacity_mah),
     pace: pace_for(usage, profile, figures),
@@ -189,17 +140,52 @@ fn from_words(profile: Profile, figures: Prepared, words: frame.Words) -> Gauge?
   gauge
 }
 
+inline fn rest_in(fields: Fields) -> Rest? {
+  window_ms = try WindowTime.of(fields.get(:window_ms))
+  millivolt_ms = fields.get(:millivolt_ms)
+  if not (0 <= millivolt_ms <= window_ms * units.max_millivolts) { return none }
+  Rest {
+    settling: try Settling.of(fields.get(:settling)),
+    parked_ms: try WaitTime.of(fields.get(:parked_ms)),
+    window_ms,
+    millivolt_ms,
+  }
+}
+
 // This stands in place of a mark's level.
 const no_mark = -1
 
-fn mark_words(mark: Mark?) -> (Int, Int, Int) {
-  if mark is some(past) { (past.level, past.moved, past.age_ms) } else { (no_mark, 0, 0) }
+inline fn marks_in(fields: Fields) -> Marks? {
+  var marks = Marks {}
+  if fields.get(:fullest_level) != no_mark {
+    marks.fullest = try mark_in(fields, :fullest_level, :fullest_moved, :fullest_age_ms)
+  }
+
+  if fields.get(:emptiest_level) != no_mark {
+    marks.emptiest = try mark_in(fields, :emptiest_level, :emptiest_moved, :emptiest_age_ms)
+  }
+
+  marks
 }
 
-fn mark_of(level: Int, moved: Int, age_ms: Int) -> Mark? {
+inline fn mark_in(fields: Fields, level: Field, moved: Field, age_ms: Field) -> Mark? {
   Mark {
-    level: try Share.of(level),
-    moved: try Nanocoulombs.of(moved),
-    age_ms: try MarkAge.of(age_ms),
+    level: try Share.of(fields.get(level)),
+    moved: try Nanocoulombs.of(fields.get(moved)),
+    age_ms: try MarkAge.of(fields.get(age_ms)),
+  }
+}
+
+// No word has room for a stop's charge, so it's kept as whole mAh and what's left over.
+type PartOfMah = Int where 0 <= it < nanocoulombs_per_mah
+
+inline fn consumption_in(fields: Fields) -> Consumption? {
+  remainder = try PartOfMah.of(fields.get(:stop_remainder))
+  Consumption {
+    short: try Rate.of(fields.get(:short_rate)),
+    long: try Rate.of(fields.get(:long_rate)),
+    leg_used: try Nanocoulombs.of(fields.get(:leg_used)),
+    leg_mm: try LegDistance.of(fields.get(:leg_mm)),
+    stop_used: try StopCharge.of(fields.get(:stop_whole_mah) * nanocoulombs_per_mah + remainder),
   }
 }

@@ -5,7 +5,8 @@ pub const word_count = 21
 const body_size = 8 * word_count
 pub const size = body_size + 4
 
-// "gauge", and the layout's version. Change it whenever the words or their meanings change.
+// "gauge", and the layout's version. A copy with any other tag is refused, so change it only if
+// copies that are already saved would be misread (see layout.stet).
 pub const format_tag = 0x01_65_67_75_61_67
 
 const tag_bytes = u64(format_tag).le_bytes()

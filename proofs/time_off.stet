@@ -8,6 +8,7 @@ fn report(edit battery: Gauge, is_parked: Bool, ms: u64) {
 fn restarted(battery: Gauge) -> Gauge? {
   claim result is some(restored) and restored.as_plain() == battery.as_plain()
 
+  proof gauge.restore_undoes_save(battery)
   Gauge.restore(battery.profile, battery.save()) catch _ { return none }
 }
 
