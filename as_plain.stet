@@ -8,7 +8,7 @@ import ./plain/plain { Outcome, PlainGauge }
 // methods are proved to move the result just as the plain gauge's own rules do, from the same
 // start.
 internal fn Gauge.as_plain(self) -> PlainGauge {
-  @plain_with(@rest_now(), @marks_now(), @unmeasured_now())
+  @plain_with(@rest_now(), @marks_now(), @ageing_now())
 }
 
 // The same, for a gauge that has yet to store these totals.
@@ -16,7 +16,7 @@ fn Gauge.as_plain_with(self, totals: Totals) -> PlainGauge {
   var marks = @marks
   marks.advance(totals.count - @stretch.first_count, @stretch.elapsed_ms())
   PlainGauge {
-    ..@plain_with(@rest_now(), marks, @unmeasured_now()),
+    ..@plain_with(@rest_now(), marks, @ageing_now()),
     nanocoulombs: totals.count,
     surplus: surplus_at(totals.count, @surplus, @capacity_mah),
     doubt: totals.doubt,
@@ -25,9 +25,9 @@ fn Gauge.as_plain_with(self, totals: Totals) -> PlainGauge {
 }
 
 // The same, for a gauge that has caught up and not yet started its next stretch.
-fn Gauge.as_stored(self) -> PlainGauge { @plain_with(@rest, @marks, @unmeasured_ms) }
+fn Gauge.as_stored(self) -> PlainGauge { @plain_with(@rest, @marks, @ageing_ms) }
 
-fn Gauge.plain_with(self, pause: Rest, marks: Marks, unmeasured_ms: Unmeasured) -> PlainGauge {
+fn Gauge.plain_with(self, pause: Rest, marks: Marks, ageing_ms: AgeingTime) -> PlainGauge {
   PlainGauge {
     profile: @profile,
     basis: @basis,
@@ -35,14 +35,14 @@ fn Gauge.plain_with(self, pause: Rest, marks: Marks, unmeasured_ms: Unmeasured) 
     surplus: @surplus,
     doubt: @doubt,
     unseen: @unseen,
-    charge_stage: Int(@trickle.stage),
-    trickled: @trickle.steady,
-    pulsed: @trickle.fitful,
+    trickle_stage: Int(@trickle.stage),
+    steady_trickle: @trickle.steady,
+    fitful_trickle: @trickle.fitful,
     is_guess_due: @is_guess_due,
     capacity_mah: @capacity_mah,
     decicelsius: @decicelsius,
     lacks_temperature: @lacks_temperature,
-    unmeasured_ms,
+    ageing_ms,
     settling: pause.settling,
     parked_ms: pause.parked_ms,
     window_ms: pause.window_ms,

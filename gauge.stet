@@ -7,7 +7,7 @@ pub module
 
 part saving, as_plain, proofs/round_trip
 
-import ./core/ageing { Marks, Unmeasured, later_by, longest_unmeasured, trusted_charge, worn_by }
+import ./core/ageing { Marks, AgeingTime, later_by, max_ageing_ms, trusted_charge, worn_by }
 import ./core/consumption { Consumption }
 import ./core/prepared { Prepared }
 import ./core/profile
@@ -97,10 +97,10 @@ pub type Gauge {
   lacks_temperature: Bool = false,
   consumption: Consumption,
   // These three leave out the present stretch, apart from the rest's settling and the wear from
-  // use. To read them during one, call `rest_now`, `marks_now` and `unmeasured_now`.
+  // use. To read them during one, call `rest_now`, `marks_now` and `ageing_now`.
   rest: Rest = Rest {},
   marks: Marks = Marks {},
-  unmeasured_ms: Unmeasured = longest_unmeasured,
+  ageing_ms: AgeingTime = max_ageing_ms,  // The allowance for ageing, as a time.
   // These are shortcuts, which aren't saved.
   stretch: Stretch = Stretch {},
   band: Band = Band {},
@@ -116,9 +116,9 @@ pub type Gauge {
     or (@basis != :unknown and @stretch.suits(@rest, @marks, @profile.quiet_microamps))
   claim @stretch.allowed_ms == 0 or not (@is_guess_due or @lacks_temperature)
   claim @stretch.allowed_ms == 0 or @stretch.could_reach(@nanocoulombs)
-  claim @stretch.allowed_ms == 0 or @unmeasured_ms <= @stretch.most_unmeasured_ms
+  claim @stretch.allowed_ms == 0 or @ageing_ms <= @stretch.most_ageing_ms
   claim @stretch.allowed_ms == 0
-    or @stretch.least_trusted == trusted_in_an_hour(@capacity_mah, @stretch.most_unmeasured_ms)
+    or @stretch.least_trusted == trusted_in_an_hour(@capacity_mah, @stretch.most_ageing_ms)
   claim if @basis == :unknown {
     @band.is_blank()
   } else {
@@ -150,9 +150,9 @@ pub fn Gauge.new(profile: Profile) -> Gauge {
 // A gauge for a pack that's known to have its rated capacity, such as one that has just been
 // fitted.
 pub fn Gauge.for_new_pack(profile: Profile) -> Gauge {
-  claim result.as_plain() == PlainGauge { ..PlainGauge.new(profile), unmeasured_ms: 0 }
+  claim result.as_plain() == PlainGauge { ..PlainGauge.new(profile), ageing_ms: 0 }
 
-  Gauge { ..Gauge.new(profile), unmeasured_ms: 0 }
+  Gauge { ..Gauge.new(profile), ageing_ms: 0 }
 }
 
 // Reads the sensors, and updates the gauge. Call it every few seconds.
@@ -243,11 +243,10 @@ inline fn Gauge.take_if_ordinary(edit self, reading: Reading, may_change_readout
   var doubt = try Doubt.of(@doubt + @prepared.doubt_from(size, elapsed_ms))
   count = @nanocoulombs + Int(reading.microamps) * elapsed_ms
   if not @band.has(count) and not (may_change_readout and count.abs() <= max_charge) { return none }
-  prove @stretch.least_trusted
-    <= trusted_charge(@capacity_mah, later_by(@unmeasured_now(), elapsed_ms))
+  prove @stretch.least_trusted <= trusted_charge(@capacity_mah, later_by(@ageing_now(), elapsed_ms))
   if count - @surplus - doubt > @stretch.least_trusted {
     if not may_change_readout { return none }
-    doubt = max(doubt, @least_doubt_at(count, later_by(@unmeasured_now(), elapsed_ms)))
+    doubt = max(doubt, @least_doubt_at(count, later_by(@ageing_now(), elapsed_ms)))
   }
 
   if not could_travel(reading.millimetres, elapsed_ms) { return none }
@@ -270,8 +269,8 @@ inline fn Gauge.take_if_ordinary(edit self, reading: Reading, may_change_readout
     if size > @stretch.load_microamps { return none }
     if not consumption.is_on_charger(reading.microamps, reading.millimetres) {
       used = @nanocoulombs - count
-      unmeasured_ms = worn_by(@unmeasured_ms, max(used, 0), @capacity_mah)
-      if unmeasured_ms > @stretch.most_unmeasured_ms { return none }
+      ageing_ms = worn_by(@ageing_ms, max(used, 0), @capacity_mah)
+      if ageing_ms > @stretch.most_ageing_ms { return none }
       if may_change_readout {
         @travel(used, reading.millimetres)
       } else if not @consumption.extend_leg(
@@ -280,7 +279,7 @@ inline fn Gauge.take_if_ordinary(edit self, reading: Reading, may_change_readout
         return none
       }
 
-      @unmeasured_ms = unmeasured_ms
+      @ageing_ms = ageing_ms
       @trickle.note_use()
     } else if @is_full_at(reading.millivolts, count) {
       if not may_change_readout { return none }
@@ -355,7 +354,7 @@ simd fn Gauge.take_unusual(edit self, reading: Reading) -> Update fails Fault {
 }
 
 inline fn Gauge.end_stretch(edit self) {
-  (@unmeasured_ms, @marks, @rest) = (@unmeasured_now(), @marks_now(), @rest_now())
+  (@ageing_ms, @marks, @rest) = (@ageing_now(), @marks_now(), @rest_now())
   @stretch = Stretch {}
 }
 
@@ -363,26 +362,24 @@ inline fn Gauge.start_stretch(edit self) {
   if @basis == :unknown or @is_guess_due or @lacks_temperature {
     @stretch = Stretch { first_count: @nanocoulombs }
   } else {
-    most_unmeasured_ms = later_by(@unmeasured_ms, stretch.most_use_ms)
+    most_ageing_ms = later_by(@ageing_ms, stretch.most_use_ms)
     @stretch = Stretch.new(
       @nanocoulombs,
       @rest,
       @marks,
       @profile.quiet_microamps,
-      most_unmeasured_ms,
-      least_trusted: trusted_in_an_hour(@capacity_mah, most_unmeasured_ms),
+      most_ageing_ms,
+      least_trusted: trusted_in_an_hour(@capacity_mah, most_ageing_ms),
     )
   }
 }
 
 // No stretch lasts longer than an hour.
-inline fn trusted_in_an_hour(capacity: MilliampHours, unmeasured_ms: Unmeasured) -> Nanocoulombs {
-  trusted_charge(capacity, later_by(unmeasured_ms, units.hour))
+inline fn trusted_in_an_hour(capacity: MilliampHours, ageing_ms: AgeingTime) -> Nanocoulombs {
+  trusted_charge(capacity, later_by(ageing_ms, units.hour))
 }
 
-inline fn Gauge.unmeasured_now(self) -> Unmeasured {
-  later_by(@unmeasured_ms, @stretch.elapsed_ms())
-}
+inline fn Gauge.ageing_now(self) -> AgeingTime { later_by(@ageing_ms, @stretch.elapsed_ms()) }
 
 inline fn Gauge.marks_now(self) -> Marks {
   var marks = @marks
@@ -434,7 +431,7 @@ inline fn Gauge.take_sample(edit self, sample: Sample) -> Update {
   has_rested_parked = @rest.end_parking(min(coldest_before, sample.coldest()))
   @decicelsius = sample.temperature
   @lacks_temperature = not sample.has_temperature
-  @unmeasured_ms = later_by(@unmeasured_ms, sample.elapsed_ms)
+  @ageing_ms = later_by(@ageing_ms, sample.elapsed_ms)
   flow = sample.flow()
 
   // The pack may have got cold since an earlier temperature, and that mustn't be learned as ageing.
@@ -445,7 +442,7 @@ inline fn Gauge.take_sample(edit self, sample: Sample) -> Update {
   paused_ms = @rest.quiet_ms()
   if not is_resting {
     @rest = Rest {}
-    @unmeasured_ms = worn_by(@unmeasured_ms, max(-flow, 0), @capacity_mah)
+    @ageing_ms = worn_by(@ageing_ms, max(-flow, 0), @capacity_mah)
   } else if has_rested_parked {
     @is_guess_due = false
 
@@ -476,7 +473,7 @@ inline fn Gauge.take_sample(edit self, sample: Sample) -> Update {
   }
 
   @add_doubt(@prepared.doubt_from(sample.microamps.abs(), sample.elapsed_ms))
-  @doubt = max(@doubt, @least_doubt_at(count, @unmeasured_ms))
+  @doubt = max(@doubt, @least_doubt_at(count, @ageing_ms))
   @count_to(count)
   :counted
 }
@@ -492,8 +489,8 @@ pub fn Gauge.note_gap(edit self, milliseconds: u64) {
   if milliseconds == 0 { return }
 
   // A longer gap could do no more than this one.
-  gap_ms = Int(min(milliseconds, longest_unmeasured))
-  @unmeasured_ms = min(@unmeasured_now() + gap_ms, longest_unmeasured)
+  gap_ms = Int(min(milliseconds, max_ageing_ms))
+  @ageing_ms = min(@ageing_now() + gap_ms, max_ageing_ms)
   @stretch = Stretch {}
   @rest = Rest {}
   @marks = Marks {}
@@ -543,8 +540,8 @@ pub fn Gauge.note_maybe_charged(edit self, milliseconds: u64) {
 inline fn Gauge.pass_time_off(edit self, milliseconds: u64) {
   proved require @is_between_stretches()
 
-  elapsed_ms = Int(min(milliseconds, longest_unmeasured))
-  @unmeasured_ms = later_by(@unmeasured_ms, elapsed_ms)
+  elapsed_ms = Int(min(milliseconds, max_ageing_ms))
+  @ageing_ms = later_by(@ageing_ms, elapsed_ms)
   @marks.advance(0, elapsed_ms)
 
   // This takes the whole time, since a small drift may need longer than that to lose the level.
@@ -574,7 +571,7 @@ pub fn Gauge.wear(self) -> Wear {
 
   limit = charge_in(worn_out_share, @profile.rated_mah)
   if charge_in(whole, @capacity_mah) <= limit { return :worn_out }
-  if trusted_charge(@capacity_mah, @unmeasured_now()) <= limit { :needs_measuring } else { :sound }
+  if trusted_charge(@capacity_mah, @ageing_now()) <= limit { :needs_measuring } else { :sound }
 }
 
 // How far the chair can be relied on to go, at the pack's last temperature, which may be old.
@@ -687,12 +684,10 @@ fn Gauge.relearn(edit self, level: Share) -> MilliampHours? {
     == (PlainGauge { ..@as_stored(), capacity_mah: result else @capacity_mah }, result is not none)
 
   measured_mah = try @marks.rest_at(level, @profile.drift_microamps)
-  if ageing.may_have_collapsed(measured_mah, @profile.rated_mah) {
-    @unmeasured_ms = longest_unmeasured
-  }
+  if ageing.may_have_collapsed(measured_mah, @profile.rated_mah) { @ageing_ms = max_ageing_ms }
 
   revised_mah = try ageing.revised(@capacity_mah, measured_mah, @profile.rated_mah)
-  @unmeasured_ms = 0
+  @ageing_ms = 0
   revised_mah
 }
 
@@ -717,7 +712,7 @@ fn Gauge.set_level(edit self, basis: Basis, level: Share, capacity: MilliampHour
 inline fn Gauge.doubtful_part(self, level: Share, margin: Int) -> Share {
   require 0 <= margin <= 2 * whole
 
-  aged_away = level * ageing.possible_loss(@unmeasured_ms) / whole
+  aged_away = level * ageing.possible_loss(@ageing_ms) / whole
   min(margin + aged_away, level)
 }
 
@@ -745,10 +740,10 @@ inline fn surplus_at(count: Nanocoulombs, so_far: Surplus, capacity: MilliampHou
 
 // An aged pack is full before the count says so. So if charge going in brings the count here, all
 // that's beyond what the pack is trusted to hold is doubted.
-inline fn Gauge.least_doubt_at(self, count: Nanocoulombs, unmeasured_ms: Unmeasured) -> Doubt {
+inline fn Gauge.least_doubt_at(self, count: Nanocoulombs, ageing_ms: AgeingTime) -> Doubt {
   if count <= @nanocoulombs { return 0 }
   kept = min(count - @surplus, charge_in(whole, @capacity_mah))
-  max(kept - trusted_charge(@capacity_mah, unmeasured_ms), 0)
+  max(kept - trusted_charge(@capacity_mah, ageing_ms), 0)
 }
 
 // Whether a charger's reading goes into a full pack, if it brings the count here.

@@ -558,7 +558,7 @@ test "24 discharges add as much to the allowance as a month does, until a measur
   expect used.after_rest(29_400).doubt == idle.after_rest(29_400).doubt
   used = used.after_rest(29_400)
   used.move(-15_000, 5)
-  expect used.unmeasured_now() == 0
+  expect used.ageing_now() == 0
 }
 
 test "use and time add up to one allowance, of 40% at the most" {
@@ -575,9 +575,9 @@ test "use and time add up to one allowance, of 40% at the most" {
 test "only a load is use, and its share is of the learned capacity" {
   (milliamps, use_minutes) = each((-2_400, 180), (-160, 12), (-150, 0), (2_400, 0))
   var gauge = measured_by(-12_000)
-  before = gauge.unmeasured_now()
+  before = gauge.ageing_now()
   gauge.hour_at(i32(milliamps))
-  expect gauge.unmeasured_now() - before == hour + use_minutes * minute
+  expect gauge.ageing_now() - before == hour + use_minutes * minute
 }
 
 // A new pack's gauge, after an hour at this current has taken it from full to half full.

@@ -362,9 +362,9 @@ pub fn is_sound_only_if_trusted(battery: Gauge) -> Bool {
   (battery.wear() == :sound) == is_trusted
 }
 
-// The capacity in nanocoulombs, less 1% for each 30 days that it has gone unmeasured.
+// The capacity in nanocoulombs, less the allowance for ageing, in which 30 days stand for 1%.
 fn aged_capacity(model: PlainGauge) -> Int {
-  millionths_lost = model.unmeasured_ms / (30 * 86_400_000 / 10_000)
+  millionths_lost = model.ageing_ms / (30 * 86_400_000 / 10_000)
   (1_000_000 - millionths_lost) * model.capacity_mah * 3_600
 }
 

@@ -74,7 +74,7 @@ fn Gauge.words(self) -> frame.Words {
   fields.put(:capacity_mah, @capacity_mah)
   fields.put(:above_coldest, @decicelsius - units.min_decicelsius)
   fields.put(:lacks_temperature, Int(@lacks_temperature))
-  fields.put(:unmeasured_ms, @unmeasured_now())
+  fields.put(:ageing_ms, @ageing_now())
 
   fields.put(:settling, pause.settling)
   fields.put(:parked_ms, pause.parked_ms)
@@ -127,7 +127,7 @@ inline fn from_words(profile: Profile, figures: Prepared, take words: frame.Word
     capacity_mah,
     decicelsius: try Decicelsius.of(fields.get(:above_coldest) + units.min_decicelsius),
     lacks_temperature: try Flag.of(fields.get(:lacks_temperature)) == 1,
-    unmeasured_ms: try Unmeasured.of(fields.get(:unmeasured_ms)),
+    ageing_ms: try AgeingTime.of(fields.get(:ageing_ms)),
     rest: try rest_in(fields),
     marks: try marks_in(fields),
     consumption: usage,

@@ -83,17 +83,18 @@ pub fn may_have_collapsed(measured_mah: Int, rated: RatedCapacity) -> Bool {
   0 < measured_mah < least_believed(rated)
 }
 
-// A pack goes on ageing while it isn't measured, as when it's only used for short trips. So the
-// gauge allows for a loss of 1% a month since the last measurement, up to 40%. Use wears it too,
-// and is counted as more of that time.
-pub const longest_unmeasured = 1_200 * day
-pub type Unmeasured = Int where 0 <= it <= longest_unmeasured
+// A pack goes on ageing while it isn't measured, as when it's only used for short trips. The
+// allowance for that is kept as a time, in which each month stands for a loss of 1%, up to 40%. The
+// clock adds to it, and so does use. A measurement clears it, or sets it to this limit if the pack
+// may have collapsed.
+pub const max_ageing_ms = 1_200 * day
+pub type AgeingTime = Int where 0 <= it <= max_ageing_ms
 
 // A longer time could do no more to the allowance, or to a mark.
-pub type Elapsed = Int where 0 <= it <= longest_unmeasured
+pub type Elapsed = Int where 0 <= it <= max_ageing_ms
 
-pub inline fn later_by(unmeasured_ms: Unmeasured, elapsed_ms: Elapsed) -> Unmeasured {
-  min(unmeasured_ms + elapsed_ms, longest_unmeasured)
+pub inline fn later_by(ageing_ms: AgeingTime, elapsed_ms: Elapsed) -> AgeingTime {
+  min(ageing_ms + elapsed_ms, max_ageing_ms)
 }
 
 // Drawing the whole capacity ages a pack as much as this does, so 24 discharges cost 1%. Much less
@@ -101,23 +102,19 @@ pub inline fn later_by(unmeasured_ms: Unmeasured, elapsed_ms: Elapsed) -> Unmeas
 const hours_per_discharge = 30
 
 // Adds what a load drew. It rounds up, so that short readings can't hide any use.
-pub inline fn worn_by(
-  unmeasured_ms: Unmeasured,
-  drawn: Int,
-  capacity: MilliampHours,
-) -> Unmeasured {
+pub inline fn worn_by(ageing_ms: AgeingTime, drawn: Int, capacity: MilliampHours) -> AgeingTime {
   require 0 <= drawn <= units.max_charge
 
   // A mAh is 1,000 µA for an hour, so the hours cancel and this is in milliseconds.
   use_ms = (drawn * hours_per_discharge).ceil_div(capacity * 1_000)
-  min(unmeasured_ms + use_ms, longest_unmeasured)
+  min(ageing_ms + use_ms, max_ageing_ms)
 }
 
-pub fn possible_loss(unmeasured_ms: Unmeasured) -> Share {
-  unmeasured_ms / (longest_unmeasured / (40 * percent))
+pub fn possible_loss(ageing_ms: AgeingTime) -> Share {
+  ageing_ms / (max_ageing_ms / (40 * percent))
 }
 
 // What a full pack can be relied on to hold: its capacity, less that allowance.
-pub inline fn trusted_charge(capacity: MilliampHours, unmeasured_ms: Unmeasured) -> Nanocoulombs {
-  units.charge_in(units.whole - possible_loss(unmeasured_ms), capacity)
+pub inline fn trusted_charge(capacity: MilliampHours, ageing_ms: AgeingTime) -> Nanocoulombs {
+  units.charge_in(units.whole - possible_loss(ageing_ms), capacity)
 }

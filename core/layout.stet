@@ -19,7 +19,7 @@ pub table Field     | word: Int | unit: Int {
   fitful_trickle    | 5         | 1_000_001
   above_coldest     | 6         | 1
   surplus           | 6         | 1_251
-  unmeasured_ms     | 7         | 1
+  ageing_ms         | 7         | 1
   stop_whole_mah    | 7         | 103_680_000_001
 
   settling          | 8         | 1

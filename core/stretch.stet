@@ -1,7 +1,7 @@
 // A stretch is a run of ordinary readings: ones that are possible, and that end no wait, window or
 // span. Each of those is compared with a few limits, and added to a few sums. The gauge's clocks
 // and marks are left as they were, and catch up when the stretch ends.
-import ./ageing { Marks, Unmeasured }
+import ./ageing { Marks, AgeingTime }
 import ./rest { Rest, window }
 import ./units { Amperage, Decicelsius, Interval, Nanocoulombs, hour, max_charge, max_microamps }
 
@@ -20,8 +20,8 @@ pub data Stretch {
   settled_microamps: Int = -1,
   // The largest load or charge. There's none for a settled pack, since it would end the window.
   load_microamps: Amperage = 0,
-  // How far loads may take the gauge's unmeasured time.
-  most_unmeasured_ms: Unmeasured = 0,
+  // How far loads may take the gauge's ageing time.
+  most_ageing_ms: AgeingTime = 0,
   // The pack is trusted to hold at least this much until the stretch ends.
   least_trusted: Nanocoulombs = 0,
 }
@@ -29,7 +29,7 @@ pub data Stretch {
     settled_microamps < 0
       or (left_ms > 0 and 0 <= millivolt_ms <= (window - left_ms) * units.max_millivolts)
 
-// What loads may add to the unmeasured time in one stretch. It's about a tenth of a discharge.
+// What loads may add to the ageing time in one stretch. It's about a tenth of a discharge.
 pub const most_use_ms = 4 * hour
 
 // A mark that's further than this from the count could overflow within one stretch.
@@ -40,7 +40,7 @@ pub inline fn Stretch.new(
   pause: Rest,
   marks: Marks,
   quiet: Amperage,
-  most_unmeasured_ms: Unmeasured,
+  most_ageing_ms: AgeingTime,
   least_trusted: Nanocoulombs,
 ) -> Stretch {
   // The first reading after parked time is never ordinary.
@@ -61,7 +61,7 @@ pub inline fn Stretch.new(
     least_decicelsius: if marks.is_empty() { -400 } else { ageing.least_decicelsius },
     settled_microamps: if has_settled { quiet } else { -1 },
     load_microamps: if has_settled { 0 } else { max_microamps },
-    most_unmeasured_ms,
+    most_ageing_ms,
     least_trusted,
   }
 }

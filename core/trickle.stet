@@ -11,11 +11,12 @@ pub inline fn is_at_full(millivolts: Int, profile: Profile) -> Bool {
   millivolts >= profile.rest_millivolts[10] - profile.error_millivolts
 }
 
-// The end of an ordinary charge looks like a steady trickle too, but comes to less than this.
+// The end of an ordinary charge looks like a steady trickle too. In a warm room it comes to less
+// than this. A cool pack's tapers more slowly and may not, and then that charge measures nothing.
 const steady_share = 25 * percent / 10
 
-// The sensor's noise makes a little of it look fitful. That has a limit of its own, because the
-// first has no room to spare.
+// The sensor's noise makes a little of that end look fitful. That has a limit of its own, because
+// the first has no room to spare.
 const fitful_share = 5 * percent / 10
 
 // Each sum stops once it's enough to spoil a span.

@@ -153,14 +153,14 @@ fn any_state(edit rng: Rng, profile: Profile) -> PlainGauge {
     surplus: max(surplus, nanocoulombs - capacity_mah * 3_600_000_000),
     doubt: within(edit rng, 0, max_charge),
     unseen: within(edit rng, 0, max_charge),
-    charge_stage: rng.below(3),
-    trickled: within(edit rng, 0, 12_500 * 3_600_000_000),
-    pulsed: within(edit rng, 0, 2_500 * 3_600_000_000),
+    trickle_stage: rng.below(3),
+    steady_trickle: within(edit rng, 0, 12_500 * 3_600_000_000),
+    fitful_trickle: within(edit rng, 0, 2_500 * 3_600_000_000),
     is_guess_due: rng.chance(0.2),
     capacity_mah,
     decicelsius: within(edit rng, -400, 850),
     lacks_temperature: rng.chance(0.2),
-    unmeasured_ms: within(edit rng, 0, 1_200 * 24 * hour),
+    ageing_ms: within(edit rng, 0, 1_200 * 24 * hour),
     settling: pick(edit rng, [4 * hour, within(edit rng, 0, 4 * hour)]),
     parked_ms: pick(edit rng, [0, 0, 0, within(edit rng, 0, 4 * hour)]),
     window_ms,

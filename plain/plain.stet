@@ -8,7 +8,7 @@ const day = 24 * hour
 const whole = 1_000_000
 const max_charge = 2_000_000 * 3_600_000_000
 const max_rate = 1_000_000 * 3_600_000
-const longest_unmeasured = 1_200 * day
+const max_ageing_ms = 1_200 * day
 
 pub type Outcome = taken(Update) | refused(Fault)
 
@@ -22,14 +22,14 @@ pub data PlainGauge {
   doubt: Int = 0,
   unseen: Int = 0,
   // This is 1 once a charger has had the pack full, and 2 once its strong current has stopped.
-  charge_stage: Int = 0,
-  trickled: Int = 0,
-  pulsed: Int = 0,
+  trickle_stage: Int = 0,
+  steady_trickle: Int = 0,
+  fitful_trickle: Int = 0,
   is_guess_due: Bool = false,
   capacity_mah: MilliampHours,
   decicelsius: Int = 0,
   lacks_temperature: Bool = false,
-  unmeasured_ms: Int = longest_unmeasured,
+  ageing_ms: Int = max_ageing_ms,
   settling: Int = 0,
   parked_ms: Int = 0,
   window_ms: Int = 0,
@@ -67,7 +67,7 @@ pub fn PlainGauge.update(edit self, reading: Reading) -> Update fails Fault {
 
   @decicelsius = temperature
   @lacks_temperature = not reading.has_temperature
-  @unmeasured_ms = min(@unmeasured_ms + elapsed_ms, longest_unmeasured)
+  @ageing_ms = min(@ageing_ms + elapsed_ms, max_ageing_ms)
   is_warm = reading.has_temperature and temperature >= 100
   @fullest = if is_warm { advanced(@fullest, flow, elapsed_ms) } else { none }
   @emptiest = if is_warm { advanced(@emptiest, flow, elapsed_ms) } else { none }
@@ -81,7 +81,7 @@ pub fn PlainGauge.update(edit self, reading: Reading) -> Update fails Fault {
   if not is_quiet {
     (@settling, @window_ms, @millivolt_ms) = (0, 0, 0)
     use_ms = (max(-flow, 0) * 30).ceil_div(@capacity_mah * 1_000)
-    @unmeasured_ms = min(@unmeasured_ms + use_ms, longest_unmeasured)
+    @ageing_ms = min(@ageing_ms + use_ms, max_ageing_ms)
   }
 
   if (@basis == :unknown or @is_guess_due) and reading.microamps <= @profile.quiet_microamps {
@@ -97,7 +97,7 @@ pub fn PlainGauge.update(edit self, reading: Reading) -> Update fails Fault {
   if not is_quiet {
     if reading.microamps < 0 or reading.millimetres > 0 {
       @travel(-flow, reading.millimetres)
-      if @charge_stage == 1 { @charge_stage = 2 }
+      if @trickle_stage == 1 { @trickle_stage = 2 }
     } else if @is_full(reading.millivolts, flow) {
       @sum_trickle(reading.microamps, flow, paused_ms)
     }
@@ -131,8 +131,8 @@ pub fn PlainGauge.update(edit self, reading: Reading) -> Update fails Fault {
 
 pub fn PlainGauge.note_gap(edit self, milliseconds: u64) {
   if milliseconds == 0 { return }
-  gap_ms = Int(min(milliseconds, longest_unmeasured))
-  @unmeasured_ms = min(@unmeasured_ms + gap_ms, longest_unmeasured)
+  gap_ms = Int(min(milliseconds, max_ageing_ms))
+  @ageing_ms = min(@ageing_ms + gap_ms, max_ageing_ms)
   @forget_rests()
   if gap_ms.checked_mul(@profile.peak_microamps) is some(drawn)
       and drawn <= @charge(150_000) - @unseen {
@@ -164,7 +164,7 @@ fn PlainGauge.pass_time_off(edit self, milliseconds: u64) {
   @doubt = Int(min(drift + @doubt, max_charge))
   @unseen = Int(min(drift + @unseen, max_charge))
   if @unseen > @charge(150_000) { @basis = :unknown }
-  @unmeasured_ms = Int(min(i128(milliseconds) + @unmeasured_ms, longest_unmeasured))
+  @ageing_ms = Int(min(i128(milliseconds) + @ageing_ms, max_ageing_ms))
 }
 
 pub fn PlainGauge.percent(self) -> Int? {
@@ -197,14 +197,14 @@ pub fn PlainGauge.save(self) -> List<u8> {
     Int(@basis) + 4 * @unseen,
     @nanocoulombs,
     @doubt,
-    @capacity_mah + 1_000_001 * @pulsed,
+    @capacity_mah + 1_000_001 * @fitful_trickle,
     @decicelsius + 1_251 * @surplus,
-    @unmeasured_ms + (longest_unmeasured + 1) * (@stop_used / 3_600_000_000),
+    @ageing_ms + (max_ageing_ms + 1) * (@stop_used / 3_600_000_000),
     @settling + 14_400_001 * @parked_ms,
     @window_ms
       + (if @is_guess_due { 600_000 } else { 0 })
       + 1_200_000 * (@stop_used % 3_600_000_000),
-    @millivolt_ms + 72_000_000_000 * (@charge_stage + if @lacks_temperature { 3 } else { 0 }),
+    @millivolt_ms + 72_000_000_000 * (@trickle_stage + if @lacks_temperature { 3 } else { 0 }),
     fullest.level,
     fullest.moved,
     fullest.age_ms,
@@ -214,7 +214,7 @@ pub fn PlainGauge.save(self) -> List<u8> {
     @short_rate,
     @long_rate,
     @leg_used,
-    @leg_mm + 100_000 * @trickled,
+    @leg_mm + 100_000 * @steady_trickle,
   ])
 
   bytes.put_le32(crc.crc32(0, bytes))
@@ -237,7 +237,7 @@ fn PlainGauge.kept(self) -> Int { @nanocoulombs - @surplus }
 
 fn PlainGauge.spill(edit self) { @surplus += max(@kept() - @charge(whole), 0) }
 
-fn PlainGauge.allowance(self) -> Int { @unmeasured_ms / (longest_unmeasured / 400_000) }
+fn PlainGauge.allowance(self) -> Int { @ageing_ms / (max_ageing_ms / 400_000) }
 
 fn PlainGauge.is_full(self, millivolts: Int, flow: Int) -> Bool {
   @kept() + flow > @charge(whole)
@@ -246,17 +246,20 @@ fn PlainGauge.is_full(self, millivolts: Int, flow: Int) -> Bool {
 
 fn PlainGauge.sum_trickle(edit self, microamps: Int, flow: Int, paused_ms: Int) {
   is_strong = microamps > 50 * @profile.rated_mah
-  has_paused = @charge_stage > 0 and paused_ms > 0
-  @charge_stage = if has_paused or not is_strong { 2 } else { max(@charge_stage, 1) }
-  if has_paused { @pulsed += paused_ms * @profile.quiet_microamps }
-  if is_strong and @charge_stage == 2 { @pulsed += flow }
-  if not is_strong { @trickled = min(@trickled + flow, @spoiling_trickle()) }
-  @pulsed = min(@pulsed, @spoiling_pulses())
+  has_paused = @trickle_stage > 0 and paused_ms > 0
+  @trickle_stage = if has_paused or not is_strong { 2 } else { max(@trickle_stage, 1) }
+  if has_paused { @fitful_trickle += paused_ms * @profile.quiet_microamps }
+  if is_strong and @trickle_stage == 2 { @fitful_trickle += flow }
+  if not is_strong {
+    @steady_trickle = min(@steady_trickle + flow, @spoiling_steady())
+  }
+
+  @fitful_trickle = min(@fitful_trickle, @spoiling_fitful())
 }
 
-fn PlainGauge.spoiling_trickle(self) -> Int { 25_000 * @profile.rated_mah * 3_600 }
+fn PlainGauge.spoiling_steady(self) -> Int { 25_000 * @profile.rated_mah * 3_600 }
 
-fn PlainGauge.spoiling_pulses(self) -> Int { 5_000 * @profile.rated_mah * 3_600 }
+fn PlainGauge.spoiling_fitful(self) -> Int { 5_000 * @profile.rated_mah * 3_600 }
 
 fn settling_speed(temperature: Int) -> Int {
   if temperature >= 100 { 4 } else if temperature >= -50 { 2 } else { 1 }
@@ -295,7 +298,9 @@ fn PlainGauge.guessed_at(self, millivolts: Int) -> PlainGauge {
 }
 
 fn PlainGauge.correct(edit self, millivolts: Int, error: Int, is_warm: Bool) -> Update {
-  if @basis == :unknown or @trickled >= @spoiling_trickle() or @pulsed >= @spoiling_pulses() {
+  if @basis == :unknown
+      or @steady_trickle >= @spoiling_steady()
+      or @fitful_trickle >= @spoiling_fitful() {
     @fullest = none
     @emptiest = none
   }
@@ -321,10 +326,10 @@ fn PlainGauge.relearn(edit self, level: Int) -> Bool {
   @emptiest = Mark { level }
   if 10 * @profile.drift_microamps * past.age_ms > past.moved.abs() { return false }
   mah = past.moved / ((level - past.level) * 3_600)
-  if 0 < mah < @profile.rated_mah / 10 { @unmeasured_ms = longest_unmeasured }
+  if 0 < mah < @profile.rated_mah / 10 { @ageing_ms = max_ageing_ms }
   if not (@profile.rated_mah / 10 <= mah <= @profile.rated_mah * 5 / 4) { return false }
   @capacity_mah = min(mah, @capacity_mah + (mah - @capacity_mah) / 4)
-  @unmeasured_ms = 0
+  @ageing_ms = 0
   true
 }
 
@@ -338,7 +343,7 @@ fn PlainGauge.set_from_voltage(edit self, millivolts: Int, error: Int, margin: I
   @nanocoulombs = @charge(level)
   @surplus = 0
   @unseen = 0
-  (@charge_stage, @trickled, @pulsed) = (0, 0, 0)
+  (@trickle_stage, @steady_trickle, @fitful_trickle) = (0, 0, 0)
   @doubt = @charge(min(margin + level_error_at(@profile, millivolts, error) + aged_away, level))
 }
 

@@ -1,7 +1,7 @@
 // The law on how the allowance for ageing grows.
 part of proved
 
-// The allowance is 1% for each 30 days that the capacity has gone unmeasured, and is 40% at this.
+// The allowance is kept as a time, in which 30 days stand for 1%. So it's 40% at this.
 const full_allowance_ms = 1_200 * 86_400_000
 
 // All time adds to the allowance, and so does all that a load draws. Only an accepted measurement
@@ -13,26 +13,26 @@ pub fn ages_with_time_and_use(battery: Gauge, event: Event) -> Bool {
   var later = battery
   proof plain_ages(battery, event)
   outcome = go_through(edit later, event)
-  has_aged(battery.as_plain(), event, outcome, later.as_plain().unmeasured_ms)
+  has_aged(battery.as_plain(), event, outcome, later.as_plain().ageing_ms)
 }
 
 proof fn plain_ages(battery: Gauge, event: Event) {
   claim if plain_step(battery.as_plain(), event) returns step {
-    has_aged(battery.as_plain(), event, step.1, step.0.unmeasured_ms)
+    has_aged(battery.as_plain(), event, step.1, step.0.ageing_ms)
   }
 }
 
-fn has_aged(before: PlainGauge, event: Event, outcome: Outcome?, unmeasured_ms: Int) -> Bool {
+fn has_aged(before: PlainGauge, event: Event, outcome: Outcome?, ageing_ms: Int) -> Bool {
   added_ms = match event {
     :reading(reading) => Int(reading.elapsed_ms) + use_ms(before, reading, outcome)
     :gap(ms) | :parked(ms) | :maybe_charged(ms) => Int(min(ms, full_allowance_ms))
   }
 
-  due_ms = min(before.unmeasured_ms + added_ms, full_allowance_ms)
+  due_ms = min(before.ageing_ms + added_ms, full_allowance_ms)
   match outcome {
-    some(:taken(:relearned)) => unmeasured_ms == 0
-    some(:taken(:corrected)) => unmeasured_ms == due_ms or unmeasured_ms == full_allowance_ms
-    else => unmeasured_ms == due_ms
+    some(:taken(:relearned)) => ageing_ms == 0
+    some(:taken(:corrected)) => ageing_ms == due_ms or ageing_ms == full_allowance_ms
+    else => ageing_ms == due_ms
   }
 }
 
