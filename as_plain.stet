@@ -41,7 +41,7 @@ fn Gauge.plain_with(self, pause: Rest, marks: Marks, ageing_ms: AgeingTime) -> P
     is_guess_due: @is_guess_due,
     capacity_mah: @capacity_mah,
     decicelsius: @decicelsius,
-    lacks_temperature: @lacks_temperature,
+    has_temperature: @has_temperature,
     ageing_ms,
     settling: pause.settling,
     parked_ms: pause.parked_ms,
@@ -60,30 +60,4 @@ fn Gauge.plain_with(self, pause: Rest, marks: Marks, ageing_ms: AgeingTime) -> P
 fn plain_mark(mark: ageing.Mark?) -> plain.Mark? {
   past = try mark
   plain.Mark { level: past.level, moved: past.moved, age_ms: past.age_ms }
-}
-
-fn reading_of(sample: Sample) -> Reading {
-  Reading {
-    elapsed_ms: u32(sample.elapsed_ms),
-    microamps: i32(sample.microamps),
-    millivolts: u32(sample.millivolts),
-    decicelsius: i16(sample.temperature),
-    millimetres: sample.millimetres,
-    has_temperature: sample.has_temperature,
-  }
-}
-
-// A sample doesn't keep what a reading with no temperature had in that field, but nor does the
-// plain gauge look at it.
-proof fn sample_stands_for(gauge: Gauge, reading: Reading, sample: Sample) {
-  require reading_of(sample)
-    == if reading.has_temperature {
-      reading
-    } else {
-      Reading { ..reading, decicelsius: i16(sample.temperature) }
-    }
-
-  spec model = gauge.as_plain()
-  claim model.after(reading_of(sample)) == model.after(reading)
-  claim model.outcome_of(reading_of(sample)) == model.outcome_of(reading)
 }

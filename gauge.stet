@@ -11,7 +11,7 @@ import ./core/ageing { Marks, AgeingTime, later_by, max_ageing_ms, trusted_charg
 import ./core/consumption { Consumption }
 import ./core/prepared { Prepared }
 import ./core/profile
-import ./core/reading { Sample, checked, could_travel }
+import ./core/reading { Sample, coldest, could_travel, fault_in }
 import ./core/readout { Band, Pace, Surplus }
 import ./core/rest { Rest }
 import ./core/stretch { Stretch }
@@ -93,8 +93,8 @@ pub type Gauge {
   pub readonly capacity_mah: MilliampHours,
   // The temperature of the last accepted reading that had one.
   pub readonly decicelsius: Decicelsius = 0,
-  // Whether the last accepted reading had none.
-  lacks_temperature: Bool = false,
+  // Whether the last accepted reading had one.
+  has_temperature: Bool = true,
   consumption: Consumption,
   // These three leave out the present stretch, apart from the rest's settling and the wear from
   // use. To read them during one, call `rest_now`, `marks_now` and `ageing_now`.
@@ -114,7 +114,7 @@ pub type Gauge {
   claim @prepared.is_for(@profile)
   claim @stretch.allowed_ms == 0
     or (@basis != :unknown and @stretch.suits(@rest, @marks, @profile.quiet_microamps))
-  claim @stretch.allowed_ms == 0 or not (@is_guess_due or @lacks_temperature)
+  claim @stretch.allowed_ms == 0 or (@has_temperature and not @is_guess_due)
   claim @stretch.allowed_ms == 0 or @stretch.could_reach(@nanocoulombs)
   claim @stretch.allowed_ms == 0 or @ageing_ms <= @stretch.most_ageing_ms
   claim @stretch.allowed_ms == 0
@@ -215,7 +215,7 @@ pub inline fn Gauge.update(edit self, reading: Reading) -> Update fails Fault {
 // What every counted reading changes.
 data Totals { count: Nanocoulombs, doubt: Doubt, temperature: Decicelsius }
 
-// Does what `take_sample` would with an ordinary reading, but leaves the totals for the caller to
+// Does what `take_in_full` would with an ordinary reading, but leaves the totals for the caller to
 // store. With any other reading, it changes nothing and returns none. Nearly all of the gauge's
 // time is spent here, so each comparison stands for as many rules as it can, and their order keeps
 // few values in registers.
@@ -341,14 +341,13 @@ simd fn Gauge.take_unusual(edit self, reading: Reading) -> Update fails Fault {
     return :counted
   }
 
-  sample = checked(reading, @prepared, last: @decicelsius) catch fault {
+  if fault_in(reading, @prepared) is some(fault) {
     @note_gap(u64(reading.elapsed_ms))
     fail fault
   }
 
-  proof sample_stands_for(self, reading, sample)
   @end_stretch()
-  update = @take_sample(sample)
+  update = @take_in_full(reading)
   @start_stretch()
   update
 }
@@ -359,7 +358,7 @@ inline fn Gauge.end_stretch(edit self) {
 }
 
 inline fn Gauge.start_stretch(edit self) {
-  if @basis == :unknown or @is_guess_due or @lacks_temperature {
+  if @basis == :unknown or @is_guess_due or not @has_temperature {
     @stretch = Stretch { first_count: @nanocoulombs }
   } else {
     most_ageing_ms = later_by(@ageing_ms, stretch.most_use_ms)
@@ -402,40 +401,38 @@ internal fn Gauge.caught_up(self) -> Gauge {
 }
 
 // All of the rules for a reading. No stretch may be under way.
-inline fn Gauge.take_sample(edit self, sample: Sample) -> Update {
-  proved require @is_between_stretches() and @prepared.could_read(sample.millivolts)
-  proved require could_travel(sample.millimetres, sample.elapsed_ms)
-  proved require sample.has_temperature or sample.temperature == @decicelsius
+inline fn Gauge.take_in_full(edit self, reading: Reading) -> Update {
+  proved require @is_between_stretches() and is_possible(reading, @profile)
 
   // These spare `take_unusual` a long search.
-  claim if may_be_cold(reading_of(sample)) { @recalls_no_rest() and result != :relearned }
+  claim if may_be_cold(reading) { @recalls_no_rest() and result != :relearned }
   claim @capacity_mah == old @capacity_mah or result == :relearned
-  spec exact = old @nanocoulombs + sample.microamps * sample.elapsed_ms
+  spec exact = old @nanocoulombs + reading.microamps * reading.elapsed_ms
   claim if result == :counted { @nanocoulombs == exact }
   claim if old @basis != :unknown {
     match result {
       :counted => @basis == old @basis
-      :corrected | :relearned =>
-        is_quiet(reading_of(sample), @profile) and (old self).has_settled_by(reading_of(sample))
+      :corrected | :relearned => is_quiet(reading, @profile) and (old self).has_settled_by(reading)
       :lost => exact.abs() > max_charge
       :guessed => old @is_guess_due and @relied_on() > (old self).relied_on()
       :waiting => false
     }
   }
 
-  claim @as_stored() == (old self).as_stored().after(reading_of(sample))
+  claim @as_stored() == (old self).as_stored().after(reading)
 
-  claim (old self).as_stored().outcome_of(reading_of(sample)) == :taken(result)
+  claim (old self).as_stored().outcome_of(reading) == :taken(result)
 
-  coldest_before = if @lacks_temperature { units.min_decicelsius } else { @decicelsius }
-  has_rested_parked = @rest.end_parking(min(coldest_before, sample.coldest()))
-  @decicelsius = sample.temperature
-  @lacks_temperature = not sample.has_temperature
+  sample = Sample.from(reading)
+  earlier = if @has_temperature { @decicelsius } else { none }
+  has_rested_parked = @rest.end_parking(min(coldest(earlier), coldest(sample.temperature)))
+  @decicelsius = sample.temperature else @decicelsius
+  @has_temperature = sample.temperature is not none
   @ageing_ms = later_by(@ageing_ms, sample.elapsed_ms)
   flow = sample.flow()
 
   // The pack may have got cold since an earlier temperature, and that mustn't be learned as ageing.
-  is_warm = sample.coldest() >= ageing.least_decicelsius
+  is_warm = coldest(sample.temperature) >= ageing.least_decicelsius
   if is_warm { @marks.advance(flow, sample.elapsed_ms) } else { @marks = Marks {} }
 
   is_resting = sample.microamps.abs() <= @profile.quiet_microamps
@@ -797,7 +794,7 @@ internal spec fn Gauge.settling(self) -> Int { @rest.settling + 4 * @rest.parked
 
 // Whether the wait is over before this reading begins.
 spec fn Gauge.has_settled_by(self, reading: Reading) -> Bool {
-  colder = if reading.has_temperature and not @lacks_temperature {
+  colder = if reading.has_temperature and @has_temperature {
     min(@decicelsius, Int(reading.decicelsius))
   } else {
     -400

@@ -73,7 +73,7 @@ fn Gauge.words(self) -> frame.Words {
   fields.put(:is_guess_due, Int(@is_guess_due))
   fields.put(:capacity_mah, @capacity_mah)
   fields.put(:above_coldest, @decicelsius - units.min_decicelsius)
-  fields.put(:lacks_temperature, Int(@lacks_temperature))
+  fields.put(:lacks_temperature, Int(not @has_temperature))
   fields.put(:ageing_ms, @ageing_now())
 
   fields.put(:settling, pause.settling)
@@ -126,7 +126,7 @@ inline fn from_words(profile: Profile, figures: Prepared, take words: frame.Word
     is_guess_due: try Flag.of(fields.get(:is_guess_due)) == 1,
     capacity_mah,
     decicelsius: try Decicelsius.of(fields.get(:above_coldest) + units.min_decicelsius),
-    lacks_temperature: try Flag.of(fields.get(:lacks_temperature)) == 1,
+    has_temperature: try Flag.of(fields.get(:lacks_temperature)) == 0,
     ageing_ms: try AgeingTime.of(fields.get(:ageing_ms)),
     rest: try rest_in(fields),
     marks: try marks_in(fields),

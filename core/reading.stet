@@ -34,29 +34,26 @@ pub data Sample {
   elapsed_ms: Interval,
   microamps: Microamps,
   millivolts: Millivolts,
-  temperature: Decicelsius,
+  temperature: Decicelsius?,
   millimetres: u32,
-  // If this is false, the temperature is an earlier reading's.
-  has_temperature: Bool,
 }
 
-// A reading that has no temperature is given the last one.
-pub inline fn checked(reading: Reading, prepared: Prepared, last: Decicelsius) -> Sample
-    fails Fault {
-  elapsed_ms = Interval.of(reading.elapsed_ms) else fail :interval
-  microamps = Microamps.of(reading.microamps) else fail :current
-  millivolts = Millivolts.of(reading.millivolts) else fail :voltage
-  if not prepared.could_read(millivolts) { fail :voltage }
-  decicelsius = if reading.has_temperature { Int(reading.decicelsius) } else { last }
-  temperature = Decicelsius.of(decicelsius) else fail :temperature
-  if not could_travel(reading.millimetres, elapsed_ms) { fail :distance }
+pub inline fn fault_in(reading: Reading, prepared: Prepared) -> Fault? {
+  elapsed_ms = Interval.of(reading.elapsed_ms) else return :interval
+  if Microamps.of(reading.microamps) is none { return :current }
+  if not prepared.could_read(reading.millivolts) { return :voltage }
+  if reading.has_temperature and Decicelsius.of(reading.decicelsius) is none { return :temperature }
+  if could_travel(reading.millimetres, elapsed_ms) { none } else { :distance }
+}
+
+// The reading must have no fault.
+pub inline fn Sample.from(reading: Reading) -> Sample {
   Sample {
-    elapsed_ms,
-    microamps,
-    millivolts,
-    temperature,
+    elapsed_ms: reading.elapsed_ms,
+    microamps: reading.microamps,
+    millivolts: reading.millivolts,
+    temperature: if reading.has_temperature { Int(reading.decicelsius) } else { none },
     millimetres: reading.millimetres,
-    has_temperature: reading.has_temperature,
   }
 }
 
@@ -66,8 +63,8 @@ pub inline fn could_travel(millimetres: u32, elapsed_ms: Interval) -> Bool {
 }
 
 // With no temperature, the pack may be as cold as any can be.
-pub inline fn Sample.coldest(self) -> Decicelsius {
-  if @has_temperature { @temperature } else { units.min_decicelsius }
+pub inline fn coldest(temperature: Decicelsius?) -> Decicelsius {
+  temperature else units.min_decicelsius
 }
 
 // The charge that went into the pack, in nanocoulombs.

@@ -1,5 +1,5 @@
 // Waits for the pack to settle, and then averages its voltage.
-import ./reading { Sample }
+import ./reading { Sample, coldest }
 import ./units { Decicelsius, Interval, Millivolts, hour, max_millivolts, minute }
 
 // A pack settles more slowly in the cold: in an hour from 10 °C, two from -5 °C, and four below.
@@ -50,7 +50,7 @@ pub inline fn Rest.extend(edit self, sample: Sample) -> Millivolts? {
   claim if result is not none { old @settling == settling_needed }
 
   if @settling < settling_needed {
-    gained = settling_in(sample.elapsed_ms, sample.coldest())
+    gained = settling_in(sample.elapsed_ms, coldest(sample.temperature))
     @settling = min(@settling + gained, settling_needed)
     return none
   }

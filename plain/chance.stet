@@ -159,7 +159,7 @@ fn any_state(edit rng: Rng, profile: Profile) -> PlainGauge {
     is_guess_due: rng.chance(0.2),
     capacity_mah,
     decicelsius: within(edit rng, -400, 850),
-    lacks_temperature: rng.chance(0.2),
+    has_temperature: not rng.chance(0.2),
     ageing_ms: within(edit rng, 0, 1_200 * 24 * hour),
     settling: pick(edit rng, [4 * hour, within(edit rng, 0, 4 * hour)]),
     parked_ms: pick(edit rng, [0, 0, 0, within(edit rng, 0, 4 * hour)]),

@@ -28,7 +28,7 @@ pub data PlainGauge {
   is_guess_due: Bool = false,
   capacity_mah: MilliampHours,
   decicelsius: Int = 0,
-  lacks_temperature: Bool = false,
+  has_temperature: Bool = true,
   ageing_ms: Int = max_ageing_ms,
   settling: Int = 0,
   parked_ms: Int = 0,
@@ -59,14 +59,14 @@ pub fn PlainGauge.update(edit self, reading: Reading) -> Update fails Fault {
   temperature = if reading.has_temperature { Int(reading.decicelsius) } else { @decicelsius }
   was_parked = @parked_ms > 0
   if was_parked {
-    is_known = reading.has_temperature and not @lacks_temperature
+    is_known = reading.has_temperature and @has_temperature
     speed = if is_known { settling_speed(min(@decicelsius, temperature)) } else { 1 }
     @settling = min(@settling + speed * @parked_ms, 4 * hour)
     (@parked_ms, @window_ms, @millivolt_ms) = (0, 0, 0)
   }
 
   @decicelsius = temperature
-  @lacks_temperature = not reading.has_temperature
+  @has_temperature = reading.has_temperature
   @ageing_ms = min(@ageing_ms + elapsed_ms, max_ageing_ms)
   is_warm = reading.has_temperature and temperature >= 100
   @fullest = if is_warm { advanced(@fullest, flow, elapsed_ms) } else { none }
@@ -204,7 +204,7 @@ pub fn PlainGauge.save(self) -> List<u8> {
     @window_ms
       + (if @is_guess_due { 600_000 } else { 0 })
       + 1_200_000 * (@stop_used % 3_600_000_000),
-    @millivolt_ms + 72_000_000_000 * (@trickle_stage + if @lacks_temperature { 3 } else { 0 }),
+    @millivolt_ms + 72_000_000_000 * (@trickle_stage + if @has_temperature { 0 } else { 3 }),
     fullest.level,
     fullest.moved,
     fullest.age_ms,

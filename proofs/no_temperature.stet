@@ -60,7 +60,7 @@ proof fn plain_takes_pack_for_frozen(battery: Gauge, reading: Reading) {
 
 fn with_last_standing(model: PlainGauge, outcome: Outcome?, last: Int) -> PlainGauge {
   if outcome is not some(:taken(_)) { return model }
-  PlainGauge { ..model, decicelsius: last, lacks_temperature: true }
+  PlainGauge { ..model, decicelsius: last, has_temperature: false }
 }
 
 // Whatever the pack's real temperature was, the rider isn't left without a reading for want of it.
@@ -154,5 +154,5 @@ proof fn waits_no_less(battery: Gauge, event: Event, wait: Wait) {
 spec fn has_waited(model: PlainGauge, wait: Wait) -> Bool {
   model.settling <= wait.settled_ms
     and model.parked_ms <= wait.parked_ms
-    and wait.last_pace == if model.lacks_temperature { 1 } else { pace_at(model.decicelsius) }
+    and wait.last_pace == if model.has_temperature { pace_at(model.decicelsius) } else { 1 }
 }
