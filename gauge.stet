@@ -173,19 +173,8 @@ pub inline fn Gauge.update(edit self, reading: Reading) -> Update fails Fault {
   claim if succeeds { expected == :taken(result) }
   claim if fails Fault(fault) { expected == :refused(fault) }
 
-  // A running count takes exactly the reading's charge, unless the pack has rested, or may have
-  // been charged and a guess relies on more.
-  spec exact = old @nanocoulombs + reading.microamps * reading.elapsed_ms
-  claim if succeeds and result == :counted { @nanocoulombs == exact }
-  claim if succeeds and old @basis != :unknown {
-    match result {
-      :counted => @basis == old @basis
-      :corrected | :relearned => is_quiet(reading, @profile) and (old self).has_settled_by(reading)
-      :lost => not (-max_charge <= exact <= max_charge)
-      :guessed => old @is_guess_due and @relied_on() > (old self).relied_on()
-      :waiting => false
-    }
-  }
+  // A running count takes exactly the reading's charge, unless a rest or a guess overrules it.
+  claim if succeeds { @has_kept_count(old self, reading, result) }
 
   // Only a warm rest changes the capacity, and only if an earlier one was 40% or more away.
   claim @capacity_mah == old @capacity_mah or (succeeds and result == :relearned)
@@ -323,17 +312,7 @@ simd fn Gauge.take_unusual(edit self, reading: Reading) -> Update fails Fault {
   // These spare `update` a long search.
   claim if may_be_cold(reading) and succeeds { @recalls_no_rest() }
   claim @capacity_mah == old @capacity_mah or (succeeds and result == :relearned)
-  spec exact = old @nanocoulombs + reading.microamps * reading.elapsed_ms
-  claim if succeeds and result == :counted { @nanocoulombs == exact }
-  claim if succeeds and old @basis != :unknown {
-    match result {
-      :counted => @basis == old @basis
-      :corrected | :relearned => is_quiet(reading, @profile) and (old self).has_settled_by(reading)
-      :lost => exact.abs() > max_charge
-      :guessed => old @is_guess_due and @relied_on() > (old self).relied_on()
-      :waiting => false
-    }
-  }
+  claim if succeeds { @has_kept_count(old self, reading, result) }
 
   if @take_if_ordinary(reading, may_change_readout: true) is some(totals) {
     (@doubt, @decicelsius) = (totals.doubt, totals.temperature)
@@ -400,71 +379,105 @@ internal fn Gauge.caught_up(self) -> Gauge {
   gauge
 }
 
-// All of the rules for a reading. No stretch may be under way.
+// All of the rules for a possible reading, in the order that they apply.
 inline fn Gauge.take_in_full(edit self, reading: Reading) -> Update {
   proved require @is_between_stretches() and is_possible(reading, @profile)
+
+  claim @as_stored() == (old self).as_stored().after(reading)
+  claim (old self).as_stored().outcome_of(reading) == :taken(result)
 
   // These spare `take_unusual` a long search.
   claim if may_be_cold(reading) { @recalls_no_rest() and result != :relearned }
   claim @capacity_mah == old @capacity_mah or result == :relearned
-  spec exact = old @nanocoulombs + reading.microamps * reading.elapsed_ms
-  claim if result == :counted { @nanocoulombs == exact }
-  claim if old @basis != :unknown {
-    match result {
-      :counted => @basis == old @basis
-      :corrected | :relearned => is_quiet(reading, @profile) and (old self).has_settled_by(reading)
-      :lost => exact.abs() > max_charge
-      :guessed => old @is_guess_due and @relied_on() > (old self).relied_on()
-      :waiting => false
-    }
-  }
-
-  claim @as_stored() == (old self).as_stored().after(reading)
-
-  claim (old self).as_stored().outcome_of(reading) == :taken(result)
+  claim @has_kept_count(old self, reading, result)
 
   sample = Sample.from(reading)
-  earlier = if @has_temperature { @decicelsius } else { none }
-  has_rested_parked = @rest.end_parking(min(coldest(earlier), coldest(sample.temperature)))
+  is_resting = sample.microamps.abs() <= @profile.quiet_microamps
+
+  // Parked time needs the temperature from before it, so it's dealt with first.
+  has_rested_parked = @end_parking(sample)
+  @note_temperature(sample)
+  @add_ageing(sample, is_resting)
+  @extend_span(sample)
+
+  if is_resting and has_rested_parked { return @correct_by_look(sample) }
+  if @guess_if_due(sample) is some(update) { return update }
+  if not is_resting {
+    @note_current(sample)
+  } else if @rest.extend(sample) is some(millivolts) {
+    return @correct(millivolts, doubted_millivolts: @profile.error_millivolts, is_warm(sample))
+  }
+
+  @count(sample)
+}
+
+// Takes a current that's more than quiet, which is either consumption or a charger's.
+inline fn Gauge.note_current(edit self, sample: Sample) {
+  proved require @is_between_stretches()
+
+  if not consumption.is_on_charger(sample.microamps, sample.millimetres) {
+    @travel(-sample.flow(), sample.millimetres)
+    @trickle.note_use()
+  } else if @is_full_at(sample.millivolts, @nanocoulombs + sample.flow()) {
+    @trickle.add(sample.microamps, sample.elapsed_ms, @rest.quiet_ms(), @profile)
+  }
+
+  @rest = Rest {}
+}
+
+// If the sample has no temperature, the last one stands.
+inline fn Gauge.note_temperature(edit self, sample: Sample) {
+  proved require @is_between_stretches()
+
   @decicelsius = sample.temperature else @decicelsius
   @has_temperature = sample.temperature is not none
+}
+
+// Adds any parked time to the wait, at the pace for the colder of the readings on either side.
+// Returns whether there was some, and the pack has now rested.
+inline fn Gauge.end_parking(edit self, sample: Sample) -> Bool {
+  proved require @is_between_stretches()
+
+  earlier = if @has_temperature { @decicelsius } else { none }
+  @rest.end_parking(min(coldest(earlier), coldest(sample.temperature)))
+}
+
+// A look is the first reading after parked time. It takes the place of any guess that's due.
+inline fn Gauge.correct_by_look(edit self, look: Sample) -> Update {
+  proved require @is_between_stretches()
+
+  @is_guess_due = false
+
+  // One voltage still has the noise that an average would take out.
+  @correct(look.millivolts, doubted_millivolts: 2 * @profile.error_millivolts, is_warm(look))
+}
+
+// All time adds to the allowance for ageing, and so does what a load draws.
+inline fn Gauge.add_ageing(edit self, sample: Sample, is_resting: Bool) {
+  proved require @is_between_stretches()
+
   @ageing_ms = later_by(@ageing_ms, sample.elapsed_ms)
-  flow = sample.flow()
-
-  // The pack may have got cold since an earlier temperature, and that mustn't be learned as ageing.
-  is_warm = coldest(sample.temperature) >= ageing.least_decicelsius
-  if is_warm { @marks.advance(flow, sample.elapsed_ms) } else { @marks = Marks {} }
-
-  is_resting = sample.microamps.abs() <= @profile.quiet_microamps
-  paused_ms = @rest.quiet_ms()
   if not is_resting {
-    @rest = Rest {}
-    @ageing_ms = worn_by(@ageing_ms, max(-flow, 0), @capacity_mah)
-  } else if has_rested_parked {
-    @is_guess_due = false
-
-    // One voltage still has the noise that an average would take out.
-    return @correct(sample.millivolts, doubted_millivolts: 2 * @profile.error_millivolts, is_warm)
+    @ageing_ms = worn_by(@ageing_ms, max(-sample.flow(), 0), @capacity_mah)
   }
+}
 
-  if @basis == :unknown or @is_guess_due {
-    is_on_charge = sample.microamps > @profile.quiet_microamps
-    if not is_on_charge and @guess(sample.millivolts) { return :guessed }
-    if @basis == :unknown { return :waiting }
-  }
+// A span runs from a rest to the one that may measure the capacity. Cold mustn't be learned as
+// ageing, so any reading that may be cold ends it.
+inline fn Gauge.extend_span(edit self, sample: Sample) {
+  proved require @is_between_stretches()
 
-  if not is_resting {
-    if not consumption.is_on_charger(sample.microamps, sample.millimetres) {
-      @travel(-flow, sample.millimetres)
-      @trickle.note_use()
-    } else if @is_full_at(sample.millivolts, @nanocoulombs + flow) {
-      @trickle.add(sample.microamps, sample.elapsed_ms, paused_ms, @profile)
-    }
-  } else if @rest.extend(sample) is some(millivolts) {
-    return @correct(millivolts, doubted_millivolts: @profile.error_millivolts, is_warm)
-  }
+  if is_warm(sample) { @marks.advance(sample.flow(), sample.elapsed_ms) } else { @marks = Marks {} }
+}
 
-  count = Nanocoulombs.of(@nanocoulombs + flow) else {
+inline fn is_warm(sample: Sample) -> Bool {
+  coldest(sample.temperature) >= ageing.least_decicelsius
+}
+
+inline fn Gauge.count(edit self, sample: Sample) -> Update {
+  proved require @is_between_stretches() and @basis != :unknown
+
+  count = Nanocoulombs.of(@nanocoulombs + sample.flow()) else {
     @forget_level()
     return :lost
   }
@@ -487,18 +500,13 @@ pub fn Gauge.note_gap(edit self, milliseconds: u64) {
 
   // A longer gap could do no more than this one.
   gap_ms = Int(min(milliseconds, max_ageing_ms))
-  @ageing_ms = min(@ageing_now() + gap_ms, max_ageing_ms)
+
+  // This is `end_stretch`, without catching up the rest and the marks that a gap throws away.
+  @ageing_ms = later_by(@ageing_now(), gap_ms)
   @stretch = Stretch {}
   @rest = Rest {}
   @marks = Marks {}
-  if gap_ms.checked_mul(@profile.peak_microamps) is some(drawn)
-      and drawn <= charge_in(guess_margin, @capacity_mah) - @unseen {
-    @unseen += drawn
-    @add_doubt(drawn)
-  } else {
-    @forget_level()
-  }
-
+  @doubt_gap(gap_ms)
   @start_stretch()
 }
 
@@ -532,8 +540,22 @@ pub fn Gauge.note_maybe_charged(edit self, milliseconds: u64) {
   @start_stretch()
 }
 
-// A switched-off chair draws no more than the profile's drift. The sums run on while the level is
-// unknown, so that they come to the same however the time is split.
+// In a gap, the chair may have drawn its peak current. A gap that loses the level adds nothing to
+// the sums, since they have no use until the voltage gives a level, and that starts them afresh.
+inline fn Gauge.doubt_gap(edit self, gap_ms: ageing.Elapsed) {
+  proved require @is_between_stretches()
+
+  if gap_ms.checked_mul(@profile.peak_microamps) is some(drawn)
+      and drawn <= @most_unseen() - @unseen {
+    @unseen += drawn
+    @add_doubt(drawn)
+  } else {
+    @forget_level()
+  }
+}
+
+// A switched-off chair draws no more than the profile's drift. Unlike a gap, a time off has to save
+// the same bytes however it's split. So here the sums run on even once the level is lost.
 inline fn Gauge.pass_time_off(edit self, milliseconds: u64) {
   proved require @is_between_stretches()
 
@@ -545,8 +567,11 @@ inline fn Gauge.pass_time_off(edit self, milliseconds: u64) {
   drawn = Int(min(i128(milliseconds) * @profile.drift_microamps, max_charge))
   @add_doubt(drawn)
   @unseen = min(@unseen + drawn, max_charge)
-  if @unseen > charge_in(guess_margin, @capacity_mah) { @forget_level() }
+  if @unseen > @most_unseen() { @forget_level() }
 }
+
+// Beyond this, a guess from the voltage is better than the count.
+inline fn Gauge.most_unseen(self) -> Int { charge_in(guess_margin, @capacity_mah) }
 
 // The best estimate of how full the pack is, from 0 to 100, or none while that's unknown.
 pub inline fn Gauge.percent(self) -> Int? {
@@ -621,20 +646,30 @@ inline fn Gauge.rate(self) -> consumption.Rate {
   @consumption.expected(@profile.level_ground_mah_per_km)
 }
 
-// A load only lowers the voltage, so a guess that's made while driving errs on the safe side.
-// It returns false instead if there's a running count that relies on at least as much.
-fn Gauge.guess(edit self, millivolts: Millivolts) -> Bool {
+// Guesses the level if it's unknown, or the pack may have been charged. Returns none if there's a
+// running count that should take the sample as usual.
+inline fn Gauge.guess_if_due(edit self, sample: Sample) -> Update? {
   proved require @is_between_stretches()
 
+  is_counting = @basis != :unknown
+  if is_counting and not @is_guess_due { return none }
+
+  // A charger hides the pack's own voltage. A load only lowers it, which errs on the safe side.
+  if sample.microamps > @profile.quiet_microamps {
+    if is_counting { return none }
+    @rest = Rest {}
+    return :waiting
+  }
+
   @is_guess_due = false
-  (level, error) = @level_and_error(millivolts)
+  (level, error) = @level_and_error(sample.millivolts)
   margin = guess_margin + error
   sure_charge = charge_in(level - @doubtful_part(level, margin), @capacity_mah)
-  if @basis != :unknown and sure_charge <= @relied_on() { return false }
+  if is_counting and sure_charge <= @relied_on() { return none }
   @set_level(:guessed, level, @capacity_mah, margin)
   @rest = Rest {}
   @marks = Marks {}
-  true
+  :guessed
 }
 
 // Sets the count from a rested pack's voltage, which may be too high by `doubted_millivolts`. The
@@ -764,6 +799,22 @@ spec fn is_possible(reading: Reading, profile: Profile) -> Bool {
     and reading.millivolts <= min(profile.rest_millivolts[10] * 11 / 10, 120_000)
     and (not reading.has_temperature or -400 <= reading.decicelsius <= 850)
     and reading.millimetres <= 10_000 + 20 * reading.elapsed_ms
+}
+
+// Whether a running count has taken exactly the reading's charge. It needn't if the pack has
+// rested, if it may have been charged and a guess relies on more, or if no pack could hold that
+// much.
+spec fn Gauge.has_kept_count(self, before: Gauge, reading: Reading, update: Update) -> Bool {
+  exact = before.nanocoulombs + reading.microamps * reading.elapsed_ms
+  if update == :counted and @nanocoulombs != exact { return false }
+  if before.basis == :unknown { return true }
+  match update {
+    :counted => @basis == before.basis
+    :corrected | :relearned => is_quiet(reading, @profile) and before.has_settled_by(reading)
+    :lost => not (-max_charge <= exact <= max_charge)
+    :guessed => before.is_guess_due and @relied_on() > before.relied_on()
+    :waiting => false
+  }
 }
 
 // The range as README.md gives it. This reads no shortcut, and has its own figures for the reserve.
