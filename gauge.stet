@@ -5,7 +5,8 @@
 
 pub module
 
-part saving, as_plain, proofs/round_trip
+part shortcuts, saving
+part terms, as_plain, proofs/round_trip
 
 import ./core/ageing { Marks, AgeingTime, later_by, max_ageing_ms, trusted_charge, worn_by }
 import ./core/consumption { Consumption }
@@ -201,182 +202,9 @@ pub inline fn Gauge.update(edit self, reading: Reading) -> Update fails Fault {
   update
 }
 
-// What every counted reading changes.
-data Totals { count: Nanocoulombs, doubt: Doubt, temperature: Decicelsius }
-
-// Does what `take_in_full` would with an ordinary reading, but leaves the totals for the caller to
-// store. With any other reading, it changes nothing and returns none. Nearly all of the gauge's
-// time is spent here, so each comparison stands for as many rules as it can, and their order keeps
-// few values in registers.
-//
-// A reading that changes the percentage, finishes a leg or charges a pack that may be full needn't
-// end the stretch, but is only taken with `may_change_readout`, so that the usual copy of this code
-// stays short.
-inline fn Gauge.take_if_ordinary(edit self, reading: Reading, may_change_readout: Bool) -> Totals? {
-  claim if result is some(totals) {
-    @as_plain_with(totals) == (old self).as_plain().after(reading)
-      and (old self).as_plain().outcome_of(reading) == :taken(:counted)
-  } else {
-    self == old self
-  } by {
-    cases reading.microamps > 0
-    cases reading.millimetres > 0
-  }
-
-  claim if result is some(totals) { @stretch.could_reach(totals.count) }
-  claim if result is some(totals) { may_change_readout or @band.has(totals.count) }
-
-  elapsed_ms = Int(reading.elapsed_ms)
-  if elapsed_ms >= @stretch.left_ms { return none }
-  size = Int(reading.microamps).abs()
-  var doubt = try Doubt.of(@doubt + @prepared.doubt_from(size, elapsed_ms))
-  count = @nanocoulombs + Int(reading.microamps) * elapsed_ms
-  if not @band.has(count) and not (may_change_readout and count.abs() <= max_charge) { return none }
-  prove @stretch.least_trusted <= trusted_charge(@capacity_mah, later_by(@ageing_now(), elapsed_ms))
-  if count - @surplus - doubt > @stretch.least_trusted {
-    if not may_change_readout { return none }
-    doubt = max(doubt, @least_doubt_at(count, later_by(@ageing_now(), elapsed_ms)))
-  }
-
-  if not could_travel(reading.millimetres, elapsed_ms) { return none }
-  if not reading.has_temperature { return none }
-  temperature = Int(reading.decicelsius)
-  if not (@stretch.least_decicelsius <= temperature <= 850) { return none }
-
-  if size <= @stretch.settled_microamps {
-    if not @prepared.could_read(reading.millivolts) { return none }
-    @stretch.left_ms -= elapsed_ms
-    @stretch.millivolt_ms += Int(reading.millivolts) * elapsed_ms
-  } else if not @prepared.could_read(reading.millivolts) {
-    return none
-  } else if size <= @profile.quiet_microamps {
-    settling = @rest.settling + rest.settling_in(elapsed_ms, temperature)
-    if settling >= rest.settling_needed { return none }
-    @stretch.left_ms -= elapsed_ms
-    @rest.settling = settling
-  } else {
-    if size > @stretch.load_microamps { return none }
-    if not consumption.is_on_charger(reading.microamps, reading.millimetres) {
-      used = @nanocoulombs - count
-      ageing_ms = worn_by(@ageing_ms, max(used, 0), @capacity_mah)
-      if ageing_ms > @stretch.most_ageing_ms { return none }
-      if may_change_readout {
-        @travel(used, reading.millimetres)
-      } else if not @consumption.extend_leg(
-        used, reading.millimetres, @profile.hard_going_mah_per_km,
-      ) {
-        return none
-      }
-
-      @ageing_ms = ageing_ms
-      @trickle.note_use()
-    } else if @is_full_at(reading.millivolts, count) {
-      if not may_change_readout { return none }
-      @trickle.add(size, elapsed_ms, @rest.quiet_ms(), @profile)
-    }
-
-    @stretch.left_ms -= elapsed_ms
-    @rest.settling = 0
-  }
-
-  Totals { count, doubt, temperature }
-}
-
 inline fn Gauge.travel(edit self, used: Int, millimetres: u32) {
   @consumption.record(used, millimetres, @profile.hard_going_mah_per_km)
   @pace = pace_for(@consumption, @profile, @prepared)
-}
-
-inline fn pace_for(usage: Consumption, profile: Profile, figures: Prepared) -> Pace {
-  if not figures.has_exact_lines { return Pace {} }
-  Pace.at(usage.expected(profile.level_ground_mah_per_km))
-}
-
-inline fn band_for(
-  basis: Basis,
-  count: Nanocoulombs,
-  surplus: Surplus,
-  capacity: MilliampHours,
-) -> Band {
-  if basis == :unknown { Band {} } else { Band.around(count, surplus, capacity) }
-}
-
-// This has no vector code. It says `simd` because such a function is never inlined, which keeps it
-// out of the caller's loop.
-simd fn Gauge.take_unusual(edit self, reading: Reading) -> Update fails Fault {
-  spec expected = (old self).as_plain().outcome_of(reading)
-  claim @as_plain() == (old self).as_plain().after(reading)
-  claim if succeeds { expected == :taken(result) }
-  claim if fails Fault(fault) { expected == :refused(fault) }
-
-  // These spare `update` a long search.
-  claim if may_be_cold(reading) and succeeds { @recalls_no_rest() }
-  claim @capacity_mah == old @capacity_mah or (succeeds and result == :relearned)
-  claim if succeeds { @has_kept_count(old self, reading, result) }
-
-  if @take_if_ordinary(reading, may_change_readout: true) is some(totals) {
-    (@doubt, @decicelsius) = (totals.doubt, totals.temperature)
-    @count_to(totals.count)
-    return :counted
-  }
-
-  if fault_in(reading, @prepared) is some(fault) {
-    @note_gap(u64(reading.elapsed_ms))
-    fail fault
-  }
-
-  @end_stretch()
-  update = @take_in_full(reading)
-  @start_stretch()
-  update
-}
-
-inline fn Gauge.end_stretch(edit self) {
-  (@ageing_ms, @marks, @rest) = (@ageing_now(), @marks_now(), @rest_now())
-  @stretch = Stretch {}
-}
-
-inline fn Gauge.start_stretch(edit self) {
-  if @basis == :unknown or @is_guess_due or not @has_temperature {
-    @stretch = Stretch { first_count: @nanocoulombs }
-  } else {
-    most_ageing_ms = later_by(@ageing_ms, stretch.most_use_ms)
-    @stretch = Stretch.new(
-      @nanocoulombs,
-      @rest,
-      @marks,
-      @profile.quiet_microamps,
-      most_ageing_ms,
-      least_trusted: trusted_in_an_hour(@capacity_mah, most_ageing_ms),
-    )
-  }
-}
-
-// No stretch lasts longer than an hour.
-inline fn trusted_in_an_hour(capacity: MilliampHours, ageing_ms: AgeingTime) -> Nanocoulombs {
-  trusted_charge(capacity, later_by(ageing_ms, units.hour))
-}
-
-inline fn Gauge.ageing_now(self) -> AgeingTime { later_by(@ageing_ms, @stretch.elapsed_ms()) }
-
-inline fn Gauge.marks_now(self) -> Marks {
-  var marks = @marks
-  marks.advance(@nanocoulombs - @stretch.first_count, @stretch.elapsed_ms())
-  marks
-}
-
-inline fn Gauge.rest_now(self) -> Rest { @stretch.rest_after(@rest) }
-
-// The same gauge at the start of a new stretch, with its shortcuts worked out afresh. That's how a
-// restored one starts.
-internal fn Gauge.caught_up(self) -> Gauge {
-  var gauge = self
-  gauge.end_stretch()
-  gauge.prepared = Prepared.new(@profile)
-  gauge.pace = pace_for(@consumption, @profile, gauge.prepared)
-  gauge.band = band_for(@basis, @nanocoulombs, @surplus, @capacity_mah)
-  gauge.start_stretch()
-  gauge
 }
 
 // All of the rules for a possible reading, in the order that they apply.
@@ -790,83 +618,5 @@ inline fn Gauge.add_doubt(edit self, charge: Int) {
   @doubt = min(@doubt + charge, max_charge)
 }
 
-// The claims above, and those in proved.stet, are written in terms of these definitions.
-
-spec fn is_possible(reading: Reading, profile: Profile) -> Bool {
-  reading.elapsed_ms <= 3_600_000
-    and -500_000_000 <= reading.microamps <= 500_000_000
-    and profile.rest_millivolts[0] / 2 <= reading.millivolts
-    and reading.millivolts <= min(profile.rest_millivolts[10] * 11 / 10, 120_000)
-    and (not reading.has_temperature or -400 <= reading.decicelsius <= 850)
-    and reading.millimetres <= 10_000 + 20 * reading.elapsed_ms
-}
-
-// Whether a running count has taken exactly the reading's charge. It needn't if the pack has
-// rested, if it may have been charged and a guess relies on more, or if no pack could hold that
-// much.
-spec fn Gauge.has_kept_count(self, before: Gauge, reading: Reading, update: Update) -> Bool {
-  exact = before.nanocoulombs + reading.microamps * reading.elapsed_ms
-  if update == :counted and @nanocoulombs != exact { return false }
-  if before.basis == :unknown { return true }
-  match update {
-    :counted => @basis == before.basis
-    :corrected | :relearned => is_quiet(reading, @profile) and before.has_settled_by(reading)
-    :lost => not (-max_charge <= exact <= max_charge)
-    :guessed => before.is_guess_due and @relied_on() > before.relied_on()
-    :waiting => false
-  }
-}
-
-// The range as README.md gives it. This reads no shortcut, and has its own figures for the reserve.
-spec fn Gauge.metres_due_at(self, temperature: Int) -> Int {
-  if @basis == :unknown or temperature < -400 { return 0 }
-  full = @capacity_mah * 3_600_000_000
-  stranded = @profile.stranded_at(temperature) * @profile.rated_mah * 3_600
-  usable = @relied_on() - stranded - full * 5 / 100
-  recent = max(@consumption.short, @consumption.long)
-  max(usable, 0) * 80 / 100 / max(recent, @profile.level_ground_mah_per_km * 3_600_000)
-}
-
 // The charge that the range starts from, before the cold and the reserve come off.
 internal fn Gauge.relied_on(self) -> Int { @nanocoulombs - @surplus - @doubt }
-
-spec fn Gauge.is_between_stretches(self) -> Bool { @stretch.allowed_ms == 0 }
-
-spec fn is_quiet(reading: Reading, profile: Profile) -> Bool {
-  -profile.quiet_microamps <= reading.microamps <= profile.quiet_microamps
-}
-
-spec fn may_be_cold(reading: Reading) -> Bool {
-  not reading.has_temperature or reading.decicelsius < 100
-}
-
-// This takes parked time at the fastest pace that the next reading could give it.
-internal spec fn Gauge.settling(self) -> Int { @rest.settling + 4 * @rest.parked_ms }
-
-// Whether the wait is over before this reading begins.
-spec fn Gauge.has_settled_by(self, reading: Reading) -> Bool {
-  colder = if reading.has_temperature and @has_temperature {
-    min(@decicelsius, Int(reading.decicelsius))
-  } else {
-    -400
-  }
-
-  speed = if colder >= 100 { 4 } else if colder >= -50 { 2 } else { 1 }
-  @rest.settling + speed * @rest.parked_ms >= rest.settling_needed
-}
-
-spec fn Gauge.recalls_no_rest(self) -> Bool { @marks.fullest is none and @marks.emptiest is none }
-
-spec fn Gauge.level(self) -> Int { @nanocoulombs / (@capacity_mah * 3_600) }
-
-spec fn Gauge.recalls_rest_far_from(self, level: Int) -> Bool {
-  has_rest_far_from(@marks_now(), level)
-}
-
-spec fn has_rest_far_from(marks: Marks, level: Int) -> Bool {
-  is_far(marks.fullest, level) or is_far(marks.emptiest, level)
-}
-
-spec fn is_far(mark: ageing.Mark?, level: Int) -> Bool {
-  mark is some(past) and (level >= past.level + 400_000 or level <= past.level - 400_000)
-}
