@@ -2,16 +2,192 @@ import crc
 import random { Rng }
 import ./core/units { day, hour, minute }
 
+// Readings. Each is of five seconds, at 20 °C and with the chair standing, unless it says
+// otherwise.
+
 const half_full = 26_000
+
+type Tenths = Int where 0 <= it <= 10
+
+fn volts_at(tenths: Int) -> u32 { u32(lithium_30ah.rest_millivolts[tenths]) }
 
 fn at(millivolts: u32, microamps: i32 = 0, elapsed_ms: u32 = 5_000) -> Reading {
   Reading { elapsed_ms, microamps, millivolts, decicelsius: 200 }
 }
 
+// What a program gives while the temperature sensor has dropped out.
+fn without_temperature(reading: Reading) -> Reading {
+  Reading { ..reading, decicelsius: -999, has_temperature: false }
+}
+
+fn ride() -> Reading {
+  without_temperature(Reading { ..at(half_full, -3_000_000, hour), millimetres: 2_500_000 })
+}
+
+// Generated tests draw lists of these.
+type Step =
+  | move(i16, Tenths)
+  | travel(u16, u16)
+  | chill(Decicelsius)
+  | drop_out(u8)
+  | gap(u32)
+  | raw(Reading)
+
+fn Step.readings(self) -> List<Reading> {
+  match self {
+    :move(mah, tenths) => [
+      at(half_full, i32(mah) * 1_000, hour),
+      at(volts_at(tenths), 7, hour),
+      at(volts_at(tenths), -7, 3 * minute),
+      at(volts_at(tenths), 0, 7 * minute),
+    ]
+    :travel(milliamps, metres) => [
+      Reading {
+        ..at(half_full, i32(milliamps) * -1_000, max(u32(metres) * 50, 5_000)),
+        millimetres: u32(metres) * 1_000,
+      },
+    ]
+    :chill(temperature) => [Reading { ..at(half_full), decicelsius: i16(temperature) }]
+    :drop_out(minutes) => [without_temperature(at(half_full, 0, u32(minutes % 61) * minute))]
+    :gap(elapsed_ms) => [at(0, 0, elapsed_ms)]
+    :raw(reading) => [reading]
+  }
+}
+
+// Giving readings to a gauge.
+
+fn Gauge.outcome_of(edit self, reading: Reading) -> Outcome {
+  Outcome.taken(@update(reading)) catch fault { :refused(fault) }
+}
+
+// Gives this reading over and over, for a number of minutes.
+fn Gauge.spend(edit self, minutes: Int, reading: Reading) {
+  for _ in 0..minutes * minute / Int(reading.elapsed_ms) { _ = @update(reading) }
+}
+
+// Moves this much charge into the pack in one reading of an hour.
+fn Gauge.hour_at(edit self, milliamps: Int, km: u32 = 0) {
+  @spend(60, Reading { ..at(27_000, i32(milliamps * 1_000), hour), millimetres: km * 1_000_000 })
+}
+
+// Rests the pack until the gauge stops just counting, and returns how many minutes that took.
+fn Gauge.rest_at(edit self, millivolts: u32, decicelsius: i16 = 200) -> Int {
+  var minutes = 1
+  while @update(Reading { ..at(millivolts, 0, minute), decicelsius }) == :counted { minutes += 1 }
+  minutes
+}
+
+// The last two together, which make one span for a measurement.
+fn Gauge.move(edit self, mah: Int, to_tenths: Int) {
+  @hour_at(mah)
+  _ = @rest_at(volts_at(to_tenths))
+}
+
+// Draws 30 Ah and puts it back, in two hours and with no rest.
+fn Gauge.cycle(edit self) {
+  @hour_at(-30_000, km: 25)
+  @hour_at(30_000)
+}
+
+// Drives in steps of 10 m, and tops the count up so that only the consumption changes.
+fn Gauge.drive(edit self, metres: Int, mah_per_km: Int) {
+  for _ in 0..metres / 10 {
+    microamps = i32(mah_per_km * 10_000)
+    _ = @update(Reading { ..at(half_full, -microamps, 3_600), millimetres: 10_000 })
+    @end_stretch()
+    @nanocoulombs += Int(microamps) * 3_600
+    @surplus = 0
+    @band = band_for(@basis, @nanocoulombs, @surplus, @capacity_mah)
+    @start_stretch()
+  }
+
+  @doubt = 0
+}
+
+// Switching a gauge off. These return a copy, so that they can be chained.
+
+fn Gauge.parked(self, milliseconds: u64) -> Gauge {
+  var gauge = self
+  gauge.note_parked(milliseconds)
+  gauge
+}
+
+fn Gauge.maybe_charged(self, milliseconds: u64) -> Gauge {
+  var gauge = self
+  gauge.note_maybe_charged(milliseconds)
+  gauge
+}
+
+fn Gauge.restarted(self) -> Gauge { Gauge.restore(@profile, @save()) }
+
+// Gauges to start from. Each is for a new pack, unless it says otherwise.
+
 fn started_at(millivolts: u32) -> Gauge {
   var gauge = Gauge.for_new_pack(lithium_30ah)
   expect gauge.update(at(millivolts)) == :guessed
   gauge
+}
+
+fn rested_at(tenths: Int) -> Gauge {
+  var gauge = started_at(volts_at(tenths))
+  _ = gauge.rest_at(volts_at(tenths))
+  gauge
+}
+
+// It has stood full for three hours.
+fn full(profile: Profile = lithium_30ah) -> Gauge {
+  var gauge = Gauge.for_new_pack(profile)
+  gauge.spend(180, at(29_400, 0, hour))
+  gauge
+}
+
+// It shows 60% and 9,072 m.
+fn after_outing(profile: Profile = lithium_30ah) -> Gauge {
+  var gauge = full(profile)
+  gauge.hour_at(-12_000, km: 10)
+  gauge
+}
+
+// An hour at this current has taken it from full to a rest at half full.
+fn measured_by(milliamps: Int) -> Gauge {
+  var gauge = full()
+  gauge.hour_at(milliamps, km: 6)
+  gauge.spend(120, at(half_full, 0, hour))
+  gauge
+}
+
+// A pack of unknown age, which holds 16,500 mAh, has rested half full and then filled.
+fn just_filled() -> Gauge {
+  var gauge = Gauge.new(lithium_30ah)
+  gauge.spend(90, at(half_full))
+  gauge.spend(99, at(28_000, 5_000_000))
+  gauge
+}
+
+// It's in the middle of a span, a leg and a rest's window, so that all of its state is in use.
+fn busy_gauge() -> Gauge {
+  var gauge = rested_at(10)
+  gauge.move(-10_000, 6)
+  gauge.move(-2_500, 5)
+  gauge.drive(1_250, 1_300)
+  gauge.spend(65, at(25_900, -10_000, minute))
+  gauge
+}
+
+// Looking at a gauge.
+
+fn Gauge.shown(self) -> (Int, Int) {
+  (@percent() else panic("the level is unknown"), @range_metres())
+}
+
+fn Gauge.mah_per_km(self) -> Int { @consumption.expected(1) / 3_600_000 }
+
+fn expect_alike(restored: Gauge, kept: Gauge) {
+  expect restored.percent() == kept.percent()
+  expect restored.range_metres() == kept.range_metres()
+  expect restored.range_metres_in(-100) == kept.range_metres_in(-100)
+  expect restored.nanocoulombs == kept.nanocoulombs and restored.capacity_mah == kept.capacity_mah
+  expect restored.save() == kept.save()
 }
 
 test "the first level is guessed from the voltage, but not from a charger's" {
@@ -120,13 +296,6 @@ test "a reading with several faults is refused for the first" {
   expect gauge.outcome_of(reading) == :refused(fault)
 }
 
-// Rests the pack until the gauge stops just counting, and returns how many minutes that took.
-fn Gauge.rest_at(edit self, millivolts: u32, decicelsius: i16 = 200) -> Int {
-  var minutes = 1
-  while @update(Reading { ..at(millivolts, 0, minute), decicelsius }) == :counted { minutes += 1 }
-  minutes
-}
-
 test "a rest corrects the count, and clears most of the doubt" {
   var gauge = started_at(half_full)
   expect gauge.rest_at(27_180) == 70
@@ -143,7 +312,7 @@ test "a cold pack has to rest for longer" {
 
 test "a moment's current in either direction starts the rest again" {
   var gauge = started_at(half_full)
-  for _ in 0..69 { _ = gauge.update(at(21_000, 150_000, minute)) }
+  gauge.spend(69, at(21_000, 150_000, minute))
   expect gauge.update(at(half_full, each(150_001, -150_001), 1)) == :counted
   expect gauge.rest_at(27_180) == 70
   expect gauge.percent() == 70
@@ -162,20 +331,6 @@ test "a pack rests while the chair is pushed" {
   pushed = Reading { ..at(27_180), millimetres: 5_000 }
   for _ in 1..70 * 12 { expect gauge.update(pushed) == :counted }
   expect gauge.update(pushed) == :corrected and gauge.shown() == (70, 11_203)
-}
-
-fn volts_at(tenths: Int) -> u32 { u32(lithium_30ah.rest_millivolts[tenths]) }
-
-fn rested_at(tenths: Int) -> Gauge {
-  var gauge = started_at(volts_at(tenths))
-  _ = gauge.rest_at(volts_at(tenths))
-  gauge
-}
-
-// Moves some charge in an hour, and then rests at a level.
-fn Gauge.move(edit self, mah: Int, to_tenths: Int) {
-  _ = @update(at(half_full, i32(mah * 1_000), hour))
-  _ = @rest_at(volts_at(to_tenths))
 }
 
 test "capacity is relearned on discharge and on charge" {
@@ -206,7 +361,7 @@ test "a rest over a day ago is forgotten, but a slow run-down is measured by the
   var gauge = rested_at(10)
   for tenths in reverse 5..10 {
     gauge.move(-2_000, tenths)
-    for _ in 0..8 { _ = gauge.update(at(volts_at(tenths), 0, hour)) }
+    gauge.spend(8 * 60, at(volts_at(tenths), 0, hour))
   }
 
   expect gauge.capacity_mah == 30_000
@@ -233,7 +388,7 @@ test "a trickle of 2.5% into a full pack spoils one span, even across a restart"
   var gauge = rested_at(5)
   gauge.hour_at(12_000)
   _ = gauge.update(at(u32(millivolts), i32(microamps), 30 * minute))
-  gauge = Gauge.restore(lithium_30ah, gauge.save())
+  gauge = gauge.restarted()
   _ = gauge.rest_at(volts_at(10))
   expect (gauge.capacity_mah == 30_000) == is_spoiled
   gauge.move(-12_000, 5)
@@ -244,22 +399,9 @@ test "past a full count, a trickle isn't learned, but a charge that the pack is 
   (milliamps, hours, capacity) = each((300, 10, 30_000), (3_000, 1, 31_500))
   var gauge = rested_at(5)
   gauge.hour_at(15_000)
-  for _ in 0..hours { gauge.hour_at(i32(milliamps)) }
+  for _ in 0..hours { gauge.hour_at(milliamps) }
   _ = gauge.rest_at(volts_at(10))
   expect gauge.capacity_mah == capacity
-}
-
-// Gives this reading, of five seconds, for a number of minutes.
-fn Gauge.spend(edit self, minutes: Int, reading: Reading) {
-  for _ in 0..12 * minutes { _ = @update(reading) }
-}
-
-// A gauge that has seen a pack of 16,500 mAh rest half full, and then fill.
-fn just_filled() -> Gauge {
-  var gauge = Gauge.new(lithium_30ah)
-  gauge.spend(90, at(half_full))
-  gauge.spend(99, at(28_000, 5_000_000))
-  gauge
 }
 
 test "a weak or pulsed trickle doesn't make a worn-out pack sound" {
@@ -290,7 +432,8 @@ test "pulses and pauses of 0.5% spoil one span, even across a restart" {
     _ = gauge.update(at(29_400, 3_000_000, u32(elapsed_ms)))
   }
 
-  gauge = gauge.restarted().after_rest(29_400)
+  gauge = gauge.restarted()
+  gauge.spend(180, at(29_400, 0, hour))
   expect (gauge.capacity_mah == 30_000) == (short_by == 0)
   gauge.move(-12_000, 5)
   expect gauge.capacity_mah == 24_000
@@ -303,7 +446,8 @@ test "a strong current into a full pack is only a pulse once it has stopped or w
   _ = gauge.update(at(29_400, i32(between)))
   gauge = gauge.restarted()
   _ = gauge.update(at(29_400, 3_000_000, 3 * minute))
-  expect (gauge.after_rest(29_400).capacity_mah == 30_000) == is_spoiled
+  gauge.spend(180, at(29_400, 0, hour))
+  expect (gauge.capacity_mah == 30_000) == is_spoiled
 }
 
 test "a cold rest doesn't start a span" {
@@ -323,8 +467,8 @@ test "a measurement of exactly 125% is accepted, and a higher one isn't" {
   (milliamps, update, capacity, metres) =
     each((-18_750, Update.relearned, 31_875, 4_762), (-18_751, Update.corrected, 30_000, 4_420))
 
-  var gauge = Gauge.for_new_pack(lithium_30ah).after_rest(29_400)
-  gauge.hour_at(i32(milliamps), km: 10)
+  var gauge = full()
+  gauge.hour_at(milliamps, km: 10)
   gauge.note_parked(hour)
   expect gauge.update(at(half_full)) == update
   expect gauge.capacity_mah == capacity and gauge.shown() == (50, metres)
@@ -363,7 +507,7 @@ test "a poor current sensor's drift isn't learned as capacity" {
   _ = gauge.rest_at(volts_at(9))
 
   // The pack holds 18 Ah, and gives 40% of that over 16 hours. The sensor reads 0.3 A too much.
-  for _ in 0..16 { _ = gauge.update(at(half_full, -450_000 - 300_000, hour)) }
+  gauge.spend(16 * 60, at(half_full, -450_000 - 300_000, hour))
   _ = gauge.rest_at(volts_at(5))
   expect gauge.nanocoulombs - gauge.doubt <= 9_000 * nanocoulombs_per_mah
 }
@@ -395,7 +539,7 @@ fn learned_from(real_mah: Int, edit rng: Rng) -> Int? {
   last = u32(profile.rest_millivolts[to] + error)
 
   var gauge = Gauge.new(profile)
-  for _ in 0..8 { _ = gauge.update(at(first, drift, 10 * minute)) }
+  gauge.spend(80, at(first, drift, 10 * minute))
   for _ in 1..hours { _ = gauge.update(at(first, drift + 2_000_000, hour)) }
   microamps = i32((to - from) * real_mah * 100 - (hours - 1) * 2_000_000)
   _ = gauge.update(at(first, drift + microamps, hour))
@@ -422,29 +566,12 @@ test "whatever the profile, a capacity that's learned is within about a quarter 
 test "a pack that goes unmeasured is trusted less, until it's measured" {
   var gauge = rested_at(10)
   before = gauge.doubt
-  for _ in 0..300 * day / hour { _ = gauge.update(at(volts_at(10), 0, hour)) }
+  gauge.spend(300 * 24 * 60, at(volts_at(10), 0, hour))
   expect (gauge.doubt - before) / nanocoulombs_per_mah == 3_000
   gauge.move(-15_000, 5)
   gauge.move(15_000, 10)
   expect gauge.doubt <= before
 }
-
-// Drives in steps of 10 m, and tops the count up so that only the consumption changes.
-fn Gauge.drive(edit self, metres: Int, mah_per_km: Int) {
-  for _ in 0..metres / 10 {
-    microamps = i32(mah_per_km * 10_000)
-    _ = @update(Reading { ..at(half_full, -microamps, 3_600), millimetres: 10_000 })
-    @end_stretch()
-    @nanocoulombs += Int(microamps) * 3_600
-    @surplus = 0
-    @band = band_for(@basis, @nanocoulombs, @surplus, @capacity_mah)
-    @start_stretch()
-  }
-
-  @doubt = 0
-}
-
-fn Gauge.mah_per_km(self) -> Int { @consumption.expected(1) / 3_600_000 }
 
 test "the range is the usable charge, less the reserve, at the recent consumption" {
   var gauge = rested_at(10)
@@ -472,32 +599,22 @@ test "cold lowers the range, and warmth brings it back" {
   expect gauge.range_metres() == warm
 }
 
-// A reading of an hour, with the chair standing unless it's given a distance.
-fn Gauge.hour_at(edit self, milliamps: i32, km: u32 = 0) {
-  _ = @update(Reading { ..at(27_000, milliamps * 1_000, hour), millimetres: km * 1_000_000 })
-}
-
-fn Gauge.after_rest(self, millivolts: u32, hours: Int = 3) -> Gauge {
-  var gauge = self
-  for _ in 0..hours { _ = gauge.update(at(millivolts, 0, hour)) }
-  gauge
-}
-
 test "air below -40 °C gives no range, and air above 85 °C is just warmer than the pack" {
-  gauge = Gauge.for_new_pack(lithium_30ah).after_rest(29_400)
+  gauge = full()
   (air, metres) = each((-401, 0), (-410, 0), (851, 10_349))
   expect gauge.range_metres_in(air) == metres
   expect gauge.range_metres() == 10_349
 }
 
 test "air below -40 °C gives no range, even for a pack that the cold doesn't touch" {
-  gauge = Gauge.new(Profile { ..lithium_30ah, stranded: [0; 8] }).after_rest(29_400)
+  var gauge = Gauge.new(Profile { ..lithium_30ah, stranded: [0; 8] })
+  gauge.spend(180, at(29_400, 0, hour))
   expect gauge.range_metres_in(-400) == gauge.range_metres() > 0
   expect gauge.range_metres_in(each(-401, Int.min_value())) == 0
 }
 
 test "after a trickle, both figures fall as from just full, and rise with what's put back" {
-  var gauge = Gauge.for_new_pack(lithium_30ah).after_rest(29_400)
+  var gauge = full()
   for _ in 0..48 { gauge.hour_at(300) }
   gauge.hour_at(-7_500, km: 6)
   expect gauge.percent() == 75 and gauge.range_metres() == 8_624
@@ -509,7 +626,8 @@ test "after a trickle, both figures fall as from just full, and rise with what's
 }
 
 test "charging an unmeasured pack stops adding to the range at the allowance for ageing" {
-  var gauge = Gauge.new(lithium_30ah).after_rest(25_060)
+  var gauge = Gauge.new(lithium_30ah)
+  gauge.spend(180, at(25_060, 0, hour))
   gauge.hour_at(5_000)
   expect gauge.percent() == 46 and gauge.range_metres() == 2_393
   for _ in 0..4 { gauge.hour_at(5_000) }
@@ -541,12 +659,6 @@ test "a new pack is sound for 1,200 days, whether they pass in gaps or in readin
   expect gauge.wear() == :needs_measuring
 }
 
-// Draws 30 Ah and puts it back, in two hours and with no rest.
-fn Gauge.cycle(edit self) {
-  @hour_at(-30_000, km: 25)
-  @hour_at(30_000)
-}
-
 test "24 discharges add as much to the allowance as a month does, until a measurement" {
   var used = rested_at(10), idle = rested_at(10)
   for _ in 0..24 {
@@ -555,8 +667,9 @@ test "24 discharges add as much to the allowance as a month does, until a measur
   }
 
   idle.note_gap(30 * day + 24 * 2 * hour)
-  expect used.after_rest(29_400).doubt == idle.after_rest(29_400).doubt
-  used = used.after_rest(29_400)
+  used.spend(180, at(29_400, 0, hour))
+  idle.spend(180, at(29_400, 0, hour))
+  expect used.doubt == idle.doubt
   used.move(-15_000, 5)
   expect used.ageing_now() == 0
 }
@@ -569,22 +682,19 @@ test "use and time add up to one allowance, of 40% at the most" {
   expect gauge.wear() == :sound
   for _ in 0..each(1, 500) { gauge.cycle() }
   expect gauge.wear() == :needs_measuring
-  expect gauge.after_rest(29_400).doubt == Gauge.new(lithium_30ah).after_rest(29_400).doubt
+
+  var unknown = Gauge.new(lithium_30ah)
+  gauge.spend(180, at(29_400, 0, hour))
+  unknown.spend(180, at(29_400, 0, hour))
+  expect gauge.doubt == unknown.doubt
 }
 
 test "only a load is use, and its share is of the learned capacity" {
   (milliamps, use_minutes) = each((-2_400, 180), (-160, 12), (-150, 0), (2_400, 0))
   var gauge = measured_by(-12_000)
   before = gauge.ageing_now()
-  gauge.hour_at(i32(milliamps))
+  gauge.hour_at(milliamps)
   expect gauge.ageing_now() - before == hour + use_minutes * minute
-}
-
-// A new pack's gauge, after an hour at this current has taken it from full to half full.
-fn measured_by(milliamps: i32) -> Gauge {
-  var gauge = Gauge.for_new_pack(lithium_30ah).after_rest(29_400)
-  gauge.hour_at(milliamps, km: 6)
-  gauge.after_rest(half_full, hours: 2)
 }
 
 test "a pack that's measured at 80% is sound for 750 days" {
@@ -619,13 +729,13 @@ test "a pack that measures under 10% needs measuring, until a measurement is acc
 }
 
 test "a look after parked time can find a collapsed pack, and the warning outlasts a gap" {
-  var gauge = Gauge.for_new_pack(lithium_30ah).after_rest(29_400)
+  var gauge = full()
   gauge.hour_at(-1_450, km: 1)
   gauge.note_parked(hour)
   expect gauge.update(at(half_full)) == :corrected and gauge.capacity_mah == 30_000
   expect gauge.shown() == (50, 1_795) and gauge.wear() == :needs_measuring
   gauge.note_gap(day)
-  gauge = gauge.after_rest(29_400)
+  gauge.spend(180, at(29_400, 0, hour))
   expect gauge.shown() == (100, 5_706) and gauge.wear() == :needs_measuring
 }
 
@@ -637,9 +747,10 @@ test "a measurement that's 0 or less, or too high, gives no warning" {
     (-19_000, Wear.sound),
   )
 
-  expect measured_by(i32(milliamps)).wear() == wear
-  unmoved = Gauge.for_new_pack(Profile { ..lithium_30ah, drift_microamps: 0 })
-  expect unmoved.after_rest(29_400).after_rest(half_full).wear() == :sound
+  expect measured_by(milliamps).wear() == wear
+  var unmoved = full(Profile { ..lithium_30ah, drift_microamps: 0 })
+  unmoved.spend(180, at(half_full, 0, hour))
+  expect unmoved.wear() == :sound
 }
 
 // The sensors are exact, and the span is short enough for even the smallest pack to be measured.
@@ -652,7 +763,7 @@ test "a pack that's seen to hold 60% or less is never called sound, whatever it 
   (high, low) = (max(first, 4), min(second, max(first, 4) - 4))
   (from, to) = if each(false, true) { (high, low) } else { (low, high) }
   var gauge = Gauge.for_new_pack(Profile { ..lithium_30ah, drift_microamps: 0, quiet_microamps: 0 })
-  gauge = gauge.after_rest(volts_at(from))
+  gauge.spend(180, at(volts_at(from), 0, hour))
   _ = gauge.update(at(half_full, i32((to - from) * real_mah * 100), hour))
   _ = gauge.rest_at(volts_at(to))
   expect gauge.wear() != :sound
@@ -749,22 +860,6 @@ test "after a long gap the level is guessed again, and the capacity is kept" {
   expect gauge.percent() == 70 and gauge.capacity_mah == 25_000 and gauge.range_metres() > 0
 }
 
-fn after_outing(profile: Profile = lithium_30ah) -> Gauge {
-  var gauge = Gauge.for_new_pack(profile).after_rest(29_400)
-  gauge.hour_at(-12_000, km: 10)
-  gauge
-}
-
-fn Gauge.parked(self, milliseconds: u64) -> Gauge {
-  var gauge = self
-  gauge.note_parked(milliseconds)
-  gauge
-}
-
-fn Gauge.shown(self) -> (Int, Int) {
-  (@percent() else panic("the level is unknown"), @range_metres())
-}
-
 test "half an hour parked only costs the drift, where a gap costs the count" {
   var gauge = after_outing()
   expect gauge.shown() == (60, 9_072)
@@ -805,8 +900,6 @@ test "all of a very long time off counts, and the pack ages in it" {
   expect perfect.parked(u64.max_value()).shown() == perfect.shown()
 }
 
-fn Gauge.restarted(self) -> Gauge { Gauge.restore(@profile, @save()) }
-
 test "a long stop costs the next trip little more than the charge that it drew" {
   (charging_minutes, least_metres) = each((0, 4_300), (180, 7_800))
   var gauge = after_outing()
@@ -835,17 +928,17 @@ test "a restart at any reading of a long stop, a charge or the next drive change
 
 test "being pushed, parked or restarted doesn't end a stop, but a metre's drive does" {
   (is_pushed, metres) = each((true, 8_127), (false, 7_539))
-  standing = at(half_full, -2_000_000)
+  heating = at(half_full, -2_000_000)
   var gauge = after_outing()
-  gauge.spend(6, standing)
+  gauge.spend(6, heating)
   if is_pushed {
     _ = gauge.update(Reading { ..at(half_full), millimetres: 5_000 })
     gauge = gauge.parked(10 * minute).restarted()
   } else {
-    _ = gauge.update(Reading { ..standing, millimetres: 1_000 })
+    _ = gauge.update(Reading { ..heating, millimetres: 1_000 })
   }
 
-  gauge.spend(6, standing)
+  gauge.spend(6, heating)
   for _ in 0..10 {
     _ = gauge.update(Reading { ..at(27_000, -7_000_000), millimetres: 10_000 })
   }
@@ -858,16 +951,16 @@ type Standing = drawing(u16, u16) | charging(u16, u16) | idle(u16) | parked(u16)
 
 fn Gauge.stand_through(edit self, spell: Standing) {
   match spell {
-    :drawing(milliamps, seconds) => @stand_for(seconds, -i32(milliamps))
-    :charging(milliamps, seconds) => @stand_for(seconds, i32(milliamps))
-    :idle(seconds) => @stand_for(seconds, 0)
+    :drawing(milliamps, seconds) => _ = @update(standing(-i32(milliamps), seconds))
+    :charging(milliamps, seconds) => _ = @update(standing(i32(milliamps), seconds))
+    :idle(seconds) => _ = @update(standing(0, seconds))
     :parked(seconds) => @note_parked(u64(seconds) * 1_000)
     :restart => self = @restarted()
   }
 }
 
-fn Gauge.stand_for(edit self, seconds: u16, milliamps: i32) {
-  _ = @update(at(half_full, milliamps * 1_000, u32(seconds % 3_601) * 1_000))
+fn standing(milliamps: i32, seconds: u16) -> Reading {
+  at(half_full, milliamps * 1_000, u32(seconds % 3_601) * 1_000)
 }
 
 test "no stop, whatever happens in it, adds a tenth to the consumption on the same ground" (
@@ -1019,12 +1112,6 @@ test "a trickle spoils a measurement that ends with a look" {
   expect gauge.update(at(29_400)) == :corrected
 }
 
-fn Gauge.maybe_charged(self, milliseconds: u64) -> Gauge {
-  var gauge = self
-  gauge.note_maybe_charged(milliseconds)
-  gauge
-}
-
 test "after maybe-charged time there's one guess, which only stands if it relies on more" {
   var unchanged = after_outing().maybe_charged(8 * hour), charged = copy unchanged
   expect unchanged.update(at(26_560)) == :counted and unchanged.shown() == (60, 8_939)
@@ -1088,15 +1175,6 @@ test "after 180 hours maybe charged the level is unknown, so even a low guess st
   gauge.note_maybe_charged(each(1, u64.max_value()))
   expect gauge.update(at(29_400, 5_000_000)) == :waiting
   expect gauge.update(at(volts_at(2))) == :guessed and gauge.percent() == 20
-}
-
-// What a program gives while the sensor's wire is loose.
-fn without_temperature(reading: Reading) -> Reading {
-  Reading { ..reading, decicelsius: -999, has_temperature: false }
-}
-
-fn ride() -> Reading {
-  without_temperature(Reading { ..at(half_full, -3_000_000, hour), millimetres: 2_500_000 })
 }
 
 test "a ride with no temperature is counted, at the last one" {
@@ -1167,7 +1245,7 @@ test "a look with no temperature makes the guess after maybe-charged time" {
 test "with no temperature yet it's 0 °C, and later readings that have one measure the capacity" {
   var gauge = Gauge.for_new_pack(lithium_30ah)
   expect gauge.update(without_temperature(at(29_400))) == :guessed and gauge.shown() == (100, 6_270)
-  gauge = gauge.after_rest(29_400)
+  gauge.spend(180, at(29_400, 0, hour))
   gauge.hour_at(-12_000, km: 10)
   expect gauge.shown() == (60, 9_072)
   gauge.note_parked(hour)
@@ -1235,67 +1313,14 @@ test "a moment with no temperature spoils a span, even across a restart" {
   expect gauge.capacity_mah == capacity
 }
 
-// A gauge in the middle of a span, a leg and a rest's window, so that all of its state is in use.
-fn busy_gauge() -> Gauge {
-  var gauge = rested_at(10)
-  gauge.move(-10_000, 6)
-  gauge.move(-2_500, 5)
-  gauge.drive(1_250, 1_300)
-  for _ in 0..65 { _ = gauge.update(at(25_900, -10_000, minute)) }
-  gauge
-}
-
-type Tenths = Int where 0 <= it <= 10
-
-type Step =
-  | move(i16, Tenths)
-  | travel(u16, u16)
-  | chill(Decicelsius)
-  | drop_out(u8)
-  | gap(u32)
-  | raw(Reading)
-
-fn Step.readings(self) -> List<Reading> {
-  match self {
-    :move(mah, tenths) => [
-      at(half_full, i32(mah) * 1_000, hour),
-      at(volts_at(tenths), 7, hour),
-      at(volts_at(tenths), -7, 3 * minute),
-      at(volts_at(tenths), 0, 7 * minute),
-    ]
-    :travel(milliamps, metres) => [
-      Reading {
-        ..at(half_full, i32(milliamps) * -1_000, max(u32(metres) * 50, 5_000)),
-        millimetres: u32(metres) * 1_000,
-      },
-    ]
-    :chill(temperature) => [Reading { ..at(half_full), decicelsius: i16(temperature) }]
-    :drop_out(minutes) => [without_temperature(at(half_full, 0, u32(minutes % 61) * minute))]
-    :gap(elapsed_ms) => [at(0, 0, elapsed_ms)]
-    :raw(reading) => [reading]
-  }
-}
-
-fn Gauge.outcome_of(edit self, reading: Reading) -> Outcome {
-  Outcome.taken(@update(reading)) catch fault { :refused(fault) }
-}
-
-fn expect_alike(restored: Gauge, kept: Gauge) {
-  expect restored.percent() == kept.percent()
-  expect restored.range_metres() == kept.range_metres()
-  expect restored.range_metres_in(-100) == kept.range_metres_in(-100)
-  expect restored.nanocoulombs == kept.nanocoulombs and restored.capacity_mah == kept.capacity_mah
-  expect restored.save() == kept.save()
-}
-
 // One gauge is restarted after every reading, and the other never is.
 test "a gauge restores exactly, whatever it has been through" (steps: List<Step>) {
   var gauge = Gauge.new(lithium_30ah), restored = Gauge.new(lithium_30ah)
   for reading in steps.flat_map(step => step.readings()) {
     expect restored.outcome_of(reading) == gauge.outcome_of(reading)
-    restored = Gauge.restore(lithium_30ah, restored.save())
+    restored = restored.restarted()
     expect_alike(restored, gauge)
-    expect Gauge.restore(lithium_30ah, gauge.save()) == gauge.caught_up()
+    expect gauge.restarted() == gauge.caught_up()
   }
 }
 
@@ -1303,7 +1328,7 @@ test "a restart at any reading of a span changes neither the capacity nor when i
   restart_at = each(0..130)
   var gauge = rested_at(9)
   for minutes in 0..130 {
-    if minutes == restart_at { gauge = Gauge.restore(lithium_30ah, gauge.save()) }
+    if minutes == restart_at { gauge = gauge.restarted() }
     update = gauge.update(at(half_full, if minutes < 60 { -10_000_000 } else { 0 }, minute))
     expect update == if minutes < 129 { :counted } else { :relearned }
   }
