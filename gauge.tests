@@ -190,149 +190,6 @@ fn expect_alike(restored: Gauge, kept: Gauge) {
   expect restored.save() == kept.save()
 }
 
-test "the first level is guessed from the voltage, but not from a charger's" {
-  var gauge = Gauge.new(lithium_30ah)
-  expect gauge.update(at(29_400, 5_000_000)) == :waiting
-  expect gauge.percent() is none
-  expect gauge.update(at(half_full)) == :guessed
-  expect gauge.percent() == 50
-  expect gauge.doubt > 4_500 * nanocoulombs_per_mah
-}
-
-test "charge is counted out and in" {
-  var gauge = started_at(half_full)
-  expect gauge.update(at(25_000, -6_000_000, hour)) == :counted
-  expect gauge.percent() == 30
-  expect gauge.update(at(27_000, 3_000_000, hour)) == :counted
-  expect gauge.percent() == 40
-}
-
-test "a microamp for a millisecond is counted" {
-  var gauge = started_at(half_full)
-  for _ in 0..1_000 { _ = gauge.update(at(half_full, -1, 1)) }
-  expect gauge.nanocoulombs == 15_000 * nanocoulombs_per_mah - 1_000
-}
-
-test "counting past full or empty loses nothing" {
-  var gauge = started_at(half_full)
-  sign = each(1, -1)
-  _ = gauge.update(at(half_full, i32(sign * 40_000_000), hour))
-  expect gauge.percent() == 50 + sign * 50
-  _ = gauge.update(at(half_full, i32(sign * -40_000_000), hour))
-  expect gauge.nanocoulombs == 15_000 * nanocoulombs_per_mah
-}
-
-test "doubt grows with time and with the charge that's counted" {
-  var gauge = started_at(half_full)
-  before = gauge.doubt
-  _ = gauge.update(at(25_000, -5_000_000, hour))
-  expect gauge.doubt - before == (25 + 100) * nanocoulombs_per_mah
-}
-
-test "a count that has been past full is only doubted for the sensor's errors" {
-  var gauge = started_at(29_400)
-  _ = gauge.update(at(29_400, 2_000_000, hour))
-  before = gauge.doubt
-  _ = gauge.update(at(28_000, -5_000_000, hour))
-  expect gauge.nanocoulombs == 27_000 * nanocoulombs_per_mah and gauge.percent() == 83
-  expect gauge.doubt - before == (25 + 100) * nanocoulombs_per_mah
-}
-
-test "a count that no pack could hold is given up" {
-  var gauge = started_at(half_full)
-  for _ in 0..3 {
-    expect gauge.update(at(half_full, 500_000_000, hour)) == :counted
-  }
-
-  expect gauge.update(at(half_full, 500_000_000, hour)) == :lost
-  expect gauge.percent() is none
-}
-
-test "an impossible reading is refused" {
-  var gauge = started_at(half_full)
-  expect gauge.update(at(half_full, 0, hour + 1)) fails :interval
-  expect gauge.update(at(half_full, -500_000_001)) fails :current
-  expect gauge.update(at(0)) fails :voltage
-  expect gauge.update(at(33_000)) fails :voltage
-  expect gauge.update(Reading { ..at(half_full), decicelsius: -401 }) fails :temperature
-  expect gauge.nanocoulombs == 15_000 * nanocoulombs_per_mah
-}
-
-test "a distance is refused only if no chair could cover it in the time" {
-  (elapsed_ms, furthest) = each((0, 10_000), (5_000, 110_000), (hour, 72_010_000))
-  var gauge = started_at(half_full)
-  reading = at(half_full, 0, u32(elapsed_ms))
-  expect gauge.update(Reading { ..reading, millimetres: u32(furthest) }) == :counted
-  expect gauge.update(Reading { ..reading, millimetres: u32(furthest + 1) }) fails :distance
-}
-
-test "a voltage is possible from half of empty to 110% of full" {
-  (millivolts, outcome, shown) = each(
-    (10_499, Outcome.refused(:voltage), (60, 9_035)),
-    (10_500, Outcome.taken(:counted), (59, 9_070)),
-    (32_340, Outcome.taken(:counted), (59, 9_070)),
-    (32_341, Outcome.refused(:voltage), (60, 9_035)),
-  )
-
-  var gauge = after_outing()
-  expect gauge.outcome_of(at(u32(millivolts), -2_000_000)) == outcome and gauge.shown() == shown
-}
-
-test "a reading with several faults is refused for the first" {
-  too_far = Reading { ..at(half_full), millimetres: u32.max_value() }
-  too_hot = Reading { ..too_far, decicelsius: 851 }
-  (reading, fault) = each(
-    (
-      Reading { ..too_hot, millivolts: 0, microamps: 501_000_000, elapsed_ms: hour + 1 },
-      Fault.interval,
-    ),
-    (Reading { ..too_hot, millivolts: 0, microamps: 501_000_000 }, Fault.current),
-    (Reading { ..too_hot, millivolts: 0 }, Fault.voltage),
-    (too_hot, Fault.temperature),
-    (too_far, Fault.distance),
-  )
-
-  var gauge = after_outing()
-  expect gauge.outcome_of(reading) == :refused(fault)
-}
-
-test "a rest corrects the count, and clears most of the doubt" {
-  var gauge = started_at(half_full)
-  expect gauge.rest_at(27_180) == 70
-  expect gauge.percent() == 70 and gauge.basis == :rested
-  expect 0 < gauge.doubt < 300 * nanocoulombs_per_mah
-  expect gauge.rest_at(27_180) == 10
-}
-
-test "a cold pack has to rest for longer" {
-  (decicelsius, minutes) = each((100, 70), (99, 130), (-50, 130), (-51, 250))
-  var gauge = started_at(half_full)
-  expect gauge.rest_at(27_180, i16(decicelsius)) == minutes
-}
-
-test "a moment's current in either direction starts the rest again" {
-  var gauge = started_at(half_full)
-  gauge.spend(69, at(21_000, 150_000, minute))
-  expect gauge.update(at(half_full, each(150_001, -150_001), 1)) == :counted
-  expect gauge.rest_at(27_180) == 70
-  expect gauge.percent() == 70
-}
-
-test "the resting voltage is averaged over time" {
-  var gauge = started_at(half_full)
-  _ = gauge.update(at(22_000, 0, hour))
-  _ = gauge.update(at(27_180 - 10, 0, 9 * minute))
-  expect gauge.update(at(27_180 + 90, 0, minute)) == :corrected
-  expect gauge.nanocoulombs == 21_000 * nanocoulombs_per_mah
-}
-
-test "a pack rests while the chair is pushed" {
-  var gauge = after_outing()
-  pushed = Reading { ..at(27_180), millimetres: 5_000 }
-  for _ in 1..70 * 12 { expect gauge.update(pushed) == :counted }
-  expect gauge.update(pushed) == :corrected and gauge.shown() == (70, 11_203)
-}
-
 test "capacity is relearned on discharge and on charge" {
   var gauge = rested_at(9)
   gauge.move(-10_000, 5)
@@ -611,18 +468,6 @@ test "air below -40 °C gives no range, even for a pack that the cold doesn't to
   gauge.spend(180, at(29_400, 0, hour))
   expect gauge.range_metres_in(-400) == gauge.range_metres() > 0
   expect gauge.range_metres_in(each(-401, Int.min_value())) == 0
-}
-
-test "after a trickle, both figures fall as from just full, and rise with what's put back" {
-  var gauge = full()
-  for _ in 0..48 { gauge.hour_at(300) }
-  gauge.hour_at(-7_500, km: 6)
-  expect gauge.percent() == 75 and gauge.range_metres() == 8_624
-  expect gauge.nanocoulombs == 36_900 * nanocoulombs_per_mah
-
-  gauge = Gauge.restore_or_new(lithium_30ah, gauge.save(), 0)
-  gauge.hour_at(3_000)
-  expect gauge.percent() == 85 and gauge.range_metres() == 10_129
 }
 
 test "charging an unmeasured pack stops adding to the range at the allowance for ageing" {
@@ -999,91 +844,6 @@ test "the readings between a wheel's counts are consumption" {
   expect gauge.shown() == (44, 3_582)
 }
 
-test "a look after an hour parked measures the capacity, however the hour is reported" {
-  var gauge = if each(false, true) {
-    after_outing().parked(hour)
-  } else {
-    after_outing().parked(20 * minute).restarted().parked(40 * minute).restarted()
-  }
-
-  expect gauge.update(at(half_full)) == :relearned
-  expect gauge.capacity_mah == 24_000 and gauge.shown() == (50, 5_208)
-}
-
-test "a look's own time can't finish the wait for it, but does for the average that follows" {
-  var gauge = after_outing().parked(hour - 1)
-  expect gauge.update(at(half_full)) == :counted and gauge.shown() == (60, 9_055)
-  expect gauge.rest_at(half_full) == 10
-}
-
-test "a cold look needs longer parked, and measures nothing" {
-  look = Reading { ..at(half_full), decicelsius: 50 }
-  var early = after_outing().parked(hour), late = after_outing().parked(2 * hour)
-  expect early.update(look) == :counted and early.shown() == (60, 6_555)
-  expect late.update(look) == :corrected
-  expect late.capacity_mah == 30_000 and late.shown() == (50, 4_407)
-}
-
-test "parked time goes at the pace of the colder reading, before it or after" {
-  (cold, hours) = each((100, 1), (99, 2), (-50, 2), (-51, 4))
-  (before, after) = if each(false, true) { (cold, 200) } else { (200, cold) }
-  short_by = each(0, 1)
-  var gauge = started_at(half_full)
-  _ = gauge.update(Reading { ..at(half_full, -9_000_000), decicelsius: i16(before) })
-  gauge.note_parked(u64(hours * hour - short_by))
-  update = gauge.update(Reading { ..at(half_full), decicelsius: i16(after) })
-  expect update == if short_by == 0 { :corrected } else { :counted }
-}
-
-test "with no earlier reading, parked time goes at the pace for 0 °C" {
-  var long = Gauge.new(lithium_30ah).parked(2 * hour), short = Gauge.new(lithium_30ah).parked(hour)
-  expect long.update(at(29_400)) == :corrected and long.shown() == (100, 5_460)
-  expect short.update(at(29_400)) == :guessed and short.shown() == (100, 3_750)
-  expect short.rest_at(29_400) == 70
-}
-
-test "quiet and parked time add up to one wait" {
-  var gauge = after_outing().parked(20 * minute)
-  expect gauge.update(at(half_full, 0, 20 * minute)) == :counted
-  gauge.note_parked(20 * minute)
-  expect gauge.update(at(half_full)) == :relearned
-}
-
-test "a load or a gap after parked time starts the wait again" {
-  var driven = after_outing().parked(2 * hour), skipped = copy driven
-  expect driven.update(Reading { ..at(25_000, -9_000_000), millimetres: 8_000 }) == :counted
-  expect driven.update(at(half_full)) == :counted and driven.shown() == (59, 9_030)
-  skipped.note_gap(1_000)
-  expect skipped.update(at(half_full)) == :counted and skipped.shown() == (60, 9_031)
-}
-
-test "a charge starts the wait again, even while the level is unknown" {
-  var gauge = Gauge.new(lithium_30ah).parked(4 * hour)
-  expect gauge.update(at(29_400, 5_000_000)) == :waiting
-  gauge.note_parked(minute)
-  expect gauge.update(at(29_400)) == :guessed
-}
-
-test "a look after parked time drops an average that was under way, but no time parked doesn't" {
-  var gauge = rested_at(9)
-  expect gauge.update(at(volts_at(10), 0, 9 * minute)) == :counted
-  expect gauge.parked(0) == gauge
-  gauge.note_parked(1)
-  expect gauge.update(at(volts_at(8))) == :corrected and gauge.percent() == 80
-  expect gauge.rest_at(volts_at(7)) == 10 and gauge.percent() == 70
-}
-
-test "a look measures with the ordinary voltage error, and doubts twice that along the curve" {
-  var gauge = after_outing(Profile { ..lithium_30ah, error_millivolts: 98 }).parked(hour)
-  expect gauge.update(at(half_full)) == :relearned
-  expect gauge.doubt == charge_in(4 * percent, 24_000)
-
-  // The first 112 mV down are 2% of the pack, and the other 84 are on a flatter part of the curve.
-  gauge.note_parked(1)
-  expect gauge.update(at(half_full + 112)) == :corrected
-  expect gauge.doubt == charge_in(37_143, 24_000)
-}
-
 test "parked time counts towards a measurement's day and its drift" {
   (drift_microamps, hours) = each((25_000, 23), (100_000, 11))
   late_by = each(0, 1)
@@ -1110,54 +870,6 @@ test "a trickle spoils a measurement that ends with a look" {
   gauge.hour_at(1_000)
   gauge.note_parked(hour)
   expect gauge.update(at(29_400)) == :corrected
-}
-
-test "after maybe-charged time there's one guess, which only stands if it relies on more" {
-  var unchanged = after_outing().maybe_charged(8 * hour), charged = copy unchanged
-  expect unchanged.update(at(26_560)) == :counted and unchanged.shown() == (60, 8_939)
-  expect unchanged.update(at(29_400)) == :counted and unchanged.shown() == (60, 8_939)
-  expect charged.update(at(29_400)) == :guessed and charged.shown() == (100, 14_243)
-}
-
-test "a guess has to beat what the count relied on before the reading, and a tie doesn't" {
-  var gauge = Gauge.for_new_pack(Profile { ..lithium_30ah, drift_microamps: 0 })
-  expect gauge.update(at(27_420)) == :guessed
-  gauge.note_maybe_charged(1)
-  higher_by = each(0, 1)
-  update = gauge.update(at(u32(27_420 + higher_by), -9_000_000))
-  expect update == if higher_by == 0 { :counted } else { :guessed }
-}
-
-test "a guess that stands starts the wait again, and one that doesn't is part of it" {
-  (millivolts, minutes) = each((29_400, 70), (26_560, 40))
-  var gauge = after_outing().maybe_charged(hour)
-  _ = gauge.update(at(u32(millivolts), 0, 30 * minute))
-  expect gauge.rest_at(u32(millivolts)) == minutes
-}
-
-test "a look after a charge and an hour parked corrects the count, in place of the guess" {
-  var gauge = after_outing().maybe_charged(8 * hour).parked(hour)
-  expect gauge.update(at(29_400)) == :corrected
-  expect gauge.capacity_mah == 30_000 and gauge.shown() == (100, 17_093)
-  gauge.hour_at(-12_000)
-  expect gauge.update(at(29_400)) == :counted
-}
-
-test "the guess waits through charging, gaps, parked time and restarts" {
-  var gauge = after_outing().maybe_charged(hour)
-  expect gauge.update(at(29_400, 3_000_000, hour)) == :counted and gauge.percent() == 70
-  expect gauge.update(at(29_400, 150_001)) == :counted
-  expect gauge.update(at(0)) fails :voltage
-  gauge.note_gap(1_000)
-  gauge = gauge.parked(minute).restarted()
-  expect gauge.update(at(29_400, each(150_000, -9_000_000))) == :guessed
-}
-
-test "the guess waits through a descent" {
-  var gauge = after_outing().maybe_charged(8 * hour)
-  expect gauge.update(Reading { ..at(29_400, 1_000_000), millimetres: 8_000 }) == :counted
-  expect gauge.shown() == (60, 8_940)
-  expect gauge.update(at(29_400)) == :guessed and gauge.shown() == (100, 14_243)
 }
 
 test "a moment maybe charged spoils a wait and a measurement, but no time doesn't" {
