@@ -1,6 +1,7 @@
 // Laws that take several calls to state. This file has no "pub module" line, so the package's users
 // can't import it.
-part proofs/allowance, proofs/learning, proofs/charging, proofs/time_off, proofs/no_temperature
+part proofs/charging, proofs/rests, proofs/learning, proofs/allowance
+part proofs/no_temperature, proofs/time_off
 
 import ./core/frame
 import ./core/profile { colder_strands_more }
@@ -56,6 +57,8 @@ fn is_gap(event: Event, outcome: Outcome?) -> Bool {
   }
 }
 
+fn is_rest(outcome: Outcome?) -> Bool { outcome is some(:taken(:corrected | :relearned)) }
+
 fn may_have_charged(event: Event) -> Bool { event is :maybe_charged(ms) and ms > 0 }
 
 // The time that can count towards a rest or a span. Two days is more than either has a use for.
@@ -87,132 +90,6 @@ pub fn plain_has_answers(battery: Gauge, reading: Reading, gap_ms: u64, air: Int
   _ = (model.after(reading), model.outcome_of(reading), model.after_gap(gap_ms))
   _ = (model.after_parked(gap_ms), model.after_maybe_charged(gap_ms))
   _ = (model.percent(), model.range_metres_in(air), model.wear())
-}
-
-// However many readings are counted, the count moves by exactly their total charge.
-pub fn count_all(edit battery: Gauge, readings: [Reading]) -> Bool {
-  claim if result {
-    battery.nanocoulombs
-      == old battery.nanocoulombs + readings.sum(each => each.microamps * each.elapsed_ms)
-  }
-
-  for reading in readings {
-    update = battery.update(reading) catch _ { return false }
-    if update != :counted { return false }
-  }
-
-  true
-}
-
-// After any current that's more than quiet, the voltage corrects nothing for an hour of readings.
-pub fn is_corrected_after_load(edit battery: Gauge, load: Reading, later: [Reading]) -> Bool {
-  claim if result { later.sum(each => each.elapsed_ms) >= 3_600_000 }
-
-  is_load = Int(load.microamps).abs() > battery.profile.quiet_microamps
-  first = go_through(edit battery, :reading(load))
-  if not is_load or first is not some(:taken(:counted)) { return false }
-  for at, reading in later {
-    invariant battery.settling() <= 4 * later[..at].sum(each => each.elapsed_ms)
-
-    // Without this step, the search takes minutes.
-    prove later[..at + 1].sum(each => each.elapsed_ms)
-      == later[..at].sum(each => each.elapsed_ms) + reading.elapsed_ms
-    if is_corrected_by(edit battery, reading) { return true }
-  }
-
-  false
-}
-
-fn is_corrected_by(edit battery: Gauge, reading: Reading) -> Bool {
-  claim battery.settling() <= (old battery).settling() + 4 * reading.elapsed_ms
-  claim if result { (old battery).settling() >= 14_400_000 }
-
-  is_rest(go_through(edit battery, :reading(reading)))
-}
-
-// What an onlooker, who sees only what a caller does, knows of when the voltage may be used.
-data Watch {
-  // The quiet and parked time since the last load, charge, gap, guess or maybe-charged time.
-  quiet_ms: Int = 0,
-  // Whether some of that was parked, since the last reading.
-  was_parked: Bool = false,
-  // Whether every reading since some maybe-charged time has been on charge.
-  may_guess: Bool = false,
-}
-
-fn Watch.after(self, event: Event, outcome: Outcome?, pack: Profile) -> Watch {
-  if may_have_charged(event) { return Watch { may_guess: true } }
-  if is_gap(event, outcome) { return Watch { may_guess: @may_guess } }
-  quiet_ms = @quiet_ms + time_of(event)
-  match event {
-    :parked(ms) if ms > 0 => Watch { quiet_ms, was_parked: true, may_guess: @may_guess }
-    :reading(reading) if outcome is some(:taken(_)) => {
-      is_load = Int(reading.microamps).abs() > pack.quiet_microamps
-      Watch {
-        quiet_ms: if is_load or outcome is some(:taken(:guessed)) { 0 } else { quiet_ms },
-        may_guess: @may_guess and reading.microamps > pack.quiet_microamps,
-      }
-    }
-    else => self
-  }
-}
-
-// The same rule over a gauge's whole life, and across gaps and time off. A rest takes 70 minutes
-// with no load, charge, gap, guess or maybe-charged time, or an hour that ends parked. The voltage
-// only overrules a running count at one, or by one guess after maybe-charged time that relies on
-// more.
-pub fn corrects_only_after_rest(pack: Profile, is_new_pack: Bool, events: [Event]) -> Bool {
-  claim result
-
-  var battery = started(pack, is_new_pack), watch = Watch {}
-  for event in events {
-    invariant battery.profile == pack and is_watched(battery.as_plain(), watch)
-
-    was_running = battery.basis != :unknown
-    exact = battery.nanocoulombs + flow_of(event)
-    count = battery.nanocoulombs
-    relied_on = battery.relied_on()
-    proof stays_watched(battery, event, watch)
-    outcome = go_through(edit battery, event)
-    next = watch.after(event, outcome, pack)
-    is_overruled = battery.nanocoulombs != if outcome is some(:taken(_)) { exact } else { count }
-    if is_rest(outcome) {
-      least_ms = if watch.was_parked { 3_600_000 + time_of(event) } else { 4_200_000 }
-      if next.quiet_ms < least_ms { return false }
-    } else if was_running and battery.basis != :unknown and is_overruled {
-      if not watch.may_guess or next.may_guess or battery.relied_on() <= relied_on { return false }
-    }
-
-    watch = next
-  }
-
-  true
-}
-
-proof fn stays_watched(battery: Gauge, event: Event, watch: Watch) {
-  require is_watched(battery.as_plain(), watch)
-
-  claim if plain_step(battery.as_plain(), event) returns step {
-    is_watched(step.0, watch.after(event, step.1, battery.profile))
-  } by {
-    cases event
-    cases battery.as_plain().parked_ms > 0
-  }
-}
-
-spec fn is_watched(model: PlainGauge, watch: Watch) -> Bool {
-  model.is_guess_due == watch.may_guess
-    and (model.parked_ms > 0) == watch.was_parked
-    and has_rested_at_most(model, watch.quiet_ms - model.parked_ms)
-}
-
-spec fn has_rested_at_most(model: PlainGauge, quiet_ms: Int) -> Bool {
-  if quiet_ms < 0 { return false }
-  if model.settling < 14_400_000 {
-    model.settling <= 4 * quiet_ms and model.window_ms == 0
-  } else {
-    3_600_000 + model.window_ms <= quiet_ms
-  }
 }
 
 // However the gaps and the time off fall, no percentage is shown once the chair could have used
@@ -263,17 +140,6 @@ fn may_be_cold(reading: Reading) -> Bool {
   not reading.has_temperature or reading.decicelsius < 100
 }
 
-// A cold spell of any length leaves the capacity as it was, even if the sensor drops out in it.
-pub fn go_through_spell(edit battery: Gauge, readings: [Reading]) {
-  claim if readings.all(each => may_be_cold(each)) {
-    battery.capacity_mah == old battery.capacity_mah
-  }
-
-  for reading in readings {
-    _ = battery.update(reading) catch _ { continue }
-  }
-}
-
 // Whatever an outdoor sensor says, there's a range for it, and colder air never gives a longer one.
 pub fn colder_is_never_further(battery: Gauge, air: Int, other_air: Int) -> Bool {
   claim never panics
@@ -307,72 +173,6 @@ pub fn load_comes_off_range(battery: Gauge, reading: Reading) -> Bool {
   var later = battery
   if go_through(edit later, :reading(reading)) is not some(:taken(:counted)) { return true }
   later.relied_on() <= max(battery.relied_on() + flow_of(:reading(reading)), 0)
-}
-
-// An onlooker pours each counted charge into a tank of the pack's size, which spills what it can't
-// hold. The percentage and the range always go by what's in that tank. So what was spilled never
-// holds them up, and what's put back after a drive counts.
-pub fn shows_only_kept_charge(pack: Profile, is_new_pack: Bool, events: [Event]) -> Bool {
-  claim result
-
-  var battery = started(pack, is_new_pack), tank = 0
-  for event in events {
-    invariant battery.basis == :unknown or battery.relied_on() == tank - battery.doubt
-
-    proof only_excess_spills(battery, event)
-    outcome = go_through(edit battery, event)
-    full = battery.capacity_mah * 3_600_000_000
-    if outcome is some(:taken(:guessed | :corrected | :relearned)) {
-      tank = battery.nanocoulombs
-    } else if outcome is some(:taken(:counted)) {
-      tank = min(tank + flow_of(event), full)
-    }
-
-    shown = battery.percent() else continue
-    if shown != max(100 * tank / full, 0) { return false }
-    if battery.relied_on() != tank - battery.doubt { return false }
-  }
-
-  true
-}
-
-// Charge going in never leaves the range relying on more than the pack may have aged to. The doubt
-// grows for the sensors' errors, and by no more than that unless it's to keep to this limit.
-pub fn charge_stops_at_allowance(battery: Gauge, reading: Reading) -> Bool {
-  claim result
-
-  var later = battery
-  proof counted_charge_is_doubted(battery, reading)
-  proof voltage_allows_for_ageing(battery, reading)
-  outcome = go_through(edit later, :reading(reading))
-  flow = flow_of(:reading(reading))
-  if flow <= 0 or outcome is not some(:taken(_)) or later.basis == :unknown { return true }
-  limit = aged_capacity(later.as_plain())
-  if later.relied_on() > limit { return false }
-  if outcome is not some(:taken(:counted)) { return true }
-  due = with_errors(battery, reading)
-  later.doubt == due or (later.doubt > due and later.relied_on() == limit)
-}
-
-// A pack is called sound just when the gauge can rely on over 60% of its rated capacity.
-pub fn is_sound_only_if_trusted(battery: Gauge) -> Bool {
-  claim result
-
-  is_trusted = aged_capacity(battery.as_plain()) > battery.profile.rated_mah * 36_000_000 * 60
-  (battery.wear() == :sound) == is_trusted
-}
-
-// The capacity in nanocoulombs, less the allowance for ageing, in which 30 days stand for 1%.
-fn aged_capacity(model: PlainGauge) -> Int {
-  millionths_lost = model.ageing_ms / (30 * 86_400_000 / 10_000)
-  (1_000_000 - millionths_lost) * model.capacity_mah * 3_600
-}
-
-// The doubt, with what the current sensor's drift and scale could add in one reading.
-fn with_errors(battery: Gauge, reading: Reading) -> Int {
-  drift = battery.profile.drift_microamps * Int(reading.elapsed_ms)
-  scale = flow_of(:reading(reading)).abs().ceil_div(50)
-  min(battery.doubt + drift + scale, 2_000_000 * 3_600_000_000)
 }
 
 // No caller can tell a restored gauge from the one that was saved, now or later.

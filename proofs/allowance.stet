@@ -1,4 +1,4 @@
-// The law on how the allowance for ageing grows.
+// The laws on how the allowance for ageing grows, and on when a pack is called sound.
 part of proved
 
 // The allowance is kept as a time, in which 30 days stand for 1%. So it's 40% at this.
@@ -41,4 +41,18 @@ fn use_ms(before: PlainGauge, reading: Reading, outcome: Outcome?) -> Int {
   is_load = reading.microamps < -before.profile.quiet_microamps
   if not is_load or outcome is not some(:taken(_)) { return 0 }
   (-flow_of(:reading(reading)) * 30).ceil_div(before.capacity_mah * 1_000)
+}
+
+// A pack is called sound just when the gauge can rely on over 60% of its rated capacity.
+pub fn is_sound_only_if_trusted(battery: Gauge) -> Bool {
+  claim result
+
+  is_trusted = aged_capacity(battery.as_plain()) > battery.profile.rated_mah * 36_000_000 * 60
+  (battery.wear() == :sound) == is_trusted
+}
+
+// The capacity in nanocoulombs, less the allowance for ageing, in which 30 days stand for 1%.
+fn aged_capacity(model: PlainGauge) -> Int {
+  millionths_lost = model.ageing_ms / (30 * 86_400_000 / 10_000)
+  (1_000_000 - millionths_lost) * model.capacity_mah * 3_600
 }

@@ -1,4 +1,4 @@
-// The law that ties each change of capacity to two rests that really happened.
+// The laws that tie each change of capacity to two warm rests that really happened.
 part of proved
 
 // A rest that really happened, with the time that had passed and the charge that had moved by then.
@@ -49,8 +49,6 @@ fn breaks_span(event: Event, outcome: Outcome?) -> Bool {
   is_cold = event is :reading(reading) and may_be_cold(reading)
   is_gap(event, outcome) or may_have_charged(event) or (is_cold and outcome is some(:taken(_)))
 }
-
-fn is_rest(outcome: Outcome?) -> Bool { outcome is some(:taken(:corrected | :relearned)) }
 
 fn level_of(count: Int, capacity_mah: Int) -> Int { count / (capacity_mah * 3_600) }
 
@@ -147,5 +145,16 @@ spec fn is_listed(mark: Mark?, rests: [PastRest], clock_ms: Int, charge: Int) ->
     past.level == known.level
       and past.clock_ms == clock_ms - known.age_ms
       and past.charge == charge - known.moved
+  }
+}
+
+// A cold spell of any length leaves the capacity as it was, even if the sensor drops out in it.
+pub fn go_through_spell(edit battery: Gauge, readings: [Reading]) {
+  claim if readings.all(each => may_be_cold(each)) {
+    battery.capacity_mah == old battery.capacity_mah
+  }
+
+  for reading in readings {
+    _ = battery.update(reading) catch _ { continue }
   }
 }

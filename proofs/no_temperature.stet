@@ -87,72 +87,3 @@ pub fn loses_no_reading(battery: Gauge, reading: Reading, real: Decicelsius) -> 
 fn with_temperature(reading: Reading, temperature: Decicelsius) -> Reading {
   Reading { ..reading, decicelsius: i16(temperature), has_temperature: true }
 }
-
-// How far a pack has surely settled, for an onlooker who takes it to be frozen whenever a reading
-// has no temperature. It's settled after four hours at the slowest pace.
-data Wait {
-  settled_ms: Int = 0,
-  // The parked time since the last accepted reading, and that reading's pace.
-  parked_ms: Int = 0,
-  last_pace: Int = pace_at(0),
-}
-
-fn pace_at(decicelsius: Int) -> Int {
-  if decicelsius < -50 { 1 } else if decicelsius < 100 { 2 } else { 4 }
-}
-
-fn pace_of(reading: Reading) -> Int {
-  if reading.has_temperature { pace_at(reading.decicelsius) } else { 1 }
-}
-
-fn Wait.settled_before(self, reading: Reading) -> Int {
-  @settled_ms + min(@last_pace, pace_of(reading)) * @parked_ms
-}
-
-fn Wait.after(self, event: Event, outcome: Outcome?, pack: Profile) -> Wait {
-  if is_gap(event, outcome) or may_have_charged(event) { return Wait { last_pace: @last_pace } }
-  match event {
-    :parked(_) => Wait { ..self, parked_ms: @parked_ms + time_of(event) }
-    :reading(reading) if outcome is some(:taken(_)) => {
-      pace = pace_of(reading)
-      if Int(reading.microamps).abs() > pack.quiet_microamps { return Wait { last_pace: pace } }
-      Wait { settled_ms: @settled_before(reading) + pace * time_of(event), last_pace: pace }
-    }
-    else => self
-  }
-}
-
-// However the sensor comes and goes, no rest corrects the count, or starts or ends a measurement,
-// before the pack has settled. That's even if it was frozen whenever its temperature wasn't known.
-pub fn rests_only_once_settled(pack: Profile, is_new_pack: Bool, events: [Event]) -> Bool {
-  claim result
-
-  var battery = started(pack, is_new_pack), wait = Wait {}
-  for event in events {
-    invariant battery.profile == pack and has_waited(battery.as_plain(), wait)
-
-    proof waits_no_less(battery, event, wait)
-    outcome = go_through(edit battery, event)
-    if is_rest(outcome) and event is :reading(reading) {
-      if wait.settled_before(reading) < 4 * 3_600_000 { return false }
-    }
-
-    wait = wait.after(event, outcome, pack)
-  }
-
-  true
-}
-
-proof fn waits_no_less(battery: Gauge, event: Event, wait: Wait) {
-  require has_waited(battery.as_plain(), wait)
-
-  claim if plain_step(battery.as_plain(), event) returns step {
-    has_waited(step.0, wait.after(event, step.1, battery.profile))
-  }
-}
-
-spec fn has_waited(model: PlainGauge, wait: Wait) -> Bool {
-  model.settling <= wait.settled_ms
-    and model.parked_ms <= wait.parked_ms
-    and wait.last_pace == if model.has_temperature { pace_at(model.decicelsius) } else { 1 }
-}
