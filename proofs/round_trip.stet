@@ -1,4 +1,5 @@
-// Why restoring undoes saving, for the laws in proved.stet.
+// Why restoring undoes saving, for the laws in restoring.stet. It's part of the gauge, since it has
+// to look inside one.
 part of gauge
 
 internal proof fn restore_undoes_save(battery: Gauge) {
