@@ -32,7 +32,12 @@ test "the laws on readings hold" (before: List<Step>, steps: List<Step>) {
   _ = count_all(edit counting, readings)
   go_through_spell(edit cold, readings.filter(each => may_be_cold(each)))
   load = Reading { ..at_rest(5_000), microamps: -5_000_000 }
-  expect is_corrected_after_load(edit loaded, load, readings + List.filled(20, at_rest(300_000)))
+  later = (readings + List.filled(20, at_rest(300_000))).map(each => Event.reading(each))
+  expect waits_again_after_load(loaded, load, later)
+
+  // A gauge that never corrected its count would keep that law.
+  expect loaded.update(load) == :counted
+  expect later.count(event => is_rest(go_through(edit loaded, event))) > 0
 }
 
 test "the law on the cold holds" (steps: List<Step>, a: Decicelsius, b: Decicelsius, wild: Int) {

@@ -48,7 +48,7 @@ spec fn Gauge.metres_due_at(self, temperature: Int) -> Int {
 }
 
 // This takes parked time at the fastest pace that the next reading could give it.
-internal spec fn Gauge.settling(self) -> Int { @rest.settling + 4 * @rest.parked_ms }
+spec fn Gauge.settling(self) -> Int { @rest.settling + 4 * @rest.parked_ms }
 
 // Whether the wait is over before this reading begins.
 spec fn Gauge.has_settled_by(self, reading: Reading) -> Bool {

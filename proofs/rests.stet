@@ -1,32 +1,6 @@
 // The laws on when the voltage may overrule the count.
 part of proved
 
-// After any current that's more than quiet, the voltage corrects nothing for an hour of readings.
-pub fn is_corrected_after_load(edit battery: Gauge, load: Reading, later: [Reading]) -> Bool {
-  claim if result { later.sum(each => each.elapsed_ms) >= 3_600_000 }
-
-  is_load = Int(load.microamps).abs() > battery.profile.quiet_microamps
-  first = go_through(edit battery, :reading(load))
-  if not is_load or first is not some(:taken(:counted)) { return false }
-  for at, reading in later {
-    invariant battery.settling() <= 4 * later[..at].sum(each => each.elapsed_ms)
-
-    // Without this step, the search takes minutes.
-    prove later[..at + 1].sum(each => each.elapsed_ms)
-      == later[..at].sum(each => each.elapsed_ms) + reading.elapsed_ms
-    if is_corrected_by(edit battery, reading) { return true }
-  }
-
-  false
-}
-
-fn is_corrected_by(edit battery: Gauge, reading: Reading) -> Bool {
-  claim battery.settling() <= (old battery).settling() + 4 * reading.elapsed_ms
-  claim if result { (old battery).settling() >= 14_400_000 }
-
-  is_rest(go_through(edit battery, :reading(reading)))
-}
-
 // What an onlooker, who sees only what a caller does, knows of when the voltage may be used.
 data Watch {
   // The quiet and parked time since the last load, charge, gap, guess or maybe-charged time.
@@ -54,14 +28,33 @@ fn Watch.after(self, event: Event, outcome: Outcome?, pack: Profile) -> Watch {
   }
 }
 
-// The same rule over a gauge's whole life, and across gaps and time off. A rest takes 70 minutes
-// with no load, charge, gap, guess or maybe-charged time, or an hour that ends parked. The voltage
-// only overrules a running count at one, or by one guess after maybe-charged time that relies on
-// more.
+// A rest takes 70 minutes with no load, charge, gap, guess or maybe-charged time, or an hour that
+// ends parked. The voltage only overrules a running count at one, or by one guess after
+// maybe-charged time that relies on more. This says so of a gauge's whole life.
 pub fn corrects_only_after_rest(pack: Profile, is_new_pack: Bool, events: [Event]) -> Bool {
   claim result
 
-  var battery = started(pack, is_new_pack), watch = Watch {}
+  waits_for_rests(started(pack, is_new_pack), Watch {}, events)
+}
+
+// The same holds of any gauge at all, from the time that it counts a current that's more than
+// quiet.
+pub fn waits_again_after_load(battery: Gauge, load: Reading, events: [Event]) -> Bool {
+  claim result
+
+  if Int(load.microamps).abs() <= battery.profile.quiet_microamps { return true }
+  var loaded = battery
+  if go_through(edit loaded, :reading(load)) is not some(:taken(:counted)) { return true }
+  waits_for_rests(loaded, Watch { may_guess: loaded.as_plain().is_guess_due }, events)
+}
+
+fn waits_for_rests(first: Gauge, first_watch: Watch, events: [Event]) -> Bool {
+  proved require is_watched(first.as_plain(), first_watch)
+
+  claim result
+
+  pack = first.profile
+  var battery = first, watch = first_watch
   for event in events {
     invariant battery.profile == pack and is_watched(battery.as_plain(), watch)
 
