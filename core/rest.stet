@@ -37,10 +37,9 @@ pub inline fn Rest.park(edit self, milliseconds: u64) {
   @parked_ms += Int(min(milliseconds, u64(settling_needed - @parked_ms)))
 }
 
-// Adds any parked time to the wait, at the pace for this temperature. Returns whether there was
-// some, and the wait is now over.
+// Adds the parked time to the wait, at the pace for this temperature, and drops any average that
+// was under way. Returns whether the wait is now over.
 pub inline fn Rest.end_parking(edit self, temperature: Decicelsius) -> Bool {
-  if @parked_ms == 0 { return false }
   self = Rest { settling: min(@settling + settling_in(@parked_ms, temperature), settling_needed) }
   @has_settled()
 }

@@ -2,13 +2,10 @@
 part of gauge
 
 // All time adds to the allowance for ageing, and so does what a load draws.
-inline fn Gauge.add_ageing(edit self, sample: Sample, is_resting: Bool) {
-  proved require @is_between_stretches()
-
-  @ageing_ms = later_by(@ageing_ms, sample.elapsed_ms)
-  if not is_resting {
-    @ageing_ms = worn_by(@ageing_ms, max(-sample.flow(), 0), @capacity_mah)
-  }
+inline fn Gauge.ageing_after(self, sample: Sample) -> AgeingTime {
+  later = later_by(@ageing_ms, sample.elapsed_ms)
+  is_load = sample.microamps < -@profile.quiet_microamps
+  if is_load { worn_by(later, -sample.flow(), @capacity_mah) } else { later }
 }
 
 // How much of a level that the voltage gave may not be there, with the allowance for ageing.

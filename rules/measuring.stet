@@ -4,10 +4,17 @@ part of gauge
 
 // A span runs from a rest to the one that may measure the capacity. Cold mustn't be learned as
 // ageing, so any reading that may be cold ends it.
-inline fn Gauge.extend_span(edit self, sample: Sample) {
-  proved require @is_between_stretches()
+inline fn extend_span(edit marks: Marks, sample: Sample) {
+  if is_warm(sample) { marks.advance(sample.flow(), sample.elapsed_ms) } else { marks = Marks {} }
+}
 
-  if is_warm(sample) { @marks.advance(sample.flow(), sample.elapsed_ms) } else { @marks = Marks {} }
+// Notes what a charger gives a full pack. The rest that this sample ends was the charger's pause.
+inline fn Gauge.note_trickle(edit self, sample: Sample) {
+  if @basis != :unknown
+      and consumption.is_on_charger(sample.microamps, sample.millimetres)
+      and @is_full_at(sample.millivolts, @nanocoulombs + sample.flow()) {
+    @trickle.add(sample.microamps, sample.elapsed_ms, @rest.quiet_ms(), @profile)
+  }
 }
 
 // Whether a charger's reading goes into a full pack, if it brings the count here.

@@ -16,6 +16,13 @@ inline fn Gauge.rate(self) -> consumption.Rate {
   @consumption.expected(@profile.level_ground_mah_per_km)
 }
 
+// Any current that's more than quiet is consumption, unless it's a charger's.
+inline fn Gauge.note_use(edit self, sample: Sample) {
+  if consumption.is_on_charger(sample.microamps, sample.millimetres) { return }
+  @travel(-sample.flow(), sample.millimetres)
+  @trickle.note_use()
+}
+
 inline fn Gauge.travel(edit self, used: Int, millimetres: u32) {
   @consumption.record(used, millimetres, @profile.hard_going_mah_per_km)
   @pace = pace_for(@consumption, @profile, @prepared)

@@ -17,32 +17,33 @@ inline fn Gauge.take_in_full(edit self, reading: Reading) -> Update {
   is_resting = sample.microamps.abs() <= @profile.quiet_microamps
 
   // Parked time needs the temperature from before it, so it's dealt with first.
-  has_rested_parked = @end_parking(sample)
+  has_rested_parked = @rest.parked_ms > 0 and @rest.end_parking(@coldest_while_parked(sample))
   @note_temperature(sample)
-  @add_ageing(sample, is_resting)
-  @extend_span(sample)
+  @ageing_ms = @ageing_after(sample)
+  extend_span(edit @marks, sample)
 
-  if is_resting and has_rested_parked { return @correct_by_look(sample) }
-  if @guess_if_due(sample) is some(update) { return update }
   if not is_resting {
-    @note_current(sample)
+    @note_trickle(sample)
+    @rest = Rest {}
+  } else if has_rested_parked {
+    return @correct_by_look(sample)
+  }
+
+  if @basis == :unknown or @is_guess_due {
+    if not @is_hidden_by_charge(sample) {
+      @is_guess_due = false
+      guess = @guess_at(sample.millivolts)
+      if @is_worth_taking(guess) { return @take_guess(guess) }
+    } else if @basis == :unknown {
+      return :waiting
+    }
+  }
+
+  if not is_resting {
+    @note_use(sample)
   } else if @rest.extend(sample) is some(millivolts) {
     return @correct(millivolts, doubted_millivolts: @profile.error_millivolts, is_warm(sample))
   }
 
   @count(sample)
-}
-
-// Takes a current that's more than quiet, which is either consumption or a charger's.
-inline fn Gauge.note_current(edit self, sample: Sample) {
-  proved require @is_between_stretches()
-
-  if not consumption.is_on_charger(sample.microamps, sample.millimetres) {
-    @travel(-sample.flow(), sample.millimetres)
-    @trickle.note_use()
-  } else if @is_full_at(sample.millivolts, @nanocoulombs + sample.flow()) {
-    @trickle.add(sample.microamps, sample.elapsed_ms, @rest.quiet_ms(), @profile)
-  }
-
-  @rest = Rest {}
 }

@@ -1,13 +1,6 @@
 // Correcting the count from the voltage of a rested pack. core/rest.stet keeps the wait.
 part of gauge
 
-// Adds any parked time to the wait. Returns whether there was some, and the pack has now rested.
-inline fn Gauge.end_parking(edit self, sample: Sample) -> Bool {
-  proved require @is_between_stretches()
-
-  @rest.end_parking(@coldest_while_parked(sample))
-}
-
 // A look is the first reading after parked time. It takes the place of any guess that's due.
 inline fn Gauge.correct_by_look(edit self, look: Sample) -> Update {
   proved require @is_between_stretches()
