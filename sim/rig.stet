@@ -65,6 +65,14 @@ pub fn Rig.spend(edit self, minutes: Int, activity: Activity) {
   }
 }
 
+// A cold pack may cut out above this level, and then only `most_minutes` ends the drive.
+pub fn Rig.drive_down_to(edit self, level: F64, most_minutes: Int = Int.max_value()) {
+  for _ in 0..most_minutes {
+    if @chair.pack.level <= level { return }
+    @spend(1, :driving)
+  }
+}
+
 pub fn Rig.trickle(edit self, minutes: Int, amps: F64 = 0.3) {
   for _ in 0..minutes * steps_per_minute { @take_current(amps) }
 }

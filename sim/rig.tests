@@ -54,7 +54,7 @@ test "a rider who does 8 km a day, and is otherwise on a trickle charger, keeps 
 
 test "a trickle charger doesn't make an unmeasured, worn pack look like a new one" {
   var rig = Rig.new(Pack.new(health: 0.6), each(Ground.all))
-  while rig.chair.pack.level > 0.25 { rig.spend(1, :driving) }
+  rig.drive_down_to(0.25)
   rig.spend(90, :standing)
   while rig.chair.pack.level < 0.95 { rig.spend(1, :charging) }
   rig.trickle(28 * 60)
@@ -66,7 +66,7 @@ test "a trickle charger doesn't make an unmeasured, worn pack look like a new on
 test "a night on a trickle charger isn't learned as capacity" {
   health = each(0.5, 0.7)
   var rig = Rig.new(Pack.new(health: health), :town)
-  while rig.chair.pack.level > 0.5 { rig.spend(1, :driving) }
+  rig.drive_down_to(0.5)
   rig.spend(90, :standing)
   rig.spend(180, :charging)
   rig.trickle(8 * 60)
@@ -81,10 +81,6 @@ test "a trickle before a drive doesn't make a new pack look worn out" {
   rig.spend(125, :driving)
   rig.spend(80, :standing)
   expect rig.gauge.capacity_mah > 29_000 and rig.gauge.wear() == :sound
-}
-
-fn Rig.drive_down_to(edit self, level: F64) {
-  while @chair.pack.level > level { @spend(1, :driving) }
 }
 
 test "a weak trickle after a charge doesn't make the range too long" {
@@ -189,7 +185,7 @@ test "a frost that the temperature sensor misses isn't learned as ageing" {
   before = rig.gauge.capacity_mah
   rig.chair.is_wire_loose = true
   rig.chair.air_celsius = each(0.0, -10.0, -30.0)
-  while rig.chair.pack.level > 0.5 { rig.spend(1, :driving) }
+  rig.drive_down_to(0.5)
   rig.spend(90, :standing)
   expect rig.gauge.capacity_mah == before and rig.gauge.wear() == :sound
 }

@@ -52,10 +52,7 @@ fn count_faults(charger: Charger) -> Int {
 
 fn go_through(edit rig: Rig, spell: Spell, charger: Charger, edit rng: Rng) {
   match spell {
-    :drive => {
-      lowest = 0.2 + 0.6 * rng.float()
-      while rig.chair.pack.level > lowest { rig.spend(1, :driving) }
-    }
+    :drive => rig.drive_down_to(0.2 + 0.6 * rng.float())
     :rest_after_drive | :rest_after_charge => rig.spend(90, :standing)
     :charge => rig.spend(rng.below(480), :charging)
     :trickle => {

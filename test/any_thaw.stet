@@ -41,10 +41,7 @@ fn drive_in_frost(edit rig: Rig, edit rng: Rng) {
   rig.chair.is_wire_loose = rng.chance(0.8)
   rig.chair.air_celsius = -25.0 * rng.float()
   rig.spend(rng.below(360), :standing)
-  lowest = 0.35 + 0.25 * rng.float()
-  for _ in 0..180 {
-    if rig.chair.pack.level > lowest { rig.spend(1, :driving) }
-  }
+  rig.drive_down_to(0.35 + 0.25 * rng.float(), most_minutes: 180)
 }
 
 // The wire is back by the time that the pack is warm enough to measure.

@@ -84,7 +84,7 @@ fn fault_in_lifetime(habits: Habits) -> Text? {
 
 fn make_trip(edit rig: Rig, habits: Habits) {
   rig.draw(habits.heated_minutes, amps: 2.0)
-  while rig.chair.pack.level > habits.lowest { rig.spend(1, :driving) }
+  rig.drive_down_to(habits.lowest)
   if habits.is_off_to_charge {
     rig.switch_off(360, :charging, :maybe_charged)
     rig.look()
