@@ -26,8 +26,8 @@ const standby_amps = 0.01
 pub type Chair {
   pub readonly pack: Pack,
   pub air_celsius: F64,
-  // The temperature sensor's wire has worked loose, and the readings say so.
-  pub is_wire_loose: Bool = false,
+  // This is false while the temperature sensor has dropped out, and the readings say so.
+  pub has_temperature: Bool = true,
   pub readonly metres: F64 = 0.0,
   metres_when_read: F64 = 0.0,
   bias: Bias,
@@ -100,9 +100,9 @@ pub Chair is Sensors {
       elapsed_ms: step_seconds * 1_000,
       microamps: i32(rounded(amps * 1e6)),
       millivolts: u32(rounded(volts * 1e3)),
-      decicelsius: if @is_wire_loose { -999 } else { i16(rounded(celsius * 10.0)) },
+      decicelsius: if @has_temperature { i16(rounded(celsius * 10.0)) } else { -999 },
       millimetres: u32(rounded(metres * 1e3)),
-      has_temperature: not @is_wire_loose,
+      has_temperature: @has_temperature,
     }
   }
 }

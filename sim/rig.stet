@@ -142,7 +142,7 @@ fn Rig.poll(edit self) {
 }
 
 // The gauge misses this many steps after each run of steps that it sees.
-pub data Dropouts { gap: Gap, seen: Int, missed: Int }
+pub data GapPattern { gap: Gap, seen: Int, missed: Int }
 
 // How far the chair went, and the furthest point that any range on the way said it would reach.
 pub data Run { went: F64, promised: F64 }
@@ -154,14 +154,14 @@ pub Run is Shown {
 }
 
 // Drives until the chair cuts out.
-pub fn Rig.run_down(edit self, dropouts: Dropouts? = none) -> Run {
+pub fn Rig.run_down(edit self, gaps: GapPattern? = none) -> Run {
   air = (@chair.air_celsius * 10.0).to_int(-400, 850) else panic("impossible weather")
   start = @chair.metres
   var promised = 0.0, seen = 0
   loop {
     range = @gauge.range_metres_in(air)
     if range > 0 { promised = max(promised, @chair.metres - start + F64(range)) }
-    if dropouts is some(pattern) and seen == pattern.seen {
+    if gaps is some(pattern) and seen == pattern.seen {
       if not @miss(pattern.missed, :driving, pattern.gap) { break }
       seen = 0
     } else {

@@ -183,43 +183,43 @@ test "after a night in a frozen shed, the range only holds from the first readin
 test "a frost that the temperature sensor misses isn't learned as ageing" {
   var rig = Rig.trained(each(0.65, 1.0), :town)
   before = rig.gauge.capacity_mah
-  rig.chair.is_wire_loose = true
+  rig.chair.has_temperature = false
   rig.chair.air_celsius = each(0.0, -10.0, -30.0)
   rig.drive_down_to(0.5)
   rig.spend(90, :standing)
   expect rig.gauge.capacity_mah == before and rig.gauge.wear() == :sound
 }
 
-test "after a frozen night with the wire loose, the range only holds from the next temperature on" {
+test "after a frozen night with no temperature, the range only holds from the next temperature on" {
   var rig = Rig.trained(0.7, :hills)
   rig.spend(60, :driving)
-  rig.chair.is_wire_loose = true
+  rig.chair.has_temperature = false
   rig.chair.air_celsius = -20.0
   rig.spend(12 * 60, :standing)
   rig.chair.air_celsius = 10.0
   expect rig.gauge.range_metres_in(100) == 4_600
-  rig.chair.is_wire_loose = false
+  rig.chair.has_temperature = true
   rig.look()
   run = rig.run_down()
   expect run.is_kept() and run.went < 400.0
 }
 
-test "a frost isn't learned as ageing if the sensor's wire comes back as the pack warms" {
+test "a frost isn't learned as ageing if the temperature comes back as the pack warms" {
   var rig = Rig.trained(0.62, :snow)
-  rig.chair.is_wire_loose = true
+  rig.chair.has_temperature = false
   rig.chair.air_celsius = -10.0
   rig.spend(300, :standing)
   if each(true, false) {
     rig.spend(35, :driving)
     rig.chair.air_celsius = 25.0
     while rig.chair.pack.celsius < 9.5 { rig.look() }
-    rig.chair.is_wire_loose = false
+    rig.chair.has_temperature = true
     rig.spend(5, :standing)
   } else {
     rig.spend(38, :driving)
     rig.chair.air_celsius = 30.0
     rig.switch_off(60, :standing, :parked)
-    rig.chair.is_wire_loose = false
+    rig.chair.has_temperature = true
     rig.look()
   }
 

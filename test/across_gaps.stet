@@ -1,7 +1,7 @@
 // Drives the chair until it cuts out, after and through times that the gauge didn't see, and checks
 // every range on the way.
 import ../sim/chair { Ground }
-import ../sim/rig { Activity, Dropouts, Gap, Rig, Run, steps_per_minute }
+import ../sim/rig { Activity, GapPattern, Gap, Rig, Run, steps_per_minute }
 
 data Complaint { text: Text }
 
@@ -18,7 +18,7 @@ fn main() {
           name = "health {health}, {ground.name}, {celsius} °C, driven {driven} min"
           for gap in Gap.all {
             try_one_gap(start, gap, "{name}, {gap.name}")
-            try_dropouts(start, gap, "{name}, {gap.name}")
+            try_many_gaps(start, gap, "{name}, {gap.name}")
           }
         }
       }
@@ -52,11 +52,11 @@ fn try_one_gap(start: Rig, gap: Gap, name: Str) {
   }
 }
 
-fn try_dropouts(start: Rig, gap: Gap, name: Str) {
+fn try_many_gaps(start: Rig, gap: Gap, name: Str) {
   for (seen, missed) in [(1, 1), (11, 1), (100, 1), (60, 12), (120, 90), (12, 90)] {
     var rig = copy start
     check_kept(
-      rig.run_down(Dropouts { gap, seen, missed }),
+      rig.run_down(GapPattern { gap, seen, missed }),
       "{name} for {missed} steps in {seen + missed}",
     )
   }

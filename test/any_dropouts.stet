@@ -1,6 +1,6 @@
 // Takes the chair through generated drives, stops and charges in any weather, while the temperature
-// sensor's wire comes and goes. After each spell, it holds the range, the learned capacity and the
-// wear against the real pack's.
+// sensor drops out and comes back. After each spell, it holds the range, the learned capacity and
+// the wear against the real pack's.
 import random { Rng }
 import ../sim/chair { Ground }
 import ../sim/rig { Rig }
@@ -34,7 +34,7 @@ fn main() -> u8 {
   if broken == 0 { 0 } else { 1 }
 }
 
-// A drive or a charge, and then a stop. The weather and the wire may change before either.
+// A drive or a charge, and then a stop. The weather and the sensor may change before either.
 fn go_through_spell(edit rig: Rig, edit rng: Rng) {
   change_conditions(edit rig, edit rng)
   if rng.chance(rig.chair.pack.level.clamp(0.0, 1.0)) {
@@ -53,7 +53,7 @@ fn go_through_spell(edit rig: Rig, edit rng: Rng) {
 }
 
 fn change_conditions(edit rig: Rig, edit rng: Rng) {
-  if rng.chance(0.4) { rig.chair.is_wire_loose = rng.chance(0.5) }
+  if rng.chance(0.4) { rig.chair.has_temperature = not rng.chance(0.5) }
   if rng.chance(0.4) {
     rig.chair.air_celsius = if rng.chance(0.5) { 20.0 } else { any_celsius(edit rng) }
   }
@@ -71,7 +71,7 @@ fn fault_in(rig: Rig, health: F64, edit rng: Rng) -> Text? {
   var trial = copy rig
   trial.chair.air_celsius = any_celsius(edit rng)
   if trial.chair.pack.celsius < trial.chair.air_celsius {
-    trial.chair.is_wire_loose = false
+    trial.chair.has_temperature = true
     trial.look()
   }
 

@@ -1,5 +1,5 @@
-// Drives a frozen pack and lets it thaw, while the temperature sensor's wire comes and goes. Then
-// it charges the pack, and holds whatever was measured against the real capacity.
+// Drives a frozen pack and lets it thaw, while the temperature sensor drops out and comes back.
+// Then it charges the pack, and holds whatever was measured against the real capacity.
 import random { Rng }
 import ../sim/chair { Ground }
 import ../sim/rig { Rig }
@@ -38,17 +38,17 @@ fn main() -> u8 {
 }
 
 fn drive_in_frost(edit rig: Rig, edit rng: Rng) {
-  rig.chair.is_wire_loose = rng.chance(0.8)
+  rig.chair.has_temperature = not rng.chance(0.8)
   rig.chair.air_celsius = -25.0 * rng.float()
   rig.spend(rng.below(360), :standing)
   rig.drive_down_to(0.35 + 0.25 * rng.float(), most_minutes: 180)
 }
 
-// The wire is back by the time that the pack is warm enough to measure.
+// The sensor is back by the time that the pack is warm enough to measure.
 fn thaw(edit rig: Rig, edit rng: Rng) {
   rig.chair.air_celsius = 20.0 + 15.0 * rng.float()
   while rig.chair.pack.celsius < 9.5 {
-    if rng.chance(0.1) { rig.chair.is_wire_loose = not rig.chair.is_wire_loose }
+    if rng.chance(0.1) { rig.chair.has_temperature = not rig.chair.has_temperature }
     if rng.chance(0.2) {
       rig.switch_off(rng.below(90), :standing, :parked)
     } else {
@@ -56,7 +56,7 @@ fn thaw(edit rig: Rig, edit rng: Rng) {
     }
   }
 
-  rig.chair.is_wire_loose = false
+  rig.chair.has_temperature = true
   rig.look()
   rig.spend(rng.below(120) >> rng.below(4), :standing)
 }
