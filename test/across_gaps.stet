@@ -1,9 +1,8 @@
 // Drives the chair until it cuts out, after and through times that the gauge didn't see, and checks
 // every range on the way.
 import ../sim/chair { Ground }
-import ../sim/rig { Activity, GapPattern, Gap, Rig, Run, steps_per_minute }
-
-data Complaint { text: Text }
+import ../sim/judge { check, check_run }
+import ../sim/rig { Activity, Gap, GapPattern, Rig, steps_per_minute }
 
 fn main() {
   for health in [0.6, 0.8, 1.0] {
@@ -39,13 +38,11 @@ fn try_one_gap(start: Rig, gap: Gap, name: Str) {
         rig.spend(pause, :standing)
         run = rig.run_down()
         full_name = "{name} for {minutes} min while {activity.name}, then a {pause} min pause"
-        check_kept(run, full_name)
+        check_run(full_name, run)
 
         // A gauge that said 0 after any gap would pass that. This pause is long enough for a rest.
         if pause == 80 and rig.chair.air_celsius > 20.0 and run.went > 5_000.0 {
-          if run.promised < run.went / 2.0 {
-            fail Complaint { text: "{full_name}: too cautious, as it {run}" }
-          }
+          check(full_name, run.promised >= run.went / 2.0, "too cautious, as it {run}")
         }
       }
     }
@@ -55,10 +52,8 @@ fn try_one_gap(start: Rig, gap: Gap, name: Str) {
 fn try_many_gaps(start: Rig, gap: Gap, name: Str) {
   for (seen, missed) in [(1, 1), (11, 1), (100, 1), (60, 12), (120, 90), (12, 90)] {
     var rig = copy start
-    check_kept(
-      rig.run_down(GapPattern { gap, seen, missed }),
-      "{name} for {missed} steps in {seen + missed}",
-    )
+    run = rig.run_down(GapPattern { gap, seen, missed })
+    check_run("{name} for {missed} steps in {seen + missed}", run)
   }
 }
 
@@ -76,17 +71,15 @@ fn try_storage(health: F64) {
         var rig = copy stored
         _ = rig.miss(charging * steps_per_minute, :charging, :switched_off)
         rig.spend(pause, :standing)
-        check_kept(
-          rig.run_down(),
-          "health {health}, stored {months} months, charged {charging} min",
-        )
+        name = "health {health}, stored {months} months, charged {charging} min"
+        check_run(name, rig.run_down())
       }
     }
   }
 }
 
 // The going changes during the gap. The gauge can't know that until it has seen some of the new
-// ground (see NOTES.md), which here is 3 km.
+// ground (see README.md), which here is 3 km.
 fn try_new_ground(health: F64) {
   for before in Ground.all {
     for after in Ground.all {
@@ -96,12 +89,9 @@ fn try_new_ground(health: F64) {
         _ = rig.miss(20 * steps_per_minute, :driving, gap)
         rig.spend(32, :driving)
         rig.spend(80, :standing)
-        check_kept(rig.run_down(), "health {health}, {before.name} to {after.name}, {gap.name}")
+        name = "health {health}, {before.name} to {after.name}, {gap.name}"
+        check_run(name, rig.run_down())
       }
     }
   }
-}
-
-fn check_kept(run: Run, name: Str) {
-  if not run.is_kept() { fail Complaint { text: "{name}: {run}" } }
 }

@@ -3,6 +3,7 @@
 import random { Rng }
 import ../gauge { Gauge, lithium_30ah }
 import ../sim/chair { Chair, flattering, gloomy }
+import ../sim/judge { check, check_capacity, check_range, check_wear }
 import ../sim/pack { Pack }
 import ../sim/rig { Rig, steps_per_minute }
 
@@ -13,14 +14,12 @@ type Spell = drive | rest_after_drive | charge | trickle | rest_after_charge
 // None of these wastes more than README.md allows a charger to.
 type Charger = steady | weak | pulsed
 
-fn main() -> u8 {
-  var broken = 0
-  for charger in Charger.all { broken += count_faults(charger) }
-  if broken == 0 { 0 } else { 1 }
+fn main() {
+  for charger in Charger.all { try_charger(charger) }
 }
 
-fn count_faults(charger: Charger) -> Int {
-  var rng = random.new(1), broken = 0, measured = 0, runs = 0
+fn try_charger(charger: Charger) {
+  var rng = random.new(1), measured = 0, runs = 0
   for health in [0.4, 0.55, 0.62, 0.7, 0.8, 1.0] {
     for history in 0..histories {
       bias = if history % 2 == 0 { flattering } else { gloomy }
@@ -33,10 +32,10 @@ fn count_faults(charger: Charger) -> Int {
       for day in 0..4 {
         for spell in Spell.all {
           if rng.chance(0.8) { go_through(edit rig, spell, charger, edit rng) }
-          if fault_in(rig, health) is some(fault) {
-            Log.line("{charger}, health {health}, history {history}, day {day}, {spell}: {fault}")
-            broken += 1
-          }
+          name = "{charger}, health {health}, history {history}, day {day}, {spell}"
+          check_wear(name, rig, health)
+          if rig.gauge.wear() != :needs_measuring { check_capacity(name, rig, 0.15) }
+          check_range(name, rig, health)
         }
       }
 
@@ -46,8 +45,7 @@ fn count_faults(charger: Charger) -> Int {
   }
 
   // A gauge that never learned would have no faults.
-  if measured < runs / 2 { panic("only {measured} of {runs} packs were measured") }
-  broken
+  check("{charger}", measured >= runs / 2, "only {measured} of {runs} were measured")
 }
 
 fn go_through(edit rig: Rig, spell: Spell, charger: Charger, edit rng: Rng) {
@@ -76,17 +74,4 @@ fn pulse(edit rig: Rig, minutes: Int, edit rng: Rng) {
   for step in 0..minutes * steps_per_minute {
     rig.take_current(if step % period < width { amps } else { between })
   }
-}
-
-fn fault_in(rig: Rig, health: F64) -> Text? {
-  wear = rig.gauge.wear()
-  if health < 0.6 and wear == :sound { return "it was called sound" }
-  learned_share = F64(rig.gauge.capacity_mah) / (1_000.0 * rig.chair.pack.capacity_amp_hours)
-  if wear != :needs_measuring and (learned_share - 1.0).abs() > 0.15 {
-    return "it learned {rig.gauge.capacity_mah} mAh"
-  }
-
-  var trial = copy rig
-  run = trial.run_down()
-  if health > 0.6 and not run.is_kept() { "{run}" } else { none }
 }

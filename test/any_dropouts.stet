@@ -3,13 +3,14 @@
 // the wear against the real pack's.
 import random { Rng }
 import ../sim/chair { Ground }
+import ../sim/judge { any_celsius, check, check_capacity, check_range, check_wear }
 import ../sim/rig { Rig }
 
 const histories = 50
 const spells = 16
 
-fn main() -> u8 {
-  var rng = random.new(1), broken = 0, runs = 0, measured = 0
+fn main() {
+  var rng = random.new(1), runs = 0, measured = 0
   for health in [0.55, 0.62, 0.7, 0.8, 1.0] {
     for ground in Ground.all {
       trained = Rig.trained(health, ground)
@@ -20,18 +21,19 @@ fn main() -> u8 {
           go_through_spell(edit rig, edit rng)
           runs += 1
           if rig.gauge.capacity_mah != old_mah { measured += 1 }
-          if fault_in(rig, health, edit rng) is some(fault) {
-            Log.line("health {health}, {ground.name}, history {history}, spell {spell}: {fault}")
-            broken += 1
-          }
+
+          name = "health {health}, {ground.name}, history {history}, spell {spell}"
+          check(name, rig.gauge.percent() is not none, "the level was unknown")
+          check_wear(name, rig, health)
+          check_capacity(name, rig, 0.05)
+          check_range(name, setting_off(rig, edit rng), health)
         }
       }
     }
   }
 
   // A gauge that never measured again after a dropout would learn nothing wrong.
-  if measured < runs / 100 { panic("of {runs} spells, only {measured} measured the pack") }
-  if broken == 0 { 0 } else { 1 }
+  check("{runs} spells", measured >= runs / 100, "only {measured} measured the pack")
 }
 
 // A drive or a charge, and then a stop. The weather and the sensor may change before either.
@@ -59,15 +61,8 @@ fn change_conditions(edit rig: Rig, edit rng: Rng) {
   }
 }
 
-fn any_celsius(edit rng: Rng) -> F64 { -30.0 + 60.0 * rng.float() }
-
-fn fault_in(rig: Rig, health: F64, edit rng: Rng) -> Text? {
-  if rig.gauge.percent() is none { return "the level was unknown" }
-  if health < 0.6 and rig.gauge.wear() == :sound { return "it was called sound" }
-  learned_share = F64(rig.gauge.capacity_mah) / (1_000.0 * rig.chair.pack.capacity_amp_hours)
-  if (learned_share - 1.0).abs() > 0.05 { return "it learned {rig.gauge.capacity_mah} mAh" }
-
-  // If the pack is colder than the air, the range only holds from the next temperature on.
+// If the pack is colder than the air, the range only holds from the next temperature on.
+fn setting_off(rig: Rig, edit rng: Rng) -> Rig {
   var trial = copy rig
   trial.chair.air_celsius = any_celsius(edit rng)
   if trial.chair.pack.celsius < trial.chair.air_celsius {
@@ -75,6 +70,5 @@ fn fault_in(rig: Rig, health: F64, edit rng: Rng) -> Text? {
     trial.look()
   }
 
-  run = trial.run_down()
-  if health > 0.6 and not run.is_kept() { "{run}" } else { none }
+  trial
 }

@@ -2,12 +2,13 @@
 // Then it charges the pack, and holds whatever was measured against the real capacity.
 import random { Rng }
 import ../sim/chair { Ground }
+import ../sim/judge { check }
 import ../sim/rig { Rig }
 
 const histories = 400
 
-fn main() -> u8 {
-  var rng = random.new(1), broken = 0, runs = 0, measured = 0
+fn main() {
+  var rng = random.new(1), runs = 0, measured = 0
   for health in [0.62, 0.8, 1.0] {
     for ground in Ground.all {
       trained = Rig.trained(health, ground)
@@ -21,20 +22,17 @@ fn main() -> u8 {
         if rig.gauge.capacity_mah != trained.gauge.capacity_mah { measured += 1 }
 
         // A measurement of a warm pack is about as far out as this.
-        real_mah = 1_000.0 * rig.chair.pack.capacity_amp_hours
-        if F64(rig.gauge.capacity_mah) < 0.98 * real_mah or rig.gauge.wear() != :sound {
-          Log.line(
-            "health {health}, {ground.name}, history {history}: {rig.gauge.capacity_mah} mAh"
-          )
-          broken += 1
-        }
+        least_mah = 0.98 * (1_000.0 * rig.chair.pack.capacity_amp_hours)
+        learned_mah = rig.gauge.capacity_mah
+        name = "health {health}, {ground.name}, history {history}"
+        check(name, F64(learned_mah) >= least_mah, "it learned {learned_mah} mAh")
+        check(name, rig.gauge.wear() == :sound, "it wasn't called sound")
       }
     }
   }
 
   // A gauge that never measured after a frost would learn nothing wrong.
-  if measured < runs / 20 { panic("of {runs} thaws, only {measured} measured the pack") }
-  if broken == 0 { 0 } else { 1 }
+  check("{runs} thaws", measured >= runs / 20, "only {measured} measured the pack")
 }
 
 fn drive_in_frost(edit rig: Rig, edit rng: Rng) {

@@ -3,13 +3,14 @@
 // the wear against the real pack's.
 import random { Rng }
 import ../sim/chair { Ground }
+import ../sim/judge { any_celsius, check, check_capacity, check_range, check_wear }
 import ../sim/rig { Rig }
 
 const histories = 100
 const stops = 8
 
-fn main() -> u8 {
-  var rng = random.new(1), broken = 0, runs = 0, rested = 0, measured = 0
+fn main() {
+  var rng = random.new(1), runs = 0, rested = 0, measured = 0
   for health in [0.55, 0.62, 0.7, 0.8, 1.0] {
     for ground in Ground.all {
       trained = Rig.trained(health, ground)
@@ -31,10 +32,10 @@ fn main() -> u8 {
           if rig.gauge.capacity_mah != old_mah { measured += 1 }
 
           rig.chair.air_celsius = any_celsius(edit rng, coldest)
-          if fault_in(rig, health) is some(fault) {
-            Log.line("health {health}, {ground.name}, history {history}, stop {stop}: {fault}")
-            broken += 1
-          }
+          name = "health {health}, {ground.name}, history {history}, stop {stop}"
+          check_wear(name, rig, health)
+          check_capacity(name, rig, 0.1)
+          check_range(name, rig, health)
         }
       }
     }
@@ -42,11 +43,8 @@ fn main() -> u8 {
 
   // A gauge that took every time off for a gap would have no faults. Over half of the stops are too
   // short for a rest, end maybe charged, or have no look.
-  if rested < runs / 3 or measured < runs / 100 {
-    panic("of {runs} stops, only {rested} left a rested count, and {measured} measured the pack")
-  }
-
-  if broken == 0 { 0 } else { 1 }
+  check("{runs} stops", rested >= runs / 3, "only {rested} left a rested count")
+  check("{runs} stops", measured >= runs / 100, "only {measured} measured the pack")
 }
 
 fn stop_for_a_while(edit rig: Rig, edit rng: Rng) {
@@ -57,16 +55,4 @@ fn stop_for_a_while(edit rig: Rig, edit rng: Rng) {
 
   minutes = 1 + (rng.below(48 * 60) >> rng.below(8))
   rig.switch_off(minutes, :standing, if rng.chance(0.8) { :parked } else { :maybe_charged })
-}
-
-fn any_celsius(edit rng: Rng, coldest: F64) -> F64 { coldest + (30.0 - coldest) * rng.float() }
-
-fn fault_in(rig: Rig, health: F64) -> Text? {
-  if health < 0.6 and rig.gauge.wear() == :sound { return "it was called sound" }
-  learned_share = F64(rig.gauge.capacity_mah) / (1_000.0 * rig.chair.pack.capacity_amp_hours)
-  if (learned_share - 1.0).abs() > 0.1 { return "it learned {rig.gauge.capacity_mah} mAh" }
-
-  var trial = copy rig
-  run = trial.run_down()
-  if health > 0.6 and not run.is_kept() { "{run}" } else { none }
 }

@@ -3,33 +3,23 @@
 import random { Rng }
 import ../gauge { Gauge, lithium_30ah }
 import ../sim/chair { Bias, Chair, Ground, flattering, gloomy }
+import ../sim/judge { check, check_range, check_wear }
 import ../sim/pack { Pack }
 import ../sim/rig { Rig }
 
 const generated_riders = 24
 
-fn main() -> u8 {
-  var rng = random.new(1), broken = 0
+fn main() {
   for (ground, minutes) in [(Ground.hills, 120), (Ground.town, 120), (Ground.hills, 90)] {
-    if fault_in_two_years(ground, minutes) is some(fault) {
-      Log.line("{ground.name}, {minutes} minutes: {fault}")
-      broken += 1
-    }
+    ride_for_two_years(ground, minutes)
   }
 
-  for _ in 0..generated_riders {
-    habits = any_habits(edit rng)
-    if fault_in_lifetime(habits) is some(fault) {
-      Log.line("{habits}: {fault}")
-      broken += 1
-    }
-  }
-
-  if broken == 0 { 0 } else { 1 }
+  var rng = random.new(1)
+  for _ in 0..generated_riders { wear_out(any_habits(edit rng)) }
 }
 
 // There are two drives a day, each followed at once by a charge.
-fn fault_in_two_years(ground: Ground, drive_minutes: Int) -> Text? {
+fn ride_for_two_years(ground: Ground, drive_minutes: Int) {
   var rig = with_new_pack(ground, flattering)
   for day in 1..=730 {
     for _ in 0..2 {
@@ -38,11 +28,10 @@ fn fault_in_two_years(ground: Ground, drive_minutes: Int) -> Text? {
     }
 
     rig.spend(600, :standing)
-    if day <= 240 and rig.gauge.wear() != :sound { return "it warned too soon, on day {day}" }
-    if fault_in(rig) is some(fault) { return "on day {day}, {fault}" }
+    name = "{ground.name}, {drive_minutes} minutes, day {day}"
+    check(name, day > 240 or rig.gauge.wear() == :sound, "it warned too soon")
+    check_morning(name, rig)
   }
-
-  none
 }
 
 data Habits {
@@ -69,17 +58,15 @@ fn any_habits(edit rng: Rng) -> Habits {
   }
 }
 
-fn fault_in_lifetime(habits: Habits) -> Text? {
+fn wear_out(habits: Habits) {
   var rig = with_new_pack(habits.ground, habits.bias), nights = 0
   while health_of(rig) > 0.59 {
     for _ in 0..habits.trips_between_nights { make_trip(edit rig, habits) }
     rig.spend(habits.night_minutes, :standing)
     nights += 1
     if nights % 10 != 0 and health_of(rig) > 0.61 { continue }
-    if fault_in(rig) is some(fault) { return "after {nights} nights, {fault}" }
+    check_morning("{habits}, after {nights} nights", rig)
   }
-
-  none
 }
 
 fn make_trip(edit rig: Rig, habits: Habits) {
@@ -99,13 +86,8 @@ fn with_new_pack(ground: Ground, bias: Bias) -> Rig {
 
 fn health_of(rig: Rig) -> F64 { rig.chair.pack.capacity_amp_hours / 30.0 }
 
-fn fault_in(rig: Rig) -> Text? {
-  if rig.gauge.capacity_mah != 30_000 { return "it was measured" }
-  if health_of(rig) <= 0.6 {
-    return if rig.gauge.wear() == :sound { "it was called sound" } else { none }
-  }
-
-  var trial = copy rig
-  run = trial.run_down()
-  if run.is_kept() { none } else { "it {run}" }
+fn check_morning(name: Str, rig: Rig) {
+  check(name, rig.gauge.capacity_mah == 30_000, "it was measured")
+  check_wear(name, rig, health_of(rig))
+  check_range(name, rig, health_of(rig))
 }

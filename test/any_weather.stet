@@ -1,13 +1,14 @@
 // Takes the chair through spells of generated weather and use, and after each drives it to cut-out
 // in some other air. A pack may then warm or cool on the way, and meet a climb at any level.
-import random { Rng }
+import random
 import ../sim/chair { Ground }
+import ../sim/judge { any_celsius, check_run }
 import ../sim/rig { Activity, Rig }
 
 const histories = 500
 
-fn main() -> u8 {
-  var rng = random.new(1), broken = 0
+fn main() {
+  var rng = random.new(1)
   for health in [0.6, 0.65, 0.7, 0.8, 0.9, 1.0] {
     for ground in Ground.all {
       trained = Rig.trained(health, ground)
@@ -20,17 +21,10 @@ fn main() -> u8 {
 
           var trial = copy rig
           trial.chair.air_celsius = any_celsius(edit rng)
-          run = trial.run_down()
-          if not run.is_kept() {
-            Log.line("health {health}, {ground.name}, history {history}, spell {spell}: {run}")
-            broken += 1
-          }
+          name = "health {health}, {ground.name}, history {history}, spell {spell}"
+          check_run(name, trial.run_down())
         }
       }
     }
   }
-
-  if broken == 0 { 0 } else { 1 }
 }
-
-fn any_celsius(edit rng: Rng) -> F64 { -30.0 + 60.0 * rng.float() }

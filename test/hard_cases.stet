@@ -1,11 +1,11 @@
 // Drives the chair until it cuts out, from each awkward start, and checks every range on the way.
 import ../gauge { Gauge, lithium_30ah }
 import ../sim/chair { Ground }
+import ../sim/judge { check_run }
 import ../sim/pack { Pack }
-import ../sim/rig { Activity, Rig, Run, Trips }
+import ../sim/rig { Activity, Rig, Trips }
 
-fn main() -> u8 {
-  var broken = 0
+fn main() {
   for health in [0.6, 0.7, 0.8, 1.0] {
     for celsius in [-30.0, -20.0, -15.0, -12.0, -10.0, -7.0, -5.0, 0.0, 10.0, 25.0] {
       for ground in Ground.all {
@@ -17,10 +17,8 @@ fn main() -> u8 {
             var rig = Rig.trained(health, ground, trips)
             rig.chair.air_celsius = celsius
             rig.spend(hours_outside * 60, :standing)
-            broken += judge(
-              rig.run_down(),
-              "{name}, {trips.name} trips, {hours_outside} hours outside",
-            )
+            run = rig.run_down()
+            check_run("{name}, {trips.name} trips, {hours_outside} hours outside", run)
           }
         }
 
@@ -31,19 +29,11 @@ fn main() -> u8 {
             rig.spend(30, before)
             rig.gauge = Gauge.new(lithium_30ah)
             rig.spend(1, :standing)
-            broken += judge(rig.run_down(), "{name}, fresh at level {level} after {before.name}")
+            run = rig.run_down()
+            check_run("{name}, fresh at level {level} after {before.name}", run)
           }
         }
       }
     }
   }
-
-  if broken == 0 { 0 } else { 1 }
-}
-
-// Returns 1 if the chair fell short of any range that it was given on the way, and otherwise 0.
-fn judge(run: Run, name: Str) -> Int {
-  if run.is_kept() { return 0 }
-  Log.line("{name}: {run}")
-  1
 }
