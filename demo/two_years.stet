@@ -41,11 +41,10 @@ fn period_row(forecasts: [Forecast]) -> List<Text> {
 
 fn rider_row(name: Str, diary: Diary) -> List<Text> {
   forecasts = diary.forecasts
-  shares = forecasts.map(each => 100 * each.predicted_metres / max(each.real_metres, 1)).sorted()
   [
     name,
-    "{shares[shares.size / 2]}%",
-    "{shares[shares.size - 1]}%",
+    "{diary.median_percent()}%",
+    "{diary.percents()[forecasts.size - 1]}%",
     "{forecasts.count(each => each.predicted_metres > each.real_metres)}",
     "{forecasts.count(each => each.plain_metres > each.real_metres)}",
     "{diary.strandings}",

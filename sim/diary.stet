@@ -126,6 +126,13 @@ pub fn Diary.of(habits: Habits, bias: Bias, seed: Int, day_count: Int = days) ->
   diary
 }
 
+// Each prediction as a percentage of the real range, from the lowest to the highest.
+pub fn Diary.percents(self) -> List<Int> {
+  @forecasts.map(each => 100 * each.predicted_metres / max(each.real_metres, 1)).sorted()
+}
+
+pub fn Diary.median_percent(self) -> Int { @percents()[@forecasts.size / 2] }
+
 // Summer days are about 20 °C and winter days 0 °C, with a week at about -12 °C each January.
 fn Diary.weather(edit self, day: Int) -> F64 {
   cold_spell = if 195 <= day % 365 < 202 { -12.0 } else { 0.0 }
