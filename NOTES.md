@@ -43,8 +43,8 @@
 ### Rests
 - A pack rests while its current is quiet, even if the chair is being pushed.
 - Parked time counts towards the wait at the pace for the colder of the accepted readings on either side
-  of it, or 0 °C for the earlier if there's none. A look corrects the count only if the wait is over
-  before that reading begins, and does so even from an unknown level. The doubt is then for twice the
+  of it, or 0 °C for the earlier if there's none. The next reading corrects the count only if the wait
+  is over before it begins, and does so even from an unknown level. The doubt is then for twice the
   profile's voltage error, and the next ten minutes' average starts after it.
 
 ### Measuring the capacity

@@ -10,6 +10,17 @@ test "the range is the usable charge, less the reserve, at the recent consumptio
   expect gauge.range_metres() == 8_000
 }
 
+test "README.md's first drive shows what it says" {
+  var gauge = Gauge.for_new_pack(lithium_30ah)
+  gauge.spend(90, at(29_400))
+  expect gauge.shown() == (100, 10_348) and gauge.range_metres_in(-50) == 6_928
+  gauge.spend(60, Reading { ..at(27_500, -7_000_000), millimetres: 8_000 })
+  expect gauge.shown() == (76, 9_031) and gauge.range_metres_in(-50) == 4_903
+  gauge = gauge.restarted().parked(30 * minute)
+  _ = gauge.update(at(27_600))
+  expect gauge.shown() == (76, 9_025) and gauge.range_metres_in(-50) == 4_897
+}
+
 test "no range is promised from an unknown level, or from a nearly empty pack" {
   expect Gauge.new(lithium_30ah).range_metres() == 0
   expect rested_at(1).range_metres() == 0
