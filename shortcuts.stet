@@ -20,9 +20,6 @@ inline fn Gauge.take_if_ordinary(edit self, reading: Reading, may_change_readout
       and (old self).as_plain().outcome_of(reading) == :taken(:counted)
   } else {
     self == old self
-  } by {
-    cases reading.microamps > 0
-    cases reading.millimetres > 0
   }
 
   claim if result is some(totals) { @stretch.could_reach(totals.count) }

@@ -56,6 +56,7 @@ fn waits_for_rests(first: Gauge, first_watch: Watch, events: [Event]) -> Bool {
   pack = first.profile
   var battery = first, watch = first_watch
   for event in events {
+    // The gauge has never waited longer than the onlooker has seen it wait.
     invariant battery.profile == pack and is_watched(battery.as_plain(), watch)
 
     was_running = battery.basis != :unknown
